@@ -1,0 +1,19 @@
+# Notes
+
+## Open questions
+- **Which samples?** The spec only speaks of widths. The package takes little-endian signed integers
+  of 16, 24 and 32 bits, and floats of 32 and 64. It refuses to turn integers into floats or back,
+  since that needs a choice of scale and clipping that the spec doesn't make.
+- **How should narrowing lose its bits?** It rounds to the nearest value, and adds no dither.
+- **May a channel be kept twice?** The spec has reordering and dropping, but not copying, so that's
+  refused. So is keeping no channel at all.
+
+## Rules that must always hold
+1. Each track that I keep has its own microphone's samples, in their original time order, however
+   long the recording is.
+2. If I convert there and back, without narrowing or dropping, I get every byte back.
+3. Steps that shrink my data run before steps that grow it, so a buffer that can hold the recording
+   before the job, and can hold it afterward, is enough.
+4. My recording is never copied. A job needs only a little memory beside my buffer.
+5. A job that's refused leaves my buffer as it was, and no job writes past the room that it asked for.
+6. Changing the width doesn't change the level, and a loud sample never wraps around into a click.
