@@ -1,0 +1,56 @@
+// Slow and obvious versions of what the package does, written from the spec. They use its types,
+// and call none of its code.
+import random
+import ./samples { Sample }
+
+pub fn noise(size: Size, seed: Int = 1) -> List<u8> {
+  var rng = random.new(seed)
+  List.filled_by(size, _ => u8(rng.below(256)))
+}
+
+// Returns one sample at another width.
+pub fn resized(bytes: [u8], from: Sample, to: Sample) -> List<u8> {
+  if from == to { return copy bytes }
+  if from.is_float { return resized_float(bytes) }
+
+  from_range = 256.pow(from.width)
+  to_range = 256.pow(to.width)
+  var value = 0
+  for byte in reverse bytes { value = value * 256 + byte }
+  if value >= from_range / 2 { value -= from_range }
+
+  // Both values are the same fraction of full scale, which a float holds exactly.
+  exact = F64(value) / F64(from_range) * F64(to_range)
+  nearest = (exact + 0.5).floor().to_int() else panic("a sample is finite")
+  unsigned = min(nearest, to_range / 2 - 1).floor_mod(to_range)
+  List.filled_by(to.width, i => u8(unsigned / 256.pow(i) % 256))
+}
+
+// A NaN keeps its sign, and as much of its fraction as fits.
+fn resized_float(bytes: [u8]) -> List<u8> {
+  if bytes.size == 4 {
+    bits = u64(bytes.load_le32(0))
+    value = F32.from_bits(u32(bits))
+    nan = (bits / 0x8000_0000 * 0x800 + 0x7ff) * 0x10_0000_0000_0000
+      + bits % 0x80_0000 * 0x2000_0000
+    return copy (if value.is_nan() { nan } else { F64(value).bits() }).le_bytes()[..]
+  }
+
+  bits = bytes.load_le64(0)
+  value = F64.from_bits(bits)
+  var fraction = bits / 0x2000_0000 % 0x80_0000
+  if fraction == 0 { fraction = 0x40_0000 }
+  nan = u32((bits / 0x8000_0000_0000_0000 * 0x100 + 0xff) * 0x80_0000 + fraction)
+  copy (if value.is_nan() { nan } else { F32(value).bits() }).le_bytes()[..]
+}
+
+pub fn all_resized(bytes: [u8], from: Sample, to: Sample) -> List<u8> {
+  bytes.chunks(from.width).list().flat_map(sample => resized(sample, from, to))
+}
+
+// Every change of width that the package allows, including none.
+pub fn sample_pairs() -> List<(Sample, Sample)> {
+  Sample.all.flat_map(from => {
+    Sample.all.filter(to => to.is_float == from.is_float).map(to => (from, to))
+  })
+}
