@@ -1,0 +1,40 @@
+import random
+import ./plain
+
+fn moved(blocks: Str, sources: [Size]) -> Text {
+  var buffer = copy blocks.bytes
+  move_blocks(edit buffer, sources.size, 1, 1, slot => sources[slot])
+  buffer[..sources.size].utf8_lossy()
+}
+
+test moved {
+  "", []                   => ""
+  "abc", [0, 1, 2]         => "abc"
+  "abcde", [1, 2, 0, 4, 3] => "bcaed"
+  "abcd", [1, 2, 3]        => "bcd"
+  "abcdef", [5, 0, 3, 2]   => "fadc"
+}
+
+test "any mix of chains, cycles and unused slots" (seed: u32) {
+  var rng = random.new(seed)
+  total = 1 + rng.below(150)
+  var order = List.filled_by(total, slot => Size(slot))
+  rng.shuffle(edit order)
+  sources: List<Size?> = order[..total - rng.below(min(total, 5))].map(source => {
+    if rng.below(20) == 0 { none } else { some(source) }
+  })
+
+  // Only three of each slot's five bytes move.
+  before = plain.noise(total * 5, seed)
+  var buffer = copy before
+  move_blocks(edit buffer, sources.size, 5, 3, slot => sources[slot])
+  for slot, source in sources {
+    if source is some(from) {
+      expect buffer.chunk(slot, 5)[..3] == before.chunk(from, 5)[..3]
+    }
+  }
+
+  for slot in 0..total {
+    expect buffer.chunk(slot, 5)[3..] == before.chunk(slot, 5)[3..]
+  }
+}
