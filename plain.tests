@@ -1,6 +1,7 @@
 // Slow and obvious versions of what the package does, written from the spec. They use its types,
 // and call none of its code.
 import random
+import ./recordings { Recording }
 import ./samples { Sample }
 
 pub fn noise(size: Size, seed: Int = 1) -> List<u8> {
@@ -53,4 +54,24 @@ pub fn sample_pairs() -> List<(Sample, Sample)> {
   Sample.all.flat_map(from => {
     Sample.all.filter(to => to.is_float == from.is_float).map(to => (from, to))
   })
+}
+
+// Returns a converted copy of a recording, by looking up each sample of the result.
+pub fn converted(bytes: [u8], from: Recording, to: Recording, keep: [Int]) -> List<u8> {
+  var result = List<u8>()
+  for position in 0..keep.size * from.frames {
+    (frame, kept) = match to.layout {
+      :interleaved => (position / keep.size, position % keep.size)
+      :planar => (position % from.frames, position / from.frames)
+    }
+
+    source = match from.layout {
+      :interleaved => frame * from.channels + keep[kept]
+      :planar => keep[kept] * from.frames + frame
+    }
+
+    result.extend(resized(bytes.chunk(source, from.sample.width), from.sample, to.sample))
+  }
+
+  result
 }

@@ -1,0 +1,35 @@
+import ./plain
+import ./samples { Sample }
+
+// The buffer has no room to spare, so a write past its end would panic.
+fn expect_separated(
+  wide: Sample,
+  narrow: Sample,
+  channels: Size,
+  keep: [Size],
+  frames: Size,
+  tile_frames: Count,
+) {
+  from = Recording { layout: :interleaved, sample: wide, channels, frames }
+  to = Recording { layout: :planar, sample: narrow, channels: keep.size, frames }
+  before = plain.noise(from.size())
+  var buffer = copy before
+  separate(edit buffer, from, to, keep, tile_frames * from.frame_size())
+  expect buffer[..to.size()] == plain.converted(before, from, to, keep)
+}
+
+// These go from no tiles at all to several parts, with every length of ragged end.
+test "every short length" {
+  (frames, tile_frames) = (each(0..90), each(1, 2, 5))
+  expect_separated(:int24, :int24, 3, [0, 1, 2], frames, tile_frames)
+  expect_separated(:int32, :int24, 4, [3, 0, 2], frames, tile_frames)
+}
+
+test "each pair of samples, with channels dropped and reordered" {
+  (wide, narrow) = each(plain.sample_pairs().filter(((from, to)) => from.width >= to.width))
+  expect_separated(wide, narrow, 11, [9, 0, 10, 4, 3], 311, 9)
+}
+
+test "a recording with as many parts as there can be" {
+  expect_separated(:int24, :int16, 3, [2, 0], 2003, 4)
+}
