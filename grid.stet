@@ -76,6 +76,10 @@ pub fn Grid.lead(self, track: Size) -> Size {
   @first_slot(track) * @tile_frames - track * @planar.frames
 }
 
+pub fn Grid.planar_slot(self, block: Block) -> Size {
+  @first_slot(@links[block.link].track) + block.tile
+}
+
 // This is only for a grid whose links are in the order of their tracks, with none left out.
 pub fn Grid.planar_block(self, slot: Size) -> Block? {
   link = slot * @tile_frames / @planar.frames
@@ -87,6 +91,13 @@ pub fn Grid.planar_block(self, slot: Size) -> Block? {
 pub fn Grid.tiled_slot(self, block: Block) -> Size {
   part = block.tile / @part_tiles
   part * @part_slots() + block.tile % @part_tiles * @links.size + block.link
+}
+
+pub fn Grid.tiled_block(self, slot: Size) -> Block? {
+  (part, offset) = (slot / @part_slots(), slot % @part_slots())
+  tile = part * @part_tiles + offset / @links.size
+  if offset >= @part_tiles * @links.size or tile >= @tiles { return none }
+  Block { tile, link: offset % @links.size }
 }
 
 fn Grid.part_slots(self) -> Size { @part_size() / @block_size() }

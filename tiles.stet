@@ -71,3 +71,73 @@ fn write_tracks(edit buffer: [u8], grid: Grid, seam: Seam, rows: [u8]) {
     samples.resize(rows.chunk(link.channel, seam.frames * wide.width), wide, edit place, narrow)
   }
 }
+
+// Turns the tracks in keep of a planar recording into an interleaved one, which may have wider
+// samples. It takes the steps of separate in reverse.
+pub fn interleave(
+  edit buffer: [u8],
+  from: Recording,
+  to: Recording,
+  keep: [Size],
+  tile_size: Count,
+) {
+  links = List.filled_by(keep.size, channel => Link { channel, track: keep[channel] })
+  grid = Grid(to, from, links, tile_size)
+  seams = grid.seams().map(seam => (seam, read_tracks(buffer, grid, seam)))
+
+  block_size = grid.block_size()
+  cycles.move_blocks(edit buffer, to.size() / block_size, block_size, block_size, slot => {
+    grid.planar_slot(try grid.tiled_block(slot))
+  })
+
+  buffer[..grid.tiles * grid.tile_size()].parallel_chunks(grid.part_size(), (_, edit part) => {
+    interleave_part(edit part, grid)
+  })
+
+  for (seam, rows) in seams { write_frames(edit buffer, grid, seam, rows) }
+}
+
+// Goes backward, so tiles only overwrite blocks that have been read. The first tile is a seam.
+fn interleave_part(edit part: [u8], grid: Grid) {
+  (wide, narrow) = (grid.interleaved.sample, grid.planar.sample)
+  block_size = grid.block_size()
+  leads = grid.links.map(link => grid.lead(link.track))
+  var rows = List.filled(grid.tile_size(), u8(0))
+  for tile in reverse 1..part.size / rows.size {
+    for i, link in grid.links {
+      edit row = rows.chunk(link.channel, grid.tile_frames * wide.width)
+      (row_cut, block_cut) = (leads[i] * wide.width, block_size - leads[i] * narrow.width)
+      slot = tile * grid.links.size + i
+      previous = part.chunk(slot - grid.links.size, block_size)
+      samples.resize(previous[block_cut..], narrow, edit row[..row_cut], wide)
+      samples.resize(part.chunk(slot, block_size)[..block_cut], narrow, edit row[row_cut..], wide)
+    }
+
+    transpose(
+      rows,
+      edit part.chunk(tile, rows.size),
+      grid.interleaved.channels,
+      grid.tile_frames,
+      wide.width,
+    )
+  }
+}
+
+// Returns a seam of the planar recording, with a row for each channel of the interleaved one.
+fn read_tracks(buffer: [u8], grid: Grid, seam: Seam) -> List<u8> {
+  (wide, narrow) = (grid.interleaved.sample, grid.planar.sample)
+  var rows = List.filled(seam.frames * grid.interleaved.frame_size(), u8(0))
+  for link in grid.links {
+    track = buffer.chunk(link.track, grid.planar.track_size())
+    place = track[seam.start * narrow.width..][..seam.frames * narrow.width]
+    samples.resize(place, narrow, edit rows.chunk(link.channel, seam.frames * wide.width), wide)
+  }
+
+  rows
+}
+
+fn write_frames(edit buffer: [u8], grid: Grid, seam: Seam, rows: [u8]) {
+  to = grid.interleaved
+  edit frames = buffer[seam.start * to.frame_size()..][..rows.size]
+  transpose(rows, edit frames, to.channels, seam.frames, to.sample.width)
+}

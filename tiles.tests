@@ -18,18 +18,38 @@ fn expect_separated(
   expect buffer[..to.size()] == plain.converted(before, from, to, keep)
 }
 
+fn expect_interleaved(
+  narrow: Sample,
+  wide: Sample,
+  channels: Size,
+  keep: [Size],
+  frames: Size,
+  tile_frames: Count,
+) {
+  from = Recording { layout: :planar, sample: narrow, channels, frames }
+  to = Recording { layout: :interleaved, sample: wide, channels: keep.size, frames }
+  before = plain.noise(max(from.size(), to.size()))
+  var buffer = copy before
+  interleave(edit buffer, from, to, keep, tile_frames * to.frame_size())
+  expect buffer[..to.size()] == plain.converted(before, from, to, keep)
+}
+
 // These go from no tiles at all to several parts, with every length of ragged end.
 test "every short length" {
   (frames, tile_frames) = (each(0..90), each(1, 2, 5))
   expect_separated(:int24, :int24, 3, [0, 1, 2], frames, tile_frames)
   expect_separated(:int32, :int24, 4, [3, 0, 2], frames, tile_frames)
+  expect_interleaved(:int24, :int24, 3, [0, 1, 2], frames, tile_frames)
+  expect_interleaved(:int24, :int32, 4, [3, 0, 2], frames, tile_frames)
 }
 
 test "each pair of samples, with channels dropped and reordered" {
   (wide, narrow) = each(plain.sample_pairs().filter(((from, to)) => from.width >= to.width))
   expect_separated(wide, narrow, 11, [9, 0, 10, 4, 3], 311, 9)
+  expect_interleaved(narrow, wide, 11, [9, 0, 10, 4, 3, 1, 2, 8, 6], 311, 9)
 }
 
 test "a recording with as many parts as there can be" {
   expect_separated(:int24, :int16, 3, [2, 0], 2003, 4)
+  expect_interleaved(:int16, :int24, 3, [2, 0, 1], 2003, 4)
 }
