@@ -43,7 +43,7 @@ pub fn Grid.new(
 ) -> Grid {
   require interleaved.frames == planar.frames, planar.sample.width <= interleaved.sample.width
 
-  tile_frames = max(tile_size / interleaved.frame_size(), 1)
+  tile_frames = max(min(tile_size / interleaved.frame_size(), planar.frames), 1)
 
   // A block can reach almost a tile past its own, so the last whole tile is left to the ragged end.
   tiles = max(planar.frames / tile_frames - 1, 0)

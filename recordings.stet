@@ -14,6 +14,13 @@ pub type Channels = Int where 1 <= it <= max_samples
 pub data Recording { layout: Layout, sample: Sample, channels: Channels, frames: Size }
   where channels * frames <= max_samples
 
+// Use this for counts from outside, such as a file's header. It returns none if no recording could
+// have them.
+pub fn Recording.checked(layout: Layout, sample: Sample, channels: Int, frames: Int) -> Recording? {
+  if channels < 1 or frames < 0 or channels > max_samples / max(frames, 1) { return none }
+  Recording { layout, sample, channels, frames }
+}
+
 // The size of the whole recording, in bytes.
 pub fn Recording.size(self) -> Size { @channels * @frames * @sample.width }
 

@@ -1,4 +1,157 @@
 // Converts a multichannel recording between interleaved and planar layouts, in the buffer that it's
 // already in. The same job can reorder or drop channels, and widen or narrow samples.
+//
+//     take_1 = Recording { layout: :interleaved, sample: :int24, channels: 64, frames }
+//     job = untangle.plan(take_1, :planar, keep: [7, 0, 1], sample: :int32)
+//     job.run(edit buffer)
+//     first_track = buffer.chunk(0, job.to.track_size())
 
 pub module
+
+import ./recordings
+import ./repack
+import ./samples
+import ./steps { fit_in, lead_between, shrink_first, steps_between }
+import ./tiles
+
+pub type Sample = samples.Sample
+pub type Width = samples.Width
+pub type Channels = recordings.Channels
+pub type Layout = recordings.Layout
+pub type Recording = recordings.Recording
+pub type Step = steps.Step
+pub type Action = steps.Action
+
+// The number of bytes that a job works on at a time.
+pub type TileSize = Size where it > 0
+
+// A tile and its transposed copy fit together in a core's second-level cache.
+pub const default_tile_size = 512 * 1024
+
+pub type PlanError =
+  | no_channel_kept
+  | no_such_channel(Int)
+  | kept_twice(Int)
+  | mixes_ints_and_floats
+
+PlanError is Shown {
+  fn text(self) -> Text {
+    match self {
+      :no_channel_kept => "at least one channel has to be kept"
+      :no_such_channel(channel) => "the recording has no channel {channel}, counting from 0"
+      :kept_twice(channel) => "channel {channel} can only be kept once"
+      :mixes_ints_and_floats => "samples can't be converted between integers and floats"
+    }
+  }
+}
+
+pub data BufferTooSmall { size: Size, needed: Size }
+
+BufferTooSmall is Shown {
+  fn text(self) -> Text { "the buffer has {@size} bytes, and the job needs {@needed}" }
+}
+
+// A job that has been checked and planned. It can be run on any number of buffers.
+pub type Job {
+  pub readonly from: Recording,
+  pub readonly to: Recording,
+  pub readonly steps: List<Step>,
+  keep: List<Size>?,  // This is none if every channel stays where it is.
+}
+  claim lead_between(@steps, @from, @to)
+  claim shrink_first(@steps)
+  claim fit_in(@steps, max(@from.size(), @to.size()))
+
+// Plans a job that leaves a recording in the given layout. keep lists the channels that the result
+// has, in their new order and counting from 0, and sample is what they're widened or narrowed to.
+// Leave either out for no change.
+pub fn plan(from: Recording, layout: Layout, keep: [Int]? = none, sample: Sample? = none) -> Job
+    fails PlanError {
+  claim succeeds == is_possible(from, keep, sample)
+  claim if succeeds { result.from == from and result.to.frames == from.frames }
+  claim if succeeds {
+    result.to.layout == layout and result.to.sample == (sample else from.sample)
+  }
+
+  claim if succeeds { result.to.channels == (keep?.size else from.channels) }
+
+  to_sample = sample else from.sample
+  if to_sample.is_float != from.sample.is_float { fail :mixes_ints_and_floats }
+
+  var picked: List<Size>? = none
+  if keep is some(listed) {
+    checked = checked_channels(listed, from.channels)
+    if checked.size < from.channels or not checked.is_sorted() { picked = checked }
+  }
+
+  to = Recording { ..from, layout, sample: to_sample, channels: picked?.size else from.channels }
+  Job { from, to, steps: steps_between(from, to, picked is not none), keep: picked }
+}
+
+spec fn is_possible(from: Recording, keep: [Int]?, sample: Sample?) -> Bool {
+  (sample else from.sample).is_float == from.sample.is_float
+    and if keep is some(listed) { is_selection(listed, from.channels) }
+}
+
+spec fn is_selection(keep: [Int], channels: Int) -> Bool {
+  keep.size > 0
+    and (every channel in keep { 0 <= channel < channels })
+    and every i in 0..keep.size {
+      every j in 0..i { keep[i] != keep[j] }
+    }
+}
+
+fn checked_channels(keep: [Int], channels: Size) -> List<Size> {
+  claim succeeds == is_selection(keep, channels)
+  claim if succeeds { result.size == keep.size and result.size <= channels }
+
+  if keep.is_empty() { fail PlanError.no_channel_kept }
+
+  var seen = Set<Int>()
+  for at, channel in keep {
+    invariant every other: Int { seen.has(other) == keep[..at].has(other) }
+
+    if not (0 <= channel < channels) { fail PlanError.no_such_channel(channel) }
+    if seen.has(channel) { fail PlanError.kept_twice(channel) }
+    seen.add(channel)
+  }
+
+  proof pigeonhole_in_range(keep, channel => channel, 0, channels)
+  keep.map(channel => Size(channel))
+}
+
+// The bytes that the buffer needs, which is the size of the recording before or after, whichever is
+// larger.
+pub fn Job.buffer_size(self) -> Size { max(@from.size(), @to.size()) }
+
+// Converts the recording at the start of buffer, and leaves the result there. If that's smaller,
+// the rest of the old recording's bytes are left with no meaning.
+//
+// A smaller tile needs less scratch memory, but is slower.
+pub fn Job.run(self, edit buffer: [u8], tile_size: TileSize = default_tile_size)
+    fails BufferTooSmall {
+  claim fails == (buffer.size < max(@from.size(), @to.size()))
+  claim if fails { buffer == old buffer }
+  claim if succeeds { buffer[@buffer_size()..] == (old buffer)[@buffer_size()..] }
+
+  needed = @buffer_size()
+  if buffer.size < needed { fail BufferTooSmall { size: buffer.size, needed } }
+
+  // Only the buffer's size vouches for the number of channels, so don't list those of an empty
+  // recording.
+  if needed == 0 { return }
+
+  keep = @keep else List.filled_by(@from.channels, channel => Size(channel))
+  for step in @steps { run_step(edit buffer[..needed], step, keep, tile_size) }
+}
+
+fn run_step(edit buffer: [u8], step: Step, keep: [Size], tile_size: TileSize) {
+  (from, to) = (step.from, step.to)
+  match step.action {
+    :pick_channels => repack.pick_channels(edit buffer, from, to, keep, tile_size)
+    :pick_tracks => repack.pick_tracks(edit buffer, from, keep, tile_size)
+    :separate => tiles.separate(edit buffer, from, to, keep, tile_size)
+    :interleave => tiles.interleave(edit buffer, from, to, keep, tile_size)
+    :narrow | :widen => repack.resize(edit buffer, from, to, tile_size)
+  }
+}

@@ -1,0 +1,81 @@
+import random
+import ./plain
+
+const trio = Recording { layout: :interleaved, sample: :int16, channels: 3, frames: 3 }
+
+// Runs a job in a buffer with three bytes to spare, which it has to leave alone.
+fn expect_converted(from: Recording, layout: Layout, keep: [Int], sample: Sample, tile_size: Size) {
+  job = plan(from, layout, keep, sample)
+  before = plain.noise(job.buffer_size() + 3)
+  var buffer = copy before
+  job.run(edit buffer, tile_size)
+  expect buffer[..job.to.size()]
+    == plain.converted(before, from, Recording { ..from, layout, sample }, keep)
+  expect buffer.last_items(3) == before.last_items(3)
+}
+
+test "each track comes out in one piece" {
+  var buffer = copy "a1b1c1a2b2c2a3b3c3".bytes
+  plan(trio, :planar).run(edit buffer)
+  expect buffer == "a1a2a3b1b2b3c1c2c3".bytes
+}
+
+test "dropping a channel makes room to widen the others" {
+  var buffer = copy "a1b1c1a2b2c2a3b3c3".bytes
+  plan(trio, :planar, keep: [2, 0], sample: :int24).run(edit buffer)
+  expect buffer == "\0c1\0c2\0c3\0a1\0a2\0a3".bytes
+}
+
+test "every kind of job agrees with the plain version" {
+  (before, after) = each(plain.sample_pairs())
+  from = Recording { layout: each(Layout.all), sample: before, channels: 3, frames: 53 }
+  keep: List<Int> = each([0, 1, 2], [1, 2, 0], [0, 1], [2, 0], [1])
+  expect_converted(from, each(Layout.all), keep, after, 24)
+}
+
+test "a random job agrees with the plain version" (seed: u32, before: Layout, after: Layout) {
+  var rng = random.new(seed)
+  pairs = plain.sample_pairs()
+  (sample, new_sample) = pairs[rng.below(pairs.size)]
+  from = Recording { layout: before, sample, channels: 1 + rng.below(18), frames: rng.below(400) }
+  var keep = List.filled_by(from.channels, channel => channel)
+  rng.shuffle(edit keep)
+  if rng.below(2) == 0 { keep.truncate(1 + rng.below(from.channels)) }
+  expect_converted(from, after, keep, new_sample, 1 + rng.below(20 * from.frame_size()))
+}
+
+test "tiles of the smallest and largest sizes" {
+  from = Recording { ..trio, layout: each(Layout.all), frames: 40 }
+  expect_converted(from, each(Layout.all), [2, 0, 1], :int24, each(1, 1 << 56))
+}
+
+test "a job that makes no sense is refused" {
+  expect plan(trio, :planar, keep: []) fails :no_channel_kept
+  expect plan(trio, :planar, keep: [0, 3]) fails :no_such_channel(3)
+  expect plan(trio, :planar, keep: [-1]) fails :no_such_channel(-1)
+  expect plan(trio, :planar, keep: [1, 0, 1]) fails :kept_twice(1)
+  expect plan(trio, :planar, sample: :float32) fails :mixes_ints_and_floats
+}
+
+test "a buffer that's too small is left as it was" {
+  before = plain.noise(26)
+  var buffer = copy before
+  job = plan(trio, :planar, sample: :int24)
+  expect job.run(edit buffer) fails BufferTooSmall { size: 26, needed: 27 }
+  expect buffer == before
+}
+
+test "a job that changes nothing has no steps" {
+  expect plan(trio, :interleaved, keep: [0, 1, 2], sample: :int16).steps.is_empty()
+}
+
+test "a header's impossible counts are refused" {
+  (channels, frames) = each((0, 5), (-1, -1), (2, -1), (1 << 32, 1 << 32), (2, (1 << 52) + 1))
+  expect Recording.checked(:planar, :int16, channels, frames) is none
+  expect Recording.checked(:planar, :float64, 2, 1 << 52)?.size() == 1 << 56
+}
+
+test "an empty recording costs nothing, however many channels it claims" {
+  var buffer = List<u8>()
+  expect plan(Recording { ..trio, channels: 1 << 50, frames: 0 }, :planar).run(edit buffer) succeeds
+}
