@@ -124,6 +124,24 @@ fn checked_channels(keep: [Int], channels: Size) -> List<Size> {
 // larger.
 pub fn Job.buffer_size(self) -> Size { max(@from.size(), @to.size()) }
 
+// Returns the job that restores every byte of this one's input, or none if this one drops or
+// narrows.
+pub fn Job.reversed(self) -> Job? {
+  claim (result is none) == (@to.channels < @from.channels or @to.sample.width < @from.sample.width)
+  claim if result is some(back) { back.from == @to and back.to == @from }
+
+  if @to.channels < @from.channels or @to.sample.width < @from.sample.width { return none }
+
+  keep = @keep.map(order => inverse(order))
+  Job { from: @to, to: @from, steps: steps_between(@to, @from, keep is not none), keep }
+}
+
+fn inverse(order: [Size]) -> List<Size> {
+  var positions = List<Size>.filled(order.size, 0)
+  for position, channel in order { positions[channel] = position }
+  positions
+}
+
 // Converts the recording at the start of buffer, and leaves the result there. If that's smaller,
 // the rest of the old recording's bytes are left with no meaning.
 //

@@ -44,6 +44,29 @@ test "a random job agrees with the plain version" (seed: u32, before: Layout, af
   expect_converted(from, after, keep, new_sample, 1 + rng.below(20 * from.frame_size()))
 }
 
+test "there and back restores every byte" (seed: u32, before: Layout, after: Layout) {
+  var rng = random.new(seed)
+  pairs = plain.sample_pairs().filter(((from, to)) => from.width <= to.width)
+  (sample, new_sample) = pairs[rng.below(pairs.size)]
+  from = Recording { layout: before, sample, channels: 1 + rng.below(18), frames: rng.below(400) }
+  var keep = List.filled_by(from.channels, channel => channel)
+  if rng.below(4) > 0 { rng.shuffle(edit keep) }
+  job = plan(from, after, keep, new_sample)
+  back = job.reversed() else panic("nothing was lost")
+
+  // The two ways use different tiles, so a mistake in one can't be undone by its mirror image.
+  original = plain.noise(job.buffer_size(), seed)
+  var buffer = copy original
+  job.run(edit buffer, 1 + rng.below(20 * from.frame_size()))
+  back.run(edit buffer, 1 + rng.below(20 * from.frame_size()))
+  expect buffer[..from.size()] == original[..from.size()]
+}
+
+test "there's no way back from dropping or narrowing" {
+  expect plan(trio, :planar, keep: [0, 1]).reversed() is none
+  expect plan(Recording { ..trio, sample: :int24 }, :planar, sample: :int16).reversed() is none
+}
+
 test "tiles of the smallest and largest sizes" {
   from = Recording { ..trio, layout: each(Layout.all), frames: 40 }
   expect_converted(from, each(Layout.all), [2, 0, 1], :int24, each(1, 1 << 56))
