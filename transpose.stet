@@ -25,21 +25,27 @@ pub fn transpose(source: [u8], edit target: [u8], rows: Size, columns: Size, wid
 
 // Each arm passes its width as a literal, so that it gets vector code of its own.
 simd fn by_squares(source: [u8], edit target: [u8], rows: Size, columns: Size, width: IntWidth) {
+  match width {
+    2 => each_square(source, edit target, rows, columns, 2)
+    3 => each_square(source, edit target, rows, columns, 3)
+    else => each_square(source, edit target, rows, columns, 4)
+  }
+}
+
+inline fn each_square(source: [u8], edit target: [u8], rows: Size, columns: Size, width: IntWidth) {
   require rows >= side, columns >= side
 
+  from_stride: Size = columns * width
+  to_stride: Size = rows * width
   for strip in 0..rows by strip_rows {
     for next_column in 0..columns by side {
       // A square at the edge overlaps the one before it, and writes some samples a second time.
       column = min(next_column, columns - side)
       for next_row in strip..min(strip + strip_rows, rows) by side {
         row = min(next_row, rows - side)
-        from = source[(row * columns + column) * width..]
-        edit to = target[(column * rows + row) * width..]
-        match width {
-          2 => transpose_square(from, columns * 2, edit to, rows * 2, 2)
-          3 => transpose_square(from, columns * 3, edit to, rows * 3, 3)
-          else => transpose_square(from, columns * 4, edit to, rows * 4, 4)
-        }
+        from = source[row * from_stride + column * width..]
+        edit to = target[column * to_stride + row * width..]
+        transpose_square(from, from_stride, edit to, to_stride, width)
       }
     }
   }
@@ -52,6 +58,10 @@ inline fn transpose_square(
   to_stride: Size,
   width: IntWidth,
 ) {
+  // These two tests stand in for one on every row.
+  require (side - 1) * from_stride + side * width <= from.size
+  require (side - 1) * to_stride + side * width <= to.size
+
   var square = [[u32(0); side]; side], turned = [[u32(0); side]; side]
   for row in 0..side {
     line = from[row * from_stride..][..side * width]
@@ -103,6 +113,9 @@ inline fn copy_run(
   count: Size,
   width: Width,
 ) {
+  require (count - 1) * from_stride + width <= from.size
+  require (count - 1) * to_stride + width <= to.size
+
   for i in 0..count {
     to[i * to_stride..][..width].copy_from(from[i * from_stride..][..width])
   }

@@ -39,7 +39,7 @@ data WrongSample { trial: Trial }
 
 // Returns the bits of a sample that depends on its place, and that both of the trial's widths hold
 // exactly.
-fn Trial.bits(self, sample: Sample, frame: Int, channel: Int) -> u64 {
+inline fn Trial.bits(self, sample: Sample, frame: Int, channel: Int) -> u64 {
   hash = (u64(frame) *% 0x9e37_79b9_7f4a_7c15 +% u64(channel)) *% 0xd6e8_feb8_6659_fd93
   narrowest = min(@before.width, @after.width)
   match sample {
@@ -67,7 +67,13 @@ fn Trial.record(self, edit bytes: [u8], from: Recording) {
   bytes.parallel_chunks(batch * width, (start, edit chunk) => {
     each_sample(from, start / width, chunk.size / width, (at, frame, channel) => {
       bits = @bits(from.sample, frame, channel)
-      for k in 0..width { chunk[at + k] = u8.wrap(bits >> (8 * k)) }
+
+      // The extra bytes are overwritten by the next sample.
+      if at + 8 <= chunk.size {
+        chunk.store_le64(at, bits)
+      } else {
+        chunk[at..][..width].copy_from(bits.le_bytes()[..width])
+      }
     })
   })
 }
@@ -79,7 +85,8 @@ fn Trial.is_right(self, bytes: [u8], to: Recording, keep: [Int]) -> Bool {
     var wrong = 0
     each_sample(to, number * batch, chunk.size / width, (at, frame, kept) => {
       bits = @bits(to.sample, frame, keep[kept])
-      for k in 0..width { wrong += Int(chunk[at + k] != u8.wrap(bits >> (8 * k))) }
+      found = chunk.le64(at) else chunk[at..].load_le64_padded()
+      wrong += Int((found ^ bits) <<% (64 - 8 * width) != 0)
     })
 
     wrong
