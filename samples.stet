@@ -69,6 +69,35 @@ inline fn resize_int(bits: u32, from: IntWidth, to: IntWidth) -> u32 {
   u32.wrap(level) >> (32 - 8 * to)
 }
 
+// The difference between neighboring values of a width, on the scale of a 32-bit sample.
+spec fn step(width: IntWidth) -> Int {
+  match width {
+    2 => 65_536
+    3 => 256
+    else => 1
+  }
+}
+
+spec fn has_width(bits: u32, width: IntWidth) -> Bool { Int(bits) * step(width) < 1 << 32 }
+
+// What a sample stands for, on the scale of a 32-bit sample.
+spec fn level_of(bits: u32, width: IntWidth) -> Int {
+  unsigned = Int(bits) * step(width)
+  if unsigned < 1 << 31 { unsigned } else { unsigned - (1 << 32) }
+}
+
+pub proof fn resizing_keeps_the_level(bits: u32, from: IntWidth, to: IntWidth) {
+  require has_width(bits, from)
+
+  spec resized = resize_int(bits, from, to)
+  spec error = level_of(resized, to) - level_of(bits, from)
+  spec is_loudest = level_of(resized, to) == (1 << 31) - step(to)
+
+  claim has_width(resized, to)
+  claim if to >= from { error == 0 and resize_int(resized, to, from) == bits }
+  claim -step(to) < 2 * error <= step(to) or (is_loudest and -step(to) < error < 0)
+}
+
 // A float's own conversion would replace a NaN's bits, which the way back has to restore.
 inline fn widen_float(bits: u32) -> u64 {
   value = F32.from_bits(bits)
