@@ -5,7 +5,7 @@ import bitset { BitSet }
 // Fills each of the first slot_count slots with the block that began in the slot that source_of
 // names, or leaves it unspecified if that's none. No two slots may name the same source, but a
 // source may lie past slot_count. Slots are stride bytes apart, and only their first size bytes
-// move.
+// move. Every slot that's filled, and every source, has to lie inside the buffer.
 //
 // This runs on one core, since spreading the copies over four was no faster.
 pub fn move_blocks(

@@ -2,6 +2,8 @@ import random
 import ./plain
 
 fn moved(blocks: Str, sources: [Size]) -> Text {
+  require sources.all(source => source < blocks.size)
+
   var buffer = copy blocks.bytes
   move_blocks(edit buffer, sources.size, 1, 1, slot => sources[slot])
   buffer[..sources.size].utf8_lossy()
