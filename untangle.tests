@@ -88,6 +88,12 @@ test "a buffer that's too small is left as it was" {
   expect buffer == before
 }
 
+test "a refusal says what's wrong" {
+  expect "{PlanError.no_such_channel(3)}" == "the recording has no channel 3, counting from 0"
+  expect "{BufferTooSmall { size: 26, needed: 27 }}"
+    == "the buffer has 26 bytes, and the job needs 27"
+}
+
 test "a job that changes nothing has no steps" {
   expect plan(trio, :interleaved, keep: [0, 1, 2], sample: :int16).steps.is_empty()
 }
