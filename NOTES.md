@@ -17,3 +17,12 @@
 4. My recording is never copied. A job needs only a little memory beside my buffer.
 5. A job that's refused leaves my buffer as it was, and no job writes past the room that it asked for.
 6. Changing the width doesn't change the level, and a loud sample never wraps around into a click.
+
+## Other rules
+- When an integer is narrowed, a tie rounds up, and a sample that would round past full scale stays at
+  the largest value.
+- A `:float64` that's too large for a `:float32` becomes an infinity. A NaN stays a NaN, and keeps its
+  sign and as much of its payload as fits.
+- When the result is smaller than the recording was, the bytes between the two sizes have no meaning.
+  They may still hold audio from dropped channels.
+- A recording may have no frames, but has at least one channel.
