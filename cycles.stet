@@ -4,19 +4,16 @@ import bitset { BitSet }
 
 // Fills each of the first slot_count slots with the block that began in the slot that source_of
 // names, or leaves it unspecified if that's none. No two slots may name the same source, but a
-// source may lie past slot_count. Slots are stride bytes apart, and only their first size bytes
-// move. Every slot that's filled, and every source, has to lie inside the buffer.
-//
-// This runs on one core, since spreading the copies over four was no faster.
+// source may lie past slot_count. A block has size bytes, and offset_of says where a slot's are.
+// Every slot that's filled, and every source, has to lie inside the buffer and apart from the
+// others.
 pub fn move_blocks(
   edit buffer: [u8],
   slot_count: Size,
-  stride: Size,
   size: Size,
+  offset_of: fn(Size) -> Size,
   source_of: fn(Size) -> Size?,
 ) {
-  require size <= stride
-
   var sources = BitSet.new(), filled = BitSet.new()
   for slot in 0..slot_count {
     if source_of(slot) is some(source) and not sources.add(source) {
@@ -30,7 +27,7 @@ pub fn move_blocks(
 
     var slot: Size = start
     while slot < slot_count and source_of(slot) is some(source) {
-      buffer.copy_items(source * stride, slot * stride, size)
+      buffer.copy_items(offset_of(source), offset_of(slot), size)
       filled.add(slot)
       slot = source
     }
@@ -42,16 +39,16 @@ pub fn move_blocks(
     if filled.has(start) or source_of(start) is none or source_of(start) == start { continue }
 
     spare.clear()
-    spare.extend(buffer[start * stride..][..size])
+    spare.extend(buffer[offset_of(start)..][..size])
     var slot: Size = start
     loop {
       source = source_of(slot) else panic("each slot of a cycle has a source")
       filled.add(slot)
       if source == start { break }
-      buffer.copy_items(source * stride, slot * stride, size)
+      buffer.copy_items(offset_of(source), offset_of(slot), size)
       slot = source
     }
 
-    buffer[slot * stride..][..size].copy_from(spare)
+    buffer[offset_of(slot)..][..size].copy_from(spare)
   }
 }

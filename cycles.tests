@@ -5,7 +5,7 @@ fn moved(blocks: Str, sources: [Size]) -> Text {
   require sources.all(source => source < blocks.size)
 
   var buffer = copy blocks.bytes
-  move_blocks(edit buffer, sources.size, 1, 1, slot => sources[slot])
+  move_blocks(edit buffer, sources.size, 1, slot => slot, slot => sources[slot])
   buffer[..sources.size].utf8_lossy()
 }
 
@@ -29,7 +29,7 @@ test "any mix of chains, cycles and unused slots" (seed: u32) {
   // Only three of each slot's five bytes move.
   before = plain.noise(total * 5, seed)
   var buffer = copy before
-  move_blocks(edit buffer, sources.size, 5, 3, slot => sources[slot])
+  move_blocks(edit buffer, sources.size, 3, slot => slot * 5, slot => sources[slot])
   for slot, source in sources {
     if source is some(from) {
       expect buffer.chunk(slot, 5)[..3] == before.chunk(from, 5)[..3]

@@ -1,38 +1,75 @@
 // Says where each block of a recording is, before and after it's moved.
 //
-// A tile is a run of frames that fits in the scratch area, and a block is a tile's length of one
-// track. The buffer is divided into slots of one block each. A track seldom starts on a slot's
-// edge, so its blocks begin a little way into it, at the first edge. Each block then moves straight
-// to its final place, and the tracks never have to be shifted afterward.
+// A tile is a run of frames, and a block is a tile's length of one track. A lane is a quarter of a
+// track. It's divided into slots of one block each, and a few samples are left over. Those frames
+// are the ragged ends, which are saved before anything moves and written afterward.
 //
-// The tiles are shared out among parts, which run side by side. The blocks miss some samples from
-// the first tile of each part, and from the ragged end after the last tile. Those frames are the
-// seams, which are saved before the blocks move and written afterward.
+// A core can only be lent a few ranges of the buffer, so cycles that wandered all over it would
+// have to run on one. The buffer is therefore divided into regions, and each block is parked in the
+// region that has its place in the planar layout. No cycle then leaves its region.
+//
+// The first four regions are the quarters of the interleaved recording. A round takes one tile from
+// each, and the blocks of all four tiles are parked where earlier tiles were. Four more regions
+// share the rest of the planar recording, and are empty unless it's the larger one.
+//
+// The rounds are shared out among parts, which run side by side. A part's first few blocks belong
+// in the bytes of the part before it, so they're held outside the buffer while the parts run.
 
 import ./recordings { Recording }
 
-// Each part costs a tile of scratch for its seam, and a few cores are enough to keep memory busy.
-const max_parts = 16
-const min_part_tiles = 8
+pub const quarters = 4
+
+// Each part holds a few tiles of blocks, and a few cores are enough to keep memory busy.
+pub const parts = 4
+
+// The number that stands for the held blocks, after those of the regions.
+pub const held_area = 2 * quarters
+
+// Larger blocks would move no faster.
+const max_block_size = 32 * 1024
+
+// The number of tile lengths that are tried, to find one that leaves short ragged ends.
+const lengths_tried = 64
 
 pub type Count = Size where it > 0
 
-// A pair of an interleaved channel and a planar track that have the same samples.
+// An interleaved channel and a planar track that have the same samples.
 pub data Link { channel: Size, track: Size }
 
-// The block of one link that begins in one tile.
-pub data Block { tile: Size, link: Size }
+pub data RaggedEnd { start: Size, frames: Size }
 
-pub data Seam { start: Size, frames: Size }
+// Where a block of a channel is parked. The area is a region or held_area, and the offset is within
+// one part's share of it.
+pub data Spot { channel: Size, area: Size, offset: Size }
 
-// Blocks have the planar side's samples, which are never the wider ones.
+// A lane that has kept samples. Its number counts from the start of the planar recording.
+data Lane { number: Size, channel: Size }
+
+// Each round takes up stride slots of a region, with a block of each lane at the front of them.
+pub data Region {
+  first_lane: Size,
+  lane_count: Size,
+  lanes: List<Lane>,  // These are in the order of their quarters.
+  stride: Size,
+  rounds_start: Size,  // The offset in the buffer where the first part's bytes begin.
+  lag: Size,           // The number of slots that the blocks stay behind, to keep off unread tiles.
+  held: Size,          // The number of each part's slots that are held.
+  first_held: Size,
+}
+
+// Blocks have the planar side's samples. A recording that's too short for any round has no regions.
 pub data Grid {
   interleaved: Recording,
   planar: Recording,
   links: List<Link>,
   tile_frames: Count,
-  tiles: Size,
-  part_tiles: Count,
+  part_rounds: Size,
+  regions: List<Region>,
+}
+
+// The quarters of the interleaved recording have to end where lanes do.
+pub fn lines_up(interleaved: Recording, planar: Recording) -> Bool {
+  interleaved.frame_size() % planar.sample.width == 0
 }
 
 pub fn Grid.new(
@@ -41,63 +78,173 @@ pub fn Grid.new(
   take links: List<Link>,
   tile_size: Count,
 ) -> Grid {
-  require interleaved.frames == planar.frames, planar.sample.width <= interleaved.sample.width
+  require interleaved.frames == planar.frames, lines_up(interleaved, planar)
 
-  tile_frames = max(min(tile_size / interleaved.frame_size(), planar.frames), 1)
+  // A quarter may start up to three quarters of a frame late, and its tiles can't leave its region.
+  part_frames = max(planar.frames - (quarters - 1), 0) / quarters / parts
+  longest = min(tile_size / interleaved.frame_size(), max_block_size / planar.sample.width)
+  tile_frames = tile_length(part_frames, max(longest, 1))
+  part_rounds = part_frames / tile_frames
+  var grid = Grid { interleaved, planar, links, tile_frames, part_rounds, regions: [] }
+  if part_rounds == 0 { return grid }
 
-  // A block can reach almost a tile past its own, so the last whole tile is left to the ragged end.
-  tiles = max(planar.frames / tile_frames - 1, 0)
+  var channels = List<Size?>.filled(planar.channels, none)
+  for link in grid.links { channels[link.track] = link.channel }
 
-  // Rounding up makes each part start on a slot's edge, even when the two widths differ.
-  part_tiles = max(tiles.ceil_div(max_parts), min_part_tiles).round_up(planar.sample.width)
-  Grid { interleaved, planar, links, tile_frames, tiles, part_tiles }
+  covered = interleaved.frame_size() / planar.sample.width
+  for _ in 0..quarters { grid.add_region(covered, channels) }
+  for _ in 0..quarters { grid.add_region(max(planar.channels - covered, 0), channels) }
+  grid
+}
+
+// Returns a length that isn't much under the longest, and that nearly divides the frames. What's
+// left over pushes the slots ahead of the tiles, so more blocks have to be held, and more kept in
+// the cache.
+fn tile_length(frames: Size, longest: Count) -> Count {
+  var best = longest
+  for length in reverse max(longest - lengths_tried, longest - longest / 4)..longest {
+    if frames % length < frames % best { best = length }
+  }
+
+  best
+}
+
+// channels has the channel that each track is linked to, if there is one.
+fn Grid.add_region(edit self, lane_count: Size, channels: [Size?]) {
+  number = @regions.size
+  (first_lane, first_held) = match @regions.last() {
+    some(last) => (last.first_lane + last.lane_count, last.first_held + last.held)
+    none => (0, 0)
+  }
+
+  var lanes = List<Lane>()
+  for quarter in 0..quarters {
+    first = first_lane + (quarter - first_lane).floor_mod(quarters)
+    for lane in first..min(first_lane + lane_count, quarters * channels.size) by quarters {
+      if channels[lane / quarters] is some(channel) { lanes.push(Lane { number: lane, channel }) }
+    }
+  }
+
+  // Each lane's leftover samples put the slots after them a little further ahead of the tiles.
+  has_tiles = number < quarters
+  stride = if has_tiles { lane_count } else { lanes.size }
+  leftover = @planar.frames.ceil_div(quarters) - @rounds() * @tile_frames
+  drift = (max(stride - 1, 0) * leftover).ceil_div(@tile_frames)
+
+  // These blocks are parked before the round has finished with this region's own tile.
+  early = if has_tiles { lanes.count(lane => lane.number % quarters <= number) } else { 0 }
+
+  start = @lane_start(first_lane)
+  rounds_start = if has_tiles { @quarter_start(number) * @interleaved.frame_size() } else { start }
+  lag = early + drift
+  held = min(lag + (rounds_start - start).ceil_div(@block_size()), @part_rounds * stride)
+  @regions.push(Region {
+    first_lane,
+    lane_count,
+    lanes,
+    stride,
+    rounds_start,
+    lag,
+    held,
+    first_held,
+  })
 }
 
 pub fn Grid.tile_size(self) -> Size { @tile_frames * @interleaved.frame_size() }
 pub fn Grid.block_size(self) -> Size { @tile_frames * @planar.sample.width }
-pub fn Grid.part_size(self) -> Size { @part_tiles * @tile_size() }
+fn Grid.rounds(self) -> Size { parts * @part_rounds }
 
-pub fn Grid.seams(self) -> List<Seam> {
-  var seams = List<Seam>()
-  for tile in 0..@tiles by @part_tiles {
-    seams.push(Seam { start: tile * @tile_frames, frames: @tile_frames })
+// The frame that a quarter starts at.
+fn Grid.quarter_start(self, quarter: Size) -> Size { (quarter * @planar.frames).ceil_div(quarters) }
+
+// The offset in the buffer where a lane starts. Quarters just go on from one track to the next.
+fn Grid.lane_start(self, lane: Size) -> Size { @quarter_start(lane) * @planar.sample.width }
+
+pub fn Grid.start(self, region: Region) -> Size { @lane_start(region.first_lane) }
+pub fn Grid.end(self, region: Region) -> Size { @lane_start(region.first_lane + region.lane_count) }
+
+// The number of a region's bytes that each part has.
+pub fn Grid.part_size(self, region: Region) -> Size { @part_rounds * region.stride * @block_size() }
+
+// The size of the blocks that one part holds.
+pub fn Grid.held_size(self) -> Size { @regions.sum(region => region.held) * @block_size() }
+
+pub fn Grid.ragged_ends(self) -> List<RaggedEnd> {
+  if @part_rounds == 0 { return [RaggedEnd { start: 0, frames: @planar.frames }] }
+
+  List.filled_by(quarters, quarter => {
+    start = @quarter_start(quarter) + @rounds() * @tile_frames
+    RaggedEnd { start, frames: @quarter_start(quarter + 1) - start }
+  })
+}
+
+// A region's slots are numbered from 0, lane by lane, and this offset is from the region's start.
+pub fn Grid.slot_offset(self, region: Region, slot: Size) -> Size {
+  lane = region.first_lane + slot / @rounds()
+  @lane_start(lane) - @start(region) + slot % @rounds() * @block_size()
+}
+
+// Blocks are parked in the first this many of a region's slots.
+pub fn Grid.parking_slots(self, region: Region) -> Size { @rounds() * region.stride }
+
+// A block's turn is its round times the stride, plus its lane's position in the region's list. The
+// first few turns have no slots behind them, and get the last ones.
+fn Grid.parked_slot(self, region: Region, turn: Size) -> Size {
+  (turn - region.lag).floor_mod(@parking_slots(region))
+}
+
+// Returns the planar slot of the block that's parked in a slot, if one is.
+pub fn Grid.planar_slot(self, region: Region, parked: Size) -> Size? {
+  turn = (parked + region.lag) % @parking_slots(region)
+  lane = try region.lanes.get(turn % region.stride)
+  (lane.number - region.first_lane) * @rounds() + turn / region.stride
+}
+
+// Returns the position in a region's list of each of its lanes that's there.
+pub fn Region.positions(self) -> List<Size?> {
+  var positions = List<Size?>.filled(@lane_count, none)
+  for position, lane in @lanes { positions[lane.number - @first_lane] = position }
+  positions
+}
+
+// Returns the slot where the block of a planar slot is parked, if it's kept.
+pub fn Grid.parked_slot_of(self, region: Region, positions: [Size?], planar: Size) -> Size? {
+  position = try positions[planar / @rounds()]
+  @parked_slot(region, planar % @rounds() * region.stride + position)
+}
+
+// Fills spots with those of a tile's blocks. The round counts from the start of the part.
+pub fn Grid.find_spots(self, part: Size, round: Size, quarter: Size, edit spots: List<Spot>) {
+  spots.clear()
+  for area, region in @regions {
+    part_start = region.rounds_start - @start(region) + part * @part_size(region)
+    first = region.lanes.partition_point(lane => lane.number % quarters < quarter)
+    for position in first..region.lanes.size {
+      Lane { number, channel } = region.lanes[position]
+      if number % quarters != quarter { break }
+
+      turn = round * region.stride + position
+      if turn < region.held {
+        offset = (region.first_held + turn) * @block_size()
+        spots.push(Spot { channel, area: held_area, offset })
+      } else {
+        slot = part * @part_rounds * region.stride + turn - region.lag
+        spots.push(Spot { channel, area, offset: @slot_offset(region, slot) - part_start })
+      }
+    }
   }
-
-  end = @tiles * @tile_frames
-  seams.push(Seam { start: end, frames: @planar.frames - end })
-  seams
 }
 
-// In the planar layout, a track's blocks are in consecutive slots, from this one on.
-fn Grid.first_slot(self, track: Size) -> Size { (track * @planar.frames).ceil_div(@tile_frames) }
-
-// The number of a track's samples that come before its first block.
-pub fn Grid.lead(self, track: Size) -> Size {
-  @first_slot(track) * @tile_frames - track * @planar.frames
+// Calls visit with each held block's offset among all the parts' held blocks, and its slot's offset
+// in the buffer.
+pub fn Grid.each_held(self, visit: fn(Size, Size)) {
+  for part in 0..parts {
+    for region in @regions {
+      for turn in 0..region.held {
+        slot = @parked_slot(region, part * @part_rounds * region.stride + turn)
+        held_offset = part * @held_size() + (region.first_held + turn) * @block_size()
+        visit(held_offset, @start(region) + @slot_offset(region, slot))
+      }
+    }
+  }
 }
-
-pub fn Grid.planar_slot(self, block: Block) -> Size {
-  @first_slot(@links[block.link].track) + block.tile
-}
-
-// This is only for a grid whose links are in the order of their tracks, with none left out.
-pub fn Grid.planar_block(self, slot: Size) -> Block? {
-  link = slot * @tile_frames / @planar.frames
-  tile = slot - @first_slot(link)
-  if tile < @tiles { Block { tile, link } } else { none }
-}
-
-// In the tiled layout, blocks are in the order of their tiles, packed at the start of their part.
-pub fn Grid.tiled_slot(self, block: Block) -> Size {
-  part = block.tile / @part_tiles
-  part * @part_slots() + block.tile % @part_tiles * @links.size + block.link
-}
-
-pub fn Grid.tiled_block(self, slot: Size) -> Block? {
-  (part, offset) = (slot / @part_slots(), slot % @part_slots())
-  tile = part * @part_tiles + offset / @links.size
-  if offset >= @part_tiles * @links.size or tile >= @tiles { return none }
-  Block { tile, link: offset % @links.size }
-}
-
-fn Grid.part_slots(self) -> Size { @part_size() / @block_size() }

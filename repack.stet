@@ -48,7 +48,13 @@ pub fn pick_tracks(edit buffer: [u8], from: Recording, keep: [Size], tile_size: 
   track_size = from.track_size()
   for start in 0..track_size by tile_size {
     size = min(tile_size, track_size - start)
-    cycles.move_blocks(edit buffer[start..], keep.size, track_size, size, track => keep[track])
+    cycles.move_blocks(
+      edit buffer[start..],
+      keep.size,
+      size,
+      track => track * track_size,
+      track => keep[track],
+    )
   }
 }
 

@@ -34,9 +34,9 @@ fn expect_interleaved(
   expect buffer[..to.size()] == plain.converted(before, from, to, keep)
 }
 
-// These go from no tiles at all to several parts, with every length of ragged end.
+// These go from no rounds at all to several in each part, with every length of ragged end.
 test "every short length" {
-  (frames, tile_frames) = (each(0..90), each(1, 2, 5))
+  (frames, tile_frames) = (each(0..170), each(1, 2, 5))
   expect_separated(:int24, :int24, 3, [0, 1, 2], frames, tile_frames)
   expect_separated(:int32, :int24, 4, [3, 0, 2], frames, tile_frames)
   expect_interleaved(:int24, :int24, 3, [0, 1, 2], frames, tile_frames)
@@ -49,7 +49,18 @@ test "each pair of samples, with channels dropped and reordered" {
   expect_interleaved(narrow, wide, 11, [9, 0, 10, 4, 3, 1, 2, 8, 6], 311, 9)
 }
 
-test "a recording with as many parts as there can be" {
+test "a recording with many more rounds than are held" {
   expect_separated(:int24, :int16, 3, [2, 0], 2003, 4)
   expect_interleaved(:int16, :int24, 3, [2, 0, 1], 2003, 4)
+}
+
+test "quarters that don't end where lanes do" {
+  expect_separated(:int32, :int24, 4, [3, 0, 2], 1003, 4)
+  expect_interleaved(:int16, :int24, 3, [2, 0, 1], 1003, 4)
+}
+
+test "tracks that are kept in only some regions" {
+  keep: List<Size> = each([0], [11], [5, 6], [11, 0, 3])
+  expect_interleaved(:int16, :int16, 12, keep, 403, 3)
+  expect_separated(:int16, :int16, 12, keep, 403, 3)
 }
