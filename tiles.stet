@@ -11,8 +11,10 @@ import ./samples
 import ./transpose { transpose }
 
 // Turns an interleaved recording into a planar one that has the channels in keep, and may have
-// narrower samples.
+// samples of another width. Those can only be wider if the two line up.
 pub fn separate(edit buffer: [u8], from: Recording, to: Recording, keep: [Size], tile_size: Count) {
+  require to.sample.width <= from.sample.width or lines_up(from, to)
+
   if not lines_up(from, to) {
     tracks = Recording { ..to, sample: from.sample }
     separate(edit buffer, from, tracks, keep, tile_size)
@@ -44,8 +46,9 @@ pub fn separate(edit buffer: [u8], from: Recording, to: Recording, keep: [Size],
   for (end, rows) in ends { write_tracks(edit buffer, grid, end, rows) }
 }
 
-// Turns the tracks in keep of a planar recording into an interleaved one, which may have wider
-// samples. It takes the steps of separate in reverse.
+// Turns the tracks in keep of a planar recording into an interleaved one, which may have samples
+// of another width. Those can only be narrower if the two line up. It takes the steps of separate
+// in reverse.
 pub fn interleave(
   edit buffer: [u8],
   from: Recording,
@@ -53,6 +56,8 @@ pub fn interleave(
   keep: [Size],
   tile_size: Count,
 ) {
+  require to.sample.width >= from.sample.width or lines_up(to, from)
+
   if not lines_up(to, from) {
     frames = Recording { ..to, sample: from.sample }
     interleave(edit buffer, from, frames, keep, tile_size)
@@ -102,22 +107,32 @@ fn read_frames(buffer: [u8], grid: Grid, end: RaggedEnd) -> List<u8> {
 }
 
 fn write_tracks(edit buffer: [u8], grid: Grid, end: RaggedEnd, rows: [u8]) {
-  (wide, narrow) = (grid.interleaved.sample, grid.planar.sample)
+  (in_frames, in_tracks) = (grid.interleaved.sample, grid.planar.sample)
   for link in grid.links {
     edit track = buffer.chunk(link.track, grid.planar.track_size())
-    edit place = track[end.start * narrow.width..][..end.frames * narrow.width]
-    samples.resize(rows.chunk(link.channel, end.frames * wide.width), wide, edit place, narrow)
+    edit place = track[end.start * in_tracks.width..][..end.frames * in_tracks.width]
+    samples.resize(
+      rows.chunk(link.channel, end.frames * in_frames.width),
+      in_frames,
+      edit place,
+      in_tracks,
+    )
   }
 }
 
 // Returns a ragged end of the planar recording, with a row for each channel of the interleaved one.
 fn read_tracks(buffer: [u8], grid: Grid, end: RaggedEnd) -> List<u8> {
-  (wide, narrow) = (grid.interleaved.sample, grid.planar.sample)
+  (in_frames, in_tracks) = (grid.interleaved.sample, grid.planar.sample)
   var rows = List.filled(end.frames * grid.interleaved.frame_size(), u8(0))
   for link in grid.links {
     track = buffer.chunk(link.track, grid.planar.track_size())
-    place = track[end.start * narrow.width..][..end.frames * narrow.width]
-    samples.resize(place, narrow, edit rows.chunk(link.channel, end.frames * wide.width), wide)
+    place = track[end.start * in_tracks.width..][..end.frames * in_tracks.width]
+    samples.resize(
+      place,
+      in_tracks,
+      edit rows.chunk(link.channel, end.frames * in_frames.width),
+      in_frames,
+    )
   }
 
   rows

@@ -3,31 +3,31 @@ import ./samples { Sample }
 
 // The buffer has no room to spare, so a write past its end would panic.
 fn expect_separated(
-  wide: Sample,
-  narrow: Sample,
+  sample: Sample,
+  new_sample: Sample,
   channels: Size,
   keep: [Size],
   frames: Size,
   tile_frames: Count,
 ) {
-  from = Recording { layout: :interleaved, sample: wide, channels, frames }
-  to = Recording { layout: :planar, sample: narrow, channels: keep.size, frames }
-  before = plain.noise(from.size())
+  from = Recording { layout: :interleaved, sample, channels, frames }
+  to = Recording { layout: :planar, sample: new_sample, channels: keep.size, frames }
+  before = plain.noise(max(from.size(), to.size()))
   var buffer = copy before
   separate(edit buffer, from, to, keep, tile_frames * from.frame_size())
   expect buffer[..to.size()] == plain.converted(before, from, to, keep)
 }
 
 fn expect_interleaved(
-  narrow: Sample,
-  wide: Sample,
+  sample: Sample,
+  new_sample: Sample,
   channels: Size,
   keep: [Size],
   frames: Size,
   tile_frames: Count,
 ) {
-  from = Recording { layout: :planar, sample: narrow, channels, frames }
-  to = Recording { layout: :interleaved, sample: wide, channels: keep.size, frames }
+  from = Recording { layout: :planar, sample, channels, frames }
+  to = Recording { layout: :interleaved, sample: new_sample, channels: keep.size, frames }
   before = plain.noise(max(from.size(), to.size()))
   var buffer = copy before
   interleave(edit buffer, from, to, keep, tile_frames * to.frame_size())
@@ -63,4 +63,11 @@ test "tracks that are kept in only some regions" {
   keep: List<Size> = each([0], [11], [5, 6], [11, 0, 3])
   expect_interleaved(:int16, :int16, 12, keep, 403, 3)
   expect_separated(:int16, :int16, 12, keep, 403, 3)
+}
+
+test "tracks that are larger than the interleaved recording" {
+  (narrow, wide) = each(plain.sample_pairs().filter(((from, to)) => from.width < to.width))
+  frames = each(0, 5, 19, 52, 310, 311, 313)
+  expect_separated(narrow, wide, 12, [9, 0, 10, 4, 3, 1, 2, 8, 6, 11, 7], frames, 3)
+  expect_interleaved(wide, narrow, 13, [9, 0, 10, 4, 3, 1, 2, 8, 6, 11, 7, 12], frames, 3)
 }

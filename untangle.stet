@@ -8,6 +8,7 @@
 
 pub module
 
+import ./grid { lines_up }
 import ./recordings
 import ./repack
 import ./samples
@@ -161,7 +162,22 @@ pub fn Job.run(self, edit buffer: [u8], tile_size: TileSize = default_tile_size)
   if needed == 0 { return }
 
   keep = @keep else List.filled_by(@from.channels, channel => Size(channel))
-  for step in @steps { run_step(edit buffer[..needed], step, keep, tile_size) }
+  run_steps(edit buffer[..needed], @steps, keep, tile_size)
+}
+
+// A change of layout can take each tile through the other steps too, which saves their passes over
+// the buffer. Channels are still dropped before any is widened, and it needs no more room.
+fn run_steps(edit buffer: [u8], steps: [Step], keep: [Size], tile_size: TileSize) {
+  if steps.is_empty() { return }
+
+  (from, to) = (steps[0].from, steps[steps.size - 1].to)
+  match (from.layout, to.layout) {
+    (:interleaved, :planar) if lines_up(from, to) =>
+      tiles.separate(edit buffer, from, to, keep, tile_size)
+    (:planar, :interleaved) if lines_up(to, from) =>
+      tiles.interleave(edit buffer, from, to, keep, tile_size)
+    else => for step in steps { run_step(edit buffer, step, keep, tile_size) }
+  }
 }
 
 fn run_step(edit buffer: [u8], step: Step, keep: [Size], tile_size: TileSize) {
