@@ -1,8 +1,7 @@
 // Rearranges blocks of a buffer, with one spare block and two bits for each slot.
 
 import bitset { BitSet }
-
-const line_size = 64
+import ./fetch { line_size, streams }
 
 // Fills each of the first slot_count slots with the block that began in the slot that source_of
 // names, or leaves it unspecified if that's none. No two slots may name the same source, but a
@@ -24,61 +23,87 @@ pub fn move_blocks(
   }
 
   // A slot whose block nobody wants can be filled at once. That frees its source, and so on.
+  var queue = Queue { size }
   for start in 0..slot_count {
-    if not sources.has(start) {
-      _ = follow(edit buffer, edit filled, start, slot_count, size, offset_of, source_of)
+    if sources.has(start) { continue }
+
+    var slot: Size = start, to = offset_of(start)
+    while slot < slot_count and source_of(slot) is some(source) {
+      from = offset_of(source)
+      queue.add(edit buffer, Move { from, to })
+      filled.add(slot)
+      (slot, to) = (source, from)
     }
   }
+
+  queue.finish(edit buffer)
 
   // The slots that are left form cycles, and each is opened by setting its first block aside.
   var spare = List<u8>()
   for start in 0..slot_count {
     if filled.has(start) or source_of(start) is none or source_of(start) == start { continue }
 
+    var slot: Size = start, to = offset_of(start)
     spare.clear()
-    spare.extend(buffer[offset_of(start)..][..size])
-    last = follow(edit buffer, edit filled, start, slot_count, size, offset_of, source_of)
-    buffer[last..][..size].copy_from(spare)
+    spare.extend(buffer[to..][..size])
+    loop {
+      source = source_of(slot) else panic("each slot of a cycle has a source")
+      filled.add(slot)
+      if source == start { break }
+      from = offset_of(source)
+      queue.add(edit buffer, Move { from, to })
+      (slot, to) = (source, from)
+    }
+
+    queue.finish(edit buffer)
+    buffer[to..][..size].copy_from(spare)
   }
 }
 
-// Fills start from its source, and that from its own, until a slot has no source or start is its
-// source. Returns that slot's offset.
-inline fn follow(
-  edit buffer: [u8],
-  edit filled: BitSet,
-  start: Size,
-  slot_count: Size,
-  size: Size,
-  offset_of: fn(Size) -> Size,
-  source_of: fn(Size) -> Size?,
-) -> Size {
-  var to = offset_of(start), next = source_of(start)
-  filled.add(start)
-  while next is some(source) and source != start {
-    next = if source < slot_count { source_of(source) } else { none }
-    from = offset_of(source)
-    copy_block(edit buffer, from, to, size, offset_of(next else source))
-    filled.add(source)
-    to = from
+// The offsets that a block is copied from and to.
+data Move { from: Size, to: Size }
+
+const no_move = Move { from: 0, to: 0 }
+
+// Makes each move a few moves late, so that there's time to fetch its block. The oldest is first.
+type Queue { size: Size, moves: [Move; streams] = [no_move; streams] }
+
+// Makes the oldest move, and meanwhile fetches the next piece of each block that's waiting.
+simd fn Queue.add(edit self, edit buffer: [u8], move: Move) {
+  (Move { from, to }, size) = (@moves[0], @size)
+  for i in 0..streams - 1 { @moves[i] = @moves[i + 1] }
+  @moves[streams - 1] = move
+
+  piece_size = size.ceil_div(streams)
+  var pieces = [0; streams]
+  for i in 0..streams { pieces[i] = @moves[i].from + (streams - 1 - i) * piece_size }
+  buffer.prefetch(@moves[0].from + size - 1)
+
+  steps = if from == to { 0 } else { size / (streams * line_size) }
+  for step in 0..steps {
+    for i in 0..streams {
+      buffer.prefetch(pieces[i] + step * line_size)
+      at = (step * streams + i) * line_size
+      copy_line(edit buffer, from + at, to + at)
+    }
   }
 
-  to
-}
+  for at in steps * line_size..piece_size by line_size {
+    for i in 0..streams { buffer.prefetch(pieces[i] + at) }
+  }
 
-// A core spends most of a move waiting for memory, so it asks for the upcoming block as it goes.
-simd fn copy_block(edit buffer: [u8], from: Size, to: Size, size: Size, upcoming: Size) {
-  require from + size <= buffer.size, to + size <= buffer.size
-
-  buffer.prefetch(upcoming + size - 1)
+  if from == to { return }
   if size < line_size { return buffer.copy_items(from, to, size) }
 
-  for line in 0..size / line_size {
-    buffer.prefetch(upcoming + line * line_size)
-    copy_line(edit buffer, from + line * line_size, to + line * line_size)
+  // The last line may overlap the one before it.
+  for next in steps * streams * line_size..size by line_size {
+    at = min(next, size - line_size)
+    copy_line(edit buffer, from + at, to + at)
   }
+}
 
-  copy_line(edit buffer, from + size - line_size, to + size - line_size)
+fn Queue.finish(edit self, edit buffer: [u8]) {
+  for _ in 0..streams { @add(edit buffer, no_move) }
 }
 
 inline fn copy_line(edit buffer: [u8], from: Size, to: Size) {

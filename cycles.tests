@@ -40,3 +40,18 @@ test "any mix of chains, cycles and unused slots" (seed: u32) {
     expect buffer.chunk(slot, 5)[3..] == before.chunk(slot, 5)[3..]
   }
 }
+
+test "blocks on both sides of a cache line, and of a line for each stream" {
+  size = each(1, 63, 64, 65, 511, 512, 513, 1100)
+
+  // These are a cycle that's longer than the queue, a short one and a chain.
+  sources: List<Size> = [1, 2, 3, 4, 5, 6, 7, 8, 9, 10, 0, 12, 11, 14, 15]
+  before = plain.noise(16 * (size + 1))
+  var buffer = copy before, expected = copy before
+  move_blocks(edit buffer, sources.size, size, slot => slot * (size + 1), slot => sources[slot])
+  for slot, source in sources {
+    expected.chunk(slot, size + 1)[..size].copy_from(before.chunk(source, size + 1)[..size])
+  }
+
+  expect buffer == expected
+}

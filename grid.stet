@@ -25,7 +25,11 @@ pub const parts = 4
 // The number that stands for the held blocks, after those of the regions.
 pub const held_area = 2 * quarters
 
-// Larger blocks would move no faster.
+// A tile's bytes are overwritten a few tiles after they're read, and with tiles of this size
+// they're still in the second-level cache. But blocks outside these bounds move more slowly, or no
+// faster.
+const good_tile_size = 128 * 1024
+const min_block_size = 1536
 const max_block_size = 32 * 1024
 
 // The number of tile lengths that are tried, to find one that leaves short ragged ends.
@@ -38,9 +42,11 @@ pub data Link { channel: Size, track: Size }
 
 pub data RaggedEnd { start: Size, frames: Size }
 
-// Where a block of a channel is parked. The area is a region or held_area, and the offset is within
-// one part's share of it.
-pub data Spot { channel: Size, area: Size, offset: Size }
+// The round counts from the start of the part.
+pub data Tile { part: Size, round: Size, quarter: Size }
+
+// Where a block of a channel is parked, within one part's share of a region or of the held blocks.
+pub data Spot { channel: Size, offset: Size }
 
 // A lane that has kept samples. Its number counts from the start of the planar recording.
 data Lane { number: Size, channel: Size }
@@ -49,7 +55,8 @@ data Lane { number: Size, channel: Size }
 pub data Region {
   first_lane: Size,
   lane_count: Size,
-  lanes: List<Lane>,  // These are in the order of their quarters.
+  lanes: List<Lane>,           // These are in the order of their quarters.
+  quarter_bounds: List<Size>,  // Where each quarter's lanes begin in that list, and its end.
   stride: Size,
   rounds_start: Size,  // The offset in the buffer where the first part's bytes begin.
   lag: Size,           // The number of slots that the blocks stay behind, to keep off unread tiles.
@@ -82,7 +89,9 @@ pub fn Grid.new(
 
   // A quarter may start up to three quarters of a frame late, and its tiles can't leave its region.
   part_frames = max(planar.frames - (quarters - 1), 0) / quarters / parts
-  longest = min(tile_size / interleaved.frame_size(), max_block_size / planar.sample.width)
+  covered = interleaved.frame_size() / planar.sample.width
+  block_size = (good_tile_size / covered).clamp(min_block_size, max_block_size)
+  longest = min(block_size / planar.sample.width, tile_size / interleaved.frame_size())
   tile_frames = tile_length(part_frames, max(longest, 1))
   part_rounds = part_frames / tile_frames
   var grid = Grid { interleaved, planar, links, tile_frames, part_rounds, regions: [] }
@@ -91,7 +100,6 @@ pub fn Grid.new(
   var channels = List<Size?>.filled(planar.channels, none)
   for link in grid.links { channels[link.track] = link.channel }
 
-  covered = interleaved.frame_size() / planar.sample.width
   for _ in 0..quarters { grid.add_region(covered, channels) }
   for _ in 0..quarters { grid.add_region(max(planar.channels - covered, 0), channels) }
   grid
@@ -117,12 +125,14 @@ fn Grid.add_region(edit self, lane_count: Size, channels: [Size?]) {
     none => (0, 0)
   }
 
-  var lanes = List<Lane>()
+  var lanes = List<Lane>(), quarter_bounds: List<Size> = [0]
   for quarter in 0..quarters {
     first = first_lane + (quarter - first_lane).floor_mod(quarters)
     for lane in first..min(first_lane + lane_count, quarters * channels.size) by quarters {
       if channels[lane / quarters] is some(channel) { lanes.push(Lane { number: lane, channel }) }
     }
+
+    quarter_bounds.push(lanes.size)
   }
 
   // Each lane's leftover samples put the slots after them a little further ahead of the tiles.
@@ -132,7 +142,7 @@ fn Grid.add_region(edit self, lane_count: Size, channels: [Size?]) {
   drift = (max(stride - 1, 0) * leftover).ceil_div(@tile_frames)
 
   // These blocks are parked before the round has finished with this region's own tile.
-  early = if has_tiles { lanes.count(lane => lane.number % quarters <= number) } else { 0 }
+  early = if has_tiles { quarter_bounds[number + 1] } else { 0 }
 
   start = @lane_start(first_lane)
   rounds_start = if has_tiles { @quarter_start(number) * @interleaved.frame_size() } else { start }
@@ -142,6 +152,7 @@ fn Grid.add_region(edit self, lane_count: Size, channels: [Size?]) {
     first_lane,
     lane_count,
     lanes,
+    quarter_bounds,
     stride,
     rounds_start,
     lag,
@@ -213,24 +224,33 @@ pub fn Grid.parked_slot_of(self, region: Region, positions: [Size?], planar: Siz
   @parked_slot(region, planar % @rounds() * region.stride + position)
 }
 
-// Fills spots with those of a tile's blocks. The round counts from the start of the part.
-pub fn Grid.find_spots(self, part: Size, round: Size, quarter: Size, edit spots: List<Spot>) {
-  spots.clear()
-  for area, region in @regions {
-    part_start = region.rounds_start - @start(region) + part * @part_size(region)
-    first = region.lanes.partition_point(lane => lane.number % quarters < quarter)
-    for position in first..region.lanes.size {
-      Lane { number, channel } = region.lanes[position]
-      if number % quarters != quarter { break }
+// Fills spots with those of a tile's blocks. It has a list for each region, and then held_area's.
+pub fn Grid.find_spots(self, tile: Tile, edit spots: [List<Spot>]) {
+  for edit list in spots { list.clear() }
 
-      turn = round * region.stride + position
-      if turn < region.held {
-        offset = (region.first_held + turn) * @block_size()
-        spots.push(Spot { channel, area: held_area, offset })
+  size = @block_size()
+  for area, region in @regions {
+    (first, end) = (region.quarter_bounds[tile.quarter], region.quarter_bounds[tile.quarter + 1])
+    part_start = region.rounds_start - @start(region) + tile.part * @part_size(region)
+
+    // Each pass takes as many blocks as lie side by side.
+    var position = first
+    while position < end {
+      turn = tile.round * region.stride + position
+      slot = tile.part * @part_rounds * region.stride + turn - region.lag
+      (in_area, offset, room) = if turn < region.held {
+        (held_area, (region.first_held + turn) * size, region.held - turn)
       } else {
-        slot = part * @part_rounds * region.stride + turn - region.lag
-        spots.push(Spot { channel, area, offset: @slot_offset(region, slot) - part_start })
+        (area, @slot_offset(region, slot) - part_start, @rounds() - slot % @rounds())
       }
+
+      lanes = region.lanes[position..end].first_items(room)
+      edit list = spots[in_area]
+      for i, lane in lanes {
+        list.push(Spot { channel: lane.channel, offset: offset + i * size })
+      }
+
+      position += lanes.size
     }
   }
 }

@@ -1,28 +1,16 @@
-// Turns all the tiles of an interleaved recording into parked blocks, or back, on several cores.
+// Shares the tiles of a recording out among cores, and lends each the ranges that it works in.
 // grid.stet explains the terms.
 //
-// A part works in a range of each region. A list can't hold ranges that are edited, so they're
-// passed one by one: a to d have the tiles, and e to h are the rest of a larger planar recording.
+// A list can't hold ranges that are edited, so they're named one by one: a to d are the regions
+// that have tiles, and e to h are the rest of a larger planar recording.
 
 import parallel
-import ./grid { Grid, Spot, parts, quarters }
-import ./recordings { Recording }
-import ./samples
-import ./transpose { transpose }
+import ./grid { Grid, Tile, parts, quarters }
+import ./strips { Scratch }
 
 pub type Direction = separating | interleaving
 
-// A tile goes through the scratch area in strips of about this size, which the first-level cache
-// holds.
-const strip_size = 12 * 1024
-
-// A strip has a multiple of this many frames, to fill whole vectors.
-const frame_group = 16
-
-// What a part needs for the tile that it's working on. rows has a strip, with a row for each
-// channel.
-type Scratch { rows: List<u8>, spots: List<Spot> }
-
+// Turns every tile into parked blocks, or back.
 pub fn convert(edit buffer: [u8], edit held: [u8], grid: Grid, direction: Direction) {
   starts: List<Int> = grid.regions.map(region => region.rounds_start)
   sizes = grid.regions.map(region => grid.part_size(region))
@@ -32,19 +20,30 @@ pub fn convert(edit buffer: [u8], edit held: [u8], grid: Grid, direction: Direct
     rest_starts = starts[4..].map(start => start - starts[4]) + [rest.size]
     cut_in_four(edit rest, rest_starts, (edit e, edit f, edit g, edit h, edit _) => {
       parallel.each_index(parts, part => {
+        edit e_part = e.chunk(part, e_size)
+        edit f_part = f.chunk(part, f_size)
+        edit g_part = g.chunk(part, g_size)
+        edit h_part = h.chunk(part, h_size)
+        edit held_part = held.chunk(part, held_size)
         convert_part(
           edit a.chunk(part, size),
           edit b.chunk(part, size),
           edit c.chunk(part, size),
           edit d.chunk(part, size),
-          edit e.chunk(part, e_size),
-          edit f.chunk(part, f_size),
-          edit g.chunk(part, g_size),
-          edit h.chunk(part, h_size),
-          edit held.chunk(part, held_size),
           grid,
           part,
           direction,
+          (area, use) => {
+            edit bytes = match area {
+              4 => e_part
+              5 => f_part
+              6 => g_part
+              7 => h_part
+              else => held_part
+            }
+
+            use(edit bytes)
+          },
         )
       })
     })
@@ -68,142 +67,67 @@ inline fn cut_in_four(
 }
 
 // Separating goes forward, so blocks only overwrite tiles that have been read. Interleaving goes
-// backward, so tiles only overwrite blocks that have been read.
+// backward, so tiles only overwrite blocks that have been read. lend lends the areas after d.
 fn convert_part(
   edit a: [u8],
   edit b: [u8],
   edit c: [u8],
   edit d: [u8],
-  edit e: [u8],
-  edit f: [u8],
-  edit g: [u8],
-  edit h: [u8],
-  edit held: [u8],
   grid: Grid,
   part: Size,
   direction: Direction,
+  lend: fn(Size, fn(edit [u8])),
 ) {
-  frame_size = grid.interleaved.frame_size()
-  strip_frames = min(max(strip_size / frame_size, 1).round_up(frame_group), grid.tile_frames)
-  var scratch = Scratch { rows: List.filled(strip_frames * frame_size, 0), spots: [] }
+  var scratch = Scratch(grid)
   tiles = grid.part_rounds * quarters
   for step in 0..tiles {
-    tile = if direction == :separating { step } else { tiles - 1 - step }
-    (round, quarter) = (tile / quarters, tile % quarters)
-    grid.find_spots(part, round, quarter, edit scratch.spots)
-    at = round * grid.tile_size()
-    match quarter {
-      0 => convert_tile(
-        edit a[at..],
-        edit a[..at],
-        edit b,
-        edit c,
-        edit d,
-        edit e,
-        edit f,
-        edit g,
-        edit h,
-        edit held,
-        edit scratch,
-        grid,
-        direction,
-      )
-      1 => convert_tile(
-        edit b[at..],
-        edit a,
-        edit b[..at],
-        edit c,
-        edit d,
-        edit e,
-        edit f,
-        edit g,
-        edit h,
-        edit held,
-        edit scratch,
-        grid,
-        direction,
-      )
-      2 => convert_tile(
-        edit c[at..],
-        edit a,
-        edit b,
-        edit c[..at],
-        edit d,
-        edit e,
-        edit f,
-        edit g,
-        edit h,
-        edit held,
-        edit scratch,
-        grid,
-        direction,
-      )
-      else => convert_tile(
-        edit d[at..],
-        edit a,
-        edit b,
-        edit c,
-        edit d[..at],
-        edit e,
-        edit f,
-        edit g,
-        edit h,
-        edit held,
-        edit scratch,
-        grid,
-        direction,
-      )
+    number = if direction == :separating { step } else { tiles - 1 - step }
+    tile = Tile { part, round: number / quarters, quarter: number % quarters }
+    match tile.quarter {
+      0 => convert_tile(edit a, edit b, edit c, edit d, edit scratch, grid, tile, direction, lend)
+      1 => convert_tile(edit b, edit c, edit d, edit a, edit scratch, grid, tile, direction, lend)
+      2 => convert_tile(edit c, edit d, edit a, edit b, edit scratch, grid, tile, direction, lend)
+      else =>
+        convert_tile(edit d, edit a, edit b, edit c, edit scratch, grid, tile, direction, lend)
     }
   }
 }
 
-// The tile is at the start of frames.
-simd fn convert_tile(
-  edit frames: [u8],
-  edit a: [u8],
-  edit b: [u8],
-  edit c: [u8],
-  edit d: [u8],
-  edit e: [u8],
-  edit f: [u8],
-  edit g: [u8],
-  edit h: [u8],
-  edit held: [u8],
+// The tile is in own, and its blocks there come before it. x, y and z are the next three regions,
+// going around.
+fn convert_tile(
+  edit own: [u8],
+  edit x: [u8],
+  edit y: [u8],
+  edit z: [u8],
   edit scratch: Scratch,
   grid: Grid,
+  tile: Tile,
   direction: Direction,
+  lend: fn(Size, fn(edit [u8])),
 ) {
-  Recording { sample, channels, .. } = grid.interleaved
-  planar = grid.planar.sample
-  frame_size = grid.interleaved.frame_size()
-  strip_frames = scratch.rows.size / frame_size
-  for start in 0..grid.tile_frames by strip_frames {
-    count = min(strip_frames, grid.tile_frames - start)
-    edit strip = frames[start * frame_size..][..count * frame_size]
-    edit rows = scratch.rows[..strip.size]
-    if direction == :separating { transpose(strip, edit rows, count, channels, sample.width) }
-
-    for spot in scratch.spots {
-      edit area = match spot.area {
-        0 => a
-        1 => b
-        2 => c
-        3 => d
-        4 => e
-        5 => f
-        6 => g
-        7 => h
-        else => held
+  own.edit_split(tile.round * grid.tile_size(), (edit before, edit frames) => match direction {
+    :separating => strips.separate(frames, edit scratch, grid, tile, (area, use) => {
+      if area >= quarters { return lend(area, use) }
+      edit bytes = match (area - tile.quarter).floor_mod(quarters) {
+        0 => before
+        1 => x
+        2 => y
+        else => z
       }
 
-      edit piece = area[spot.offset + start * planar.width..][..count * planar.width]
-      edit row = rows.chunk(spot.channel, count * sample.width)
-      match direction {
-        :separating => samples.resize(row, sample, edit piece, planar)
-        :interleaving => samples.resize(piece, planar, edit row, sample)
-      }
-    }
-
-    if direction == :interleaving { transpose(rows, edit strip, channels, count, sample.width) }
-  }
+      use(edit bytes)
+    })
+    :interleaving => strips.interleave(
+      edit frames,
+      before,
+      edit scratch,
+      grid,
+      tile,
+      (area, use) => {
+        if area >= quarters { return lend(area, (edit bytes) => use(bytes)) }
+        use([before[..], x[..], y[..], z[..]][(area - tile.quarter).floor_mod(quarters)])
+      },
+    )
+  })
 }

@@ -1,5 +1,7 @@
 // The kinds of sample, and copying a run of them to another width.
 
+import ./fetch { Upcoming, line_size }
+
 // All are little-endian, and the integers are signed. The width is in bytes.
 pub table Sample | width: Width | is_float: Bool {
   int16          | 2            | false
@@ -12,46 +14,121 @@ pub table Sample | width: Width | is_float: Bool {
 pub type Width = Int where 2 <= it <= 8
 pub type IntWidth = Int where 2 <= it <= 4
 
+// The number of samples in a vector.
+pub const group_size = 16
+
+// The offsets where a run of samples is read and written.
+pub data Run { from: Int, to: Int }
+
 // Fills target with the samples in source, at another width or the same one.
 pub fn resize(source: [u8], from: Sample, edit target: [u8], to: Sample) {
-  require from.is_float == to.is_float
   require source.size * to.width == target.size * from.width
 
-  if from == to { target.copy_from(source) } else { change_width(source, from, edit target, to) }
+  resize_runs(
+    source,
+    from,
+    edit target,
+    to,
+    source.size / from.width,
+    1,
+    fetch.nothing(),
+    _ => Run { from: 0, to: 0 },
+  )
 }
 
-// Each arm passes its widths as literals, so that it gets vector code of its own.
-simd fn change_width(source: [u8], from: Sample, edit target: [u8], to: Sample) {
-  match (from, to) {
-    (:int16, :int24) => resize_ints(source, 2, edit target, 3)
-    (:int16, :int32) => resize_ints(source, 2, edit target, 4)
-    (:int24, :int16) => resize_ints(source, 3, edit target, 2)
-    (:int24, :int32) => resize_ints(source, 3, edit target, 4)
-    (:int32, :int16) => resize_ints(source, 4, edit target, 2)
-    (:int32, :int24) => resize_ints(source, 4, edit target, 3)
-    (:float32, :float64) => for i in 0..source.size / 4 {
+// Does that for several runs of one length, and meanwhile fetches the upcoming bytes. Each arm
+// passes its widths as literals, so that it gets vector code of its own.
+pub simd fn resize_runs(
+  source: [u8],
+  from: Sample,
+  edit target: [u8],
+  to: Sample,
+  length: Size,
+  runs: Size,
+  upcoming: Upcoming,
+  run_at: fn(Size) -> Run,
+) {
+  require from.is_float == to.is_float
+
+  match (from.width, to.width) {
+    _ if from == to =>
+      each_run(source, 1, edit target, 1, length * from.width, runs, upcoming, run_at)
+    (2, 3) => each_run(source, 2, edit target, 3, length, runs, upcoming, run_at)
+    (2, 4) => each_run(source, 2, edit target, 4, length, runs, upcoming, run_at)
+    (3, 2) => each_run(source, 3, edit target, 2, length, runs, upcoming, run_at)
+    (3, 4) => each_run(source, 3, edit target, 4, length, runs, upcoming, run_at)
+    (4, 2) => each_run(source, 4, edit target, 2, length, runs, upcoming, run_at)
+    (4, 3) => each_run(source, 4, edit target, 3, length, runs, upcoming, run_at)
+    (4, 8) => each_run(source, 4, edit target, 8, length, runs, upcoming, run_at)
+    (8, 4) => each_run(source, 8, edit target, 4, length, runs, upcoming, run_at)
+    else => panic("no two samples of one kind have these widths")
+  }
+}
+
+// Samples that keep their width are copied as bytes, which have a width of 1.
+type ItemWidth = Int where 1 <= it <= 8
+
+inline fn each_run(
+  source: [u8],
+  from: ItemWidth,
+  edit target: [u8],
+  to: ItemWidth,
+  length: Size,
+  runs: Size,
+  upcoming: Upcoming,
+  run_at: fn(Size) -> Run,
+) {
+  group = if from == 1 { line_size } else { group_size }
+  groups = length.ceil_div(group)
+  var pacer = upcoming.pacer(runs * groups)
+  for number in 0..runs {
+    run = run_at(number)
+    input = source[run.from..run.from + length * from]
+    edit output = target[run.to..run.to + length * to]
+    if length < group {
+      pacer.step()
+      resize_each(input, from, edit output, to)
+      continue
+    }
+
+    for i in 0..groups - 1 {
+      pacer.step()
+      resize_group(input.chunk(i, group * from), from, edit output.chunk(i, group * to), to)
+    }
+
+    // The last group may overlap the one before it, and write some samples a second time.
+    pacer.step()
+    resize_group(input[(length - group) * from..], from, edit output[(length - group) * to..], to)
+  }
+
+  pacer.finish()
+}
+
+inline fn resize_group(source: [u8], from: ItemWidth, edit target: [u8], to: ItemWidth) {
+  if from == 1 {
+    var line = [u8(0); line_size]
+    for k in 0..line_size { line[k] = source[k] }
+    for k in 0..line_size { target[k] = line[k] }
+  } else if from == 8 or to == 8 {
+    resize_each(source, from, edit target, to)
+  } else {
+    var group = load_group(source, from)
+    for k in 0..group_size { group[k] = resize_int(group[k], from, to) }
+    store_group(edit target, to, group)
+  }
+}
+
+inline fn resize_each(source: [u8], from: ItemWidth, edit target: [u8], to: ItemWidth) {
+  if from == 1 { return target.copy_from(source) }
+
+  for i in 0..source.size / from {
+    if to == 8 {
       target.store_le64(i * 8, widen_float(source.load_le32(i * 4)))
-    }
-    (:float64, :float32) => for i in 0..source.size / 8 {
+    } else if from == 8 {
       target.store_le32(i * 4, narrow_float(source.load_le64(i * 8)))
+    } else {
+      store(edit target, i * to, to, resize_int(load(source, i * from, from), from, to))
     }
-    else => panic("the samples are of one kind and of different widths")
-  }
-}
-
-inline fn resize_ints(source: [u8], from: IntWidth, edit target: [u8], to: IntWidth) {
-  count = source.size / from
-  for group in 0..count / 8 {
-    input = source.chunk(group, 8 * from)
-    edit output = target.chunk(group, 8 * to)
-    var row = [u32(0); 8]
-    for k in 0..8 { row[k] = load(input, k * from, from) }
-    for k in 0..8 { row[k] = resize_int(row[k], from, to) }
-    for k in 0..8 { store(edit output, k * to, to, row[k]) }
-  }
-
-  for i in count / 8 * 8..count {
-    store(edit target, i * to, to, resize_int(load(source, i * from, from), from, to))
   }
 }
 
@@ -130,4 +207,37 @@ pub inline fn store(edit bytes: [u8], at: Size, width: IntWidth, bits: u32) {
 
   if width == 4 { bytes.store_le32(at, bits) } else { bytes.store_le16(at, u16.wrap(bits)) }
   if width == 3 { bytes[at + 2] = u8.wrap(bits >> 16) }
+}
+
+// Reads a group of samples into the low bytes of u32s. Their other bytes have no meaning.
+pub inline fn load_group(bytes: [u8], width: IntWidth) -> [u32; group_size] {
+  require bytes.size == group_size * width
+
+  var group = [u32(0); group_size]
+  if width == 3 {
+    // Two loads that overlap cover the 48 bytes, and one shuffle spreads them out.
+    var halves = [u8(0); 64], spread = [u8(0); 64]
+    for k in 0..32 { halves[k] = bytes[k] }
+    for k in 0..32 { halves[32 + k] = bytes[16 + k] }
+    for k in 0..64 { spread[k] = halves[k / 4 * 3 + min(k % 4, 2) + k / 32 * 16] }
+    for k in 0..group_size { group[k] = spread.load_le32(k * 4) }
+  } else {
+    for k in 0..group_size { group[k] = load(bytes, k * width, width) }
+  }
+
+  group
+}
+
+pub inline fn store_group(edit bytes: [u8], width: IntWidth, group: [u32; group_size]) {
+  require bytes.size == group_size * width
+
+  if width == 3 {
+    // Written this way, it takes one shuffle and not two.
+    var spread = [u8(0); 64], packed = [u8(0); 64]
+    for k in 0..group_size { spread.store_le32(k * 4, group[k]) }
+    for k in 0..64 { packed[k] = spread[(k / 3 * 4 + k % 3) % 64] }
+    for k in 0..48 { bytes[k] = packed[k] }
+  } else {
+    for k in 0..group_size { store(edit bytes, k * width, width, group[k]) }
+  }
 }

@@ -71,3 +71,11 @@ test "tracks that are larger than the interleaved recording" {
   expect_separated(narrow, wide, 12, [9, 0, 10, 4, 3, 1, 2, 8, 6, 11, 7], frames, 3)
   expect_interleaved(wide, narrow, 13, [9, 0, 10, 4, 3, 1, 2, 8, 6, 11, 7, 12], frames, 3)
 }
+
+// A strip of 100 channels has 48 frames here, so these tiles end in strips of different lengths.
+test "tiles of several strips" {
+  keep = List.filled_by(93, track => Size(track * 37 % 100))
+  tile_frames = each(50, 85, 96)
+  expect_separated(:int24, :int32, 100, keep, 16 * tile_frames + 6, tile_frames)
+  expect_interleaved(:int24, :int24, 100, keep, 16 * tile_frames + 6, tile_frames)
+}

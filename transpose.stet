@@ -1,57 +1,97 @@
 // Transposes a small matrix of samples into another buffer. With a row for each frame, that
 // separates the channels, and with a row for each channel, it interleaves them.
 
-import ./samples { IntWidth, Width, load, store }
+import ./fetch { Upcoming }
+import ./few_channels
+import ./samples { IntWidth, Width, group_size, load, load_group, store, store_group }
 
-// The side of a square that's transposed in vector registers.
-const side = 8
+// Squares are transposed in vector registers. Their side is a group of samples, or else this.
+const small_side = 8
 
-// Squares are visited in strips of this many rows, so that each cache line is finished with while
+// Squares are visited in bands of this many rows, so that each cache line is finished with while
 // it's still in the first-level cache.
-const strip_rows = 64
+const band_rows = 64
 
 // The number of samples that are copied from one channel before going on to the next.
 const run_length = 512
 
-pub fn transpose(source: [u8], edit target: [u8], rows: Size, columns: Size, width: Width) {
+// It fetches the upcoming bytes as it goes.
+pub fn transpose(
+  source: [u8],
+  edit target: [u8],
+  rows: Size,
+  columns: Size,
+  width: Width,
+  upcoming: Upcoming = fetch.nothing(),
+) {
   require source.size == rows * columns * width, target.size == source.size
 
-  if width <= 4 and rows >= side and columns >= side {
-    by_squares(source, edit target, rows, columns, width)
+  if width <= 4 and rows >= small_side and columns >= small_side {
+    by_squares(source, edit target, rows, columns, width, upcoming)
+  } else if width <= 4 and rows >= group_size and columns >= 2 {
+    few_channels.split(source, edit target, columns, width, upcoming)
+  } else if width <= 4 and columns >= group_size and rows >= 2 {
+    few_channels.join(source, edit target, rows, width, upcoming)
   } else {
-    by_runs(source, edit target, rows, columns, width)
+    by_runs(source, edit target, rows, columns, width, upcoming)
   }
 }
 
-// Each arm passes its width as a literal, so that it gets vector code of its own.
-simd fn by_squares(source: [u8], edit target: [u8], rows: Size, columns: Size, width: IntWidth) {
-  match width {
-    2 => each_square(source, edit target, rows, columns, 2)
-    3 => each_square(source, edit target, rows, columns, 3)
-    else => each_square(source, edit target, rows, columns, 4)
+// Each arm passes its side and width as literals, so that it gets vector code of its own.
+simd fn by_squares(
+  source: [u8],
+  edit target: [u8],
+  rows: Size,
+  columns: Size,
+  width: IntWidth,
+  upcoming: Upcoming,
+) {
+  match (min(rows, columns) >= group_size, width) {
+    (true, 2) => each_square(source, edit target, rows, columns, group_size, 2, upcoming)
+    (true, 3) => each_square(source, edit target, rows, columns, group_size, 3, upcoming)
+    (true, _) => each_square(source, edit target, rows, columns, group_size, 4, upcoming)
+    (false, 2) => each_square(source, edit target, rows, columns, small_side, 2, upcoming)
+    (false, 3) => each_square(source, edit target, rows, columns, small_side, 3, upcoming)
+    (false, _) => each_square(source, edit target, rows, columns, small_side, 4, upcoming)
   }
 }
 
-inline fn each_square(source: [u8], edit target: [u8], rows: Size, columns: Size, width: IntWidth) {
-  require rows >= side, columns >= side
+inline fn each_square(
+  source: [u8],
+  edit target: [u8],
+  rows: Size,
+  columns: Size,
+  side: Size,
+  width: IntWidth,
+  upcoming: Upcoming,
+) {
+  require side > 0, rows >= side, columns >= side
 
   from_stride: Size = columns * width
   to_stride: Size = rows * width
-  for strip in 0..rows by strip_rows {
+  var pacer = upcoming.pacer(rows.ceil_div(side) * columns.ceil_div(side))
+  for band in 0..rows by band_rows {
     for next_column in 0..columns by side {
       // A square at the edge overlaps the one before it, and writes some samples a second time.
       column = min(next_column, columns - side)
-      for next_row in strip..min(strip + strip_rows, rows) by side {
+      for next_row in band..min(band + band_rows, rows) by side {
         row = min(next_row, rows - side)
         from = source[row * from_stride + column * width..]
         edit to = target[column * to_stride + row * width..]
-        transpose_square(from, from_stride, edit to, to_stride, width)
+        pacer.step()
+        if side == small_side {
+          small_square(from, from_stride, edit to, to_stride, width)
+        } else {
+          large_square(from, from_stride, edit to, to_stride, width)
+        }
       }
     }
   }
+
+  pacer.finish()
 }
 
-inline fn transpose_square(
+inline fn large_square(
   from: [u8],
   from_stride: Size,
   edit to: [u8],
@@ -59,29 +99,61 @@ inline fn transpose_square(
   width: IntWidth,
 ) {
   // These two tests stand in for one on every row.
-  require (side - 1) * from_stride + side * width <= from.size
-  require (side - 1) * to_stride + side * width <= to.size
+  require (group_size - 1) * from_stride + group_size * width <= from.size
+  require (group_size - 1) * to_stride + group_size * width <= to.size
 
-  var square = [[u32(0); side]; side], turned = [[u32(0); side]; side]
-  for row in 0..side {
-    line = from[row * from_stride..][..side * width]
-    for k in 0..side { square[row][k] = load(line, k * width, width) }
+  var square = [[u32(0); group_size]; group_size], turned = [[u32(0); group_size]; group_size]
+  for row in 0..group_size {
+    square[row] = load_group(from[row * from_stride..][..group_size * width], width)
   }
 
-  for row in 0..side {
-    for k in 0..side { turned[row][k] = square[k][row] }
+  for row in 0..group_size {
+    for k in 0..group_size { turned[row][k] = square[k][row] }
   }
 
-  for row in 0..side {
-    edit line = to[row * to_stride..][..side * width]
-    for k in 0..side { store(edit line, k * width, width, turned[row][k]) }
+  for row in 0..group_size {
+    store_group(edit to[row * to_stride..][..group_size * width], width, turned[row])
+  }
+}
+
+inline fn small_square(
+  from: [u8],
+  from_stride: Size,
+  edit to: [u8],
+  to_stride: Size,
+  width: IntWidth,
+) {
+  require (small_side - 1) * from_stride + small_side * width <= from.size
+  require (small_side - 1) * to_stride + small_side * width <= to.size
+
+  var square = [[u32(0); small_side]; small_side], turned = [[u32(0); small_side]; small_side]
+  for row in 0..small_side {
+    line = from[row * from_stride..][..small_side * width]
+    for k in 0..small_side { square[row][k] = load(line, k * width, width) }
+  }
+
+  for row in 0..small_side {
+    for k in 0..small_side { turned[row][k] = square[k][row] }
+  }
+
+  for row in 0..small_side {
+    edit line = to[row * to_stride..][..small_side * width]
+    for k in 0..small_side { store(edit line, k * width, width, turned[row][k]) }
   }
 }
 
 // Copies a sample at a time, along whichever side of the matrix is longer.
-fn by_runs(source: [u8], edit target: [u8], rows: Size, columns: Size, width: Width) {
+fn by_runs(
+  source: [u8],
+  edit target: [u8],
+  rows: Size,
+  columns: Size,
+  width: Width,
+  upcoming: Upcoming,
+) {
   is_tall = rows >= columns
   length = max(rows, columns)
+  var pacer = upcoming.pacer(length.ceil_div(run_length) * min(rows, columns))
   for start in 0..length by run_length {
     for line in 0..min(rows, columns) {
       (row, column) = if is_tall { (start, line) } else { (line, start) }
@@ -94,6 +166,7 @@ fn by_runs(source: [u8], edit target: [u8], rows: Size, columns: Size, width: Wi
       from = source[(row * columns + column) * width..]
       edit to = target[(column * rows + row) * width..]
       count = min(run_length, length - start)
+      pacer.step()
       match width {
         2 => copy_run(from, from_stride, edit to, to_stride, count, 2)
         3 => copy_run(from, from_stride, edit to, to_stride, count, 3)
@@ -103,6 +176,8 @@ fn by_runs(source: [u8], edit target: [u8], rows: Size, columns: Size, width: Wi
       }
     }
   }
+
+  pacer.finish()
 }
 
 inline fn copy_run(

@@ -17,8 +17,15 @@ test "two frames of three channels become three tracks" {
   expect target == "a1a2b1b2c1c2".bytes
 }
 
-test "sizes on both sides of a square and a strip" {
-  expect_transposed(each(0, 1, 7, 8, 9, 64, 67), each(1, 2, 7, 8, 13, 16), each(2, 3, 4, 8))
+test "sizes on both sides of a square and a band" {
+  rows = each(0, 1, 7, 8, 9, 15, 16, 17, 64, 67)
+  expect_transposed(rows, each(1, 2, 7, 8, 13, 16, 35), each(2, 3, 4, 8))
+}
+
+test "each small number of channels, both ways" {
+  (channels, frames, width) = (each(2..8), each(15, 16, 17, 48, 53), each(2, 3, 4))
+  expect_transposed(frames, channels, width)
+  expect_transposed(channels, frames, width)
 }
 
 test "matrices that are longer than a run" {

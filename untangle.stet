@@ -23,12 +23,11 @@ pub type Recording = recordings.Recording
 pub type Step = steps.Step
 pub type Action = steps.Action
 
-// The number of bytes that a job works on at a time.
+// The most bytes that a job works on at a time.
 pub type TileSize = Size where it > 0
 
-// A tile's bytes are overwritten a few tiles later, when they should still be in a core's
-// second-level cache.
-pub const default_tile_size = 256 * 1024
+// A tile and its transposed copy fit together in a core's second-level cache.
+pub const default_tile_size = 512 * 1024
 
 pub type PlanError =
   | no_channel_kept
