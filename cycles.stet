@@ -1,4 +1,4 @@
-// Rearranges blocks of a buffer, with one spare block and two bits for each slot.
+// Rearranges blocks of a buffer, with one spare block and up to two bits for each slot.
 
 import bitset { BitSet }
 import ./fetch { line_size, streams }
@@ -38,8 +38,32 @@ pub fn move_blocks(
 
   queue.finish(edit buffer)
 
-  // The slots that are left form cycles, and each is opened by setting its first block aside.
-  var spare = List<u8>()
+  // The slots that are left form cycles.
+  move_cycles(edit buffer, slot_count, size, offset_of, source_of, filled)
+}
+
+// Does the same when each of the slots is the source of one of them. There are only cycles then, so
+// it saves the search for chains, and a bit for each slot.
+pub fn permute_blocks(
+  edit buffer: [u8],
+  slot_count: Size,
+  size: Size,
+  offset_of: fn(Size) -> Size,
+  source_of: fn(Size) -> Size?,
+) {
+  move_cycles(edit buffer, slot_count, size, offset_of, source_of, BitSet.new())
+}
+
+// Each cycle is opened by setting its first block aside.
+fn move_cycles(
+  edit buffer: [u8],
+  slot_count: Size,
+  size: Size,
+  offset_of: fn(Size) -> Size,
+  source_of: fn(Size) -> Size?,
+  take filled: BitSet,
+) {
+  var queue = Queue { size }, spare = List<u8>()
   for start in 0..slot_count {
     if filled.has(start) or source_of(start) is none or source_of(start) == start { continue }
 
@@ -48,7 +72,7 @@ pub fn move_blocks(
     spare.extend(buffer[to..][..size])
     loop {
       source = source_of(slot) else panic("each slot of a cycle has a source")
-      filled.add(slot)
+      if not filled.add(slot) { panic("a block is wanted twice") }
       if source == start { break }
       from = offset_of(source)
       queue.add(edit buffer, Move { from, to })

@@ -55,3 +55,13 @@ test "blocks on both sides of a cache line, and of a line for each stream" {
 
   expect buffer == expected
 }
+
+test "any permutation" (seed: u32) {
+  var rng = random.new(seed)
+  var sources = List.filled_by(rng.below(150), slot => Size(slot))
+  rng.shuffle(edit sources)
+  before = plain.noise(sources.size * 3, seed)
+  var buffer = copy before
+  permute_blocks(edit buffer, sources.size, 3, slot => slot * 3, slot => sources[slot])
+  expect buffer == sources.flat_map(source => copy before.chunk(source, 3))
+}

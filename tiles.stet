@@ -33,13 +33,7 @@ pub fn separate(edit buffer: [u8], from: Recording, to: Recording, keep: [Size],
 
     each_region(edit buffer, grid, (region, edit bytes) => {
       positions = region.positions()
-      cycles.move_blocks(
-        edit bytes,
-        grid.parking_slots(region),
-        size,
-        slot => grid.slot_offset(region, slot),
-        slot => grid.parked_slot_of(region, positions, slot),
-      )
+      move_blocks(edit bytes, grid, region, slot => grid.parked_slot_of(region, positions, slot))
     })
   }
 
@@ -71,13 +65,7 @@ pub fn interleave(
   if grid.part_rounds > 0 {
     size = grid.block_size()
     each_region(edit buffer, grid, (region, edit bytes) => {
-      cycles.move_blocks(
-        edit bytes,
-        grid.parking_slots(region),
-        size,
-        slot => grid.slot_offset(region, slot),
-        slot => grid.planar_slot(region, slot),
-      )
+      move_blocks(edit bytes, grid, region, slot => grid.planar_slot(region, slot))
     })
 
     var held = List.filled(parts * grid.held_size(), u8(0))
@@ -86,6 +74,21 @@ pub fn interleave(
   }
 
   for (end, rows) in ends { write_frames(edit buffer, grid, end, rows) }
+}
+
+fn move_blocks(edit bytes: [u8], grid: Grid, region: Region, source_of: fn(Size) -> Size?) {
+  (slots, size) = (grid.parking_slots(region), grid.block_size())
+  if region.lanes.size == region.lane_count {
+    cycles.permute_blocks(
+      edit bytes,
+      slots,
+      size,
+      slot => grid.slot_offset(region, slot),
+      source_of,
+    )
+  } else {
+    cycles.move_blocks(edit bytes, slots, size, slot => grid.slot_offset(region, slot), source_of)
+  }
 }
 
 // Works on four regions at a time, since each four are of one size.
