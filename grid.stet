@@ -255,15 +255,15 @@ pub fn Grid.find_spots(self, tile: Tile, edit spots: [List<Spot>]) {
   }
 }
 
-// Calls visit with each held block's offset among all the parts' held blocks, and its slot's offset
-// in the buffer.
-pub fn Grid.each_held(self, visit: fn(Size, Size)) {
+// Calls visit with each held block's part, its offset in what that part holds, and its slot's
+// offset in the buffer.
+pub fn Grid.each_held(self, visit: fn(Size, Size, Size)) {
   for part in 0..parts {
     for region in @regions {
       for turn in 0..region.held {
         slot = @parked_slot(region, part * @part_rounds * region.stride + turn)
-        held_offset = part * @held_size() + (region.first_held + turn) * @block_size()
-        visit(held_offset, @start(region) + @slot_offset(region, slot))
+        held_offset = (region.first_held + turn) * @block_size()
+        visit(part, held_offset, @start(region) + @slot_offset(region, slot))
       }
     }
   }

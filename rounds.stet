@@ -11,10 +11,10 @@ import ./strips { Scratch }
 pub type Direction = separating | interleaving
 
 // Turns every tile into parked blocks, or back.
-pub fn convert(edit buffer: [u8], edit held: [u8], grid: Grid, direction: Direction) {
+pub fn convert(edit buffer: [u8], edit held: [List<u8>], grid: Grid, direction: Direction) {
   starts: List<Int> = grid.regions.map(region => region.rounds_start)
   sizes = grid.regions.map(region => grid.part_size(region))
-  (size, held_size) = (sizes[0], grid.held_size())
+  size = sizes[0]
   (e_size, f_size, g_size, h_size) = (sizes[4], sizes[5], sizes[6], sizes[7])
   cut_in_four(edit buffer, starts[..5], (edit a, edit b, edit c, edit d, edit rest) => {
     rest_starts = starts[4..].map(start => start - starts[4]) + [rest.size]
@@ -24,7 +24,7 @@ pub fn convert(edit buffer: [u8], edit held: [u8], grid: Grid, direction: Direct
         edit f_part = f.chunk(part, f_size)
         edit g_part = g.chunk(part, g_size)
         edit h_part = h.chunk(part, h_size)
-        edit held_part = held.chunk(part, held_size)
+        edit held_part = held[part][..]
         convert_part(
           edit a.chunk(part, size),
           edit b.chunk(part, size),

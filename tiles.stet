@@ -27,9 +27,11 @@ pub fn separate(edit buffer: [u8], from: Recording, to: Recording, keep: [Size],
 
   if grid.part_rounds > 0 {
     size = grid.block_size()
-    var held = List.filled(parts * grid.held_size(), u8(0))
+    var held = List.filled_by(parts, _ => List.filled(grid.held_size(), u8(0)))
     rounds.convert(edit buffer, edit held, grid, :separating)
-    grid.each_held((offset, slot) => buffer[slot..][..size].copy_from(held[offset..][..size]))
+    grid.each_held(
+      (part, offset, slot) => buffer[slot..][..size].copy_from(held[part][offset..][..size])
+    )
 
     each_region(edit buffer, grid, (region, edit bytes) => {
       positions = region.positions()
@@ -68,8 +70,10 @@ pub fn interleave(
       move_blocks(edit bytes, grid, region, slot => grid.planar_slot(region, slot))
     })
 
-    var held = List.filled(parts * grid.held_size(), u8(0))
-    grid.each_held((offset, slot) => held[offset..][..size].copy_from(buffer[slot..][..size]))
+    var held = List.filled_by(parts, _ => List.filled(grid.held_size(), u8(0)))
+    grid.each_held(
+      (part, offset, slot) => held[part][offset..][..size].copy_from(buffer[slot..][..size])
+    )
     rounds.convert(edit buffer, edit held, grid, :interleaving)
   }
 
