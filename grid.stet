@@ -109,6 +109,8 @@ pub fn Grid.new(
 // left over pushes the slots ahead of the tiles, so more blocks have to be held, and more kept in
 // the cache.
 fn tile_length(frames: Size, longest: Count) -> Count {
+  if frames < longest { return longest }
+
   var best = longest
   for length in reverse max(longest - lengths_tried, longest - longest / 4)..longest {
     if frames % length < frames % best { best = length }

@@ -171,6 +171,10 @@ fn run_steps(edit buffer: [u8], steps: [Step], keep: [Size], tile_size: TileSize
 
   (from, to) = (steps[0].from, steps[steps.size - 1].to)
   match (from.layout, to.layout) {
+    // One channel lies the same way in both layouts.
+    _ if from.channels == 1 => if from.sample != to.sample {
+      repack.resize(edit buffer, from, to, tile_size)
+    }
     (:interleaved, :planar) if lines_up(from, to) =>
       tiles.separate(edit buffer, from, to, keep, tile_size)
     (:planar, :interleaved) if lines_up(to, from) =>

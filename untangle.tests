@@ -33,6 +33,12 @@ test "every kind of job agrees with the plain version" {
   expect_converted(from, each(Layout.all), keep, after, 24)
 }
 
+test "a single channel only changes its width" {
+  (before, after) = each(plain.sample_pairs())
+  from = Recording { layout: each(Layout.all), sample: before, channels: 1, frames: 53 }
+  expect_converted(from, each(Layout.all), [0], after, 24)
+}
+
 test "a random job agrees with the plain version" (seed: u32, before: Layout, after: Layout) {
   var rng = random.new(seed)
   pairs = plain.sample_pairs()
