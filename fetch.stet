@@ -9,7 +9,8 @@ pub const line_size = 64
 // The number of pages, or of blocks, that are being fetched at any time.
 pub const streams = 8
 
-const page_size = 4096
+const page_bits = 12
+const page_size = 1 << page_bits
 const piece_size = page_size / streams
 const step_size = streams * line_size
 
@@ -65,7 +66,7 @@ pub inline fn Pacer.finish(edit self) {
 // Asks for a line of each stream.
 inline fn Pacer.fetch_lines(edit self) {
   Upcoming { bytes, first_page, page_step, .. } = @upcoming
-  page = first_page + (@position >> 12) * page_step
+  page = first_page + (@position >> page_bits) * page_step
   at = page + (page_size - piece_size) + (@position & (page_size - 1)) / streams
   for stream in 0..streams { bytes.prefetch(at + stream * (page_step - piece_size)) }
   @position += step_size

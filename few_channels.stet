@@ -16,7 +16,7 @@ pub simd fn split(
   width: IntWidth,
   upcoming: Upcoming,
 ) {
-  require rows.size == frames.size
+  require rows.size == frames.size, frames.size >= group_size * channels * width
 
   with_literals(channels, width, (c, w) => split_groups(frames, edit rows, c, w, upcoming))
 }
@@ -29,7 +29,7 @@ pub simd fn join(
   width: IntWidth,
   upcoming: Upcoming,
 ) {
-  require frames.size == rows.size
+  require frames.size == rows.size, rows.size >= group_size * channels * width
 
   with_literals(channels, width, (c, w) => join_groups(rows, edit frames, c, w, upcoming))
 }

@@ -77,9 +77,7 @@ pub fn separate(
           count,
           spots.size,
           upcoming,
-          i => {
-            Run { from: spots[i].channel * row_size, to: spots[i].offset }
-          },
+          i => Run { from: spots[i].channel * row_size, to: spots[i].offset },
         )
       })
     }
@@ -129,9 +127,7 @@ pub fn interleave(
           count,
           spots.size,
           upcoming,
-          i => {
-            Run { from: spots[i].offset, to: spots[i].channel * row_size }
-          },
+          i => Run { from: spots[i].offset, to: spots[i].channel * row_size },
         )
       })
     }

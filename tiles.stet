@@ -15,14 +15,13 @@ import ./transpose { transpose }
 pub fn separate(edit buffer: [u8], from: Recording, to: Recording, keep: [Size], tile_size: Count) {
   require to.sample.width <= from.sample.width or lines_up(from, to)
 
-  if not lines_up(from, to) {
-    tracks = Recording { ..to, sample: from.sample }
-    separate(edit buffer, from, tracks, keep, tile_size)
-    return repack.resize(edit buffer, tracks, to, tile_size)
-  }
-
+  tracks = if lines_up(from, to) { to } else { Recording { ..to, sample: from.sample } }
   links = List.filled_by(keep.size, track => Link { channel: keep[track], track })
-  grid = Grid(from, to, links, tile_size)
+  separate_grid(edit buffer, Grid(from, tracks, links, tile_size))
+  if tracks != to { repack.resize(edit buffer, tracks, to, tile_size) }
+}
+
+fn separate_grid(edit buffer: [u8], grid: Grid) {
   ends = grid.ragged_ends().map(end => (end, read_frames(buffer, grid, end)))
 
   if grid.part_rounds > 0 {
@@ -43,8 +42,7 @@ pub fn separate(edit buffer: [u8], from: Recording, to: Recording, keep: [Size],
 }
 
 // Turns the tracks in keep of a planar recording into an interleaved one, which may have samples
-// of another width. Those can only be narrower if the two line up. It takes the steps of separate
-// in reverse.
+// of another width. Those can only be narrower if the two line up.
 pub fn interleave(
   edit buffer: [u8],
   from: Recording,
@@ -54,14 +52,14 @@ pub fn interleave(
 ) {
   require to.sample.width >= from.sample.width or lines_up(to, from)
 
-  if not lines_up(to, from) {
-    frames = Recording { ..to, sample: from.sample }
-    interleave(edit buffer, from, frames, keep, tile_size)
-    return repack.resize(edit buffer, frames, to, tile_size)
-  }
-
+  frames = if lines_up(to, from) { to } else { Recording { ..to, sample: from.sample } }
   links = List.filled_by(keep.size, channel => Link { channel, track: keep[channel] })
-  grid = Grid(to, from, links, tile_size)
+  interleave_grid(edit buffer, Grid(frames, from, links, tile_size))
+  if frames != to { repack.resize(edit buffer, frames, to, tile_size) }
+}
+
+// Takes the steps of separate_grid in reverse.
+fn interleave_grid(edit buffer: [u8], grid: Grid) {
   ends = grid.ragged_ends().map(end => (end, read_tracks(buffer, grid, end)))
 
   if grid.part_rounds > 0 {
