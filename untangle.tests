@@ -50,6 +50,22 @@ test "a random job agrees with the plain version" (seed: u32, before: Layout, af
   expect_converted(from, after, keep, new_sample, 1 + rng.below(20 * from.frame_size()))
 }
 
+// These tiles are long enough for vectors, and the recordings long enough for several rounds.
+test "a long random job agrees with the plain version" (seed: u32, before: Layout) {
+  set_time_limit(120s)
+  var rng = random.new(seed)
+  pairs = plain.sample_pairs()
+  (sample, new_sample) = pairs[rng.below(pairs.size)]
+  tile_frames = 16 + rng.below(24)
+  channels = 2 + rng.below([7, 20][rng.below(2)])
+  from = Recording { layout: before, sample, channels, frames: rng.below(70 * tile_frames) }
+  var keep = List.filled_by(channels, channel => channel)
+  rng.shuffle(edit keep)
+  if rng.below(2) == 0 { keep.truncate(1 + rng.below(channels)) }
+  after = if before == :planar { Layout.interleaved } else { Layout.planar }
+  expect_converted(from, after, keep, new_sample, tile_frames * from.frame_size())
+}
+
 test "there and back restores every byte" (seed: u32, before: Layout, after: Layout) {
   var rng = random.new(seed)
   pairs = plain.sample_pairs().filter(((from, to)) => from.width <= to.width)

@@ -21,10 +21,14 @@ const trials = [
   trial(:interleaved, :planar, :int24, :int24, 64, 64),
   trial(:planar, :interleaved, :int24, :int24, 64, 64),
   trial(:interleaved, :planar, :int16, :int16, 2, 2),
+  trial(:planar, :interleaved, :int16, :int16, 2, 2),
+  trial(:interleaved, :planar, :int24, :int24, 6, 6),
+  trial(:planar, :interleaved, :int24, :int24, 6, 6),
   trial(:planar, :interleaved, :float64, :float64, 6, 6),
   trial(:interleaved, :planar, :float32, :float32, 1021, 1021),
   trial(:interleaved, :planar, :int24, :int32, 64, 48),
   trial(:interleaved, :planar, :int32, :int24, 61, 61),
+  trial(:planar, :interleaved, :int32, :int24, 60, 60),
   trial(:planar, :interleaved, :int16, :int24, 64, 64),
   trial(:planar, :interleaved, :float64, :float32, 64, 12),
   trial(:interleaved, :interleaved, :int24, :int24, 64, 64),
