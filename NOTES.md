@@ -7,6 +7,9 @@
 - **How should narrowing lose its bits?** It rounds to the nearest value, and adds no dither.
 - **May a channel be kept twice?** The spec has reordering and dropping, but not copying, so that's
   refused. So is keeping no channel at all.
+- **Must a shrinking step finish before a growing one starts?** I read the rule as being about order
+  and room. When the layout changes too, each tile goes through all the steps in one pass, with its
+  channels dropped before the rest are widened. It needs no more room than separate passes would.
 
 ## Rules that must always hold
 1. Each track that I keep has its own microphone's samples, in their original time order, however

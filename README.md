@@ -29,7 +29,7 @@ fn main() {
 | `job.buffer_size()` | The room that the job needs, which is the size before or after, whichever is larger. If memory is tight, make the buffer this large before you read the recording into it. |
 | `job.run(edit buffer)` | Converts the recording at the start of the buffer. The result is its first `job.to.size()` bytes. |
 | `job.reversed()` | The job that restores every byte, or none if this one drops or narrows. |
-| `job.steps` | What the job will do, with the recording before and after each step. |
+| `job.steps` | What the job will do, with the recording before and after each step. `run` may take each tile through several steps in one pass. |
 
 Samples are little-endian: `:int16`, `:int24` and `:int32`, which are signed, and `:float32` and
 `:float64`. Narrowing rounds to the nearest value, with no dither. Integers and floats aren't
@@ -38,20 +38,29 @@ converted to each other. A buffer holds a usable recording before and after `run
 demo/main.stet is a longer example, which drops, widens and goes back.
 
 ## How it works
-1. Each tile of 512 KiB is transposed through a scratch area, on all cores. That leaves a block of
-   each kept track where the tile was.
-2. Whole blocks are moved along permutation cycles, straight to their final places.
-3. The ragged end, and the few other samples that no block covers, were saved beforehand and are
-   written last.
+1. Tiles of about 128 KiB are taken from the four quarters of the recording in turn, and transposed
+   through a scratch area. Channels are dropped, and samples resized, on the way. Each kept track's
+   block is parked where an earlier tile was, in the part of the buffer that it will end up in.
+2. Whole blocks are moved along permutation cycles to their final places. No cycle leaves its part of
+   the buffer, so the parts can be worked on side by side.
+3. The ragged ends, which no block covers, were saved beforehand and are written last.
 
-Interleaving takes those steps in reverse. grid.stet has the details.
+Interleaving takes those steps in reverse. Both passes use up to four cores, and are mostly limited by
+the speed of memory. grid.stet has the details. A change of width takes a pass of its own if the layout
+stays the same, or if a frame's size isn't a multiple of the planar sample's width.
 
-A job's scratch memory is about 18 tiles, one more for each core, and a few bits for each block. On
-four cores, changing the layout of 18 GiB of 64-channel, 24-bit audio took 6 to 7 seconds, with 24 MiB
-beside the buffer. More channels make the blocks smaller, so with 1,021 it took 11 seconds. For
-thousands, pass `run` a larger `tile_size`. To time your own machine, with a buffer of 2,048 MiB:
+On four cores, changing the layout of five minutes of 64-channel, 24-bit, 96 kHz audio (5.5 GB) took
+0.55 seconds, and 18 GiB of it took about 2.5. A job's scratch memory is usually 10 to 20 tiles, and a
+bit or two for each block, which came to 3 MiB for the five minutes.
+
+More channels make the blocks smaller, because a tile is never larger than `run`'s `tile_size`, or
+than one frame if that's more. With 1,021 channels, 18 GiB took 6.5 seconds. For thousands, pass a
+larger `tile_size`. With tens of thousands, scratch memory can reach a hundred tiles or more.
+
+To time your own machine, on a range of jobs in 2,048 MiB, or on a day's work in 6.9 GB:
 
     stet build bench/main.stet -o tmp/bench && tmp/bench 2048
+    stet build bench/session.stet -o tmp/session && tmp/session
 
 ## What's proved
 - In every job's list of steps, dropping and narrowing come before widening. The steps lead from your
@@ -66,9 +75,10 @@ thousands, pass `run` a larger `tile_size`. To time your own machine, with a buf
   gives the nearest value that there is, so it never wraps around.
 
 ## What's only tested
-The code that carries out the steps isn't proved. That each track has the right samples in time order,
-that the channels are in the order you asked for, and that there and back restores every byte, are
-tested against a plain version (plain.tests) and the original bytes. The tests try every kind of job,
-every short length, and random ones. Float conversion is tested in the same way. test/large.sh checks
-every sample of twelve jobs on 1 GiB with vectors and threads, and their memory. Indexes that the
-compiler can't prove safe are checked at run time.
+The code that carries out the steps isn't proved, and nor is the way that it combines them into one
+pass. That each track has the right samples in time order, that the channels are in the order you asked
+for, and that there and back restores every byte, are tested against a plain version (plain.tests) and
+the original bytes. The tests try every kind of job, every short length, and random ones. Float
+conversion, and resizing many samples at once, are tested in the same way. With vectors and threads,
+test/large.sh checks every sample of sixteen jobs on 1 GiB, and their memory, and test/session.sh checks
+every sample of ten on up to 6.9 GB. Indexes that the compiler can't prove safe are checked at run time.
