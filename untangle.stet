@@ -62,6 +62,13 @@ pub type Job {
   claim lead_between(@steps, @from, @to)
   claim shrink_first(@steps)
   claim fit_in(@steps, max(@from.size(), @to.size()))
+  claim match @keep {
+    some(keep) => keep.size == @to.channels and is_selection(keep, @from.channels)
+    none => @to.channels == @from.channels
+  }
+
+// The channel of the recording that becomes this channel of the result.
+pub spec fn Job.source_of(self, channel: Int) -> Int { @keep?.get(channel) else channel }
 
 // Plans a job that leaves a recording in the given layout. keep lists the channels that the result
 // has, in their new order and counting from 0, and sample is what they're widened or narrowed to.
@@ -75,6 +82,11 @@ pub fn plan(from: Recording, layout: Layout, keep: [Int]? = none, sample: Sample
   }
 
   claim if succeeds { result.to.channels == (keep?.size else from.channels) }
+  claim if succeeds {
+    every channel in 0..result.to.channels {
+      result.source_of(channel) == if keep is some(listed) { listed[channel] } else { channel }
+    }
+  }
 
   to_sample = sample else from.sample
   if to_sample.is_float != from.sample.is_float { fail :mixes_ints_and_floats }
@@ -82,7 +94,8 @@ pub fn plan(from: Recording, layout: Layout, keep: [Int]? = none, sample: Sample
   var picked: List<Size>? = none
   if keep is some(listed) {
     checked = checked_channels(listed, from.channels)
-    if checked.size < from.channels or not checked.is_sorted() { picked = checked }
+    is_unchanged = checked.size == from.channels and every i, channel in checked { channel == i }
+    if not is_unchanged { picked = checked }
   }
 
   to = Recording { ..from, layout, sample: to_sample, channels: picked?.size else from.channels }
@@ -104,7 +117,7 @@ spec fn is_selection(keep: [Int], channels: Int) -> Bool {
 
 fn checked_channels(keep: [Int], channels: Size) -> List<Size> {
   claim succeeds == is_selection(keep, channels)
-  claim if succeeds { result.size == keep.size and result.size <= channels }
+  claim if succeeds { result == keep and result.size <= channels }
 
   if keep.is_empty() { fail PlanError.no_channel_kept }
 
@@ -130,6 +143,9 @@ pub fn Job.buffer_size(self) -> Size { max(@from.size(), @to.size()) }
 pub fn Job.reversed(self) -> Job? {
   claim (result is none) == (@to.channels < @from.channels or @to.sample.width < @from.sample.width)
   claim if result is some(back) { back.from == @to and back.to == @from }
+  claim if result is some(back) {
+    every channel in 0..@from.channels { @source_of(back.source_of(channel)) == channel }
+  }
 
   if @to.channels < @from.channels or @to.sample.width < @from.sample.width { return none }
 
@@ -138,8 +154,18 @@ pub fn Job.reversed(self) -> Job? {
 }
 
 fn inverse(order: [Size]) -> List<Size> {
+  proved require is_selection(order, order.size)
+  claim result.size == order.size and is_selection(result, order.size)
+  claim every channel, position in result { order[position] == channel }
+
   var positions = List<Size>.filled(order.size, 0)
-  for position, channel in order { positions[channel] = position }
+  for position, channel in order {
+    invariant every done in 0..position { positions[order[done]] == done }
+
+    positions[channel] = position
+  }
+
+  proof pigeonhole_in_range(order, channel => channel, 0, order.size)
   positions
 }
 
