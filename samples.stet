@@ -157,21 +157,23 @@ spec fn step(width: IntWidth) -> Int {
 
 spec fn has_width(bits: u32, width: IntWidth) -> Bool { Int(bits) * step(width) < 1 << 32 }
 
-// What a sample stands for, on the scale of a 32-bit sample.
+// What a sample stands for, on the scale of a 32-bit sample. Bytes above its width don't count.
 spec fn level_of(bits: u32, width: IntWidth) -> Int {
-  unsigned = Int(bits) * step(width)
+  unsigned = Int(bits) * step(width) % (1 << 32)
   if unsigned < 1 << 31 { unsigned } else { unsigned - (1 << 32) }
 }
 
+// This holds whatever is in the bytes above a sample's width, as load_group needs.
 pub proof fn resizing_keeps_the_level(bits: u32, from: IntWidth, to: IntWidth) {
-  require has_width(bits, from)
-
   spec resized = resize_int(bits, from, to)
   spec error = level_of(resized, to) - level_of(bits, from)
   spec is_loudest = level_of(resized, to) == (1 << 31) - step(to)
 
   claim has_width(resized, to)
-  claim if to >= from { error == 0 and resize_int(resized, to, from) == bits }
+  claim if to >= from {
+    error == 0 and resize_int(resized, to, from) == bits % ((1 << 32) / step(from))
+  }
+
   claim -step(to) < 2 * error <= step(to) or (is_loudest and -step(to) < error < 0)
 }
 
