@@ -1,4 +1,4 @@
-// Chooses the steps of a job, and their order.
+// Chooses the steps of a job, and their order. passes.stet chooses how they're carried out.
 
 import ./recordings { Recording }
 

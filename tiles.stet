@@ -5,20 +5,17 @@ import parallel
 import ./cycles
 import ./grid { Count, Grid, Link, RaggedEnd, Region, lines_up, parts, quarters }
 import ./recordings { Recording }
-import ./repack
 import ./rounds
 import ./samples
 import ./transpose { transpose }
 
 // Turns an interleaved recording into a planar one that has the channels in keep, and may have
-// samples of another width. Those can only be wider if the two line up.
+// samples of another width.
 pub fn separate(edit buffer: [u8], from: Recording, to: Recording, keep: [Size], tile_size: Count) {
-  require to.sample.width <= from.sample.width or lines_up(from, to)
+  require lines_up(from, to)
 
-  tracks = if lines_up(from, to) { to } else { Recording { ..to, sample: from.sample } }
   links = List.filled_by(keep.size, track => Link { channel: keep[track], track })
-  separate_grid(edit buffer, Grid(from, tracks, links, tile_size))
-  if tracks != to { repack.resize(edit buffer, tracks, to, tile_size) }
+  separate_grid(edit buffer, Grid(from, to, links, tile_size))
 }
 
 fn separate_grid(edit buffer: [u8], grid: Grid) {
@@ -42,7 +39,7 @@ fn separate_grid(edit buffer: [u8], grid: Grid) {
 }
 
 // Turns the tracks in keep of a planar recording into an interleaved one, which may have samples
-// of another width. Those can only be narrower if the two line up.
+// of another width.
 pub fn interleave(
   edit buffer: [u8],
   from: Recording,
@@ -50,12 +47,10 @@ pub fn interleave(
   keep: [Size],
   tile_size: Count,
 ) {
-  require to.sample.width >= from.sample.width or lines_up(to, from)
+  require lines_up(to, from)
 
-  frames = if lines_up(to, from) { to } else { Recording { ..to, sample: from.sample } }
   links = List.filled_by(keep.size, channel => Link { channel, track: keep[channel] })
-  interleave_grid(edit buffer, Grid(frames, from, links, tile_size))
-  if frames != to { repack.resize(edit buffer, frames, to, tile_size) }
+  interleave_grid(edit buffer, Grid(to, from, links, tile_size))
 }
 
 // Takes the steps of separate_grid in reverse.

@@ -1,5 +1,11 @@
+import ./passes { passes_between }
 import ./plain
 import ./samples { Sample }
+
+// A change of width gets a pass of its own if the two recordings don't line up.
+fn convert(edit buffer: [u8], from: Recording, to: Recording, keep: [Size], tile_size: Count) {
+  for pass in passes_between(from, to, true) { pass.run(edit buffer, keep, tile_size) }
+}
 
 // The buffer has no room to spare, so a write past its end would panic.
 fn expect_separated(
@@ -14,7 +20,7 @@ fn expect_separated(
   to = Recording { layout: :planar, sample: new_sample, channels: keep.size, frames }
   before = plain.noise(max(from.size(), to.size()))
   var buffer = copy before
-  separate(edit buffer, from, to, keep, tile_frames * from.frame_size())
+  convert(edit buffer, from, to, keep, tile_frames * from.frame_size())
   expect buffer[..to.size()] == plain.converted(before, from, to, keep)
 }
 
@@ -30,7 +36,7 @@ fn expect_interleaved(
   to = Recording { layout: :interleaved, sample: new_sample, channels: keep.size, frames }
   before = plain.noise(max(from.size(), to.size()))
   var buffer = copy before
-  interleave(edit buffer, from, to, keep, tile_frames * to.frame_size())
+  convert(edit buffer, from, to, keep, tile_frames * to.frame_size())
   expect buffer[..to.size()] == plain.converted(before, from, to, keep)
 }
 

@@ -8,12 +8,10 @@
 
 pub module
 
-import ./grid { lines_up }
+import ./passes { Pass, carry_out, passes_between }
 import ./recordings
-import ./repack
 import ./samples
 import ./steps { fit_in, lead_between, shrink_first, steps_between }
-import ./tiles
 
 pub type Sample = samples.Sample
 pub type Width = samples.Width
@@ -57,11 +55,13 @@ pub type Job {
   pub readonly from: Recording,
   pub readonly to: Recording,
   pub readonly steps: List<Step>,
-  keep: List<Size>?,  // This is none if every channel stays where it is.
+  passes: List<Pass>,  // These are what run does to take the steps.
+  keep: List<Size>?,   // This is none if every channel stays where it is.
 }
   claim lead_between(@steps, @from, @to)
   claim shrink_first(@steps)
   claim fit_in(@steps, max(@from.size(), @to.size()))
+  claim carry_out(@passes, @from, @to, @keep is not none)
   claim match @keep {
     some(keep) => keep.size == @to.channels and is_selection(keep, @from.channels)
     none => @to.channels == @from.channels
@@ -99,7 +99,23 @@ pub fn plan(from: Recording, layout: Layout, keep: [Int]? = none, sample: Sample
   }
 
   to = Recording { ..from, layout, sample: to_sample, channels: picked?.size else from.channels }
-  Job { from, to, steps: steps_between(from, to, picked is not none), keep: picked }
+  job_between(from, to, picked)
+}
+
+inline fn job_between(from: Recording, to: Recording, take keep: List<Size>?) -> Job {
+  proved require match keep {
+    some(listed) => listed.size == to.channels and is_selection(listed, from.channels)
+    none => to.channels == from.channels
+  }
+
+  picks = keep is not none
+  Job {
+    from,
+    to,
+    steps: steps_between(from, to, picks),
+    passes: passes_between(from, to, picks),
+    keep,
+  }
 }
 
 spec fn is_possible(from: Recording, keep: [Int]?, sample: Sample?) -> Bool {
@@ -149,8 +165,7 @@ pub fn Job.reversed(self) -> Job? {
 
   if @to.channels < @from.channels or @to.sample.width < @from.sample.width { return none }
 
-  keep = @keep.map(order => inverse(order))
-  Job { from: @to, to: @from, steps: steps_between(@to, @from, keep is not none), keep }
+  job_between(@to, @from, @keep.map(order => inverse(order)))
 }
 
 fn inverse(order: [Size]) -> List<Size> {
@@ -186,36 +201,5 @@ pub fn Job.run(self, edit buffer: [u8], tile_size: TileSize = default_tile_size)
   // recording.
   if needed == 0 { return }
 
-  keep = @keep else List.filled_by(@from.channels, channel => Size(channel))
-  run_steps(edit buffer[..needed], @steps, keep, tile_size)
-}
-
-// A change of layout can take each tile through the other steps too, which saves their passes over
-// the buffer. Channels are still dropped before any is widened, and it needs no more room.
-fn run_steps(edit buffer: [u8], steps: [Step], keep: [Size], tile_size: TileSize) {
-  if steps.is_empty() { return }
-
-  (from, to) = (steps[0].from, steps[steps.size - 1].to)
-  match (from.layout, to.layout) {
-    // One channel lies the same way in both layouts.
-    _ if from.channels == 1 => if from.sample != to.sample {
-      repack.resize(edit buffer, from, to, tile_size)
-    }
-    (:interleaved, :planar) if lines_up(from, to) =>
-      tiles.separate(edit buffer, from, to, keep, tile_size)
-    (:planar, :interleaved) if lines_up(to, from) =>
-      tiles.interleave(edit buffer, from, to, keep, tile_size)
-    else => for step in steps { run_step(edit buffer, step, keep, tile_size) }
-  }
-}
-
-fn run_step(edit buffer: [u8], step: Step, keep: [Size], tile_size: TileSize) {
-  (from, to) = (step.from, step.to)
-  match step.action {
-    :pick_channels => repack.pick_channels(edit buffer, from, to, keep, tile_size)
-    :pick_tracks => repack.pick_tracks(edit buffer, from, keep, tile_size)
-    :separate => tiles.separate(edit buffer, from, to, keep, tile_size)
-    :interleave => tiles.interleave(edit buffer, from, to, keep, tile_size)
-    :narrow | :widen => repack.resize(edit buffer, from, to, tile_size)
-  }
+  for pass in @passes { pass.run(edit buffer[..needed], @keep, tile_size) }
 }

@@ -1,0 +1,135 @@
+// Chooses the passes over the buffer that carry out a job, and runs them. A change of layout can
+// take each tile through the job's other steps too, so there may be fewer passes than steps.
+
+import ./grid { Count, lines_up }
+import ./recordings { Recording }
+import ./repack
+import ./tiles
+
+// The first four drop and reorder channels, so a job has at most one of them.
+pub table Work  | picks: Bool {
+  pick_channels | true
+  pick_tracks   | true
+  separate      | true
+  interleave    | true
+  resize        | false
+  turn          | false  // This changes the layout and nothing else.
+}
+
+pub data Pass { work: Work, from: Recording, to: Recording }
+
+// picks says whether any channel is dropped or reordered.
+pub fn passes_between(from: Recording, to: Recording, picks: Bool) -> List<Pass> {
+  require to.frames == from.frames, to.sample.is_float == from.sample.is_float
+  require to.channels <= from.channels, picks or to.channels == from.channels
+
+  claim carry_out(result, from, to, picks)
+
+  picked = Recording { ..to, sample: from.sample }
+  narrowed = if to.sample.width < from.sample.width { to.sample } else { from.sample }
+
+  var passes = List<Pass>(), now = from
+  match (from.layout, to.layout) {
+    (:interleaved, :interleaved) => if picks {
+      add(edit passes, edit now, :pick_channels, Recording { ..to, sample: narrowed })
+    }
+    (:planar, :planar) => if picks { add(edit passes, edit now, :pick_tracks, picked) }
+    _ if from.channels == 1 and not picks => add(edit passes, edit now, :turn, picked)
+    (:interleaved, :planar) =>
+      add(edit passes, edit now, :separate, if lines_up(from, to) { to } else { picked })
+    (:planar, :interleaved) => {
+      if not lines_up(to, from) and narrowed != from.sample {
+        add(edit passes, edit now, :resize, Recording { ..from, sample: narrowed })
+      }
+
+      add(edit passes, edit now, :interleave, if lines_up(to, now) { to } else { picked })
+    }
+  }
+
+  if now != to { add(edit passes, edit now, :resize, to) }
+  passes
+}
+
+fn add(edit passes: List<Pass>, edit now: Recording, work: Work, to: Recording) {
+  passes.push(Pass { work, from: now, to })
+  now = to
+}
+
+// The passes lead from one recording to the other, shrink it first, and need no more room than the
+// larger of the two.
+pub spec fn carry_out(passes: [Pass], from: Recording, to: Recording, picks: Bool) -> Bool {
+  lead_between(passes, from, to)
+    and shrink_first(passes)
+    and (every pass in passes {
+      is_possible(pass) and room_for(pass) <= max(from.size(), to.size())
+    })
+    and (if picks {
+      any pass in passes { pass.work.picks }
+    })
+    and every later in 0..passes.size {
+      every earlier in 0..later {
+        not (passes[earlier].work.picks and passes[later].work.picks)
+      }
+    }
+}
+
+spec fn lead_between(passes: [Pass], from: Recording, to: Recording) -> Bool {
+  if passes.size == 0 { return from == to }
+  passes[0].from == from
+    and passes[passes.size - 1].to == to
+    and every i in 1..passes.size { passes[i].from == passes[i - 1].to }
+}
+
+// Once a pass has widened the samples, no later one drops or narrows. One pass can drop and widen,
+// and it then widens only the samples that it keeps.
+spec fn shrink_first(passes: [Pass]) -> Bool {
+  every later in 0..passes.size {
+    every earlier in 0..later { not (widens(passes[earlier]) and shrinks(passes[later])) }
+  }
+}
+
+spec fn widens(pass: Pass) -> Bool { pass.to.sample.width > pass.from.sample.width }
+
+spec fn shrinks(pass: Pass) -> Bool {
+  pass.to.channels < pass.from.channels or pass.to.sample.width < pass.from.sample.width
+}
+
+// Says what each kind of work can do to a recording.
+spec fn is_possible(pass: Pass) -> Bool {
+  Pass { work, from, to } = pass
+  layouts = (from.layout, to.layout)
+  to.frames == from.frames
+    and to.sample.is_float == from.sample.is_float
+    and (if work.picks { to.channels <= from.channels } else { to.channels == from.channels })
+    and match work {
+      :pick_channels => layouts is (:interleaved, :interleaved) and not widens(pass)
+      :pick_tracks => layouts is (:planar, :planar) and to.sample == from.sample
+      :separate => layouts is (:interleaved, :planar) and lines_up(from, to)
+      :interleave => layouts is (:planar, :interleaved) and lines_up(to, from)
+      :resize => to.layout == from.layout
+      :turn => to.layout != from.layout and to.sample == from.sample and from.channels == 1
+    }
+}
+
+fn room_for(pass: Pass) -> Size { max(pass.from.size(), pass.to.size()) }
+
+// keep is none if every channel stays where it is.
+pub fn Pass.run(self, edit buffer: [u8], keep: [Size]?, tile_size: Count) {
+  proved require is_possible(self) and room_for(self) <= buffer.size
+
+  // A pass can only reach the bytes that it has claimed room for.
+  edit room = buffer[..room_for(self)]
+  match @work {
+    :pick_channels => repack.pick_channels(edit room, @from, @to, listed(keep, @from), tile_size)
+    :pick_tracks => repack.pick_tracks(edit room, @from, listed(keep, @from), tile_size)
+    :separate => tiles.separate(edit room, @from, @to, listed(keep, @from), tile_size)
+    :interleave => tiles.interleave(edit room, @from, @to, listed(keep, @from), tile_size)
+    :resize => repack.resize(edit room, @from, @to, tile_size)
+    :turn => {}  // One channel lies the same way in both layouts.
+  }
+}
+
+fn listed(keep: [Size]?, from: Recording) -> List<Size> {
+  if keep is some(channels) { return copy channels }
+  List.filled_by(from.channels, channel => Size(channel))
+}
