@@ -6,6 +6,13 @@ import ./recordings { Recording }
 import ./repack
 import ./tiles
 
+// A grid sets aside some tiles of at least a frame each, and has lists with an item for each
+// channel. So it's only given more channels than this if there are at least as many frames.
+pub const many_channels = 8192
+
+// Picking from frames is slow, and only pays if it leaves at most one channel in this many.
+const sparse_share = 16
+
 // The first four drop and reorder channels, so a job has at most one of them.
 pub table Work  | picks: Bool {
   pick_channels | true
@@ -18,8 +25,13 @@ pub table Work  | picks: Bool {
 
 pub data Pass { work: Work, from: Recording, to: Recording }
 
-// picks says whether any channel is dropped or reordered.
-pub fn passes_between(from: Recording, to: Recording, picks: Bool) -> List<Pass> {
+// picks says whether any channel is dropped or reordered. Tests pass a smaller limit as many.
+pub fn passes_between(
+  from: Recording,
+  to: Recording,
+  picks: Bool,
+  many: Size = many_channels,
+) -> List<Pass> {
   require to.frames == from.frames, to.sample.is_float == from.sample.is_float
   require to.channels <= from.channels, picks or to.channels == from.channels
 
@@ -34,7 +46,22 @@ pub fn passes_between(from: Recording, to: Recording, picks: Bool) -> List<Pass>
       add(edit passes, edit now, :pick_channels, Recording { ..to, sample: narrowed })
     }
     (:planar, :planar) => if picks { add(edit passes, edit now, :pick_tracks, picked) }
-    _ if from.channels == 1 and not picks => add(edit passes, edit now, :turn, picked)
+    _ if from.channels == 1 or from.channels > max(from.frames, many) => {
+      is_sparse = picks and to.channels <= from.channels / sparse_share
+      if picks and (from.layout == :planar or is_sparse) {
+        work = if from.layout == :planar { Work.pick_tracks } else { Work.pick_channels }
+        add(edit passes, edit now, work, Recording { ..picked, layout: from.layout })
+      }
+
+      if narrowed != now.sample {
+        add(edit passes, edit now, :resize, Recording { ..now, sample: narrowed })
+      }
+
+      add(edit passes, edit now, :turn, Recording { ..now, layout: to.layout })
+      if picks and to.layout == :planar and not is_sparse {
+        add(edit passes, edit now, :pick_tracks, Recording { ..to, sample: narrowed })
+      }
+    }
     (:interleaved, :planar) =>
       add(edit passes, edit now, :separate, if lines_up(from, to) { to } else { picked })
     (:planar, :interleaved) => {
@@ -107,7 +134,7 @@ spec fn is_possible(pass: Pass) -> Bool {
       :separate => layouts is (:interleaved, :planar) and lines_up(from, to)
       :interleave => layouts is (:planar, :interleaved) and lines_up(to, from)
       :resize => to.layout == from.layout
-      :turn => to.layout != from.layout and to.sample == from.sample and from.channels == 1
+      :turn => to.layout != from.layout and to.sample == from.sample
     }
 }
 
@@ -125,7 +152,7 @@ pub fn Pass.run(self, edit buffer: [u8], keep: [Size]?, tile_size: Count) {
     :separate => tiles.separate(edit room, @from, @to, listed(keep, @from), tile_size)
     :interleave => tiles.interleave(edit room, @from, @to, listed(keep, @from), tile_size)
     :resize => repack.resize(edit room, @from, @to, tile_size)
-    :turn => {}  // One channel lies the same way in both layouts.
+    :turn => tiles.turn(edit room, @from, tile_size)
   }
 }
 

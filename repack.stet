@@ -28,6 +28,8 @@ pub fn pick_channels(
   keep: [Size],
   tile_size: Count,
 ) {
+  if from.frame_size() > tile_size { return pick_from_long_frames(edit buffer, from, to, keep) }
+
   items = Items { count: from.frames, from_size: from.frame_size(), to_size: to.frame_size() }
   repack(edit buffer, items, tile_size, (source, edit target) => {
     frames = source.size / from.frame_size()
@@ -40,6 +42,17 @@ pub fn pick_channels(
 
     transpose(kept, edit target, to.channels, frames, to.sample.width)
   })
+}
+
+// Sets aside only the samples that are kept, since one frame could be the whole recording.
+fn pick_from_long_frames(edit buffer: [u8], from: Recording, to: Recording, keep: [Size]) {
+  width = from.sample.width
+  var kept = List.filled(keep.size * width, u8(0))
+  for number in 0..from.frames {
+    frame = buffer.chunk(number, from.frame_size())
+    for i, channel in keep { kept.chunk(i, width).copy_from(frame.chunk(channel, width)) }
+    samples.resize(kept, from.sample, edit buffer.chunk(number, to.frame_size()), to.sample)
+  }
 }
 
 // Leaves a planar recording with the tracks in keep. A track is too large to set aside, so the same

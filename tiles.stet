@@ -73,6 +73,24 @@ fn interleave_grid(edit buffer: [u8], grid: Grid) {
   for (end, rows) in ends { write_frames(edit buffer, grid, end, rows) }
 }
 
+// Changes a recording's layout, and nothing else. That transposes a matrix, and either side of it
+// can be treated as the channels. Taking the shorter side keeps the frames of the grid small.
+pub fn turn(edit buffer: [u8], from: Recording, tile_size: Count) {
+  (channels, frames) = (min(from.channels, from.frames), max(from.channels, from.frames))
+
+  // A single channel or frame lies the same way in both layouts.
+  if channels <= 1 { return }
+
+  interleaved = Recording { layout: :interleaved, sample: from.sample, channels, frames }
+  planar = Recording { ..interleaved, layout: :planar }
+  keep = List.filled_by(channels, channel => Size(channel))
+  if (from.layout == :interleaved) == (from.channels == channels) {
+    separate(edit buffer, interleaved, planar, keep, tile_size)
+  } else {
+    interleave(edit buffer, planar, interleaved, keep, tile_size)
+  }
+}
+
 fn move_blocks(edit bytes: [u8], grid: Grid, region: Region, source_of: fn(Size) -> Size?) {
   (slots, size) = (grid.parking_slots(region), grid.block_size())
   if region.lanes.size == region.lane_count {

@@ -48,13 +48,13 @@ pub fn Signal.record(self, edit bytes: [u8], from: Recording) {
   })
 }
 
-fn Signal.is_right(self, bytes: [u8], to: Recording, keep: [Int]) -> Bool {
+fn Signal.is_right(self, bytes: [u8], to: Recording, keep: [Int]?) -> Bool {
   width = to.sample.width
   wrong_counts = parallel.filled_by(bytes.size.ceil_div(batch * width), number => {
     chunk = bytes.chunk_up_to(number, batch * width)
     var wrong = 0
     each_sample(to, number * batch, chunk.size / width, (at, frame, kept) => {
-      bits = @bits(to.sample, frame, keep[kept])
+      bits = @bits(to.sample, frame, if keep is some(listed) { listed[kept] } else { kept })
       found = chunk.le64(at) else chunk[at..].load_le64_padded()
       wrong += Int((found ^ bits) <<% (64 - 8 * width) != 0)
     })
@@ -66,8 +66,8 @@ fn Signal.is_right(self, bytes: [u8], to: Recording, keep: [Int]) -> Bool {
 }
 
 // Runs a job, and prints and returns its time. channels says which of the recorded channels each of
-// the result's should be.
-pub fn Signal.time(self, job: Job, edit buffer: [u8], channels: [Int]) -> Duration {
+// the result's should be, and is none if each should be itself.
+pub fn Signal.time(self, job: Job, edit buffer: [u8], channels: [Int]?) -> Duration {
   start = Clock.monotonic()
   job.run(edit buffer)
   time = Clock.monotonic() - start

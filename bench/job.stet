@@ -1,0 +1,40 @@
+// Times one job in a buffer of just the size that it needs, and checks every sample of the result.
+// KEPT is a number of channels, which are kept in reverse order, or `all` for no change.
+import untangle { Layout, Recording, Sample }
+import ./signal { Signal }
+
+const usage = "usage: job LAYOUT SAMPLE CHANNELS FRAMES NEW_LAYOUT NEW_SAMPLE KEPT"
+
+fn main() -> u8 {
+  arguments = Env.args().map(argument => "{argument}")
+  (job, keep) = parse(arguments) else {
+    Log.line(usage)
+    return 2
+  }
+
+  var buffer = List.filled(job.buffer_size(), u8(1))
+  audio = Signal { narrowest: min(job.from.sample.width, job.to.sample.width) }
+  audio.record(edit buffer[..job.from.size()], job.from)
+  _ = audio.time(job, edit buffer, keep)
+  0
+}
+
+fn parse(arguments: [Text]) -> (untangle.Job, List<Int>?)? {
+  [layout, sample, channels, frames, new_layout, new_sample, kept] = arguments else return none
+  from = try Recording.checked(
+    try Layout.from_name(layout),
+    try Sample.from_name(sample),
+    try channels.to_int(),
+    try frames.to_int(),
+  )
+
+  var keep: List<Int>? = none
+  if kept != "all" {
+    keep = List.filled_by(try Size.of(try kept.to_int()), i => from.channels - 1 - i)
+  }
+
+  (
+    untangle.plan(from, try Layout.from_name(new_layout), keep, try Sample.from_name(new_sample)),
+    keep,
+  )
+}

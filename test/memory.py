@@ -1,0 +1,43 @@
+#!/usr/bin/env python3
+# Runs jobs of about 250 MB and of every shape, from one channel to one frame. It fails if a sample
+# is wrong, or if a job takes more memory beside its buffer than a recording of that size should.
+import os, subprocess, sys
+
+MIB = 2**20
+WIDTHS = {"int16": 2, "int24": 3, "int32": 4, "float32": 4, "float64": 8}
+LAYOUTS = ["interleaved", "planar"]
+
+# Channels and frames. The middle ones are on both sides of the point where a job turns sideways.
+SHAPES = [
+    (1, 64_000_001), (2, 32_000_001), (1021, 62_683), (8192, 7811), (8193, 7811), (8209, 8219),
+    (65_535, 977), (1_000_000, 130), (3_400_000, 18), (20_000_000, 3), (64_000_000, 1),
+]
+
+# Planning a job takes memory for each channel that the caller lists.
+FOR_ANY_JOB = 32 * MIB
+FOR_EACH_LISTED = 64
+
+
+def check(layout, sample, channels, frames, new_layout, new_sample, kept):
+    job = [str(word) for word in (layout, sample, channels, frames, new_layout, new_sample, kept)]
+    child = subprocess.Popen(
+        ["tmp/job", *job], stdout=subprocess.DEVNULL, env={**os.environ, "STET_CORES": "4"}
+    )
+    _, status, usage = os.wait4(child.pid, 0)
+    assert status == 0, f"{job} failed"
+
+    (listed, new_channels) = (0, channels) if kept == "all" else (kept, kept)
+    buffer = frames * max(channels * WIDTHS[sample], new_channels * WIDTHS[new_sample])
+    extra = usage.ru_maxrss * (1 if sys.platform == "darwin" else 1024) - buffer
+    assert extra < FOR_ANY_JOB + FOR_EACH_LISTED * listed, f"{job} took {extra // MIB} MiB"
+
+
+subprocess.run(["stet", "build", "bench/job.stet", "-o", "tmp/job"], check=True)
+for channels, frames in SHAPES:
+    for layout in LAYOUTS:
+        for new_layout in LAYOUTS:
+            check(layout, "int16", channels, frames, new_layout, "int16", "all")
+            check(layout, "int32", channels, frames, new_layout, "int24", "all")
+            check(layout, "float32", channels, frames, new_layout, "float64", min(channels, 2))
+            if 2 < channels <= 1_000_000:
+                check(layout, "int24", channels, frames, new_layout, "int32", channels - 1)
