@@ -1,5 +1,5 @@
 import random
-import ./plain
+import ./fuzz/plain
 
 fn moved(blocks: Str, sources: [Size]) -> Text {
   require sources.all(source => source < blocks.size)

@@ -1,5 +1,5 @@
 import random
-import ./plain
+import ./fuzz/plain
 import ./recordings { Layout }
 import ./samples { Sample }
 

@@ -1,4 +1,4 @@
-import ./plain
+import ./fuzz/plain
 
 test "resizing agrees with the plain version" {
   (before, after) = each(plain.sample_pairs())

@@ -1,4 +1,4 @@
-import ./plain
+import ./fuzz/plain
 
 fn resized(source: [u8], from: Sample, to: Sample) -> List<u8> {
   var target = List.filled(source.size / from.width * to.width, u8(0xee))

@@ -1,5 +1,5 @@
 import ./passes { passes_between }
-import ./plain
+import ./fuzz/plain
 import ./samples { Sample }
 
 // A change of width gets a pass of its own if the two recordings don't line up.

@@ -1,4 +1,4 @@
-import ./plain
+import ./fuzz/plain
 
 fn expect_transposed(rows: Size, columns: Size, width: Width) {
   source = plain.noise(rows * columns * width)

@@ -1,5 +1,5 @@
 import random
-import ./plain
+import ./fuzz/plain
 
 const trio = Recording { layout: :interleaved, sample: :int16, channels: 3, frames: 3 }
 

@@ -1,8 +1,7 @@
 // Slow and obvious versions of what the package does, written from the spec. They use its types,
 // and call none of its code.
 import random
-import ./recordings { Recording }
-import ./samples { Sample }
+import untangle { Recording, Sample }
 
 pub fn noise(size: Size, seed: Int = 1) -> List<u8> {
   var rng = random.new(seed)

@@ -1,0 +1,99 @@
+// Runs random jobs, and compares each with the plain version. Tests run on one core and with no
+// vector instructions, so this is what tries the optimized code on odd shapes, tiles and samples.
+import random { Rng }
+import untangle { Job, Layout, Recording, default_tile_size }
+import ./plain
+
+data WrongBytes { check: Text }
+
+// Samples made of these include full scale, rounding ties, infinities and both kinds of NaN.
+const edge_bytes: [u8; 6] = [0x00, 0x01, 0x7f, 0x80, 0xf0, 0xff]
+
+fn harsh_audio(edit rng: Rng, size: Size) -> List<u8> {
+  var bytes = List<u8>(), is_edge = false
+  for at in 0..size {
+    if at % 24 == 0 { is_edge = rng.below(2) == 0 }
+    bytes.push(if is_edge { edge_bytes[rng.below(edge_bytes.size)] } else { u8(rng.below(256)) })
+  }
+
+  bytes
+}
+
+// Returns a number from 1 to the limit. Each order of magnitude is about as likely as the next.
+fn any_size(edit rng: Rng, limit: Int) -> Size {
+  F64(limit + 1).pow(rng.float()).to_int_clamped(1, limit)
+}
+
+// Most are short enough for a recording to have several rounds.
+fn any_tile_size(edit rng: Rng, from: Recording) -> Size {
+  if rng.below(16) == 0 { return default_tile_size }
+  1 + rng.below(from.frame_size() * (1 + from.frames / 16) / any_size(edit rng, 16) + 1)
+}
+
+fn check_job(seed: Int) {
+  var rng = random.new(seed)
+  pairs = plain.sample_pairs()
+  (sample, new_sample) = pairs[rng.below(pairs.size)]
+  channels = if rng.below(32) == 0 { 8000 + rng.below(2000) } else { any_size(edit rng, 300) }
+  samples = [3000, 30_000, 30_000, 300_000][rng.below(4)]
+  frames = rng.below(samples / channels + 40)
+  from = Recording { layout: Layout.all[rng.below(2)], sample, channels, frames }
+
+  var keep = List.filled_by(channels, channel => channel)
+  if rng.below(4) > 0 { rng.shuffle(edit keep) }
+  if rng.below(2) == 0 {
+    keep.truncate([1 + rng.below(channels), any_size(edit rng, channels)][rng.below(2)])
+  }
+
+  // Three jobs in four change the layout.
+  is_planar = (from.layout == :planar) == (rng.below(4) == 0)
+  job = untangle.plan(from, if is_planar { :planar } else { :interleaved }, keep, new_sample)
+
+  original = harsh_audio(edit rng, job.buffer_size() + 64)
+  var buffer = copy original
+  job.run(edit buffer, any_tile_size(edit rng, from))
+  if buffer[..job.to.size()] != plain.converted(original, from, job.to, keep) {
+    fail WrongBytes { check: "the result of seed {seed}" }
+  }
+
+  if job.reversed() is some(back) {
+    back.run(edit buffer, any_tile_size(edit rng, from))
+    if buffer[..from.size()] != original[..from.size()] {
+      fail WrongBytes { check: "the way back from seed {seed}" }
+    }
+  }
+}
+
+// No proof covers floats, but there are few enough of 32 bits to widen and narrow them all.
+fn check_every_float() {
+  count = 1 << 20
+  from = Recording { layout: :planar, sample: :float32, channels: 1, frames: count }
+  there = untangle.plan(from, :planar, sample: :float64)
+  back = there.reversed() else panic("nothing was dropped or narrowed")
+  var buffer = List.filled(there.buffer_size(), u8(0))
+  for first in 0..1 << 32 by count {
+    for i in 0..count { buffer.store_le32(i * 4, u32(first + i)) }
+    there.run(edit buffer)
+    back.run(edit buffer)
+    if not every i in 0..count { buffer.load_le32(i * 4) == first + i } {
+      fail WrongBytes { check: "the floats from {first.hex(8)}" }
+    }
+  }
+}
+
+fn main() -> u8 {
+  match Env.args().map(argument => "{argument}") {
+    ["floats"] => check_every_float()
+    [first, count]
+      if first.to_int() is some(start) and count.to_int() is some(jobs) => for seed in start
+          ..start + jobs {
+            check_job(seed)
+          }
+    else => {
+      Log.line("usage: fuzz FIRST_SEED JOBS, or fuzz floats")
+      return 2
+    }
+  }
+
+  0
+}
