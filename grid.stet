@@ -16,6 +16,7 @@
 // in the bytes of the part before it, so they're held outside the buffer while the parts run.
 
 import ./recordings { Recording }
+import ./samples { Spot }
 
 pub const quarters = 4
 
@@ -44,9 +45,6 @@ pub data RaggedEnd { start: Size, frames: Size }
 
 // The round counts from the start of the part.
 pub data Tile { part: Size, round: Size, quarter: Size }
-
-// Where a block of a channel is parked, within one part's share of a region or of the held blocks.
-pub data Spot { channel: Size, offset: Size }
 
 // A lane that has kept samples. Its number counts from the start of the planar recording.
 data Lane { number: Size, channel: Size }
@@ -227,6 +225,7 @@ pub fn Grid.parked_slot_of(self, region: Region, positions: [Size?], planar: Siz
 }
 
 // Fills spots with those of a tile's blocks. It has a list for each region, and then held_area's.
+// Their offsets are within one part's share of that area.
 pub fn Grid.find_spots(self, tile: Tile, edit spots: [List<Spot>]) {
   for edit list in spots { list.clear() }
 

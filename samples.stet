@@ -1,6 +1,9 @@
 // The kinds of sample, and copying a run of them to another width.
 
-import ./fetch { Upcoming, line_size }
+part proofs/samples
+
+import ./fetch { Pacer, Upcoming, line_size }
+import ./model { all_resized, bits_at, is_resized, is_width, resized, same_samples_are_same_bytes }
 
 // All are little-endian, and the integers are signed. The width is in bytes.
 pub table Sample | width: Width | is_float: Bool {
@@ -17,23 +20,26 @@ pub type IntWidth = Int where 2 <= it <= 4
 // The number of samples in a vector.
 pub const group_size = 16
 
-// The offsets where a run of samples is read and written.
-pub data Run { from: Int, to: Int }
+// A run of one channel's samples has a row of its own on one side of a copy, and is at an offset on
+// the other.
+pub data Spot { channel: Size, offset: Size }
+
+pub type Way = from_rows | to_rows
+
+inline fn Spot.start(self, is_in_rows: Bool, size: Size) -> Int {
+  if is_in_rows { @channel * size } else { @offset }
+}
 
 // Fills target with the samples in source, at another width or the same one.
 pub fn resize(source: [u8], from: Sample, edit target: [u8], to: Sample) {
   require source.size * to.width == target.size * from.width
+  proved require from.is_float == to.is_float, source.size % from.width == 0
+  claim never panics
+  claim target == all_resized(source, from.width, to.width)
 
-  resize_runs(
-    source,
-    from,
-    edit target,
-    to,
-    source.size / from.width,
-    1,
-    fetch.nothing(),
-    _ => Run { from: 0, to: 0 },
-  )
+  whole = [Spot { channel: 0, offset: 0 }]
+  length = source.size / from.width
+  resize_runs(source, from, edit target, to, length, whole, :from_rows, fetch.nothing())
 }
 
 // Does that for several runs of one length, and meanwhile fetches the upcoming bytes. Each arm
@@ -44,23 +50,28 @@ pub simd fn resize_runs(
   edit target: [u8],
   to: Sample,
   length: Size,
-  runs: Size,
+  spots: [Spot],
+  way: Way,
   upcoming: Upcoming,
-  run_at: fn(Size) -> Run,
 ) {
   require from.is_float == to.is_float
+  proved require length <= 1 << 48
+  proved require have_room(source, length * from.width, target, length * to.width, spots, way)
+  claim never panics
+  claim have_resized(source, from.width, old target, target, to.width, length, spots, way)
 
   match (from.width, to.width) {
-    _ if from == to =>
-      each_run(source, 1, edit target, 1, length * from.width, runs, upcoming, run_at)
-    (2, 3) => each_run(source, 2, edit target, 3, length, runs, upcoming, run_at)
-    (2, 4) => each_run(source, 2, edit target, 4, length, runs, upcoming, run_at)
-    (3, 2) => each_run(source, 3, edit target, 2, length, runs, upcoming, run_at)
-    (3, 4) => each_run(source, 3, edit target, 4, length, runs, upcoming, run_at)
-    (4, 2) => each_run(source, 4, edit target, 2, length, runs, upcoming, run_at)
-    (4, 3) => each_run(source, 4, edit target, 3, length, runs, upcoming, run_at)
-    (4, 8) => each_run(source, 4, edit target, 8, length, runs, upcoming, run_at)
-    (8, 4) => each_run(source, 8, edit target, 4, length, runs, upcoming, run_at)
+    _ if from == to => {
+      each_run(source, 1, edit target, 1, length * from.width, spots, way, upcoming)
+    }
+    (2, 3) => each_run(source, 2, edit target, 3, length, spots, way, upcoming)
+    (2, 4) => each_run(source, 2, edit target, 4, length, spots, way, upcoming)
+    (3, 2) => each_run(source, 3, edit target, 2, length, spots, way, upcoming)
+    (3, 4) => each_run(source, 3, edit target, 4, length, spots, way, upcoming)
+    (4, 2) => each_run(source, 4, edit target, 2, length, spots, way, upcoming)
+    (4, 3) => each_run(source, 4, edit target, 3, length, spots, way, upcoming)
+    (4, 8) => each_run(source, 4, edit target, 8, length, spots, way, upcoming)
+    (8, 4) => each_run(source, 8, edit target, 4, length, spots, way, upcoming)
     else => panic("no two samples of one kind have these widths")
   }
 }
@@ -74,37 +85,73 @@ inline fn each_run(
   edit target: [u8],
   to: ItemWidth,
   length: Size,
-  runs: Size,
+  spots: [Spot],
+  way: Way,
   upcoming: Upcoming,
-  run_at: fn(Size) -> Run,
 ) {
-  group = if from == 1 { line_size } else { group_size }
-  groups = length.ceil_div(group)
-  var pacer = upcoming.pacer(runs * groups)
-  for number in 0..runs {
-    run = run_at(number)
-    input = source[run.from..run.from + length * from]
-    edit output = target[run.to..run.to + length * to]
-    if length < group {
-      pacer.step()
-      resize_each(input, from, edit output, to)
-      continue
-    }
+  proved require can_resize(from, to)
+  proved require have_room(source, length * from, target, length * to, spots, way)
+  claim never panics
+  claim have_resized(source, from, old target, target, to, length, spots, way)
 
-    for i in 0..groups - 1 {
-      pacer.step()
-      resize_group(input.chunk(i, group * from), from, edit output.chunk(i, group * to), to)
-    }
+  var pacer = upcoming.pacer(Int(spots.size) *% length.ceil_div(group_length(from)))
+  for number, spot in spots {
+    invariant have_resized(source, from, old target, target, to, length, spots[..number], way)
 
-    // The last group may overlap the one before it, and write some samples a second time.
-    pacer.step()
-    resize_group(input[(length - group) * from..], from, edit output[(length - group) * to..], to)
+    input = source[spot.start(way == :from_rows, length * from)..][..length * from]
+    edit output = target[spot.start(way == :to_rows, length * to)..][..length * to]
+    resize_run(input, from, edit output, to, length, edit pacer)
   }
 
   pacer.finish()
 }
 
+inline fn group_length(width: ItemWidth) -> Size {
+  if width == 1 { line_size } else { group_size }
+}
+
+inline fn resize_run(
+  input: [u8],
+  from: ItemWidth,
+  edit output: [u8],
+  to: ItemWidth,
+  length: Size,
+  edit pacer: Pacer,
+) {
+  proved require can_resize(from, to), input.size == length * from, output.size == length * to
+  claim never panics
+  claim output == all_resized(input, from, to)
+
+  group = group_length(from)
+  if length < group {
+    pacer.step()
+    resize_each(input, from, edit output, to)
+  } else {
+    for i in 0..length.ceil_div(group) - 1 {
+      invariant is_resized(input, from, output, to, i * group)
+
+      pacer.step()
+      spec before = output
+      resize_group(input.chunk(i, group * from), from, edit output.chunk(i, group * to), to)
+      proof resized_so_far(input, from, before, output, to, i * group, group)
+    }
+
+    // The last group may overlap the one before it, and write some samples a second time.
+    pacer.step()
+    spec before = output
+    resize_group(input[(length - group) * from..], from, edit output[(length - group) * to..], to)
+    proof resized_so_far(input, from, before, output, to, length - group, group)
+  }
+
+  proof same_samples_are_same_bytes(output, all_resized(input, from, to), to, length)
+}
+
 inline fn resize_group(source: [u8], from: ItemWidth, edit target: [u8], to: ItemWidth) {
+  spec count = if from == 1 { line_size } else { group_size }
+  proved require can_resize(from, to), source.size == count * from, target.size == count * to
+  claim never panics
+  claim is_resized(source, from, target, to, count)
+
   if from == 1 {
     var line = [u8(0); line_size]
     for k in 0..line_size { line[k] = source[k] }
@@ -119,9 +166,16 @@ inline fn resize_group(source: [u8], from: ItemWidth, edit target: [u8], to: Ite
 }
 
 inline fn resize_each(source: [u8], from: ItemWidth, edit target: [u8], to: ItemWidth) {
+  spec count = source.size / from
+  proved require can_resize(from, to), source.size == count * from, target.size == count * to
+  claim never panics
+  claim is_resized(source, from, target, to, count)
+
   if from == 1 { return target.copy_from(source) }
 
   for i in 0..source.size / from {
+    invariant is_resized(source, from, target, to, i)
+
     if to == 8 {
       target.store_le64(i * 8, widen_float(source.load_le32(i * 4)))
     } else if from == 8 {
@@ -134,7 +188,7 @@ inline fn resize_each(source: [u8], from: ItemWidth, edit target: [u8], to: Item
 
 // Takes and returns a sample's bits, in the low bytes of a u32. Full scale stays full scale, so
 // widening appends zeros, and narrowing rounds to the nearest value, with ties going up.
-inline fn resize_int(bits: u32, from: IntWidth, to: IntWidth) -> u32 {
+pub inline fn resize_int(bits: u32, from: IntWidth, to: IntWidth) -> u32 {
   var level = i32.wrap(bits <<% (32 - 8 * from))
   if to < from {
     half_step = i32(1) << (31 - 8 * to)
@@ -178,13 +232,13 @@ pub proof fn resizing_keeps_the_level(bits: u32, from: IntWidth, to: IntWidth) {
 }
 
 // A float's own conversion would replace a NaN's bits, which the way back has to restore.
-inline fn widen_float(bits: u32) -> u64 {
+pub inline fn widen_float(bits: u32) -> u64 {
   value = F32.from_bits(bits)
   nan = (u64(bits >> 31) << 63) | 0x7ff0_0000_0000_0000 | (u64(bits & 0x7f_ffff) << 29)
   if value.is_nan() { nan } else { F64(value).bits() }
 }
 
-inline fn narrow_float(bits: u64) -> u32 {
+pub inline fn narrow_float(bits: u64) -> u32 {
   value = F64.from_bits(bits)
   payload = u32((bits >> 29) & 0x7f_ffff)
 
@@ -196,6 +250,7 @@ inline fn narrow_float(bits: u64) -> u32 {
 // Reads a sample of up to four bytes into the low bytes of a u32.
 pub inline fn load(bytes: [u8], at: Size, width: IntWidth) -> u32 {
   require at + width <= bytes.size
+  claim result == bits_at(bytes, at, width)
 
   match width {
     2 => u32(bytes.load_le16(at))
@@ -206,6 +261,8 @@ pub inline fn load(bytes: [u8], at: Size, width: IntWidth) -> u32 {
 
 pub inline fn store(edit bytes: [u8], at: Size, width: IntWidth, bits: u32) {
   require at + width <= bytes.size
+  claim bits_at(bytes, at, width) == low_bytes(bits, width)
+  claim bytes[..at] == (old bytes)[..at] and bytes[at + width..] == (old bytes)[at + width..]
 
   if width == 4 { bytes.store_le32(at, bits) } else { bytes.store_le16(at, u16.wrap(bits)) }
   if width == 3 { bytes[at + 2] = u8.wrap(bits >> 16) }
@@ -214,6 +271,10 @@ pub inline fn store(edit bytes: [u8], at: Size, width: IntWidth, bits: u32) {
 // Reads a group of samples into the low bytes of u32s. Their other bytes have no meaning.
 pub inline fn load_group(bytes: [u8], width: IntWidth) -> [u32; group_size] {
   require bytes.size == group_size * width
+  claim never panics
+  claim every k in 0..group_size {
+    low_bytes(result[k], width) == bits_at(bytes, k * width, width)
+  }
 
   var group = [u32(0); group_size]
   if width == 3 {
@@ -232,6 +293,10 @@ pub inline fn load_group(bytes: [u8], width: IntWidth) -> [u32; group_size] {
 
 pub inline fn store_group(edit bytes: [u8], width: IntWidth, group: [u32; group_size]) {
   require bytes.size == group_size * width
+  claim never panics
+  claim every k in 0..group_size {
+    bits_at(bytes, k * width, width) == low_bytes(group[k], width)
+  }
 
   if width == 3 {
     // Written this way, it takes one shuffle and not two.

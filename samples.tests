@@ -1,6 +1,6 @@
 import ./fuzz/plain
 
-fn resized(source: [u8], from: Sample, to: Sample) -> List<u8> {
+fn resized_copy(source: [u8], from: Sample, to: Sample) -> List<u8> {
   var target = List.filled(source.size / from.width * to.width, u8(0xee))
   resize(source, from, edit target, to)
   target
@@ -28,16 +28,17 @@ test narrow_float {
 test "a run of any length agrees with the plain version" {
   (from, to) = each(plain.sample_pairs())
   source = plain.noise(each(0, 1, 7, 8, 9, 15, 16, 17, 21, 22, 32, 33, 1003) * from.width)
-  expect resized(source, from, to) == plain.all_resized(source, from, to)
+  expect resized_copy(source, from, to) == plain.all_resized(source, from, to)
 }
 
 test "the loudest samples don't wrap around in a long run" {
-  expect resized([u8(0xff), 0xff, 0x7f].repeat(19), :int24, :int16) == [u8(0xff), 0x7f].repeat(19)
+  expect resized_copy([u8(0xff), 0xff, 0x7f].repeat(19), :int24, :int16)
+    == [u8(0xff), 0x7f].repeat(19)
 }
 
 test "odd floats survive being widened and narrowed again" {
   // These are -0, the smallest float, an infinity, and signaling and quiet NaNs.
   bits: u32 = each(0x8000_0000, 1, 0xff80_0000, 0x7f80_0001, 0xffc1_2345)
   source = bits.le_bytes().repeat(19)
-  expect resized(resized(source, :float32, :float64), :float64, :float32) == source
+  expect resized_copy(resized_copy(source, :float32, :float64), :float64, :float32) == source
 }

@@ -5,9 +5,9 @@
 // an upcoming strip.
 
 import ./fetch { Upcoming }
-import ./grid { Grid, Region, Spot, Tile, held_area, quarters }
+import ./grid { Grid, Region, Tile, held_area, quarters }
 import ./recordings { Recording }
-import ./samples { Run, group_size }
+import ./samples { Spot, group_size }
 import ./transpose { transpose }
 
 // A strip and its rows fit in a core's first-level cache.
@@ -54,7 +54,7 @@ pub fn separate(
   ahead = fetch.forward(frames, fetch_distance - tile_start).stretch(tile_start, 0)
   for next in 0..grid.tile_frames by scratch.strip_frames {
     (start, count) = strip_at(next, scratch.strip_frames, grid.tile_frames)
-    (at, size, row_size) = (start * frame_size, count * frame_size, count * sample.width)
+    (at, size) = (start * frame_size, count * frame_size)
     edit rows = scratch.rows[..size]
     var upcoming = ahead.stretch(at, size / 2)
     transpose(frames[at..][..size], edit rows, count, channels, sample.width, upcoming)
@@ -75,9 +75,9 @@ pub fn separate(
           edit bytes[start * planar.width..],
           planar,
           count,
-          spots.size,
+          spots,
+          :from_rows,
           upcoming,
-          i => Run { from: spots[i].channel * row_size, to: spots[i].offset },
         )
       })
     }
@@ -105,7 +105,7 @@ pub fn interleave(
   ahead = fetch.backward(before, before.size - own_blocks + done).stretch(done, 0)
   for next in 0..grid.tile_frames by scratch.strip_frames {
     (start, count) = strip_at(next, scratch.strip_frames, grid.tile_frames)
-    (at, size, row_size) = (start * frame_size, count * frame_size, count * sample.width)
+    (at, size) = (start * frame_size, count * frame_size)
     edit rows = scratch.rows[..size]
     var upcoming = ahead.stretch(at, 0)
 
@@ -125,9 +125,9 @@ pub fn interleave(
           edit rows,
           sample,
           count,
-          spots.size,
+          spots,
+          :to_rows,
           upcoming,
-          i => Run { from: spots[i].offset, to: spots[i].channel * row_size },
         )
       })
     }

@@ -1,0 +1,67 @@
+// Says what the right bytes are, in words that only claims use. None of this is compiled.
+
+part proofs/model
+
+import ./samples { narrow_float, resize_int, widen_float }
+
+// The bits of the little-endian sample that's at an offset.
+pub spec fn bits_at(bytes: [u8], at: Int, width: Int) -> Int {
+  match width {
+    1 => byte_at(bytes, at)
+    2 => pair_at(bytes, at)
+    3 => pair_at(bytes, at) + (byte_at(bytes, at + 2) << 16)
+    4 => word_at(bytes, at)
+    else => word_at(bytes, at) + (word_at(bytes, at + 4) << 32)
+  }
+}
+
+spec fn word_at(bytes: [u8], at: Int) -> Int { pair_at(bytes, at) + (pair_at(bytes, at + 2) << 16) }
+spec fn pair_at(bytes: [u8], at: Int) -> Int { byte_at(bytes, at) + (byte_at(bytes, at + 1) << 8) }
+
+spec fn byte_at(bytes: [u8], at: Int) -> Int {
+  if 0 <= at < bytes.size { bytes[at] } else { 0 }
+}
+
+// A sample's bits at another width. Only floats have a width of 8.
+pub spec fn resized(bits: Int, from: Int, to: Int) -> Int {
+  opaque
+
+  claim if from == to { result == bits }
+  claim if is_width(to) and fits(bits, from) { fits(result, to) }
+
+  if from == to { return bits }
+  if from == 4 and to == 8 and 0 <= bits < 1 << 32 { return widen_float(u32(bits)) }
+  if from == 8 and to == 4 and 0 <= bits < 1 << 64 { return narrow_float(u64(bits)) }
+  if 2 <= from <= 4 and 2 <= to <= 4 and 0 <= bits < 1 << 32 {
+    resize_int(u32(bits), from, to)
+  } else {
+    0
+  }
+}
+
+// The first count samples of target are those of source, resized.
+pub spec fn is_resized(source: [u8], from: Int, target: [u8], to: Int, count: Int) -> Bool {
+  every i in 0..count {
+    bits_at(target, i * to, to) == resized(bits_at(source, i * from, from), from, to)
+  }
+}
+
+// The bytes of a run of samples at another width.
+pub spec fn all_resized(source: [u8], from: Int, to: Int) -> [u8] {
+  opaque
+
+  require is_width(from), is_width(to)
+  claim result.size == source.size / from * to
+  claim is_resized(source, from, result, to, source.size / from)
+  claim if from == to and source.size % from == 0 { result == source } by {
+    same_samples_are_same_bytes(result, source, to, source.size / from)
+  }
+
+  packed(
+    range_list(0, source.size / from).map(i => resized(bits_at(source, i * from, from), from, to)),
+    to,
+  )
+}
+
+// Samples that keep their width may be handled as bytes, which have a width of 1.
+pub spec fn is_width(width: Int) -> Bool { 1 <= width <= 4 or width == 8 }
