@@ -2,7 +2,11 @@
 // and shuffled in vector registers.
 
 import ./fetch { Upcoming }
-import ./samples { IntWidth, group_size, load, load_group, store_group }
+import ./model { are_transposed, bits_at, bits_in_range, same_bytes_are_same_bits }
+import ./proofs/patches {
+  Matrix, Patch, all_are_patched, is_done, is_patched, line_is_patched, patch_is_done,
+}
+import ./samples { IntWidth, group_size, load, load_group, low_bytes, store_group }
 
 const max_channels = 7
 
@@ -17,6 +21,9 @@ pub simd fn split(
   upcoming: Upcoming,
 ) {
   require rows.size == frames.size, frames.size >= group_size * channels * width
+  proved require frames.size % (channels * width) == 0
+  claim never panics
+  claim are_transposed(frames, rows, frames.size / (channels * width), channels, width)
 
   with_literals(channels, width, (c, w) => split_groups(frames, edit rows, c, w, upcoming))
 }
@@ -30,6 +37,9 @@ pub simd fn join(
   upcoming: Upcoming,
 ) {
   require frames.size == rows.size, rows.size >= group_size * channels * width
+  proved require rows.size % (channels * width) == 0
+  claim never panics
+  claim are_transposed(rows, frames, channels, rows.size / (channels * width), width)
 
   with_literals(channels, width, (c, w) => join_groups(rows, edit frames, c, w, upcoming))
 }
@@ -61,20 +71,69 @@ inline fn split_groups(
   width: IntWidth,
   upcoming: Upcoming,
 ) {
+  spec count = frames.size / (channels * width)
+  proved require frames.size == count * channels * width,
+    rows.size == frames.size,
+    count >= group_size
+  claim never panics
+  claim are_transposed(frames, rows, count, channels, width)
+
   length = frames.size / (channels * width)
-  each_group(length, upcoming, at => {
-    group = frames[at * channels * width..][..group_size * channels * width]
-    var tracks = [[u32(0); group_size]; max_channels]
-    for c in 0..channels {
-      for k in 0..group_size {
-        tracks[c][k] = load(group, (k * channels + c) * width, width)
-      }
+  spec matrix = Matrix { source: frames, rows: length, columns: channels, width }
+  var pacer = upcoming.pacer(length.ceil_div(group_size))
+  for next in 0..length by group_size {
+    invariant is_done(matrix, rows, 0, next, 0, channels)
+
+    // The last group may overlap the one before it.
+    at = min(next, length - group_size)
+    pacer.step()
+    spec before = rows
+    split_group(
+      frames[at * channels * width..],
+      edit rows[at * width..],
+      length * width,
+      channels,
+      width,
+    )
+    proof patch_is_done(matrix, before, rows, at, 0, group_size, channels)
+  }
+
+  pacer.finish()
+}
+
+inline fn split_group(frames: [u8], edit rows: [u8], stride: Size, channels: Few, width: IntWidth) {
+  spec patch = Patch { from: frames, from_stride: channels * width, to_stride: stride, width }
+  proved require group_size * channels * width <= frames.size, stride >= group_size * width
+  proved require (channels - 1) * stride + group_size * width <= rows.size
+  claim never panics
+  claim is_patched(patch, old rows, rows, group_size, channels)
+
+  group = frames[..group_size * channels * width]
+  var tracks = [[u32(0); group_size]; max_channels]
+  for c in 0..channels {
+    invariant every done in 0..c {
+      every k in 0..group_size { low_bytes(tracks[done][k], width) == patch.read(k, done) }
     }
 
-    for c in 0..channels {
-      store_group(edit rows[(c * length + at) * width..][..group_size * width], width, tracks[c])
+    for k in 0..group_size {
+      invariant every done in 0..c {
+        every i in 0..group_size { low_bytes(tracks[done][i], width) == patch.read(i, done) }
+      }
+
+      invariant every i in 0..k { low_bytes(tracks[c][i], width) == patch.read(i, c) }
+
+      tracks[c][k] = load(group, (k * channels + c) * width, width)
+      proof { unfold patch.read(k, c) }
     }
-  })
+  }
+
+  for c in 0..channels {
+    invariant is_patched(patch, old rows, rows, group_size, c)
+
+    spec before = rows
+    store_group(edit rows[c * stride..][..group_size * width], width, tracks[c])
+    proof line_is_patched(patch, old rows, before, rows, group_size, c)
+  }
 }
 
 inline fn join_groups(
@@ -84,35 +143,102 @@ inline fn join_groups(
   width: IntWidth,
   upcoming: Upcoming,
 ) {
+  spec count = rows.size / (channels * width)
+  proved require rows.size == channels * count * width,
+    frames.size == rows.size,
+    count >= group_size
+  claim never panics
+  claim are_transposed(rows, frames, channels, count, width)
+
   length = rows.size / (channels * width)
-  each_group(length, upcoming, at => {
-    var tracks = [[u32(0); group_size]; max_channels], mixed = [[u32(0); group_size]; max_channels]
-    for c in 0..channels {
-      tracks[c] = load_group(rows[(c * length + at) * width..][..group_size * width], width)
-    }
-
-    for i in 0..channels {
-      for k in 0..group_size {
-        mixed[i][k] = tracks[(i * group_size + k) % channels][(i * group_size + k) / channels]
-      }
-    }
-
-    edit group = frames[at * channels * width..][..group_size * channels * width]
-    for i in 0..channels {
-      store_group(edit group.chunk(i, group_size * width), width, mixed[i])
-    }
-  })
-}
-
-// Calls convert with the first frame of each group. The last group may overlap the one before it.
-inline fn each_group(length: Size, upcoming: Upcoming, convert: fn(Size)) {
-  require length >= group_size
-
+  spec matrix = Matrix { source: rows, rows: channels, columns: length, width }
   var pacer = upcoming.pacer(length.ceil_div(group_size))
   for next in 0..length by group_size {
+    invariant is_done(matrix, frames, 0, channels, 0, next)
+
+    at = min(next, length - group_size)
     pacer.step()
-    convert(min(next, length - group_size))
+    spec before = frames
+    join_group(
+      rows[at * width..],
+      length * width,
+      edit frames[at * channels * width..],
+      channels,
+      width,
+    )
+    proof patch_is_done(matrix, before, frames, 0, at, channels, group_size)
   }
 
   pacer.finish()
+}
+
+inline fn join_group(rows: [u8], stride: Size, edit frames: [u8], channels: Few, width: IntWidth) {
+  spec patch = Patch { from: rows, from_stride: stride, to_stride: channels * width, width }
+  proved require group_size * channels * width <= frames.size
+  proved require (channels - 1) * stride + group_size * width <= rows.size
+  claim never panics
+  claim is_patched(patch, old frames, frames, channels, group_size)
+
+  var tracks = [[u32(0); group_size]; max_channels], mixed = [[u32(0); group_size]; max_channels]
+  for c in 0..channels {
+    invariant every done in 0..c {
+      every k in 0..group_size { low_bytes(tracks[done][k], width) == patch.read(done, k) }
+    }
+
+    tracks[c] = load_group(rows[c * stride..][..group_size * width], width)
+    prove every k in 0..group_size { low_bytes(tracks[c][k], width) == patch.read(c, k) } by {
+      unfold patch.read(c, k)
+      bits_in_range(rows, c * stride, group_size * width, k * width, width)
+    }
+  }
+
+  for i in 0..channels {
+    invariant every done in 0..i {
+      every k in 0..group_size {
+        low_bytes(mixed[done][k], width) == patch.nth(done * group_size + k, channels)
+      }
+    }
+
+    for k in 0..group_size {
+      invariant every done in 0..i {
+        every j in 0..group_size {
+          low_bytes(mixed[done][j], width) == patch.nth(done * group_size + j, channels)
+        }
+      }
+
+      invariant every j in 0..k {
+        low_bytes(mixed[i][j], width) == patch.nth(i * group_size + j, channels)
+      }
+
+      mixed[i][k] = tracks[(i * group_size + k) % channels][(i * group_size + k) / channels]
+      proof { unfold patch.nth(i * group_size + k, channels) }
+    }
+  }
+
+  edit group = frames[..group_size * channels * width]
+  for i in 0..channels {
+    invariant every n in 0..i * group_size {
+      bits_at(group, n * width, width) == patch.nth(n, channels)
+    }
+
+    spec before = group
+    store_group(edit group.chunk(i, group_size * width), width, mixed[i])
+    prove every n in 0..(i + 1) * group_size {
+      bits_at(group, n * width, width) == patch.nth(n, channels)
+    } by {
+      if n < i * group_size {
+        same_bytes_are_same_bits(group, before, n * width, width)
+      } else {
+        bits_in_range(
+          group,
+          i * group_size * width,
+          group_size * width,
+          (n - i * group_size) * width,
+          width,
+        )
+      }
+    }
+  }
+
+  proof all_are_patched(patch, old frames, frames, channels, group_size)
 }

@@ -65,3 +65,25 @@ pub spec fn all_resized(source: [u8], from: Int, to: Int) -> [u8] {
 
 // Samples that keep their width may be handled as bytes, which have a width of 1.
 pub spec fn is_width(width: Int) -> Bool { 1 <= width <= 4 or width == 8 }
+
+// The sample in a row and a column of a matrix.
+pub spec fn cell(bytes: [u8], columns: Int, width: Int, row: Int, column: Int) -> Int {
+  opaque
+
+  bits_at(bytes, (row * columns + column) * width, width)
+}
+
+// The two matrices are each other's transpose. The first has this many rows and columns.
+pub spec fn are_transposed(
+  source: [u8],
+  target: [u8],
+  rows: Int,
+  columns: Int,
+  width: Int,
+) -> Bool {
+  every row in 0..rows {
+    every column in 0..columns {
+      cell(target, rows, width, column, row) == cell(source, columns, width, row, column)
+    }
+  }
+}

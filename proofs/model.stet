@@ -48,3 +48,19 @@ proof fn same_sample_is_same_bytes(a: [u8], b: [u8], start: Int, width: Int) {
   require bits_at(a, start, width) == bits_at(b, start, width)
   claim every at in start..start + width { a[at] == b[at] } by { cases width }
 }
+
+pub proof fn bits_in_view(bytes: [u8], start: Int, at: Int, width: Int) {
+  require 0 <= start <= bytes.size, 0 <= at
+  claim bits_at(bytes[start..], at, width) == bits_at(bytes, start + at, width)
+}
+
+pub proof fn same_bytes_are_same_bits(a: [u8], b: [u8], at: Int, width: Int) {
+  require is_width(width), a.size == b.size
+  require every i in max(at, 0)..min(at + width, a.size) { a[i] == b[i] }
+  claim bits_at(a, at, width) == bits_at(b, at, width)
+}
+
+pub proof fn bits_in_range(bytes: [u8], start: Int, size: Int, at: Int, width: Int) {
+  require is_width(width), 0 <= start <= bytes.size - size, 0 <= at <= size - width
+  claim bits_at(bytes[start..][..size], at, width) == bits_at(bytes, start + at, width)
+}
