@@ -5,9 +5,32 @@ part proofs/cycles
 import bitset { BitSet }
 import ./fetch { line_size, streams }
 
-// What a call's functions return, for its claims: every slot's offset, and the source of each slot
-// that's filled, or -1 for none.
-pub spec data Slots { size: Int = 0, offsets: List<Int> = [], sources: List<Int> = [] }
+// Says where a buffer's slots are, and which block each of the first slot_count is to get.
+pub trait Route {
+  spec is_valid(self) -> Bool
+
+  spec slots(self) -> Slots
+    require @is_valid()
+
+  block_size(self) -> Size
+    proved require @is_valid()
+    claim result == @slots().size
+
+  slot_count(self) -> Size
+    proved require @is_valid()
+    claim result == @slots().sources.size
+
+  offset_of(self, slot: Size) -> Size
+    proved require @is_valid(), slot < @slots().offsets.size
+    claim result == @slots().offsets[slot]
+
+  source_of(self, slot: Size) -> Size?
+    proved require @is_valid(), slot < @slots().sources.size
+    claim @slots().sources[slot] == if result is some(source) { Int(source) } else { -1 }
+}
+
+// A whole route, for claims. A source of -1 stands for none.
+pub spec data Slots { size: Int, offsets: List<Int>, sources: List<Int> }
 
 pub spec fn Slots.block(self, bytes: [u8], slot: Int) -> [u8] {
   opaque
@@ -46,29 +69,22 @@ pub spec fn Slots.keep_the_rest(self, before: [u8], after: [u8]) -> Bool {
   }
 }
 
-// Fills each of the first slot_count slots with the block that began in the slot that source_of
-// names, or leaves it unspecified if that's none. No two slots may name the same source, but a
-// source may lie past slot_count. A block has size bytes, and offset_of says where a slot's are.
-// Every slot that's filled, and every source, has to lie inside the buffer and apart from the
-// others.
-pub fn move_blocks(
-  edit buffer: [u8],
-  slot_count: Size,
-  size: Size,
-  offset_of: fn(Size) -> Size,
-  source_of: fn(Size) -> Size?,
-  slots: ProofOnly<Slots> = untracked(),
-) {
-  proved require slots.fit(buffer.size), slots.describe(slot_count, size, offset_of, source_of)
+// Fills each of the route's first slot_count slots with the block that began in its source, or
+// leaves it unspecified if that's none. A source may lie past slot_count.
+pub fn move_blocks(edit buffer: [u8], route: any Route) {
+  spec slots = route.slots()
+  proved require route.is_valid(), slots.fit(buffer.size)
+  claim never panics
   claim slots.are_filled(old buffer, buffer)
 
+  (slot_count, size) = (route.slot_count(), route.block_size())
   var sources = BitSet.new(), filled = BitSet.new()
   for slot in 0..slot_count {
     invariant every other: Int {
       sources.has(other) == (other >= 0 and slots.sources[..slot].has(other))
     }
 
-    if source_of(slot) is some(source) and not sources.add(source) {
+    if route.source_of(slot) is some(source) and not sources.add(source) {
       panic("a block is wanted twice")
     }
   }
@@ -85,8 +101,8 @@ pub fn move_blocks(
 
     if sources.has(start) { continue }
 
-    var slot: Size = start, to = offset_of(start)
-    while slot < slot_count and source_of(slot) is some(source) {
+    var slot: Size = start, to = route.offset_of(start)
+    while slot < slot_count and route.source_of(slot) is some(source) {
       invariant queue.fits(buffer.size) and queue.size == size
       invariant slots.have(filled, old buffer, queue.settled(buffer))
       invariant slots.are_chains(filled, slot)
@@ -100,7 +116,7 @@ pub fn move_blocks(
             == ((other < start or (other == start and slot != start)) and slots.sources[other] >= 0)
       }
 
-      from = offset_of(source)
+      from = route.offset_of(source)
       spec (was_filled, before) = (filled, queue.settled(buffer))
       queue.add(edit buffer, Move { from, to })
       filled.add(slot)
@@ -113,59 +129,35 @@ pub fn move_blocks(
 
   // The slots that are left form cycles.
   proof only_cycles_are_left(slots, filled)
-  move_cycles(
-    edit buffer,
-    slot_count,
-    size,
-    offset_of,
-    source_of,
-    filled,
-    slots,
-    proof_only(old buffer),
-  )
+  move_cycles(edit buffer, route, filled, proof_only(old buffer))
 }
 
 // Does the same when each of the slots is the source of one of them. There are only cycles then, so
 // it saves the search for chains, and a bit for each slot.
-pub fn permute_blocks(
-  edit buffer: [u8],
-  slot_count: Size,
-  size: Size,
-  offset_of: fn(Size) -> Size,
-  source_of: fn(Size) -> Size?,
-  slots: ProofOnly<Slots> = untracked(),
-) {
-  proved require slots.fit(buffer.size), slots.describe(slot_count, size, offset_of, source_of)
-  proved require every source in slots.sources { 0 <= source < slot_count }
+pub fn permute_blocks(edit buffer: [u8], route: any Route) {
+  spec slots = route.slots()
+  proved require route.is_valid(), slots.fit(buffer.size)
+  proved require every source in slots.sources { 0 <= source < slots.sources.size }
+  claim never panics
   claim slots.are_filled(old buffer, buffer)
 
-  move_cycles(
-    edit buffer,
-    slot_count,
-    size,
-    offset_of,
-    source_of,
-    BitSet.new(),
-    slots,
-    proof_only(buffer),
-  )
+  move_cycles(edit buffer, route, BitSet.new(), proof_only(buffer))
 }
 
 // Each cycle is opened by setting its first block aside.
 fn move_cycles(
   edit buffer: [u8],
-  slot_count: Size,
-  size: Size,
-  offset_of: fn(Size) -> Size,
-  source_of: fn(Size) -> Size?,
+  route: any Route,
   take filled: BitSet,
-  slots: ProofOnly<Slots>,
   original: ProofOnly<List<u8>>,
 ) {
-  proved require slots.fit(buffer.size), slots.describe(slot_count, size, offset_of, source_of)
+  spec slots = route.slots()
+  proved require route.is_valid(), slots.fit(buffer.size)
   proved require slots.have(filled, original, buffer), slots.are_cycles(filled, -1)
+  claim never panics
   claim slots.are_filled(original, buffer)
 
+  (slot_count, size) = (route.slot_count(), route.block_size())
   var queue = Queue { size }, spare = List<u8>()
   for start in 0..slot_count {
     invariant queue.is_empty() and queue.size == size
@@ -174,9 +166,11 @@ fn move_cycles(
       not slots.is_waiting(filled, other) or slots.sources[other] == other
     }
 
-    if filled.has(start) or source_of(start) is none or source_of(start) == start { continue }
+    if filled.has(start) or route.source_of(start) is none or route.source_of(start) == start {
+      continue
+    }
 
-    var slot: Size = start, to = offset_of(start)
+    var slot: Size = start, to = route.offset_of(start)
     spare.clear()
     spare.extend(buffer[to..][..size])
     prove spare == slots.block(original, start) by { unfold slots.block(buffer, start) }
@@ -191,7 +185,7 @@ fn move_cycles(
       }
 
       spec (was_filled, before) = (filled, queue.settled(buffer))
-      source = source_of(slot) else panic("each slot of a cycle has a source")
+      source = route.source_of(slot) else panic("each slot of a cycle has a source")
       if not filled.add(slot) { panic("a block is wanted twice") }
       if source == start {
         queue.finish(edit buffer)
@@ -200,7 +194,7 @@ fn move_cycles(
         break
       }
 
-      from = offset_of(source)
+      from = route.offset_of(source)
       queue.add(edit buffer, Move { from, to })
       proof move_fills(slots, was_filled, filled, original, before, slot)
       (slot, to) = (source, from)

@@ -1,11 +1,29 @@
 import random
 import ./fuzz/plain
 
+// Blocks of one size that are a stride apart.
+data Spaced { size: Size, stride: Size, sources: List<Size?> }
+
+Spaced is Route {
+  // Tests prove nothing, so they needn't describe their slots.
+  spec fn is_valid(self) -> Bool { false }
+  spec fn slots(self) -> Slots { Slots { size: 0, offsets: [], sources: [] } }
+
+  fn block_size(self) -> Size { @size }
+  fn slot_count(self) -> Size { @sources.size }
+  fn offset_of(self, slot: Size) -> Size { slot * @stride }
+  fn source_of(self, slot: Size) -> Size? { @sources[slot] }
+}
+
+fn spaced(size: Size, stride: Size, sources: [Size]) -> Spaced {
+  Spaced { size, stride, sources: sources.map(source => some(source)) }
+}
+
 fn moved(blocks: Str, sources: [Size]) -> Text {
   require sources.all(source => source < blocks.size)
 
   var buffer = copy blocks.bytes
-  move_blocks(edit buffer, sources.size, 1, slot => slot, slot => sources[slot])
+  move_blocks(edit buffer, spaced(1, 1, sources))
   buffer[..sources.size].utf8_lossy()
 }
 
@@ -29,7 +47,7 @@ test "any mix of chains, cycles and unused slots" (seed: u32) {
   // Only three of each slot's five bytes move.
   before = plain.noise(total * 5, seed)
   var buffer = copy before
-  move_blocks(edit buffer, sources.size, 3, slot => slot * 5, slot => sources[slot])
+  move_blocks(edit buffer, Spaced { size: 3, stride: 5, sources })
   for slot, source in sources {
     if source is some(from) {
       expect buffer.chunk(slot, 5)[..3] == before.chunk(from, 5)[..3]
@@ -48,7 +66,7 @@ test "blocks on both sides of a cache line, and of a line for each stream" {
   sources: List<Size> = [1, 2, 3, 4, 5, 6, 7, 8, 9, 10, 0, 12, 11, 14, 15]
   before = plain.noise(16 * (size + 1))
   var buffer = copy before, expected = copy before
-  move_blocks(edit buffer, sources.size, size, slot => slot * (size + 1), slot => sources[slot])
+  move_blocks(edit buffer, spaced(size, size + 1, sources))
   for slot, source in sources {
     expected.chunk(slot, size + 1)[..size].copy_from(before.chunk(source, size + 1)[..size])
   }
@@ -62,6 +80,6 @@ test "any permutation" (seed: u32) {
   rng.shuffle(edit sources)
   before = plain.noise(sources.size * 3, seed)
   var buffer = copy before
-  permute_blocks(edit buffer, sources.size, 3, slot => slot * 3, slot => sources[slot])
+  permute_blocks(edit buffer, spaced(3, 3, sources))
   expect buffer == sources.flat_map(source => copy before.chunk(source, 3))
 }

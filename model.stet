@@ -2,6 +2,7 @@
 
 part proofs/model
 
+import ./recordings { Recording }
 import ./samples { narrow_float, resize_int, widen_float }
 
 // The bits of the little-endian sample that's at an offset.
@@ -86,4 +87,54 @@ pub spec fn are_transposed(
       cell(target, rows, width, column, row) == cell(source, columns, width, row, column)
     }
   }
+}
+
+// The bits of one channel's sample in one frame.
+pub spec fn sample_at(bytes: [u8], recording: Recording, frame: Int, channel: Int) -> Int {
+  match recording.layout {
+    :interleaved => cell(bytes, recording.channels, recording.sample.width, frame, channel)
+    :planar => cell(bytes, recording.frames, recording.sample.width, channel, frame)
+  }
+}
+
+// The channel that becomes this one. keep is none if every channel stays where it is.
+pub spec fn source_of(keep: [Size]?, channel: Int) -> Int { keep?.get(channel) else channel }
+
+// Each channel of the result has the samples of its source, in the same order and at the new width.
+pub spec fn is_converted(
+  before: [u8],
+  from: Recording,
+  after: [u8],
+  to: Recording,
+  keep: [Size]?,
+) -> Bool {
+  every frame in 0..to.frames {
+    every channel in 0..to.channels {
+      sample_at(after, to, frame, channel) == resized(
+        sample_at(before, from, frame, source_of(keep, channel)),
+        from.sample.width,
+        to.sample.width,
+      )
+    }
+  }
+}
+
+// The list has at least one channel, and none twice or that isn't there.
+pub spec fn is_selection(keep: [Int], channels: Int) -> Bool {
+  keep.size > 0
+    and (every channel in keep { 0 <= channel < channels })
+    and every i in 0..keep.size {
+      every j in 0..i { keep[i] != keep[j] }
+    }
+}
+
+// One recording can be made from the other by keeping these channels.
+pub spec fn can_convert(from: Recording, to: Recording, keep: [Size]?) -> Bool {
+  to.frames == from.frames
+    and to.sample.is_float == from.sample.is_float
+    and to.channels <= from.channels
+    and match keep {
+      some(listed) => listed.size == to.channels and is_selection(listed, from.channels)
+      none => to.channels == from.channels
+    }
 }

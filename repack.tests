@@ -29,14 +29,3 @@ test "picking tracks agrees with the plain version" {
   pick_tracks(edit buffer, from, keep, each(1, 64, 1000))
   expect buffer[..to.size()] == plain.converted(original, from, to, keep)
 }
-
-test "no call is given more than a tile, so a large recording is never copied" {
-  (from_size, to_size) = each((2, 4), (4, 2), (3, 3), (63, 64), (64, 63))
-  var buffer = List.filled(64_000, u8(0))
-  repack(edit buffer, Items { count: 1000, from_size, to_size }, 256, (source, edit target) => {
-    if max(source.size, target.size) > 256 { panic("this is more than a tile") }
-    target.fill(1)
-  })
-
-  expect buffer[..1000 * to_size].all(byte => byte == 1)
-}

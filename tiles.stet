@@ -2,10 +2,10 @@
 // scratch area, and the other moves whole blocks. grid.stet explains the terms.
 
 import parallel
-import ./cycles
+import ./cycles { Route, Slots }
 import ./grid { Count, Grid, Link, RaggedEnd, Region, lines_up, parts, quarters }
 import ./recordings { Recording }
-import ./rounds
+import ./rounds { Direction }
 import ./samples
 import ./transpose { transpose }
 
@@ -29,10 +29,11 @@ fn separate_grid(edit buffer: [u8], grid: Grid) {
       (part, offset, slot) => buffer[slot..][..size].copy_from(held[part][offset..][..size])
     )
 
-    each_region(edit buffer, grid, (region, edit bytes) => {
-      positions = region.positions()
-      move_blocks(edit bytes, grid, region, slot => grid.parked_slot_of(region, positions, slot))
-    })
+    each_region(
+      edit buffer,
+      grid,
+      (region, edit bytes) => move_blocks(edit bytes, grid, region, :separating),
+    )
   }
 
   for (end, rows) in ends { write_tracks(edit buffer, grid, end, rows) }
@@ -59,9 +60,11 @@ fn interleave_grid(edit buffer: [u8], grid: Grid) {
 
   if grid.part_rounds > 0 {
     size = grid.block_size()
-    each_region(edit buffer, grid, (region, edit bytes) => {
-      move_blocks(edit bytes, grid, region, slot => grid.planar_slot(region, slot))
-    })
+    each_region(
+      edit buffer,
+      grid,
+      (region, edit bytes) => move_blocks(edit bytes, grid, region, :interleaving),
+    )
 
     var held = List.filled_by(parts, _ => List.filled(grid.held_size(), u8(0)))
     grid.each_held(
@@ -91,18 +94,32 @@ pub fn turn(edit buffer: [u8], from: Recording, tile_size: Count) {
   }
 }
 
-fn move_blocks(edit bytes: [u8], grid: Grid, region: Region, source_of: fn(Size) -> Size?) {
-  (slots, size) = (grid.parking_slots(region), grid.block_size())
+fn move_blocks(edit bytes: [u8], grid: Grid, region: Region, direction: Direction) {
+  positions = if direction == :separating { region.positions() } else { [] }
+  route = Parking { grid, region, direction, positions }
   if region.lanes.size == region.lane_count {
-    cycles.permute_blocks(
-      edit bytes,
-      slots,
-      size,
-      slot => grid.slot_offset(region, slot),
-      source_of,
-    )
+    cycles.permute_blocks(edit bytes, route)
   } else {
-    cycles.move_blocks(edit bytes, slots, size, slot => grid.slot_offset(region, slot), source_of)
+    cycles.move_blocks(edit bytes, route)
+  }
+}
+
+// Takes a region's blocks from where they're parked to their places in the tracks, or back.
+data Parking { grid: read Grid, region: read Region, direction: Direction, positions: [Size?] }
+
+Parking is Route {
+  spec fn is_valid(self) -> Bool { false }
+  spec fn slots(self) -> Slots { Slots { size: 0, offsets: [], sources: [] } }
+
+  fn block_size(self) -> Size { @grid.block_size() }
+  fn slot_count(self) -> Size { @grid.parking_slots(@region) }
+  fn offset_of(self, slot: Size) -> Size { @grid.slot_offset(@region, slot) }
+
+  fn source_of(self, slot: Size) -> Size? {
+    match @direction {
+      :separating => @grid.parked_slot_of(@region, @positions, slot)
+      :interleaving => @grid.planar_slot(@region, slot)
+    }
   }
 }
 

@@ -8,6 +8,7 @@
 
 pub module
 
+import ./model { is_selection }
 import ./passes { Pass, carry_out, passes_between }
 import ./recordings
 import ./samples
@@ -121,14 +122,6 @@ inline fn job_between(from: Recording, to: Recording, take keep: List<Size>?) ->
 spec fn is_possible(from: Recording, keep: [Int]?, sample: Sample?) -> Bool {
   (sample else from.sample).is_float == from.sample.is_float
     and if keep is some(listed) { is_selection(listed, from.channels) }
-}
-
-spec fn is_selection(keep: [Int], channels: Int) -> Bool {
-  keep.size > 0
-    and (every channel in keep { 0 <= channel < channels })
-    and every i in 0..keep.size {
-      every j in 0..i { keep[i] != keep[j] }
-    }
 }
 
 fn checked_channels(keep: [Int], channels: Size) -> List<Size> {

@@ -1,21 +1,5 @@
 part of cycles
 
-spec fn Slots.describe(
-  self,
-  count: Int,
-  size: Int,
-  offset_of: fn(Size) -> Size,
-  source_of: fn(Size) -> Size?,
-) -> Bool {
-  @size == size
-    and @sources.size == count
-    and count <= @offsets.size <= 1 << 48
-    and (every slot, offset in @offsets { offset_of(slot) == offset })
-    and every slot, source in @sources {
-      if source_of(slot) is some(found) { source == found } else { source == -1 }
-    }
-}
-
 // The filled slots have their sources' blocks, and the others still have their own.
 spec fn Slots.have(self, filled: BitSet, original: [u8], now: [u8]) -> Bool {
   @keep_the_rest(original, now) and every slot in 0..@offsets.size {
@@ -193,6 +177,3 @@ spec fn Queue.settled(self, bytes: [u8]) -> [u8] {
   for i in 0..streams { now = @moves[i].made(now, @size) }
   now
 }
-
-// Tests prove nothing, so they needn't describe their slots.
-fn untracked() -> ProofOnly<Slots> { proof_only(Slots {}) }

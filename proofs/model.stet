@@ -64,3 +64,84 @@ pub proof fn bits_in_range(bytes: [u8], start: Int, size: Int, at: Int, width: I
   require is_width(width), 0 <= start <= bytes.size - size, 0 <= at <= size - width
   claim bits_at(bytes[start..][..size], at, width) == bits_at(bytes, start + at, width)
 }
+
+// Some whole rows of a matrix are a matrix too.
+pub proof fn cells_in_rows(bytes: [u8], columns: Int, width: Int, first: Int, rows: Int) {
+  spec (start, size) = (first * columns * width, rows * columns * width)
+
+  require is_width(width), 0 <= first, 0 <= rows, 0 <= columns, start + size <= bytes.size
+
+  claim 0 <= start and 0 <= size
+  claim every row in 0..rows {
+    every column in 0..columns {
+      cell(bytes[start..][..size], columns, width, row, column)
+        == cell(bytes, columns, width, first + row, column)
+    }
+  } by {
+    cell_in_rows(bytes, columns, width, first, rows, row, column)
+  }
+}
+
+pub proof fn cell_in_rows(
+  bytes: [u8],
+  columns: Int,
+  width: Int,
+  first: Int,
+  rows: Int,
+  row: Int,
+  column: Int,
+) {
+  spec (start, size) = (first * columns * width, rows * columns * width)
+
+  require is_width(width),
+    0 <= first,
+    0 <= row < rows,
+    0 <= column < columns,
+    start + size <= bytes.size
+
+  claim 0 <= start and 0 <= size
+  claim cell(bytes[start..][..size], columns, width, row, column)
+    == cell(bytes, columns, width, first + row, column)
+
+  unfold cell
+  cell_is_inside(rows, columns, width, row, column)
+  bits_in_range(bytes, start, size, (row * columns + column) * width, width)
+}
+
+pub proof fn cell_is_inside(rows: Int, columns: Int, width: Int, row: Int, column: Int) {
+  require 0 < width, 0 <= row < rows, 0 <= column < columns
+  claim 0 <= row * columns + column < rows * columns
+  claim 0 <= (row * columns + column) * width <= rows * columns * width - width
+
+  mul_monotonic(row + 1, rows, columns)
+  mul_monotonic(row * columns + column + 1, rows * columns, width)
+}
+
+// Picks out one sample of a run that has been resized.
+pub proof fn sample_is_resized(
+  source: [u8],
+  from: Int,
+  from_start: Int,
+  target: [u8],
+  to: Int,
+  to_start: Int,
+  length: Int,
+  i: Int,
+) {
+  require is_width(from), is_width(to), 0 <= i < length
+  require 0 <= from_start <= source.size - length * from, 0 <= to_start <= target.size - length * to
+  require target[to_start..][..length * to]
+    == all_resized(source[from_start..][..length * from], from, to)
+  claim bits_at(target, to_start + i * to, to)
+    == resized(bits_at(source, from_start + i * from, from), from, to)
+
+  cell_is_inside(1, length, from, 0, i)
+  cell_is_inside(1, length, to, 0, i)
+  bits_in_range(source, from_start, length * from, i * from, from)
+  bits_in_range(target, to_start, length * to, i * to, to)
+}
+
+pub proof fn moved_bytes_are_same_bits(a: [u8], a_at: Int, b: [u8], b_at: Int, width: Int) {
+  require is_width(width), every i in 0..width { a.get(a_at + i) == b.get(b_at + i) }
+  claim bits_at(a, a_at, width) == bits_at(b, b_at, width) by { cases width }
+}
