@@ -15,6 +15,9 @@
 // The rounds are shared out among parts, which run side by side. A part's first few blocks belong
 // in the bytes of the part before it, so they're held outside the buffer while the parts run.
 
+part proofs/grid
+
+import ./proofs/shape { Shape }
 import ./recordings { Recording }
 import ./samples { Spot }
 
@@ -47,10 +50,11 @@ pub data RaggedEnd { start: Size, frames: Size }
 pub data Tile { part: Size, round: Size, quarter: Size }
 
 // A lane that has kept samples. Its number counts from the start of the planar recording.
-data Lane { number: Size, channel: Size }
+pub data Lane { number: Size, channel: Size }
 
 // Each round takes up stride slots of a region, with a block of each lane at the front of them.
 pub data Region {
+  number: Size,
   first_lane: Size,
   lane_count: Size,
   lanes: List<Lane>,           // These are in the order of their quarters.
@@ -84,6 +88,11 @@ pub fn Grid.new(
   tile_size: Count,
 ) -> Grid {
   require interleaved.frames == planar.frames, lines_up(interleaved, planar)
+  proved require 0 < planar.frames, max(interleaved.size(), planar.size()) <= 1 << 48
+  proved require are_links(links, interleaved.channels, planar.channels)
+  claim never panics
+  claim result.interleaved == interleaved and result.planar == planar and result.links == links
+  claim result.is_sound()
 
   // A quarter may start up to three quarters of a frame late, and its tiles can't leave its region.
   part_frames = max(planar.frames - (quarters - 1), 0) / quarters / parts
@@ -95,18 +104,45 @@ pub fn Grid.new(
   var grid = Grid { interleaved, planar, links, tile_frames, part_rounds, regions: [] }
   if part_rounds == 0 { return grid }
 
-  var channels = List<Size?>.filled(planar.channels, none)
-  for link in grid.links { channels[link.track] = link.channel }
+  channels = linked_channels(grid.links, planar.channels)
+  spec empty = grid
+  for number in 0..held_area {
+    invariant identical(grid, Grid { ..empty, regions: grid.regions })
+      and grid.regions.size == number
+    invariant grid.has_sound_regions()
 
-  for _ in 0..quarters { grid.add_region(covered, channels) }
-  for _ in 0..quarters { grid.add_region(max(planar.channels - covered, 0), channels) }
+    grid.add_region(
+      if number < quarters { covered } else { max(planar.channels - covered, 0) },
+      channels,
+    )
+  }
+
   grid
+}
+
+// Returns the channel that each track is linked to, if there is one.
+fn linked_channels(links: [Link], tracks: Size) -> List<Size?> {
+  proved require tracks <= 1 << 48, are_links(links, 1 << 56, tracks)
+  claim never panics
+  claim result.size == tracks and lists_links(result, links)
+
+  var channels = List<Size?>.filled(tracks, none)
+  for at, link in links {
+    invariant channels.size == tracks and lists_links(channels, links[..at])
+
+    channels[link.track] = link.channel
+  }
+
+  channels
 }
 
 // Returns a length that isn't much under the longest, and that nearly divides the frames. What's
 // left over pushes the slots ahead of the tiles, so more blocks have to be held, and more kept in
 // the cache.
 fn tile_length(frames: Size, longest: Count) -> Count {
+  claim never panics
+  claim result <= longest
+
   if frames < longest { return longest }
 
   var best = longest
@@ -117,38 +153,41 @@ fn tile_length(frames: Size, longest: Count) -> Count {
   best
 }
 
-// channels has the channel that each track is linked to, if there is one.
 fn Grid.add_region(edit self, lane_count: Size, channels: [Size?]) {
+  spec shape = (old self).shape()
+  proved require shape.has_rounds(), @has_sound_regions(), @regions.size < held_area
+  proved require @interleaved.frame_size() == shape.covered * shape.width
+  proved require lane_count == shape.lane_count(@regions.size)
+  proved require channels.size == shape.tracks, lists_links(channels, @links)
+  claim never panics
+  claim identical(self, Grid { ..old self, regions: @regions })
+    and @regions.size == old @regions.size + 1
+  claim @has_sound_regions()
+
   number = @regions.size
+  proof {
+    shape.region_is_inside(number)
+    if number > 0 { regions_are_in_order(self, number) }
+  }
+
   (first_lane, first_held) = match @regions.last() {
     some(last) => (last.first_lane + last.lane_count, last.first_held + last.held)
     none => (0, 0)
   }
 
-  var lanes = List<Lane>(), quarter_bounds: List<Size> = [0]
-  for quarter in 0..quarters {
-    first = first_lane + (quarter - first_lane).floor_mod(quarters)
-    for lane in first..min(first_lane + lane_count, quarters * channels.size) by quarters {
-      if channels[lane / quarters] is some(channel) { lanes.push(Lane { number: lane, channel }) }
-    }
+  (lanes, quarter_bounds) = kept_lanes(first_lane, first_lane + lane_count, channels)
+  proof lanes_are_counted(lanes, first_lane, first_lane + lane_count)
 
-    quarter_bounds.push(lanes.size)
-  }
-
-  // Each lane's leftover samples put the slots after them a little further ahead of the tiles.
   has_tiles = number < quarters
   stride = if has_tiles { lane_count } else { lanes.size }
-  leftover = @planar.frames.ceil_div(quarters) - @rounds() * @tile_frames
-  drift = (max(stride - 1, 0) * leftover).ceil_div(@tile_frames)
 
   // These blocks are parked before the round has finished with this region's own tile.
   early = if has_tiles { quarter_bounds[number + 1] } else { 0 }
 
-  start = @lane_start(first_lane)
-  rounds_start = if has_tiles { @quarter_start(number) * @interleaved.frame_size() } else { start }
-  lag = early + drift
-  held = min(lag + (rounds_start - start).ceil_div(@block_size()), @part_rounds * stride)
+  rounds_start = @rounds_start(number, first_lane)
+  (lag, held) = @lag_and_held(stride, early, rounds_start - @lane_start(first_lane))
   @regions.push(Region {
+    number,
     first_lane,
     lane_count,
     lanes,
@@ -159,6 +198,90 @@ fn Grid.add_region(edit self, lane_count: Size, channels: [Size?]) {
     held,
     first_held,
   })
+
+  proof {
+    unfold is_laid_out(shape, @regions[number], number)
+    unfold has_lanes(@regions[number], @links)
+  }
+}
+
+fn Grid.rounds_start(self, region: Size, first_lane: Size) -> Size {
+  spec shape = @shape()
+  proved require shape.has_rounds(), region < held_area, first_lane == shape.first_lane(region)
+  proved require @interleaved.frame_size() == shape.covered * shape.width
+  claim never panics
+  claim result == shape.rounds_start(region)
+
+  proof {
+    shape.region_is_inside(region)
+    unfold shape.rounds_start(region)
+  }
+
+  if region < quarters {
+    @quarter_start(region) * @interleaved.frame_size()
+  } else {
+    @lane_start(first_lane)
+  }
+}
+
+// gap is the distance from the region's start to its rounds.
+fn Grid.lag_and_held(self, stride: Size, early: Size, gap: Size) -> (Size, Size) {
+  spec shape = @shape()
+  proved require shape.has_rounds(),
+    stride <= max(shape.covered, shape.tracks),
+    early <= stride,
+    gap <= 1 << 48
+  claim never panics
+  claim result.0 == early + shape.drift(stride) and result.1 == shape.held(stride, result.0, gap)
+
+  proof {
+    shape.region_is_inside(0)
+    product_grows(
+      max(stride - 1, 0),
+      shape.leftover(),
+      max(shape.covered, shape.tracks),
+      shape.frames,
+    )
+    product_grows(stride, @part_rounds, max(shape.covered, shape.tracks), shape.frames)
+    unfold shape.drift(stride)
+  }
+
+  // Each lane's leftover samples put the slots after them a little further ahead of the tiles.
+  leftover = @planar.frames.ceil_div(quarters) - @rounds() * @tile_frames
+  drift = (max(stride - 1, 0) * leftover).ceil_div(@tile_frames)
+  prove drift == shape.drift(stride) and 0 <= drift <= 1 << 48
+  (lag, gap_slots) = (early + drift, gap.ceil_div(@block_size()))
+  prove gap_slots == gap.ceil_div(max(shape.block_size(), 1)) and 0 <= gap_slots <= gap
+  proof { unfold shape.held(stride, lag, gap) }
+  (lag, min(lag + gap_slots, @part_rounds * stride))
+}
+
+// Returns the lanes in a range that have kept samples, and where each quarter's begin in that list.
+fn kept_lanes(first_lane: Size, end_lane: Size, channels: [Size?]) -> (List<Lane>, List<Size>) {
+  proved require first_lane <= end_lane <= first_lane + (1 << 48)
+  claim never panics
+  claim result.1.size == quarters + 1 and are_in_quarters(result.0, result.1)
+  claim are_kept_lanes(result.0, first_lane, end_lane, channels, quarters, 0)
+
+  var lanes = List<Lane>(), quarter_bounds: List<Size> = [0]
+  for quarter in 0..quarters {
+    invariant quarter_bounds.size == quarter + 1 and quarter_bounds[quarter] == lanes.size
+    invariant are_in_quarters(lanes, quarter_bounds)
+    invariant are_kept_lanes(lanes, first_lane, end_lane, channels, quarter, 0)
+
+    first = first_lane + (quarter - first_lane).floor_mod(quarters)
+    for lane in first..min(end_lane, quarters * channels.size) by quarters {
+      invariant lanes.size >= quarter_bounds[quarter]
+        and are_in_quarters(lanes, quarter_bounds + [lanes.size])
+      invariant are_kept_lanes(lanes, first_lane, end_lane, channels, quarter, lane)
+
+      if channels[lane / quarters] is some(channel) { lanes.push(Lane { number: lane, channel }) }
+    }
+
+    quarter_bounds.push(lanes.size)
+  }
+
+  (lanes, quarter_bounds)
 }
 
 pub fn Grid.tile_size(self) -> Size { @tile_frames * @interleaved.frame_size() }
@@ -166,10 +289,27 @@ pub fn Grid.block_size(self) -> Size { @tile_frames * @planar.sample.width }
 fn Grid.rounds(self) -> Size { parts * @part_rounds }
 
 // The frame that a quarter starts at.
-fn Grid.quarter_start(self, quarter: Size) -> Size { (quarter * @planar.frames).ceil_div(quarters) }
+fn Grid.quarter_start(self, quarter: Size) -> Size {
+  proved require quarter * @planar.frames <= 1 << 56
+  claim never panics
+  claim result == @shape().quarter_start(quarter)
+
+  (quarter * @planar.frames).ceil_div(quarters)
+}
 
 // The offset in the buffer where a lane starts. Quarters just go on from one track to the next.
-fn Grid.lane_start(self, lane: Size) -> Size { @quarter_start(lane) * @planar.sample.width }
+fn Grid.lane_start(self, lane: Size) -> Size {
+  proved require @shape().has_rounds(), lane <= @shape().first_lane(held_area)
+  claim never panics
+  claim result == @shape().lane_start(lane)
+
+  proof {
+    @shape().lane_is_inside(lane)
+    unfold @shape().lane_start(lane)
+  }
+
+  @quarter_start(lane) * @planar.sample.width
+}
 
 pub fn Grid.start(self, region: Region) -> Size { @lane_start(region.first_lane) }
 pub fn Grid.end(self, region: Region) -> Size { @lane_start(region.first_lane + region.lane_count) }
