@@ -15,8 +15,9 @@
 // The rounds are shared out among parts, which run side by side. A part's first few blocks belong
 // in the bytes of the part before it, so they're held outside the buffer while the parts run.
 
-part proofs/grid
+part proofs/grid, proofs/turns, proofs/blocks
 
+import ./model { cell_is_inside }
 import ./proofs/shape { Shape }
 import ./recordings { Recording }
 import ./samples { Spot }
@@ -284,8 +285,24 @@ fn kept_lanes(first_lane: Size, end_lane: Size, channels: [Size?]) -> (List<Lane
   (lanes, quarter_bounds)
 }
 
-pub fn Grid.tile_size(self) -> Size { @tile_frames * @interleaved.frame_size() }
-pub fn Grid.block_size(self) -> Size { @tile_frames * @planar.sample.width }
+pub fn Grid.tile_size(self) -> Size {
+  proved require @has_rounds()
+  claim never panics
+  claim result == @shape().tile_size()
+
+  proof @shape().region_is_inside(0)
+  @tile_frames * @interleaved.frame_size()
+}
+
+pub fn Grid.block_size(self) -> Size {
+  proved require @shape().has_rounds()
+  claim never panics
+  claim result == @shape().block_size()
+
+  proof @shape().region_is_inside(0)
+  @tile_frames * @planar.sample.width
+}
+
 fn Grid.rounds(self) -> Size { parts * @part_rounds }
 
 // The frame that a quarter starts at.
@@ -311,14 +328,49 @@ fn Grid.lane_start(self, lane: Size) -> Size {
   @quarter_start(lane) * @planar.sample.width
 }
 
-pub fn Grid.start(self, region: Region) -> Size { @lane_start(region.first_lane) }
-pub fn Grid.end(self, region: Region) -> Size { @lane_start(region.first_lane + region.lane_count) }
+pub fn Grid.start(self, region: Region) -> Size {
+  proved require @has(region)
+  claim never panics
+  claim result == @shape().start(region.number)
+
+  proof @region_is_sound(region.number)
+  @lane_start(region.first_lane)
+}
+
+pub fn Grid.end(self, region: Region) -> Size {
+  proved require @has(region)
+  claim never panics
+  claim result == @shape().start(region.number + 1)
+
+  proof @region_is_sound(region.number)
+  @lane_start(region.first_lane + region.lane_count)
+}
 
 // The number of a region's bytes that each part has.
-pub fn Grid.part_size(self, region: Region) -> Size { @part_rounds * region.stride * @block_size() }
+pub fn Grid.part_size(self, region: Region) -> Size {
+  proved require @has(region)
+  claim never panics
+  claim result == @area_size(region.number)
+
+  proof @region_is_sound(region.number)
+  @part_rounds * region.stride * @block_size()
+}
 
 // The size of the blocks that one part holds.
-pub fn Grid.held_size(self) -> Size { @regions.sum(region => region.held) * @block_size() }
+pub fn Grid.held_size(self) -> Size {
+  proved require @has_rounds()
+  claim never panics
+  claim result == @area_size(held_area) and result <= 1 << 48
+
+  proof {
+    @region_is_sound(0)
+    regions_are_in_order(self, held_area)
+    unfold @area_size(held_area)
+  }
+
+  last = @regions.last() else return 0
+  (last.first_held + last.held) * @block_size()
+}
 
 pub fn Grid.ragged_ends(self) -> List<RaggedEnd> {
   if @part_rounds == 0 { return [RaggedEnd { start: 0, frames: @planar.frames }] }
@@ -331,16 +383,38 @@ pub fn Grid.ragged_ends(self) -> List<RaggedEnd> {
 
 // A region's slots are numbered from 0, lane by lane, and this offset is from the region's start.
 pub fn Grid.slot_offset(self, region: Region, slot: Size) -> Size {
+  proved require @has(region), slot < region.lane_count * @shape().rounds()
+  claim never panics
+  claim result == @shape().slot_offset(region.number, slot)
+
+  proof {
+    @region_is_sound(region.number)
+    @shape().slot_is_near(region.number, slot, region.lane_count)
+    unfold @shape().slot_offset(region.number, slot)
+  }
+
   lane = region.first_lane + slot / @rounds()
   @lane_start(lane) - @start(region) + slot % @rounds() * @block_size()
 }
 
 // Blocks are parked in the first this many of a region's slots.
-pub fn Grid.parking_slots(self, region: Region) -> Size { @rounds() * region.stride }
+pub fn Grid.parking_slots(self, region: Region) -> Size {
+  proved require @has(region)
+  claim never panics
+  claim result == parts * @turns(region.number)
+
+  proof @region_is_sound(region.number)
+  @rounds() * region.stride
+}
 
 // A block's turn is its round times the stride, plus its lane's position in the region's list. The
 // first few turns have no slots behind them, and get the last ones.
 fn Grid.parked_slot(self, region: Region, turn: Size) -> Size {
+  proved require @has(region), turn < parts * @turns(region.number)
+  claim never panics
+  claim result == @slot_for(region.number, turn)
+
+  proof { unfold @slot_for(region.number, turn) }
   (turn - region.lag).floor_mod(@parking_slots(region))
 }
 
@@ -367,32 +441,94 @@ pub fn Grid.parked_slot_of(self, region: Region, positions: [Size?], planar: Siz
 // Fills spots with those of a tile's blocks. It has a list for each region, and then held_area's.
 // Their offsets are within one part's share of that area.
 pub fn Grid.find_spots(self, tile: Tile, edit spots: [List<Spot>]) {
+  proved require @has_tile(tile), spots.size == held_area + 1
+  claim never panics
+  claim every area, list in spots { @are_spots(tile, area, list) }
+
   for edit list in spots { list.clear() }
+  prove every list in spots { list.size == 0 }
+  proof @blocks_are_in_quarter(tile, 0)
 
   size = @block_size()
-  for area, region in @regions {
-    (first, end) = (region.quarter_bounds[tile.quarter], region.quarter_bounds[tile.quarter + 1])
-    part_start = region.rounds_start - @start(region) + tile.part * @part_size(region)
+  for number, region in @regions {
+    invariant every area, list in spots { @are_spots_before(tile, area, list, number, 0) }
+
+    proof {
+      @region_is_sound(number)
+      @blocks_are_in_quarter(tile, number)
+    }
 
     // Each pass takes as many blocks as lie side by side.
-    var position = first
+    var position = region.quarter_bounds[tile.quarter]
+    end = region.quarter_bounds[tile.quarter + 1]
     while position < end {
-      turn = tile.round * region.stride + position
-      slot = tile.part * @part_rounds * region.stride + turn - region.lag
-      (in_area, offset, room) = if turn < region.held {
-        (held_area, (region.first_held + turn) * size, region.held - turn)
-      } else {
-        (area, @slot_offset(region, slot) - part_start, @rounds() - slot % @rounds())
-      }
+      invariant region.quarter_bounds[tile.quarter] <= position <= end
+      invariant every area, list in spots { @are_spots_before(tile, area, list, number, position) }
 
+      proof cell_is_inside(@part_rounds, region.stride, 1, tile.round, position)
+      (in_area, offset, room) = @place(region, tile.part, tile.round * region.stride + position)
       lanes = region.lanes[position..end].first_items(room)
-      edit list = spots[in_area]
-      for i, lane in lanes {
-        list.push(Spot { channel: lane.channel, offset: offset + i * size })
+      spec before = spots
+      add_spots(edit spots[in_area], lanes, offset, size)
+      prove every area, list in spots {
+        @are_spots_before(tile, area, list, number, position + lanes.size)
+      } by {
+        @spots_are_added(tile, area, before[area], list, number, position, lanes.size)
       }
 
       position += lanes.size
     }
+
+    prove every area, list in spots { @are_spots_before(tile, area, list, number + 1, 0) } by {
+      @region_is_finished(tile, area, list, number)
+    }
+  }
+}
+
+// Returns a turn's area, its offset there, and the number of turns from it on that lie side by
+// side.
+inline fn Grid.place(self, region: Region, part: Size, number: Size) -> (Size, Size, Count) {
+  spec turn = Turn { region: region.number, part, number }
+  proved require @has(region), @has_turn(turn)
+  claim never panics
+  claim result.0 == @area_of(turn)
+    and result.1 == @offset_of(turn)
+    and @are_side_by_side(turn, result.2)
+  claim result.1 <= 1 << 48 and result.2 * @shape().block_size() <= 1 << 48
+
+  proof {
+    @region_is_sound(region.number)
+    @turn_is_placed(turn)
+    @area_is_small(@area_of(turn))
+    @shape().region_is_inside(region.number)
+    unfold @offset_of(turn)
+    unfold @parking_of(turn)
+  }
+
+  if number < region.held {
+    proof @turns_are_side_by_side(turn, region.held - number)
+    proof mul_monotonic(region.held - number, @turns(region.number), @shape().block_size())
+    proof @area_is_small(region.number)
+    return (held_area, (region.first_held + number) * @block_size(), region.held - number)
+  }
+
+  slot = part * @part_rounds * region.stride + number - region.lag
+  part_start = region.rounds_start - @start(region) + part * @part_size(region)
+  room = @rounds() - slot % @rounds()
+  proof @turns_are_side_by_side(turn, room)
+  proof product_grows(room, @shape().block_size(), @shape().rounds(), @shape().tile_size())
+  (region.number, @slot_offset(region, slot) - part_start, room)
+}
+
+inline fn add_spots(edit spots: List<Spot>, lanes: [Lane], offset: Size, size: Size) {
+  proved require offset + lanes.size * size <= 1 << 56
+  claim never panics
+  claim are_added(old spots, spots, lanes, offset, size)
+
+  for i, lane in lanes {
+    invariant are_added(old spots, spots, lanes[..i], offset, size)
+
+    spots.push(Spot { channel: lane.channel, offset: offset + i * size })
   }
 }
 

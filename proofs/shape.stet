@@ -233,3 +233,15 @@ pub proof fn Shape.regions_are_apart(self, earlier: Int, later: Int) {
 
   @lanes_are_spaced(@first_lane(earlier), @first_lane(later) - @first_lane(earlier))
 }
+
+// Unless every block is held, those that aren't have cleared the gap, and lag by at least the
+// drift.
+pub proof fn Shape.held_is_enough(self, stride: Int, lag: Int, gap: Int) {
+  require @has_rounds(), 0 < stride, 0 <= gap, @held(stride, lag, gap) < @part_rounds * stride
+  claim lag <= @held(stride, lag, gap) and gap <= (@held(stride, lag, gap) - lag) * @block_size()
+  claim (stride - 1) * @leftover() * @width <= @drift(stride) * @block_size()
+
+  unfold @held(stride, lag, gap)
+  unfold @drift(stride)
+  mul_monotonic((stride - 1) * @leftover(), @drift(stride) * @tile_frames, @width)
+}
