@@ -5,9 +5,15 @@ import ./fuzz/plain
 data Spaced { size: Size, stride: Size, sources: List<Size?> }
 
 Spaced is Route {
-  // Tests prove nothing, so they needn't describe their slots.
-  spec fn is_valid(self) -> Bool { false }
-  spec fn slots(self) -> Slots { Slots { size: 0, offsets: [], sources: [] } }
+  spec fn is_valid(self) -> Bool { true }
+
+  spec fn slots(self) -> Slots {
+    Slots {
+      size: @size,
+      offsets: range_list(0, 150).map(slot => slot * @stride),
+      sources: @sources.map(source => if source is some(slot) { Int(slot) } else { -1 }),
+    }
+  }
 
   fn block_size(self) -> Size { @size }
   fn slot_count(self) -> Size { @sources.size }

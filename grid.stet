@@ -15,8 +15,9 @@
 // The rounds are shared out among parts, which run side by side. A part's first few blocks belong
 // in the bytes of the part before it, so they're held outside the buffer while the parts run.
 
-part proofs/grid, proofs/turns, proofs/blocks
+part proofs/grid, proofs/turns, proofs/blocks, proofs/parking
 
+import ./cycles { Slots }
 import ./model { cell_is_inside }
 import ./proofs/shape { Shape }
 import ./recordings { Recording }
@@ -49,6 +50,14 @@ pub data RaggedEnd { start: Size, frames: Size }
 
 // The round counts from the start of the part.
 pub data Tile { part: Size, round: Size, quarter: Size }
+
+// The order in which a tile is lent the areas: its own region, the next three going around, and
+// then the rest.
+pub fn Tile.area(self, position: Int) -> Int {
+  if 0 <= position < quarters { (@quarter + position) % quarters } else { position }
+}
+
+pub type Direction = separating | interleaving
 
 // A lane that has kept samples. Its number counts from the start of the planar recording.
 pub data Lane { number: Size, channel: Size }
@@ -420,21 +429,78 @@ fn Grid.parked_slot(self, region: Region, turn: Size) -> Size {
 
 // Returns the planar slot of the block that's parked in a slot, if one is.
 pub fn Grid.planar_slot(self, region: Region, parked: Size) -> Size? {
+  proved require @has(region), parked < parts * @turns(region.number)
+  claim never panics
+  claim @planar_source(region.number, parked) == if result is some(slot) { Int(slot) } else { -1 }
+
+  proof {
+    @region_is_sound(region.number)
+    @source_leads_back(:interleaving, region.number, parked)
+    unfold @planar_source(region.number, parked)
+    unfold @turn_in(region.number, parked)
+    unfold has_lanes(region, @links)
+  }
+
   turn = (parked + region.lag) % @parking_slots(region)
   lane = try region.lanes.get(turn % region.stride)
   (lane.number - region.first_lane) * @rounds() + turn / region.stride
 }
 
 // Returns the position in a region's list of each of its lanes that's there.
-pub fn Region.positions(self) -> List<Size?> {
-  var positions = List<Size?>.filled(@lane_count, none)
-  for position, lane in @lanes { positions[lane.number - @first_lane] = position }
+pub fn Grid.positions(self, region: Region) -> List<Size?> {
+  proved require @has(region)
+  claim never panics
+  claim @are_positions(region, result)
+
+  proof {
+    @region_is_sound(region.number)
+    @shape().region_is_inside(region.number)
+    unfold has_lanes(region, @links)
+  }
+
+  var positions = List<Size?>.filled(region.lane_count, none)
+  for position, lane in region.lanes {
+    invariant positions.size == region.lane_count
+    invariant every done in 0..position {
+      positions[region.lanes[done].number - region.first_lane] == done
+    }
+
+    invariant every i, found in positions {
+      if found is some(done) {
+        done < position and region.lanes[done].number == region.first_lane + i
+      }
+    }
+
+    positions[lane.number - region.first_lane] = position
+  }
+
+  prove every i, found in positions {
+    @position_in(region.number, region.first_lane + i)
+      == if found is some(position) { Int(position) } else { -1 }
+  } by {
+    @position_is_found(region.number, region.first_lane + i)
+  }
+
   positions
 }
 
 // Returns the slot where the block of a planar slot is parked, if it's kept.
 pub fn Grid.parked_slot_of(self, region: Region, positions: [Size?], planar: Size) -> Size? {
+  proved require @has(region),
+    @are_positions(region, positions),
+    planar < parts * @turns(region.number)
+  claim never panics
+  claim @parked_source(region.number, planar) == if result is some(slot) { Int(slot) } else { -1 }
+
+  proof {
+    @region_is_sound(region.number)
+    quotient_bound(planar, @shape().rounds(), region.lane_count)
+    @position_is_found(region.number, region.first_lane + planar / @shape().rounds())
+    unfold @parked_source(region.number, planar)
+  }
+
   position = try positions[planar / @rounds()]
+  proof @slots_are_paired(region.number, planar % @shape().rounds(), position)
   @parked_slot(region, planar % @rounds() * region.stride + position)
 }
 

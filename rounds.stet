@@ -5,58 +5,119 @@
 // that have tiles, and e to h are the rest of a larger planar recording.
 
 import parallel
-import ./grid { Grid, Tile, parts, quarters }
+import ./grid { Direction, Grid, Tile, parts, quarters }
+import ./proofs/audio { Audio }
 import ./strips { Scratch }
 
-pub type Direction = separating | interleaving
-
 // Turns every tile into parked blocks, or back.
-pub fn convert(edit buffer: [u8], edit held: [List<u8>], grid: Grid, direction: Direction) {
-  starts: List<Int> = grid.regions.map(region => region.rounds_start)
-  sizes = grid.regions.map(region => grid.part_size(region))
-  size = sizes[0]
-  (e_size, f_size, g_size, h_size) = (sizes[4], sizes[5], sizes[6], sizes[7])
-  cut_in_four(edit buffer, starts[..5], (edit a, edit b, edit c, edit d, edit rest) => {
-    rest_starts = starts[4..].map(start => start - starts[4]) + [rest.size]
-    cut_in_four(edit rest, rest_starts, (edit e, edit f, edit g, edit h, edit _) => {
-      parallel.each_index(parts, part => {
-        edit e_part = e.chunk(part, e_size)
-        edit f_part = f.chunk(part, f_size)
-        edit g_part = g.chunk(part, g_size)
-        edit h_part = h.chunk(part, h_size)
-        edit held_part = held[part][..]
-        convert_part(
-          edit a.chunk(part, size),
-          edit b.chunk(part, size),
-          edit c.chunk(part, size),
-          edit d.chunk(part, size),
-          grid,
-          part,
-          direction,
-          (area, use) => {
-            edit bytes = match area {
-              4 => e_part
-              5 => f_part
-              6 => g_part
-              7 => h_part
-              else => held_part
-            }
+pub fn convert(
+  edit buffer: [u8],
+  edit held: [List<u8>],
+  grid: Grid,
+  direction: Direction,
+  audio: ProofOnly<Audio>,
+) {
+  proved require audio.is_for(grid, direction),
+    grid.has_rounds(),
+    grid.shape().size() <= buffer.size
+  proved require audio.buffer_is_done(buffer, 0), audio.held_are_done(held, 0)
+  claim never panics
+  claim audio.buffer_is_done(buffer, parts) and audio.held_are_done(held, parts)
 
-            use(edit bytes)
-          },
-        )
-      })
+  proof grid.rounds_are_in_order()
+  starts: [Int; 4] = [
+    grid.regions[1].rounds_start,
+    grid.regions[2].rounds_start,
+    grid.regions[3].rounds_start,
+    grid.regions[4].rounds_start,
+  ]
+  rest_starts = [
+    grid.regions[5].rounds_start - starts[3],
+    grid.regions[6].rounds_start - starts[3],
+    grid.regions[7].rounds_start - starts[3],
+    buffer.size - starts[3],
+  ]
+
+  cut_in_four(edit buffer, starts, (edit a, edit b, edit c, edit d, edit rest) => {
+    cut_in_four(edit rest, rest_starts, (edit e, edit f, edit g, edit h, edit _) => {
+      convert_parts(
+        edit a,
+        edit b,
+        edit c,
+        edit d,
+        edit e,
+        edit f,
+        edit g,
+        edit h,
+        edit held,
+        grid,
+        direction,
+        audio,
+      )
     })
   })
 }
 
-// Lends the four ranges between five bounds, of which the first is 0, and the rest of the bytes.
+fn convert_parts(
+  edit a: [u8],
+  edit b: [u8],
+  edit c: [u8],
+  edit d: [u8],
+  edit e: [u8],
+  edit f: [u8],
+  edit g: [u8],
+  edit h: [u8],
+  edit held: [List<u8>],
+  grid: Grid,
+  direction: Direction,
+  audio: ProofOnly<Audio>,
+) {
+  proved require audio.is_for(grid, direction), grid.has_rounds()
+  proved require audio.regions_are_done([a, b, c, d, e, f, g, h], 0), audio.held_are_done(held, 0)
+  claim never panics
+  claim audio.regions_are_done([a, b, c, d, e, f, g, h], parts) and audio.held_are_done(held, parts)
+
+  proof grid.rounds_are_in_order()
+  size = grid.part_size(grid.regions[0])
+  (e_size, f_size) = (grid.part_size(grid.regions[4]), grid.part_size(grid.regions[5]))
+  (g_size, h_size) = (grid.part_size(grid.regions[6]), grid.part_size(grid.regions[7]))
+  parallel.each_index(parts, part => {
+    invariant audio.held_are_waiting(held, part)
+    invariant audio.are_waiting(a, 0, size, part) and audio.are_waiting(b, 1, size, part)
+    invariant audio.are_waiting(c, 2, size, part) and audio.are_waiting(d, 3, size, part)
+    invariant audio.are_waiting(e, 4, e_size, part) and audio.are_waiting(f, 5, f_size, part)
+    invariant audio.are_waiting(g, 6, g_size, part) and audio.are_waiting(h, 7, h_size, part)
+    invariant audio.held_are_finished(held, part)
+    invariant audio.are_finished(a, 0, size, part) and audio.are_finished(b, 1, size, part)
+    invariant audio.are_finished(c, 2, size, part) and audio.are_finished(d, 3, size, part)
+    invariant audio.are_finished(e, 4, e_size, part) and audio.are_finished(f, 5, f_size, part)
+    invariant audio.are_finished(g, 6, g_size, part) and audio.are_finished(h, 7, h_size, part)
+
+    convert_part(
+      edit a.chunk(part, size),
+      edit b.chunk(part, size),
+      edit c.chunk(part, size),
+      edit d.chunk(part, size),
+      edit e.chunk(part, e_size),
+      edit f.chunk(part, f_size),
+      edit g.chunk(part, g_size),
+      edit h.chunk(part, h_size),
+      edit held[part][..],
+      grid,
+      part,
+      direction,
+      audio,
+    )
+  })
+}
+
+// Lends the four ranges that end at these bounds, and the rest of the bytes.
 inline fn cut_in_four(
   edit bytes: [u8],
-  bounds: [Int],
+  bounds: [Int; 4],
   use: fn(edit [u8], edit [u8], edit [u8], edit [u8], edit [u8]),
 ) {
-  (a, b, c, d) = (bounds[1], bounds[2], bounds[3], bounds[4])
+  (a, b, c, d) = (bounds[0], bounds[1], bounds[2], bounds[3])
   use(
     edit bytes[..d][..c][..b][..a],
     edit bytes[..d][..c][..b][a..],
@@ -67,67 +128,146 @@ inline fn cut_in_four(
 }
 
 // Separating goes forward, so blocks only overwrite tiles that have been read. Interleaving goes
-// backward, so tiles only overwrite blocks that have been read. lend lends the areas after d.
+// backward, so tiles only overwrite blocks that have been read.
 fn convert_part(
   edit a: [u8],
   edit b: [u8],
   edit c: [u8],
   edit d: [u8],
+  edit e: [u8],
+  edit f: [u8],
+  edit g: [u8],
+  edit h: [u8],
+  edit held: [u8],
   grid: Grid,
   part: Size,
   direction: Direction,
-  lend: fn(Size, fn(edit [u8])),
+  audio: ProofOnly<Audio>,
 ) {
+  proved require audio.is_for(grid, direction), grid.has_rounds(), part < parts
+  proved require audio.has_taken(a, part, 0, 0)
+  proved require audio.has_taken(b, part, 1, 0)
+  proved require audio.has_taken(c, part, 2, 0)
+  proved require audio.has_taken(d, part, 3, 0)
+  proved require audio.has_taken(e, part, 4, 0)
+  proved require audio.has_taken(f, part, 5, 0)
+  proved require audio.has_taken(g, part, 6, 0)
+  proved require audio.has_taken(h, part, 7, 0)
+  proved require audio.has_taken(held, part, 8, 0)
+  claim never panics
+  claim audio.have_taken([a, b, c, d, e, f, g, h, held], part, grid.end_time())
+
   var scratch = Scratch(grid)
+  proof grid.shape().region_is_inside(0)
   tiles = grid.part_rounds * quarters
   for step in 0..tiles {
+    invariant scratch.suits(grid) and audio.have_taken([a, b, c, d, e, f, g, h, held], part, step)
+
     number = if direction == :separating { step } else { tiles - 1 - step }
     tile = Tile { part, round: number / quarters, quarter: number % quarters }
+    work = Work { grid, tile, direction, audio }
     match tile.quarter {
-      0 => convert_tile(edit a, edit b, edit c, edit d, edit scratch, grid, tile, direction, lend)
-      1 => convert_tile(edit b, edit c, edit d, edit a, edit scratch, grid, tile, direction, lend)
-      2 => convert_tile(edit c, edit d, edit a, edit b, edit scratch, grid, tile, direction, lend)
-      else =>
-        convert_tile(edit d, edit a, edit b, edit c, edit scratch, grid, tile, direction, lend)
+      0 => work.run(
+        edit a,
+        edit b,
+        edit c,
+        edit d,
+        edit e,
+        edit f,
+        edit g,
+        edit h,
+        edit held,
+        edit scratch,
+      )
+      1 => work.run(
+        edit b,
+        edit c,
+        edit d,
+        edit a,
+        edit e,
+        edit f,
+        edit g,
+        edit h,
+        edit held,
+        edit scratch,
+      )
+      2 => work.run(
+        edit c,
+        edit d,
+        edit a,
+        edit b,
+        edit e,
+        edit f,
+        edit g,
+        edit h,
+        edit held,
+        edit scratch,
+      )
+      else => work.run(
+        edit d,
+        edit a,
+        edit b,
+        edit c,
+        edit e,
+        edit f,
+        edit g,
+        edit h,
+        edit held,
+        edit scratch,
+      )
     }
   }
 }
 
+data Work { grid: read Grid, tile: Tile, direction: Direction, audio: ProofOnly<Audio> }
+
 // The tile is in own, and its blocks there come before it. x, y and z are the next three regions,
 // going around.
-fn convert_tile(
+fn Work.run(
+  self,
   edit own: [u8],
   edit x: [u8],
   edit y: [u8],
   edit z: [u8],
+  edit e: [u8],
+  edit f: [u8],
+  edit g: [u8],
+  edit h: [u8],
+  edit held: [u8],
   edit scratch: Scratch,
-  grid: Grid,
-  tile: Tile,
-  direction: Direction,
-  lend: fn(Size, fn(edit [u8])),
 ) {
-  own.edit_split(tile.round * grid.tile_size(), (edit before, edit frames) => match direction {
-    :separating => strips.separate(frames, edit scratch, grid, tile, (area, use) => {
-      if area >= quarters { return lend(area, use) }
-      edit bytes = match (area - tile.quarter).floor_mod(quarters) {
-        0 => before
-        1 => x
-        2 => y
-        else => z
-      }
+  spec forward = if @direction == :separating { 1 } else { 0 }
+  proved require @audio.is_for(@grid, @direction), @grid.has_tile(@tile), scratch.suits(@grid)
+  proved require own.size == @grid.area_size(@tile.quarter)
+  proved require @audio.are_at([own, x, y, z, e, f, g, h, held], @tile, @tile.time() + 1 - forward)
+  claim never panics
+  claim scratch.suits(@grid)
+  claim @audio.are_at([own, x, y, z, e, f, g, h, held], @tile, @tile.time() + forward)
 
-      use(edit bytes)
-    })
-    :interleaving => strips.interleave(
-      edit frames,
-      before,
+  Work { grid, tile, direction, audio } = self
+  proof audio.areas_are_cut([own, x, y, z, e, f, g, h, held], tile)
+  own.edit_split(tile.round * grid.tile_size(), (edit before, edit frames) => match direction {
+    :separating => strips.separate(
+      frames,
+      edit before,
+      edit x,
+      edit y,
+      edit z,
+      edit e,
+      edit f,
+      edit g,
+      edit h,
+      edit held,
       edit scratch,
       grid,
       tile,
-      (area, use) => {
-        if area >= quarters { return lend(area, (edit bytes) => use(bytes)) }
-        use([before[..], x[..], y[..], z[..]][(area - tile.quarter).floor_mod(quarters)])
-      },
+      audio,
     )
+    :interleaving => {
+      areas = [before[..], x[..], y[..], z[..], e[..], f[..], g[..], h[..], held[..]]
+      strips.interleave(edit frames, areas, edit scratch, grid, tile, audio)
+    }
   })
+
+  proof audio.areas_are_cut([own, x, y, z, e, f, g, h, held], tile)
 }

@@ -3,9 +3,10 @@
 
 import parallel
 import ./cycles { Route, Slots }
-import ./grid { Count, Grid, Link, RaggedEnd, Region, lines_up, parts, quarters }
+import ./grid { Count, Direction, Grid, Link, RaggedEnd, Region, lines_up, parts, quarters }
+import ./proofs/audio { Audio }
 import ./recordings { Recording }
-import ./rounds { Direction }
+import ./rounds
 import ./samples
 import ./transpose { transpose }
 
@@ -24,7 +25,13 @@ fn separate_grid(edit buffer: [u8], grid: Grid) {
   if grid.part_rounds > 0 {
     size = grid.block_size()
     var held = List.filled_by(parts, _ => List.filled(grid.held_size(), u8(0)))
-    rounds.convert(edit buffer, edit held, grid, :separating)
+    rounds.convert(
+      edit buffer,
+      edit held,
+      grid,
+      :separating,
+      proof_only(Audio { grid, direction: :separating, frames: [], tracks: [] }),
+    )
     grid.each_held(
       (part, offset, slot) => buffer[slot..][..size].copy_from(held[part][offset..][..size])
     )
@@ -70,7 +77,13 @@ fn interleave_grid(edit buffer: [u8], grid: Grid) {
     grid.each_held(
       (part, offset, slot) => held[part][offset..][..size].copy_from(buffer[slot..][..size])
     )
-    rounds.convert(edit buffer, edit held, grid, :interleaving)
+    rounds.convert(
+      edit buffer,
+      edit held,
+      grid,
+      :interleaving,
+      proof_only(Audio { grid, direction: :interleaving, frames: [], tracks: [] }),
+    )
   }
 
   for (end, rows) in ends { write_frames(edit buffer, grid, end, rows) }
@@ -95,7 +108,13 @@ pub fn turn(edit buffer: [u8], from: Recording, tile_size: Count) {
 }
 
 fn move_blocks(edit bytes: [u8], grid: Grid, region: Region, direction: Direction) {
-  positions = if direction == :separating { region.positions() } else { [] }
+  spec size = grid.shape().start(region.number + 1) - grid.shape().start(region.number)
+  proved require grid.has(region), bytes.size == size
+  claim never panics
+  claim grid.slots(direction, region.number).are_filled(old bytes, bytes)
+
+  proof grid.slots_fit(direction, region.number)
+  positions = if direction == :separating { grid.positions(region) } else { [] }
   route = Parking { grid, region, direction, positions }
   if region.lanes.size == region.lane_count {
     cycles.permute_blocks(edit bytes, route)
@@ -108,8 +127,11 @@ fn move_blocks(edit bytes: [u8], grid: Grid, region: Region, direction: Directio
 data Parking { grid: read Grid, region: read Region, direction: Direction, positions: [Size?] }
 
 Parking is Route {
-  spec fn is_valid(self) -> Bool { false }
-  spec fn slots(self) -> Slots { Slots { size: 0, offsets: [], sources: [] } }
+  spec fn is_valid(self) -> Bool {
+    @grid.has(@region) and if @direction == :separating { @grid.are_positions(@region, @positions) }
+  }
+
+  spec fn slots(self) -> Slots { @grid.slots(@direction, @region.number) }
 
   fn block_size(self) -> Size { @grid.block_size() }
   fn slot_count(self) -> Size { @grid.parking_slots(@region) }

@@ -449,3 +449,99 @@ spec fn are_added(before: [Spot], after: [Spot], lanes: [Lane], offset: Int, siz
         and after[i].offset == offset + (i - before.size) * size
     }
 }
+
+// Separating fills every track, and interleaving fills every channel.
+pub spec fn Grid.suits(self, direction: Direction) -> Bool {
+  match direction {
+    :separating => @links.size == @planar.channels and every i, link in @links { link.track == i }
+    :interleaving => @links.size == @interleaved.channels
+      and every i, link in @links { link.channel == i }
+  }
+}
+
+pub spec fn Grid.first_frame(self, part: Int, time: Int) -> Int {
+  opaque
+
+  @shape().quarter_start(time % quarters) + (part * @part_rounds + time / quarters) * @tile_frames
+}
+
+// Where a block is in the planar recording.
+pub spec fn Grid.home_of(self, part: Int, channel: Int, time: Int) -> Int {
+  opaque
+
+  (@track_of(channel) * @planar.frames + @first_frame(part, time)) * @planar.sample.width
+}
+
+pub proof fn Grid.tile_is_in_quarter(self, part: Int, time: Int) {
+  require @has_rounds(), 0 <= part < parts, 0 <= time < @end_time()
+
+  spec (start, round) =
+    (@shape().quarter_start(time % quarters), part * @part_rounds + time / quarters)
+  claim 0 <= round < @shape().rounds()
+  claim 0
+    <= start
+    <= @first_frame(part, time)
+    <= start + @shape().rounds() * @tile_frames - @tile_frames
+  claim start + @shape().rounds() * @tile_frames <= @planar.frames by { cases time % quarters }
+
+  unfold @first_frame(part, time)
+  cell_is_inside(parts, @part_rounds, @tile_frames, part, time / quarters)
+}
+
+pub proof fn Grid.home_is_inside(self, part: Int, channel: Int, time: Int) {
+  require @has_rounds(), @has_block(part, channel, time)
+  claim 0 <= @home_of(part, channel, time) <= @planar.size() - @shape().block_size()
+
+  @kept_is_linked(channel)
+  @tile_is_in_quarter(part, time)
+  unfold @home_of(part, channel, time)
+  cell_is_inside(
+    @planar.channels,
+    @planar.frames,
+    @planar.sample.width,
+    @track_of(channel),
+    @first_frame(part, time),
+  )
+  cell_is_inside(
+    @planar.channels,
+    @planar.frames,
+    @planar.sample.width,
+    @track_of(channel),
+    @first_frame(part, time) + @tile_frames - 1,
+  )
+}
+
+// A tile is the first one in its region that hasn't been read, and its frames are what's there.
+pub proof fn Grid.tile_is_placed(self, tile: Tile) {
+  require @has_tile(tile)
+
+  spec (area, size) = (tile.quarter, @shape().tile_size())
+  claim @room(area, tile.time()) == tile.round * size
+    and @room(area, tile.time() + 1) == tile.round * size + size
+  claim @area_start(area, tile.part) + tile.round * size
+    == @first_frame(tile.part, tile.time()) * @interleaved.frame_size()
+  claim 0 <= @area_start(area, tile.part) <= @interleaved.size() - @area_size(area)
+
+  @region_is_sound(area)
+  prove tile.time() % quarters == area and tile.time() / quarters == tile.round
+  unfold @room(area, tile.time())
+  unfold @room(area, tile.time() + 1)
+  unfold @first_frame(tile.part, tile.time())
+  unfold @shape().rounds_start(area)
+  multiply_both_sides(
+    @interleaved.frame_size(),
+    @shape().covered * @shape().width,
+    @first_frame(tile.part, tile.time()),
+  )
+  mul_monotonic(tile.part + 1, parts, @area_size(area))
+  prove @shape().start(quarters) == @interleaved.size() by {
+    unfold @shape().lane_start(quarters * @shape().covered)
+    multiply_both_sides(
+      @interleaved.frame_size(),
+      @shape().covered * @shape().width,
+      @planar.frames,
+    )
+  }
+
+  @shape().regions_are_apart(area + 1, quarters)
+}

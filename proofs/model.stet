@@ -145,3 +145,30 @@ pub proof fn moved_bytes_are_same_bits(a: [u8], a_at: Int, b: [u8], b_at: Int, w
   require is_width(width), every i in 0..width { a.get(a_at + i) == b.get(b_at + i) }
   claim bits_at(a, a_at, width) == bits_at(b, b_at, width) by { cases width }
 }
+
+pub proof fn same_cells_are_same_bytes(a: [u8], b: [u8], rows: Int, columns: Int, width: Int) {
+  require is_width(width),
+    0 <= rows,
+    0 < columns,
+    a.size == rows * columns * width,
+    b.size == a.size
+  require every row in 0..rows {
+    every column in 0..columns {
+      cell(a, columns, width, row, column) == cell(b, columns, width, row, column)
+    }
+  }
+
+  claim a == b
+
+  prove every i in 0..rows * columns {
+    bits_at(a, i * width, width) == bits_at(b, i * width, width)
+  } by {
+    quotient_bound(i, columns, rows)
+    prove cell(a, columns, width, i / columns, i % columns)
+      == cell(b, columns, width, i / columns, i % columns)
+    multiply_both_sides(i, i / columns * columns + i % columns, width)
+    unfold cell
+  }
+
+  same_samples_are_same_bytes(a, b, width, rows * columns)
+}

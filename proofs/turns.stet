@@ -112,6 +112,25 @@ pub proof fn Grid.area_is_small(self, area: Int) {
   unfold @area_size(area)
 }
 
+// The parts of each region end before the next region's rounds start.
+pub proof fn Grid.rounds_are_in_order(self) {
+  require @has_rounds()
+  claim @shape().rounds_start(0) == 0 by { unfold @shape().rounds_start(0) }
+  claim every area in 0..held_area {
+    @has(@regions[area])
+      and @regions[area].number == area
+      and @regions[area].rounds_start == @shape().rounds_start(area)
+      and 0 <= @area_size(area)
+      and (area >= quarters or @area_size(area) == @area_size(0))
+      and @area_start(area, parts)
+        <= if area + 1 < held_area { @shape().rounds_start(area + 1) } else { @shape().size() }
+  } by {
+    @region_is_sound(0)
+    @region_is_sound(area)
+    @region_is_sound(min(area + 1, held_area - 1))
+  }
+}
+
 // Each region's held blocks come after those of the regions before it.
 proof fn Grid.held_are_in_order(self, earlier: Int, later: Int) {
   require @has_rounds(), 0 <= earlier < later < held_area
