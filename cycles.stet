@@ -75,6 +75,7 @@ pub fn move_blocks(edit buffer: [u8], route: any Route) {
   spec slots = route.slots()
   proved require route.is_valid(), slots.fit(buffer.size)
   claim never panics
+  claim terminates
   claim slots.are_filled(old buffer, buffer)
 
   (slot_count, size) = (route.slot_count(), route.block_size())
@@ -103,6 +104,7 @@ pub fn move_blocks(edit buffer: [u8], route: any Route) {
 
     var slot: Size = start, to = route.offset_of(start)
     while slot < slot_count and route.source_of(slot) is some(source) {
+      decreases slots.waiting(filled, slot_count)
       invariant queue.fits(buffer.size) and queue.size == size
       invariant slots.have(filled, old buffer, queue.settled(buffer))
       invariant slots.are_chains(filled, slot)
@@ -120,6 +122,7 @@ pub fn move_blocks(edit buffer: [u8], route: any Route) {
       spec (was_filled, before) = (filled, queue.settled(buffer))
       queue.add(edit buffer, Move { from, to })
       filled.add(slot)
+      proof fewer_are_waiting(slots, was_filled, filled, slot, slot_count)
       proof move_fills(slots, was_filled, filled, old buffer, before, slot)
       (slot, to) = (source, from)
     }
@@ -139,6 +142,7 @@ pub fn permute_blocks(edit buffer: [u8], route: any Route) {
   proved require route.is_valid(), slots.fit(buffer.size)
   proved require every source in slots.sources { 0 <= source < slots.sources.size }
   claim never panics
+  claim terminates
   claim slots.are_filled(old buffer, buffer)
 
   move_cycles(edit buffer, route, BitSet.new(), proof_only(buffer))
@@ -155,6 +159,7 @@ fn move_cycles(
   proved require route.is_valid(), slots.fit(buffer.size)
   proved require slots.have(filled, original, buffer), slots.are_cycles(filled, -1)
   claim never panics
+  claim terminates
   claim slots.are_filled(original, buffer)
 
   (slot_count, size) = (route.slot_count(), route.block_size())
@@ -175,6 +180,7 @@ fn move_cycles(
     spare.extend(buffer[to..][..size])
     prove spare == slots.block(original, start) by { unfold slots.block(buffer, start) }
     loop {
+      decreases slots.waiting(filled, slot_count)
       invariant queue.fits(buffer.size) and queue.size == size
       invariant slots.have(filled, original, queue.settled(buffer))
         and slots.are_cycles(filled, start)
@@ -187,6 +193,7 @@ fn move_cycles(
       spec (was_filled, before) = (filled, queue.settled(buffer))
       source = route.source_of(slot) else panic("each slot of a cycle has a source")
       if not filled.add(slot) { panic("a block is wanted twice") }
+      proof fewer_are_waiting(slots, was_filled, filled, slot, slot_count)
       if source == start {
         queue.finish(edit buffer)
         buffer[to..][..size].copy_from(spare)

@@ -382,12 +382,31 @@ pub fn Grid.held_size(self) -> Size {
 }
 
 pub fn Grid.ragged_ends(self) -> List<RaggedEnd> {
+  proved require @is_sound()
+  claim never panics
+  claim every end in result { end.start + end.frames <= @planar.frames }
+  claim every frame in 0..@planar.frames {
+    @is_tiled(frame) or any end in result { end.has(frame) }
+  } by {
+    unfold @is_tiled(frame)
+    prove result[if @part_rounds == 0 { 0 } else { @quarter_of(frame) }].has(frame)
+  }
+
   if @part_rounds == 0 { return [RaggedEnd { start: 0, frames: @planar.frames }] }
 
-  List.filled_by(quarters, quarter => {
-    start = @quarter_start(quarter) + @rounds() * @tile_frames
-    RaggedEnd { start, frames: @quarter_start(quarter + 1) - start }
-  })
+  proof @shape().region_is_inside(0)
+  [@ragged_end(0), @ragged_end(1), @ragged_end(2), @ragged_end(3)]
+}
+
+fn Grid.ragged_end(self, quarter: Size) -> RaggedEnd {
+  proved require @shape().has_rounds(), quarter < quarters
+  claim never panics
+  claim result.start == @shape().quarter_start(quarter) + @shape().rounds() * @tile_frames
+  claim result.start + result.frames == @shape().quarter_start(quarter + 1)
+
+  proof @shape().region_is_inside(0)
+  start = @quarter_start(quarter) + @rounds() * @tile_frames
+  RaggedEnd { start, frames: @quarter_start(quarter + 1) - start }
 }
 
 // A region's slots are numbered from 0, lane by lane, and this offset is from the region's start.
@@ -598,16 +617,24 @@ inline fn add_spots(edit spots: List<Spot>, lanes: [Lane], offset: Size, size: S
   }
 }
 
-// Calls visit with each held block's part, its offset in what that part holds, and its slot's
-// offset in the buffer.
-pub fn Grid.each_held(self, visit: fn(Size, Size, Size)) {
-  for part in 0..parts {
-    for region in @regions {
-      for turn in 0..region.held {
-        slot = @parked_slot(region, part * @part_rounds * region.stride + turn)
-        held_offset = (region.first_held + turn) * @block_size()
-        visit(part, held_offset, @start(region) + @slot_offset(region, slot))
-      }
-    }
+// Returns a held block's offset in what its part holds, and its slot's offset in the buffer.
+pub fn Grid.held_block(self, region: Region, part: Size, number: Size) -> (Size, Size) {
+  spec turn = Turn { region: region.number, part, number }
+  proved require @has(region), part < parts, number < region.held
+  claim never panics
+  claim @has_turn(turn) and result.0 == @offset_of(turn) and result.1 == @parking_of(turn)
+  claim result.0 + @shape().block_size() <= @area_size(held_area)
+  claim result.1 + @shape().block_size() <= @shape().size()
+
+  proof {
+    @region_is_sound(region.number)
+    @turn_is_placed(turn)
+    @area_is_small(held_area)
+    cell_is_inside(parts, @turns(region.number), 1, part, number)
+    unfold @offset_of(turn)
+    unfold @parking_of(turn)
   }
+
+  slot = @parked_slot(region, part * (@part_rounds * region.stride) + number)
+  ((region.first_held + number) * @block_size(), @start(region) + @slot_offset(region, slot))
 }

@@ -71,6 +71,8 @@ pub spec fn is_width(width: Int) -> Bool { 1 <= width <= 4 or width == 8 }
 pub spec fn cell(bytes: [u8], columns: Int, width: Int, row: Int, column: Int) -> Int {
   opaque
 
+  claim fits(result, width)
+
   bits_at(bytes, (row * columns + column) * width, width)
 }
 
@@ -137,4 +139,16 @@ pub spec fn can_convert(from: Recording, to: Recording, keep: [Size]?) -> Bool {
       some(listed) => listed.size == to.channels and is_selection(listed, from.channels)
       none => to.channels == from.channels
     }
+}
+
+// The bytes of a converted recording.
+pub spec fn converted(before: [u8], from: Recording, to: Recording, keep: [Size]?) -> [u8] {
+  opaque
+
+  claim result.size == to.size()
+  claim is_converted(before, from, result, to, keep) by {
+    samples_are_in_order(before, from, to, keep)
+  }
+
+  packed(samples_of(before, from, to, keep), to.sample.width)
 }

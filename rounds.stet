@@ -20,11 +20,15 @@ pub fn convert(
   proved require audio.is_for(grid, direction),
     grid.has_rounds(),
     grid.shape().size() <= buffer.size
-  proved require audio.buffer_is_done(buffer, 0), audio.held_are_done(held, 0)
+  proved require audio.is_all_at(buffer, held, audio.time_after(0))
   claim never panics
-  claim audio.buffer_is_done(buffer, parts) and audio.held_are_done(held, parts)
+  claim audio.is_all_at(buffer, held, audio.time_after(grid.end_time()))
 
-  proof grid.rounds_are_in_order()
+  proof {
+    grid.rounds_are_in_order()
+    audio.parts_are_in_step(buffer, held, 0)
+  }
+
   starts: [Int; 4] = [
     grid.regions[1].rounds_start,
     grid.regions[2].rounds_start,
@@ -56,6 +60,8 @@ pub fn convert(
       )
     })
   })
+
+  proof audio.parts_are_in_step(buffer, held, parts)
 }
 
 fn convert_parts(

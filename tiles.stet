@@ -1,11 +1,20 @@
 // Changes a recording's layout in two passes over its buffer. One transposes each tile through a
 // scratch area, and the other moves whole blocks. grid.stet explains the terms.
 
+part proofs/tiles
+
 import parallel
 import ./cycles { Route, Slots }
-import ./grid { Count, Direction, Grid, Link, RaggedEnd, Region, lines_up, parts, quarters }
-import ./proofs/audio { Audio }
-import ./recordings { Recording }
+import ./grid {
+  Count, Direction, Grid, Link, RaggedEnd, Region, Turn, held_area, lines_up, parts, quarters,
+}
+import ./model {
+  can_convert, cell, cell_is_inside, converted, is_converted, moved_bytes_are_same_bits, resized,
+  sample_at, samples_in_front,
+}
+import ./proofs/audio { Audio, Block, holds, is_before }
+import ./proofs/rows { Run }
+import ./recordings { Layout, Recording }
 import ./rounds
 import ./samples
 import ./transpose { transpose }
@@ -14,36 +23,35 @@ import ./transpose { transpose }
 // samples of another width.
 pub fn separate(edit buffer: [u8], from: Recording, to: Recording, keep: [Size], tile_size: Count) {
   require lines_up(from, to)
+  proved require from.layout == :interleaved, to.layout == :planar, can_convert(from, to, keep)
+  proved require 0 < from.frames, max(from.size(), to.size()) <= buffer.size
+  claim never panics
+  claim is_converted(old buffer, from, buffer, to, keep)
 
   links = List.filled_by(keep.size, track => Link { channel: keep[track], track })
-  separate_grid(edit buffer, Grid(from, to, links, tile_size))
+  grid = Grid(from, to, links, tile_size)
+  proof audio_is_valid(grid, :separating, from, to, keep, buffer)
+  separate_grid(edit buffer, grid, proof_only(audio_of(grid, :separating, buffer, keep)))
+  proof goal_is_reached(grid, :separating, from, to, keep, old buffer, buffer)
 }
 
-fn separate_grid(edit buffer: [u8], grid: Grid) {
-  ends = grid.ragged_ends().map(end => (end, read_frames(buffer, grid, end)))
+fn separate_grid(edit buffer: [u8], grid: Grid, audio: ProofOnly<Audio>) {
+  proved require audio.is_for(grid, :separating), audio.starts_in(buffer)
+  claim never panics
+  claim audio.has_all(buffer)
 
+  ends = save_ends(buffer, grid, :separating, audio)
   if grid.part_rounds > 0 {
-    size = grid.block_size()
-    var held = List.filled_by(parts, _ => List.filled(grid.held_size(), u8(0)))
-    rounds.convert(
-      edit buffer,
-      edit held,
-      grid,
-      :separating,
-      proof_only(Audio { grid, direction: :separating, frames: [], tracks: [] }),
-    )
-    grid.each_held(
-      (part, offset, slot) => buffer[slot..][..size].copy_from(held[part][offset..][..size])
-    )
-
-    each_region(
-      edit buffer,
-      grid,
-      (region, edit bytes) => move_blocks(edit bytes, grid, region, :separating),
-    )
+    var held = room_to_hold(grid)
+    proof audio.frames_are_at_start(buffer, held)
+    rounds.convert(edit buffer, edit held, grid, :separating, audio)
+    proof all_are_parked(audio, buffer, held)
+    put_back(edit buffer, held, grid, audio)
+    move_blocks(edit buffer, grid, :separating, audio)
+    proof blocks_end_at_home(audio, buffer)
   }
 
-  for (end, rows) in ends { write_tracks(edit buffer, grid, end, rows) }
+  write_ends(edit buffer, ends, grid, :separating, audio)
 }
 
 // Turns the tracks in keep of a planar recording into an interleaved one, which may have samples
@@ -56,46 +64,52 @@ pub fn interleave(
   tile_size: Count,
 ) {
   require lines_up(to, from)
+  proved require from.layout == :planar, to.layout == :interleaved, can_convert(from, to, keep)
+  proved require 0 < from.frames, max(from.size(), to.size()) <= buffer.size
+  claim never panics
+  claim is_converted(old buffer, from, buffer, to, keep)
 
   links = List.filled_by(keep.size, channel => Link { channel, track: keep[channel] })
-  interleave_grid(edit buffer, Grid(to, from, links, tile_size))
+  grid = Grid(to, from, links, tile_size)
+  proof audio_is_valid(grid, :interleaving, from, to, keep, buffer)
+  interleave_grid(edit buffer, grid, proof_only(audio_of(grid, :interleaving, buffer, keep)))
+  proof goal_is_reached(grid, :interleaving, from, to, keep, old buffer, buffer)
 }
 
 // Takes the steps of separate_grid in reverse.
-fn interleave_grid(edit buffer: [u8], grid: Grid) {
-  ends = grid.ragged_ends().map(end => (end, read_tracks(buffer, grid, end)))
+fn interleave_grid(edit buffer: [u8], grid: Grid, audio: ProofOnly<Audio>) {
+  proved require audio.is_for(grid, :interleaving), audio.starts_in(buffer)
+  claim never panics
+  claim audio.has_all(buffer)
 
+  ends = save_ends(buffer, grid, :interleaving, audio)
   if grid.part_rounds > 0 {
-    size = grid.block_size()
-    each_region(
-      edit buffer,
-      grid,
-      (region, edit bytes) => move_blocks(edit bytes, grid, region, :interleaving),
-    )
-
-    var held = List.filled_by(parts, _ => List.filled(grid.held_size(), u8(0)))
-    grid.each_held(
-      (part, offset, slot) => held[part][offset..][..size].copy_from(buffer[slot..][..size])
-    )
-    rounds.convert(
-      edit buffer,
-      edit held,
-      grid,
-      :interleaving,
-      proof_only(Audio { grid, direction: :interleaving, frames: [], tracks: [] }),
-    )
+    proof blocks_start_at_home(audio, buffer)
+    move_blocks(edit buffer, grid, :interleaving, audio)
+    var held = set_aside(buffer, grid, audio)
+    proof all_can_be_collected(audio, buffer, held)
+    rounds.convert(edit buffer, edit held, grid, :interleaving, audio)
+    proof tiles_end_in_place(audio, buffer, held)
   }
 
-  for (end, rows) in ends { write_frames(edit buffer, grid, end, rows) }
+  write_ends(edit buffer, ends, grid, :interleaving, audio)
 }
 
 // Changes a recording's layout, and nothing else. That transposes a matrix, and either side of it
 // can be treated as the channels. Taking the shorter side keeps the frames of the grid small.
 pub fn turn(edit buffer: [u8], from: Recording, tile_size: Count) {
+  spec layout = if from.layout == :planar { Layout.interleaved } else { Layout.planar }
+  proved require from.size() <= buffer.size
+  claim never panics
+  claim is_converted(old buffer, from, buffer, Recording { ..from, layout }, none)
+
   (channels, frames) = (min(from.channels, from.frames), max(from.channels, from.frames))
 
   // A single channel or frame lies the same way in both layouts.
-  if channels <= 1 { return }
+  if channels <= 1 {
+    proof { unfold cell }
+    return
+  }
 
   interleaved = Recording { layout: :interleaved, sample: from.sample, channels, frames }
   planar = Recording { ..interleaved, layout: :planar }
@@ -107,11 +121,138 @@ pub fn turn(edit buffer: [u8], from: Recording, tile_size: Count) {
   }
 }
 
-fn move_blocks(edit bytes: [u8], grid: Grid, region: Region, direction: Direction) {
-  spec size = grid.shape().start(region.number + 1) - grid.shape().start(region.number)
-  proved require grid.has(region), bytes.size == size
+fn room_to_hold(grid: Grid) -> List<List<u8>> {
+  proved require grid.has_rounds()
   claim never panics
-  claim grid.slots(direction, region.number).are_filled(old bytes, bytes)
+  claim result.size == parts and every bytes in result { bytes.size == grid.area_size(held_area) }
+
+  size = grid.held_size()
+  List.filled_by(parts, _ => List.filled(size, u8(0)))
+}
+
+// Copies each held block to its slot.
+fn put_back(edit buffer: [u8], held: [List<u8>], grid: Grid, audio: ProofOnly<Audio>) {
+  proved require audio.is_for(grid, :separating),
+    grid.has_rounds(),
+    grid.shape().size() <= buffer.size
+  proved require audio.is_put_back(buffer, 0, 0, 0), audio.is_set_aside(held, parts, 0, 0)
+  claim never panics
+  claim audio.buffer_has_blocks(buffer, false)
+
+  proof blocks_have_turns(audio)
+  size = grid.block_size()
+  for part in 0..parts {
+    invariant audio.is_put_back(buffer, part, 0, 0)
+
+    for area, region in grid.regions {
+      invariant audio.is_put_back(buffer, part, area, 0)
+
+      for number in 0..region.held {
+        invariant audio.is_put_back(buffer, part, area, number)
+
+        (offset, slot) = grid.held_block(region, part, number)
+        spec before = buffer
+        buffer[slot..][..size].copy_from(held[part][offset..][..size])
+        proof block_is_put_back(audio, before, buffer, held, Turn { region: area, part, number })
+      }
+    }
+  }
+}
+
+// Returns a copy of the blocks that each part holds.
+fn set_aside(buffer: [u8], grid: Grid, audio: ProofOnly<Audio>) -> List<List<u8>> {
+  proved require audio.is_for(grid, :interleaving),
+    grid.has_rounds(),
+    grid.shape().size() <= buffer.size
+  proved require audio.is_put_back(buffer, parts, 0, 0)
+  claim never panics
+  claim audio.is_set_aside(result, parts, 0, 0)
+
+  proof blocks_have_turns(audio)
+  size = grid.block_size()
+  var held = room_to_hold(grid)
+  for part in 0..parts {
+    invariant audio.is_set_aside(held, part, 0, 0)
+
+    for area, region in grid.regions {
+      invariant audio.is_set_aside(held, part, area, 0)
+
+      for number in 0..region.held {
+        invariant audio.is_set_aside(held, part, area, number)
+
+        (offset, slot) = grid.held_block(region, part, number)
+        spec before = held
+        held[part][offset..][..size].copy_from(buffer[slot..][..size])
+        proof block_is_set_aside(audio, buffer, before, held, Turn { region: area, part, number })
+      }
+    }
+  }
+
+  held
+}
+
+// Works on four regions at a time, since each four are of one size.
+fn move_blocks(edit buffer: [u8], grid: Grid, direction: Direction, audio: ProofOnly<Audio>) {
+  proved require audio.is_for(grid, direction),
+    grid.has_rounds(),
+    grid.shape().size() <= buffer.size
+  proved require audio.buffer_has_blocks(buffer, false)
+  claim never panics
+  claim audio.buffer_has_blocks(buffer, true)
+
+  proof blocks_are_in_regions(audio, buffer, false)
+  move_four_regions(edit buffer, 0, grid, direction, audio)
+  move_four_regions(edit buffer, quarters, grid, direction, audio)
+  proof blocks_are_in_regions(audio, buffer, true)
+}
+
+fn move_four_regions(
+  edit buffer: [u8],
+  first: Size,
+  grid: Grid,
+  direction: Direction,
+  audio: ProofOnly<Audio>,
+) {
+  proved require audio.is_for(grid, direction),
+    grid.has_rounds(),
+    grid.shape().size() <= buffer.size
+  proved require first + quarters <= held_area,
+    audio.are_moved(buffer, first),
+    audio.are_unmoved(buffer, first)
+  claim never panics
+  claim audio.are_moved(buffer, first + quarters) and audio.are_unmoved(buffer, first + quarters)
+
+  proof regions_are_in_order(grid)
+  regions = grid.regions[first..first + quarters]
+  bounds: [Int; 5] = [
+    grid.start(regions[0]),
+    grid.start(regions[1]),
+    grid.start(regions[2]),
+    grid.start(regions[3]),
+    grid.end(regions[3]),
+  ]
+  prove every i, bound in bounds { bound == grid.shape().start(first + i) }
+  parallel.parts(edit buffer, bounds, (i, edit bytes) => {
+    invariant audio.are_moved(buffer, first + i)
+    invariant audio.are_unmoved(buffer, first + i)
+
+    move_region(edit bytes, grid, regions[i], direction, audio)
+  })
+}
+
+fn move_region(
+  edit bytes: [u8],
+  grid: Grid,
+  region: Region,
+  direction: Direction,
+  audio: ProofOnly<Audio>,
+) {
+  proved require audio.is_for(grid, direction), grid.has(region)
+  proved require bytes.size
+    == grid.shape().start(region.number + 1) - grid.shape().start(region.number)
+  proved require audio.region_has_blocks(bytes, region.number, false)
+  claim never panics
+  claim audio.region_has_blocks(bytes, region.number, true)
 
   proof grid.slots_fit(direction, region.number)
   positions = if direction == :separating { grid.positions(region) } else { [] }
@@ -121,6 +262,8 @@ fn move_blocks(edit bytes: [u8], grid: Grid, region: Region, direction: Directio
   } else {
     cycles.move_blocks(edit bytes, route)
   }
+
+  proof region_is_moved(audio, old bytes, bytes, region.number)
 }
 
 // Takes a region's blocks from where they're parked to their places in the tracks, or back.
@@ -145,58 +288,177 @@ Parking is Route {
   }
 }
 
-// Works on four regions at a time, since each four are of one size.
-fn each_region(edit buffer: [u8], grid: Grid, work: pure fn(Region, edit [u8])) {
-  for regions in grid.regions.chunks(quarters) {
-    bounds: List<Int> =
-      regions.map(region => Int(grid.start(region))) + [grid.end(regions[quarters - 1])]
-    parallel.parts(edit buffer, bounds, (i, edit bytes) => work(regions[i], edit bytes))
+// A ragged end, with a row for each channel of the interleaved recording.
+data SavedEnd { end: RaggedEnd, rows: List<u8> }
+
+fn save_ends(
+  buffer: [u8],
+  grid: Grid,
+  direction: Direction,
+  audio: ProofOnly<Audio>,
+) -> List<SavedEnd> {
+  proved require audio.is_for(grid, direction), audio.starts_in(buffer)
+  claim never panics
+  claim are_saved(audio, result)
+
+  ends = grid.ragged_ends()
+  var saved = List<SavedEnd>()
+  for i, end in ends {
+    invariant saved.size == i and every done in 0..i {
+      saved[done].end == ends[done] and run_of(audio, ends[done]).has_rows(saved[done].rows)
+    }
+
+    rows = match direction {
+      :separating => read_frames(buffer, grid, end, audio)
+      :interleaving => read_tracks(buffer, grid, end, audio)
+    }
+
+    saved.push(SavedEnd { end, rows })
+  }
+
+  saved
+}
+
+fn write_ends(
+  edit buffer: [u8],
+  ends: [SavedEnd],
+  grid: Grid,
+  direction: Direction,
+  audio: ProofOnly<Audio>,
+) {
+  proved require audio.is_for(grid, direction), grid.shape().size() <= buffer.size
+  proved require are_saved(audio, ends), audio.has_tiled_frames(buffer)
+  claim never panics
+  claim audio.has_all(buffer)
+
+  for i, saved in ends {
+    invariant every frame in 0..grid.planar.frames {
+      if grid.is_tiled(frame) or any done in 0..i { ends[done].end.has(frame) } {
+        audio.has_frame(buffer, frame)
+      }
+    }
+
+    spec before = buffer
+    match direction {
+      :separating => write_tracks(edit buffer, grid, saved.end, saved.rows, audio)
+      :interleaving => write_frames(edit buffer, grid, saved.end, saved.rows, audio)
+    }
+
+    proof frames_are_kept(audio, before, buffer)
   }
 }
 
-// Returns a ragged end of the interleaved recording, with a row for each channel.
-fn read_frames(buffer: [u8], grid: Grid, end: RaggedEnd) -> List<u8> {
+fn read_frames(buffer: [u8], grid: Grid, end: RaggedEnd, audio: ProofOnly<Audio>) -> List<u8> {
+  spec run = run_of(audio, end)
+  proved require audio.is_for(grid, :separating), audio.starts_in(buffer), run.is_valid()
+  claim never panics
+  claim run.has_rows(result)
+
+  proof run.is_inside()
   from = grid.interleaved
   frames = buffer[end.start * from.frame_size()..][..end.frames * from.frame_size()]
   var rows = List.filled(frames.size, u8(0))
   transpose(frames, edit rows, end.frames, from.channels, from.sample.width)
+  proof run.rows_are_read(frames, rows)
   rows
 }
 
-fn write_tracks(edit buffer: [u8], grid: Grid, end: RaggedEnd, rows: [u8]) {
+fn write_tracks(
+  edit buffer: [u8],
+  grid: Grid,
+  end: RaggedEnd,
+  rows: [u8],
+  audio: ProofOnly<Audio>,
+) {
+  spec run = run_of(audio, end)
+  proved require audio.is_for(grid, :separating),
+    grid.shape().size() <= buffer.size,
+    run.is_valid(),
+    run.has_rows(rows)
+  claim never panics
+  claim audio.is_nearer(old buffer, buffer)
+    and every frame in end.start..end.start + end.frames { audio.has_frame(buffer, frame) }
+
+  proof audio.sizes_fit()
   (in_frames, in_tracks) = (grid.interleaved.sample, grid.planar.sample)
-  for link in grid.links {
-    edit track = buffer.chunk(link.track, grid.planar.track_size())
-    edit place = track[end.start * in_tracks.width..][..end.frames * in_tracks.width]
-    samples.resize(
-      rows.chunk(link.channel, end.frames * in_frames.width),
-      in_frames,
-      edit place,
-      in_tracks,
-    )
+  for i, link in grid.links {
+    invariant audio.is_nearer(old buffer, buffer) and has_tracks(run, buffer, i)
+
+    proof {
+      grid.link_is_kept(i)
+      run.channel_is_inside(link.channel)
+      run.row_becomes_track(rows, link.channel)
+    }
+
+    row = rows.chunk(link.channel, end.frames * in_frames.width)
+    start = (link.track * grid.planar.frames + end.start) * in_tracks.width
+    samples.resize(row, in_frames, edit buffer[start..][..end.frames * in_tracks.width], in_tracks)
   }
+
+  proof tracks_have_frames(run, buffer)
 }
 
-// Returns a ragged end of the planar recording, with a row for each channel of the interleaved one.
-fn read_tracks(buffer: [u8], grid: Grid, end: RaggedEnd) -> List<u8> {
+fn read_tracks(buffer: [u8], grid: Grid, end: RaggedEnd, audio: ProofOnly<Audio>) -> List<u8> {
+  spec run = run_of(audio, end)
+  proved require audio.is_for(grid, :interleaving), audio.starts_in(buffer), run.is_valid()
+  claim never panics
+  claim run.has_rows(result)
+
+  proof run.is_inside()
   (in_frames, in_tracks) = (grid.interleaved.sample, grid.planar.sample)
   var rows = List.filled(end.frames * grid.interleaved.frame_size(), u8(0))
-  for link in grid.links {
-    track = buffer.chunk(link.track, grid.planar.track_size())
-    place = track[end.start * in_tracks.width..][..end.frames * in_tracks.width]
+  for i, link in grid.links {
+    invariant rows.size == run.size() and every channel in 0..i { run.has_row(rows, channel) }
+
+    proof {
+      grid.link_is_kept(i)
+      run.channel_is_inside(link.channel)
+    }
+
+    start = (link.track * grid.planar.frames + end.start) * in_tracks.width
+    place = buffer[start..][..end.frames * in_tracks.width]
+    spec before = rows
     samples.resize(
       place,
       in_tracks,
       edit rows.chunk(link.channel, end.frames * in_frames.width),
       in_frames,
     )
+    proof run.track_becomes_row(place, rows, link.channel)
+    prove every channel in 0..i { run.has_row(rows, channel) } by {
+      mul_monotonic(channel + 1, i, run.row_size())
+      run.row_is_kept(before, rows, channel)
+    }
   }
 
   rows
 }
 
-fn write_frames(edit buffer: [u8], grid: Grid, end: RaggedEnd, rows: [u8]) {
+fn write_frames(
+  edit buffer: [u8],
+  grid: Grid,
+  end: RaggedEnd,
+  rows: [u8],
+  audio: ProofOnly<Audio>,
+) {
+  spec run = run_of(audio, end)
+  proved require audio.is_for(grid, :interleaving),
+    grid.shape().size() <= buffer.size,
+    run.is_valid(),
+    run.has_rows(rows)
+  claim never panics
+  claim audio.is_nearer(old buffer, buffer)
+  claim every frame in end.start..end.start + end.frames { audio.has_frame(buffer, frame) } by {
+    frames_have_frame(run, buffer, frame)
+  }
+
+  proof {
+    audio.sizes_fit()
+    run.is_inside()
+  }
+
   to = grid.interleaved
   edit frames = buffer[end.start * to.frame_size()..][..rows.size]
   transpose(rows, edit frames, to.channels, end.frames, to.sample.width)
+  proof run.rows_are_written(rows, frames)
 }

@@ -1,7 +1,9 @@
 // Describes the buffer partway through a change of layout, in terms of its bytes before and after.
 // Separating goes forward through these states, and interleaving goes back through the same ones.
 
-import ../grid { Direction, Grid, Tile, held_area, parts, quarters }
+part stages
+
+import ../grid { Direction, Grid, Tile, Turn, held_area, parts, quarters }
 import ../model { cell, resized }
 
 // The whole recording in each layout. One is what the buffer starts with, and the other is its
@@ -323,39 +325,5 @@ pub spec fn Audio.buffer_is_done(self, buffer: [u8], done: Int) -> Bool {
     start = @grid.shape().rounds_start(area)
     0 <= start <= buffer.size
       and @shares_are_done(buffer[start..], area, @grid.area_size(area), done)
-  }
-}
-
-// The shares are all that matters of the bytes after a region's rounds start.
-pub proof fn Audio.region_is_cut(self, buffer: [u8], area: Int, bytes: [u8], done: Int) {
-  spec (start, size) = (@grid.shape().rounds_start(area), @grid.area_size(area))
-
-  require 0 <= parts * size <= bytes.size, holds(bytes, 0, buffer, start, parts * size)
-
-  claim @shares_are_done(bytes, area, size, done)
-    == @shares_are_done(buffer[start..], area, size, done)
-
-  prove every part in 0..parts { bytes.chunk(part, size) == buffer[start..].chunk(part, size) } by {
-    cases part
-  }
-}
-
-pub proof fn Audio.buffer_is_cut(self, buffer: [u8], regions: [List<u8>], done: Int) {
-  require regions.size == held_area
-  require every area, bytes in regions {
-    holds(bytes, 0, buffer, @grid.shape().rounds_start(area), parts * @grid.area_size(area))
-  }
-
-  claim @regions_are_done(regions, done) == @buffer_is_done(buffer, done)
-
-  prove every area, bytes in regions {
-    @shares_are_done(bytes, area, @grid.area_size(area), done) == @shares_are_done(
-      buffer[@grid.shape().rounds_start(area)..],
-      area,
-      @grid.area_size(area),
-      done,
-    )
-  } by {
-    @region_is_cut(buffer, area, bytes, done)
   }
 }

@@ -545,3 +545,47 @@ pub proof fn Grid.tile_is_placed(self, tile: Tile) {
 
   @shape().regions_are_apart(area + 1, quarters)
 }
+
+pub spec fn RaggedEnd.has(self, frame: Int) -> Bool { @start <= frame < @start + @frames }
+
+spec fn Grid.quarter_of(self, frame: Int) -> Int {
+  if frame < @shape().quarter_start(2) {
+    if frame < @shape().quarter_start(1) { 0 } else { 1 }
+  } else {
+    if frame < @shape().quarter_start(3) { 2 } else { 3 }
+  }
+}
+
+// The frame is in a tile, and not in a ragged end.
+pub spec fn Grid.is_tiled(self, frame: Int) -> Bool {
+  opaque
+
+  @part_rounds > 0
+    and frame - @shape().quarter_start(@quarter_of(frame)) < @shape().rounds() * @tile_frames
+}
+
+// The part and the time of a frame's tile.
+pub spec fn Grid.tile_of(self, frame: Int) -> (Int, Int) {
+  opaque
+
+  round = (frame - @shape().quarter_start(@quarter_of(frame))) / @tile_frames
+  (round / max(@part_rounds, 1), round % max(@part_rounds, 1) * quarters + @quarter_of(frame))
+}
+
+pub proof fn Grid.frame_is_in_tile(self, frame: Int) {
+  require @has_rounds(), 0 <= frame, @is_tiled(frame)
+
+  spec (part, time) = (@tile_of(frame).0, @tile_of(frame).1)
+  claim 0 <= part < parts and 0 <= time < @end_time()
+  claim 0 <= frame - @first_frame(part, time) < @tile_frames
+
+  unfold @is_tiled(frame)
+  unfold @tile_of(frame)
+  unfold @first_frame(part, time)
+  along = frame - @shape().quarter_start(@quarter_of(frame))
+  round = along / @tile_frames
+  quotient_bound(along, @tile_frames, @shape().rounds())
+  quotient_bound(round, @part_rounds, parts)
+  prove time / quarters == round % @part_rounds and time % quarters == @quarter_of(frame)
+  multiply_both_sides(part * @part_rounds + time / quarters, round, @tile_frames)
+}

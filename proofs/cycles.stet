@@ -21,6 +21,32 @@ spec fn Slots.is_waiting(self, filled: BitSet, slot: Int) -> Bool {
   @has_source(slot) and not is_in(filled, slot)
 }
 
+// The number of slots before end that are waiting.
+spec fn Slots.waiting(self, filled: BitSet, end: Int) -> Int {
+  opaque
+
+  decreases end
+  claim result >= 0
+
+  if end <= 0 { return 0 }
+  @waiting(filled, end - 1) + if @is_waiting(filled, end - 1) { 1 } else { 0 }
+}
+
+proof fn fewer_are_waiting(slots: Slots, was_filled: BitSet, filled: BitSet, slot: Int, end: Int) {
+  require slots.is_waiting(was_filled, slot), 0 <= end
+  require every other in 0..end {
+    is_in(filled, other) == (other == slot or is_in(was_filled, other))
+  }
+
+  decreases end
+  claim slots.waiting(filled, end)
+    == slots.waiting(was_filled, end) - if slot < end { 1 } else { 0 }
+
+  unfold slots.waiting(filled, end)
+  unfold slots.waiting(was_filled, end)
+  if end > 0 { fewer_are_waiting(slots, was_filled, filled, slot, end - 1) }
+}
+
 // The slot hasn't been filled, and nobody is waiting for its block.
 spec fn Slots.is_free(self, filled: BitSet, slot: Int) -> Bool {
   not is_in(filled, slot)

@@ -172,3 +172,80 @@ pub proof fn same_cells_are_same_bytes(a: [u8], b: [u8], rows: Int, columns: Int
 
   same_samples_are_same_bytes(a, b, width, rows * columns)
 }
+
+// The samples of a converted recording, in the order that its layout has them.
+spec fn samples_of(before: [u8], from: Recording, to: Recording, keep: [Size]?) -> [Int] {
+  opaque
+
+  claim result.size == to.channels * to.frames
+    and every bits in result { fits(bits, to.sample.width) }
+
+  range_list(0, to.channels * to.frames).map(i => {
+    length = max(to.frames, 1)
+    (frame, channel) = if to.layout == :planar {
+      (i % length, i / length)
+    } else {
+      (i / to.channels, i % to.channels)
+    }
+
+    resized(
+      sample_at(before, from, frame, source_of(keep, channel)),
+      from.sample.width,
+      to.sample.width,
+    )
+  })
+}
+
+proof fn samples_are_in_order(before: [u8], from: Recording, to: Recording, keep: [Size]?) {
+  spec after = packed(samples_of(before, from, to, keep), to.sample.width)
+  claim every frame in 0..to.frames {
+    every channel in 0..to.channels {
+      sample_at(after, to, frame, channel) == resized(
+        sample_at(before, from, frame, source_of(keep, channel)),
+        from.sample.width,
+        to.sample.width,
+      )
+    }
+  } by {
+    cell_is_inside(to.frames, to.channels, 1, frame, channel)
+    cell_is_inside(to.channels, to.frames, 1, channel, frame)
+    index_splits(frame, channel, to.channels)
+    index_splits(channel, frame, to.frames)
+    i = if to.layout == :planar {
+      channel * to.frames + frame
+    } else {
+      frame * to.channels + channel
+    }
+
+    prove sample_at(after, to, frame, channel)
+        == bits_at(after, i * to.sample.width, to.sample.width) by {
+      unfold cell
+    }
+
+    prove sample_at(after, to, frame, channel) == samples_of(before, from, to, keep)[i]
+    unfold samples_of(before, from, to, keep)
+  }
+}
+
+// A recording's samples don't depend on the bytes after it.
+pub proof fn samples_in_front(bytes: [u8], recording: Recording, size: Int) {
+  require recording.size() <= size <= bytes.size
+  claim every frame in 0..recording.frames {
+    every channel in 0..recording.channels {
+      sample_at(bytes[..size], recording, frame, channel)
+        == sample_at(bytes, recording, frame, channel)
+    }
+  } by {
+    width = recording.sample.width
+    cell_is_inside(recording.frames, recording.channels, width, frame, channel)
+    cell_is_inside(recording.channels, recording.frames, width, channel, frame)
+    i = if recording.layout == :planar {
+      channel * recording.frames + frame
+    } else {
+      frame * recording.channels + channel
+    }
+
+    bits_in_range(bytes, 0, size, i * width, width)
+    unfold cell
+  }
+}
