@@ -2,6 +2,7 @@
 // take each tile through the job's other steps too, so there may be fewer passes than steps.
 
 import ./grid { Count, lines_up }
+import ./model { can_convert, conversions_join, converted_in_front, is_converted, source_of }
 import ./recordings { Recording }
 import ./repack
 import ./tiles
@@ -87,6 +88,7 @@ fn add(edit passes: List<Pass>, edit now: Recording, work: Work, to: Recording) 
 pub spec fn carry_out(passes: [Pass], from: Recording, to: Recording, picks: Bool) -> Bool {
   lead_between(passes, from, to)
     and shrink_first(passes)
+    and (every pass in passes { is_whole_change(pass, from, to) })
     and (every pass in passes {
       is_possible(pass) and room_for(pass) <= max(from.size(), to.size())
     })
@@ -115,6 +117,15 @@ spec fn shrink_first(passes: [Pass]) -> Bool {
   }
 }
 
+// A pass that picks channels or changes the width does all of that, so nothing is rounded twice.
+spec fn is_whole_change(pass: Pass, from: Recording, to: Recording) -> Bool {
+  (pass.to.sample == pass.from.sample
+      or (pass.from.sample == from.sample and pass.to.sample == to.sample))
+    and if pass.work.picks {
+      pass.from.channels == from.channels and pass.to.channels == to.channels
+    }
+}
+
 spec fn widens(pass: Pass) -> Bool { pass.to.sample.width > pass.from.sample.width }
 
 spec fn shrinks(pass: Pass) -> Bool {
@@ -140,12 +151,22 @@ spec fn is_possible(pass: Pass) -> Bool {
 
 fn room_for(pass: Pass) -> Size { max(pass.from.size(), pass.to.size()) }
 
+// The channels that this pass keeps, of a job that keeps these.
+spec fn Pass.share_of(self, keep: [Size]?) -> [Size]? {
+  if @work.picks { keep } else { none }
+}
+
 // keep is none if every channel stays where it is.
 pub fn Pass.run(self, edit buffer: [u8], keep: [Size]?, tile_size: Count) {
-  proved require is_possible(self) and room_for(self) <= buffer.size
+  proved require is_possible(self), can_convert(@from, @to, @share_of(keep))
+  proved require 0 < @from.frames, room_for(self) <= buffer.size
+  claim never panics
+  claim terminates
+  claim is_converted(old buffer, @from, buffer, @to, @share_of(keep))
 
   // A pass can only reach the bytes that it has claimed room for.
-  edit room = buffer[..room_for(self)]
+  size = room_for(self)
+  edit room = buffer[..size]
   match @work {
     :pick_channels => repack.pick_channels(edit room, @from, @to, listed(keep, @from), tile_size)
     :pick_tracks => repack.pick_tracks(edit room, @from, listed(keep, @from), tile_size)
@@ -154,9 +175,58 @@ pub fn Pass.run(self, edit buffer: [u8], keep: [Size]?, tile_size: Count) {
     :resize => repack.resize(edit room, @from, @to, tile_size)
     :turn => tiles.turn(edit room, @from, tile_size)
   }
+
+  prove is_converted((old buffer)[..size], @from, room, @to, @share_of(keep))
+  proof converted_in_front(old buffer, @from, buffer, @to, @share_of(keep), size)
 }
 
 fn listed(keep: [Size]?, from: Recording) -> List<Size> {
+  proved require from.channels <= 1 << 48
+  claim never panics
+  claim result.size == (keep?.size else from.channels)
+  claim every i, channel in result { channel == source_of(keep, i) }
+
   if keep is some(channels) { return copy channels }
   List.filled_by(from.channels, channel => Size(channel))
+}
+
+// Runs the passes of a job, in a buffer that has just enough room for it.
+pub fn run_all(
+  edit buffer: [u8],
+  passes: [Pass],
+  keep: [Size]?,
+  tile_size: Count,
+  ends: ProofOnly<(Recording, Recording)>,
+) {
+  spec from = ends.0
+  spec to = ends.1
+  proved require carry_out(passes, from, to, keep is not none), can_convert(from, to, keep)
+  proved require 0 < from.frames, buffer.size == max(from.size(), to.size())
+  claim never panics
+  claim terminates
+  claim is_converted(old buffer, from, buffer, to, keep)
+
+  spec var now = from
+  spec var has_picked = false
+  for i, pass in passes {
+    invariant now == (if i == 0 { from } else { passes[i - 1].to })
+    invariant has_picked == any done in 0..i { passes[done].work.picks }
+    invariant can_convert(from, now, if has_picked { keep } else { none })
+    invariant is_converted(old buffer, from, buffer, now, if has_picked { keep } else { none })
+
+    spec before = buffer
+    pass.run(edit buffer, keep, tile_size)
+    proof conversions_join(
+      old buffer,
+      from,
+      before,
+      now,
+      buffer,
+      pass.to,
+      if has_picked { keep } else { none },
+      pass.share_of(keep),
+    )
+    spec now = pass.to
+    spec has_picked = has_picked or pass.work.picks
+  }
 }

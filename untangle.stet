@@ -8,7 +8,7 @@
 
 pub module
 
-import ./model { is_selection }
+import ./model { can_convert, converted_in_front, is_selection, resized, sample_at }
 import ./passes { Pass, carry_out, passes_between }
 import ./recordings
 import ./samples
@@ -63,13 +63,10 @@ pub type Job {
   claim shrink_first(@steps)
   claim fit_in(@steps, max(@from.size(), @to.size()))
   claim carry_out(@passes, @from, @to, @keep is not none)
-  claim match @keep {
-    some(keep) => keep.size == @to.channels and is_selection(keep, @from.channels)
-    none => @to.channels == @from.channels
-  }
+  claim can_convert(@from, @to, @keep)
 
 // The channel of the recording that becomes this channel of the result.
-pub spec fn Job.source_of(self, channel: Int) -> Int { @keep?.get(channel) else channel }
+pub spec fn Job.source_of(self, channel: Int) -> Int { model.source_of(@keep, channel) }
 
 // Plans a job that leaves a recording in the given layout. keep lists the channels that the result
 // has, in their new order and counting from 0, and sample is what they're widened or narrowed to.
@@ -104,10 +101,7 @@ pub fn plan(from: Recording, layout: Layout, keep: [Int]? = none, sample: Sample
 }
 
 inline fn job_between(from: Recording, to: Recording, take keep: List<Size>?) -> Job {
-  proved require match keep {
-    some(listed) => listed.size == to.channels and is_selection(listed, from.channels)
-    none => to.channels == from.channels
-  }
+  proved require can_convert(from, to, keep)
 
   picks = keep is not none
   Job {
@@ -187,6 +181,23 @@ pub fn Job.run(self, edit buffer: [u8], tile_size: TileSize = default_tile_size)
   claim if fails { buffer == old buffer }
   claim if succeeds { buffer[@buffer_size()..] == (old buffer)[@buffer_size()..] }
 
+  // A job is never left half done.
+  claim never panics
+  claim terminates
+
+  // Each kept channel has its own microphone's samples, in their original order.
+  claim if succeeds {
+    every frame in 0..@to.frames {
+      every channel in 0..@to.channels {
+        sample_at(buffer, @to, frame, channel) == resized(
+          sample_at(old buffer, @from, frame, @source_of(channel)),
+          @from.sample.width,
+          @to.sample.width,
+        )
+      }
+    }
+  }
+
   needed = @buffer_size()
   if buffer.size < needed { fail BufferTooSmall { size: buffer.size, needed } }
 
@@ -194,5 +205,6 @@ pub fn Job.run(self, edit buffer: [u8], tile_size: TileSize = default_tile_size)
   // recording.
   if needed == 0 { return }
 
-  for pass in @passes { pass.run(edit buffer[..needed], @keep, tile_size) }
+  passes.run_all(edit buffer[..needed], @passes, @keep, tile_size, proof_only((@from, @to)))
+  proof converted_in_front(old buffer, @from, buffer, @to, @keep, needed)
 }

@@ -249,3 +249,39 @@ pub proof fn samples_in_front(bytes: [u8], recording: Recording, size: Int) {
     unfold cell
   }
 }
+
+pub proof fn converted_in_front(
+  before: [u8],
+  from: Recording,
+  after: [u8],
+  to: Recording,
+  keep: [Size]?,
+  size: Int,
+) {
+  require can_convert(from, to, keep),
+    max(from.size(), to.size()) <= size <= min(before.size, after.size)
+  require is_converted(before[..size], from, after[..size], to, keep)
+  claim is_converted(before, from, after, to, keep)
+
+  samples_in_front(before, from, size)
+  samples_in_front(after, to, size)
+}
+
+// Two conversions make one, if only one of them picks channels and only one changes the width.
+pub proof fn conversions_join(
+  first: [u8],
+  from: Recording,
+  second: [u8],
+  middle: Recording,
+  third: [u8],
+  to: Recording,
+  earlier: [Size]?,
+  later: [Size]?,
+) {
+  require can_convert(from, middle, earlier), can_convert(middle, to, later)
+  require earlier is none or later is none,
+    middle.sample == from.sample or middle.sample == to.sample
+  require is_converted(first, from, second, middle, earlier),
+    is_converted(second, middle, third, to, later)
+  claim is_converted(first, from, third, to, earlier else later)
+}
