@@ -285,3 +285,39 @@ pub proof fn conversions_join(
     is_converted(second, middle, third, to, later)
   claim is_converted(first, from, third, to, earlier else later)
 }
+
+// Narrowing undoes widening.
+pub proof fn comes_back(bits: Int, narrow: Int, wide: Int) {
+  require 2 <= narrow <= wide, is_width(wide), fits(bits, narrow), wide <= 4 or narrow >= 4
+  require if narrow == 4 and wide == 8 {
+    every float: u32 { narrow_float(widen_float(float)) == float }
+  }
+
+  require is_width(narrow)
+  claim resized(resized(bits, narrow, wide), wide, narrow) == bits
+
+  unfold resized(bits, narrow, wide)
+  unfold resized(resized(bits, narrow, wide), wide, narrow)
+  if narrow < wide <= 4 { samples.resizing_keeps_the_level(u32(bits), narrow, wide) }
+}
+
+pub proof fn same_recordings_are_same_bytes(a: [u8], b: [u8], recording: Recording) {
+  spec (size, width) = (recording.size(), recording.sample.width)
+
+  require size <= min(a.size, b.size)
+  require every frame in 0..recording.frames {
+    every channel in 0..recording.channels {
+      sample_at(a, recording, frame, channel) == sample_at(b, recording, frame, channel)
+    }
+  }
+
+  claim a[..size] == b[..size]
+
+  samples_in_front(a, recording, size)
+  samples_in_front(b, recording, size)
+  if recording.layout == :interleaved {
+    same_cells_are_same_bytes(a[..size], b[..size], recording.frames, recording.channels, width)
+  } else if recording.frames > 0 {
+    same_cells_are_same_bytes(a[..size], b[..size], recording.channels, recording.frames, width)
+  }
+}

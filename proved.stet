@@ -1,0 +1,44 @@
+// Claims about more than one call.
+
+import ./model { comes_back, same_recordings_are_same_bytes }
+import ./samples { narrow_float, widen_float }
+import ./untangle { Job, TileSize }
+
+// Runs a job that neither drops nor narrows, and then its reverse, and returns true if that
+// restored every byte. The two may use different tiles.
+pub fn there_and_back(job: Job, edit buffer: [u8], tile_size: TileSize, back_tile_size: TileSize) {
+  proved require job.to.channels >= job.from.channels, job.to.sample.width >= job.from.sample.width
+  proved require job.buffer_size() <= buffer.size
+
+  // No proof can see how a float is converted, so test/fuzz.sh tries all of them.
+  spec floats_come_back = every bits: u32 { narrow_float(widen_float(bits)) == bits }
+  spec widens_floats = job.from.sample == :float32 and job.to.sample == :float64
+
+  claim never panics
+  claim succeeds
+  claim if floats_come_back or not widens_floats {
+    buffer[..job.from.size()] == (old buffer)[..job.from.size()]
+  }
+
+  back = job.reversed() else panic("nothing was dropped or narrowed")
+  job.run(edit buffer, tile_size)
+  spec there = buffer
+  back.run(edit buffer, back_tile_size)
+  proof if floats_come_back or not widens_floats {
+    prove every frame in 0..job.from.frames {
+      every channel in 0..job.from.channels {
+        model.sample_at(buffer, job.from, frame, channel)
+          == model.sample_at(old buffer, job.from, frame, channel)
+      }
+    } by {
+      prove 0 <= back.source_of(channel) < job.to.channels
+      comes_back(
+        model.sample_at(old buffer, job.from, frame, channel),
+        job.from.sample.width,
+        job.to.sample.width,
+      )
+    }
+
+    same_recordings_are_same_bytes(buffer, old buffer, job.from)
+  }
+}
