@@ -15,7 +15,7 @@
 // The rounds are shared out among parts, which run side by side. A part's first few blocks belong
 // in the bytes of the part before it, so they're held outside the buffer while the parts run.
 
-part proofs/grid, proofs/turns, proofs/blocks, proofs/parking
+part proofs/grid, proofs/turns, proofs/blocks, proofs/parking, proofs/memory
 
 import ./cycles { Slots }
 import ./model { cell_is_inside }
@@ -40,6 +40,19 @@ const max_block_size = 32 * 1024
 
 // The number of tile lengths that are tried, to find one that leaves short ragged ends.
 const lengths_tried = 64
+
+// A grid sets aside some tiles of at least a frame each, and has lists with an item for each
+// channel. So it's only given more channels than this if there are at least as many frames.
+pub const many_channels = 8192
+
+pub spec fn is_narrow(recording: Recording) -> Bool {
+  recording.channels <= max(recording.frames, many_channels)
+}
+
+// The most tiles that the held blocks and the ragged ends come to. It's usually about a tenth of
+// this.
+pub const max_held_tiles = 192
+pub const max_ragged_tiles = 20
 
 pub type Count = Size where it > 0
 
@@ -100,9 +113,11 @@ pub fn Grid.new(
   require interleaved.frames == planar.frames, lines_up(interleaved, planar)
   proved require 0 < planar.frames, max(interleaved.size(), planar.size()) <= 1 << 48
   proved require are_links(links, interleaved.channels, planar.channels)
+  proved require is_narrow(interleaved), is_narrow(planar)
   claim never panics
   claim result.interleaved == interleaved and result.planar == planar and result.links == links
   claim result.is_sound()
+  claim result.tile_frames == 1 or result.tile_frames * interleaved.frame_size() <= tile_size
 
   // A quarter may start up to three quarters of a frame late, and its tiles can't leave its region.
   part_frames = max(planar.frames - (quarters - 1), 0) / quarters / parts
@@ -385,6 +400,7 @@ pub fn Grid.ragged_ends(self) -> List<RaggedEnd> {
   proved require @is_sound()
   claim never panics
   claim every end in result { end.start + end.frames <= @planar.frames }
+  claim result.sum(end => end.frames) <= max_ragged_tiles * @tile_frames
   claim every frame in 0..@planar.frames {
     @is_tiled(frame) or any end in result { end.has(frame) }
   } by {

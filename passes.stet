@@ -1,15 +1,11 @@
 // Chooses the passes over the buffer that carry out a job, and runs them. A change of layout can
 // take each tile through the job's other steps too, so there may be fewer passes than steps.
 
-import ./grid { Count, lines_up }
+import ./grid { Count, is_narrow, lines_up, many_channels }
 import ./model { can_convert, conversions_join, converted_in_front, is_converted, source_of }
 import ./recordings { Recording }
 import ./repack
 import ./tiles
-
-// A grid sets aside some tiles of at least a frame each, and has lists with an item for each
-// channel. So it's only given more channels than this if there are at least as many frames.
-pub const many_channels = 8192
 
 // Picking from frames is slow, and only pays if it leaves at most one channel in this many.
 const sparse_share = 16
@@ -35,6 +31,7 @@ pub fn passes_between(
 ) -> List<Pass> {
   require to.frames == from.frames, to.sample.is_float == from.sample.is_float
   require to.channels <= from.channels, picks or to.channels == from.channels
+  require many <= many_channels
 
   claim carry_out(result, from, to, picks)
 
@@ -142,8 +139,8 @@ spec fn is_possible(pass: Pass) -> Bool {
     and match work {
       :pick_channels => layouts is (:interleaved, :interleaved) and not widens(pass)
       :pick_tracks => layouts is (:planar, :planar) and to.sample == from.sample
-      :separate => layouts is (:interleaved, :planar) and lines_up(from, to)
-      :interleave => layouts is (:planar, :interleaved) and lines_up(to, from)
+      :separate => layouts is (:interleaved, :planar) and lines_up(from, to) and is_narrow(from)
+      :interleave => layouts is (:planar, :interleaved) and lines_up(to, from) and is_narrow(from)
       :resize => to.layout == from.layout
       :turn => to.layout != from.layout and to.sample == from.sample
     }

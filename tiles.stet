@@ -6,7 +6,8 @@ part proofs/tiles
 import parallel
 import ./cycles { Route, Slots }
 import ./grid {
-  Count, Direction, Grid, Link, RaggedEnd, Region, Turn, held_area, lines_up, parts, quarters,
+  Count, Direction, Grid, Link, RaggedEnd, Region, Turn, held_area, is_narrow, lines_up,
+  max_held_tiles, max_ragged_tiles, parts, quarters,
 }
 import ./model {
   can_convert, cell, cell_is_inside, converted, is_converted, moved_bytes_are_same_bits, resized,
@@ -24,7 +25,7 @@ import ./transpose { transpose }
 pub fn separate(edit buffer: [u8], from: Recording, to: Recording, keep: [Size], tile_size: Count) {
   require lines_up(from, to)
   proved require from.layout == :interleaved, to.layout == :planar, can_convert(from, to, keep)
-  proved require 0 < from.frames, max(from.size(), to.size()) <= buffer.size
+  proved require is_narrow(from), 0 < from.frames, max(from.size(), to.size()) <= buffer.size
   claim never panics
   claim is_converted(old buffer, from, buffer, to, keep)
 
@@ -65,7 +66,7 @@ pub fn interleave(
 ) {
   require lines_up(to, from)
   proved require from.layout == :planar, to.layout == :interleaved, can_convert(from, to, keep)
-  proved require 0 < from.frames, max(from.size(), to.size()) <= buffer.size
+  proved require is_narrow(from), 0 < from.frames, max(from.size(), to.size()) <= buffer.size
   claim never panics
   claim is_converted(old buffer, from, buffer, to, keep)
 
@@ -125,7 +126,9 @@ fn room_to_hold(grid: Grid) -> List<List<u8>> {
   proved require grid.has_rounds()
   claim never panics
   claim result.size == parts and every bytes in result { bytes.size == grid.area_size(held_area) }
+  claim every bytes in result { parts * bytes.size <= max_held_tiles * grid.wide_tile_size() }
 
+  proof grid.holds_little()
   size = grid.held_size()
   List.filled_by(parts, _ => List.filled(size, u8(0)))
 }
@@ -300,10 +303,14 @@ fn save_ends(
   proved require audio.is_for(grid, direction), audio.starts_in(buffer)
   claim never panics
   claim are_saved(audio, result)
+  claim result.sum(saved => saved.rows.size)
+    <= max_ragged_tiles * grid.tile_frames * grid.interleaved.frame_size()
 
   ends = grid.ragged_ends()
   var saved = List<SavedEnd>()
   for i, end in ends {
+    invariant saved.sum(each => each.rows.size)
+      == ends[..i].sum(each => each.frames) * grid.interleaved.frame_size()
     invariant saved.size == i and every done in 0..i {
       saved[done].end == ends[done] and run_of(audio, ends[done]).has_rows(saved[done].rows)
     }
