@@ -93,7 +93,6 @@ pub fn move_blocks(edit buffer: [u8], route: any Route) {
   // A slot whose block nobody wants can be filled at once. That frees its source, and so on.
   var queue = Queue { size }
   for start in 0..slot_count {
-    invariant queue.fits(buffer.size) and queue.size == size
     invariant slots.have(filled, old buffer, queue.settled(buffer))
     invariant slots.are_chains(filled, -1)
     invariant every other in 0..slot_count {
@@ -105,7 +104,8 @@ pub fn move_blocks(edit buffer: [u8], route: any Route) {
     var slot: Size = start, to = route.offset_of(start)
     while slot < slot_count and route.source_of(slot) is some(source) {
       decreases slots.waiting(filled, slot_count)
-      invariant queue.fits(buffer.size) and queue.size == size
+
+      // The queue runs late, so this is about the buffer as it will be when that has caught up.
       invariant slots.have(filled, old buffer, queue.settled(buffer))
       invariant slots.are_chains(filled, slot)
       invariant slot < slots.offsets.size
@@ -269,8 +269,6 @@ fn Queue.finish(edit self, edit buffer: [u8]) {
   claim @size == old @size and @is_empty() and buffer == (old self).settled(old buffer)
 
   for done in 0..streams {
-    invariant @size == old @size and @fits(buffer.size)
-    invariant @settled(buffer) == (old self).settled(old buffer)
     invariant every i in streams - done..streams { @moves[i] == no_move }
 
     @add(edit buffer, no_move)

@@ -111,10 +111,6 @@ inline fn split_group(frames: [u8], edit rows: [u8], stride: Size, channels: Few
   group = frames[..group_size * channels * width]
   var tracks = [[u32(0); group_size]; max_channels]
   for c in 0..channels {
-    invariant every done in 0..c {
-      every k in 0..group_size { low_bytes(tracks[done][k], width) == patch.read(k, done) }
-    }
-
     for k in 0..group_size {
       invariant every done in 0..c {
         every i in 0..group_size { low_bytes(tracks[done][i], width) == patch.read(i, done) }
@@ -128,8 +124,6 @@ inline fn split_group(frames: [u8], edit rows: [u8], stride: Size, channels: Few
   }
 
   for c in 0..channels {
-    invariant is_patched(patch, old rows, rows, group_size, c)
-
     spec before = rows
     store_group(edit rows[c * stride..][..group_size * width], width, tracks[c])
     proof line_is_patched(patch, old rows, before, rows, group_size, c)
@@ -186,10 +180,6 @@ inline fn join_group(rows: [u8], stride: Size, edit frames: [u8], channels: Few,
     }
 
     tracks[c] = load_group(rows[c * stride..][..group_size * width], width)
-    prove every k in 0..group_size { low_bytes(tracks[c][k], width) == patch.read(c, k) } by {
-      unfold patch.read(c, k)
-      bits_in_range(rows, c * stride, group_size * width, k * width, width)
-    }
   }
 
   for i in 0..channels {
@@ -200,18 +190,11 @@ inline fn join_group(rows: [u8], stride: Size, edit frames: [u8], channels: Few,
     }
 
     for k in 0..group_size {
-      invariant every done in 0..i {
-        every j in 0..group_size {
-          low_bytes(mixed[done][j], width) == patch.nth(done * group_size + j, channels)
-        }
-      }
-
       invariant every j in 0..k {
         low_bytes(mixed[i][j], width) == patch.nth(i * group_size + j, channels)
       }
 
       mixed[i][k] = tracks[(i * group_size + k) % channels][(i * group_size + k) / channels]
-      proof { unfold patch.nth(i * group_size + k, channels) }
     }
   }
 
@@ -221,23 +204,7 @@ inline fn join_group(rows: [u8], stride: Size, edit frames: [u8], channels: Few,
       bits_at(group, n * width, width) == patch.nth(n, channels)
     }
 
-    spec before = group
     store_group(edit group.chunk(i, group_size * width), width, mixed[i])
-    prove every n in 0..(i + 1) * group_size {
-      bits_at(group, n * width, width) == patch.nth(n, channels)
-    } by {
-      if n < i * group_size {
-        same_bytes_are_same_bits(group, before, n * width, width)
-      } else {
-        bits_in_range(
-          group,
-          i * group_size * width,
-          group_size * width,
-          (n - i * group_size) * width,
-          width,
-        )
-      }
-    }
   }
 
   proof all_are_patched(patch, old frames, frames, channels, group_size)

@@ -152,11 +152,7 @@ fn linked_channels(links: [Link], tracks: Size) -> List<Size?> {
   claim result.size == tracks and lists_links(result, links)
 
   var channels = List<Size?>.filled(tracks, none)
-  for at, link in links {
-    invariant channels.size == tracks and lists_links(channels, links[..at])
-
-    channels[link.track] = link.channel
-  }
+  for link in links { channels[link.track] = link.channel }
 
   channels
 }
@@ -224,10 +220,7 @@ fn Grid.add_region(edit self, lane_count: Size, channels: [Size?]) {
     first_held,
   })
 
-  proof {
-    unfold is_laid_out(shape, @regions[number], number)
-    unfold has_lanes(@regions[number], @links)
-  }
+  proof { unfold has_lanes(@regions[number], @links) }
 }
 
 fn Grid.rounds_start(self, region: Size, first_lane: Size) -> Size {
@@ -237,11 +230,7 @@ fn Grid.rounds_start(self, region: Size, first_lane: Size) -> Size {
   claim never panics
   claim result == shape.rounds_start(region)
 
-  proof {
-    shape.region_is_inside(region)
-    unfold shape.rounds_start(region)
-  }
-
+  proof shape.region_is_inside(region)
   if region < quarters {
     @quarter_start(region) * @interleaved.frame_size()
   } else {
@@ -277,7 +266,6 @@ fn Grid.lag_and_held(self, stride: Size, early: Size, gap: Size) -> (Size, Size)
   prove drift == shape.drift(stride) and 0 <= drift <= 1 << 48
   (lag, gap_slots) = (early + drift, gap.ceil_div(@block_size()))
   prove gap_slots == gap.ceil_div(max(shape.block_size(), 1)) and 0 <= gap_slots <= gap
-  proof { unfold shape.held(stride, lag, gap) }
   (lag, min(lag + gap_slots, @part_rounds * stride))
 }
 
@@ -292,12 +280,9 @@ fn kept_lanes(first_lane: Size, end_lane: Size, channels: [Size?]) -> (List<Lane
   for quarter in 0..quarters {
     invariant quarter_bounds.size == quarter + 1 and quarter_bounds[quarter] == lanes.size
     invariant are_in_quarters(lanes, quarter_bounds)
-    invariant are_kept_lanes(lanes, first_lane, end_lane, channels, quarter, 0)
 
     first = first_lane + (quarter - first_lane).floor_mod(quarters)
     for lane in first..min(end_lane, quarters * channels.size) by quarters {
-      invariant lanes.size >= quarter_bounds[quarter]
-        and are_in_quarters(lanes, quarter_bounds + [lanes.size])
       invariant are_kept_lanes(lanes, first_lane, end_lane, channels, quarter, lane)
 
       if channels[lane / quarters] is some(channel) { lanes.push(Lane { number: lane, channel }) }
@@ -323,7 +308,6 @@ pub fn Grid.block_size(self) -> Size {
   claim never panics
   claim result == @shape().block_size()
 
-  proof @shape().region_is_inside(0)
   @tile_frames * @planar.sample.width
 }
 
@@ -343,11 +327,6 @@ fn Grid.lane_start(self, lane: Size) -> Size {
   proved require @shape().has_rounds(), lane <= @shape().first_lane(held_area)
   claim never panics
   claim result == @shape().lane_start(lane)
-
-  proof {
-    @shape().lane_is_inside(lane)
-    unfold @shape().lane_start(lane)
-  }
 
   @quarter_start(lane) * @planar.sample.width
 }
@@ -386,12 +365,7 @@ pub fn Grid.held_size(self) -> Size {
   claim never panics
   claim result == @area_size(held_area) and result <= 1 << 48
 
-  proof {
-    @region_is_sound(0)
-    regions_are_in_order(self, held_area)
-    unfold @area_size(held_area)
-  }
-
+  proof regions_are_in_order(self, held_area)
   last = @regions.last() else return 0
   (last.first_held + last.held) * @block_size()
 }
@@ -403,14 +377,10 @@ pub fn Grid.ragged_ends(self) -> List<RaggedEnd> {
   claim result.sum(end => end.frames) <= max_ragged_tiles * @tile_frames
   claim every frame in 0..@planar.frames {
     @is_tiled(frame) or any end in result { end.has(frame) }
-  } by {
-    unfold @is_tiled(frame)
-    prove result[if @part_rounds == 0 { 0 } else { @quarter_of(frame) }].has(frame)
   }
 
   if @part_rounds == 0 { return [RaggedEnd { start: 0, frames: @planar.frames }] }
 
-  proof @shape().region_is_inside(0)
   [@ragged_end(0), @ragged_end(1), @ragged_end(2), @ragged_end(3)]
 }
 
@@ -420,7 +390,6 @@ fn Grid.ragged_end(self, quarter: Size) -> RaggedEnd {
   claim result.start == @shape().quarter_start(quarter) + @shape().rounds() * @tile_frames
   claim result.start + result.frames == @shape().quarter_start(quarter + 1)
 
-  proof @shape().region_is_inside(0)
   start = @quarter_start(quarter) + @rounds() * @tile_frames
   RaggedEnd { start, frames: @quarter_start(quarter + 1) - start }
 }
@@ -458,7 +427,6 @@ fn Grid.parked_slot(self, region: Region, turn: Size) -> Size {
   claim never panics
   claim result == @slot_for(region.number, turn)
 
-  proof { unfold @slot_for(region.number, turn) }
   (turn - region.lag).floor_mod(@parking_slots(region))
 }
 
@@ -487,15 +455,10 @@ pub fn Grid.positions(self, region: Region) -> List<Size?> {
   claim never panics
   claim @are_positions(region, result)
 
-  proof {
-    @region_is_sound(region.number)
-    @shape().region_is_inside(region.number)
-    unfold has_lanes(region, @links)
-  }
+  proof { unfold has_lanes(region, @links) }
 
   var positions = List<Size?>.filled(region.lane_count, none)
   for position, lane in region.lanes {
-    invariant positions.size == region.lane_count
     invariant every done in 0..position {
       positions[region.lanes[done].number - region.first_lane] == done
     }
@@ -530,8 +493,6 @@ pub fn Grid.parked_slot_of(self, region: Region, positions: [Size?], planar: Siz
   proof {
     @region_is_sound(region.number)
     quotient_bound(planar, @shape().rounds(), region.lane_count)
-    @position_is_found(region.number, region.first_lane + planar / @shape().rounds())
-    unfold @parked_source(region.number, planar)
   }
 
   position = try positions[planar / @rounds()]
@@ -547,7 +508,6 @@ pub fn Grid.find_spots(self, tile: Tile, edit spots: [List<Spot>]) {
   claim every area, list in spots { @are_spots(tile, area, list) }
 
   for edit list in spots { list.clear() }
-  prove every list in spots { list.size == 0 }
   proof @blocks_are_in_quarter(tile, 0)
 
   size = @block_size()
@@ -563,7 +523,6 @@ pub fn Grid.find_spots(self, tile: Tile, edit spots: [List<Spot>]) {
     var position = region.quarter_bounds[tile.quarter]
     end = region.quarter_bounds[tile.quarter + 1]
     while position < end {
-      invariant region.quarter_bounds[tile.quarter] <= position <= end
       invariant every area, list in spots { @are_spots_before(tile, area, list, number, position) }
 
       proof cell_is_inside(@part_rounds, region.stride, 1, tile.round, position)
@@ -603,13 +562,11 @@ inline fn Grid.place(self, region: Region, part: Size, number: Size) -> (Size, S
     @area_is_small(@area_of(turn))
     @shape().region_is_inside(region.number)
     unfold @offset_of(turn)
-    unfold @parking_of(turn)
   }
 
   if number < region.held {
     proof @turns_are_side_by_side(turn, region.held - number)
     proof mul_monotonic(region.held - number, @turns(region.number), @shape().block_size())
-    proof @area_is_small(region.number)
     return (held_area, (region.first_held + number) * @block_size(), region.held - number)
   }
 
@@ -617,7 +574,6 @@ inline fn Grid.place(self, region: Region, part: Size, number: Size) -> (Size, S
   part_start = region.rounds_start - @start(region) + part * @part_size(region)
   room = @rounds() - slot % @rounds()
   proof @turns_are_side_by_side(turn, room)
-  proof product_grows(room, @shape().block_size(), @shape().rounds(), @shape().tile_size())
   (region.number, @slot_offset(region, slot) - part_start, room)
 }
 
@@ -627,8 +583,6 @@ inline fn add_spots(edit spots: List<Spot>, lanes: [Lane], offset: Size, size: S
   claim are_added(old spots, spots, lanes, offset, size)
 
   for i, lane in lanes {
-    invariant are_added(old spots, spots, lanes[..i], offset, size)
-
     spots.push(Spot { channel: lane.channel, offset: offset + i * size })
   }
 }
@@ -647,8 +601,6 @@ pub fn Grid.held_block(self, region: Region, part: Size, number: Size) -> (Size,
     @turn_is_placed(turn)
     @area_is_small(held_area)
     cell_is_inside(parts, @turns(region.number), 1, part, number)
-    unfold @offset_of(turn)
-    unfold @parking_of(turn)
   }
 
   slot = @parked_slot(region, part * (@part_rounds * region.stride) + number)

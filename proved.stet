@@ -4,8 +4,8 @@ import ./model { comes_back, same_recordings_are_same_bytes }
 import ./samples { narrow_float, widen_float }
 import ./untangle { Job, TileSize }
 
-// Runs a job that neither drops nor narrows, and then its reverse, and returns true if that
-// restored every byte. The two may use different tiles.
+// A job that neither drops nor narrows, and then its reverse, restore every byte. The two may use
+// different tiles.
 pub fn there_and_back(job: Job, edit buffer: [u8], tile_size: TileSize, back_tile_size: TileSize) {
   proved require job.to.channels >= job.from.channels, job.to.sample.width >= job.from.sample.width
   proved require job.buffer_size() <= buffer.size
@@ -22,7 +22,6 @@ pub fn there_and_back(job: Job, edit buffer: [u8], tile_size: TileSize, back_til
 
   back = job.reversed() else panic("nothing was dropped or narrowed")
   job.run(edit buffer, tile_size)
-  spec there = buffer
   back.run(edit buffer, back_tile_size)
   proof if floats_come_back or not widens_floats {
     prove every frame in 0..job.from.frames {

@@ -60,7 +60,8 @@ fn pick_from_long_frames(edit buffer: [u8], change: Change, keep: [Size], frames
   (width, from_size, to_size) = (change.from.width, change.from_size(), change.to_size())
   var kept = List.filled(keep.size * width, u8(0))
   for number in 0..frames {
-    invariant kept.size == keep.size * width and change.is_done(old buffer, buffer, 0, number)
+    // Frames don't grow, so the ones that are done never reach those that haven't been read.
+    invariant change.is_done(old buffer, buffer, 0, number)
     invariant buffer[number * from_size..] == (old buffer)[number * from_size..]
 
     spec before = buffer
@@ -273,7 +274,11 @@ fn convert_apart(source: [u8], edit target: [u8], change: Change) {
     (first, frames) = (start / to_size, chunk.size / to_size)
     proof batch_is_whole(change, count, start, chunk.size)
     spec before = target
-    change.convert(source[first * from_size..][..frames * from_size], edit chunk, frames)
+    change.convert(
+      source[first * from_size..][..frames * from_size],
+      edit chunk[..frames * to_size],
+      frames,
+    )
     proof frames_are_done(change, source, before, target, first, first + frames)
   })
 }
@@ -294,7 +299,7 @@ fn convert_in_place(edit bytes: [u8], change: Change) {
     spec before = bytes
     frames = chunk.size / size
     saved = copy chunk[..frames * change.from_size()]
-    change.convert(saved, edit chunk, frames)
+    change.convert(saved, edit chunk[..frames * size], frames)
     proof frames_are_done(change, old bytes, before, bytes, start / size, start / size + frames)
   })
 }

@@ -2,7 +2,8 @@
 // grid.stet explains the terms.
 //
 // A list can't hold ranges that are edited, so they're named one by one: a to d are the regions
-// that have tiles, and e to h are the rest of a larger planar recording.
+// that have tiles, and e to h are the rest of a larger planar recording. An audio parameter is only
+// for proofs, and proofs/audio.stet explains it.
 
 import parallel
 import ./grid { Direction, Grid, Tile, parts, quarters }
@@ -151,6 +152,8 @@ fn convert_part(
   audio: ProofOnly<Audio>,
 ) {
   proved require audio.is_for(grid, direction), grid.has_rounds(), part < parts
+
+  // A parallel loop has to meet these, and its proof only succeeds if it takes them one by one.
   proved require audio.has_taken(a, part, 0, 0)
   proved require audio.has_taken(b, part, 1, 0)
   proved require audio.has_taken(c, part, 2, 0)
@@ -164,7 +167,6 @@ fn convert_part(
   claim audio.have_taken([a, b, c, d, e, f, g, h, held], part, grid.end_time())
 
   var scratch = Scratch(grid)
-  proof grid.shape().region_is_inside(0)
   tiles = grid.part_rounds * quarters
   for step in 0..tiles {
     invariant scratch.suits(grid) and audio.have_taken([a, b, c, d, e, f, g, h, held], part, step)

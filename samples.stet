@@ -128,8 +128,6 @@ inline fn resize_run(
     resize_each(input, from, edit output, to)
   } else {
     for i in 0..length.ceil_div(group) - 1 {
-      invariant is_resized(input, from, output, to, i * group)
-
       pacer.step()
       spec before = output
       resize_group(input.chunk(i, group * from), from, edit output.chunk(i, group * to), to)

@@ -31,7 +31,6 @@ pub fn Scratch.new(grid: Grid) -> Scratch {
 
   frame_size = grid.interleaved.frame_size()
   strip_frames = min(max(strip_size / frame_size, 1).round_up(group_size), grid.tile_frames)
-  proof frames_fit_in_a_tile(grid, 0, strip_frames)
   Scratch {
     strip_frames,
     rows: List.filled(strip_frames * frame_size, 0),
@@ -83,7 +82,7 @@ pub fn separate(
   tile_start = Int(tile.round) *% grid.tile_size()
   ahead = fetch.forward(frames, fetch_distance -% tile_start).stretch(tile_start, 0)
   for next in 0..grid.tile_frames by scratch.strip_frames {
-    invariant scratch.suits(grid) and scratch.has_spots(grid, tile)
+    // Each of the tile's blocks has the frames before next.
     invariant audio.are_filling([own, x, y, z, e, f, g, h, held], tile, min(next, grid.tile_frames))
 
     strip = strip_at(tile, next, scratch.strip_frames, grid.tile_frames)
@@ -176,9 +175,7 @@ pub fn interleave(
   ahead = fetch.backward(areas[0], (areas[0].size - own_blocks) +% done).stretch(done, 0)
   proof tile_is_inside(audio, tile)
   for next in 0..grid.tile_frames by scratch.strip_frames {
-    invariant scratch.suits(grid) and scratch.has_spots(grid, tile)
     invariant has_frames(audio, frames, tile, min(next, grid.tile_frames))
-    invariant frames[tile_size..] == (old frames)[tile_size..]
 
     strip = strip_at(tile, next, scratch.strip_frames, grid.tile_frames)
     proof strip_is_inside(grid, scratch, strip)
@@ -213,6 +210,7 @@ fn collect(
   (sample, planar) = (grid.interleaved.sample, grid.planar.sample)
   row_share = rows.size.ceil_div(2 * grid.interleaved.channels)
   for position, bytes in areas {
+    // Every channel's block is in one of the areas, so all the rows get filled.
     invariant has_rows_from(audio, rows, strip, position)
 
     area = strip.tile.area(position)

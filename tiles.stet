@@ -107,10 +107,7 @@ pub fn turn(edit buffer: [u8], from: Recording, tile_size: Count) {
   (channels, frames) = (min(from.channels, from.frames), max(from.channels, from.frames))
 
   // A single channel or frame lies the same way in both layouts.
-  if channels <= 1 {
-    proof { unfold cell }
-    return
-  }
+  if channels <= 1 { return }
 
   interleaved = Recording { layout: :interleaved, sample: from.sample, channels, frames }
   planar = Recording { ..interleaved, layout: :planar }
@@ -175,8 +172,6 @@ fn set_aside(buffer: [u8], grid: Grid, audio: ProofOnly<Audio>) -> List<List<u8>
   size = grid.block_size()
   var held = room_to_hold(grid)
   for part in 0..parts {
-    invariant audio.is_set_aside(held, part, 0, 0)
-
     for area, region in grid.regions {
       invariant audio.is_set_aside(held, part, area, 0)
 
@@ -206,7 +201,6 @@ fn move_blocks(edit buffer: [u8], grid: Grid, direction: Direction, audio: Proof
   proof blocks_are_in_regions(audio, buffer, false)
   move_four_regions(edit buffer, 0, grid, direction, audio)
   move_four_regions(edit buffer, quarters, grid, direction, audio)
-  proof blocks_are_in_regions(audio, buffer, true)
 }
 
 fn move_four_regions(
@@ -411,7 +405,6 @@ fn read_tracks(buffer: [u8], grid: Grid, end: RaggedEnd, audio: ProofOnly<Audio>
   claim never panics
   claim run.has_rows(result)
 
-  proof run.is_inside()
   (in_frames, in_tracks) = (grid.interleaved.sample, grid.planar.sample)
   var rows = List.filled(end.frames * grid.interleaved.frame_size(), u8(0))
   for i, link in grid.links {

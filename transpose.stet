@@ -88,8 +88,6 @@ inline fn each_square(
   var pacer = upcoming.pacer(rows.ceil_div(side) *% columns.ceil_div(side))
   spec matrix = Matrix { source, rows, columns, width }
   for band in 0..rows by band_rows {
-    invariant is_done(matrix, target, 0, band, 0, columns)
-
     for next_column in 0..columns by side {
       invariant is_done(matrix, target, 0, band, 0, columns)
       invariant is_done(matrix, target, band, band + band_rows, 0, next_column)
@@ -145,6 +143,11 @@ inline fn large_square(
   }
 
   for row in 0..group_size {
+    // Without this, the proof needs a long search.
+    invariant every i in 0..row {
+      every k in 0..group_size { turned[i][k] == square[k][i] }
+    }
+
     for k in 0..group_size { turned[row][k] = square[k][row] }
   }
 
@@ -223,12 +226,6 @@ fn by_runs(
   length = max(rows, columns)
   var pacer = upcoming.pacer(length.ceil_div(run_length) *% min(rows, columns))
   for start in 0..length by run_length {
-    invariant if is_tall {
-      is_done(matrix, target, 0, start, 0, columns)
-    } else {
-      is_done(matrix, target, 0, rows, 0, start)
-    }
-
     for line in 0..min(rows, columns) {
       invariant if is_tall {
         is_done(matrix, target, 0, start, 0, columns)

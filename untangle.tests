@@ -66,6 +66,12 @@ test "a long random job agrees with the plain version" (seed: u32, before: Layou
   expect_converted(from, after, keep, new_sample, tile_frames * from.frame_size())
 }
 
+test "a recording with a great many channels and few frames agrees with the plain version" {
+  from = Recording { layout: each(Layout.all), sample: :int16, channels: 8200, frames: 3 }
+  keep = List.filled_by(each(5, 8199), track => 8199 - track)
+  expect_converted(from, each(Layout.all), keep, :int24, 4096)
+}
+
 test "there and back restores every byte" (seed: u32, before: Layout, after: Layout) {
   var rng = random.new(seed)
   pairs = plain.sample_pairs().filter(((from, to)) => from.width <= to.width)

@@ -67,9 +67,6 @@ pub proof fn Audio.sizes_fit(self) {
 pub proof fn Audio.sample_agrees(self, channel: Int, frame: Int) {
   require @is_valid(), @grid.is_kept(channel), 0 <= frame < @grid.planar.frames
   claim @agrees_at(channel, frame)
-
-  @grid.kept_is_linked(channel)
-  unfold @agrees()
 }
 
 // Both ranges exist, and have the same bytes.
@@ -148,8 +145,6 @@ pub proof fn Audio.filling_starts(self, bytes: [u8], tile: Tile, area: Int) {
   require @is_valid(), @grid.has_tile(tile), @is_at(bytes, tile.part, area, tile.time())
   claim @is_filling(bytes, tile, area, 0)
 
-  unfold @is_at(bytes, tile.part, area, tile.time())
-  unfold @is_filling(bytes, tile, area, 0)
   prove every channel: Size {
     if @grid.is_parked_in(tile, channel, area) {
       @has_block(bytes, tile.part, channel, tile.time(), 0)
@@ -169,15 +164,6 @@ pub proof fn Audio.filling_ends(self, bytes: [u8], tile: Tile, area: Int) {
   claim if is_full { @is_at(bytes, tile.part, area, tile.time()) }
 
   unfold @is_filling(bytes, tile, area, @grid.tile_frames)
-  unfold @is_at(bytes, tile.part, area, tile.time())
-  unfold @is_at(bytes, tile.part, area, tile.time() + 1)
-  prove @grid.room(area, tile.time() + 1) == @grid.room(area, tile.time()) by {
-    unfold @grid.room(area, tile.time())
-    unfold @grid.room(area, tile.time() + 1)
-    prove if area < quarters {
-      (tile.time() + quarters - area) / quarters == (tile.time() + quarters - 1 - area) / quarters
-    }
-  }
 }
 
 // A tile's own region is cut where the tile starts. Its blocks are all in front of that.
@@ -215,11 +201,6 @@ pub proof fn Audio.own_area_is_cut(self, bytes: [u8], tile: Tile) {
   }
 
   prove @has_blocks(bytes, part, area, time) == @has_blocks(bytes[..cut], part, area, time)
-  prove @has_blocks(bytes, part, area, time + 1) == @has_blocks(bytes[..cut], part, area, time + 1)
-  unfold @is_filling(bytes[..cut], tile, area, @grid.tile_frames)
-  unfold @is_at(bytes, part, area, time)
-  unfold @is_at(bytes, part, area, time + 1)
-  unfold @is_at(bytes[..cut], part, area, time)
 }
 
 // The areas are at a tile's time or the next, exactly when the same holds with its own area cut.

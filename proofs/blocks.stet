@@ -26,18 +26,12 @@ pub proof fn Grid.link_is_kept(self, number: Int) {
   require @is_sound(), 0 <= number < @links.size
   claim @is_kept(@links[number].channel)
     and @track_of(@links[number].channel) == @links[number].track
-
-  unfold @is_kept(@links[number].channel)
-  unfold @track_of(@links[number].channel)
 }
 
 pub proof fn Grid.kept_is_linked(self, channel: Int) {
   require @is_sound(), @is_kept(channel)
   claim any link in @links { link.channel == channel and link.track == @track_of(channel) }
   claim 0 <= channel < @interleaved.channels and 0 <= @track_of(channel) < @planar.channels
-
-  unfold @is_kept(channel)
-  unfold @track_of(channel)
 }
 
 pub spec fn Grid.lane_of(self, channel: Int, time: Int) -> Int {
@@ -74,9 +68,6 @@ proof fn Grid.position_is_found(self, region: Int, lane: Int) {
   claim every i, each in lanes {
     if each.number == lane { position == i }
   }
-
-  unfold @position_in(region, lane)
-  unfold has_lanes(@regions[region], @links)
 }
 
 pub spec fn Grid.turn_of(self, part: Int, channel: Int, time: Int) -> Turn {
@@ -109,11 +100,8 @@ proof fn Grid.block_is_listed(self, channel: Int, time: Int) {
 
   @kept_is_linked(channel)
   @region_is_sound(@region_of(lane))
-  @position_is_found(@region_of(lane), lane)
   unfold has_lanes(region, @links)
   prove lane / quarters == @track_of(channel) and lane % quarters == time % quarters
-  prove region.first_lane <= lane < region.first_lane + region.lane_count
-  prove is_listed(region.lanes, lane)
 }
 
 proof fn Grid.lane_has_block(self, number: Int, position: Int, time: Int) {
@@ -132,23 +120,13 @@ proof fn Grid.lane_has_block(self, number: Int, position: Int, time: Int) {
     and @position_in(number, region.lanes[position].number) == position
 
   @region_is_sound(number)
-  prove position < region.lanes.size by { cases time % quarters }
   lane = region.lanes[position]
-  prove lane.number % quarters == time % quarters by {
-    cases time % quarters, lane.number % quarters
-  }
+  prove lane.number % quarters == time % quarters
 
   unfold has_lanes(region, @links)
-  if @links.find_where(
-    link => link.channel == lane.channel and link.track == lane.number / quarters
-  ) is some(link) {
-    @link_is_kept(link)
-  }
 
-  @position_is_found(number, lane.number)
   found = @region_of(lane.number)
   if found < number { @shape().regions_are_apart(found + 1, number) }
-  if found > number { @shape().regions_are_apart(number + 1, found) }
 }
 
 // How many of an area's bytes are free for blocks at a time. In a region that has tiles, it's those
@@ -167,13 +145,9 @@ pub proof fn Grid.room_grows(self, area: Int, earlier: Int, later: Int) {
   require @has_rounds(), 0 <= area <= held_area, 0 <= earlier <= later <= @end_time()
   claim 0 <= @room(area, earlier) <= @room(area, later) <= @area_size(area)
 
-  unfold @room(area, earlier)
-  unfold @room(area, later)
   @region_is_sound(min(area, held_area - 1))
-  if area == held_area { unfold @area_size(area) }
   if area < quarters {
     (a, b) = ((earlier + quarters - 1 - area) / quarters, (later + quarters - 1 - area) / quarters)
-    mul_monotonic(a, b, @shape().tile_size())
     mul_monotonic(b, @part_rounds, @shape().tile_size())
   }
 }
@@ -190,19 +164,13 @@ pub proof fn Grid.block_is_safe(self, part: Int, channel: Int, time: Int) {
   position = @position_in(turn.region, @lane_of(channel, time))
   @block_is_listed(channel, time)
   @region_is_sound(turn.region)
-  unfold @turn_of(part, channel, time)
   cell_is_inside(@part_rounds, region.stride, 1, round, position)
   @turn_is_placed(turn)
-  unfold @room(@area_of(turn), time)
   if @area_of(turn) < quarters {
     tiles = (time + quarters - 1 - turn.region) / quarters
-    if time % quarters <= turn.region {
-      prove tiles == round and position < early(region, turn.region) by {
-        cases time % quarters, turn.region
-      }
-    } else {
-      prove tiles == round + 1
-    }
+
+    // A region that comes before the tile's own has had one more tile read.
+    if time % quarters > turn.region { prove tiles == round + 1 }
 
     mul_monotonic(
       turn.number + 1 - early(region, turn.region),
@@ -232,18 +200,13 @@ pub proof fn Grid.blocks_are_apart(
   @block_is_safe(part, other, other_time)
   @block_is_listed(channel, time)
   @block_is_listed(other, other_time)
-  @kept_is_linked(channel)
-  @kept_is_linked(other)
   @region_is_sound(a.region)
-  unfold @turn_of(part, channel, time)
-  unfold @turn_of(part, other, other_time)
   if a.region == b.region {
     stride = @regions[a.region].stride
     index_splits(time / quarters, @position_in(a.region, @lane_of(channel, time)), stride)
     index_splits(other_time / quarters, @position_in(a.region, @lane_of(other, other_time)), stride)
   }
 
-  prove a != b
   @turns_are_apart(a, b)
 }
 
@@ -300,9 +263,6 @@ proof fn Grid.blocks_are_in_quarter(self, tile: Tile, region: Int) {
   } by {
     @block_is_listed(channel, tile.time())
   }
-
-  @region_is_sound(region)
-  prove bounds[tile.quarter + 1] <= @regions[region].lanes.size by { cases tile.quarter }
 }
 
 proof fn Grid.region_is_finished(self, tile: Tile, area: Int, spots: [Spot], region: Int) {
@@ -362,9 +322,6 @@ proof fn Grid.turns_are_side_by_side(self, turn: Turn, count: Int) {
   } by {
     later = Turn { ..turn, number }
     @turn_is_placed(later)
-    unfold @offset_of(turn)
-    unfold @offset_of(later)
-    unfold @parking_of(turn)
     unfold @parking_of(later)
     if turn.number >= held {
       @shape().slots_are_adjacent(turn.region, @slot_of(turn), number - turn.number)
@@ -411,7 +368,6 @@ proof fn Grid.spots_are_added(
   claim @are_spots_before(tile, area, after, number, position + count)
 
   time = tile.time()
-  @region_is_sound(number)
   prove every i in position..position + count {
     @is_parked_in(tile, region.lanes[i].channel, @area_of(turn))
       and @region_of(@lane_of(region.lanes[i].channel, time)) == number
@@ -421,7 +377,6 @@ proof fn Grid.spots_are_added(
   } by {
     @lane_has_block(number, i, time)
     cell_is_inside(@part_rounds, region.stride, 1, tile.round, i)
-    unfold @turn_of(tile.part, region.lanes[i].channel, time)
     prove @turn_of(tile.part, region.lanes[i].channel, time)
       == Turn { ..turn, number: turn.number + i - position }
   }
@@ -436,7 +391,6 @@ proof fn Grid.spots_are_added(
       @block_is_listed(channel, time)
       i = @position_in(number, @lane_of(channel, time))
       prove region.lanes[i].channel == channel and area == @area_of(turn)
-      prove after[before.size + i - position].channel == channel
     }
   }
 }
@@ -482,10 +436,7 @@ pub proof fn Grid.tile_is_in_quarter(self, part: Int, time: Int) {
     <= start
     <= @first_frame(part, time)
     <= start + @shape().rounds() * @tile_frames - @tile_frames
-  claim start + @shape().rounds() * @tile_frames <= @planar.frames by { cases time % quarters }
-
-  unfold @first_frame(part, time)
-  cell_is_inside(parts, @part_rounds, @tile_frames, part, time / quarters)
+  claim start + @shape().rounds() * @tile_frames <= @planar.frames
 }
 
 pub proof fn Grid.home_is_inside(self, part: Int, channel: Int, time: Int) {
@@ -494,21 +445,6 @@ pub proof fn Grid.home_is_inside(self, part: Int, channel: Int, time: Int) {
 
   @kept_is_linked(channel)
   @tile_is_in_quarter(part, time)
-  unfold @home_of(part, channel, time)
-  cell_is_inside(
-    @planar.channels,
-    @planar.frames,
-    @planar.sample.width,
-    @track_of(channel),
-    @first_frame(part, time),
-  )
-  cell_is_inside(
-    @planar.channels,
-    @planar.frames,
-    @planar.sample.width,
-    @track_of(channel),
-    @first_frame(part, time) + @tile_frames - 1,
-  )
 }
 
 // A tile is the first one in its region that hasn't been read, and its frames are what's there.
@@ -524,8 +460,6 @@ pub proof fn Grid.tile_is_placed(self, tile: Tile) {
 
   @region_is_sound(area)
   prove tile.time() % quarters == area and tile.time() / quarters == tile.round
-  unfold @room(area, tile.time())
-  unfold @room(area, tile.time() + 1)
   unfold @first_frame(tile.part, tile.time())
   unfold @shape().rounds_start(area)
   multiply_both_sides(
@@ -533,15 +467,7 @@ pub proof fn Grid.tile_is_placed(self, tile: Tile) {
     @shape().covered * @shape().width,
     @first_frame(tile.part, tile.time()),
   )
-  mul_monotonic(tile.part + 1, parts, @area_size(area))
-  prove @shape().start(quarters) == @interleaved.size() by {
-    unfold @shape().lane_start(quarters * @shape().covered)
-    multiply_both_sides(
-      @interleaved.frame_size(),
-      @shape().covered * @shape().width,
-      @planar.frames,
-    )
-  }
+  prove @shape().start(quarters) == @interleaved.size()
 
   @shape().regions_are_apart(area + 1, quarters)
 }
@@ -580,12 +506,7 @@ pub proof fn Grid.frame_is_in_tile(self, frame: Int) {
   claim 0 <= frame - @first_frame(part, time) < @tile_frames
 
   unfold @is_tiled(frame)
-  unfold @tile_of(frame)
   unfold @first_frame(part, time)
   along = frame - @shape().quarter_start(@quarter_of(frame))
-  round = along / @tile_frames
   quotient_bound(along, @tile_frames, @shape().rounds())
-  quotient_bound(round, @part_rounds, parts)
-  prove time / quarters == round % @part_rounds and time % quarters == @quarter_of(frame)
-  multiply_both_sides(part * @part_rounds + time / quarters, round, @tile_frames)
 }

@@ -42,8 +42,6 @@ proof fn fewer_are_waiting(slots: Slots, was_filled: BitSet, filled: BitSet, slo
   claim slots.waiting(filled, end)
     == slots.waiting(was_filled, end) - if slot < end { 1 } else { 0 }
 
-  unfold slots.waiting(filled, end)
-  unfold slots.waiting(was_filled, end)
   if end > 0 { fewer_are_waiting(slots, was_filled, filled, slot, end - 1) }
 }
 
@@ -84,11 +82,6 @@ proof fn only_cycles_are_left(slots: Slots, filled: BitSet) {
   waiting = range_list(0, slots.sources.size).filter(slot => slots.is_waiting(filled, slot))
   prove every slot in waiting { waiting.has(slots.wanted_by(slot)) }
   pigeonhole(waiting, slot => slots.wanted_by(slot), waiting)
-  prove every slot, source in slots.sources {
-    if slots.is_waiting(filled, slot) { slots.is_waiting(filled, source) }
-  } by {
-    prove waiting.has(slot)
-  }
 }
 
 spec fn Slots.wanted_by(self, slot: Int) -> Int {
@@ -119,10 +112,6 @@ proof fn move_fills(
   }
 
   claim slots.have(filled, original, after)
-
-  unfold slots.block(before, source)
-  unfold Move { from: slots.offsets[source], to: slots.offsets[slot] }.made(before, slots.size)
-  write_fills(slots, was_filled, filled, original, before, after, slot)
 }
 
 proof fn write_fills(
@@ -145,22 +134,6 @@ proof fn write_fills(
   }
 
   claim slots.have(filled, original, after)
-
-  prove slots.block(original, slots.sources[slot]).size == slots.size by {
-    unfold slots.block(original, slots.sources[slot])
-  }
-
-  prove every other in 0..slots.offsets.size {
-    slots.block(after, other)
-      == if other == slot {
-        slots.block(original, slots.sources[slot])
-      } else {
-        slots.block(before, other)
-      }
-  } by {
-    unfold slots.block(after, other)
-    unfold slots.block(before, other)
-  }
 }
 
 spec fn Move.fits(self, size: Int, buffer_size: Int) -> Bool {

@@ -24,25 +24,10 @@ pub proof fn Grid.holds_little(self) {
     @regions[number].first_held == @regions[number - 1].first_held + @regions[number - 1].held
   }
 
-  prove last.first_held + last.held
-    == @regions[0].held
-      + @regions[1].held
-      + @regions[2].held
-      + @regions[3].held
-      + @regions[4].held
-      + @regions[5].held
-      + @regions[6].held
-      + last.held
   mul_monotonic(last.first_held + last.held, 28 * shape.covered + 20 * channels, shape.block_size())
-  unfold @area_size(held_area)
   widest = max(@interleaved.sample.width, shape.width)
   mul_monotonic(shape.width, widest, @tile_frames * channels)
   mul_monotonic(@interleaved.sample.width, widest, @tile_frames * channels)
-  multiply_both_sides(
-    channels * @interleaved.sample.width,
-    shape.covered * shape.width,
-    @tile_frames,
-  )
 }
 
 proof fn Grid.region_holds_little(self, number: Int) {
@@ -56,15 +41,8 @@ proof fn Grid.region_holds_little(self, number: Int) {
   unfold is_laid_out(shape, region, number)
   gap = region.rounds_start - shape.start(number)
   product_grows(max(region.stride - 1, 0), shape.leftover(), region.stride, 5 * @tile_frames)
-  prove shape.drift(region.stride) <= 5 * region.stride by { unfold shape.drift(region.stride) }
-  unfold shape.held(region.stride, region.lag, gap)
-  if number < quarters {
-    prove early(region, number) <= region.lanes.size by { cases number }
-    mul_monotonic(shape.width, shape.block_size(), shape.covered)
-    prove gap.ceil_div(shape.block_size()) <= shape.covered
-  } else {
-    unfold shape.rounds_start(number)
-  }
+  prove shape.drift(region.stride) <= 5 * region.stride
+  if number < quarters { prove gap.ceil_div(shape.block_size()) <= shape.covered }
 }
 
 // The regions without tiles have at most one lane between them for each quarter of each channel.
@@ -74,17 +52,6 @@ proof fn Grid.lanes_are_few(self) {
   spec lanes = @regions[4].lanes + @regions[5].lanes + @regions[6].lanes + @regions[7].lanes
   claim lanes.size <= quarters * @interleaved.channels
 
-  prove every number in 4..held_area {
-    are_distinct(@regions[number].lanes) and every lane in @regions[number].lanes {
-      @shape().first_lane(number) <= lane.number < @shape().first_lane(number + 1)
-        and @is_linked(lane)
-    }
-  } by {
-    @region_is_sound(number)
-    unfold has_lanes(@regions[number], @links)
-  }
-
-  prove are_distinct(lanes) and every lane in lanes { @is_linked(lane) }
   @linked_lanes_are_few(lanes)
 }
 

@@ -46,7 +46,7 @@ pub proof fn same_samples_are_same_bytes(a: [u8], b: [u8], width: Int, count: In
 proof fn same_sample_is_same_bytes(a: [u8], b: [u8], start: Int, width: Int) {
   require is_width(width), 0 <= start, start + width <= a.size, b.size == a.size
   require bits_at(a, start, width) == bits_at(b, start, width)
-  claim every at in start..start + width { a[at] == b[at] } by { cases width }
+  claim every at in start..start + width { a[at] == b[at] }
 }
 
 pub proof fn bits_in_view(bytes: [u8], start: Int, at: Int, width: Int) {
@@ -77,8 +77,6 @@ pub proof fn cells_in_rows(bytes: [u8], columns: Int, width: Int, first: Int, ro
       cell(bytes[start..][..size], columns, width, row, column)
         == cell(bytes, columns, width, first + row, column)
     }
-  } by {
-    cell_in_rows(bytes, columns, width, first, rows, row, column)
   }
 }
 
@@ -102,19 +100,12 @@ pub proof fn cell_in_rows(
   claim 0 <= start and 0 <= size
   claim cell(bytes[start..][..size], columns, width, row, column)
     == cell(bytes, columns, width, first + row, column)
-
-  unfold cell
-  cell_is_inside(rows, columns, width, row, column)
-  bits_in_range(bytes, start, size, (row * columns + column) * width, width)
 }
 
 pub proof fn cell_is_inside(rows: Int, columns: Int, width: Int, row: Int, column: Int) {
   require 0 < width, 0 <= row < rows, 0 <= column < columns
   claim 0 <= row * columns + column < rows * columns
   claim 0 <= (row * columns + column) * width <= rows * columns * width - width
-
-  mul_monotonic(row + 1, rows, columns)
-  mul_monotonic(row * columns + column + 1, rows * columns, width)
 }
 
 // Picks out one sample of a run that has been resized.
@@ -137,13 +128,12 @@ pub proof fn sample_is_resized(
 
   cell_is_inside(1, length, from, 0, i)
   cell_is_inside(1, length, to, 0, i)
-  bits_in_range(source, from_start, length * from, i * from, from)
   bits_in_range(target, to_start, length * to, i * to, to)
 }
 
 pub proof fn moved_bytes_are_same_bits(a: [u8], a_at: Int, b: [u8], b_at: Int, width: Int) {
   require is_width(width), every i in 0..width { a.get(a_at + i) == b.get(b_at + i) }
-  claim bits_at(a, a_at, width) == bits_at(b, b_at, width) by { cases width }
+  claim bits_at(a, a_at, width) == bits_at(b, b_at, width)
 }
 
 pub proof fn same_cells_are_same_bytes(a: [u8], b: [u8], rows: Int, columns: Int, width: Int) {
@@ -163,11 +153,8 @@ pub proof fn same_cells_are_same_bytes(a: [u8], b: [u8], rows: Int, columns: Int
   prove every i in 0..rows * columns {
     bits_at(a, i * width, width) == bits_at(b, i * width, width)
   } by {
-    quotient_bound(i, columns, rows)
     prove cell(a, columns, width, i / columns, i % columns)
       == cell(b, columns, width, i / columns, i % columns)
-    multiply_both_sides(i, i / columns * columns + i % columns, width)
-    unfold cell
   }
 
   same_samples_are_same_bytes(a, b, width, rows * columns)
@@ -207,7 +194,6 @@ proof fn samples_are_in_order(before: [u8], from: Recording, to: Recording, keep
       )
     }
   } by {
-    cell_is_inside(to.frames, to.channels, 1, frame, channel)
     cell_is_inside(to.channels, to.frames, 1, channel, frame)
     index_splits(frame, channel, to.channels)
     index_splits(channel, frame, to.frames)
@@ -218,12 +204,7 @@ proof fn samples_are_in_order(before: [u8], from: Recording, to: Recording, keep
     }
 
     prove sample_at(after, to, frame, channel)
-        == bits_at(after, i * to.sample.width, to.sample.width) by {
-      unfold cell
-    }
-
-    prove sample_at(after, to, frame, channel) == samples_of(before, from, to, keep)[i]
-    unfold samples_of(before, from, to, keep)
+      == bits_at(after, i * to.sample.width, to.sample.width)
   }
 }
 
@@ -237,16 +218,7 @@ pub proof fn samples_in_front(bytes: [u8], recording: Recording, size: Int) {
     }
   } by {
     width = recording.sample.width
-    cell_is_inside(recording.frames, recording.channels, width, frame, channel)
     cell_is_inside(recording.channels, recording.frames, width, channel, frame)
-    i = if recording.layout == :planar {
-      channel * recording.frames + frame
-    } else {
-      frame * recording.channels + channel
-    }
-
-    bits_in_range(bytes, 0, size, i * width, width)
-    unfold cell
   }
 }
 
@@ -295,10 +267,6 @@ pub proof fn comes_back(bits: Int, narrow: Int, wide: Int) {
 
   require is_width(narrow)
   claim resized(resized(bits, narrow, wide), wide, narrow) == bits
-
-  unfold resized(bits, narrow, wide)
-  unfold resized(resized(bits, narrow, wide), wide, narrow)
-  if narrow < wide <= 4 { samples.resizing_keeps_the_level(u32(bits), narrow, wide) }
 }
 
 pub proof fn same_recordings_are_same_bytes(a: [u8], b: [u8], recording: Recording) {
@@ -314,7 +282,6 @@ pub proof fn same_recordings_are_same_bytes(a: [u8], b: [u8], recording: Recordi
   claim a[..size] == b[..size]
 
   samples_in_front(a, recording, size)
-  samples_in_front(b, recording, size)
   if recording.layout == :interleaved {
     same_cells_are_same_bytes(a[..size], b[..size], recording.frames, recording.channels, width)
   } else if recording.frames > 0 {

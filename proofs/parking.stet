@@ -62,13 +62,9 @@ proof fn Grid.slots_are_paired(self, number: Int, round: Int, position: Int) {
   }
 
   @position_is_found(number, lane)
-  cell_is_inside(rounds, region.stride, 1, round, position)
-  cell_is_inside(region.lane_count, rounds, 1, lane - region.first_lane, round)
   index_splits(round, position, region.stride)
   index_splits(lane - region.first_lane, round, rounds)
   @slot_leads_back(number, round * region.stride + position)
-  unfold @parked_source(number, planar)
-  unfold @planar_source(number, parked)
 }
 
 proof fn Grid.source_leads_back(self, direction: Direction, number: Int, slot: Int) {
@@ -91,9 +87,6 @@ proof fn Grid.source_leads_back(self, direction: Direction, number: Int, slot: I
   @region_is_sound(number)
   if direction == :separating {
     lane = region.first_lane + slot / rounds
-    quotient_bound(slot, rounds, region.lane_count)
-    @position_is_found(number, lane)
-    unfold @parked_source(number, slot)
     if @position_in(number, lane) >= 0 {
       @slots_are_paired(number, slot % rounds, @position_in(number, lane))
     }
@@ -104,8 +97,6 @@ proof fn Grid.source_leads_back(self, direction: Direction, number: Int, slot: I
   } else {
     turn = @turn_in(number, slot)
     @slot_leads_back(number, slot)
-    quotient_bound(turn, region.stride, rounds)
-    unfold @planar_source(number, slot)
     if turn % region.stride < region.lanes.size {
       @slots_are_paired(number, turn / region.stride, turn % region.stride)
     }
@@ -206,10 +197,8 @@ proof fn Grid.all_lanes_have_turns(self, number: Int) {
   spec region = @regions[number]
   claim region.stride == region.lane_count
 
-  @region_is_sound(number)
   if number >= quarters and region.lane_count > 0 {
     (first, end) = (region.first_lane, region.first_lane + region.lane_count)
-    unfold has_lanes(region, @links)
     prove every lane in first..end { is_listed(region.lanes, lane) } by {
       prove @links[lane / quarters].track == lane / quarters
     }

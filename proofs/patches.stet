@@ -72,15 +72,7 @@ pub proof fn line_is_patched(
   prove every column in 0..line + 1 {
     every row in 0..rows { patch.written(after, row, column) == patch.read(row, column) }
   } by {
-    unfold patch.written(after, row, column)
     unfold patch.written(before, row, column)
-    mul_monotonic(row + 1, rows, width)
-    if column < line {
-      mul_monotonic(column + 1, line, patch.to_stride)
-      same_bytes_are_same_bits(after, before, column * patch.to_stride + row * width, width)
-    } else {
-      bits_in_range(after, start, size, row * width, width)
-    }
   }
 }
 
@@ -111,15 +103,11 @@ pub proof fn all_are_patched(patch: Patch, before: [u8], after: [u8], rows: Int,
     index_splits(column, row, rows)
     mul_monotonic(column + 1, columns, rows)
     mul_monotonic(n + 1, columns * rows, width)
-    unfold patch.nth(n, rows)
-    unfold patch.written(after, row, column)
-    bits_in_range(after, 0, size, n * width, width)
   }
 
   prove every at in 0..size {
     any column in 0..columns { 0 <= at - column * patch.to_stride < rows * width }
   } by {
-    quotient_bound(at, patch.to_stride, columns)
     is_in_a_line(at, at / patch.to_stride, columns, patch.to_stride, rows * width)
   }
 }
@@ -186,7 +174,6 @@ pub proof fn patch_is_done(
         }
     }
   } by {
-    unfold cell
     at = (column * rows + row) * width
     if top <= row < top + height and left <= column < left + length {
       to = (column - left) * (rows * width) + (row - top) * width
@@ -197,34 +184,14 @@ pub proof fn patch_is_done(
         and (row * columns + column) * width == from_at + from
       prove patch.written(after[to_at..], row - top, column - left)
         == patch.read(row - top, column - left)
-      unfold patch.written(after[to_at..], row - top, column - left)
-      unfold patch.read(row - top, column - left)
       bits_in_view(after, to_at, to, width)
-      bits_in_view(source, from_at, from, width)
     } else {
       prove every line in 0..length {
         at + width <= to_at + line * (rows * width)
           or at >= to_at + line * (rows * width) + height * width
-      } by {
-        runs_are_apart(rows, width, column, row, left + line, top, height)
       }
 
       same_bytes_are_same_bits(after, before, at, width)
     }
   }
-}
-
-proof fn runs_are_apart(
-  length: Int,
-  width: Int,
-  line: Int,
-  item: Int,
-  other: Int,
-  start: Int,
-  count: Int,
-) {
-  require width > 0, 0 <= item < length, 0 <= start, 0 <= count <= length - start
-  require line != other or not (start <= item < start + count)
-  claim (line * length + item + 1) * width <= (other * length + start) * width
-    or (line * length + item) * width >= (other * length + start + count) * width
 }

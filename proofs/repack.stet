@@ -93,8 +93,6 @@ proof fn frame_is_done(
 
   claim change.is_right(original, after, frame)
 
-  unfold change.is_right(source, target, frame - start)
-  unfold change.is_right(original, after, frame)
   cells_in_rows(original, change.channels, change.from.width, start, end - start)
   cells_in_rows(after, change.kept(), change.to.width, start, end - start)
 }
@@ -120,18 +118,9 @@ proof fn frame_is_left(
 
   claim change.is_right(original, after, frame)
 
-  unfold change.is_right(original, before, frame)
-  unfold change.is_right(original, after, frame)
   prove every i in 0..kept {
     cell(after, kept, width, frame, i) == cell(before, kept, width, frame, i)
   } by {
-    unfold cell
-    if frame < start {
-      cell_is_inside(start, kept, width, frame, i)
-    } else {
-      cell_is_inside(frame - end + 1, kept, width, frame - end, i)
-    }
-
     same_bytes_are_same_bits(after, before, (frame * kept + i) * width, width)
   }
 }
@@ -162,10 +151,7 @@ proof fn batch_is_whole(change: Change, count: Int, start: Int, size: Int) {
 proof fn resized_run_is_done(change: Change, source: [u8], target: [u8], count: Int) {
   require change.is_valid(), change.keep is none, source.size == count * change.from.width
   require target == all_resized(source, change.from.width, change.to.width)
-  claim every frame in 0..count { change.is_right(source, target, frame) } by {
-    unfold change.is_right(source, target, frame)
-    unfold cell
-  }
+  claim every frame in 0..count { change.is_right(source, target, frame) }
 }
 
 proof fn picked_rows_are_done(
@@ -178,7 +164,7 @@ proof fn picked_rows_are_done(
 ) {
   spec (from, to, channels) = (change.from.width, change.to.width, change.channels)
 
-  require change.is_valid(), 0 <= frames
+  require change.is_valid(), 0 <= frames, max(rows.size, kept.size) <= 1 << 48
   require rows.size == channels * frames * from, kept.size == change.kept() * frames * to
   require are_transposed(source, rows, frames, channels, from),
     are_transposed(kept, target, change.kept(), frames, to)
@@ -208,7 +194,8 @@ proof fn picked_rows_are_done(
       frames,
       frame,
     )
-    unfold cell
+    unfold cell(kept, frames, to, i, frame)
+    unfold cell(rows, frames, from, channel, frame)
   }
 
   prove every frame in 0..frames { change.is_right(source, target, frame) } by {
@@ -220,6 +207,7 @@ proof fn gathered_frame_is_done(change: Change, frame: [u8], kept: [u8], target:
   spec (from, to) = (change.from.width, change.to.width)
 
   require change.is_valid(), frame.size == change.from_size(), kept.size == change.kept() * from
+  require max(frame.size, kept.size) <= 1 << 48
   require every i in 0..change.kept() {
     kept.chunk(i, from) == frame.chunk(source_of(change.keep, i), from)
   }
@@ -229,6 +217,7 @@ proof fn gathered_frame_is_done(change: Change, frame: [u8], kept: [u8], target:
   claim change.is_done(frame, target, 0, 1)
 
   unfold change.is_right(frame, target, 0)
+
   prove every i in 0..change.kept() {
     cell(target, change.kept(), to, 0, i)
       == resized(cell(frame, change.channels, from, 0, source_of(change.keep, i)), from, to)
@@ -238,7 +227,8 @@ proof fn gathered_frame_is_done(change: Change, frame: [u8], kept: [u8], target:
     cell_is_inside(1, change.channels, from, 0, channel)
     bits_in_range(kept, i * from, from, 0, from)
     bits_in_range(frame, channel * from, from, 0, from)
-    unfold cell
+    unfold cell(target, change.kept(), to, 0, i)
+    unfold cell(frame, change.channels, from, 0, channel)
   }
 }
 
@@ -269,14 +259,11 @@ proof fn samples_are_resized(
       frame * to.channels + channel
     }
 
-    prove change.is_right(before, after, position)
-    unfold change.is_right(before, after, position)
     prove cell(after, 1, to.sample.width, position, 0) == resized(
       cell(before, 1, from.sample.width, position, 0),
       from.sample.width,
       to.sample.width,
     )
-    unfold cell
   }
 }
 
@@ -294,19 +281,6 @@ proof fn frames_are_picked(
     change.keep is not none
   require change.is_done(before, after, 0, from.frames)
   claim is_converted(before, from, after, to, change.keep)
-
-  prove every frame in 0..to.frames {
-    every channel in 0..to.channels {
-      sample_at(after, to, frame, channel) == resized(
-        sample_at(before, from, frame, source_of(change.keep, channel)),
-        from.sample.width,
-        to.sample.width,
-      )
-    }
-  } by {
-    prove change.is_right(before, after, frame)
-    unfold change.is_right(before, after, frame)
-  }
 }
 
 // The tracks of a planar recording, each of size bytes, and the ones to keep.
@@ -353,36 +327,6 @@ proof fn piece_is_picked(tracks: Tracks, before: [u8], after: [u8], start: Int, 
         tracks.byte(after, track, at) == tracks.byte(before, track, at)
       }
     }
-  } by {
-    unfold tracks.byte(after, track, at)
-    unfold tracks.byte(before, track, at)
-    cell_is_inside(tracks.count, tracks.size, 1, track, at)
-    prove every other, offset in pieces.offsets {
-      not (0 <= track * tracks.size + at - start - offset < size)
-    } by {
-      if other < track { mul_monotonic(other + 1, track, tracks.size) }
-      if track < other { mul_monotonic(track + 1, other, tracks.size) }
-    }
-
-    if track * tracks.size + at >= start {
-      prove after[start..][track * tracks.size + at - start]
-        == before[start..][track * tracks.size + at - start]
-    }
-  }
-
-  prove every track, source in tracks.keep {
-    every at in start..start + size {
-      tracks.byte(after, track, at) == tracks.byte(before, source, at)
-    }
-  } by {
-    unfold tracks.byte(after, track, at)
-    unfold tracks.byte(before, source, at)
-    cell_is_inside(tracks.count, tracks.size, 1, track, start + size - 1)
-    cell_is_inside(tracks.count, tracks.size, 1, source, start + size - 1)
-    unfold pieces.block(after[start..], track)
-    unfold pieces.block(before[start..], source)
-    prove pieces.block(after[start..], track)[at - start]
-      == pieces.block(before[start..], source)[at - start]
   }
 }
 
@@ -398,10 +342,6 @@ proof fn tracks_are_picked(tracks: Tracks, after: [u8], frames: Int, width: Int)
     (to, from) = ((track * frames + frame) * width, (source * frames + frame) * width)
     prove every i in 0..width { after.get(to + i) == tracks.original.get(from + i) } by {
       unfold tracks.byte(after, track, frame * width + i)
-      unfold tracks.byte(tracks.original, source, frame * width + i)
     }
-
-    moved_bytes_are_same_bits(after, to, tracks.original, from, width)
-    unfold cell
   }
 }

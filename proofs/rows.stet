@@ -45,14 +45,12 @@ pub proof fn Run.is_inside(self) {
   require @is_valid()
   claim 0 <= @start() <= @start() + @size() <= @audio.frames.size <= 1 << 48
 
-  mul_monotonic(@first + @count, @audio.grid.planar.frames, @audio.grid.interleaved.frame_size())
   @audio.sizes_fit()
 }
 
 pub proof fn Run.channel_is_inside(self, channel: Int) {
   require @is_valid(), @audio.grid.is_kept(channel)
 
-  spec (planar, track) = (@audio.grid.planar, @audio.grid.track_of(channel))
   claim 0 <= channel < @audio.grid.interleaved.channels
   claim 0 <= channel * @row_size() <= @size() - @row_size()
   claim 0 <= @home(channel) <= @home(channel) + @home_size() <= @audio.tracks.size <= 1 << 48
@@ -60,12 +58,6 @@ pub proof fn Run.channel_is_inside(self, channel: Int) {
   @audio.grid.kept_is_linked(channel)
   @audio.sizes_fit()
   mul_monotonic(channel + 1, @audio.grid.interleaved.channels, @row_size())
-  mul_monotonic(track + 1, planar.channels, planar.frames)
-  mul_monotonic(
-    track * planar.frames + @first + @count,
-    planar.channels * planar.frames,
-    planar.sample.width,
-  )
 }
 
 pub proof fn Run.rows_are_read(self, frames: [u8], rows: [u8]) {
@@ -80,13 +72,6 @@ pub proof fn Run.rows_are_read(self, frames: [u8], rows: [u8]) {
   claim @has_rows(rows)
 
   cells_in_rows(@audio.frames, from.channels, from.sample.width, @first, @count)
-  prove frames
-    == @audio.frames[@first * from.channels * from.sample.width..][
-      ..@count * from.channels * from.sample.width
-    ]
-  prove every channel in 0..from.channels { @has_row(rows, channel) } by {
-    unfold @has_row(rows, channel)
-  }
 }
 
 pub proof fn Run.rows_are_written(self, rows: [u8], frames: [u8]) {
@@ -97,18 +82,9 @@ pub proof fn Run.rows_are_written(self, rows: [u8], frames: [u8]) {
 
   claim holds(frames, 0, @audio.frames, @start(), @size())
 
-  @is_inside()
   cells_in_rows(@audio.frames, to.channels, to.sample.width, @first, @count)
   goal = @audio.frames[@first * to.channels * to.sample.width..][..@count * to.channels
     * to.sample.width]
-  prove every i in 0..@count {
-    every channel in 0..to.channels {
-      @audio.in_frames(frames, channel, i) == @audio.in_frames(goal, channel, i)
-    }
-  } by {
-    prove @has_row(rows, channel)
-    unfold @has_row(rows, channel)
-  }
 
   same_cells_are_same_bytes(frames, goal, @count, to.channels, to.sample.width)
 }
@@ -122,9 +98,6 @@ proof fn Run.home_has_sample(self, rows: [u8], channel: Int, i: Int) {
     == @audio.in_tracks(@audio.tracks, channel, @first + i)
   claim bits_at(rows, channel * @row_size() + i * row_width, row_width)
     == cell(rows, @count, row_width, channel, i)
-
-  @audio.sample_agrees(channel, @first + i)
-  unfold cell
 }
 
 pub proof fn Run.row_becomes_track(self, rows: [u8], channel: Int) {
@@ -137,14 +110,10 @@ pub proof fn Run.row_becomes_track(self, rows: [u8], channel: Int) {
   spec block = all_resized(rows[start..][..@row_size()], from, to)
   claim block.size == @home_size() and holds(block, 0, @audio.tracks, @home(channel), @home_size())
 
-  @channel_is_inside(channel)
   goal = @audio.tracks[@home(channel)..][..@home_size()]
   prove every i in 0..@count { bits_at(block, i * to, to) == bits_at(goal, i * to, to) } by {
     @home_has_sample(rows, channel, i)
-    sample_is_resized(rows, from, start, block, to, 0, @count, i)
-    cell_is_inside(1, @count, to, 0, i)
     bits_in_range(@audio.tracks, @home(channel), @home_size(), i * to, to)
-    unfold @has_row(rows, channel)
   }
 
   same_samples_are_same_bytes(block, goal, to, @count)
@@ -161,8 +130,6 @@ pub proof fn Run.track_becomes_row(self, block: [u8], rows: [u8], channel: Int) 
 
   claim @has_row(rows, channel)
 
-  prove block == @audio.tracks[@home(channel)..][..@count * from]
-  unfold @has_row(rows, channel)
   prove every i in 0..@count {
     cell(rows, @count, to, channel, i) == @audio.in_frames(@audio.frames, channel, @first + i)
   } by {
@@ -178,8 +145,6 @@ pub proof fn Run.row_is_kept(self, before: [u8], after: [u8], channel: Int) {
 
   claim @has_row(after, channel)
 
-  unfold @has_row(before, channel)
-  unfold @has_row(after, channel)
   prove every i in 0..@count {
     cell(after, @count, width, channel, i) == cell(before, @count, width, channel, i)
   } by {

@@ -91,24 +91,13 @@ pub proof fn Shape.lanes_are_spaced(self, first: Int, count: Int) {
   claim 0 <= count * @rounds() * @block_size() <= distance
   claim distance <= count * @rounds() * @block_size() + count * @leftover() * @width
 
-  unfold @lane_start(first + count)
-  unfold @lane_start(first)
   frames = @quarter_start(first + count) - @quarter_start(first)
-  mul_monotonic(4 * @rounds() * @tile_frames, @frames, count)
-  mul_monotonic(@frames, 4 * ((@frames + 3) / 4), count)
   prove count * @rounds() * @tile_frames <= frames <= count * ((@frames + 3) / 4)
-  mul_monotonic(count * @rounds() * @tile_frames, frames, @width)
-  mul_monotonic(frames, count * ((@frames + 3) / 4), @width)
 }
 
 pub proof fn Shape.lane_is_inside(self, lane: Int) {
   require @has_rounds(), 0 <= lane <= @first_lane(8)
   claim 0 <= @lane_start(lane) <= @size() and 0 <= lane * @frames <= 1 << 50 and lane <= 1 << 48
-
-  unfold @lane_start(lane)
-  most = max(@covered, @tracks)
-  mul_monotonic(lane, 4 * most, @frames)
-  mul_monotonic(@quarter_start(lane), most * @frames, @width)
 }
 
 // A region lies inside the buffer, and its rounds lie inside it.
@@ -117,10 +106,8 @@ pub proof fn Shape.region_is_inside(self, region: Int) {
 
   spec count = @lane_count(region)
   claim @first_lane(region + 1) == @first_lane(region) + count
-      and 0 <= @first_lane(region)
-      and @first_lane(region + 1) <= @first_lane(8) <= 1 << 48 by {
-    cases region
-  }
+    and 0 <= @first_lane(region)
+    and @first_lane(region + 1) <= @first_lane(8) <= 1 << 48
 
   claim 0
     <= @start(region)
@@ -133,21 +120,12 @@ pub proof fn Shape.region_is_inside(self, region: Int) {
   claim 0 < @block_size() <= @tile_size() <= @rounds() * @tile_size() <= @size()
     and @rounds() <= @frames <= 1 << 48
 
-  prove @first_lane(region + 1) == @first_lane(region) + count
-      and 0 <= @first_lane(region)
-      and @first_lane(region + 1) <= @first_lane(8) by {
-    cases region
-  }
-
   @lane_is_inside(@first_lane(region))
   @lane_is_inside(@first_lane(region + 1))
   @lane_is_inside(@first_lane(8))
   @lanes_are_spaced(@first_lane(region), count)
   @lanes_are_spaced(0, @covered)
-  @lane_is_inside(0)
   @lane_is_inside(@covered)
-  product_grows(count, @leftover(), max(@covered, @tracks), @frames)
-  unfold @rounds_start(region)
   if region < 4 { @quarter_is_inside(region) }
 }
 
@@ -158,14 +136,8 @@ proof fn Shape.quarter_is_inside(self, quarter: Int) {
   claim start - @covered * @width <= @lane_start(quarter * @covered) <= start
   claim start + @covered * @rounds() * @block_size() <= @lane_start(quarter * @covered + @covered)
 
-  unfold @lane_start(quarter * @covered)
-  unfold @lane_start(quarter * @covered + @covered)
   (frame, tiled) = (@quarter_start(quarter), @rounds() * @tile_frames)
   mul_monotonic(quarter * @frames, 4 * frame, @covered)
-  mul_monotonic(4 * (frame - 1), quarter * @frames, @covered)
-  mul_monotonic(4 * (frame + tiled), (quarter + 1) * @frames, @covered)
-  mul_monotonic(@quarter_start(quarter * @covered), frame * @covered, @width)
-  mul_monotonic((frame - 1) * @covered, @quarter_start(quarter * @covered), @width)
   mul_monotonic((frame + tiled) * @covered, @quarter_start(quarter * @covered + @covered), @width)
 }
 
@@ -185,15 +157,11 @@ pub proof fn Shape.slot_is_near(self, region: Int, slot: Int, lanes: Int) {
   claim @start(region) + offset + @block_size() <= @start(region + 1)
 
   lane = slot / @rounds()
-  @region_is_inside(region)
-  quotient_bound(slot, @rounds(), lanes)
-  unfold @slot_offset(region, slot)
   @lanes_are_spaced(@first_lane(region), lane)
   @lanes_are_spaced(@first_lane(region) + lane, 1)
   @lanes_are_spaced(@first_lane(region) + lane + 1, @lane_count(region) - lane - 1)
   mul_monotonic(lane, lanes - 1, @leftover() * @width)
   mul_monotonic(slot % @rounds() + 1, @rounds(), @block_size())
-  multiply_both_sides(slot, lane * @rounds() + slot % @rounds(), @block_size())
 }
 
 pub proof fn Shape.slots_are_apart(self, region: Int, earlier: Int, later: Int) {
@@ -201,17 +169,9 @@ pub proof fn Shape.slots_are_apart(self, region: Int, earlier: Int, later: Int) 
   claim @slot_offset(region, earlier) + @block_size() <= @slot_offset(region, later)
 
   (lane, later_lane) = (earlier / @rounds(), later / @rounds())
-  @region_is_inside(region)
-  unfold @slot_offset(region, earlier)
-  unfold @slot_offset(region, later)
-  prove 0 <= lane <= later_lane
-  if lane == later_lane {
-    mul_monotonic(earlier % @rounds() + 1, later % @rounds(), @block_size())
-  } else {
+  if lane != later_lane {
     @lanes_are_spaced(@first_lane(region) + lane, 1)
     @lanes_are_spaced(@first_lane(region) + lane + 1, later_lane - lane - 1)
-    mul_monotonic(earlier % @rounds() + 1, @rounds(), @block_size())
-    mul_nonnegative(later % @rounds(), @block_size())
   }
 }
 
@@ -219,19 +179,11 @@ pub proof fn Shape.slots_are_apart(self, region: Int, earlier: Int, later: Int) 
 pub proof fn Shape.slots_are_adjacent(self, region: Int, slot: Int, step: Int) {
   require @has_rounds(), 0 <= slot, 0 <= step < @rounds() - slot % @rounds()
   claim @slot_offset(region, slot + step) == @slot_offset(region, slot) + step * @block_size()
-
-  division_is_unique(slot + step, @rounds(), slot / @rounds(), slot % @rounds() + step)
-  unfold @slot_offset(region, slot + step)
-  unfold @slot_offset(region, slot)
 }
 
 pub proof fn Shape.regions_are_apart(self, earlier: Int, later: Int) {
   require @has_rounds(), 0 <= earlier <= later <= 8
   claim @first_lane(earlier) <= @first_lane(later) and @start(earlier) <= @start(later)
-
-  prove 0 <= @first_lane(earlier) <= @first_lane(later) by { cases earlier }
-
-  @lanes_are_spaced(@first_lane(earlier), @first_lane(later) - @first_lane(earlier))
 }
 
 // Unless every block is held, those that aren't have cleared the gap, and lag by at least the
@@ -242,6 +194,5 @@ pub proof fn Shape.held_is_enough(self, stride: Int, lag: Int, gap: Int) {
   claim (stride - 1) * @leftover() * @width <= @drift(stride) * @block_size()
 
   unfold @held(stride, lag, gap)
-  unfold @drift(stride)
   mul_monotonic((stride - 1) * @leftover(), @drift(stride) * @tile_frames, @width)
 }

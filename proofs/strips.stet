@@ -53,8 +53,6 @@ proof fn frames_fit_in_a_tile(grid: Grid, start: Int, count: Int) {
   claim grid.tile_frames * size == grid.shape().tile_size()
 
   grid.shape().region_is_inside(0)
-  mul_monotonic(start + count, grid.tile_frames, size)
-  multiply_both_sides(size, grid.shape().covered * grid.shape().width, grid.tile_frames)
 }
 
 proof fn strip_is_inside(grid: Grid, scratch: Scratch, strip: Strip) {
@@ -71,7 +69,6 @@ proof fn strip_is_inside(grid: Grid, scratch: Scratch, strip: Strip) {
   claim grid.tile_frames * size == grid.shape().tile_size()
 
   frames_fit_in_a_tile(grid, strip.start, strip.count)
-  mul_monotonic(strip.count, scratch.strip_frames, size)
 }
 
 proof fn tile_is_inside(audio: Audio, tile: Tile) {
@@ -102,8 +99,6 @@ proof fn strip_is_a_run(audio: Audio, strip: Strip) {
     run.home(channel)
       == grid.home_of(strip.tile.part, channel, strip.tile.time())
         + strip.start * grid.planar.sample.width
-  } by {
-    unfold grid.home_of(strip.tile.part, channel, strip.tile.time())
   }
 
   tile_is_inside(audio, strip.tile)
@@ -155,9 +150,6 @@ proof fn nothing_is_parked(audio: Audio, bytes: [u8], strip: Strip, area: Int, s
     spots.size == 0,
     audio.is_filling(bytes, strip.tile, area, strip.next)
   claim audio.is_filling(bytes, strip.tile, area, strip.start + strip.count)
-
-  unfold audio.is_filling(bytes, strip.tile, area, strip.next)
-  unfold audio.is_filling(bytes, strip.tile, area, strip.start + strip.count)
 }
 
 // Each spot's block lies in the room that the area has, apart from the others, and so does its row.
@@ -182,7 +174,6 @@ proof fn spots_are_placed(grid: Grid, tile: Tile, area: Int, spots: [Spot], row_
   } by {
     grid.block_is_safe(tile.part, spot.channel, tile.time())
     grid.kept_is_linked(spot.channel)
-    mul_monotonic(spot.channel + 1, grid.interleaved.channels, row_size)
   }
 
   prove every i, spot in spots {
@@ -192,11 +183,6 @@ proof fn spots_are_placed(grid: Grid, tile: Tile, area: Int, spots: [Spot], row_
     }
   } by {
     grid.blocks_are_apart(tile.part, spots[j].channel, tile.time(), spot.channel, tile.time())
-    mul_monotonic(
-      min(spots[j].channel, spot.channel) + 1,
-      max(spots[j].channel, spot.channel),
-      row_size,
-    )
   }
 }
 
@@ -224,10 +210,7 @@ proof fn spots_have_room(
   claim have_room(bytes[strip.start * width..], run_size, rows, row_size, spots, :to_rows)
 
   unfold audio.is_filling(bytes, strip.tile, area, strip.next)
-  unfold audio.is_filling(bytes, strip.tile, area, grid.tile_frames)
-  unfold audio.is_at(bytes, strip.tile.part, area, strip.tile.time())
   spots_are_placed(grid, strip.tile, area, spots, row_size)
-  mul_monotonic(strip.start + strip.count, grid.tile_frames, width)
   prove spots[0].offset + grid.shape().block_size() <= bytes.size
 }
 
@@ -278,10 +261,6 @@ proof fn strip_is_parked(
   prove every at in 0..after.size {
     after[at] == before[at]
       or any spot in spots { spot.offset + skipped <= at < spot.offset + skipped + size }
-  } by {
-    if at >= skipped {
-      prove after[skipped..][at - skipped] != before[skipped..][at - skipped]
-    }
   }
 
   prove every spot in spots {
@@ -291,18 +270,12 @@ proof fn strip_is_parked(
     strip.run(audio).row_becomes_track(rows, spot.channel)
   }
 
-  unfold audio.is_filling(before, strip.tile, area, strip.next)
-  unfold audio.is_filling(after, strip.tile, area, strip.start + strip.count)
-  mul_monotonic(strip.start + strip.count, grid.tile_frames, to)
   earlier_bytes_are_kept(audio, before, after, strip.tile, area, spots, skipped, skipped + size)
   prove every channel: Size {
     if grid.is_parked_in(strip.tile, channel, area) {
       audio.has_block(after, strip.tile.part, channel, strip.tile.time(), skipped + size)
     }
   } by {
-    offset = grid.offset_of(grid.turn_of(strip.tile.part, channel, strip.tile.time()))
-    mul_monotonic(strip.start, strip.next, to)
-    prove audio.has_block(before, strip.tile.part, channel, strip.tile.time(), skipped)
     block_is_kept(
       audio,
       before,
@@ -316,7 +289,6 @@ proof fn strip_is_parked(
       strip.tile.time(),
       skipped,
     )
-    prove holds(after, offset + skipped, audio.tracks, strip.run(audio).home(channel), size)
   }
 }
 
@@ -355,8 +327,6 @@ proof fn block_is_kept(
       grid.blocks_are_apart(tile.part, channel, time, spot.channel, tile.time())
     }
   }
-
-  prove after[offset..offset + size] == before[offset..offset + size]
 }
 
 proof fn earlier_bytes_are_kept(
@@ -379,7 +349,6 @@ proof fn earlier_bytes_are_kept(
 
   claim audio.is_at(after, tile.part, area, tile.time())
 
-  unfold audio.is_at(before, tile.part, area, tile.time())
   unfold audio.is_at(after, tile.part, area, tile.time())
   prove every channel: Size {
     every time in 0..tile.time() {
@@ -404,9 +373,6 @@ proof fn earlier_bytes_are_kept(
   }
 
   spots_are_placed(grid, tile, area, spots, 0)
-  if area < quarters {
-    prove after[grid.room(area, tile.time())..] == before[grid.room(area, tile.time())..]
-  }
 }
 
 proof fn rows_are_collected(
@@ -489,11 +455,6 @@ proof fn row_is_kept(
 
   claim strip.run(audio).has_row(after, channel)
 
-  mul_monotonic(channel + 1, audio.grid.interleaved.channels, size)
-  prove every spot in spots { (spot.channel * size - channel * size).abs() >= size } by {
-    mul_monotonic(min(spot.channel, channel) + 1, max(spot.channel, channel), size)
-  }
-
   strip.run(audio).row_is_kept(before, after, channel)
 }
 
@@ -514,7 +475,7 @@ proof fn all_rows_are_collected(audio: Audio, rows: [u8], strip: Strip) {
       area
     }
 
-    prove strip.tile.area(position) == area by { cases strip.tile.quarter }
+    prove strip.tile.area(position) == area
     prove audio.grid.is_parked_in(strip.tile, channel, strip.tile.area(position))
   }
 }

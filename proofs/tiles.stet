@@ -69,7 +69,6 @@ proof fn audio_is_valid(
     )
   }
 
-  unfold audio.agrees()
   audio.sizes_fit()
 }
 
@@ -96,9 +95,7 @@ proof fn goal_is_reached(
   } by {
     (channel, width) = (grid.links[i].channel, to.sample.width)
     grid.link_is_kept(i)
-    prove audio.has_frame(after, frame)
     unfold audio.has_frame(after, frame)
-    prove audio.has_sample(after, channel, frame)
     prove sample_at(after, to, frame, i) == sample_at(audio.goal(), to, frame, i) by {
       moved_bytes_are_same_bits(
         after,
@@ -107,8 +104,6 @@ proof fn goal_is_reached(
         audio.goal_of(channel, frame),
         width,
       )
-      unfold audio.goal_of(channel, frame)
-      unfold cell
     }
 
     samples_in_front(before, from, from.size())
@@ -122,19 +117,7 @@ proof fn frames_are_kept(audio: Audio, before: [u8], after: [u8]) {
   require audio.is_nearer(before, after)
   claim every frame: Size {
     if audio.has_frame(before, frame) { audio.has_frame(after, frame) }
-  } by {
-    unfold audio.has_frame(before, frame)
-    unfold audio.has_frame(after, frame)
   }
-}
-
-proof fn track_has_sample(run: Run, buffer: [u8], channel: Int, frame: Int) {
-  require run.audio.direction == :separating, run.first <= frame < run.first + run.count
-  require holds(buffer, run.home(channel), run.audio.tracks, run.home(channel), run.home_size())
-  claim run.audio.has_sample(buffer, channel, frame)
-
-  cell_is_inside(1, run.count, run.audio.goal_width(), 0, frame - run.first)
-  unfold run.audio.goal_of(channel, frame)
 }
 
 proof fn frames_have_frame(run: Run, buffer: [u8], frame: Int) {
@@ -143,21 +126,6 @@ proof fn frames_have_frame(run: Run, buffer: [u8], frame: Int) {
     run.first <= frame < run.first + run.count
   require holds(buffer, run.start(), run.audio.frames, run.start(), run.size())
   claim run.audio.has_frame(buffer, frame)
-
-  unfold run.audio.has_frame(buffer, frame)
-  prove every channel: Size {
-    if run.audio.grid.is_kept(channel) { run.audio.has_sample(buffer, channel, frame) }
-  } by {
-    run.audio.grid.kept_is_linked(channel)
-    cell_is_inside(
-      run.count,
-      run.audio.grid.interleaved.channels,
-      run.audio.goal_width(),
-      frame - run.first,
-      channel,
-    )
-    unfold run.audio.goal_of(channel, frame)
-  }
 }
 
 spec fn run_of(audio: Audio, end: RaggedEnd) -> Run {
@@ -183,7 +151,6 @@ proof fn blocks_are_in_regions(audio: Audio, buffer: [u8], is_moved: Bool) {
     prove every region in 0..held_area {
       audio.region_has_blocks(audio.region_of(buffer, region), region, is_moved)
     } by {
-      unfold audio.region_has_blocks(audio.region_of(buffer, region), region, is_moved)
       prove every block: Block {
         if audio.has(block) and audio.turn_of(block).region == region {
           audio.is_in(
@@ -205,9 +172,7 @@ proof fn blocks_are_in_regions(audio: Audio, buffer: [u8], is_moved: Bool) {
         audio.is_in(block, buffer, audio.place_of(block.part, block.channel, block.time, is_moved))
       }
     } by {
-      region = audio.turn_of(block).region
       block_is_in_region(audio, buffer, block, is_moved)
-      unfold audio.region_has_blocks(audio.region_of(buffer, region), region, is_moved)
     }
   }
 }
@@ -246,7 +211,6 @@ proof fn region_is_moved(audio: Audio, before: [u8], after: [u8], region: Int) {
   claim audio.region_has_blocks(after, region, true)
 
   unfold audio.region_has_blocks(before, region, false)
-  unfold audio.region_has_blocks(after, region, true)
   prove every block: Block {
     if audio.has(block) and audio.turn_of(block).region == region {
       audio.is_in(
@@ -264,8 +228,6 @@ proof fn region_is_moved(audio: Audio, before: [u8], after: [u8], region: Int) {
       and slots.offsets[slot] == grid.shape().slot_offset(region, slot)
       and slots.offsets[source] == grid.shape().slot_offset(region, source)
     prove slots.block(after, slot) == slots.block(before, source)
-    unfold slots.block(after, slot)
-    unfold slots.block(before, source)
   }
 }
 
@@ -293,21 +255,13 @@ proof fn blocks_end_at_home(audio: Audio, buffer: [u8]) {
   } by {
     tile = audio.grid.tile_of(frame)
     audio.grid.frame_is_in_tile(frame)
-    run = Run {
-      audio,
-      first: audio.grid.first_frame(tile.0, tile.1),
-      count: audio.grid.tile_frames,
-    }
 
-    unfold audio.has_frame(buffer, frame)
     prove every channel: Size {
       if audio.grid.is_kept(channel) { audio.has_sample(buffer, channel, frame) }
     } by {
       block = Block { part: tile.0, channel, time: tile.1 }
       prove audio.has(block)
         and audio.is_in(block, buffer, audio.grid.home_of(tile.0, channel, tile.1))
-      unfold audio.grid.home_of(tile.0, channel, tile.1)
-      track_has_sample(run, buffer, channel, frame)
     }
   }
 }
@@ -322,7 +276,6 @@ proof fn tiles_end_in_place(audio: Audio, buffer: [u8], held: [List<u8>]) {
   } by {
     tile = audio.grid.tile_of(frame)
     audio.grid.frame_is_in_tile(frame)
-    audio.grid.tile_is_in_quarter(tile.0, tile.1)
     audio.tile_is_whole(buffer, held, tile.0, tile.1)
     frames_have_frame(
       Run { audio, first: audio.grid.first_frame(tile.0, tile.1), count: audio.grid.tile_frames },
@@ -434,8 +387,6 @@ proof fn regions_are_in_order(grid: Grid) {
     }
   } by {
     grid.region_is_sound(0)
-    grid.region_is_sound(held_area - 1)
-    grid.shape().regions_are_apart(0, earlier)
     grid.shape().regions_are_apart(earlier, later)
     grid.shape().regions_are_apart(later, held_area)
   }
@@ -460,13 +411,5 @@ proof fn tracks_have_frames(run: Run, buffer: [u8]) {
   require run.is_valid(),
     run.audio.direction == :separating,
     has_tracks(run, buffer, run.audio.grid.links.size)
-  claim every frame in run.first..run.first + run.count { run.audio.has_frame(buffer, frame) } by {
-    unfold run.audio.has_frame(buffer, frame)
-    prove every channel: Size {
-      if run.audio.grid.is_kept(channel) { run.audio.has_sample(buffer, channel, frame) }
-    } by {
-      run.audio.grid.kept_is_linked(channel)
-      track_has_sample(run, buffer, channel, frame)
-    }
-  }
+  claim every frame in run.first..run.first + run.count { run.audio.has_frame(buffer, frame) }
 }

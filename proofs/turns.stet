@@ -93,9 +93,7 @@ pub proof fn Grid.region_is_sound(self, number: Int) {
 
   unfold is_laid_out(shape, region, number)
   unfold has_lanes(region, @links)
-  unfold @area_size(number)
   shape.region_is_inside(number)
-  mul_monotonic(region.stride, region.lane_count, shape.rounds())
   mul_monotonic(
     region.stride * shape.rounds(),
     region.lane_count * shape.rounds(),
@@ -109,13 +107,12 @@ pub proof fn Grid.area_is_small(self, area: Int) {
 
   @region_is_sound(min(area, held_area - 1))
   regions_are_in_order(self, held_area)
-  unfold @area_size(area)
 }
 
 // The parts of each region end before the next region's rounds start.
 pub proof fn Grid.rounds_are_in_order(self) {
   require @has_rounds()
-  claim @shape().rounds_start(0) == 0 by { unfold @shape().rounds_start(0) }
+  claim @shape().rounds_start(0) == 0
   claim every area in 0..held_area {
     @has(@regions[area])
       and @regions[area].number == area
@@ -155,16 +152,11 @@ pub proof fn Grid.turn_is_placed(self, turn: Turn) {
   }
 
   @region_is_sound(turn.region)
-  shape.region_is_inside(turn.region)
   first = turn.part * @turns(turn.region)
-  prove 0 <= first <= (parts - 1) * @turns(turn.region) by { cases turn.part }
-  unfold @slot_for(turn.region, first + turn.number)
-  unfold @parking_of(turn)
-  unfold @offset_of(turn)
+  prove 0 <= first <= (parts - 1) * @turns(turn.region)
   shape.slot_is_near(turn.region, @slot_of(turn), region.stride)
   if turn.number < region.held {
     if turn.region < held_area - 1 { @held_are_in_order(turn.region, held_area - 1) }
-    unfold @area_size(held_area)
     last = @regions[held_area - 1]
     mul_monotonic(region.first_held + turn.number + 1, last.first_held + last.held, size)
   } else {
@@ -212,7 +204,6 @@ proof fn Grid.ordered_turns_are_apart(self, a: Turn, b: Turn) {
 
   @turn_is_placed(a)
   @turn_is_placed(b)
-  @region_is_sound(a.region)
   if a.region < b.region {
     @shape().regions_are_apart(a.region + 1, b.region)
     @held_are_in_order(a.region, b.region)
@@ -220,18 +211,12 @@ proof fn Grid.ordered_turns_are_apart(self, a: Turn, b: Turn) {
     turns = @turns(a.region)
     index_splits(a.part, a.number, turns)
     index_splits(b.part, b.number, turns)
-    cell_is_inside(parts, turns, 1, a.part, a.number)
-    cell_is_inside(parts, turns, 1, b.part, b.number)
     @slot_leads_back(a.region, a.part * turns + a.number)
     @slot_leads_back(b.region, b.part * turns + b.number)
     @shape().slots_are_apart(a.region, @slot_of(a), @slot_of(b))
-    unfold @parking_of(a)
-    unfold @parking_of(b)
   }
 
   if @area_of(a) == held_area and @area_of(b) == held_area {
-    unfold @offset_of(a)
-    unfold @offset_of(b)
     (i, j) = (@regions[a.region].first_held + a.number, @regions[b.region].first_held + b.number)
     if i != j { mul_monotonic(min(i, j) + 1, max(i, j), size) }
   }
@@ -256,10 +241,6 @@ proof fn Grid.slot_leads_back(self, region: Int, number: Int) {
   claim 0 <= @turn_in(region, number) < count
     and @slot_for(region, @turn_in(region, number)) == number
 
-  unfold @slot_for(region, number)
-  unfold @turn_in(region, @slot_for(region, number))
-  unfold @turn_in(region, number)
-  unfold @slot_for(region, @turn_in(region, number))
   rotation_is_undone(number, lag, count)
 }
 
