@@ -10,6 +10,8 @@
 - **Must a shrinking step finish before a growing one starts?** I read the rule as being about order
   and room. When the layout changes too, each tile goes through all the steps in one pass, with its
   channels dropped before the rest are widened. It needs no more room than separate passes would.
+- **How little is "a little memory"?** The spec gives no number. I hold every job to the limits under
+  "Memory" in README.md. They let a recording of a few megabytes be set aside whole.
 
 ## Rules that must always hold
 1. Each track that I keep has its own microphone's samples, in their original time order, however
@@ -17,9 +19,11 @@
 2. If I convert there and back, without narrowing or dropping, I get every byte back.
 3. Steps that shrink my data run before steps that grow it, so a buffer that can hold the recording
    before the job, and can hold it afterward, is enough.
-4. My recording is never copied. A job needs only a little memory beside my buffer.
+4. My recording is never copied. A job needs only a little memory beside my buffer, however many
+   channels or frames it has.
 5. A job that's refused leaves my buffer as it was, and no job writes past the room that it asked for.
 6. Changing the width doesn't change the level, and a loud sample never wraps around into a click.
+7. A job that has started always finishes. It never panics with my only copy half converted.
 
 ## Other rules
 - When an integer is narrowed, a tie rounds up, and a sample that would round past full scale stays at

@@ -50,35 +50,62 @@ the speed of memory. grid.stet has the details. A change of width takes a pass o
 stays the same, or if a frame's size isn't a multiple of the planar sample's width.
 
 On four cores, changing the layout of five minutes of 64-channel, 24-bit, 96 kHz audio (5.5 GB) took
-0.55 seconds, and 18 GiB of it took about 2.5. A job's scratch memory is usually 10 to 20 tiles, and a
-bit or two for each block, which came to 3 MiB for the five minutes.
+0.55 seconds, and 18 GiB of it took about 2.5.
 
 More channels make the blocks smaller, because a tile is never larger than `run`'s `tile_size`, or
 than one frame if that's more. With 1,021 channels, 18 GiB took 6.5 seconds. For thousands, pass a
-larger `tile_size`. With tens of thousands, scratch memory can reach a hundred tiles or more.
+larger `tile_size`. A recording with over 8,192 channels and fewer frames is transposed with its frames
+as the channels, and is then picked from and resized in passes of their own.
 
 To time your own machine, on a range of jobs in 2,048 MiB, or on a day's work in 6.9 GB:
 
     stet build bench/main.stet -o tmp/bench && tmp/bench 2048
     stet build bench/session.stet -o tmp/session && tmp/session
 
+## Memory
+Beside the buffer, a job usually takes 10 to 20 tiles, which came to 3 MiB for the five minutes. For
+any job, `run` takes at most:
+- 220 tiles of audio. Count a tile as `tile_size`, or as one frame if that's more, and double it if the
+  job changes the width. So a recording that's smaller than about 20 tiles may be set aside whole.
+- About 400 bytes of lists for each channel.
+- About two bits for each block.
+
+With over 8,192 channels and fewer frames, swap the words "frame" and "channel" there. The frame that
+counts is then within the default tile in any recording of up to 30 GB. Apart from that, `plan` and `run`
+take up to 64 bytes for each channel that you list in `keep`.
+
+Separating 130 frames of a million channels takes 4 MiB. The worst shape is a square, whose blocks are a
+few bytes each: 65,536 channels of as many frames (8 GiB) took up to 227 MiB, and a minute.
+
 ## What's proved
-- In every job's list of steps, dropping and narrowing come before widening. The steps lead from your
-  recording to one with the layout, sample and number of channels that you asked for, and none has a
-  result larger than `buffer_size()`.
+These hold for every job, buffer and tile size, in the code that ships, with its vectors and threads.
+model.stet defines what the claims say of a recording's bytes, and proofs/ has the reasons.
+- After `run`, each channel of the result has the samples of the channel that you asked for there, in
+  their original order and at the new width. At the same width, every bit is kept.
+- `run` never panics, and always ends. It refuses exactly the buffers that are too small, and leaves
+  those as they were. It never changes a byte past `buffer_size()`.
+- `reversed` gives a job exactly when nothing was dropped or narrowed, and running that restores every
+  byte. For floats that were widened, the proof assumes that each `:float32` survives being widened and
+  narrowed, which is tested on all 2^32 of them.
+- Dropping and narrowing come before widening, both in `job.steps` and in the passes that `run` makes.
+  One pass may drop some channels and widen the others. No step or pass needs more than `buffer_size()`.
 - `plan` refuses exactly the jobs that keep no channel, keep one twice, name one that isn't there, or
-  mix integers and floats.
-- `run` refuses exactly the buffers that are too small, and leaves those as they were. It never changes
-  a byte past `buffer_size()`.
-- `reversed` gives a job exactly when nothing was dropped or narrowed.
-- Widening one integer sample keeps its level exactly, and narrowing it again restores it. Narrowing
-  gives the nearest value that there is, so it never wraps around.
+  mix integers and floats. Any other job has the layout, sample, channels and order that you asked for.
+- Widening an integer sample keeps its level exactly. Narrowing gives the nearest value that there is,
+  so it never wraps around.
+- A change of layout holds at most 192 tiles of blocks and 20 of ragged ends outside the buffer, and
+  the frames that it works on never have more than 8,192 channels unless there are as many frames.
+
+No proof covers running out of memory. `run` allocates as it goes, and a buffer is left half converted
+if that fails or the process is killed.
 
 ## What's only tested
-The code that carries out the steps isn't proved, and nor is the way that it combines them into one
-pass. That each track has the right samples in time order, that the channels are in the order you asked
-for, and that there and back restores every byte, are tested against a plain version (plain.tests) and
-the original bytes. The tests try every kind of job, every short length, and random ones. Float
-conversion, and resizing many samples at once, are tested in the same way. With vectors and threads,
-test/large.sh checks every sample of sixteen jobs on 1 GiB, and their memory, and test/session.sh checks
-every sample of ten on up to 6.9 GB. Indexes that the compiler can't prove safe are checked at run time.
+- **A float's value at another width.** The proof puts each converted float in its place, but can't see
+  the conversion. That's compared with a plain version (fuzz/plain.stet), including infinities and NaNs.
+- **A job's whole memory.** The limits above add up what the code allocates, and only the held blocks
+  and ragged ends are proved. test/memory.py measures jobs of about 250 MB in every shape from one
+  channel to one frame, and allows 32 MiB, plus the 64 bytes for each listed channel. test/large.sh allows
+  24 MiB for sixteen jobs on 1 GiB.
+- **The compiled code.** test/fuzz.sh compares 10,000 random jobs with the plain version on four cores,
+  half of them without AVX-512. They have odd shapes and tile sizes, and samples that need rounding or
+  are NaNs. test/session.sh checks every sample of ten jobs on up to 6.9 GB.
