@@ -10,6 +10,8 @@ pub fn noise(size: Size, seed: Int = 1) -> List<u8> {
 
 // Returns one sample at another width.
 pub fn resized(bytes: [u8], from: Sample, to: Sample) -> List<u8> {
+  require bytes.size == from.width
+
   if from == to { return copy bytes }
   if from.is_float { return resized_float(bytes) }
 
@@ -45,6 +47,8 @@ fn resized_float(bytes: [u8]) -> List<u8> {
 }
 
 pub fn all_resized(bytes: [u8], from: Sample, to: Sample) -> List<u8> {
+  require bytes.size % from.width == 0
+
   bytes.chunks(from.width).list().flat_map(sample => resized(sample, from, to))
 }
 
@@ -57,6 +61,8 @@ pub fn sample_pairs() -> List<(Sample, Sample)> {
 
 // Returns a converted copy of a recording, by looking up each sample of the result.
 pub fn converted(bytes: [u8], from: Recording, to: Recording, keep: [Int]) -> List<u8> {
+  require bytes.size >= from.channels * from.frames * from.sample.width
+
   var result = List<u8>()
   for position in 0..keep.size * from.frames {
     (frame, kept) = match to.layout {
