@@ -270,14 +270,14 @@ pub spec fn Audio.shares_are_done(self, bytes: [u8], area: Int, size: Int, done:
 pub spec fn Audio.are_finished(self, bytes: [u8], area: Int, size: Int, done: Int) -> Bool {
   0 <= parts * size <= bytes.size and every part in 0..parts {
     if part < done {
-      @has_taken(bytes.chunk(part, size), part, area, @grid.end_time())
+      @has_taken(bytes[part * size..][..size], part, area, @grid.end_time())
     }
   }
 }
 
 pub spec fn Audio.are_waiting(self, bytes: [u8], area: Int, size: Int, done: Int) -> Bool {
   0 <= parts * size <= bytes.size and every part in 0..parts {
-    if part >= done { @has_taken(bytes.chunk(part, size), part, area, 0) }
+    if part >= done { @has_taken(bytes[part * size..][..size], part, area, 0) }
   }
 }
 

@@ -32,9 +32,10 @@ proof fn Audio.area_is_inside(self, buffer: [u8], held: [List<u8>], part: Int, a
     <= start + part * size + size
     <= start + parts * size
     <= buffer.size
-  claim @area_in(buffer, held, part, area) == buffer[start..].chunk(part, size)
+  claim @area_in(buffer, held, part, area) == buffer[start..][part * size..][..size]
 
   @grid.region_is_sound(area)
+  mul_monotonic(part + 1, parts, size)
 }
 
 // No part has started, or they've all finished.
@@ -52,10 +53,16 @@ pub proof fn Audio.parts_are_in_step(self, buffer: [u8], held: [List<u8>], done:
   }
 
   if @is_all_at(buffer, held, @time_after(steps)) {
+    prove every part, bytes in held { @has_taken(bytes, part, held_area, steps) } by {
+      prove @is_at(@area_in(buffer, held, part, held_area), part, held_area, @time_after(steps))
+      unfold @has_taken(bytes, part, held_area, steps)
+    }
+
     prove every area in 0..held_area {
       every part in 0..parts {
         @has_taken(
-          buffer[@grid.shape().rounds_start(area)..].chunk(part, @grid.area_size(area)),
+          buffer[@grid.shape().rounds_start(area)..][part
+            * @grid.area_size(area)..][..@grid.area_size(area)],
           part,
           area,
           steps,
@@ -63,14 +70,22 @@ pub proof fn Audio.parts_are_in_step(self, buffer: [u8], held: [List<u8>], done:
       }
     } by {
       @area_is_inside(buffer, held, part, area)
+      unfold @has_taken(@area_in(buffer, held, part, area), part, area, steps)
+      prove @has_taken(@area_in(buffer, held, part, area), part, area, steps)
     }
   } else if @buffer_is_done(buffer, done) and @held_are_done(held, done) {
+    prove every part, bytes in held { bytes.size == @grid.area_size(held_area) } by {
+      unfold @has_taken(bytes, part, held_area, steps)
+    }
+
     prove every part in 0..parts {
       every area in 0..held_area + 1 {
         @is_at(@area_in(buffer, held, part, area), part, area, @time_after(steps))
       }
     } by {
+      if area < held_area { @area_is_inside(buffer, held, part, area) }
       prove @has_taken(@area_in(buffer, held, part, area), part, area, steps)
+      unfold @has_taken(@area_in(buffer, held, part, area), part, area, steps)
     }
   }
 }
@@ -78,11 +93,13 @@ pub proof fn Audio.parts_are_in_step(self, buffer: [u8], held: [List<u8>], done:
 proof fn Audio.tiles_are_inside(self, part: Int, area: Int) {
   require @is_valid(), @grid.has_rounds(), 0 <= part < parts, 0 <= area < quarters
   claim 0 <= @grid.area_start(area, part) <= @frames.size - @grid.area_size(area)
-  claim @grid.room(area, 0) == 0
+  claim @grid.room(area, 0) == 0 by { unfold @grid.room(area, 0) }
   claim @grid.room(area, @grid.end_time()) == @grid.area_size(area)
 
   @grid.tile_is_placed(Tile { part, round: 0, quarter: area })
   @grid.region_is_sound(area)
+  unfold @grid.room(area, @grid.end_time())
+  prove (@grid.end_time() + quarters - 1 - area) / quarters == @grid.part_rounds
 }
 
 pub proof fn Audio.frames_are_at_start(self, buffer: [u8], held: [List<u8>]) {
@@ -93,6 +110,9 @@ pub proof fn Audio.frames_are_at_start(self, buffer: [u8], held: [List<u8>]) {
   } by {
     if area < held_area { @area_is_inside(buffer, held, part, area) }
     if area < quarters { @tiles_are_inside(part, area) }
+    @grid.room_grows(area, 0, 0)
+    @grid.area_is_small(area)
+    unfold @is_at(@area_in(buffer, held, part, area), part, area, 0)
   }
 }
 
@@ -113,6 +133,13 @@ pub proof fn Audio.tile_is_whole(self, buffer: [u8], held: [List<u8>], part: Int
   @tiles_are_inside(part, area)
   prove @is_at(@area_in(buffer, held, part, area), part, area, 0)
   unfold @is_at(@area_in(buffer, held, part, area), part, area, 0)
+  prove holds(
+    buffer,
+    @grid.area_start(area, part),
+    @frames,
+    @grid.area_start(area, part),
+    @grid.area_size(area),
+  )
   multiply_both_sides(
     @grid.interleaved.frame_size(),
     @grid.shape().covered * @grid.shape().width,
@@ -196,6 +223,8 @@ pub proof fn Audio.parked_is_all_at(self, buffer: [u8], held: [List<u8>]) {
     bytes = @area_in(buffer, held, part, area)
     if area < held_area { @area_is_inside(buffer, held, part, area) }
     if area < quarters { @tiles_are_inside(part, area) }
+    @grid.room_grows(area, 0, @grid.end_time())
+    @grid.area_is_small(area)
     prove every channel: Size {
       every time in 0..@grid.end_time() {
         if @grid.is_kept(channel) and @grid.area_of(@grid.turn_of(part, channel, time)) == area {
@@ -205,6 +234,8 @@ pub proof fn Audio.parked_is_all_at(self, buffer: [u8], held: [List<u8>]) {
     } by {
       @area_has_block(buffer, held, Block { part, channel, time })
     }
+
+    unfold @is_at(bytes, part, area, @grid.end_time())
   }
 }
 
