@@ -99,6 +99,9 @@ model.stet defines what the claims say of a recording's bytes, and proofs/ has t
 No proof covers running out of memory. `run` allocates as it goes, and a buffer is left half converted
 if that fails or the process is killed.
 
+A program that imports the package proves these claims again, which takes about three minutes the
+first time. A build doesn't wait for that.
+
 ## What's only tested
 - **A float's value at another width.** The proof puts each converted float in its place, but can't see
   the conversion. That's compared with a plain version (fuzz/plain.stet), including infinities and NaNs.
