@@ -1,13 +1,14 @@
 // Times one job in a buffer of just the size that it needs, and checks every sample of the result.
 // KEPT is a number of channels, which are kept in reverse order, or `all` for no change.
-import untangle { Layout, Recording, Sample }
+// TILE_SIZE is a number of bytes, or `default`.
+import untangle { Layout, Recording, Sample, TileSize, default_tile_size }
 import ./signal { Signal }
 
-const usage = "usage: job LAYOUT SAMPLE CHANNELS FRAMES NEW_LAYOUT NEW_SAMPLE KEPT"
+const usage = "usage: job LAYOUT SAMPLE CHANNELS FRAMES NEW_LAYOUT NEW_SAMPLE KEPT TILE_SIZE"
 
 fn main() -> u8 {
   arguments = Env.args().map(argument => "{argument}")
-  (job, keep) = parse(arguments) else {
+  (job, keep, tile_size) = parse(arguments) else {
     Log.line(usage)
     return 2
   }
@@ -15,12 +16,13 @@ fn main() -> u8 {
   var buffer = List.filled(job.buffer_size(), u8(1))
   audio = Signal { narrowest: min(job.from.sample.width, job.to.sample.width) }
   audio.record(edit buffer[..job.from.size()], job.from)
-  _ = audio.time(job, edit buffer, keep)
+  _ = audio.time(job, edit buffer, keep, tile_size)
   0
 }
 
-fn parse(arguments: [Text]) -> (untangle.Job, List<Int>?)? {
-  [layout, sample, channels, frames, new_layout, new_sample, kept] = arguments else return none
+fn parse(arguments: [Text]) -> (untangle.Job, List<Int>?, TileSize)? {
+  [layout, sample, channels, frames, new_layout, new_sample, kept, tile] =
+    arguments else return none
   from = try Recording.checked(
     try Layout.from_name(layout),
     try Sample.from_name(sample),
@@ -36,5 +38,6 @@ fn parse(arguments: [Text]) -> (untangle.Job, List<Int>?)? {
   (
     untangle.plan(from, try Layout.from_name(new_layout), keep, try Sample.from_name(new_sample)),
     keep,
+    if tile == "default" { default_tile_size } else { try TileSize.of(try tile.to_int()) },
   )
 }

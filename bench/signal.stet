@@ -1,6 +1,6 @@
 // Fills a buffer with made-up audio, times jobs on it, and checks every sample of their results.
 import parallel
-import untangle { Job, Recording, Sample, Width }
+import untangle { Job, Recording, Sample, TileSize, Width, default_tile_size }
 
 // The number of samples that a core writes or checks at a time.
 const batch = 1 << 16
@@ -67,9 +67,15 @@ fn Signal.is_right(self, bytes: [u8], to: Recording, keep: [Int]?) -> Bool {
 
 // Runs a job, and prints and returns its time. channels says which of the recorded channels each of
 // the result's should be, and is none if each should be itself.
-pub fn Signal.time(self, job: Job, edit buffer: [u8], channels: [Int]?) -> Duration {
+pub fn Signal.time(
+  self,
+  job: Job,
+  edit buffer: [u8],
+  channels: [Int]?,
+  tile_size: TileSize = default_tile_size,
+) -> Duration {
   start = Clock.monotonic()
-  job.run(edit buffer)
+  job.run(edit buffer, tile_size)
   time = Clock.monotonic() - start
 
   name = "{describe(job.from)} to {describe(job.to)}"

@@ -18,8 +18,9 @@ FOR_ANY_JOB = 32 * MIB
 FOR_EACH_LISTED = 64
 
 
-def check(layout, sample, channels, frames, new_layout, new_sample, kept):
-    job = [str(word) for word in (layout, sample, channels, frames, new_layout, new_sample, kept)]
+def check(layout, sample, channels, frames, new_layout, new_sample, kept, tile="default"):
+    words = (layout, sample, channels, frames, new_layout, new_sample, kept, tile)
+    job = [str(word) for word in words]
     child = subprocess.Popen(
         ["tmp/job", *job], stdout=subprocess.DEVNULL, env={**os.environ, "STET_CORES": "4"}
     )
@@ -33,6 +34,10 @@ def check(layout, sample, channels, frames, new_layout, new_sample, kept):
 
 
 subprocess.run(["stet", "build", "bench/job.stet", "-o", "tmp/job"], check=True)
+
+# A tile size is a limit, so a generous one mustn't get the recording copied.
+check("interleaved", "int24", 64, 1_300_000, "interleaved", "int24", 63, tile=2**40)
+
 for channels, frames in SHAPES:
     for layout in LAYOUTS:
         for new_layout in LAYOUTS:
