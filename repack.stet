@@ -4,7 +4,6 @@
 part proofs/repack
 
 import ./cycles { Route, Slots }
-import ./grid { Count }
 import ./model {
   all_resized, bits_at, bits_in_range, can_convert, cell, cell_in_rows, cell_is_inside,
   cells_in_rows, is_converted, is_selection, is_width, are_transposed, same_bytes_are_same_bits,
@@ -14,15 +13,21 @@ import ./recordings { Channels, Recording }
 import ./samples { Sample, Width }
 import ./transpose { transpose }
 
+// The most bytes that a core sets aside at a time. A larger batch would fall out of the cache, so
+// it would only be slower.
+pub const max_batch_size = 512 * 1024
+
+pub type BatchSize = Int where 1 <= it <= max_batch_size
+
 // Widens or narrows every sample, in either layout.
-pub fn resize(edit buffer: [u8], from: Recording, to: Recording, tile_size: Count) {
+pub fn resize(edit buffer: [u8], from: Recording, to: Recording, batch_size: BatchSize) {
   proved require can_convert(from, to, none), to.layout == from.layout
   proved require max(from.size(), to.size()) <= buffer.size
   claim never panics
   claim is_converted(old buffer, from, buffer, to, none)
 
   // Each sample is treated as a frame of its own.
-  change = Change { from: from.sample, to: to.sample, channels: 1, keep: none, tile_size }
+  change = Change { from: from.sample, to: to.sample, channels: 1, keep: none, batch_size }
   repack(edit buffer, change, from.channels * from.frames)
   proof samples_are_resized(change, old buffer, from, buffer, to)
 }
@@ -33,15 +38,15 @@ pub fn pick_channels(
   from: Recording,
   to: Recording,
   keep: [Size],
-  tile_size: Count,
+  batch_size: BatchSize,
 ) {
   proved require can_convert(from, to, keep), from.layout == :interleaved, to.layout == :interleaved
   proved require to.sample.width <= from.sample.width, 0 < from.size() <= buffer.size
   claim never panics
   claim is_converted(old buffer, from, buffer, to, keep)
 
-  change = Change { from: from.sample, to: to.sample, channels: from.channels, keep, tile_size }
-  if from.frame_size() > tile_size {
+  change = Change { from: from.sample, to: to.sample, channels: from.channels, keep, batch_size }
+  if from.frame_size() > batch_size {
     pick_from_long_frames(edit buffer, change, keep, from.frames)
   } else {
     repack(edit buffer, change, from.frames)
@@ -94,7 +99,7 @@ fn gather(frame: [u8], edit kept: [u8], keep: [Size], channels: Channels, width:
 
 // Leaves a planar recording with the tracks in keep. A track is too large to set aside, so the same
 // piece of every track is moved at a time.
-pub fn pick_tracks(edit buffer: [u8], from: Recording, keep: [Size], tile_size: Count) {
+pub fn pick_tracks(edit buffer: [u8], from: Recording, keep: [Size], batch_size: BatchSize) {
   proved require from.layout == :planar, from.size() <= buffer.size
   proved require is_selection(keep, from.channels), keep.size <= from.channels
   claim never panics
@@ -107,10 +112,10 @@ pub fn pick_tracks(edit buffer: [u8], from: Recording, keep: [Size], tile_size: 
 
   track_size = from.track_size()
   spec tracks = Tracks { original: buffer, count: from.channels, size: track_size, keep }
-  for start in 0..track_size by tile_size {
+  for start in 0..track_size by batch_size {
     invariant tracks.are_picked(buffer, min(start, track_size))
 
-    size = min(tile_size, track_size - start)
+    size = min(batch_size, track_size - start)
     spec before = buffer
     cycles.move_blocks(edit buffer[start..], Pieces {
       size,
@@ -146,22 +151,22 @@ Pieces is Route {
 }
 
 // What happens to each frame. keep is none for a frame of one sample, which is only resized.
-data Change { from: Sample, to: Sample, channels: Channels, keep: [Size]?, tile_size: Count }
+data Change { from: Sample, to: Sample, channels: Channels, keep: [Size]?, batch_size: BatchSize }
 
 fn Change.kept(self) -> Size { @keep?.size else 1 }
 fn Change.from_size(self) -> Int { @channels * @from.width }
 fn Change.to_size(self) -> Int { @kept() * @to.width }
 
 // The most frames that are converted at a time.
-fn Change.batch(self) -> Int { max(@tile_size / max(@from_size(), @to_size()), 1) }
+fn Change.batch(self) -> Int { max(@batch_size / max(@from_size(), @to_size()), 1) }
 
 fn Change.convert(self, source: [u8], edit target: [u8], frames: Size) {
   proved require @is_valid(),
     source.size == frames * @from_size(),
     target.size == frames * @to_size()
 
-  // The source may be a copy, and picking makes two more, so it's never more than a tile.
-  proved require max(source.size, target.size) <= @tile_size or frames <= 1
+  // The source may be a copy, and picking makes two more, so it's never more than a batch.
+  proved require max(source.size, target.size) <= @batch_size or frames <= 1
   claim never panics
   claim @is_done(source, target, 0, frames)
 
@@ -187,7 +192,7 @@ fn Change.convert(self, source: [u8], edit target: [u8], frames: Size) {
   proof picked_rows_are_done(self, source, rows, kept, target, frames)
 }
 
-// Converts the frames that are packed at the start of a buffer, up to a tile of them at a time.
+// Converts the frames that are packed at the start of a buffer, up to a batch of them at a time.
 //
 // Shrinking goes forward and growing goes backward, which opens a gap between the frames that are
 // done and those that aren't. Each round fills that gap on all cores, and so leaves a larger one.

@@ -141,7 +141,7 @@ proof fn batch_is_whole(change: Change, count: Int, start: Int, size: Int) {
     <= first * change.from_size()
     <= (first + frames) * change.from_size()
     <= count * change.from_size()
-  claim frames * max(change.from_size(), to_size) <= change.tile_size or frames <= 1
+  claim frames * max(change.from_size(), to_size) <= change.batch_size or frames <= 1
 
   number = start / (batch * to_size)
   division_is_unique(start, to_size, number * batch, 0)

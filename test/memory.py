@@ -33,16 +33,23 @@ def check(layout, sample, channels, frames, new_layout, new_sample, kept, tile="
     assert extra < FOR_ANY_JOB + FOR_EACH_LISTED * listed, f"{job} took {extra // MIB} MiB"
 
 
-subprocess.run(["stet", "build", "bench/job.stet", "-o", "tmp/job"], check=True)
-
-# A tile size is a limit, so a generous one mustn't get the recording copied.
-check("interleaved", "int24", 64, 1_300_000, "interleaved", "int24", 63, tile=2**40)
-
-for channels, frames in SHAPES:
+def check_every_job(channels, frames, tile="default"):
     for layout in LAYOUTS:
         for new_layout in LAYOUTS:
-            check(layout, "int16", channels, frames, new_layout, "int16", "all")
-            check(layout, "int32", channels, frames, new_layout, "int24", "all")
-            check(layout, "float32", channels, frames, new_layout, "float64", min(channels, 2))
+            jobs = [("int16", "int16", "all"), ("int32", "int24", "all")]
+            jobs.append(("float32", "float64", min(channels, 2)))
             if 2 < channels <= 1_000_000:
-                check(layout, "int24", channels, frames, new_layout, "int32", channels - 1)
+                jobs.append(("int24", "int32", channels - 1))
+
+            for sample, new_sample, kept in jobs:
+                check(layout, sample, channels, frames, new_layout, new_sample, kept, tile)
+
+
+subprocess.run(["stet", "build", "bench/job.stet", "-o", "tmp/job"], check=True)
+for channels, frames in SHAPES:
+    check_every_job(channels, frames)
+
+# A tile size is a limit, so a generous one mustn't get the recording copied. These shapes have too
+# few channels, or frames, to gain from a large tile.
+for channels, frames in [(2, 32_000_001), (64, 1_300_000), (500_000, 130)]:
+    check_every_job(channels, frames, tile=2**40)
