@@ -4,7 +4,7 @@
 import ./grid { Count, is_narrow, lines_up, many_channels }
 import ./model { can_convert, conversions_join, converted_in_front, is_converted, source_of }
 import ./recordings { Recording }
-import ./repack
+import ./repack { max_batch_size }
 import ./tiles
 
 // Picking from frames is slow, and only pays if it leaves at most one channel in this many.
@@ -164,12 +164,13 @@ pub fn Pass.run(self, edit buffer: [u8], keep: [Size]?, tile_size: Count) {
   // A pass can only reach the bytes that it has claimed room for.
   size = room_for(self)
   edit room = buffer[..size]
+  batch_size = min(tile_size, max_batch_size)
   match @work {
-    :pick_channels => repack.pick_channels(edit room, @from, @to, listed(keep, @from), tile_size)
-    :pick_tracks => repack.pick_tracks(edit room, @from, listed(keep, @from), tile_size)
+    :pick_channels => repack.pick_channels(edit room, @from, @to, listed(keep, @from), batch_size)
+    :pick_tracks => repack.pick_tracks(edit room, @from, listed(keep, @from), batch_size)
     :separate => tiles.separate(edit room, @from, @to, listed(keep, @from), tile_size)
     :interleave => tiles.interleave(edit room, @from, @to, listed(keep, @from), tile_size)
-    :resize => repack.resize(edit room, @from, @to, tile_size)
+    :resize => repack.resize(edit room, @from, @to, batch_size)
     :turn => tiles.turn(edit room, @from, tile_size)
   }
 
