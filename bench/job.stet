@@ -1,6 +1,6 @@
 // Times one job in a buffer of just the size that it needs, and checks every sample of the result.
-// KEPT is a number of channels, which are kept in reverse order, or `all` for no change.
-// TILE_SIZE is a number of bytes, or `default`.
+// KEPT is a number of channels, which are evenly spaced and kept in reverse order, or `all` for no
+// change. TILE_SIZE is a number of bytes, or `default`.
 import untangle { Layout, Recording, Sample, TileSize, default_tile_size }
 import ./signal { Signal }
 
@@ -32,7 +32,8 @@ fn parse(arguments: [Text]) -> (untangle.Job, List<Int>?, TileSize)? {
 
   var keep: List<Int>? = none
   if kept != "all" {
-    keep = List.filled_by(try Size.of(try kept.to_int()), i => from.channels - 1 - i)
+    count = try Size.of(try kept.to_int())
+    keep = List.filled_by(count, i => from.channels - 1 - i * (from.channels / count))
   }
 
   (

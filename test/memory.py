@@ -53,3 +53,7 @@ for channels, frames in SHAPES:
 # few channels, or frames, to gain from a large tile.
 for channels, frames in [(2, 32_000_001), (64, 1_300_000), (500_000, 130)]:
     check_every_job(channels, frames, tile=2**40)
+
+# The channels that are dropped cost nothing, even when the kept ones are spread among them.
+for layout in LAYOUTS:
+    check(layout, "int16", 500_000_000, 1, "interleaved", "int16", 15_000)
