@@ -81,6 +81,12 @@ pub fn move_blocks(edit buffer: [u8], route: any Route) {
   (slot_count, size) = (route.slot_count(), route.block_size())
   var sources = BitSet.new(), filled = BitSet.new()
   for slot in 0..slot_count {
+    // A set takes a bit for each number up to its largest, and there may be far more slots than
+    // those that get filled.
+    invariant every other: Int {
+      if sources.has(other) { other < slot_count }
+    }
+
     invariant every other: Int {
       sources.has(other) == (other >= 0 and slots.sources[..slot].has(other))
     }
