@@ -1,4 +1,4 @@
-// Rearranges blocks of a buffer, with one spare block and up to two bits for each slot.
+// Rearranges blocks of a buffer, with one spare block and up to two bits for each slot to fill.
 
 part proofs/cycles
 
@@ -84,14 +84,10 @@ pub fn move_blocks(edit buffer: [u8], route: any Route) {
     // A set takes a bit for each number up to its largest, and there may be far more slots than
     // those that get filled.
     invariant every other: Int {
-      if sources.has(other) { other < slot_count }
+      sources.has(other) == (0 <= other < slot_count and slots.sources[..slot].has(other))
     }
 
-    invariant every other: Int {
-      sources.has(other) == (other >= 0 and slots.sources[..slot].has(other))
-    }
-
-    if route.source_of(slot) is some(source) and not sources.add(source) {
+    if route.source_of(slot) is some(source) and source < slot_count and not sources.add(source) {
       panic("a block is wanted twice")
     }
   }
@@ -117,7 +113,7 @@ pub fn move_blocks(edit buffer: [u8], route: any Route) {
       invariant slot < slots.offsets.size
         and to == slots.offsets[slot]
         and slots.is_free(filled, slot)
-      invariant slot == start or sources.has(slot)
+      invariant slot == start or slot >= slot_count or sources.has(slot)
       invariant every other in 0..slot_count {
         sources.has(other)
           or filled.has(other)
