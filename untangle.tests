@@ -1,5 +1,6 @@
 import random
 import ./fuzz/plain
+import ./grid { Grid, Link }
 
 const trio = Recording { layout: :interleaved, sample: :int16, channels: 3, frames: 3 }
 
@@ -98,6 +99,19 @@ test "there's no way back from dropping or narrowing" {
 test "tiles of the smallest and largest sizes" {
   from = Recording { ..trio, layout: each(Layout.all), frames: 40 }
   expect_converted(from, each(Layout.all), [2, 0, 1], :int24, each(1, 1 << 56))
+}
+
+// Each block that's moved costs a cache miss and a bit of memory, however small it is.
+test "by default, a recording of any shape moves in blocks of at least half a cache line" (
+  seed: u32,
+  sample: Sample,
+) {
+  var rng = random.new(seed)
+  channels = 1 + rng.below(1 << rng.below(18))
+  frames = channels + rng.below(1 << rng.below(32))
+  job = plan(Recording { layout: :interleaved, sample, channels, frames }, :planar)
+  links = List.filled_by(channels, channel => Link { channel, track: channel })
+  expect Grid(job.from, job.to, links, default_tile_size).tile_frames * sample.width >= 32
 }
 
 test "a job that makes no sense is refused" {
