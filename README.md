@@ -53,9 +53,10 @@ On four cores, changing the layout of five minutes of 64-channel, 24-bit, 96 kHz
 0.55 seconds, and 18 GiB of it took about 2.5.
 
 More channels make the blocks smaller, because a tile is never larger than `run`'s `tile_size`, or
-than one frame if that's more. With 1,021 channels, 18 GiB took 6.5 seconds. For thousands, pass a
-larger `tile_size`. A recording with over 8,192 channels and fewer frames is transposed with its frames
-as the channels, and is then picked from and resized in passes of their own.
+than one frame if that's more. With 1,021 channels, 18 GiB took 6.5 seconds. The default is 512 KiB, or
+64 bytes for each channel if that's more. For thousands of channels, a few megabytes is faster. A
+recording with over 8,192 channels and fewer frames is transposed with its frames as the channels, and
+is then picked from and resized in passes of their own.
 
 To time your own machine, on a range of jobs in 2,048 MiB, or on a day's work in 6.9 GB:
 
@@ -70,12 +71,11 @@ any job, `run` takes at most:
 - About 400 bytes of lists for each channel.
 - About two bits for each block.
 
-With over 8,192 channels and fewer frames, swap the words "frame" and "channel" there. The frame that
-counts is then within the default tile in any recording of up to 30 GB. Apart from that, `plan` and `run`
-take up to 64 bytes for each channel that you list in `keep`.
+With over 8,192 channels and fewer frames, swap the words "frame" and "channel" there, and in the default
+tile size. Apart from that, `plan` and `run` take up to 64 bytes for each channel that you list in `keep`.
 
-Separating 130 frames of a million channels takes 4 MiB. The worst shape is a square, whose blocks are a
-few bytes each: 65,536 channels of as many frames (8 GiB) took up to 227 MiB, and a minute.
+Separating 130 frames of a million channels takes 4 MiB. The worst shape is a square: 65,536 channels of
+as many frames (8 GiB) took 106 MiB, and 15 seconds.
 
 ## What's proved
 These hold for every job, buffer and tile size, in the code that ships, with its vectors and threads.

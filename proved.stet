@@ -6,7 +6,12 @@ import ./untangle { Job, TileSize }
 
 // A job that neither drops nor narrows, and then its reverse, restore every byte. The two may use
 // different tiles.
-pub fn there_and_back(job: Job, edit buffer: [u8], tile_size: TileSize, back_tile_size: TileSize) {
+pub fn there_and_back(
+  job: Job,
+  edit buffer: [u8],
+  tile_size: TileSize?,
+  back_tile_size: TileSize?,
+) {
   proved require job.to.channels >= job.from.channels, job.to.sample.width >= job.from.sample.width
   proved require job.buffer_size() <= buffer.size
 

@@ -8,6 +8,7 @@
 
 pub module
 
+import ./fetch { line_size }
 import ./model { can_convert, converted_in_front, is_selection, resized, sample_at }
 import ./passes { Pass, carry_out, passes_between }
 import ./recordings
@@ -25,7 +26,8 @@ pub type Action = steps.Action
 // The most bytes that a job works on at a time.
 pub type TileSize = Size where it > 0
 
-// A tile and its transposed copy fit together in a core's second-level cache.
+// The default for up to 8,192 channels. A tile and its transposed copy fit together in a core's
+// second-level cache.
 pub const default_tile_size = 512 * 1024
 
 pub type PlanError =
@@ -174,9 +176,9 @@ fn inverse(order: [Size]) -> List<Size> {
 // Converts the recording at the start of buffer, and leaves the result there. If that's smaller,
 // the rest of the old recording's bytes are left with no meaning.
 //
-// A smaller tile needs less scratch memory, but is slower.
-pub fn Job.run(self, edit buffer: [u8], tile_size: TileSize = default_tile_size)
-    fails BufferTooSmall {
+// Leave out tile_size unless you've measured. A smaller tile is slower, and a tile of only a few
+// frames takes more memory too, since there's a bit or two for each block.
+pub fn Job.run(self, edit buffer: [u8], tile_size: TileSize? = none) fails BufferTooSmall {
   claim fails == (buffer.size < max(@from.size(), @to.size()))
   claim if fails { buffer == old buffer }
   claim if succeeds { buffer[@buffer_size()..] == (old buffer)[@buffer_size()..] }
@@ -205,6 +207,15 @@ pub fn Job.run(self, edit buffer: [u8], tile_size: TileSize = default_tile_size)
   // recording.
   if needed == 0 { return }
 
-  passes.run_all(edit buffer[..needed], @passes, @keep, tile_size, proof_only((@from, @to)))
+  tile = tile_size else @suitable_tile_size()
+  passes.run_all(edit buffer[..needed], @passes, @keep, tile, proof_only((@from, @to)))
   proof converted_in_front(old buffer, @from, buffer, @to, @keep, needed)
+}
+
+// Leaves room for a cache line of each channel, since smaller blocks take about as long to move. If
+// there are fewer frames than channels, those are what a tile is divided among.
+fn Job.suitable_tile_size(self) -> TileSize {
+  claim result <= max(default_tile_size, @from.size() / 256)
+
+  max(default_tile_size, min(@from.channels, @from.frames) * line_size)
 }

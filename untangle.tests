@@ -111,7 +111,7 @@ test "by default, a recording of any shape moves in blocks of at least half a ca
   frames = channels + rng.below(1 << rng.below(32))
   job = plan(Recording { layout: :interleaved, sample, channels, frames }, :planar)
   links = List.filled_by(channels, channel => Link { channel, track: channel })
-  expect Grid(job.from, job.to, links, default_tile_size).tile_frames * sample.width >= 32
+  expect Grid(job.from, job.to, links, job.suitable_tile_size()).tile_frames * sample.width >= 32
 }
 
 test "a job that makes no sense is refused" {

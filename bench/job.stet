@@ -1,7 +1,7 @@
 // Times one job in a buffer of just the size that it needs, and checks every sample of the result.
 // KEPT is a number of channels, which are evenly spaced and kept in reverse order, or `all` for no
 // change. TILE_SIZE is a number of bytes, or `default`.
-import untangle { Layout, Recording, Sample, TileSize, default_tile_size }
+import untangle { Layout, Recording, Sample, TileSize }
 import ./signal { Signal }
 
 const usage = "usage: job LAYOUT SAMPLE CHANNELS FRAMES NEW_LAYOUT NEW_SAMPLE KEPT TILE_SIZE"
@@ -20,7 +20,7 @@ fn main() -> u8 {
   0
 }
 
-fn parse(arguments: [Text]) -> (untangle.Job, List<Int>?, TileSize)? {
+fn parse(arguments: [Text]) -> (untangle.Job, List<Int>?, TileSize?)? {
   [layout, sample, channels, frames, new_layout, new_sample, kept, tile] =
     arguments else return none
   from = try Recording.checked(
@@ -39,6 +39,6 @@ fn parse(arguments: [Text]) -> (untangle.Job, List<Int>?, TileSize)? {
   (
     untangle.plan(from, try Layout.from_name(new_layout), keep, try Sample.from_name(new_sample)),
     keep,
-    if tile == "default" { default_tile_size } else { try TileSize.of(try tile.to_int()) },
+    if tile == "default" { none } else { some(try TileSize.of(try tile.to_int())) },
   )
 }

@@ -1,6 +1,6 @@
 // Fills a buffer with made-up audio, times jobs on it, and checks every sample of their results.
 import parallel
-import untangle { Job, Recording, Sample, TileSize, Width, default_tile_size }
+import untangle { Job, Recording, Sample, TileSize, Width }
 
 // The number of samples that a core writes or checks at a time.
 const batch = 1 << 16
@@ -72,7 +72,7 @@ pub fn Signal.time(
   job: Job,
   edit buffer: [u8],
   channels: [Int]?,
-  tile_size: TileSize = default_tile_size,
+  tile_size: TileSize? = none,
 ) -> Duration {
   start = Clock.monotonic()
   job.run(edit buffer, tile_size)

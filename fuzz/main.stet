@@ -1,7 +1,7 @@
 // Runs random jobs, and compares each with the plain version. Tests run on one core and with no
 // vector instructions, so this is what tries the optimized code on odd shapes, tiles and samples.
 import random { Rng }
-import untangle { Job, Layout, Recording, default_tile_size }
+import untangle { Job, Layout, Recording, TileSize }
 import ./plain
 
 data WrongBytes { check: Text }
@@ -25,8 +25,8 @@ fn any_size(edit rng: Rng, limit: Int) -> Size {
 }
 
 // Most are short enough for a recording to have several rounds.
-fn any_tile_size(edit rng: Rng, from: Recording) -> Size {
-  if rng.below(16) == 0 { return default_tile_size }
+fn any_tile_size(edit rng: Rng, from: Recording) -> TileSize? {
+  if rng.below(16) == 0 { return none }
   1 + rng.below(from.frame_size() * (1 + from.frames / 16) / any_size(edit rng, 16) + 1)
 }
 
