@@ -17,6 +17,15 @@ pub data Recording { layout: Layout, sample: Sample, channels: Channels, frames:
 // Use this for counts from outside, such as a file's header. It returns none if no recording could
 // have them.
 pub fn Recording.checked(layout: Layout, sample: Sample, channels: Int, frames: Int) -> Recording? {
+  claim never panics
+  claim (result is not none)
+    == (1 <= channels <= max_samples and 0 <= channels * frames <= max_samples)
+  claim if result is some(found) {
+    (found.layout, found.sample) == (layout, sample)
+      and found.channels == channels
+      and found.frames == frames
+  }
+
   if channels < 1 or frames < 0 or channels > max_samples / max(frames, 1) { return none }
   Recording { layout, sample, channels, frames }
 }

@@ -75,6 +75,7 @@ pub spec fn Job.source_of(self, channel: Int) -> Int { model.source_of(@keep, ch
 // Leave either out for no change.
 pub fn plan(from: Recording, layout: Layout, keep: [Int]? = none, sample: Sample? = none) -> Job
     fails PlanError {
+  claim never panics
   claim succeeds == is_possible(from, keep, sample)
   claim if succeeds { result.from == from and result.to.frames == from.frames }
   claim if succeeds {
