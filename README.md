@@ -93,6 +93,8 @@ model.stet defines what the claims say of a recording's bytes, and proofs/ has t
   mix integers and floats. Any other job has the layout, sample, channels and order that you asked for.
 - Widening an integer sample keeps its level exactly. Narrowing gives the nearest value that there is,
   so it never wraps around.
+- Widening a float keeps its value exactly, and narrowing gives what Stet's own `F32(x)` does. A NaN stays
+  a NaN, and nothing else becomes one.
 - A change of layout holds at most 192 tiles of blocks and 20 of ragged ends outside the buffer, and
   the frames that it works on never have more than 8,192 channels unless there are as many frames.
 
@@ -103,8 +105,8 @@ A program that imports the package proves these claims again, which takes about 
 first time. A build doesn't wait for that.
 
 ## What's only tested
-- **A float's value at another width.** The proof puts each converted float in its place, but can't see
-  the conversion. That's compared with a plain version (fuzz/plain.stet), including infinities and NaNs.
+- **The sign of a zero, and a NaN's sign and payload, at another width.** These are compared with a plain
+  version (fuzz/plain.stet).
 - **A job's whole memory.** The limits above add up what the code allocates, and only the held blocks
   and ragged ends are proved. test/memory.py measures jobs of about 250 MB in every shape from one
   channel to one frame, and allows 32 MiB, plus the 64 bytes for each listed channel. test/large.sh allows

@@ -15,7 +15,7 @@ pub fn there_and_back(
   proved require job.to.channels >= job.from.channels, job.to.sample.width >= job.from.sample.width
   proved require job.buffer_size() <= buffer.size
 
-  // No proof can see how a float is converted, so test/fuzz.sh tries all of them.
+  // The prover doesn't know that F32(F64(x)) is x, so test/fuzz.sh tries every float.
   spec floats_come_back = every bits: u32 { narrow_float(widen_float(bits)) == bits }
   spec widens_floats = job.from.sample == :float32 and job.to.sample == :float64
 

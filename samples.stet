@@ -245,6 +245,18 @@ pub inline fn narrow_float(bits: u64) -> u32 {
   if value.is_nan() { nan } else { F32(value).bits() }
 }
 
+// A NaN stays a NaN, and any other float keeps its value exactly.
+pub proof fn widening_keeps_the_value(bits: u32) {
+  spec (before, after) = (F32.from_bits(bits), F64.from_bits(widen_float(bits)))
+  claim if before.is_nan() { after.is_nan() } else { after == F64(before) }
+}
+
+// A NaN stays a NaN, and any other float is rounded as the language does it.
+pub proof fn narrowing_rounds_the_value(bits: u64) {
+  spec (before, after) = (F64.from_bits(bits), F32.from_bits(narrow_float(bits)))
+  claim if before.is_nan() { after.is_nan() } else { after == F32(before) }
+}
+
 // Reads a sample of up to four bytes into the low bytes of a u32.
 pub inline fn load(bytes: [u8], at: Size, width: IntWidth) -> u32 {
   require at + width <= bytes.size

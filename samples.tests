@@ -21,6 +21,10 @@ test resize_int {
 test narrow_float {
   0x3fe0_0000_0000_0000 => 0x3f00_0000  // 0.5
   0x8000_0000_0000_0000 => 0x8000_0000  // -0
+  0x3ff0_0000_1000_0000 => 0x3f80_0000  // A tie goes to the even neighbor, down
+  0x3ff0_0000_3000_0000 => 0x3f80_0002  // or up.
+  0x3ff0_0000_1000_0001 => 0x3f80_0001  // Just past a tie.
+  0x3690_0000_0000_0001 => 1            // Just over half of the smallest float.
   0x7fef_ffff_ffff_ffff => 0x7f80_0000  // Too large, so it's infinite.
   0x7ff0_0000_0000_0001 => 0x7fc0_0000  // A NaN stays one.
 }

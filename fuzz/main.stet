@@ -64,7 +64,7 @@ fn check_job(seed: Int) {
   }
 }
 
-// No proof covers floats, but there are few enough of 32 bits to widen and narrow them all.
+// No proof says that a float comes back, but there are few enough of 32 bits to try them all.
 fn check_every_float() {
   count = 1 << 20
   from = Recording { layout: :planar, sample: :float32, channels: 1, frames: count }
