@@ -62,6 +62,10 @@ fn check_job(seed: Int) {
       fail WrongBytes { check: "the way back from seed {seed}" }
     }
   }
+
+  if buffer[job.buffer_size()..] != original[job.buffer_size()..] {
+    fail WrongBytes { check: "the spare bytes of seed {seed}" }
+  }
 }
 
 // No proof says that a float comes back, but there are few enough of 32 bits to try them all.

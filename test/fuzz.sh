@@ -9,3 +9,4 @@ tmp/fuzz floats
 # Most laptops run the versions for narrower vectors.
 stet build fuzz/main.stet --no-avx512 -o tmp/fuzz
 tmp/fuzz 5000 5000
+tmp/fuzz floats
