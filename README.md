@@ -29,7 +29,7 @@ fn main() {
 | `job.buffer_size()` | The room that the job needs, which is the size before or after, whichever is larger. If memory is tight, make the buffer this large before you read the recording into it. |
 | `job.run(edit buffer)` | Converts the recording at the start of the buffer. The result is its first `job.to.size()` bytes. |
 | `job.reversed()` | The job that restores every byte, or none if this one drops or narrows. |
-| `job.steps` | What the job will do, with the recording before and after each step. `run` may take each tile through several steps in one pass. |
+| `job.steps` | What the job will do, with the recording before and after each step. `run` may take each tile through several steps in one pass, or drop and narrow in the other order. |
 
 Samples are little-endian: `:int16`, `:int24` and `:int32`, which are signed, and `:float32` and
 `:float64`. Narrowing rounds to the nearest value, with no dither. Integers and floats aren't
@@ -68,8 +68,11 @@ Beside the buffer, a job usually takes 10 to 20 tiles, which came to 3 MiB for t
 any job, `run` takes at most:
 - 220 tiles of audio. Count a tile as `tile_size`, or as one frame if that's more, and double it if the
   job changes the width. So a recording that's smaller than about 20 tiles may be set aside whole.
+- Or, while it picks or resizes in a pass of its own, three batches for each of the machine's cores. A
+  batch is a tile, but at most 512 KiB.
 - About 400 bytes of lists for each channel.
-- About two bits for each block.
+- About two bits for each block. Blocks shrink with the tile, so a tile of only a few frames takes more
+  memory than the default does.
 
 With over 8,192 channels and fewer frames, swap the words "frame" and "channel" there, and in the default
 tile size. Apart from that, `plan` and `run` take up to 64 bytes for each channel that you list in `keep`.
@@ -91,6 +94,8 @@ model.stet defines what the claims say of a recording's bytes, and proofs/ has t
   One pass may drop some channels and widen the others. No step or pass needs more than `buffer_size()`.
 - `plan` refuses exactly the jobs that keep no channel, keep one twice, name one that isn't there, or
   mix integers and floats. Any other job has the layout, sample, channels and order that you asked for.
+- `Recording.checked` refuses exactly a negative length, no channels, and over 2^53 channels or samples.
+  Neither it nor `plan` panics, whatever counts or channels it's given.
 - Widening an integer sample keeps its level exactly. Narrowing gives the nearest value that there is,
   so it never wraps around.
 - Widening a float keeps its value exactly, and narrowing gives what Stet's own `F32(x)` does. A NaN stays
@@ -98,19 +103,21 @@ model.stet defines what the claims say of a recording's bytes, and proofs/ has t
 - A change of layout holds at most 192 tiles of blocks and 20 of ragged ends outside the buffer, and
   the frames that it works on never have more than 8,192 channels unless there are as many frames.
 
-No proof covers running out of memory. `run` allocates as it goes, and a buffer is left half converted
-if that fails or the process is killed.
+No proof covers running out of memory. `run` allocates as it goes, and the program stops with its buffer
+half converted if that fails, so keep the recording's file until the result is saved.
 
-A program that imports the package proves these claims again, which takes about three minutes the
-first time. A build doesn't wait for that.
+In a program that imports the package, `stet prove` proves some of these claims again, and `stet prove
+deps` proves them all. Each takes two or three minutes the first time. A build doesn't wait for that.
 
 ## What's only tested
 - **The sign of a zero, and a NaN's sign and payload, at another width.** These are compared with a plain
   version (fuzz/plain.stet).
 - **A job's whole memory.** The limits above add up what the code allocates, and only the held blocks
   and ragged ends are proved. test/memory.py measures jobs of about 250 MB in every shape from one
-  channel to one frame, and allows 32 MiB, plus the 64 bytes for each listed channel. test/large.sh allows
-  24 MiB for sixteen jobs on 1 GiB.
+  channel to one frame, some of them with a huge `tile_size`. On four cores it allows 32 MiB, plus the 64
+  bytes for each listed channel. test/large.sh allows 24 MiB for sixteen jobs on 1 GiB.
+- **Speed.** slow/square.py, which the gate doesn't run, compares a square recording with a longer one.
+- **The `action` that each of `job.steps` names,** and which reason a refusal gives.
 - **The compiled code.** test/fuzz.sh compares 10,000 random jobs with the plain version on four cores,
   half of them without AVX-512. They have odd shapes and tile sizes, and samples that need rounding or
   are NaNs. test/session.sh checks every sample of ten jobs on up to 6.9 GB.
