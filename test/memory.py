@@ -1,11 +1,7 @@
 #!/usr/bin/env python3
 # Runs jobs of about 250 MB and of every shape, from one channel to one frame. It fails if a sample
 # is wrong, or if a job takes more memory beside its buffer than a recording of that size should.
-import os, subprocess, sys
-
-MIB = 2**20
-WIDTHS = {"int16": 2, "int24": 3, "int32": 4, "float32": 4, "float64": 8}
-LAYOUTS = ["interleaved", "planar"]
+from jobs import LAYOUTS, MIB, Job, build
 
 # Channels and frames. The middle ones are on both sides of the point where a job turns sideways.
 SHAPES = [
@@ -18,19 +14,10 @@ FOR_ANY_JOB = 32 * MIB
 FOR_EACH_LISTED = 64
 
 
-def check(layout, sample, channels, frames, new_layout, new_sample, kept, tile="default"):
-    words = (layout, sample, channels, frames, new_layout, new_sample, kept, tile)
-    job = [str(word) for word in words]
-    child = subprocess.Popen(
-        ["tmp/job", *job], stdout=subprocess.DEVNULL, env={**os.environ, "STET_CORES": "4"}
-    )
-    _, status, usage = os.wait4(child.pid, 0)
-    assert status == 0, f"{job} failed"
-
-    (listed, new_channels) = (0, channels) if kept == "all" else (kept, kept)
-    buffer = frames * max(channels * WIDTHS[sample], new_channels * WIDTHS[new_sample])
-    extra = usage.ru_maxrss * (1 if sys.platform == "darwin" else 1024) - buffer
-    assert extra < FOR_ANY_JOB + FOR_EACH_LISTED * listed, f"{job} took {extra // MIB} MiB"
+def check(*words):
+    job = Job(*words)
+    extra = job.memory_beside_buffer(program)
+    assert extra < FOR_ANY_JOB + FOR_EACH_LISTED * job.listed(), f"{job} took {extra // MIB} MiB"
 
 
 def check_every_job(channels, frames, tile="default"):
@@ -45,7 +32,7 @@ def check_every_job(channels, frames, tile="default"):
                 check(layout, sample, channels, frames, new_layout, new_sample, kept, tile)
 
 
-subprocess.run(["stet", "build", "bench/job.stet", "-o", "tmp/job"], check=True)
+program = build("tmp/job")
 for channels, frames in SHAPES:
     check_every_job(channels, frames)
 

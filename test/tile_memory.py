@@ -1,0 +1,36 @@
+#!/usr/bin/env python3
+# Changes layouts with the default tile and larger ones. It fails if a sample is wrong, or if a job
+# takes more memory beside its buffer than README.md says to leave for it. It needs 6 GB of memory.
+import sys
+from jobs import MIB, Job, build
+
+program = build("tmp/tile_job")
+failures = []
+
+
+def check(job, limit=None):
+    limit = limit or 32 * MIB + job.buffer_size() // 16 + 64 * job.listed()
+    extra = job.memory_beside_buffer(program)
+    if extra >= limit:
+        failures.append(f"{job} took {extra / MIB:.1f} MiB of {limit / MIB:.1f}")
+
+
+# Thousands of channels would use all of a large tile.
+check(Job("interleaved", "int16", 8192, 16_385, "planar", "int16", 8192, 16 * MIB))
+check(Job("planar", "int16", 8192, 16_385, "interleaved", "int16", 8192, 16 * MIB))
+check(Job("planar", "int24", 4096, 20_001, "interleaved", "int32", 4095, 2**40))
+check(Job("interleaved", "int16", 65_536, 4097, "planar", "int16", 65_536, 2**40))
+check(Job("interleaved", "int16", 8192, 65_537, "planar", "int16", 8192, 4 * MIB))
+check(Job("planar", "int16", 11_916, 21_556, "interleaved", "int32", 11_915, 2**40))
+
+# Five minutes of an orchestra have no use for one.
+for tile in ["default", 2**40]:
+    check(Job("interleaved", "int24", 64, 28_800_000, "planar", "int24", 64, tile), limit=5 * MIB)
+
+# No tile near the default's length divides these frames well, so many blocks would be held.
+check(Job("interleaved", "float64", 8184, 770, "planar", "float64", "all"))
+check(Job("interleaved", "float32", 8184, 3074, "planar", "float64", "all"))
+check(Job("planar", "float64", 7200, 4034, "interleaved", "float32", "all"))
+
+if failures:
+    sys.exit("\n".join(failures))
