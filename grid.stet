@@ -370,9 +370,18 @@ pub fn Grid.held_size(self) -> Size {
   (last.first_held + last.held) * @block_size()
 }
 
+// The number of frames that aren't in any tile.
+pub fn Grid.ragged_frames(self) -> Size {
+  proved require @is_sound()
+  claim never panics
+
+  @planar.frames - quarters * @rounds() * @tile_frames
+}
+
 pub fn Grid.ragged_ends(self) -> List<RaggedEnd> {
   proved require @is_sound()
   claim never panics
+  claim result.sum(end => end.frames) == @ragged_frames()
   claim every end in result { end.start + end.frames <= @planar.frames }
   claim result.sum(end => end.frames) <= max_ragged_tiles * @tile_frames
   claim every frame in 0..@planar.frames {

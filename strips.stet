@@ -7,7 +7,7 @@
 part proofs/strips
 
 import ./fetch { Upcoming }
-import ./grid { Grid, Region, Tile, held_area, quarters }
+import ./grid { Count, Grid, Region, Tile, held_area, quarters }
 import ./model { are_transposed }
 import ./proofs/audio { Audio, holds }
 import ./proofs/rows { Run }
@@ -28,14 +28,19 @@ pub fn Scratch.new(grid: Grid) -> Scratch {
   proved require grid.has_rounds()
   claim never panics
   claim result.suits(grid)
+    and result.rows.size == strip_length(grid) * grid.interleaved.frame_size()
 
-  frame_size = grid.interleaved.frame_size()
-  strip_frames = min(max(strip_size / frame_size, 1).round_up(group_size), grid.tile_frames)
+  strip_frames = strip_length(grid)
   Scratch {
     strip_frames,
-    rows: List.filled(strip_frames * frame_size, 0),
+    rows: List.filled(strip_frames * grid.interleaved.frame_size(), 0),
     spots: List.filled(held_area + 1, []),
   }
+}
+
+// The number of frames in a whole strip.
+pub fn strip_length(grid: Grid) -> Count {
+  min(max(strip_size / grid.interleaved.frame_size(), 1).round_up(group_size), grid.tile_frames)
 }
 
 // Some frames of a tile. Those before next have been converted.

@@ -18,6 +18,7 @@ import ./proofs/rows { Run }
 import ./recordings { Layout, Recording }
 import ./rounds
 import ./samples
+import ./strips { strip_length }
 import ./transpose { transpose }
 
 // Turns an interleaved recording into a planar one that has the channels in keep, and may have
@@ -117,6 +118,21 @@ pub fn turn(edit buffer: [u8], from: Recording, tile_size: Count) {
   } else {
     interleave(edit buffer, planar, interleaved, keep, tile_size)
   }
+}
+
+// The bytes of audio that a change of layout has outside the buffer: the ragged ends, and each
+// part's held blocks and scratch rows.
+pub fn set_aside_size(grid: Grid) -> Size {
+  proved require grid.is_sound()
+  claim never panics
+
+  frame_size = grid.interleaved.frame_size()
+  ends_size = grid.ragged_frames() * frame_size
+  if grid.part_rounds == 0 { return ends_size }
+
+  proof mul_monotonic(strip_length(grid), grid.tile_frames, frame_size)
+  prove strip_length(grid) * frame_size <= grid.tile_size()
+  ends_size + parts * (grid.held_size() + strip_length(grid) * frame_size)
 }
 
 fn room_to_hold(grid: Grid) -> List<List<u8>> {
@@ -297,6 +313,7 @@ fn save_ends(
   proved require audio.is_for(grid, direction), audio.starts_in(buffer)
   claim never panics
   claim are_saved(audio, result)
+  claim result.sum(saved => saved.rows.size) == grid.ragged_frames() * grid.interleaved.frame_size()
   claim result.sum(saved => saved.rows.size)
     <= max_ragged_tiles * grid.tile_frames * grid.interleaved.frame_size()
 

@@ -14,6 +14,7 @@ import ./passes { Pass, carry_out, passes_between }
 import ./recordings
 import ./samples
 import ./steps { fit_in, lead_between, shrink_first, steps_between }
+import ./tiles { set_aside_size }
 
 pub type Sample = samples.Sample
 pub type Width = samples.Width
@@ -187,6 +188,12 @@ pub fn Job.run(self, edit buffer: [u8], tile_size: TileSize? = none) fails Buffe
   // A job is never left half done.
   claim never panics
   claim terminates
+
+  // The recording is never copied, however large a tile is asked for.
+  spec is_small_tile = tile_size is some(size) and size < @suitable_tile_size()
+  spec little = (22 << 20) + @buffer_size() / 20
+  claim before tiles.separate_grid(_, grid) { is_small_tile or set_aside_size(grid) <= little }
+  claim before tiles.interleave_grid(_, grid) { is_small_tile or set_aside_size(grid) <= little }
 
   // Each kept channel has its own microphone's samples, in their original order.
   claim if succeeds {

@@ -1,8 +1,8 @@
 #!/usr/bin/env python3
 # Changes layouts with the default tile and larger ones. It fails if a sample is wrong, or if a job
 # takes more memory beside its buffer than README.md says to leave for it. It needs 6 GB of memory.
-import sys
-from jobs import MIB, Job, build
+import random, sys
+from jobs import LAYOUTS, MIB, WIDTHS, Job, build
 
 program = build("tmp/tile_job")
 failures = []
@@ -31,6 +31,18 @@ for tile in ["default", 2**40]:
 check(Job("interleaved", "float64", 8184, 770, "planar", "float64", "all"))
 check(Job("interleaved", "float32", 8184, 3074, "planar", "float64", "all"))
 check(Job("planar", "float64", 7200, 4034, "interleaved", "float32", "all"))
+
+# These have 16 to 512 MiB, and hundreds to thousands of channels or of frames.
+rng = random.Random(14)
+for _ in range(100):
+    kinds = rng.choice([["int16", "int24", "int32"], ["float32", "float64"]])
+    sample, new_sample = rng.choice(kinds), rng.choice(kinds)
+    samples = int(2 ** rng.uniform(24, 29)) // max(WIDTHS[sample], WIDTHS[new_sample])
+    channels = int(2 ** rng.uniform(8, 16))
+    layout, new_layout = rng.sample(LAYOUTS, 2)
+    kept = rng.choice(["all", channels, channels - 1, rng.randint(1, channels)])
+    tile = rng.choice(["default", int(2 ** rng.uniform(20, 26)), 2**40])
+    check(Job(layout, sample, channels, samples // channels, new_layout, new_sample, kept, tile))
 
 if failures:
     sys.exit("\n".join(failures))
