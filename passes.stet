@@ -153,8 +153,9 @@ spec fn Pass.share_of(self, keep: [Size]?) -> [Size]? {
   if @work.picks { keep } else { none }
 }
 
-// keep is none if every channel stays where it is.
-pub fn Pass.run(self, edit buffer: [u8], keep: [Size]?, tile_size: Count) {
+// keep is none if every channel stays where it is. allowance is the most audio that a change of
+// layout may set aside, and is none if tile_size is the only limit.
+pub fn Pass.run(self, edit buffer: [u8], keep: [Size]?, tile_size: Count, allowance: Size?) {
   proved require is_possible(self), can_convert(@from, @to, @share_of(keep))
   proved require 0 < @from.frames, room_for(self) <= buffer.size
   claim never panics
@@ -168,10 +169,11 @@ pub fn Pass.run(self, edit buffer: [u8], keep: [Size]?, tile_size: Count) {
   match @work {
     :pick_channels => repack.pick_channels(edit room, @from, @to, listed(keep, @from), batch_size)
     :pick_tracks => repack.pick_tracks(edit room, @from, listed(keep, @from), batch_size)
-    :separate => tiles.separate(edit room, @from, @to, listed(keep, @from), tile_size)
-    :interleave => tiles.interleave(edit room, @from, @to, listed(keep, @from), tile_size)
+    :separate => tiles.separate(edit room, @from, @to, listed(keep, @from), tile_size, allowance)
+    :interleave =>
+      tiles.interleave(edit room, @from, @to, listed(keep, @from), tile_size, allowance)
     :resize => repack.resize(edit room, @from, @to, batch_size)
-    :turn => tiles.turn(edit room, @from, tile_size)
+    :turn => tiles.turn(edit room, @from, tile_size, allowance)
   }
 
   prove is_converted((old buffer)[..size], @from, room, @to, @share_of(keep))
@@ -194,6 +196,7 @@ pub fn run_all(
   passes: [Pass],
   keep: [Size]?,
   tile_size: Count,
+  allowance: Size?,
   ends: ProofOnly<(Recording, Recording)>,
 ) {
   spec from = ends.0
@@ -213,7 +216,7 @@ pub fn run_all(
     invariant is_converted(old buffer, from, buffer, now, if has_picked { keep } else { none })
 
     spec before = buffer
-    pass.run(edit buffer, keep, tile_size)
+    pass.run(edit buffer, keep, tile_size, allowance)
     proof conversions_join(
       old buffer,
       from,

@@ -48,8 +48,9 @@ test "a job with more channels than frames agrees with the plain version" (
   original = plain.noise(max(from.size(), to.size()), seed)
   var buffer = copy original
   tile_size = 1 + rng.below(400)
+  allowance = rng.below(2 * original.size + 1)
   for pass in passes_between(from, to, picks, many: 1) {
-    pass.run(edit buffer, if picks { some(keep[..]) } else { none }, tile_size)
+    pass.run(edit buffer, if picks { some(keep[..]) } else { none }, tile_size, allowance)
   }
 
   expect buffer[..to.size()] == plain.converted(original, from, to, keep)

@@ -6,7 +6,7 @@ part proofs/tiles
 import parallel
 import ./cycles { Route, Slots }
 import ./grid {
-  Count, Direction, Grid, Link, RaggedEnd, Region, Turn, held_area, is_narrow, lines_up,
+  Count, Direction, Grid, Link, RaggedEnd, Region, Turn, are_links, held_area, is_narrow, lines_up,
   max_held_tiles, max_ragged_tiles, parts, quarters,
 }
 import ./model {
@@ -23,7 +23,14 @@ import ./transpose { transpose }
 
 // Turns an interleaved recording into a planar one that has the channels in keep, and may have
 // samples of another width.
-pub fn separate(edit buffer: [u8], from: Recording, to: Recording, keep: [Size], tile_size: Count) {
+pub fn separate(
+  edit buffer: [u8],
+  from: Recording,
+  to: Recording,
+  keep: [Size],
+  tile_size: Count,
+  allowance: Size?,
+) {
   require lines_up(from, to)
   proved require from.layout == :interleaved, to.layout == :planar, can_convert(from, to, keep)
   proved require is_narrow(from), 0 < from.frames, max(from.size(), to.size()) <= buffer.size
@@ -31,7 +38,7 @@ pub fn separate(edit buffer: [u8], from: Recording, to: Recording, keep: [Size],
   claim is_converted(old buffer, from, buffer, to, keep)
 
   links = List.filled_by(keep.size, track => Link { channel: keep[track], track })
-  grid = Grid(from, to, links, tile_size)
+  grid = affordable_grid(from, to, links, tile_size, allowance)
   proof audio_is_valid(grid, :separating, from, to, keep, buffer)
   separate_grid(edit buffer, grid, proof_only(audio_of(grid, :separating, buffer, keep)))
   proof goal_is_reached(grid, :separating, from, to, keep, old buffer, buffer)
@@ -64,6 +71,7 @@ pub fn interleave(
   to: Recording,
   keep: [Size],
   tile_size: Count,
+  allowance: Size?,
 ) {
   require lines_up(to, from)
   proved require from.layout == :planar, to.layout == :interleaved, can_convert(from, to, keep)
@@ -72,7 +80,7 @@ pub fn interleave(
   claim is_converted(old buffer, from, buffer, to, keep)
 
   links = List.filled_by(keep.size, channel => Link { channel, track: keep[channel] })
-  grid = Grid(to, from, links, tile_size)
+  grid = affordable_grid(to, from, links, tile_size, allowance)
   proof audio_is_valid(grid, :interleaving, from, to, keep, buffer)
   interleave_grid(edit buffer, grid, proof_only(audio_of(grid, :interleaving, buffer, keep)))
   proof goal_is_reached(grid, :interleaving, from, to, keep, old buffer, buffer)
@@ -99,7 +107,7 @@ fn interleave_grid(edit buffer: [u8], grid: Grid, audio: ProofOnly<Audio>) {
 
 // Changes a recording's layout, and nothing else. That transposes a matrix, and either side of it
 // can be treated as the channels. Taking the shorter side keeps the frames of the grid small.
-pub fn turn(edit buffer: [u8], from: Recording, tile_size: Count) {
+pub fn turn(edit buffer: [u8], from: Recording, tile_size: Count, allowance: Size?) {
   spec layout = if from.layout == :planar { Layout.interleaved } else { Layout.planar }
   proved require from.size() <= buffer.size
   claim never panics
@@ -114,10 +122,47 @@ pub fn turn(edit buffer: [u8], from: Recording, tile_size: Count) {
   planar = Recording { ..interleaved, layout: :planar }
   keep = List.filled_by(channels, channel => Size(channel))
   if (from.layout == :interleaved) == (from.channels == channels) {
-    separate(edit buffer, interleaved, planar, keep, tile_size)
+    separate(edit buffer, interleaved, planar, keep, tile_size, allowance)
   } else {
-    interleave(edit buffer, planar, interleaved, keep, tile_size)
+    interleave(edit buffer, planar, interleaved, keep, tile_size, allowance)
   }
+}
+
+// Returns a grid whose tiles are short enough to keep what it sets aside within the allowance, if
+// there is one. It tries real grids, because one tile can cost several times as much as another of
+// nearly the same length, depending on how well they divide the frames.
+pub fn affordable_grid(
+  interleaved: Recording,
+  planar: Recording,
+  take links: List<Link>,
+  tile_size: Count,
+  allowance: Size?,
+) -> Grid {
+  require interleaved.frames == planar.frames, lines_up(interleaved, planar)
+  proved require 0 < planar.frames, max(interleaved.size(), planar.size()) <= 1 << 48
+  proved require are_links(links, interleaved.channels, planar.channels)
+  proved require is_narrow(interleaved), is_narrow(planar)
+  proved require interleaved.sample.is_float == planar.sample.is_float
+  claim never panics
+  claim result.interleaved == interleaved and result.planar == planar and result.links == links
+  claim result.is_sound()
+  claim result.tile_frames == 1 or result.tile_frames * interleaved.frame_size() <= tile_size
+
+  // No tile is shorter than a frame, so it may exceed an allowance that's smaller than any job's.
+  claim if allowance is some(most) {
+    set_aside_size(result) <= max(most, (14 << 20) + interleaved.size() / 20)
+  }
+
+  var grid = Grid(interleaved, planar, links, tile_size)
+  while allowance is some(most) and set_aside_size(grid) > most and grid.tile_frames > 1 {
+    decreases grid.tile_frames
+
+    shorter = grid.tile_frames * 7 / 8
+    grid = Grid(interleaved, planar, grid.links, shorter * interleaved.frame_size())
+  }
+
+  proof if grid.tile_frames == 1 { shortest_tiles_take_little(grid) }
+  grid
 }
 
 // The bytes of audio that a change of layout has outside the buffer: the ragged ends, and each

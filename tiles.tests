@@ -4,7 +4,7 @@ import ./samples { Sample }
 
 // A change of width gets a pass of its own if the two recordings don't line up.
 fn convert(edit buffer: [u8], from: Recording, to: Recording, keep: [Size], tile_size: Count) {
-  for pass in passes_between(from, to, true) { pass.run(edit buffer, keep, tile_size) }
+  for pass in passes_between(from, to, true) { pass.run(edit buffer, keep, tile_size, none) }
 }
 
 // The buffer has no room to spare, so a write past its end would panic.
@@ -76,6 +76,18 @@ test "tracks that are larger than the interleaved recording" {
   frames = each(0, 5, 19, 52, 310, 311, 313)
   expect_separated(narrow, wide, 12, [9, 0, 10, 4, 3, 1, 2, 8, 6, 11, 7], frames, 3)
   expect_interleaved(wide, narrow, 13, [9, 0, 10, 4, 3, 1, 2, 8, 6, 11, 7, 12], frames, 3)
+}
+
+test "tiles that are shortened to fit an allowance give the same audio" {
+  (before, after) = each((Layout.interleaved, Layout.planar), (Layout.planar, Layout.interleaved))
+  from = Recording { layout: before, sample: :int16, channels: 5, frames: 1003 }
+  to = Recording { layout: after, sample: :int32, channels: 4, frames: 1003 }
+  keep: List<Size> = [4, 0, 2, 1]
+  original = plain.noise(to.size())
+  var buffer = copy original
+  allowance = each(0, 1000, 4000, 12_000)
+  for pass in passes_between(from, to, true) { pass.run(edit buffer, keep, 1 << 40, allowance) }
+  expect buffer == plain.converted(original, from, to, keep)
 }
 
 // A strip of 100 channels has 48 frames here, so these tiles end in strips of different lengths.

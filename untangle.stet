@@ -178,8 +178,9 @@ fn inverse(order: [Size]) -> List<Size> {
 // Converts the recording at the start of buffer, and leaves the result there. If that's smaller,
 // the rest of the old recording's bytes are left with no meaning.
 //
-// Leave out tile_size unless you've measured. A smaller tile is slower, and a tile of only a few
-// frames takes more memory too, since there's a bit or two for each block.
+// Leave out tile_size unless you've measured. It's an upper limit, so the job uses a smaller tile
+// if a large one would take too much memory. A tile that's smaller than the default is slower, and
+// one of only a few frames takes more memory too, since there's a bit or two for each block.
 pub fn Job.run(self, edit buffer: [u8], tile_size: TileSize? = none) fails BufferTooSmall {
   claim fails == (buffer.size < max(@from.size(), @to.size()))
   claim if fails { buffer == old buffer }
@@ -190,7 +191,8 @@ pub fn Job.run(self, edit buffer: [u8], tile_size: TileSize? = none) fails Buffe
   claim terminates
 
   // The recording is never copied, however large a tile is asked for.
-  spec is_small_tile = tile_size is some(size) and size < @suitable_tile_size()
+  spec default_size = max(default_tile_size, 64 * min(@from.channels, @from.frames))
+  spec is_small_tile = tile_size is some(size) and size < default_size
   spec little = (22 << 20) + @buffer_size() / 20
   claim before tiles.separate_grid(_, grid) { is_small_tile or set_aside_size(grid) <= little }
   claim before tiles.interleave_grid(_, grid) { is_small_tile or set_aside_size(grid) <= little }
@@ -216,7 +218,14 @@ pub fn Job.run(self, edit buffer: [u8], tile_size: TileSize? = none) fails Buffe
   if needed == 0 { return }
 
   tile = tile_size else @suitable_tile_size()
-  passes.run_all(edit buffer[..needed], @passes, @keep, tile, proof_only((@from, @to)))
+  passes.run_all(
+    edit buffer[..needed],
+    @passes,
+    @keep,
+    tile,
+    @allowance(tile),
+    proof_only((@from, @to)),
+  )
   proof converted_in_front(old buffer, @from, buffer, @to, @keep, needed)
 }
 
@@ -226,4 +235,12 @@ fn Job.suitable_tile_size(self) -> TileSize {
   claim result <= max(default_tile_size, @from.size() / 256)
 
   max(default_tile_size, min(@from.channels, @from.frames) * line_size)
+}
+
+// The most audio that a job may set aside. README.md promises 32 MiB and a sixteenth of the buffer
+// in all, and the rest of that is for lists of channels, bits for blocks, and the huge pages that
+// long lists are rounded up to. A tile that's smaller than the default is left as it is.
+fn Job.allowance(self, tile_size: TileSize) -> Size? {
+  if tile_size < @suitable_tile_size() { return none }
+  (22 << 20) + @buffer_size() / 20
 }

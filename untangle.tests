@@ -101,6 +101,16 @@ test "tiles of the smallest and largest sizes" {
   expect_converted(from, each(Layout.all), [2, 0, 1], :int24, each(1, 1 << 56))
 }
 
+// The grid that separates every channel, as run would choose it.
+fn Job.grid(self, tile_size: TileSize) -> Grid {
+  links = List.filled_by(@from.channels, channel => Link { channel, track: channel })
+  tiles.affordable_grid(@from, @to, links, tile_size, @allowance(tile_size))
+}
+
+fn separating(sample: Sample, channels: Size, frames: Size, new_sample: Sample? = none) -> Job {
+  plan(Recording { layout: :interleaved, sample, channels, frames }, :planar, sample: new_sample)
+}
+
 // Each block that's moved costs a cache miss and a bit of memory, however small it is.
 test "by default, a recording of any shape moves in blocks of at least half a cache line" (
   seed: u32,
@@ -109,9 +119,38 @@ test "by default, a recording of any shape moves in blocks of at least half a ca
   var rng = random.new(seed)
   channels = 1 + rng.below(1 << rng.below(18))
   frames = channels + rng.below(1 << rng.below(32))
-  job = plan(Recording { layout: :interleaved, sample, channels, frames }, :planar)
-  links = List.filled_by(channels, channel => Link { channel, track: channel })
-  expect Grid(job.from, job.to, links, job.suitable_tile_size()).tile_frames * sample.width >= 32
+  job = separating(sample, channels, frames)
+  expect job.grid(job.suitable_tile_size()).tile_frames * sample.width >= 32
+}
+
+// This reaches recordings that are too large for test/tile_memory.py to measure.
+test "the limit on memory has room for a job's lists and bits, beside its audio" (seed: u32) {
+  var rng = random.new(seed)
+  pairs = plain.sample_pairs()
+  (sample, new_sample) = pairs[rng.below(pairs.size)]
+  channels = 12 * (1 + rng.below(1 << rng.below(13)))  // Any two widths line up in these frames.
+  frames = (if channels > 8192 { channels } else { 1 }) + rng.below(1 << rng.below(28))
+  job = separating(sample, channels, frames, new_sample)
+  chosen = job.grid(job.suitable_tile_size() << rng.below(12))
+  blocks = job.buffer_size() / (chosen.tile_frames * new_sample.width)
+  expect set_aside_size(chosen) + 400 * channels + 2 * blocks / 8
+    <= (26 << 20) + job.buffer_size() / 16  // This leaves 6 MiB for the runtime.
+}
+
+test "a large tile is used in full where it fits" {
+  expect separating(:int16, 8192, 65_539).grid(4 << 20).tile_size() == 4 << 20
+}
+
+test "a tile that's too large still comes out longer than the default" {
+  job = separating(:int16, 8192, each(16_385, 21_556, 65_537))
+  expect job.grid(each(16 << 20, 1 << 40)).tile_size() > 2 * default_tile_size
+}
+
+// Tiles of 7 frames divide this recording so badly that they set aside most of it.
+test "a tile that's smaller than the default isn't shortened" {
+  job = separating(:float64, 8184, 770)
+  expect job.grid(default_tile_size - 1).tile_frames == 7
+  expect job.grid(default_tile_size).tile_frames < 7
 }
 
 test "a job that makes no sense is refused" {
