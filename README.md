@@ -54,9 +54,10 @@ On four cores, changing the layout of five minutes of 64-channel, 24-bit, 96 kHz
 
 More channels make the blocks smaller, because a tile is never larger than `run`'s `tile_size`, or
 than one frame if that's more. With 1,021 channels, 18 GiB took 6.5 seconds. The default is 512 KiB, or
-64 bytes for each channel if that's more. For thousands of channels, a few megabytes is faster. A
-recording with over 8,192 channels and fewer frames is transposed with its frames as the channels, and
-is then picked from and resized in passes of their own.
+64 bytes for each channel if that's more. For thousands of channels, a few megabytes is faster. It's
+only an upper limit, and a job uses a smaller tile if yours would take too much memory. A recording
+with over 8,192 channels and fewer frames is transposed with its frames as the channels, and is then
+picked from and resized in passes of their own.
 
 To time your own machine, on a range of jobs in 2,048 MiB, or on a day's work in 6.9 GB:
 
@@ -64,10 +65,16 @@ To time your own machine, on a range of jobs in 2,048 MiB, or on a day's work in
     stet build bench/session.stet -o tmp/session && tmp/session
 
 ## Memory
-Beside the buffer, a job usually takes 10 to 20 tiles, which came to 3 MiB for the five minutes. For
-any job, `run` takes at most:
+**On four cores, with the default tile or any larger one, a job of any shape takes at most 32 MiB, plus a
+sixteenth of `buffer_size()`, plus 64 bytes for each channel that you list in `keep`, beside the
+buffer.** That total is tested. Only its largest part is proved, which is that a change of layout sets
+aside at most 22 MiB of audio, plus a twentieth of `buffer_size()`.
+
+A job usually takes 10 to 20 tiles, which came to 3 MiB for the five minutes. With any tile size, `run`
+also takes at most:
 - 220 tiles of audio. Count a tile as `tile_size`, or as one frame if that's more, and double it if the
-  job changes the width. So a recording that's smaller than about 20 tiles may be set aside whole.
+  job changes the width. So a recording that's smaller than about 20 tiles may be set aside whole. With
+  the default tile or a larger one, that's only if it fits in the 22 MiB and a twentieth.
 - Or, while it picks or resizes in a pass of its own, three batches for each of the machine's cores. A
   batch is a tile, but at most 512 KiB.
 - About 400 bytes of lists for each channel.
@@ -102,6 +109,8 @@ model.stet defines what the claims say of a recording's bytes, and proofs/ has t
   a NaN, and nothing else becomes one.
 - A change of layout holds at most 192 tiles of blocks and 20 of ragged ends outside the buffer, and
   the frames that it works on never have more than 8,192 channels unless there are as many frames.
+- Unless `tile_size` is smaller than the default, those blocks and ends, and the scratch areas, come to at
+  most 22 MiB plus a twentieth of `buffer_size()`.
 
 No proof covers running out of memory. `run` allocates as it goes, and the program stops with its buffer
 half converted if that fails, so keep the recording's file until the result is saved.
@@ -112,11 +121,14 @@ deps` proves them all. Each takes two or three minutes the first time. A build d
 ## What's only tested
 - **The sign of a zero, and a NaN's sign and payload, at another width.** These are compared with a plain
   version (fuzz/plain.stet).
-- **A job's whole memory.** The limits above add up what the code allocates, and only the held blocks
-  and ragged ends are proved. test/memory.py measures jobs of about 250 MB in every shape from one
-  channel to one frame, some of them with a huge `tile_size`. On four cores it allows 32 MiB, plus the 64
-  bytes for each listed channel. test/large.sh allows 24 MiB for sixteen jobs on 1 GiB.
-- **Speed.** slow/square.py, which the gate doesn't run, compares a square recording with a longer one.
+- **A job's whole memory.** The limits above add up what the code allocates, and only the held blocks,
+  ragged ends and scratch areas are proved. test/tile_memory.py holds over 100 jobs, of many shapes and
+  tile sizes, to the 32 MiB and a sixteenth. test/memory.py measures jobs of about 250 MB in every
+  shape from one channel to one frame, some of them with a huge `tile_size`. On four cores it allows
+  32 MiB, plus the 64 bytes for each listed channel. test/large.sh allows 24 MiB for sixteen jobs on
+  1 GiB.
+- **Speed.** slow/square.py, which the gate doesn't run, compares a square recording with a longer one,
+  and slow/large_tile.py compares large tiles with the default.
 - **The `action` that each of `job.steps` names,** and which reason a refusal gives.
 - **The compiled code.** test/fuzz.sh compares 10,000 random jobs with the plain version on four cores,
   half of them without AVX-512. They have odd shapes and tile sizes, and samples that need rounding or
