@@ -425,6 +425,8 @@ proof fn shortest_tiles_take_little(grid: Grid) {
   prove grid.ragged_frames() * frame_size <= max_ragged_tiles * frame_size
   if grid.part_rounds > 0 {
     grid.holds_little()
+
+    // Widening at most doubles a sample.
     prove grid.wide_tile_size() <= 2 * frame_size
     prove parts * grid.held_size() <= 2 * max_held_tiles * frame_size
     prove strip_length(grid) == 1
