@@ -3,7 +3,7 @@
 part proofs/model
 
 import ./recordings { Recording }
-import ./samples { narrow_float, resize_int, widen_float }
+import ./samples { Sample, narrow_float, resize_int, widen_float }
 
 // The bits of the little-endian sample that's at an offset.
 pub spec fn bits_at(bytes: [u8], at: Int, width: Int) -> Int {
@@ -23,48 +23,49 @@ spec fn byte_at(bytes: [u8], at: Int) -> Int {
   if 0 <= at < bytes.size { bytes[at] } else { 0 }
 }
 
-// A sample's bits at another width. Only floats have a width of 8.
-pub spec fn resized(bits: Int, from: Int, to: Int) -> Int {
+// A sample's bits as another kind.
+pub spec fn resized(bits: Int, from: Sample, to: Sample) -> Int {
   opaque
 
   claim if from == to { result == bits }
-  claim if is_width(to) and fits(bits, from) { fits(result, to) }
+  claim if fits(bits, from.width) { fits(result, to.width) }
 
-  if from == to { return bits }
-  if from == 4 and to == 8 and 0 <= bits < 1 << 32 { return widen_float(u32(bits)) }
-  if from == 8 and to == 4 and 0 <= bits < 1 << 64 { return narrow_float(u64(bits)) }
-  if 2 <= from <= 4 and 2 <= to <= 4 and 0 <= bits < 1 << 32 {
-    resize_int(u32(bits), from, to)
-  } else {
-    0
+  if from == to or not fits(bits, from.width) { return bits }
+
+  match (from, to) {
+    (:float32, :float64) => widen_float(u32(bits))
+    (:float64, :float32) => narrow_float(u64(bits))
+    _ if from.is_float or to.is_float => 0
+    else => resize_int(u32(bits), from.width, to.width)
   }
 }
 
 // The first count samples of target are those of source, resized.
-pub spec fn is_resized(source: [u8], from: Int, target: [u8], to: Int, count: Int) -> Bool {
+pub spec fn is_resized(source: [u8], from: Sample, target: [u8], to: Sample, count: Int) -> Bool {
   every i in 0..count {
-    bits_at(target, i * to, to) == resized(bits_at(source, i * from, from), from, to)
+    bits_at(target, i * to.width, to.width)
+      == resized(bits_at(source, i * from.width, from.width), from, to)
   }
 }
 
-// The bytes of a run of samples at another width.
-pub spec fn all_resized(source: [u8], from: Int, to: Int) -> [u8] {
+// The bytes of a run of samples as another kind.
+pub spec fn all_resized(source: [u8], from: Sample, to: Sample) -> [u8] {
   opaque
 
-  require is_width(from), is_width(to)
-  claim result.size == source.size / from * to
-  claim is_resized(source, from, result, to, source.size / from)
-  claim if from == to and source.size % from == 0 { result == source } by {
-    same_samples_are_same_bytes(result, source, to, source.size / from)
+  claim result.size == source.size / from.width * to.width
+  claim is_resized(source, from, result, to, source.size / from.width)
+  claim if from == to and source.size % from.width == 0 { result == source } by {
+    same_samples_are_same_bytes(result, source, to.width, source.size / from.width)
   }
 
+  width = from.width
   packed(
-    range_list(0, source.size / from).map(i => resized(bits_at(source, i * from, from), from, to)),
-    to,
+    range_list(0, source.size / width)
+      .map(i => resized(bits_at(source, i * width, width), from, to)),
+    to.width,
   )
 }
 
-// Samples that keep their width may be handled as bytes, which have a width of 1.
 pub spec fn is_width(width: Int) -> Bool { 1 <= width <= 4 or width == 8 }
 
 // The sample in a row and a column of a matrix.
@@ -112,11 +113,8 @@ pub spec fn is_converted(
 ) -> Bool {
   every frame in 0..to.frames {
     every channel in 0..to.channels {
-      sample_at(after, to, frame, channel) == resized(
-        sample_at(before, from, frame, source_of(keep, channel)),
-        from.sample.width,
-        to.sample.width,
-      )
+      sample_at(after, to, frame, channel)
+        == resized(sample_at(before, from, frame, source_of(keep, channel)), from.sample, to.sample)
     }
   }
 }

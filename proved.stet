@@ -38,8 +38,8 @@ pub fn there_and_back(
       prove 0 <= back.source_of(channel) < job.to.channels
       comes_back(
         model.sample_at(old buffer, job.from, frame, channel),
-        job.from.sample.width,
-        job.to.sample.width,
+        job.from.sample,
+        job.to.sample,
       )
     }
 

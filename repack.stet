@@ -181,8 +181,7 @@ fn Change.convert(self, source: [u8], edit target: [u8], frames: Size) {
   transpose(source, edit rows, frames, @channels, @from.width)
   for i, channel in keep {
     invariant kept.size == target.size and every done in 0..i {
-      kept.chunk(done, to_row)
-        == all_resized(rows.chunk(keep[done], from_row), @from.width, @to.width)
+      kept.chunk(done, to_row) == all_resized(rows.chunk(keep[done], from_row), @from, @to)
     }
 
     samples.resize(rows.chunk(channel, from_row), @from, edit kept.chunk(i, to_row), @to)

@@ -1,4 +1,4 @@
-// The kinds of sample, and copying a run of them to another width.
+// The kinds of sample, and copying a run of them to another kind.
 
 part proofs/samples
 
@@ -30,12 +30,12 @@ inline fn Spot.start(self, is_in_rows: Bool, size: Size) -> Int {
   if is_in_rows { @channel * size } else { @offset }
 }
 
-// Fills target with the samples in source, at another width or the same one.
+// Fills target with the samples in source, as another kind or the same one.
 pub fn resize(source: [u8], from: Sample, edit target: [u8], to: Sample) {
   require source.size * to.width == target.size * from.width
   proved require from.is_float == to.is_float, source.size % from.width == 0
   claim never panics
-  claim target == all_resized(source, from.width, to.width)
+  claim target == all_resized(source, from, to)
 
   whole = [Spot { channel: 0, offset: 0 }]
   length = source.size / from.width
@@ -43,7 +43,7 @@ pub fn resize(source: [u8], from: Sample, edit target: [u8], to: Sample) {
 }
 
 // Does that for several runs of one length, and meanwhile fetches the upcoming bytes. Each arm
-// passes its widths as literals, so that it gets vector code of its own.
+// passes its kinds as literals, so that it gets vector code of its own.
 pub simd fn resize_runs(
   source: [u8],
   from: Sample,
@@ -58,128 +58,160 @@ pub simd fn resize_runs(
   proved require length <= 1 << 48
   proved require have_room(source, length * from.width, target, length * to.width, spots, way)
   claim never panics
-  claim have_resized(source, from.width, old target, target, to.width, length, spots, way)
+  claim have_resized(source, from, old target, target, to, length, spots, way)
 
-  match (from.width, to.width) {
-    _ if from == to => {
-      each_run(source, 1, edit target, 1, length * from.width, spots, way, upcoming)
-    }
-    (2, 3) => each_run(source, 2, edit target, 3, length, spots, way, upcoming)
-    (2, 4) => each_run(source, 2, edit target, 4, length, spots, way, upcoming)
-    (3, 2) => each_run(source, 3, edit target, 2, length, spots, way, upcoming)
-    (3, 4) => each_run(source, 3, edit target, 4, length, spots, way, upcoming)
-    (4, 2) => each_run(source, 4, edit target, 2, length, spots, way, upcoming)
-    (4, 3) => each_run(source, 4, edit target, 3, length, spots, way, upcoming)
-    (4, 8) => each_run(source, 4, edit target, 8, length, spots, way, upcoming)
-    (8, 4) => each_run(source, 8, edit target, 4, length, spots, way, upcoming)
-    else => panic("no two samples of one kind have these widths")
+  match (from, to) {
+    _ if from == to => each_run(source, from, edit target, from, length, spots, way, upcoming)
+    (:int16, :int24) => each_run(source, :int16, edit target, :int24, length, spots, way, upcoming)
+    (:int16, :int32) => each_run(source, :int16, edit target, :int32, length, spots, way, upcoming)
+    (:int24, :int16) => each_run(source, :int24, edit target, :int16, length, spots, way, upcoming)
+    (:int24, :int32) => each_run(source, :int24, edit target, :int32, length, spots, way, upcoming)
+    (:int32, :int16) => each_run(source, :int32, edit target, :int16, length, spots, way, upcoming)
+    (:int32, :int24) => each_run(source, :int32, edit target, :int24, length, spots, way, upcoming)
+    (:float32, :float64) =>
+      each_run(source, :float32, edit target, :float64, length, spots, way, upcoming)
+    (:float64, :float32) =>
+      each_run(source, :float64, edit target, :float32, length, spots, way, upcoming)
+    else => panic("integers and floats aren't mixed")
   }
 }
 
-// Samples that keep their width are copied as bytes, which have a width of 1.
-type ItemWidth = Int where 1 <= it <= 8
-
 inline fn each_run(
   source: [u8],
-  from: ItemWidth,
+  from: Sample,
   edit target: [u8],
-  to: ItemWidth,
+  to: Sample,
   length: Size,
   spots: [Spot],
   way: Way,
   upcoming: Upcoming,
 ) {
-  proved require can_resize(from, to)
-  proved require have_room(source, length * from, target, length * to, spots, way)
+  proved require from.is_float == to.is_float, length <= 1 << 48
+  proved require have_room(source, length * from.width, target, length * to.width, spots, way)
   claim never panics
   claim have_resized(source, from, old target, target, to, length, spots, way)
 
-  var pacer = upcoming.pacer(Int(spots.size) *% length.ceil_div(group_length(from)))
+  (from_size, to_size) = (length * from.width, length * to.width)
+  steps = if from == to { from_size.ceil_div(line_size) } else { length.ceil_div(group_size) }
+  var pacer = upcoming.pacer(Int(spots.size) *% steps)
   for number, spot in spots {
     invariant have_resized(source, from, old target, target, to, length, spots[..number], way)
 
-    input = source[spot.start(way == :from_rows, length * from)..][..length * from]
-    edit output = target[spot.start(way == :to_rows, length * to)..][..length * to]
-    resize_run(input, from, edit output, to, length, edit pacer)
+    input = source[spot.start(way == :from_rows, from_size)..][..from_size]
+    edit output = target[spot.start(way == :to_rows, to_size)..][..to_size]
+    if from == to {
+      copy_run(input, edit output, edit pacer)
+    } else {
+      resize_run(input, from, edit output, to, length, edit pacer)
+    }
   }
 
   pacer.finish()
 }
 
-inline fn group_length(width: ItemWidth) -> Size {
-  if width == 1 { line_size } else { group_size }
+// Samples that keep their kind are copied a cache line at a time.
+inline fn copy_run(input: [u8], edit output: [u8], edit pacer: Pacer) {
+  proved require output.size == input.size
+  claim never panics
+  claim output == input
+
+  if input.size < line_size {
+    pacer.step()
+    output.copy_from(input)
+  } else {
+    for i in 0..input.size.ceil_div(line_size) - 1 {
+      invariant output[..i * line_size] == input[..i * line_size]
+
+      pacer.step()
+      copy_line(input.chunk(i, line_size), edit output.chunk(i, line_size))
+    }
+
+    // The last line may overlap the one before it.
+    pacer.step()
+    copy_line(input[input.size - line_size..], edit output[input.size - line_size..])
+  }
+}
+
+inline fn copy_line(source: [u8], edit target: [u8]) {
+  proved require source.size == line_size, target.size == line_size
+  claim never panics
+  claim target == source
+
+  var line = [u8(0); line_size]
+  for k in 0..line_size { line[k] = source[k] }
+  for k in 0..line_size { target[k] = line[k] }
 }
 
 inline fn resize_run(
   input: [u8],
-  from: ItemWidth,
+  from: Sample,
   edit output: [u8],
-  to: ItemWidth,
+  to: Sample,
   length: Size,
   edit pacer: Pacer,
 ) {
-  proved require can_resize(from, to), input.size == length * from, output.size == length * to
+  proved require can_resize(from, to),
+    input.size == length * from.width,
+    output.size == length * to.width
   claim never panics
   claim output == all_resized(input, from, to)
 
-  group = group_length(from)
-  if length < group {
+  if length < group_size {
     pacer.step()
     resize_each(input, from, edit output, to)
   } else {
-    for i in 0..length.ceil_div(group) - 1 {
+    (from_size, to_size) = (group_size * from.width, group_size * to.width)
+    for i in 0..length.ceil_div(group_size) - 1 {
       pacer.step()
       spec before = output
-      resize_group(input.chunk(i, group * from), from, edit output.chunk(i, group * to), to)
-      proof resized_so_far(input, from, before, output, to, i * group, group)
+      resize_group(input.chunk(i, from_size), from, edit output.chunk(i, to_size), to)
+      proof resized_so_far(input, from, before, output, to, i * group_size, group_size)
     }
 
     // The last group may overlap the one before it, and write some samples a second time.
+    last = length - group_size
     pacer.step()
     spec before = output
-    resize_group(input[(length - group) * from..], from, edit output[(length - group) * to..], to)
-    proof resized_so_far(input, from, before, output, to, length - group, group)
+    resize_group(input[last * from.width..], from, edit output[last * to.width..], to)
+    proof resized_so_far(input, from, before, output, to, last, group_size)
   }
 
-  proof same_samples_are_same_bytes(output, all_resized(input, from, to), to, length)
+  proof same_samples_are_same_bytes(output, all_resized(input, from, to), to.width, length)
 }
 
-inline fn resize_group(source: [u8], from: ItemWidth, edit target: [u8], to: ItemWidth) {
-  spec count = if from == 1 { line_size } else { group_size }
-  proved require can_resize(from, to), source.size == count * from, target.size == count * to
+inline fn resize_group(source: [u8], from: Sample, edit target: [u8], to: Sample) {
+  proved require can_resize(from, to)
+  proved require source.size == group_size * from.width, target.size == group_size * to.width
   claim never panics
-  claim is_resized(source, from, target, to, count)
+  claim is_resized(source, from, target, to, group_size)
 
-  if from == 1 {
-    var line = [u8(0); line_size]
-    for k in 0..line_size { line[k] = source[k] }
-    for k in 0..line_size { target[k] = line[k] }
-  } else if from == 8 or to == 8 {
+  if from.is_float and to.is_float {
     resize_each(source, from, edit target, to)
   } else {
-    var group = load_group(source, from)
-    for k in 0..group_size { group[k] = resize_int(group[k], from, to) }
-    store_group(edit target, to, group)
+    var group = load_group(source, from.width)
+    for k in 0..group_size { group[k] = resize_int(group[k], from.width, to.width) }
+    store_group(edit target, to.width, group)
   }
 }
 
-inline fn resize_each(source: [u8], from: ItemWidth, edit target: [u8], to: ItemWidth) {
-  spec count = source.size / from
-  proved require can_resize(from, to), source.size == count * from, target.size == count * to
+inline fn resize_each(source: [u8], from: Sample, edit target: [u8], to: Sample) {
+  spec count = source.size / from.width
+  proved require can_resize(from, to),
+    source.size == count * from.width,
+    target.size == count * to.width
   claim never panics
   claim is_resized(source, from, target, to, count)
 
-  if from == 1 { return target.copy_from(source) }
-
-  for i in 0..source.size / from {
+  for i in 0..source.size / from.width {
     invariant is_resized(source, from, target, to, i)
 
-    if to == 8 {
+    if to == :float64 {
       target.store_le64(i * 8, widen_float(source.load_le32(i * 4)))
-    } else if from == 8 {
+    } else if from == :float64 {
       target.store_le32(i * 4, narrow_float(source.load_le64(i * 8)))
     } else {
-      store(edit target, i * to, to, resize_int(load(source, i * from, from), from, to))
+      bits = load(source, i * from.width, from.width)
+      store(edit target, i * to.width, to.width, resize_int(bits, from.width, to.width))
     }
   }
 }

@@ -203,8 +203,8 @@ pub fn Job.run(self, edit buffer: [u8], tile_size: TileSize? = none) fails Buffe
       every channel in 0..@to.channels {
         sample_at(buffer, @to, frame, channel) == resized(
           sample_at(old buffer, @from, frame, @source_of(channel)),
-          @from.sample.width,
-          @to.sample.width,
+          @from.sample,
+          @to.sample,
         )
       }
     }

@@ -42,7 +42,7 @@ pub spec fn Audio.agrees(self) -> Bool {
 }
 
 pub spec fn Audio.agrees_at(self, channel: Int, frame: Int) -> Bool {
-  (interleaved, planar) = (@grid.interleaved.sample.width, @grid.planar.sample.width)
+  (interleaved, planar) = (@grid.interleaved.sample, @grid.planar.sample)
   (in_frames, in_tracks) =
     (@in_frames(@frames, channel, frame), @in_tracks(@tracks, channel, frame))
   match @direction {

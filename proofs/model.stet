@@ -111,24 +111,26 @@ pub proof fn cell_is_inside(rows: Int, columns: Int, width: Int, row: Int, colum
 // Picks out one sample of a run that has been resized.
 pub proof fn sample_is_resized(
   source: [u8],
-  from: Int,
+  from: Sample,
   from_start: Int,
   target: [u8],
-  to: Int,
+  to: Sample,
   to_start: Int,
   length: Int,
   i: Int,
 ) {
-  require is_width(from), is_width(to), 0 <= i < length
-  require 0 <= from_start <= source.size - length * from, 0 <= to_start <= target.size - length * to
-  require target[to_start..][..length * to]
-    == all_resized(source[from_start..][..length * from], from, to)
-  claim bits_at(target, to_start + i * to, to)
-    == resized(bits_at(source, from_start + i * from, from), from, to)
+  spec (from_size, to_size) = (length * from.width, length * to.width)
 
-  cell_is_inside(1, length, from, 0, i)
-  cell_is_inside(1, length, to, 0, i)
-  bits_in_range(target, to_start, length * to, i * to, to)
+  require 0 <= i < length
+  require 0 <= from_start <= source.size - from_size, 0 <= to_start <= target.size - to_size
+  require target[to_start..][..to_size] == all_resized(source[from_start..][..from_size], from, to)
+
+  claim bits_at(target, to_start + i * to.width, to.width)
+    == resized(bits_at(source, from_start + i * from.width, from.width), from, to)
+
+  cell_is_inside(1, length, from.width, 0, i)
+  cell_is_inside(1, length, to.width, 0, i)
+  bits_in_range(target, to_start, to_size, i * to.width, to.width)
 }
 
 pub proof fn moved_bytes_are_same_bits(a: [u8], a_at: Int, b: [u8], b_at: Int, width: Int) {
@@ -175,11 +177,7 @@ spec fn samples_of(before: [u8], from: Recording, to: Recording, keep: [Size]?) 
       (i / to.channels, i % to.channels)
     }
 
-    resized(
-      sample_at(before, from, frame, source_of(keep, channel)),
-      from.sample.width,
-      to.sample.width,
-    )
+    resized(sample_at(before, from, frame, source_of(keep, channel)), from.sample, to.sample)
   })
 }
 
@@ -187,11 +185,8 @@ proof fn samples_are_in_order(before: [u8], from: Recording, to: Recording, keep
   spec after = packed(samples_of(before, from, to, keep), to.sample.width)
   claim every frame in 0..to.frames {
     every channel in 0..to.channels {
-      sample_at(after, to, frame, channel) == resized(
-        sample_at(before, from, frame, source_of(keep, channel)),
-        from.sample.width,
-        to.sample.width,
-      )
+      sample_at(after, to, frame, channel)
+        == resized(sample_at(before, from, frame, source_of(keep, channel)), from.sample, to.sample)
     }
   } by {
     cell_is_inside(to.channels, to.frames, 1, channel, frame)
@@ -259,13 +254,12 @@ pub proof fn conversions_join(
 }
 
 // Narrowing undoes widening.
-pub proof fn comes_back(bits: Int, narrow: Int, wide: Int) {
-  require 2 <= narrow <= wide, is_width(wide), fits(bits, narrow), wide <= 4 or narrow >= 4
-  require if narrow == 4 and wide == 8 {
+pub proof fn comes_back(bits: Int, narrow: Sample, wide: Sample) {
+  require narrow.is_float == wide.is_float, narrow.width <= wide.width, fits(bits, narrow.width)
+  require if narrow == :float32 and wide == :float64 {
     every float: u32 { narrow_float(widen_float(float)) == float }
   }
 
-  require is_width(narrow)
   claim resized(resized(bits, narrow, wide), wide, narrow) == bits
 }
 

@@ -12,11 +12,8 @@ spec fn Change.is_right(self, original: [u8], after: [u8], frame: Int) -> Bool {
   opaque
 
   every i in 0..@kept() {
-    cell(after, @kept(), @to.width, frame, i) == resized(
-      cell(original, @channels, @from.width, frame, source_of(@keep, i)),
-      @from.width,
-      @to.width,
-    )
+    cell(after, @kept(), @to.width, frame, i)
+      == resized(cell(original, @channels, @from.width, frame, source_of(@keep, i)), @from, @to)
   }
 }
 
@@ -150,7 +147,7 @@ proof fn batch_is_whole(change: Change, count: Int, start: Int, size: Int) {
 
 proof fn resized_run_is_done(change: Change, source: [u8], target: [u8], count: Int) {
   require change.is_valid(), change.keep is none, source.size == count * change.from.width
-  require target == all_resized(source, change.from.width, change.to.width)
+  require target == all_resized(source, change.from, change.to)
   claim every frame in 0..count { change.is_right(source, target, frame) }
 }
 
@@ -170,15 +167,18 @@ proof fn picked_rows_are_done(
     are_transposed(kept, target, change.kept(), frames, to)
   require every i in 0..change.kept() {
     kept.chunk(i, frames * to)
-      == all_resized(rows.chunk(source_of(change.keep, i), frames * from), from, to)
+      == all_resized(rows.chunk(source_of(change.keep, i), frames * from), change.from, change.to)
   }
 
   claim change.is_done(source, target, 0, frames)
 
   prove every i in 0..change.kept() {
     every frame in 0..frames {
-      cell(kept, frames, to, i, frame)
-        == resized(cell(rows, frames, from, source_of(change.keep, i), frame), from, to)
+      cell(kept, frames, to, i, frame) == resized(
+        cell(rows, frames, from, source_of(change.keep, i), frame),
+        change.from,
+        change.to,
+      )
     }
   } by {
     channel = source_of(change.keep, i)
@@ -186,10 +186,10 @@ proof fn picked_rows_are_done(
     mul_monotonic(i + 1, change.kept(), frames * to)
     sample_is_resized(
       rows,
-      from,
+      change.from,
       channel * (frames * from),
       kept,
-      to,
+      change.to,
       i * (frames * to),
       frames,
       frame,
@@ -212,15 +212,18 @@ proof fn gathered_frame_is_done(change: Change, frame: [u8], kept: [u8], target:
     kept.chunk(i, from) == frame.chunk(source_of(change.keep, i), from)
   }
 
-  require target == all_resized(kept, from, to)
+  require target == all_resized(kept, change.from, change.to)
 
   claim change.is_done(frame, target, 0, 1)
 
   unfold change.is_right(frame, target, 0)
 
   prove every i in 0..change.kept() {
-    cell(target, change.kept(), to, 0, i)
-      == resized(cell(frame, change.channels, from, 0, source_of(change.keep, i)), from, to)
+    cell(target, change.kept(), to, 0, i) == resized(
+      cell(frame, change.channels, from, 0, source_of(change.keep, i)),
+      change.from,
+      change.to,
+    )
   } by {
     channel = source_of(change.keep, i)
     cell_is_inside(1, change.kept(), from, 0, i)
@@ -248,7 +251,7 @@ proof fn samples_are_resized(
   claim every frame in 0..to.frames {
     every channel in 0..to.channels {
       sample_at(after, to, frame, channel)
-        == resized(sample_at(before, from, frame, channel), from.sample.width, to.sample.width)
+        == resized(sample_at(before, from, frame, channel), from.sample, to.sample)
     }
   } by {
     cell_is_inside(to.frames, to.channels, 1, frame, channel)
@@ -259,11 +262,8 @@ proof fn samples_are_resized(
       frame * to.channels + channel
     }
 
-    prove cell(after, 1, to.sample.width, position, 0) == resized(
-      cell(before, 1, from.sample.width, position, 0),
-      from.sample.width,
-      to.sample.width,
-    )
+    prove cell(after, 1, to.sample.width, position, 0)
+      == resized(cell(before, 1, from.sample.width, position, 0), from.sample, to.sample)
   }
 }
 

@@ -101,7 +101,7 @@ proof fn Run.home_has_sample(self, rows: [u8], channel: Int, i: Int) {
 }
 
 pub proof fn Run.row_becomes_track(self, rows: [u8], channel: Int) {
-  spec (from, to) = (@audio.grid.interleaved.sample.width, @audio.grid.planar.sample.width)
+  spec (from, to) = (@audio.grid.interleaved.sample, @audio.grid.planar.sample)
   spec start = channel * @row_size()
 
   require @is_valid(), @audio.direction == :separating, @audio.grid.is_kept(channel)
@@ -111,16 +111,18 @@ pub proof fn Run.row_becomes_track(self, rows: [u8], channel: Int) {
   claim block.size == @home_size() and holds(block, 0, @audio.tracks, @home(channel), @home_size())
 
   goal = @audio.tracks[@home(channel)..][..@home_size()]
-  prove every i in 0..@count { bits_at(block, i * to, to) == bits_at(goal, i * to, to) } by {
+  prove every i in 0..@count {
+    bits_at(block, i * to.width, to.width) == bits_at(goal, i * to.width, to.width)
+  } by {
     @home_has_sample(rows, channel, i)
-    bits_in_range(@audio.tracks, @home(channel), @home_size(), i * to, to)
+    bits_in_range(@audio.tracks, @home(channel), @home_size(), i * to.width, to.width)
   }
 
-  same_samples_are_same_bytes(block, goal, to, @count)
+  same_samples_are_same_bytes(block, goal, to.width, @count)
 }
 
 pub proof fn Run.track_becomes_row(self, block: [u8], rows: [u8], channel: Int) {
-  spec (to, from) = (@audio.grid.interleaved.sample.width, @audio.grid.planar.sample.width)
+  spec (to, from) = (@audio.grid.interleaved.sample, @audio.grid.planar.sample)
   spec start = channel * @row_size()
 
   require @is_valid(), @audio.direction == :interleaving, @audio.grid.is_kept(channel)
@@ -131,7 +133,7 @@ pub proof fn Run.track_becomes_row(self, block: [u8], rows: [u8], channel: Int) 
   claim @has_row(rows, channel)
 
   prove every i in 0..@count {
-    cell(rows, @count, to, channel, i) == @audio.in_frames(@audio.frames, channel, @first + i)
+    cell(rows, @count, to.width, channel, i) == @audio.in_frames(@audio.frames, channel, @first + i)
   } by {
     @home_has_sample(rows, channel, i)
     sample_is_resized(@audio.tracks, from, @home(channel), rows, to, start, @count, i)

@@ -8,12 +8,7 @@ pub spec fn low_bytes(bits: u32, width: IntWidth) -> Int {
   }
 }
 
-spec fn can_resize(from: Int, to: Int) -> Bool {
-  (from == 1 and to == 1)
-    or (from == 4 and to == 8)
-    or (from == 8 and to == 4)
-    or (2 <= from <= 4 and 2 <= to <= 4 and from != to)
-}
+spec fn can_resize(from: Sample, to: Sample) -> Bool { from != to and from.is_float == to.is_float }
 
 pub spec fn source_start(spot: Spot, way: Way, size: Int) -> Int {
   if way == :from_rows { spot.channel * size } else { spot.offset }
@@ -44,43 +39,48 @@ pub spec fn have_room(
 // Each run has been written, and nothing else has changed.
 pub spec fn have_resized(
   source: [u8],
-  from: Int,
+  from: Sample,
   before: [u8],
   after: [u8],
-  to: Int,
+  to: Sample,
   length: Int,
   spots: [Spot],
   way: Way,
 ) -> Bool {
-  require is_width(from), is_width(to), length >= 0, after.size == before.size
-  require have_room(source, length * from, before, length * to, spots, way)
+  require length >= 0, after.size == before.size
+  require have_room(source, length * from.width, before, length * to.width, spots, way)
 
   (every spot in spots {
-    after[target_start(spot, way, length * to)..][..length * to]
-      == all_resized(source[source_start(spot, way, length * from)..][..length * from], from, to)
+    after[target_start(spot, way, length * to.width)..][..length * to.width] == all_resized(
+      source[source_start(spot, way, length * from.width)..][..length * from.width],
+      from,
+      to,
+    )
   })
     and every at in 0..after.size {
-      after[at] == before[at]
-        or any spot in spots { 0 <= at - target_start(spot, way, length * to) < length * to }
+      after[at] == before[at] or any spot in spots {
+        0 <= at - target_start(spot, way, length * to.width) < length * to.width
+      }
     }
 }
 
 proof fn resized_so_far(
   source: [u8],
-  from: Int,
+  from: Sample,
   before: [u8],
   after: [u8],
-  to: Int,
+  to: Sample,
   start: Int,
   count: Int,
 ) {
   require can_resize(from, to), 0 <= start, 0 <= count, before.size == after.size
-  require (start + count) * from <= source.size, (start + count) * to <= after.size
-  require is_resized(source, from, before, to, start), after[..start * to] == before[..start * to]
+  require (start + count) * from.width <= source.size, (start + count) * to.width <= after.size
+  require is_resized(source, from, before, to, start),
+    after[..start * to.width] == before[..start * to.width]
   require is_resized(
-    source[start * from..][..count * from],
+    source[start * from.width..][..count * from.width],
     from,
-    after[start * to..][..count * to],
+    after[start * to.width..][..count * to.width],
     to,
     count,
   )

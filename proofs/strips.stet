@@ -246,10 +246,10 @@ proof fn strip_is_parked(
   require have_room(rows, strip.count * from, before[skipped..], size, spots, :from_rows)
   require have_resized(
     rows,
-    from,
+    grid.interleaved.sample,
     before[skipped..],
     after[skipped..],
-    to,
+    grid.planar.sample,
     strip.count,
     spots,
     :from_rows,
@@ -400,7 +400,16 @@ proof fn rows_are_collected(
   } else {
     0 <= skipped <= bytes.size
       and have_room(bytes[skipped..], strip.count * from, before, row_size, spots, :to_rows)
-      and have_resized(bytes[skipped..], from, before, after, to, strip.count, spots, :to_rows)
+      and have_resized(
+        bytes[skipped..],
+        grid.planar.sample,
+        before,
+        after,
+        grid.interleaved.sample,
+        strip.count,
+        spots,
+        :to_rows,
+      )
   }
 
   require before.size == strip.size(grid)

@@ -62,11 +62,8 @@ proof fn audio_is_valid(
     position = if direction == :separating { grid.track_of(channel) } else { Int(channel) }
     prove grid.links[position].channel == channel
       and grid.links[position].track == grid.track_of(channel)
-    prove sample_at(audio.goal(), to, frame, position) == resized(
-      sample_at(audio.source(), from, frame, keep[position]),
-      from.sample.width,
-      to.sample.width,
-    )
+    prove sample_at(audio.goal(), to, frame, position)
+      == resized(sample_at(audio.source(), from, frame, keep[position]), from.sample, to.sample)
   }
 
   audio.sizes_fit()
@@ -90,7 +87,7 @@ proof fn goal_is_reached(
   claim every frame in 0..to.frames {
     every i in 0..to.channels {
       sample_at(after, to, frame, i)
-        == resized(sample_at(before, from, frame, keep[i]), from.sample.width, to.sample.width)
+        == resized(sample_at(before, from, frame, keep[i]), from.sample, to.sample)
     }
   } by {
     (channel, width) = (grid.links[i].channel, to.sample.width)
@@ -109,7 +106,7 @@ proof fn goal_is_reached(
     samples_in_front(before, from, from.size())
     prove audio.source() == before[..from.size()]
     prove sample_at(audio.goal(), to, frame, i)
-      == resized(sample_at(audio.source(), from, frame, keep[i]), from.sample.width, width)
+      == resized(sample_at(audio.source(), from, frame, keep[i]), from.sample, to.sample)
   }
 }
 
