@@ -40,6 +40,17 @@ pub spec fn resized(bits: Int, from: Sample, to: Sample) -> Int {
   }
 }
 
+// Whether a sample is a float that's above 1, below -1 or a NaN.
+pub spec fn is_over(bits: Int, sample: Sample) -> Bool {
+  opaque
+
+  match sample {
+    :float32 => not (-1.0 <= F32.from_bits(u32.wrap(bits)) <= 1.0)
+    :float64 => not (-1.0 <= F64.from_bits(u64.wrap(bits)) <= 1.0)
+    else => false
+  }
+}
+
 // The first count samples of target are those of source, resized.
 pub spec fn is_resized(source: [u8], from: Sample, target: [u8], to: Sample, count: Int) -> Bool {
   every i in 0..count {

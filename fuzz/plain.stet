@@ -70,13 +70,40 @@ pub fn converted(bytes: [u8], from: Recording, to: Recording, keep: [Int]) -> Li
       :planar => (position % from.frames, position / from.frames)
     }
 
-    source = match from.layout {
-      :interleaved => frame * from.channels + keep[kept]
-      :planar => keep[kept] * from.frames + frame
-    }
-
-    result.extend(resized(bytes.chunk(source, from.sample.width), from.sample, to.sample))
+    result.extend(resized(sample_at(bytes, from, frame, keep[kept]), from.sample, to.sample))
   }
 
   result
+}
+
+fn sample_at(bytes: [u8], recording: Recording, frame: Int, channel: Int) -> [u8] {
+  position = match recording.layout {
+    :interleaved => frame * recording.channels + channel
+    :planar => channel * recording.frames + frame
+  }
+
+  bytes.chunk(position, recording.sample.width)
+}
+
+fn float_value(bytes: [u8]) -> F64 {
+  if bytes.size == 4 {
+    F32.from_bits(bytes.load_le32(0))
+  } else {
+    F64.from_bits(bytes.load_le64(0))
+  }
+}
+
+// Returns the frame and channel of each over that a job has.
+pub fn overs(bytes: [u8], from: Recording, to: Sample, keep: [Int]) -> List<(Int, Int)> {
+  var found = List<(Int, Int)>()
+  if to.is_float or not from.sample.is_float { return found }
+
+  for frame in 0..from.frames {
+    for channel in keep {
+      value = float_value(sample_at(bytes, from, frame, channel))
+      if value > 1.0 or value < -1.0 or value.is_nan() { found.push((frame, channel)) }
+    }
+  }
+
+  found
 }

@@ -1,0 +1,225 @@
+// Counts the overs in a recording of floats, and finds the first. It only reads the recording, and
+// keeps nothing for each over or each channel.
+
+part proofs/overs
+
+import parallel
+import ./floats { is_over32, is_over64 }
+import ./model { bits_at, bits_in_range, cell, cell_is_inside, is_over, sample_at, source_of }
+import ./recordings { Recording }
+import ./samples { Sample }
+
+// The frames are shared out among the cores in batches. A shorter batch would read less than a page
+// of each track.
+const max_batches = 64
+const min_batch_frames = 1024
+
+// The samples to look at. keep is none if they're those of every channel.
+pub data Scan { bytes: [u8], recording: Recording, keep: [Size]? }
+
+pub data Position { frame: Size, channel: Size }
+
+pub fn Scan.kept(self) -> Size { @keep?.size else @recording.channels }
+
+// Whether a frame has an over in the i-th of the kept channels.
+pub spec fn Scan.has_over(self, frame: Int, i: Int) -> Bool {
+  is_over(sample_at(@bytes, @recording, frame, source_of(@keep, i)), @recording.sample)
+}
+
+pub spec fn Scan.overs_between(self, start: Int, end: Int) -> Int {
+  range_list(start, end).sum(frame => range_list(0, @kept()).count(i => @has_over(frame, i)))
+}
+
+// There's an over there, and none in an earlier frame, or in a lower channel of that one.
+pub spec fn Scan.is_first(self, frame: Int, channel: Int) -> Bool {
+  0 <= frame < @recording.frames
+    and (any i in 0..@kept() { source_of(@keep, i) == channel and @has_over(frame, i) })
+    and @overs_between(0, frame) == 0
+    and every i in 0..@kept() {
+      if @has_over(frame, i) { channel <= source_of(@keep, i) }
+    }
+}
+
+pub fn Scan.count(self) -> Size {
+  proved require @is_valid()
+  claim never panics
+  claim result == @overs_between(0, @recording.frames)
+
+  @count_between(0, @recording.frames)
+}
+
+// It halves the frames that the first over could be in, so it reads the recording at most once.
+pub fn Scan.first(self) -> Position {
+  proved require @is_valid(), @overs_between(0, @recording.frames) > 0
+  claim never panics
+  claim terminates
+  claim @is_first(result.frame, result.channel)
+
+  var frame: Size = 0, end = @recording.frames
+  while end - frame > 1 {
+    decreases end - frame
+    invariant frame < end <= @recording.frames
+    invariant @overs_between(0, frame) == 0 and @overs_between(0, end) > 0
+
+    middle = (frame + end) / 2
+    proof @counts_add_up(0, frame, middle)
+    if @count_between(frame, middle) > 0 { end = middle } else { frame = middle }
+  }
+
+  proof @counts_add_up(0, frame, end)
+  Position { frame, channel: @lowest_channel(frame) }
+}
+
+fn Scan.lowest_channel(self, frame: Size) -> Size {
+  proved require @is_valid(), frame < @recording.frames, any i in 0..@kept() { @has_over(frame, i) }
+  claim never panics
+  claim any i in 0..@kept() { source_of(@keep, i) == result and @has_over(frame, i) }
+  claim every i in 0..@kept() {
+    if @has_over(frame, i) { result <= source_of(@keep, i) }
+  }
+
+  Recording { layout, sample, channels, frames } = @recording
+  var lowest: Size = channels
+  for i in 0..@kept() {
+    invariant lowest == channels
+      or any done in 0..i { source_of(@keep, done) == lowest and @has_over(frame, done) }
+    invariant every done in 0..i {
+      if @has_over(frame, done) { lowest <= source_of(@keep, done) }
+    }
+
+    channel = @channel(i)
+    proof @sample_is_inside(frame, i)
+    index = if layout == :planar { channel * frames + frame } else { frame * channels + channel }
+    if is_over_at(@bytes, sample, index) { lowest = min(lowest, channel) }
+  }
+
+  lowest
+}
+
+inline fn Scan.channel(self, i: Size) -> Size {
+  if @keep is some(listed) { listed[i] } else { i }
+}
+
+fn Scan.count_between(self, start: Size, end: Size) -> Size {
+  proved require @is_valid(), start <= end <= @recording.frames
+  claim never panics
+  claim result == @overs_between(start, end)
+
+  batch = max((end - start).ceil_div(max_batches), min_batch_frames)
+  counts = parallel.filled_by(max_batches, number => {
+    @count_batch(min(start + number * batch, end), min(start + (number + 1) * batch, end))
+  })
+
+  var total: Size = 0
+  for number, count in counts {
+    invariant total == @overs_between(start, min(start + number * batch, end))
+
+    proof @counts_add_up(
+      start,
+      min(start + number * batch, end),
+      min(start + (number + 1) * batch, end),
+    )
+    proof @count_fits(start, min(start + (number + 1) * batch, end))
+    total += count
+  }
+
+  total
+}
+
+fn Scan.count_batch(self, start: Size, end: Size) -> Size {
+  proved require @is_valid(), start <= end <= @recording.frames
+  claim never panics
+  claim result == @overs_between(start, end)
+
+  if start == end { return 0 }
+  if @recording.layout == :planar { return @count_in_tracks(start, end) }
+  if @keep is some(listed) { return @count_in_frames(listed, start, end) }
+
+  channels = @recording.channels
+  proof @frames_are_a_run(start, end)
+  count_run(@bytes, @recording.sample, start * channels, end * channels)
+}
+
+fn Scan.count_in_tracks(self, start: Size, end: Size) -> Size {
+  proved require @is_valid(), @recording.layout == :planar, start <= end <= @recording.frames
+  claim never panics
+  claim result == @overs_between(start, end)
+
+  var count: Size = 0
+  for i in 0..@kept() {
+    invariant count == @overs_in(start, end, i) and count <= i * @recording.frames
+
+    proof @track_is_a_run(start, end, i)
+    track = @channel(i) * @recording.frames
+    count += count_run(@bytes, @recording.sample, track + start, track + end)
+  }
+
+  count
+}
+
+fn Scan.count_in_frames(self, listed: [Size], start: Size, end: Size) -> Size {
+  proved require @is_valid(), @recording.layout == :interleaved, @keep == listed
+  proved require start <= end <= @recording.frames
+  claim never panics
+  claim result == @overs_between(start, end)
+
+  Recording { sample, channels, .. } = @recording
+  var count: Size = 0
+  for frame in start..end {
+    invariant count == @overs_between(start, frame)
+
+    var in_frame: Size = 0
+    for i, channel in listed {
+      invariant in_frame == range_list(0, i).count(done => @has_over(frame, done))
+
+      proof @sample_is_inside(frame, i)
+      in_frame += Int(is_over_at(@bytes, sample, frame * channels + channel))
+    }
+
+    proof @count_fits(start, frame + 1)
+    count += in_frame
+  }
+
+  count
+}
+
+// Counts among the samples from one index to another.
+simd fn count_run(bytes: [u8], sample: Sample, start: Size, end: Size) -> Size {
+  proved require sample.is_float, start <= end, end * sample.width <= bytes.size
+  claim never panics
+  claim result == overs_in_run(bytes, sample, start, end)
+
+  if sample == :float32 {
+    count_each(bytes, :float32, start, end)
+  } else {
+    count_each(bytes, :float64, start, end)
+  }
+}
+
+inline fn count_each(bytes: [u8], sample: Sample, start: Size, end: Size) -> Size {
+  require sample.is_float, start <= end, end * sample.width <= bytes.size
+  claim never panics
+  claim result == overs_in_run(bytes, sample, start, end)
+
+  var count: Size = 0
+  for index in start..end {
+    invariant count <= index - start
+    invariant count == overs_in_run(bytes, sample, start, index)
+
+    count += Int(is_over_at(bytes, sample, index))
+  }
+
+  count
+}
+
+inline fn is_over_at(bytes: [u8], sample: Sample, index: Size) -> Bool {
+  proved require sample.is_float, (index + 1) * sample.width <= bytes.size
+  claim never panics
+  claim result == has_over_at(bytes, sample, index)
+
+  if sample == :float32 {
+    is_over32(bytes.load_le32(index * 4))
+  } else {
+    is_over64(bytes.load_le64(index * 8))
+  }
+}

@@ -1,0 +1,40 @@
+import random
+import ./fuzz/plain
+import ./recordings { Layout }
+
+// The longest of these have several batches.
+test "the count and the first over agree with the plain version" (
+  seed: u32,
+  layout: Layout,
+  is_wide: Bool,
+) {
+  var rng = random.new(seed)
+  sample = if is_wide { Sample.float64 } else { Sample.float32 }
+  frames = rng.below([4, 50, 2500][rng.below(3)])
+  recording = Recording { layout, sample, channels: 1 + rng.below(5), frames }
+  var keep = List.filled_by(recording.channels, channel => Size(channel))
+  picks = rng.below(3) > 0
+  if picks {
+    rng.shuffle(edit keep)
+    keep.truncate(1 + rng.below(keep.size))
+  }
+
+  // A float whose last byte is 0x40 is at least 2. The buffer's last one is past the recording.
+  var bytes = List.filled(recording.size() + sample.width, u8(0))
+  bytes[bytes.size - 1] = 0x40
+  for _ in 0..rng.below(8) {
+    bytes[(1 + rng.below(bytes.size / sample.width)) * sample.width - 1] = 0x40
+  }
+
+  scan = Scan { bytes, recording, keep: if picks { some(keep[..]) } else { none } }
+  expected = plain.overs(bytes, recording, :int16, keep)
+  expect scan.count() == expected.size
+  if expected.min() is some((frame, channel)) { expect scan.first() == Position { frame, channel } }
+}
+
+test "each frame is in exactly one batch" {
+  frames = each(1023, 1024, 1025, 65_536, 65_537)
+  recording = Recording { layout: each(Layout.all), sample: :float32, channels: 2, frames }
+  nans = List.filled(recording.size(), u8(0xff))
+  expect Scan { bytes: nans, recording, keep: none }.count() == 2 * frames
+}

@@ -1,0 +1,116 @@
+part of overs
+
+pub spec fn Scan.is_valid(self) -> Bool {
+  @recording.sample.is_float
+    and @recording.size() <= @bytes.size
+    and @kept() <= @recording.channels
+    and if @keep is some(listed) {
+      every channel in listed { channel < @recording.channels }
+    }
+}
+
+spec fn has_over_at(bytes: [u8], sample: Sample, index: Int) -> Bool {
+  opaque
+
+  is_over(bits_at(bytes, index * sample.width, sample.width), sample)
+}
+
+spec fn overs_in_run(bytes: [u8], sample: Sample, start: Int, end: Int) -> Int {
+  decreases end - start
+  claim 0 <= result <= max(end - start, 0)
+
+  if end <= start { return 0 }
+  overs_in_run(bytes, sample, start, end - 1) + Int(has_over_at(bytes, sample, end - 1))
+}
+
+// The overs that some frames have in the first few of the kept channels.
+spec fn Scan.overs_in(self, start: Int, end: Int, channels: Int) -> Int {
+  range_list(start, end).sum(frame => range_list(0, channels).count(i => @has_over(frame, i)))
+}
+
+proof fn Scan.sample_is_inside(self, frame: Int, i: Int) {
+  require @is_valid(), 0 <= frame < @recording.frames, 0 <= i < @kept()
+
+  spec (channel, channels, frames) = (source_of(@keep, i), @recording.channels, @recording.frames)
+  spec index = if @recording.layout == :planar {
+    channel * frames + frame
+  } else {
+    frame * channels + channel
+  }
+
+  claim 0 <= index and (index + 1) * @recording.sample.width <= @bytes.size
+  claim @has_over(frame, i) == has_over_at(@bytes, @recording.sample, index)
+
+  cell_is_inside(channels, frames, @recording.sample.width, channel, frame)
+  cell_is_inside(frames, channels, @recording.sample.width, frame, channel)
+}
+
+proof fn Scan.counts_add_up(self, start: Int, middle: Int, end: Int) {
+  require start <= middle <= end
+  decreases end - middle
+  claim @overs_between(start, end) == @overs_between(start, middle) + @overs_between(middle, end)
+
+  if middle < end { @counts_add_up(start, middle, end - 1) }
+}
+
+proof fn Scan.count_fits(self, start: Int, end: Int) {
+  require @is_valid(), 0 <= start <= end <= @recording.frames
+  claim 0 <= @overs_between(start, end) <= @recording.channels * @recording.frames
+
+  sum_bounds(
+    range_list(start, end),
+    frame => range_list(0, @kept()).count(i => @has_over(frame, i)),
+    0,
+    @recording.channels,
+  )
+}
+
+// Counting a track at a time gives what counting a frame at a time does.
+proof fn Scan.track_is_a_run(self, start: Int, end: Int, i: Int) {
+  require @is_valid(), @recording.layout == :planar
+  require 0 <= start <= end <= @recording.frames, 0 <= i < @kept()
+  decreases end - start
+
+  spec track = source_of(@keep, i) * @recording.frames
+  claim 0 <= track and (track + end) * @recording.sample.width <= @bytes.size
+  claim @overs_in(start, end, i + 1)
+    == @overs_in(start, end, i)
+      + overs_in_run(@bytes, @recording.sample, track + start, track + end)
+
+  if start < end {
+    @track_is_a_run(start, end - 1, i)
+    @sample_is_inside(end - 1, i)
+  }
+}
+
+proof fn Scan.frames_are_a_run(self, start: Int, end: Int) {
+  require @is_valid(), @recording.layout == :interleaved, @keep is none
+  require 0 <= start <= end <= @recording.frames
+  decreases end - start
+
+  spec channels = @recording.channels
+  claim @overs_between(start, end)
+    == overs_in_run(@bytes, @recording.sample, start * channels, end * channels)
+
+  if start < end {
+    @frames_are_a_run(start, end - 1)
+    @frame_goes_on_from_run(start * channels, end - 1, channels)
+  }
+}
+
+proof fn Scan.frame_goes_on_from_run(self, first: Int, frame: Int, channels: Int) {
+  spec (sample, at) = (@recording.sample, frame * @recording.channels)
+
+  require @is_valid(), @recording.layout == :interleaved, @keep is none
+  require first <= at, 0 <= frame < @recording.frames, 0 <= channels <= @recording.channels
+  decreases channels
+
+  claim overs_in_run(@bytes, sample, first, at + channels)
+    == overs_in_run(@bytes, sample, first, at)
+      + range_list(0, channels).count(i => @has_over(frame, i))
+
+  if channels > 0 {
+    @frame_goes_on_from_run(first, frame, channels - 1)
+    @sample_is_inside(frame, channels - 1)
+  }
+}
