@@ -2,8 +2,9 @@
 
 part proofs/model
 
+import ./floats { from_float32, from_float64, to_float32, to_float64 }
 import ./recordings { Recording }
-import ./samples { Sample, narrow_float, resize_int, widen_float }
+import ./samples { Sample, low_bytes, narrow_float, resize_int, to_level, widen_float }
 
 // The bits of the little-endian sample that's at an offset.
 pub spec fn bits_at(bytes: [u8], at: Int, width: Int) -> Int {
@@ -35,7 +36,10 @@ pub spec fn resized(bits: Int, from: Sample, to: Sample) -> Int {
   match (from, to) {
     (:float32, :float64) => widen_float(u32(bits))
     (:float64, :float32) => narrow_float(u64(bits))
-    _ if from.is_float or to.is_float => 0
+    (_, :float32) => to_float32(to_level(u32(bits), from.width))
+    (_, :float64) => to_float64(to_level(u32(bits), from.width))
+    (:float32, _) => low_bytes(u32.wrap(from_float32(u32(bits), to.width)), to.width)
+    (:float64, _) => low_bytes(u32.wrap(from_float64(u64(bits), to.width)), to.width)
     else => resize_int(u32(bits), from.width, to.width)
   }
 }

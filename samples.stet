@@ -3,6 +3,7 @@
 part proofs/samples
 
 import ./fetch { Pacer, Upcoming, line_size }
+import ./floats { from_float32, from_float64, to_float32, to_float64 }
 import ./model { all_resized, bits_at, is_resized, is_width, resized, same_samples_are_same_bytes }
 
 // All are little-endian, and the integers are signed. The width is in bytes.
@@ -33,7 +34,7 @@ inline fn Spot.start(self, is_in_rows: Bool, size: Size) -> Int {
 // Fills target with the samples in source, as another kind or the same one.
 pub fn resize(source: [u8], from: Sample, edit target: [u8], to: Sample) {
   require source.size * to.width == target.size * from.width
-  proved require from.is_float == to.is_float, source.size % from.width == 0
+  proved require source.size % from.width == 0
   claim never panics
   claim target == all_resized(source, from, to)
 
@@ -42,8 +43,7 @@ pub fn resize(source: [u8], from: Sample, edit target: [u8], to: Sample) {
   resize_runs(source, from, edit target, to, length, whole, :from_rows, fetch.nothing())
 }
 
-// Does that for several runs of one length, and meanwhile fetches the upcoming bytes. Each arm
-// passes its kinds as literals, so that it gets vector code of its own.
+// Does that for several runs of one length, and meanwhile fetches the upcoming bytes.
 pub simd fn resize_runs(
   source: [u8],
   from: Sample,
@@ -54,25 +54,30 @@ pub simd fn resize_runs(
   way: Way,
   upcoming: Upcoming,
 ) {
-  require from.is_float == to.is_float
   proved require length <= 1 << 48
   proved require have_room(source, length * from.width, target, length * to.width, spots, way)
   claim never panics
   claim have_resized(source, from, old target, target, to, length, spots, way)
 
-  match (from, to) {
-    _ if from == to => each_run(source, from, edit target, from, length, spots, way, upcoming)
-    (:int16, :int24) => each_run(source, :int16, edit target, :int24, length, spots, way, upcoming)
-    (:int16, :int32) => each_run(source, :int16, edit target, :int32, length, spots, way, upcoming)
-    (:int24, :int16) => each_run(source, :int24, edit target, :int16, length, spots, way, upcoming)
-    (:int24, :int32) => each_run(source, :int24, edit target, :int32, length, spots, way, upcoming)
-    (:int32, :int16) => each_run(source, :int32, edit target, :int16, length, spots, way, upcoming)
-    (:int32, :int24) => each_run(source, :int32, edit target, :int24, length, spots, way, upcoming)
-    (:float32, :float64) =>
-      each_run(source, :float32, edit target, :float64, length, spots, way, upcoming)
-    (:float64, :float32) =>
-      each_run(source, :float64, edit target, :float32, length, spots, way, upcoming)
-    else => panic("integers and floats aren't mixed")
+  if from == to {
+    return each_run(source, from, edit target, from, length, spots, way, upcoming)
+  }
+
+  with_literal(from, from_literal => {
+    with_literal(to, to_literal => {
+      each_run(source, from_literal, edit target, to_literal, length, spots, way, upcoming)
+    })
+  })
+}
+
+// Each arm passes a literal, so that every pair of kinds gets vector code of its own.
+inline fn with_literal(sample: Sample, use: fn(Sample)) {
+  match sample {
+    :int16 => use(:int16)
+    :int24 => use(:int24)
+    :int32 => use(:int32)
+    :float32 => use(:float32)
+    :float64 => use(:float64)
   }
 }
 
@@ -86,7 +91,7 @@ inline fn each_run(
   way: Way,
   upcoming: Upcoming,
 ) {
-  proved require from.is_float == to.is_float, length <= 1 << 48
+  proved require length <= 1 << 48
   proved require have_room(source, length * from.width, target, length * to.width, spots, way)
   claim never panics
   claim have_resized(source, from, old target, target, to, length, spots, way)
@@ -150,9 +155,7 @@ inline fn resize_run(
   length: Size,
   edit pacer: Pacer,
 ) {
-  proved require can_resize(from, to),
-    input.size == length * from.width,
-    output.size == length * to.width
+  proved require from != to, input.size == length * from.width, output.size == length * to.width
   claim never panics
   claim output == all_resized(input, from, to)
 
@@ -180,46 +183,76 @@ inline fn resize_run(
 }
 
 inline fn resize_group(source: [u8], from: Sample, edit target: [u8], to: Sample) {
-  proved require can_resize(from, to)
+  proved require from != to
   proved require source.size == group_size * from.width, target.size == group_size * to.width
   claim never panics
   claim is_resized(source, from, target, to, group_size)
 
   if from.is_float and to.is_float {
     resize_each(source, from, edit target, to)
+  } else if to == :float64 {
+    group = load_group(source, from.width)
+    for k in 0..group_size {
+      target.store_le64(k * 8, to_float64(to_level(group[k], from.width)))
+    }
+  } else if from == :float64 {
+    var group = [u32(0); group_size]
+    for k in 0..group_size {
+      group[k] = u32.wrap(from_float64(source.load_le64(k * 8), to.width))
+    }
+
+    store_group(edit target, to.width, group)
   } else {
     var group = load_group(source, from.width)
-    for k in 0..group_size { group[k] = resize_int(group[k], from.width, to.width) }
+    for k in 0..group_size { group[k] = resize_word(group[k], from, to) }
     store_group(edit target, to.width, group)
   }
 }
 
 inline fn resize_each(source: [u8], from: Sample, edit target: [u8], to: Sample) {
   spec count = source.size / from.width
-  proved require can_resize(from, to),
-    source.size == count * from.width,
-    target.size == count * to.width
+  proved require from != to, source.size == count * from.width, target.size == count * to.width
   claim never panics
   claim is_resized(source, from, target, to, count)
 
   for i in 0..source.size / from.width {
     invariant is_resized(source, from, target, to, i)
 
-    if to == :float64 {
-      target.store_le64(i * 8, widen_float(source.load_le32(i * 4)))
-    } else if from == :float64 {
-      target.store_le32(i * 4, narrow_float(source.load_le64(i * 8)))
-    } else {
-      bits = load(source, i * from.width, from.width)
-      store(edit target, i * to.width, to.width, resize_int(bits, from.width, to.width))
+    (read_at, write_at) = (i * from.width, i * to.width)
+    match (from, to) {
+      (:float32, :float64) => target.store_le64(write_at, widen_float(source.load_le32(read_at)))
+      (:float64, :float32) => target.store_le32(write_at, narrow_float(source.load_le64(read_at)))
+      (_, :float64) => {
+        bits = load(source, read_at, from.width)
+        target.store_le64(write_at, to_float64(to_level(bits, from.width)))
+      }
+      (:float64, _) => {
+        value = from_float64(source.load_le64(read_at), to.width)
+        store(edit target, write_at, to.width, u32.wrap(value))
+      }
+      else => {
+        bits = load(source, read_at, from.width)
+        store(edit target, write_at, to.width, resize_word(bits, from, to))
+      }
     }
   }
 }
 
+// Converts between two kinds of up to four bytes, in the low bytes of a u32. Its other bytes have
+// no meaning.
+inline fn resize_word(bits: u32, from: Sample, to: Sample) -> u32 {
+  if to.is_float { return to_float32(to_level(bits, from.width)) }
+  if from.is_float { return u32.wrap(from_float32(bits, to.width)) }
+  resize_int(bits, from.width, to.width)
+}
+
+// Puts an integer sample on the scale of a 32-bit one.
+pub inline fn to_level(bits: u32, width: IntWidth) -> i32 { i32.wrap(bits <<% (32 - 8 * width)) }
+
 // Takes and returns a sample's bits, in the low bytes of a u32. Full scale stays full scale, so
 // widening appends zeros, and narrowing rounds to the nearest value, with ties going up.
 pub inline fn resize_int(bits: u32, from: IntWidth, to: IntWidth) -> u32 {
-  var level = i32.wrap(bits <<% (32 - 8 * from))
+  var level = to_level(bits, from)
   if to < from {
     half_step = i32(1) << (31 - 8 * to)
 

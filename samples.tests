@@ -30,7 +30,7 @@ test narrow_float {
 }
 
 test "a run of any length agrees with the plain version" {
-  (from, to) = each(plain.sample_pairs())
+  (from, to) = (each(Sample.all), each(Sample.all))
   source = plain.noise(each(0, 1, 7, 8, 9, 15, 16, 17, 21, 22, 32, 33, 1003) * from.width)
   expect resized_copy(source, from, to) == plain.all_resized(source, from, to)
 }
@@ -45,4 +45,18 @@ test "odd floats survive being widened and narrowed again" {
   bits: u32 = each(0x8000_0000, 1, 0xff80_0000, 0x7f80_0001, 0xffc1_2345)
   source = bits.le_bytes().repeat(19)
   expect resized_copy(resized_copy(source, :float32, :float64), :float64, :float32) == source
+}
+
+test "ties, and the floats on each side of them, agree with the plain version" {
+  to = each(Sample.int16, Sample.int24, Sample.int32)
+  full_scale = F64(1 << (8 * to.width - 1))
+  tie = each(-1.0, 1.0) * each(0.5, 1.5, 2.5, 1000.5, full_scale - 0.5, full_scale) / full_scale
+  var narrow = List<u8>(), wide = List<u8>()
+  for offset in -9..=9 {
+    narrow.put_le32(u32(Int(F32(tie).bits()) + offset))
+    wide.put_le64(tie.bits() +% u64.wrap(offset))
+  }
+
+  expect resized_copy(narrow, :float32, to) == plain.all_resized(narrow, :float32, to)
+  expect resized_copy(wide, :float64, to) == plain.all_resized(wide, :float64, to)
 }

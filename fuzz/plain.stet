@@ -8,24 +8,38 @@ pub fn noise(size: Size, seed: Int = 1) -> List<u8> {
   List.filled_by(size, _ => u8(rng.below(256)))
 }
 
-// Returns one sample at another width.
+// Returns one sample as another kind.
 pub fn resized(bytes: [u8], from: Sample, to: Sample) -> List<u8> {
   require bytes.size == from.width
 
   if from == to { return copy bytes }
-  if from.is_float { return resized_float(bytes) }
+  if from.is_float and to.is_float { return resized_float(bytes) }
 
-  from_range = 256.pow(from.width)
-  to_range = 256.pow(to.width)
+  // This is a fraction of full scale, which an F64 holds exactly.
+  value = if from.is_float { float_value(bytes) } else { int_value(bytes) }
+  bits = match to {
+    :float32 => u64(F32(value).bits())
+    :float64 => value.bits()
+    else => u64.wrap(nearest_int(value, to))
+  }
+
+  copy bits.le_bytes()[..to.width]
+}
+
+fn int_value(bytes: [u8]) -> F64 {
+  range = 256.pow(bytes.size)
   var value = 0
   for byte in reverse bytes { value = value * 256 + byte }
-  if value >= from_range / 2 { value -= from_range }
+  if value >= range / 2 { value -= range }
+  F64(value) / F64(range / 2)
+}
 
-  // Both values are the same fraction of full scale, which a float holds exactly.
-  exact = F64(value) / F64(from_range) * F64(to_range)
-  nearest = (exact + 0.5).floor().to_int() else panic("a sample is finite")
-  unsigned = min(nearest, to_range / 2 - 1).floor_mod(to_range)
-  List.filled_by(to.width, i => u8(unsigned / 256.pow(i) % 256))
+pub fn nearest_int(value: F64, to: Sample) -> Int {
+  full_scale = 1 << (8 * to.width - 1)
+  if value.is_nan() { return 0 }
+  if value > 1.0 { return full_scale - 1 }
+  if value < -1.0 { return -full_scale }
+  min(Int((value * F64(full_scale)).round_half_ceiling()), full_scale - 1)
 }
 
 // A NaN keeps its sign, and as much of its fraction as fits.

@@ -8,8 +8,6 @@ pub spec fn low_bytes(bits: u32, width: IntWidth) -> Int {
   }
 }
 
-spec fn can_resize(from: Sample, to: Sample) -> Bool { from != to and from.is_float == to.is_float }
-
 pub spec fn source_start(spot: Spot, way: Way, size: Int) -> Int {
   if way == :from_rows { spot.channel * size } else { spot.offset }
 }
@@ -73,7 +71,7 @@ proof fn resized_so_far(
   start: Int,
   count: Int,
 ) {
-  require can_resize(from, to), 0 <= start, 0 <= count, before.size == after.size
+  require 0 <= start, 0 <= count, before.size == after.size
   require (start + count) * from.width <= source.size, (start + count) * to.width <= after.size
   require is_resized(source, from, before, to, start),
     after[..start * to.width] == before[..start * to.width]
