@@ -4,7 +4,7 @@ part proofs/model
 
 import ./floats { from_float32, from_float64, to_float32, to_float64 }
 import ./recordings { Recording }
-import ./samples { Sample, low_bytes, narrow_float, resize_int, to_level, widen_float }
+import ./samples { Sample, low_bytes, narrow_float, narrows, resize_int, to_level, widen_float }
 
 // The bits of the little-endian sample that's at an offset.
 pub spec fn bits_at(bytes: [u8], at: Int, width: Int) -> Int {
@@ -118,7 +118,7 @@ pub spec fn sample_at(bytes: [u8], recording: Recording, frame: Int, channel: In
 // The channel that becomes this one. keep is none if every channel stays where it is.
 pub spec fn source_of(keep: [Size]?, channel: Int) -> Int { keep?.get(channel) else channel }
 
-// Each channel of the result has the samples of its source, in the same order and at the new width.
+// Each channel of the result has the samples of its source, in the same order and as the new kind.
 pub spec fn is_converted(
   before: [u8],
   from: Recording,
@@ -145,13 +145,10 @@ pub spec fn is_selection(keep: [Int], channels: Int) -> Bool {
 
 // One recording can be made from the other by keeping these channels.
 pub spec fn can_convert(from: Recording, to: Recording, keep: [Size]?) -> Bool {
-  to.frames == from.frames
-    and to.sample.is_float == from.sample.is_float
-    and to.channels <= from.channels
-    and match keep {
-      some(listed) => listed.size == to.channels and is_selection(listed, from.channels)
-      none => to.channels == from.channels
-    }
+  to.frames == from.frames and to.channels <= from.channels and match keep {
+    some(listed) => listed.size == to.channels and is_selection(listed, from.channels)
+    none => to.channels == from.channels
+  }
 }
 
 // The bytes of a converted recording.

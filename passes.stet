@@ -5,6 +5,7 @@ import ./grid { Count, is_narrow, lines_up, many_channels }
 import ./model { can_convert, conversions_join, converted_in_front, is_converted, source_of }
 import ./recordings { Recording }
 import ./repack { max_batch_size }
+import ./samples { narrows }
 import ./tiles
 
 // Picking from frames is slow, and only pays if it leaves at most one channel in this many.
@@ -29,14 +30,14 @@ pub fn passes_between(
   picks: Bool,
   many: Size = many_channels,
 ) -> List<Pass> {
-  require to.frames == from.frames, to.sample.is_float == from.sample.is_float
+  require to.frames == from.frames
   require to.channels <= from.channels, picks or to.channels == from.channels
   require many <= many_channels
 
   claim carry_out(result, from, to, picks)
 
   picked = Recording { ..to, sample: from.sample }
-  narrowed = if to.sample.width < from.sample.width { to.sample } else { from.sample }
+  narrowed = if narrows(from.sample, to.sample) { to.sample } else { from.sample }
 
   var passes = List<Pass>(), now = from
   match (from.layout, to.layout) {
@@ -114,7 +115,8 @@ spec fn shrink_first(passes: [Pass]) -> Bool {
   }
 }
 
-// A pass that picks channels or changes the width does all of that, so nothing is rounded twice.
+// A pass that picks channels or changes the kind of sample does all of that, so nothing is rounded
+// twice.
 spec fn is_whole_change(pass: Pass, from: Recording, to: Recording) -> Bool {
   (pass.to.sample == pass.from.sample
       or (pass.from.sample == from.sample and pass.to.sample == to.sample))
@@ -134,7 +136,6 @@ spec fn is_possible(pass: Pass) -> Bool {
   Pass { work, from, to } = pass
   layouts = (from.layout, to.layout)
   to.frames == from.frames
-    and to.sample.is_float == from.sample.is_float
     and (if work.picks { to.channels <= from.channels } else { to.channels == from.channels })
     and match work {
       :pick_channels => layouts is (:interleaved, :interleaved) and not widens(pass)

@@ -2,7 +2,7 @@
 
 import ./model { comes_back, same_recordings_are_same_bytes }
 import ./samples { narrow_float, widen_float }
-import ./untangle { Job, TileSize }
+import ./untangle { Job, TileSize, holds_all_of }
 
 // A job that neither drops nor narrows, and then its reverse, restore every byte. The two may use
 // different tiles.
@@ -12,7 +12,7 @@ pub fn there_and_back(
   tile_size: TileSize?,
   back_tile_size: TileSize?,
 ) {
-  proved require job.to.channels >= job.from.channels, job.to.sample.width >= job.from.sample.width
+  proved require job.to.channels >= job.from.channels, holds_all_of(job.to.sample, job.from.sample)
   proved require job.buffer_size() <= buffer.size
 
   // The prover doesn't know that F32(F64(x)) is x, so test/fuzz.sh tries every float.

@@ -18,6 +18,10 @@ pub table Sample | width: Width | is_float: Bool {
 pub type Width = Int where 2 <= it <= 8
 pub type IntWidth = Int where 2 <= it <= 4
 
+// Whether some value of one kind is missing from the other. Each kind holds every value of those
+// with fewer bytes, and of no others.
+pub fn narrows(from: Sample, to: Sample) -> Bool { to != from and to.width <= from.width }
+
 // The number of samples in a vector.
 pub const group_size = 16
 
@@ -193,6 +197,8 @@ inline fn resize_group(source: [u8], from: Sample, edit target: [u8], to: Sample
   } else if to == :float64 {
     group = load_group(source, from.width)
     for k in 0..group_size {
+      invariant is_resized(source, from, target, to, k)
+
       target.store_le64(k * 8, to_float64(to_level(group[k], from.width)))
     }
   } else if from == :float64 {

@@ -30,7 +30,7 @@ test narrow_float {
 }
 
 test "a run of any length agrees with the plain version" {
-  (from, to) = (each(Sample.all), each(Sample.all))
+  (from, to) = each(plain.sample_pairs())
   source = plain.noise(each(0, 1, 7, 8, 9, 15, 16, 17, 21, 22, 32, 33, 1003) * from.width)
   expect resized_copy(source, from, to) == plain.all_resized(source, from, to)
 }

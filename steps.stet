@@ -1,6 +1,7 @@
 // Chooses the steps of a job, and their order. passes.stet chooses how they're carried out.
 
 import ./recordings { Recording }
+import ./samples { narrows }
 
 // The first four also drop and reorder channels, so a job has at most one of them. To save a pass
 // over the buffer, pick_channels and separate may narrow as they go, and interleave may widen.
@@ -10,14 +11,14 @@ pub data Step { action: Action, from: Recording, to: Recording }
 
 // picks says whether any channel is dropped or reordered.
 pub fn steps_between(from: Recording, to: Recording, picks: Bool) -> List<Step> {
-  require to.frames == from.frames, to.sample.is_float == from.sample.is_float
+  require to.frames == from.frames
   require to.channels <= from.channels, picks or to.channels == from.channels
 
   claim lead_between(result, from, to)
   claim shrink_first(result)
   claim fit_in(result, max(from.size(), to.size()))
 
-  smallest = if to.sample.width < from.sample.width {
+  smallest = if narrows(from.sample, to.sample) {
     to
   } else {
     Recording { ..to, sample: from.sample }
@@ -45,7 +46,7 @@ pub fn steps_between(from: Recording, to: Recording, picks: Bool) -> List<Step> 
     }
   }
 
-  if to.sample.width < now.sample.width { add(edit steps, edit now, :narrow, to) }
+  if narrows(now.sample, to.sample) { add(edit steps, edit now, :narrow, to) }
   if to.sample.width > now.sample.width { add(edit steps, edit now, :widen, to) }
   steps
 }

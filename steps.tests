@@ -21,3 +21,10 @@ test actions {
   :planar, :interleaved, 8, :int32      => [:interleave]
   :planar, :interleaved, 2, :int32      => [:interleave, :widen]
 }
+
+test "a change of kind that keeps the size narrows" {
+  (before, after) = each((Sample.int32, Sample.float32), (Sample.float32, Sample.int32))
+  from = Recording { layout: each(Layout.all), sample: before, channels: 8, frames: 100 }
+  to = Recording { ..from, sample: after }
+  expect steps_between(from, to, false) == [Step { action: :narrow, from, to }]
+}

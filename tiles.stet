@@ -22,7 +22,7 @@ import ./strips { strip_length }
 import ./transpose { transpose }
 
 // Turns an interleaved recording into a planar one that has the channels in keep, and may have
-// samples of another width.
+// samples of another kind.
 pub fn separate(
   edit buffer: [u8],
   from: Recording,
@@ -64,7 +64,7 @@ fn separate_grid(edit buffer: [u8], grid: Grid, audio: ProofOnly<Audio>) {
 }
 
 // Turns the tracks in keep of a planar recording into an interleaved one, which may have samples
-// of another width.
+// of another kind.
 pub fn interleave(
   edit buffer: [u8],
   from: Recording,
@@ -142,7 +142,6 @@ pub fn affordable_grid(
   proved require 0 < planar.frames, max(interleaved.size(), planar.size()) <= 1 << 48
   proved require are_links(links, interleaved.channels, planar.channels)
   proved require is_narrow(interleaved), is_narrow(planar)
-  proved require interleaved.sample.is_float == planar.sample.is_float
   claim never panics
   claim result.interleaved == interleaved and result.planar == planar and result.links == links
   claim result.is_sound()

@@ -1,5 +1,5 @@
 // Converts a multichannel recording between interleaved and planar layouts, in the buffer that it's
-// already in. The same job can reorder or drop channels, and widen or narrow samples.
+// already in. The same job can reorder or drop channels, and convert samples to another kind.
 //
 //     take_1 = Recording { layout: :interleaved, sample: :int24, channels: 64, frames }
 //     job = untangle.plan(take_1, :planar, keep: [7, 0, 1], sample: :int32)
@@ -10,9 +10,10 @@ pub module
 
 import ./fetch { line_size }
 import ./model { can_convert, converted_in_front, is_selection, resized, sample_at }
+import ./overs { Scan }
 import ./passes { Pass, carry_out, passes_between }
 import ./recordings
-import ./samples
+import ./samples { narrows }
 import ./steps { fit_in, lead_between, shrink_first, steps_between }
 import ./tiles { set_aside_size }
 
@@ -31,11 +32,7 @@ pub type TileSize = Size where it > 0
 // second-level cache.
 pub const default_tile_size = 512 * 1024
 
-pub type PlanError =
-  | no_channel_kept
-  | no_such_channel(Int)
-  | kept_twice(Int)
-  | mixes_ints_and_floats
+pub type PlanError = no_channel_kept | no_such_channel(Int) | kept_twice(Int)
 
 PlanError is Shown {
   fn text(self) -> Text {
@@ -43,7 +40,6 @@ PlanError is Shown {
       :no_channel_kept => "at least one channel has to be kept"
       :no_such_channel(channel) => "the recording has no channel {channel}, counting from 0"
       :kept_twice(channel) => "channel {channel} can only be kept once"
-      :mixes_ints_and_floats => "samples can't be converted between integers and floats"
     }
   }
 }
@@ -54,11 +50,24 @@ BufferTooSmall is Shown {
   fn text(self) -> Text { "the buffer has {@size} bytes, and the job needs {@needed}" }
 }
 
+// An over is a float that's above 1.0, below -1.0 or a NaN, in a kept channel of a job that makes
+// integers. The first is in the earliest frame, and then the lowest channel. Both count from 0, in
+// the recording as it was before the job.
+pub data WouldClip { overs: Size, frame: Size, channel: Size }
+
+WouldClip is Shown {
+  fn text(self) -> Text {
+    overs = if @overs == 1 { "1 over" } else { "{@overs} overs" }
+    "the job would clip {overs}, the first at frame {@frame} of channel {@channel}, counting from 0"
+  }
+}
+
 // A job that has been checked and planned. It can be run on any number of buffers.
 pub type Job {
   pub readonly from: Recording,
   pub readonly to: Recording,
   pub readonly steps: List<Step>,
+  pub readonly allows_clipping: Bool,
   passes: List<Pass>,  // These are what run does to take the steps.
   keep: List<Size>?,   // This is none if every channel stays where it is.
 }
@@ -71,13 +80,27 @@ pub type Job {
 // The channel of the recording that becomes this channel of the result.
 pub spec fn Job.source_of(self, channel: Int) -> Int { model.source_of(@keep, channel) }
 
+// The number of overs that the job has in a buffer that's large enough.
+pub spec fn Job.overs_in(self, buffer: [u8]) -> Int {
+  if @to.sample.is_float or not @from.sample.is_float { return 0 }
+  @scan(buffer).overs_between(0, @from.frames)
+}
+
+fn Job.scan(self, buffer: [u8]) -> Scan { Scan { bytes: buffer, recording: @from, keep: @keep } }
+
 // Plans a job that leaves a recording in the given layout. keep lists the channels that the result
-// has, in their new order and counting from 0, and sample is what they're widened or narrowed to.
-// Leave either out for no change.
-pub fn plan(from: Recording, layout: Layout, keep: [Int]? = none, sample: Sample? = none) -> Job
-    fails PlanError {
+// has, in their new order and counting from 0, and sample is what they're converted to. Leave
+// either out for no change. allow_clipping lets run clip overs, where it would refuse them.
+pub fn plan(
+  from: Recording,
+  layout: Layout,
+  keep: [Int]? = none,
+  sample: Sample? = none,
+  allow_clipping: Bool = false,
+) -> Job fails PlanError {
   claim never panics
-  claim succeeds == is_possible(from, keep, sample)
+  claim succeeds == if keep is some(listed) { is_selection(listed, from.channels) } else { true }
+  claim if succeeds { result.allows_clipping == allow_clipping }
   claim if succeeds { result.from == from and result.to.frames == from.frames }
   claim if succeeds {
     result.to.layout == layout and result.to.sample == (sample else from.sample)
@@ -90,9 +113,6 @@ pub fn plan(from: Recording, layout: Layout, keep: [Int]? = none, sample: Sample
     }
   }
 
-  to_sample = sample else from.sample
-  if to_sample.is_float != from.sample.is_float { fail :mixes_ints_and_floats }
-
   var picked: List<Size>? = none
   if keep is some(listed) {
     checked = checked_channels(listed, from.channels)
@@ -100,11 +120,17 @@ pub fn plan(from: Recording, layout: Layout, keep: [Int]? = none, sample: Sample
     if not is_unchanged { picked = checked }
   }
 
+  to_sample = sample else from.sample
   to = Recording { ..from, layout, sample: to_sample, channels: picked?.size else from.channels }
-  job_between(from, to, picked)
+  job_between(from, to, picked, allow_clipping)
 }
 
-inline fn job_between(from: Recording, to: Recording, take keep: List<Size>?) -> Job {
+inline fn job_between(
+  from: Recording,
+  to: Recording,
+  take keep: List<Size>?,
+  allows_clipping: Bool,
+) -> Job {
   proved require can_convert(from, to, keep)
 
   picks = keep is not none
@@ -112,14 +138,10 @@ inline fn job_between(from: Recording, to: Recording, take keep: List<Size>?) ->
     from,
     to,
     steps: steps_between(from, to, picks),
+    allows_clipping,
     passes: passes_between(from, to, picks),
     keep,
   }
-}
-
-spec fn is_possible(from: Recording, keep: [Int]?, sample: Sample?) -> Bool {
-  (sample else from.sample).is_float == from.sample.is_float
-    and if keep is some(listed) { is_selection(listed, from.channels) }
 }
 
 fn checked_channels(keep: [Int], channels: Size) -> List<Size> {
@@ -146,17 +168,32 @@ fn checked_channels(keep: [Int], channels: Size) -> List<Size> {
 pub fn Job.buffer_size(self) -> Size { max(@from.size(), @to.size()) }
 
 // Returns the job that restores every byte of this one's input, or none if this one drops or
-// narrows.
+// narrows. It never allows clipping, since the floats may have been edited in between.
 pub fn Job.reversed(self) -> Job? {
-  claim (result is none) == (@to.channels < @from.channels or @to.sample.width < @from.sample.width)
-  claim if result is some(back) { back.from == @to and back.to == @from }
+  claim (result is none)
+    == (@to.channels < @from.channels or not holds_all_of(@to.sample, @from.sample))
+  claim if result is some(back) {
+    back.from == @to and back.to == @from and not back.allows_clipping
+  }
+
   claim if result is some(back) {
     every channel in 0..@from.channels { @source_of(back.source_of(channel)) == channel }
   }
 
-  if @to.channels < @from.channels or @to.sample.width < @from.sample.width { return none }
+  if @to.channels < @from.channels or narrows(@from.sample, @to.sample) { return none }
 
-  job_between(@to, @from, @keep.map(order => inverse(order)))
+  job_between(@to, @from, @keep.map(order => inverse(order)), allows_clipping: false)
+}
+
+// One kind of sample has every value of another.
+pub spec fn holds_all_of(kind: Sample, other: Sample) -> Bool {
+  match kind {
+    :int16 => other is :int16
+    :int24 => other is :int16 | :int24
+    :int32 => other is :int16 | :int24 | :int32
+    :float32 => other is :int16 | :int24 | :float32
+    :float64 => true
+  }
 }
 
 fn inverse(order: [Size]) -> List<Size> {
@@ -176,13 +213,23 @@ fn inverse(order: [Size]) -> List<Size> {
 }
 
 // Converts the recording at the start of buffer, and leaves the result there. If that's smaller,
-// the rest of the old recording's bytes are left with no meaning.
+// the rest of the old recording's bytes are left with no meaning. It returns the number of overs
+// that it clipped. If it fails, the buffer is as it was.
 //
 // Leave out tile_size unless you've measured. It's an upper limit, so the job uses a smaller tile
 // if a large one would take too much memory. A tile that's smaller than the default is slower, and
 // one of only a few frames takes more memory too, since there's a bit or two for each block.
-pub fn Job.run(self, edit buffer: [u8], tile_size: TileSize? = none) fails BufferTooSmall {
-  claim fails == (buffer.size < max(@from.size(), @to.size()))
+pub fn Job.run(self, edit buffer: [u8], tile_size: TileSize? = none) -> ignorable Size
+    fails BufferTooSmall | WouldClip {
+  spec has_room = buffer.size >= max(@from.size(), @to.size())
+  spec over_count = @overs_in(old buffer)
+  claim (fails BufferTooSmall) == not has_room
+  claim (fails WouldClip) == (has_room and over_count > 0 and not @allows_clipping)
+  claim if fails WouldClip { overs, frame, channel } {
+    overs == over_count and @scan(old buffer).is_first(frame, channel)
+  }
+
+  claim if succeeds { result == over_count }
   claim if fails { buffer == old buffer }
   claim if succeeds { buffer[@buffer_size()..] == (old buffer)[@buffer_size()..] }
 
@@ -215,8 +262,9 @@ pub fn Job.run(self, edit buffer: [u8], tile_size: TileSize? = none) fails Buffe
 
   // Only the buffer's size vouches for the number of channels, so don't list those of an empty
   // recording.
-  if needed == 0 { return }
+  if needed == 0 { return 0 }
 
+  clipped = @checked_overs(buffer)
   tile = tile_size else @suitable_tile_size()
   passes.run_all(
     edit buffer[..needed],
@@ -227,6 +275,29 @@ pub fn Job.run(self, edit buffer: [u8], tile_size: TileSize? = none) fails Buffe
     proof_only((@from, @to)),
   )
   proof converted_in_front(old buffer, @from, buffer, @to, @keep, needed)
+  clipped
+}
+
+// Returns the number of overs, unless there are some that mayn't be clipped. This takes a pass of
+// its own, since no byte may change until the last sample has been seen.
+fn Job.checked_overs(self, buffer: [u8]) -> Size fails WouldClip {
+  proved require @from.size() <= buffer.size
+  claim never panics
+  claim terminates
+  claim fails == (@overs_in(buffer) > 0 and not @allows_clipping)
+  claim if succeeds { result == @overs_in(buffer) }
+  claim if fails WouldClip { overs, frame, channel } {
+    overs == @overs_in(buffer) and @scan(buffer).is_first(frame, channel)
+  }
+
+  if @to.sample.is_float or not @from.sample.is_float { return 0 }
+
+  scan = @scan(buffer)
+  count = scan.count()
+  if count == 0 or @allows_clipping { return count }
+
+  first = scan.first()
+  fail WouldClip { overs: count, frame: first.frame, channel: first.channel }
 }
 
 // Leaves room for a cache line of each channel, since smaller blocks take about as long to move. If

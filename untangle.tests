@@ -6,10 +6,10 @@ const trio = Recording { layout: :interleaved, sample: :int16, channels: 3, fram
 
 // Runs a job in a buffer with three bytes to spare, which it has to leave alone.
 fn expect_converted(from: Recording, layout: Layout, keep: [Int], sample: Sample, tile_size: Size) {
-  job = plan(from, layout, keep, sample)
+  job = plan(from, layout, keep, sample, allow_clipping: true)
   before = plain.noise(job.buffer_size() + 3)
   var buffer = copy before
-  job.run(edit buffer, tile_size)
+  expect job.run(edit buffer, tile_size) == plain.overs(before, from, sample, keep).size
   expect buffer[..job.to.size()]
     == plain.converted(before, from, Recording { ..from, layout, sample }, keep)
   expect buffer.last_items(3) == before.last_items(3)
@@ -75,7 +75,7 @@ test "a recording with a great many channels and few frames agrees with the plai
 
 test "there and back restores every byte" (seed: u32, before: Layout, after: Layout) {
   var rng = random.new(seed)
-  pairs = plain.sample_pairs().filter(((from, to)) => from.width <= to.width)
+  pairs = plain.lossless_pairs()
   (sample, new_sample) = pairs[rng.below(pairs.size)]
   from = Recording { layout: before, sample, channels: 1 + rng.below(18), frames: rng.below(400) }
   var keep = List.filled_by(from.channels, channel => channel)
@@ -94,6 +94,12 @@ test "there and back restores every byte" (seed: u32, before: Layout, after: Lay
 test "there's no way back from dropping or narrowing" {
   expect plan(trio, :planar, keep: [0, 1]).reversed() is none
   expect plan(Recording { ..trio, sample: :int24 }, :planar, sample: :int16).reversed() is none
+}
+
+test "there's a way back exactly when the new kind holds every value of the old one" {
+  (before, after) = each(plain.sample_pairs())
+  back = plan(Recording { ..trio, sample: before }, :planar, sample: after).reversed()
+  expect (back is not none) == plain.lossless_pairs().has((before, after))
 }
 
 test "tiles of the smallest and largest sizes" {
@@ -128,7 +134,10 @@ test "the limit on memory has room for a job's lists and bits, beside its audio"
   var rng = random.new(seed)
   pairs = plain.sample_pairs()
   (sample, new_sample) = pairs[rng.below(pairs.size)]
-  channels = 12 * (1 + rng.below(1 << rng.below(13)))  // Any two widths line up in these frames.
+
+  // The two widths line up in a frame of any multiple of this many channels.
+  multiple = if (sample, new_sample) is (:int24, :float64) { 8 } else { 12 }
+  channels = multiple * (1 + rng.below(1 << rng.below(13)))
   frames = (if channels > 8192 { channels } else { 1 }) + rng.below(1 << rng.below(28))
   job = separating(sample, channels, frames, new_sample)
   chosen = job.grid(job.suitable_tile_size() << rng.below(12))
@@ -158,7 +167,6 @@ test "a job that makes no sense is refused" {
   expect plan(trio, :planar, keep: [0, 3]) fails :no_such_channel(3)
   expect plan(trio, :planar, keep: [-1]) fails :no_such_channel(-1)
   expect plan(trio, :planar, keep: [1, 0, 1]) fails :kept_twice(1)
-  expect plan(trio, :planar, sample: :float32) fails :mixes_ints_and_floats
 }
 
 test "a buffer that's too small is left as it was" {
@@ -173,6 +181,8 @@ test "a refusal says what's wrong" {
   expect "{PlanError.no_such_channel(3)}" == "the recording has no channel 3, counting from 0"
   expect "{BufferTooSmall { size: 26, needed: 27 }}"
     == "the buffer has 26 bytes, and the job needs 27"
+  expect "{WouldClip { overs: 4, frame: 1, channel: 2 }}"
+    == "the job would clip 4 overs, the first at frame 1 of channel 2, counting from 0"
 }
 
 test "a job that changes nothing has no steps" {
@@ -188,4 +198,110 @@ test "a header's impossible counts are refused" {
 test "an empty recording costs nothing, however many channels it claims" {
   var buffer = List<u8>()
   expect plan(Recording { ..trio, channels: 1 << 50, frames: 0 }, :planar).run(edit buffer) succeeds
+}
+
+fn ints(values: [Int], sample: Sample) -> List<u8> {
+  values.flat_map(value => copy u64.wrap(value).le_bytes()[..sample.width])
+}
+
+fn float32s(values: [F64]) -> List<u8> {
+  values.flat_map(value => copy F32(value).bits().le_bytes()[..])
+}
+
+fn float64s(values: [F64]) -> List<u8> {
+  values.flat_map(value => copy value.bits().le_bytes()[..])
+}
+
+fn one_track(sample: Sample, frames: Size) -> Recording {
+  Recording { layout: :planar, sample, channels: 1, frames }
+}
+
+test "24-bit integers go to floats and back" {
+  original = ints([0, -8_388_608, 4_194_304, 8_388_607, -1, 1], :int24)
+  job = plan(Recording { ..trio, sample: :int24, channels: 2 }, :planar, [1, 0], :float32)
+  expect job.buffer_size() == 24
+
+  var buffer = original + plain.noise(6)
+  step = 0.5.powi(23)
+  expect job.run(edit buffer) == 0
+  expect buffer == float32s([-1.0, 1.0 - step, step, 0.0, 0.5, -step])
+
+  back = job.reversed() else panic("nothing was lost")
+  expect back.run(edit buffer) == 0
+  expect buffer[..18] == original
+}
+
+test "32-bit integers are rounded as 32-bit floats, and exact as 64-bit ones" {
+  values = [2_147_483_647, 16_777_217, 16_777_219, -2_147_483_648]
+  step = 0.5.powi(31)
+  var rounded = ints(values, :int32), exact = ints(values, :int32) + plain.noise(16)
+  plan(one_track(:int32, 4), :planar, sample: :float32).run(edit rounded)
+  expect rounded == float32s([1.0, 16_777_216.0 * step, 16_777_220.0 * step, -1.0])
+
+  job = plan(one_track(:int32, 4), :planar, sample: :float64)
+  job.run(edit exact)
+  expect exact == float64s(values.map(value => F64(value) * step))
+
+  back = job.reversed() else panic("nothing was lost")
+  back.run(edit exact)
+  expect exact[..16] == ints(values, :int32)
+}
+
+test "floats round to the nearest integer, and full scale isn't an over" {
+  values = [0.5, -0.5, 1.5, -1.5, 0.5 - 0.5.powi(54), 32_767.5, 32_768.0, -32_768.0, -0.0]
+  var buffer = float64s(values.map(value => value / 32_768.0))
+  expect plan(one_track(:float64, 9), :planar, sample: :int16).run(edit buffer) == 0
+  expect buffer[..18] == ints([1, 0, 2, -1, 0, 32_767, 32_767, -32_768, 0], :int16)
+}
+
+const quartet = Recording { layout: :planar, sample: :float32, channels: 4, frames: 3 }
+
+fn quartet_with_overs() -> List<u8> {
+  (nan, infinity) = (F64.nan(), F64.infinity())
+  float32s([0.25, 0.5, 1.5, nan, 0.0, 0.0, 0.0, -2.0, infinity, -1.0, nan, 1.0])
+}
+
+test "overs are refused, unless the buffer is too small as well" {
+  var buffer = quartet_with_overs()
+  job = plan(quartet, :interleaved, [3, 2, 0], :int16)
+  expect job.run(edit buffer) fails WouldClip { overs: 4, frame: 1, channel: 2 }
+  expect job.run(edit buffer[..47]) fails BufferTooSmall { size: 47, needed: 48 }
+  expect buffer == quartet_with_overs()
+}
+
+test "overs are clipped and counted if that's allowed" {
+  var buffer = quartet_with_overs()
+  expect plan(quartet, :interleaved, [3, 2, 0], :int16, allow_clipping: true).run(edit buffer) == 4
+  expect buffer[..18]
+    == ints([-32_768, 0, 8192, 0, -32_768, 16_384, 32_767, 32_767, 32_767], :int16)
+}
+
+test "dropped channels and spare bytes have no overs" {
+  var buffer = float32s([0.5, 3.0, 1.0, F64.nan(), 9.0])
+  from = Recording { layout: :interleaved, sample: :float32, channels: 2, frames: 2 }
+  expect plan(from, each(Layout.all), [0], :int32).run(edit buffer) == 0
+  expect buffer[..8] == ints([1_073_741_824, 2_147_483_647], :int32)
+  expect buffer[16..] == float32s([9.0])
+}
+
+test "a job from floats to floats has no overs" {
+  var buffer = quartet_with_overs() + plain.noise(48)
+  expect plan(quartet, :interleaved, sample: each(Sample.float32, Sample.float64)).run(edit buffer)
+    == 0
+}
+
+test "a reverse job never allows clipping" {
+  from = Recording { ..trio, channels: 2, frames: 2 }
+  job = plan(from, :planar, [1, 0], :float32, allow_clipping: true)
+  back = job.reversed() else panic("nothing was lost")
+  edited = float32s([0.25, 0.5, 0.75, 1.5])
+  var buffer = copy edited
+  expect back.run(edit buffer) fails WouldClip { overs: 1, frame: 1, channel: 1 }
+  expect buffer == edited
+}
+
+test "an empty recording has no overs, however many channels it claims" {
+  var buffer = float32s([9.0])
+  from = Recording { ..quartet, channels: 1 << 50, frames: 0 }
+  expect plan(from, :interleaved, sample: :int16).run(edit buffer) == 0
 }

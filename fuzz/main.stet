@@ -47,7 +47,13 @@ fn check_job(seed: Int) {
 
   // Three jobs in four change the layout.
   is_planar = (from.layout == :planar) == (rng.below(4) == 0)
-  job = untangle.plan(from, if is_planar { :planar } else { :interleaved }, keep, new_sample)
+  job = untangle.plan(
+    from,
+    if is_planar { :planar } else { :interleaved },
+    keep,
+    new_sample,
+    allow_clipping: true,
+  )
 
   original = harsh_audio(edit rng, job.buffer_size() + 64)
   var buffer = copy original

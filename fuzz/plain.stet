@@ -66,10 +66,15 @@ pub fn all_resized(bytes: [u8], from: Sample, to: Sample) -> List<u8> {
   bytes.chunks(from.width).list().flat_map(sample => resized(sample, from, to))
 }
 
-// Every change of width that the package allows, including none.
+// Every change of kind, including none.
 pub fn sample_pairs() -> List<(Sample, Sample)> {
-  Sample.all.flat_map(from => {
-    Sample.all.filter(to => to.is_float == from.is_float).map(to => (from, to))
+  Sample.all.flat_map(from => Sample.all.map(to => (from, to)))
+}
+
+// Those that keep every value.
+pub fn lossless_pairs() -> List<(Sample, Sample)> {
+  sample_pairs().filter(((from, to)) => {
+    from == to or from == :int16 or to == :float64 or (from == :int24 and to != :int16)
   })
 }
 

@@ -17,7 +17,6 @@ pub spec fn Audio.is_for(self, grid: Grid, direction: Direction) -> Bool {
 pub spec fn Audio.is_valid(self) -> Bool {
   @grid.is_sound()
     and @grid.suits(@direction)
-    and @grid.interleaved.sample.is_float == @grid.planar.sample.is_float
     and @frames.size == @grid.interleaved.size()
     and @tracks.size == @grid.planar.size()
     and @agrees()

@@ -234,7 +234,7 @@ pub proof fn converted_in_front(
   samples_in_front(after, to, size)
 }
 
-// Two conversions make one, if only one of them picks channels and only one changes the width.
+// Two conversions make one, if only one of them picks channels and only one changes the kind.
 pub proof fn conversions_join(
   first: [u8],
   from: Recording,
@@ -253,14 +253,19 @@ pub proof fn conversions_join(
   claim is_converted(first, from, third, to, earlier else later)
 }
 
+pub proof fn no_integer_becomes_an_over(bits: Int, from: Sample, to: Sample) {
+  require not from.is_float, fits(bits, from.width)
+  claim not is_over(resized(bits, from, to), to) by { cases from, to }
+}
+
 // Narrowing undoes widening.
 pub proof fn comes_back(bits: Int, narrow: Sample, wide: Sample) {
-  require narrow.is_float == wide.is_float, narrow.width <= wide.width, fits(bits, narrow.width)
+  require not narrows(narrow, wide), fits(bits, narrow.width)
   require if narrow == :float32 and wide == :float64 {
     every float: u32 { narrow_float(widen_float(float)) == float }
   }
 
-  claim resized(resized(bits, narrow, wide), wide, narrow) == bits
+  claim resized(resized(bits, narrow, wide), wide, narrow) == bits by { cases narrow, wide }
 }
 
 pub proof fn same_recordings_are_same_bytes(a: [u8], b: [u8], recording: Recording) {

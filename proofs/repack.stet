@@ -1,7 +1,7 @@
 part of repack
 
 spec fn Change.is_valid(self) -> Bool {
-  @from.is_float == @to.is_float and match @keep {
+  match @keep {
     some(keep) => 0 < keep.size <= @channels and every channel in keep { channel < @channels }
     none => @channels == 1
   }

@@ -415,19 +415,18 @@ proof fn tracks_have_frames(run: Run, buffer: [u8]) {
 // thousands of them.
 proof fn shortest_tiles_take_little(grid: Grid) {
   require grid.is_sound(), grid.tile_frames == 1, is_narrow(grid.interleaved)
-  require grid.interleaved.sample.is_float == grid.planar.sample.is_float
   claim set_aside_size(grid) <= (14 << 20) + grid.interleaved.size() / 20
 
-  frame_size = grid.interleaved.frame_size()
+  // No sample has more than eight bytes, on either side.
+  (frame_size, widest_frame) = (grid.interleaved.frame_size(), 8 * grid.interleaved.channels)
+  prove frame_size <= widest_frame
   prove grid.ragged_frames() * frame_size <= max_ragged_tiles * frame_size
   if grid.part_rounds > 0 {
     grid.holds_little()
-
-    // Widening at most doubles a sample.
-    prove grid.wide_tile_size() <= 2 * frame_size
-    prove parts * grid.held_size() <= 2 * max_held_tiles * frame_size
+    prove grid.wide_tile_size() <= widest_frame
+    prove parts * grid.held_size() <= max_held_tiles * widest_frame
     prove strip_length(grid) == 1
   }
 
-  prove set_aside_size(grid) <= 408 * frame_size
+  prove set_aside_size(grid) <= 216 * widest_frame
 }
