@@ -14,6 +14,10 @@ import ./samples { Sample }
 const max_batches = 64
 const min_batch_frames = 1024
 
+// A frame with more channels than this is picked from, since tallies would cost memory for each
+// channel that's dropped.
+const max_tallies = 8192
+
 // The samples to look at. keep is none if they're those of every channel.
 pub data Scan { bytes: [u8], recording: Recording, keep: [Size]? }
 
@@ -133,9 +137,13 @@ fn Scan.count_batch(self, start: Size, end: Size) -> Size {
 
   if start == end { return 0 }
   if @recording.layout == :planar { return @count_in_tracks(start, end) }
-  if @keep is some(listed) { return @count_in_frames(listed, start, end) }
 
   channels = @recording.channels
+  if @keep is some(listed) {
+    if channels <= max_tallies { return @count_by_tallies(start, end) }
+    return @count_in_frames(listed, start, end)
+  }
+
   proof @frames_are_a_run(start, end)
   count_run(@bytes, @recording.sample, start * channels, end * channels)
 }
@@ -155,6 +163,63 @@ fn Scan.count_in_tracks(self, start: Size, end: Size) -> Size {
   }
 
   count
+}
+
+// Tallying every channel with vectors is several times as fast as picking out the kept samples.
+fn Scan.count_by_tallies(self, start: Size, end: Size) -> Size {
+  proved require @is_valid(), @recording.layout == :interleaved, @recording.channels <= max_tallies
+  proved require start <= end <= @recording.frames
+  claim never panics
+  claim result == @overs_between(start, end)
+
+  tallies = @tallies(start, end)
+  var count: Size = 0
+  for i in 0..@kept() {
+    invariant count == @overs_in(start, end, i) and count <= i * @recording.frames
+
+    proof @channel_is_a_column(start, end, i)
+    count += tallies[@channel(i)]
+  }
+
+  count
+}
+
+// Returns the number of overs in each channel, whether it's kept or not.
+simd fn Scan.tallies(self, start: Size, end: Size) -> List<Int> {
+  proved require @is_valid(), @recording.channels <= max_tallies, start <= end <= @recording.frames
+  claim never panics
+  claim result.size == @recording.channels
+  claim every channel, tally in result { tally == @overs_in_column(channel, start, end) }
+
+  Recording { sample, channels, .. } = @recording
+  var tallies = List.filled(channels, 0)
+  for frame in start..end {
+    invariant tallies.size == channels
+    invariant every channel, tally in tallies { tally == @overs_in_column(channel, start, frame) }
+
+    proof mul_monotonic(frame + 1, @recording.frames, channels * sample.width)
+    if sample == :float32 {
+      tally_frame(@bytes, :float32, frame * channels, edit tallies)
+    } else {
+      tally_frame(@bytes, :float64, frame * channels, edit tallies)
+    }
+  }
+
+  tallies
+}
+
+inline fn tally_frame(bytes: [u8], sample: Sample, start: Size, edit tallies: [Int]) {
+  require sample.is_float, (start + tallies.size) * sample.width <= bytes.size
+  proved require every tally in tallies { 0 <= tally <= 1 << 56 }
+  claim never panics
+  claim every i, tally in tallies {
+    tally == (old tallies)[i] + Int(has_over_at(bytes, sample, start + i))
+  }
+
+  // The claim shows that this never wraps, and a guard would keep it from being vectorized.
+  for i in 0..tallies.size {
+    tallies[i] = tallies[i] +% Int(is_over_at(bytes, sample, start + i))
+  }
 }
 
 fn Scan.count_in_frames(self, listed: [Size], start: Size, end: Size) -> Size {

@@ -38,3 +38,23 @@ test "each frame is in exactly one batch" {
   nans = List.filled(recording.size(), u8(0xff))
   expect Scan { bytes: nans, recording, keep: none }.count() == 2 * frames
 }
+
+test "frames on both sides of the most channels that are tallied" {
+  channels = each(max_tallies, max_tallies + 1)
+  recording = Recording {
+    layout: :interleaved,
+    sample: each(:float32, :float64),
+    channels,
+    frames: 3,
+  }
+
+  var bytes = List.filled(recording.size(), u8(0))
+  for (frame, channel) in [(0, 6), (1, 2), (1, 5), (1, channels - 1), (2, 0)] {
+    bytes[(frame * channels + channel + 1) * recording.sample.width - 1] = 0x40
+  }
+
+  keep: List<Size> = [channels - 1, 0, 5]
+  scan = Scan { bytes, recording, keep }
+  expect scan.count() == 3
+  expect scan.first() == Position { frame: 1, channel: 5 }
+}

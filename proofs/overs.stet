@@ -23,6 +23,16 @@ spec fn overs_in_run(bytes: [u8], sample: Sample, start: Int, end: Int) -> Int {
   overs_in_run(bytes, sample, start, end - 1) + Int(has_over_at(bytes, sample, end - 1))
 }
 
+// The overs that some interleaved frames have in one channel.
+spec fn Scan.overs_in_column(self, channel: Int, start: Int, end: Int) -> Int {
+  decreases end - start
+  claim 0 <= result <= max(end - start, 0)
+
+  if end <= start { return 0 }
+  last = (end - 1) * @recording.channels + channel
+  @overs_in_column(channel, start, end - 1) + Int(has_over_at(@bytes, @recording.sample, last))
+}
+
 // The overs that some frames have in the first few of the kept channels.
 spec fn Scan.overs_in(self, start: Int, end: Int, channels: Int) -> Int {
   range_list(start, end).sum(frame => range_list(0, channels).count(i => @has_over(frame, i)))
@@ -79,6 +89,19 @@ proof fn Scan.track_is_a_run(self, start: Int, end: Int, i: Int) {
 
   if start < end {
     @track_is_a_run(start, end - 1, i)
+    @sample_is_inside(end - 1, i)
+  }
+}
+
+proof fn Scan.channel_is_a_column(self, start: Int, end: Int, i: Int) {
+  require @is_valid(), @recording.layout == :interleaved
+  require 0 <= start <= end <= @recording.frames, 0 <= i < @kept()
+  decreases end - start
+  claim @overs_in(start, end, i + 1)
+    == @overs_in(start, end, i) + @overs_in_column(source_of(@keep, i), start, end)
+
+  if start < end {
+    @channel_is_a_column(start, end - 1, i)
     @sample_is_inside(end - 1, i)
   }
 }
