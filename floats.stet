@@ -173,9 +173,8 @@ pub proof fn float32_is_rounded_or_clipped(bits: u32, width: IntWidth) {
   spec (value, sample) = (F32.from_bits(bits), from_float32(bits, width))
   claim if not is_over32(bits) { sample == exact32(bits).nearest_int(width) } by { cases width }
   claim if is_over32(bits) { sample == clipped(value > 1.0, value < -1.0, width) }
-
-  // However loud it is, it never wraps around.
   claim (if value > 0.0 { sample >= 0 }) and if value < 0.0 { sample <= 0 }
+  claim -(1 << (8 * width - 1)) <= sample < 1 << (8 * width - 1)
 }
 
 pub proof fn float64_is_rounded_or_clipped(bits: u64, width: IntWidth) {
@@ -183,4 +182,5 @@ pub proof fn float64_is_rounded_or_clipped(bits: u64, width: IntWidth) {
   claim if not is_over64(bits) { sample == exact64(bits).nearest_int(width) } by { cases width }
   claim if is_over64(bits) { sample == clipped(value > 1.0, value < -1.0, width) }
   claim (if value > 0.0 { sample >= 0 }) and if value < 0.0 { sample <= 0 }
+  claim -(1 << (8 * width - 1)) <= sample < 1 << (8 * width - 1)
 }

@@ -4,7 +4,9 @@ part proofs/model
 
 import ./floats { from_float32, from_float64, to_float32, to_float64 }
 import ./recordings { Recording }
-import ./samples { Sample, low_bytes, narrow_float, narrows, resize_int, to_level, widen_float }
+import ./samples {
+  Sample, integer_comes_back, low_bytes, narrow_float, narrows, resize_int, to_level, widen_float,
+}
 
 // The bits of the little-endian sample that's at an offset.
 pub spec fn bits_at(bytes: [u8], at: Int, width: Int) -> Int {

@@ -34,6 +34,12 @@ pub spec fn Scan.overs_between(self, start: Int, end: Int) -> Int {
   range_list(start, end).sum(frame => range_list(0, @kept()).count(i => @has_over(frame, i)))
 }
 
+pub spec fn Scan.has_no_over(self) -> Bool {
+  every frame in 0..@recording.frames {
+    every i in 0..@kept() { not @has_over(frame, i) }
+  }
+}
+
 // There's an over there, and none in an earlier frame, or in a lower channel of that one.
 pub spec fn Scan.is_first(self, frame: Int, channel: Int) -> Bool {
   0 <= frame < @recording.frames
@@ -48,6 +54,7 @@ pub fn Scan.count(self) -> Size {
   proved require @is_valid()
   claim never panics
   claim result == @overs_between(0, @recording.frames)
+  claim (result == 0) == @has_no_over()
 
   @count_between(0, @recording.frames)
 }

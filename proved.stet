@@ -1,7 +1,8 @@
-// Claims about more than one call.
+// Claims about more than one call, and about what the samples that run leaves stand for.
 
-import ./model { comes_back, same_recordings_are_same_bytes }
-import ./samples { narrow_float, widen_float }
+import ./floats { clipped, exact32, exact64, in_24_digits }
+import ./model { comes_back, fits, is_over, resized, same_recordings_are_same_bytes }
+import ./samples { Sample, level_of, narrow_float, step, to_level, widen_float }
 import ./untangle { Job, TileSize, holds_all_of }
 
 // A job that neither drops nor narrows, and then its reverse, restore every byte. The two may use
@@ -27,6 +28,24 @@ pub fn there_and_back(
 
   back = job.reversed() else panic("nothing was dropped or narrowed")
   job.run(edit buffer, tile_size)
+
+  // No integer becomes an over, so the way back isn't refused.
+  prove if not job.from.sample.is_float {
+    every frame in 0..job.to.frames {
+      every channel in 0..job.to.channels {
+        not is_over(model.sample_at(buffer, job.to, frame, channel), job.to.sample)
+      }
+    }
+  } by {
+    prove every bits: u32 {
+      if fits(bits, job.from.sample.width) {
+        not is_over(resized(bits, job.from.sample, job.to.sample), job.to.sample)
+      }
+    } by {
+      integer_keeps_its_level(bits, job.from.sample)
+    }
+  }
+
   back.run(edit buffer, back_tile_size)
   proof if floats_come_back or not widens_floats {
     prove every frame in 0..job.from.frames {
@@ -45,4 +64,52 @@ pub fn there_and_back(
 
     same_recordings_are_same_bytes(buffer, old buffer, job.from)
   }
+}
+
+// An integer keeps its level as a float, and zero becomes positive zero. Only one of 32 bits can be
+// rounded.
+pub proof fn integer_keeps_its_level(bits: u32, from: Sample) {
+  require not from.is_float, fits(bits, from.width)
+
+  spec level = level_of(bits, from.width)
+  spec (narrow, wide) = (resized(bits, from, :float32), resized(bits, from, :float64))
+  claim exact64(u64(wide)).has_level(level)
+  claim exact32(u32(narrow))
+    .has_level(if from == :int32 { in_24_digits(i32(level)) } else { level })
+  claim not is_over(narrow, :float32) and not is_over(wide, :float64)
+  claim if bits == 0 { narrow == 0 and wide == 0 }
+
+  prove to_level(bits, from.width) == level by { cases from }
+  floats.float32_has_the_level(i32(level))
+  floats.float64_has_the_level(i32(level))
+}
+
+// A float becomes the nearest integer, or is clipped if it's an over.
+pub proof fn float_keeps_its_level(bits: u64, from: Sample, to: Sample) {
+  require from.is_float, not to.is_float, fits(bits, from.width)
+
+  spec value = if from == :float32 { F64(F32.from_bits(u32(bits))) } else { F64.from_bits(bits) }
+  spec exact = if from == :float32 { exact32(u32(bits)) } else { exact64(bits) }
+  spec level = level_of(u32(resized(bits, from, to)), to.width)
+  claim if not is_over(bits, from) { level == exact.nearest_int(to.width) * step(to.width) }
+  claim if is_over(bits, from) {
+    level == clipped(value > 1.0, value < -1.0, to.width) * step(to.width)
+  }
+
+  // However loud it is, it never wraps around.
+  claim (if value > 0.0 { level >= 0 }) and if value < 0.0 { level <= 0 }
+
+  sample = if from == :float32 {
+    floats.from_float32(u32(bits), to.width)
+  } else {
+    floats.from_float64(bits, to.width)
+  }
+
+  if from == :float32 {
+    floats.float32_is_rounded_or_clipped(u32(bits), to.width)
+  } else {
+    floats.float64_is_rounded_or_clipped(bits, to.width)
+  }
+
+  prove level == Int(sample) * step(to.width) by { cases to }
 }

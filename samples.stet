@@ -270,7 +270,7 @@ pub inline fn resize_int(bits: u32, from: IntWidth, to: IntWidth) -> u32 {
 }
 
 // The difference between neighboring values of a width, on the scale of a 32-bit sample.
-spec fn step(width: IntWidth) -> Int {
+pub spec fn step(width: IntWidth) -> Int {
   match width {
     2 => 65_536
     3 => 256
@@ -281,7 +281,7 @@ spec fn step(width: IntWidth) -> Int {
 spec fn has_width(bits: u32, width: IntWidth) -> Bool { Int(bits) * step(width) < 1 << 32 }
 
 // What a sample stands for, on the scale of a 32-bit sample. Bytes above its width don't count.
-spec fn level_of(bits: u32, width: IntWidth) -> Int {
+pub spec fn level_of(bits: u32, width: IntWidth) -> Int {
   unsigned = Int(bits) * step(width) % (1 << 32)
   if unsigned < 1 << 31 { unsigned } else { unsigned - (1 << 32) }
 }

@@ -233,6 +233,11 @@ pub fn Job.run(self, edit buffer: [u8], tile_size: TileSize? = none) -> ignorabl
   claim if fails { buffer == old buffer }
   claim if succeeds { buffer[@buffer_size()..] == (old buffer)[@buffer_size()..] }
 
+  // No over is clipped unless that was allowed.
+  claim if succeeds and not @allows_clipping and not @to.sample.is_float {
+    @scan(old buffer).has_no_over()
+  }
+
   // A job is never left half done.
   claim never panics
   claim terminates
@@ -286,6 +291,10 @@ fn Job.checked_overs(self, buffer: [u8]) -> Size fails WouldClip {
   claim terminates
   claim fails == (@overs_in(buffer) > 0 and not @allows_clipping)
   claim if succeeds { result == @overs_in(buffer) }
+  claim if succeeds and not @allows_clipping and not @to.sample.is_float {
+    @scan(buffer).has_no_over()
+  }
+
   claim if fails WouldClip { overs, frame, channel } {
     overs == @overs_in(buffer) and @scan(buffer).is_first(frame, channel)
   }

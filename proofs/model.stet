@@ -1,6 +1,6 @@
 part of model
 
-spec fn fits(bits: Int, width: Int) -> Bool {
+pub spec fn fits(bits: Int, width: Int) -> Bool {
   0 <= bits < match width {
     1 => 1 << 8
     2 => 1 << 16
@@ -253,11 +253,6 @@ pub proof fn conversions_join(
   claim is_converted(first, from, third, to, earlier else later)
 }
 
-pub proof fn no_integer_becomes_an_over(bits: Int, from: Sample, to: Sample) {
-  require not from.is_float, fits(bits, from.width)
-  claim not is_over(resized(bits, from, to), to) by { cases from, to }
-}
-
 // Narrowing undoes widening.
 pub proof fn comes_back(bits: Int, narrow: Sample, wide: Sample) {
   require not narrows(narrow, wide), fits(bits, narrow.width)
@@ -265,7 +260,9 @@ pub proof fn comes_back(bits: Int, narrow: Sample, wide: Sample) {
     every float: u32 { narrow_float(widen_float(float)) == float }
   }
 
-  claim resized(resized(bits, narrow, wide), wide, narrow) == bits by { cases narrow, wide }
+  claim resized(resized(bits, narrow, wide), wide, narrow) == bits
+
+  if wide.is_float and not narrow.is_float { integer_comes_back(u32(bits), narrow.width) }
 }
 
 pub proof fn same_recordings_are_same_bytes(a: [u8], b: [u8], recording: Recording) {

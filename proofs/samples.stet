@@ -84,3 +84,11 @@ proof fn resized_so_far(
   )
   claim is_resized(source, from, after, to, start + count) by { cases from, to }
 }
+
+pub proof fn integer_comes_back(bits: u32, width: IntWidth) {
+  spec (level, sample) = (to_level(bits, width), low_bytes(bits, width))
+  claim low_bytes(u32.wrap(from_float64(to_float64(level), width)), width) == sample by bits
+  claim if width < 4 {
+    low_bytes(u32.wrap(from_float32(to_float32(level), width)), width) == sample
+  } by bits
+}
