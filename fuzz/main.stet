@@ -1,7 +1,8 @@
 // Runs random jobs, and compares each with the plain version. Tests run on one core and with no
 // vector instructions, so this is what tries the optimized code on odd shapes, tiles and samples.
+import parallel
 import random { Rng }
-import untangle { Job, Layout, Recording, TileSize }
+import untangle { Job, Layout, Recording, Sample, TileSize, WouldClip }
 import ./plain
 
 data WrongBytes { check: Text }
@@ -17,6 +18,24 @@ fn harsh_audio(edit rng: Rng, size: Size) -> List<u8> {
   }
 
   bytes
+}
+
+// Nearly half of all floats are overs, and most of the rest are too quiet for an integer. This
+// replaces all of them, most or none with ones of any loudness up to full scale, many of them ties.
+fn tame(edit rng: Rng, edit bytes: [u8], sample: Sample) {
+  count = bytes.size / sample.width
+  rarity = any_size(edit rng, 8 * count + 1)
+  for i in 0..count {
+    if rng.below(rarity) == 0 { continue }
+
+    steps = 1 << rng.below(54)
+    value = F64(rng.below(2 * steps + 1) - steps) / F64(steps) / F64(1 << rng.below(20))
+    if sample == :float32 {
+      bytes.store_le32(i * 4, F32(value).bits())
+    } else {
+      bytes.store_le64(i * 8, value.bits())
+    }
+  }
 }
 
 // Returns a number from 1 to the limit. Each order of magnitude is about as likely as the next.
@@ -47,17 +66,32 @@ fn check_job(seed: Int) {
 
   // Three jobs in four change the layout.
   is_planar = (from.layout == :planar) == (rng.below(4) == 0)
-  job = untangle.plan(
-    from,
-    if is_planar { :planar } else { :interleaved },
-    keep,
-    new_sample,
-    allow_clipping: true,
-  )
+  layout = if is_planar { Layout.planar } else { Layout.interleaved }
+  job = untangle.plan(from, layout, keep, new_sample)
 
-  original = harsh_audio(edit rng, job.buffer_size() + 64)
+  var original = harsh_audio(edit rng, job.buffer_size() + 64)
+  if sample.is_float and not new_sample.is_float {
+    tame(edit rng, edit original[..from.size()], sample)
+  }
+
   var buffer = copy original
-  job.run(edit buffer, any_tile_size(edit rng, from))
+  overs = plain.overs(original, from, new_sample, keep)
+  tile_size = any_tile_size(edit rng, from)
+  var refusal: WouldClip? = none
+  clipped = job.run(edit buffer, tile_size) catch WouldClip(reason) {
+    refusal = reason
+    if buffer != original {
+      fail WrongBytes { check: "the refused buffer of seed {seed}" }
+    }
+
+    untangle.plan(from, layout, keep, new_sample, allow_clipping: true).run(edit buffer, tile_size)
+  }
+
+  expected = overs.min().map(((frame, channel)) => WouldClip { overs: overs.size, frame, channel })
+  if refusal != expected or clipped != overs.size {
+    fail WrongBytes { check: "the overs of seed {seed}" }
+  }
+
   if buffer[..job.to.size()] != plain.converted(original, from, job.to, keep) {
     fail WrongBytes { check: "the result of seed {seed}" }
   }
@@ -91,16 +125,54 @@ fn check_every_float() {
   }
 }
 
+// The proofs go by their own definition of a float's value. This compares every 32-bit float and
+// integer with what the processor makes of it.
+fn check_every_word() {
+  count = 1 << 14
+  pairs: [(Sample, Sample)] = [
+    (:float32, :int16),
+    (:float32, :int24),
+    (:float32, :int32),
+    (:int32, :float32),
+    (:int32, :float64),
+  ]
+  for (sample, new_sample) in pairs {
+    from = Recording { layout: :planar, sample, channels: 1, frames: count }
+    job = untangle.plan(from, :planar, sample: new_sample, allow_clipping: true)
+    parallel.each_index((1 << 32) / count, batch => check_words(job, batch * count))
+  }
+}
+
+fn check_words(job: Job, first: Size) {
+  to = job.to.sample
+  var buffer = List.filled(job.buffer_size() + 8, u8(0))
+  for i in 0..job.from.frames { buffer.store_le32(i * 4, u32(first + i)) }
+  job.run(edit buffer)
+  for i in 0..job.from.frames {
+    level = F64(i32.wrap(first + i)) / 2_147_483_648.0
+    expected = match to {
+      :float32 => u64(F32(level).bits())
+      :float64 => level.bits()
+      else => u64.wrap(plain.nearest_int(F32.from_bits(u32(first + i)), to))
+    }
+
+    if (buffer.load_le64(i * to.width) ^ expected) <<% (64 - 8 * to.width) != 0 {
+      fail WrongBytes { check: "the {job.from.sample} {(first + i).hex(8)} as {to}" }
+    }
+  }
+}
+
 fn main() -> u8 {
   match Env.args().map(argument => "{argument}") {
     ["floats"] => check_every_float()
+    ["words"] => check_every_word()
     [first, count]
       if first.to_int() is some(start) and count.to_int() is some(jobs) => for seed in start
           ..start + jobs {
             check_job(seed)
           }
     else => {
-      Log.line("usage: fuzz FIRST_SEED JOBS, or fuzz floats")
+      Log.line("usage: fuzz FIRST_SEED JOBS, fuzz floats, or fuzz words")
       return 2
     }
   }

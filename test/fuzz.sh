@@ -3,10 +3,10 @@
 set -e
 export STET_CORES=4
 stet build fuzz/main.stet -o tmp/fuzz
-tmp/fuzz 0 5000
+tmp/fuzz 0 10000
 tmp/fuzz floats
 
 # Most laptops run the versions for narrower vectors.
 stet build fuzz/main.stet --no-avx512 -o tmp/fuzz
-tmp/fuzz 5000 5000
+tmp/fuzz 10000 10000
 tmp/fuzz floats
