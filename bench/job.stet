@@ -14,7 +14,7 @@ fn main() -> u8 {
   }
 
   var buffer = List.filled(job.buffer_size(), u8(1))
-  audio = Signal { narrowest: min(job.from.sample.width, job.to.sample.width) }
+  audio = Signal(job.from.sample, job.to.sample)
   audio.record(edit buffer[..job.from.size()], job.from)
   _ = audio.time(job, edit buffer, keep, tile_size)
   0

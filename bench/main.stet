@@ -41,7 +41,7 @@ fn Trial.run(self, edit buffer: [u8]) {
   from = Recording { layout: @from, sample: @before, channels: @channels, frames }
   keep = List.filled_by(@kept, i => @channels - 1 - i)
   job = untangle.plan(from, @to, keep, @after)
-  audio = Signal { narrowest: min(@before.width, @after.width) }
+  audio = Signal(@before, @after)
   audio.record(edit buffer[..from.size()], from)
   _ = audio.time(job, edit buffer, keep)
 }

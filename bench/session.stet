@@ -18,7 +18,7 @@ const others = [
 ]
 
 fn there_and_back(recording: Recording, edit buffer: [u8]) -> Duration {
-  audio = Signal { narrowest: recording.sample.width }
+  audio = Signal(recording.sample, recording.sample)
   audio.record(edit buffer[..recording.size()], recording)
   channels = List.filled_by(recording.channels, channel => channel)
   there = untangle.plan(recording, :planar)
@@ -33,7 +33,7 @@ fn main() {
   narrow = untangle.plan(widen.to, :interleaved, sample: :int24)
   var buffer = List.filled(widen.buffer_size(), u8(1))
 
-  audio = Signal { narrowest: orchestra.sample.width }
+  audio = Signal(orchestra.sample, widen.to.sample)
   var total = there_and_back(orchestra, edit buffer)
   total += audio.time(widen, edit buffer, keep)
   total += audio.time(narrow, edit buffer, keep)

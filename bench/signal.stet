@@ -5,18 +5,27 @@ import untangle { Job, Recording, Sample, TileSize, Width }
 // The number of samples that a core writes or checks at a time.
 const batch = 1 << 16
 
-// Its samples depend on their places, and any sample of at least this width holds them exactly.
+// Its samples depend on their places, and have the values of integers of this width.
 pub data Signal { narrowest: Width }
+
+// Returns a signal that both kinds of sample hold exactly.
+pub fn Signal.new(from: Sample, to: Sample) -> Signal {
+  Signal { narrowest: min(exact_width(from), exact_width(to)) }
+}
+
+fn exact_width(sample: Sample) -> Width {
+  if sample == :float32 { 3 } else { min(sample.width, 4) }
+}
 
 pub data WrongSample { job: Text }
 
 inline fn Signal.bits(self, sample: Sample, frame: Int, channel: Int) -> u64 {
   hash = (u64(frame) *% 0x9e37_79b9_7f4a_7c15 +% u64(channel)) *% 0xd6e8_feb8_6659_fd93
-  match sample {
-    :float32 => u64(F32(hash >> 40).bits())
-    :float64 => F64(hash >> 40).bits()
-    else => (hash >> (64 - 8 * @narrowest)) << (8 * (sample.width - @narrowest))
-  }
+  value = hash >> (64 - 8 * @narrowest)
+  if not sample.is_float { return value << (8 * (sample.width - @narrowest)) }
+
+  level = F64(i32.wrap(value << (32 - 8 * @narrowest))) / 2_147_483_648.0
+  if sample == :float32 { u64(F32(level).bits()) } else { level.bits() }
 }
 
 // Calls visit with the offset, frame and channel of each sample in a batch.
@@ -48,7 +57,7 @@ pub fn Signal.record(self, edit bytes: [u8], from: Recording) {
   })
 }
 
-fn Signal.is_right(self, bytes: [u8], to: Recording, keep: [Int]?) -> Bool {
+pub fn Signal.is_right(self, bytes: [u8], to: Recording, keep: [Int]?) -> Bool {
   width = to.sample.width
   wrong_counts = parallel.filled_by(bytes.size.ceil_div(batch * width), number => {
     chunk = bytes.chunk_up_to(number, batch * width)

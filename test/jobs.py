@@ -8,8 +8,8 @@ LAYOUTS = ["interleaved", "planar"]
 
 
 # Scripts run side by side, so each needs a path of its own.
-def build(program):
-    subprocess.run(["stet", "build", "bench/job.stet", "-o", program], check=True)
+def build(program, source="bench/job.stet"):
+    subprocess.run(["stet", "build", source, "-o", program], check=True)
     return program
 
 
@@ -31,11 +31,15 @@ class Job(NamedTuple):
         return self.frames * max(self.channels * WIDTHS[self.sample], new_frame_size)
 
     def memory_beside_buffer(self, program):
-        child = subprocess.Popen(
-            [program, *map(str, self)],
-            stdout=subprocess.DEVNULL,
-            env={**os.environ, "STET_CORES": "4"},
-        )
-        _, status, usage = os.wait4(child.pid, 0)
-        assert status == 0, f"{self} failed"
-        return usage.ru_maxrss * (1 if sys.platform == "darwin" else 1024) - self.buffer_size()
+        return peak_memory(program, *self) - self.buffer_size()
+
+
+def peak_memory(program, *words):
+    child = subprocess.Popen(
+        [program, *map(str, words)],
+        stdout=subprocess.DEVNULL,
+        env={**os.environ, "STET_CORES": "4"},
+    )
+    _, status, usage = os.wait4(child.pid, 0)
+    assert status == 0, f"{words} failed"
+    return usage.ru_maxrss * (1 if sys.platform == "darwin" else 1024)

@@ -2,7 +2,9 @@
 # Changes layouts with the default tile and larger ones. It fails if a sample is wrong, or if a job
 # takes more memory beside its buffer than README.md says to leave for it. It needs 6 GB of memory.
 import random, sys
-from jobs import LAYOUTS, MIB, WIDTHS, Job, build
+from jobs import LAYOUTS, MIB, WIDTHS, Job, build, peak_memory
+
+KINDS = [["int16", "int24", "int32"], ["float32", "float64"]]
 
 program = build("tmp/tile_job")
 failures = []
@@ -32,11 +34,23 @@ check(Job("interleaved", "float64", 8184, 770, "planar", "float64", "all"))
 check(Job("interleaved", "float32", 8184, 3074, "planar", "float64", "all"))
 check(Job("planar", "float64", 7200, 4034, "interleaved", "float32", "all"))
 
+# A sample can grow or shrink fourfold. The last three came closest to the limit in a search.
+check(Job("interleaved", "int16", 8192, 16_385, "planar", "float64", "all", 2**40))
+check(Job("interleaved", "float64", 7992, 2681, "planar", "int16", "all"))
+check(Job("planar", "float64", 7992, 587, "interleaved", "int16", "all"))
+check(Job("planar", "int16", 6960, 2015, "interleaved", "float64", "all"))
+
+# Looking for overs takes no memory for each dropped channel, or for each over.
+for layout in LAYOUTS:
+    check(Job(layout, "float32", 50_000_000, 1, "interleaved", "int16", 1000))
+
+assert peak_memory(build("tmp/overs", "bench/overs.stet"), "clip") < 200_000_000 * 17 / 16 + 32 * MIB
+
 # These have 16 to 512 MiB, and hundreds to thousands of channels or of frames.
 rng = random.Random(14)
-for _ in range(100):
-    kinds = rng.choice([["int16", "int24", "int32"], ["float32", "float64"]])
-    sample, new_sample = rng.choice(kinds), rng.choice(kinds)
+for mixes_kinds in [False] * 100 + [True] * 50:
+    kinds, new_kinds = rng.sample(KINDS, 2) if mixes_kinds else [rng.choice(KINDS)] * 2
+    sample, new_sample = rng.choice(kinds), rng.choice(new_kinds)
     samples = int(2 ** rng.uniform(24, 29)) // max(WIDTHS[sample], WIDTHS[new_sample])
     channels = int(2 ** rng.uniform(8, 16))
     layout, new_layout = rng.sample(LAYOUTS, 2)
