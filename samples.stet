@@ -47,7 +47,8 @@ pub fn resize(source: [u8], from: Sample, edit target: [u8], to: Sample) {
   resize_runs(source, from, edit target, to, length, whole, :from_rows, fetch.nothing())
 }
 
-// Does that for several runs of one length, and meanwhile fetches the upcoming bytes.
+// Does that for several runs of one length, and meanwhile fetches the upcoming bytes. Each arm
+// passes its kinds as literals, so that it gets vector code of its own.
 pub simd fn resize_runs(
   source: [u8],
   from: Sample,
@@ -63,25 +64,65 @@ pub simd fn resize_runs(
   claim never panics
   claim have_resized(source, from, old target, target, to, length, spots, way)
 
-  if from == to {
-    return each_run(source, from, edit target, from, length, spots, way, upcoming)
+  match (from, to) {
+    _ if from == to => each_run(source, from, edit target, from, length, spots, way, upcoming)
+    (:int16, :int24) => each_run(source, :int16, edit target, :int24, length, spots, way, upcoming)
+    (:int16, :int32) => each_run(source, :int16, edit target, :int32, length, spots, way, upcoming)
+    (:int24, :int16) => each_run(source, :int24, edit target, :int16, length, spots, way, upcoming)
+    (:int24, :int32) => each_run(source, :int24, edit target, :int32, length, spots, way, upcoming)
+    (:int32, :int16) => each_run(source, :int32, edit target, :int16, length, spots, way, upcoming)
+    (:int32, :int24) => each_run(source, :int32, edit target, :int24, length, spots, way, upcoming)
+    (:float32, :float64) =>
+      each_run(source, :float32, edit target, :float64, length, spots, way, upcoming)
+    (:float64, :float32) =>
+      each_run(source, :float64, edit target, :float32, length, spots, way, upcoming)
+    else => resize_mixed_runs(source, from, edit target, to, length, spots, way, upcoming)
   }
-
-  with_literal(from, from_literal => {
-    with_literal(to, to_literal => {
-      each_run(source, from_literal, edit target, to_literal, length, spots, way, upcoming)
-    })
-  })
 }
 
-// Each arm passes a literal, so that every pair of kinds gets vector code of its own.
-inline fn with_literal(sample: Sample, use: fn(Sample)) {
-  match sample {
-    :int16 => use(:int16)
-    :int24 => use(:int24)
-    :int32 => use(:int32)
-    :float32 => use(:float32)
-    :float64 => use(:float64)
+// Has the arms between integers and floats. In one function with the others, they slowed short
+// runs.
+simd fn resize_mixed_runs(
+  source: [u8],
+  from: Sample,
+  edit target: [u8],
+  to: Sample,
+  length: Size,
+  spots: [Spot],
+  way: Way,
+  upcoming: Upcoming,
+) {
+  proved require from.is_float != to.is_float, length <= 1 << 48
+  proved require have_room(source, length * from.width, target, length * to.width, spots, way)
+  claim never panics
+  claim have_resized(source, from, old target, target, to, length, spots, way)
+
+  match (from, to) {
+    (:int16, :float32) =>
+      each_run(source, :int16, edit target, :float32, length, spots, way, upcoming)
+    (:int16, :float64) =>
+      each_run(source, :int16, edit target, :float64, length, spots, way, upcoming)
+    (:int24, :float32) =>
+      each_run(source, :int24, edit target, :float32, length, spots, way, upcoming)
+    (:int24, :float64) =>
+      each_run(source, :int24, edit target, :float64, length, spots, way, upcoming)
+    (:int32, :float32) =>
+      each_run(source, :int32, edit target, :float32, length, spots, way, upcoming)
+    (:int32, :float64) =>
+      each_run(source, :int32, edit target, :float64, length, spots, way, upcoming)
+    (:float32, :int16) =>
+      each_run(source, :float32, edit target, :int16, length, spots, way, upcoming)
+    (:float32, :int24) =>
+      each_run(source, :float32, edit target, :int24, length, spots, way, upcoming)
+    (:float32, :int32) =>
+      each_run(source, :float32, edit target, :int32, length, spots, way, upcoming)
+    (:float64, :int16) =>
+      each_run(source, :float64, edit target, :int16, length, spots, way, upcoming)
+    (:float64, :int24) =>
+      each_run(source, :float64, edit target, :int24, length, spots, way, upcoming)
+    (:float64, :int32) =>
+      each_run(source, :float64, edit target, :int32, length, spots, way, upcoming)
+    else => panic("these are both integers or both floats")
   }
 }
 
@@ -192,21 +233,18 @@ inline fn resize_group(source: [u8], from: Sample, edit target: [u8], to: Sample
   claim never panics
   claim is_resized(source, from, target, to, group_size)
 
-  if from.is_float and to.is_float {
-    resize_each(source, from, edit target, to)
-  } else if to == :float64 {
+  if to == :float64 {
     group = load_group(source, from.width)
+    var wide = [u64(0); group_size]
+    for k in 0..group_size { wide[k] = widen_word(group[k], from) }
     for k in 0..group_size {
       invariant is_resized(source, from, target, to, k)
 
-      target.store_le64(k * 8, to_float64(to_level(group[k], from.width)))
+      target.store_le64(k * 8, wide[k])
     }
   } else if from == :float64 {
     var group = [u32(0); group_size]
-    for k in 0..group_size {
-      group[k] = u32.wrap(from_float64(source.load_le64(k * 8), to.width))
-    }
-
+    for k in 0..group_size { group[k] = narrow_to_word(source.load_le64(k * 8), to) }
     store_group(edit target, to.width, group)
   } else {
     var group = load_group(source, from.width)
@@ -225,27 +263,27 @@ inline fn resize_each(source: [u8], from: Sample, edit target: [u8], to: Sample)
     invariant is_resized(source, from, target, to, i)
 
     (read_at, write_at) = (i * from.width, i * to.width)
-    match (from, to) {
-      (:float32, :float64) => target.store_le64(write_at, widen_float(source.load_le32(read_at)))
-      (:float64, :float32) => target.store_le32(write_at, narrow_float(source.load_le64(read_at)))
-      (_, :float64) => {
-        bits = load(source, read_at, from.width)
-        target.store_le64(write_at, to_float64(to_level(bits, from.width)))
-      }
-      (:float64, _) => {
-        value = from_float64(source.load_le64(read_at), to.width)
-        store(edit target, write_at, to.width, u32.wrap(value))
-      }
-      else => {
-        bits = load(source, read_at, from.width)
-        store(edit target, write_at, to.width, resize_word(bits, from, to))
-      }
+    if to == :float64 {
+      target.store_le64(write_at, widen_word(load(source, read_at, from.width), from))
+    } else if from == :float64 {
+      store(edit target, write_at, to.width, narrow_to_word(source.load_le64(read_at), to))
+    } else {
+      bits = load(source, read_at, from.width)
+      store(edit target, write_at, to.width, resize_word(bits, from, to))
     }
   }
 }
 
-// Converts between two kinds of up to four bytes, in the low bytes of a u32. Its other bytes have
-// no meaning.
+// A word has a sample of any kind but :float64 in its low bytes, and its other bytes have no
+// meaning. These three convert it to a :float64, from one, and to another word.
+inline fn widen_word(bits: u32, from: Sample) -> u64 {
+  if from.is_float { widen_float(bits) } else { to_float64(to_level(bits, from.width)) }
+}
+
+inline fn narrow_to_word(bits: u64, to: Sample) -> u32 {
+  if to.is_float { narrow_float(bits) } else { u32.wrap(from_float64(bits, to.width)) }
+}
+
 inline fn resize_word(bits: u32, from: Sample, to: Sample) -> u32 {
   if to.is_float { return to_float32(to_level(bits, from.width)) }
   if from.is_float { return u32.wrap(from_float32(bits, to.width)) }
