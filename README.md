@@ -1,8 +1,8 @@
 # untangle
 Converts a huge multichannel recording between the interleaved layout, with one sample from each
 microphone in turn, and the planar one, with one whole track after another. It works in the buffer
-that the recording is already in, and the same job can reorder or drop channels, and widen or narrow
-samples.
+that the recording is already in, and the same job can reorder or drop channels, and convert samples
+between five kinds of integer and float.
 
 Add it to a program with `stet add path/to/untangle audio/untangle`.
 
@@ -25,17 +25,50 @@ fn main() {
 | Call | What it does |
 |-|-|
 | `Recording { layout, sample, channels, frames }` | Describes a recording. For counts from a file, use `Recording.checked`, which returns none if they're impossible. |
-| `plan(from, layout, keep:, sample:)` | Checks and plans a job. `keep` lists the result's channels in their new order, counting from 0. Leave out `keep` or `sample` for no change. |
+| `plan(from, layout, keep:, sample:, allow_clipping:)` | Checks and plans a job. `keep` lists the result's channels in their new order, counting from 0. Leave out `keep` or `sample` for no change. |
 | `job.buffer_size()` | The room that the job needs, which is the size before or after, whichever is larger. If memory is tight, make the buffer this large before you read the recording into it. |
-| `job.run(edit buffer)` | Converts the recording at the start of the buffer. The result is its first `job.to.size()` bytes. |
-| `job.reversed()` | The job that restores every byte, or none if this one drops or narrows. |
+| `job.run(edit buffer)` | Converts the recording at the start of the buffer. The result is its first `job.to.size()` bytes. It returns the number of overs that it clipped, or fails with `BufferTooSmall` or `WouldClip` and changes nothing. |
+| `job.reversed()` | The job that restores every byte, or none if this one drops or narrows. It never allows clipping. |
 | `job.steps` | What the job will do, with the recording before and after each step. `run` may take each tile through several steps in one pass, or drop and narrow in the other order. |
 
 Samples are little-endian: `:int16`, `:int24` and `:int32`, which are signed, and `:float32` and
-`:float64`. Narrowing rounds to the nearest value, with no dither. Integers and floats aren't
-converted to each other. A buffer holds a usable recording before and after `run`, but not during it.
+`:float64`. A job can convert any of them to any other, and a float's full scale is 1.0. A change narrows
+unless the new kind holds every value of the old one. So any float to any integer narrows, and so does
+`:int32` to `:float32`. Narrowing rounds to the nearest value, with no dither. A buffer holds a usable
+recording before and after `run`, but not during it.
 
 demo/main.stet is a longer example, which drops, widens and goes back.
+
+## To floats and back
+```stet
+import audio/untangle { Recording, WouldClip }
+
+fn main() {
+  session = Recording { layout: :interleaved, sample: :int24, channels: 2, frames: 48_000 }
+  to_floats = untangle.plan(session, :planar, sample: :float32)
+  var buffer = List.filled(to_floats.buffer_size(), u8(0))  // Read the recording into its start.
+  to_floats.run(edit buffer)
+
+  // An edit pushes the last sample past full scale.
+  buffer.store_le32(buffer.size - 4, F32(1.5).bits())
+
+  back = to_floats.reversed() else panic("a :float32 holds every :int24")
+  _ = back.run(edit buffer) catch WouldClip(refusal) {
+    // The buffer is as it was, so you can mend the floats, or choose to clip them as this does.
+    WouldClip { overs, frame, channel } = refusal
+    Console.print("overs: {overs}, from frame {frame} of channel {channel}")  // 1, 47999 and 1
+
+    clip = untangle.plan(to_floats.to, :interleaved, sample: :int24, allow_clipping: true)
+    clipped = clip.run(edit buffer)
+    Console.print("clipped: {clipped}")  // 1
+  }
+}
+```
+
+In a job from floats to integers, an *over* is a sample of a kept channel that's above 1.0, below -1.0 or a
+NaN. `WouldClip` has their number, and the place of the first, which is in the earliest frame and then the
+lowest channel. Both count from 0, in the recording as it was before the refused job. With
+`allow_clipping: true`, an over becomes the largest or the smallest integer, and a NaN becomes 0.
 
 ## How it works
 1. Tiles of about 128 KiB are taken from the four quarters of the recording in turn, and transposed
@@ -47,10 +80,12 @@ demo/main.stet is a longer example, which drops, widens and goes back.
 
 Interleaving takes those steps in reverse. Both passes use up to four cores, and are mostly limited by
 the speed of memory. grid.stet has the details. A change of width takes a pass of its own if the layout
-stays the same, or if a frame's size isn't a multiple of the planar sample's width.
+stays the same, or if a frame's size isn't a multiple of the planar sample's width. A job from floats to
+integers first reads the recording once more, to count its overs.
 
 On four cores, changing the layout of five minutes of 64-channel, 24-bit, 96 kHz audio (5.5 GB) took
-0.55 seconds, and 18 GiB of it took about 2.5.
+0.55 seconds, and 18 GiB of it took about 2.5. Taking the five minutes to `:float32` takes about as long
+as to `:int32`, and coming back takes up to about twice as long.
 
 More channels make the blocks smaller, because a tile is never larger than `run`'s `tile_size`, or
 than one frame if that's more. With 1,021 channels, 18 GiB took 6.5 seconds. The default is 512 KiB, or
@@ -72,11 +107,12 @@ aside at most 22 MiB of audio, plus a twentieth of `buffer_size()`.
 
 A job usually takes 10 to 20 tiles, which came to 3 MiB for the five minutes. With any tile size, `run`
 also takes at most:
-- 220 tiles of audio. Count a tile as `tile_size`, or as one frame if that's more, and double it if the
-  job changes the width. So a recording that's smaller than about 20 tiles may be set aside whole. With
-  the default tile or a larger one, that's only if it fits in the 22 MiB and a twentieth.
+- 220 tiles of audio. Count a tile as `tile_size`, or as one frame if that's more, and multiply it by the
+  larger width over the smaller. So a recording that's smaller than about 20 tiles may be set aside whole.
+  With the default tile or a larger one, that's only if it fits in the 22 MiB and a twentieth.
 - Or, while it picks or resizes in a pass of its own, three batches for each of the machine's cores. A
   batch is a tile, but at most 512 KiB.
+- Or, while it counts overs, 64 KiB for each core, however many it finds.
 - About 400 bytes of lists for each channel.
 - About two bits for each block. Blocks shrink with the tile, so a tile of only a few frames takes more
   memory than the default does.
@@ -91,22 +127,29 @@ as many frames (8 GiB) took 106 MiB, and 15 seconds.
 These hold for every job, buffer and tile size, in the code that ships, with its vectors and threads.
 model.stet defines what the claims say of a recording's bytes, and proofs/ has the reasons.
 - After `run`, each channel of the result has the samples of the channel that you asked for there, in
-  their original order and at the new width. At the same width, every bit is kept.
-- `run` never panics, and always ends. It refuses exactly the buffers that are too small, and leaves
-  those as they were. It never changes a byte past `buffer_size()`.
+  their original order and as the new kind. If the kind stays the same, every bit is kept.
+- `run` never panics, and always ends. It fails with `BufferTooSmall` exactly when the buffer is, and
+  otherwise with `WouldClip` exactly when there's an over and clipping isn't allowed. Either leaves the buffer
+  as it was. It never changes a byte past `buffer_size()`.
+- The number of overs that `run` returns or refuses is exact, and so is the place of the first.
 - `reversed` gives a job exactly when nothing was dropped or narrowed, and running that restores every
-  byte. For floats that were widened, the proof assumes that each `:float32` survives being widened and
-  narrowed, which is tested on all 2^32 of them.
-- Dropping and narrowing come before widening, both in `job.steps` and in the passes that `run` makes.
+  byte, including those of integers that went to floats. That job never allows clipping. From `:float32` to
+  `:float64`, the proof assumes that each float survives being widened and narrowed, which is tested on all
+  2^32 of them.
+- Dropping, and narrowing to fewer bytes, come before widening, both in `job.steps` and in `run`'s passes.
   One pass may drop some channels and widen the others. No step or pass needs more than `buffer_size()`.
-- `plan` refuses exactly the jobs that keep no channel, keep one twice, name one that isn't there, or
-  mix integers and floats. Any other job has the layout, sample, channels and order that you asked for.
+- `plan` refuses exactly the jobs that keep no channel, keep one twice or name one that isn't there. Any
+  other job has the layout, sample, channels and order that you asked for, and allows clipping only if you did.
 - `Recording.checked` refuses exactly a negative length, no channels, and over 2^53 channels or samples.
   Neither it nor `plan` panics, whatever counts or channels it's given.
 - Widening an integer sample keeps its level exactly. Narrowing gives the nearest value that there is,
   so it never wraps around.
 - Widening a float keeps its value exactly, and narrowing gives what Stet's own `F32(x)` does. A NaN stays
   a NaN, and nothing else becomes one.
+- An integer of N bits becomes the float that's exactly its value over 2^(N-1), and zero becomes positive
+  zero. From `:int32` to `:float32`, it's first rounded to 24 binary digits, with ties to even.
+- A float that isn't an over becomes the integer nearest to its value times 2^(N-1), with ties going up, and
+  stops at the largest. An over is clipped by its sign, a NaN becomes 0, and nothing wraps around.
 - A change of layout holds at most 192 tiles of blocks and 20 of ragged ends outside the buffer, and
   the frames that it works on never have more than 8,192 channels unless there are as many frames.
 - Unless `tile_size` is smaller than the default, those blocks and ends, and the scratch areas, come to at
@@ -121,15 +164,17 @@ deps` proves them all. Each takes two or three minutes the first time. A build d
 ## What's only tested
 - **The sign of a zero, and a NaN's sign and payload, at another width.** These are compared with a plain
   version (fuzz/plain.stet).
+- **That floats.stet's definition of a float's exact value is the processor's.** slow/every_word.sh, which
+  the gate doesn't run, compares the conversions of every 32-bit float and integer.
 - **A job's whole memory.** The limits above add up what the code allocates, and only the held blocks,
-  ragged ends and scratch areas are proved. test/tile_memory.py holds over 100 jobs, of many shapes and
+  ragged ends and scratch areas are proved. test/tile_memory.py holds over 150 jobs, of many shapes and
   tile sizes, to the 32 MiB and a sixteenth. test/memory.py measures jobs of about 250 MB in every
   shape from one channel to one frame, some of them with a huge `tile_size`. On four cores it allows
   32 MiB, plus the 64 bytes for each listed channel. test/large.sh allows 24 MiB for sixteen jobs on
   1 GiB.
 - **Speed.** slow/square.py, which the gate doesn't run, compares a square recording with a longer one,
-  and slow/large_tile.py compares large tiles with the default.
-- **The `action` that each of `job.steps` names,** and which reason a refusal gives.
-- **The compiled code.** test/fuzz.sh compares 10,000 random jobs with the plain version on four cores,
+  slow/large_tile.py compares large tiles with the default, and slow/floats.py compares floats with integers.
+- **The `action` that each of `job.steps` names,** which reason `plan` gives for a refusal, and the messages.
+- **The compiled code.** test/fuzz.sh compares 20,000 random jobs with the plain version on four cores,
   half of them without AVX-512. They have odd shapes and tile sizes, and samples that need rounding or
-  are NaNs. test/session.sh checks every sample of ten jobs on up to 6.9 GB.
+  are overs or NaNs. test/session.sh checks every sample of twelve jobs and a refusal on up to 7.4 GB.

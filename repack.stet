@@ -1,4 +1,4 @@
-// Changes a recording in place without changing its layout: the width of its samples, or which
+// Changes a recording in place without changing its layout: the kind of its samples, or which
 // channels it has.
 
 part proofs/repack
