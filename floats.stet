@@ -156,7 +156,6 @@ pub proof fn float64_has_the_level(level: i32) {
 
   if level != 0 {
     shift = normalized(level).1
-    prove exact64(bits).places == 52 + shift by bits
     prove exact64(bits).numerator == (Int(level) << shift) << 21 by bits
     level_is_shifted(exact64(bits), level, 52, shift)
   }
@@ -166,12 +165,12 @@ pub proof fn float64_has_the_level(level: i32) {
 proof fn level_is_shifted(value: Exact, level: Int, places: Int, shift: Int) {
   require places == 23 or places == 52, 0 <= shift < 32, value.places == places + shift
   require value.numerator << 31 == (level << shift) << places
-  claim value.has_level(level) by { cases places == 23, shift }
+  claim value.has_level(level)
 }
 
 pub proof fn float32_is_rounded_or_clipped(bits: u32, width: IntWidth) {
   spec (value, sample) = (F32.from_bits(bits), from_float32(bits, width))
-  claim if not is_over32(bits) { sample == exact32(bits).nearest_int(width) } by { cases width }
+  claim if not is_over32(bits) { sample == exact32(bits).nearest_int(width) }
   claim if is_over32(bits) { sample == clipped(value > 1.0, value < -1.0, width) }
   claim (if value > 0.0 { sample >= 0 }) and if value < 0.0 { sample <= 0 }
   claim -(1 << (8 * width - 1)) <= sample < 1 << (8 * width - 1)
@@ -179,7 +178,7 @@ pub proof fn float32_is_rounded_or_clipped(bits: u32, width: IntWidth) {
 
 pub proof fn float64_is_rounded_or_clipped(bits: u64, width: IntWidth) {
   spec (value, sample) = (F64.from_bits(bits), from_float64(bits, width))
-  claim if not is_over64(bits) { sample == exact64(bits).nearest_int(width) } by { cases width }
+  claim if not is_over64(bits) { sample == exact64(bits).nearest_int(width) }
   claim if is_over64(bits) { sample == clipped(value > 1.0, value < -1.0, width) }
   claim (if value > 0.0 { sample >= 0 }) and if value < 0.0 { sample <= 0 }
   claim -(1 << (8 * width - 1)) <= sample < 1 << (8 * width - 1)

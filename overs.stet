@@ -5,7 +5,7 @@ part proofs/overs
 
 import parallel
 import ./floats { is_over32, is_over64 }
-import ./model { bits_at, bits_in_range, cell, cell_is_inside, is_over, sample_at, source_of }
+import ./model { bits_at, is_over, sample_at, source_of }
 import ./recordings { Recording }
 import ./samples { Sample }
 
@@ -201,10 +201,8 @@ simd fn Scan.tallies(self, start: Size, end: Size) -> List<Int> {
   Recording { sample, channels, .. } = @recording
   var tallies = List.filled(channels, 0)
   for frame in start..end {
-    invariant tallies.size == channels
     invariant every channel, tally in tallies { tally == @overs_in_column(channel, start, frame) }
 
-    proof mul_monotonic(frame + 1, @recording.frames, channels * sample.width)
     if sample == :float32 {
       tally_frame(@bytes, :float32, frame * channels, edit tallies)
     } else {
@@ -274,12 +272,7 @@ inline fn count_each(bytes: [u8], sample: Sample, start: Size, end: Size) -> Siz
   claim result == overs_in_run(bytes, sample, start, end)
 
   var count: Size = 0
-  for index in start..end {
-    invariant count <= index - start
-    invariant count == overs_in_run(bytes, sample, start, index)
-
-    count += Int(is_over_at(bytes, sample, index))
-  }
+  for index in start..end { count += Int(is_over_at(bytes, sample, index)) }
 
   count
 }

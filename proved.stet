@@ -79,7 +79,7 @@ pub proof fn integer_keeps_its_level(bits: u32, from: Sample) {
   claim not is_over(narrow, :float32) and not is_over(wide, :float64)
   claim if bits == 0 { narrow == 0 and wide == 0 }
 
-  prove to_level(bits, from.width) == level by { cases from }
+  prove to_level(bits, from.width) == level
   floats.float32_has_the_level(i32(level))
   floats.float64_has_the_level(i32(level))
 }
@@ -111,5 +111,5 @@ pub proof fn float_keeps_its_level(bits: u64, from: Sample, to: Sample) {
     floats.float64_is_rounded_or_clipped(bits, to.width)
   }
 
-  prove level == Int(sample) * step(to.width) by { cases to }
+  prove level == Int(sample) * step(to.width)
 }

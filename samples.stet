@@ -170,8 +170,6 @@ inline fn copy_run(input: [u8], edit output: [u8], edit pacer: Pacer) {
     output.copy_from(input)
   } else {
     for i in 0..input.size.ceil_div(line_size) - 1 {
-      invariant output[..i * line_size] == input[..i * line_size]
-
       pacer.step()
       copy_line(input.chunk(i, line_size), edit output.chunk(i, line_size))
     }

@@ -50,9 +50,6 @@ proof fn Scan.sample_is_inside(self, frame: Int, i: Int) {
 
   claim 0 <= index and (index + 1) * @recording.sample.width <= @bytes.size
   claim @has_over(frame, i) == has_over_at(@bytes, @recording.sample, index)
-
-  cell_is_inside(channels, frames, @recording.sample.width, channel, frame)
-  cell_is_inside(frames, channels, @recording.sample.width, frame, channel)
 }
 
 proof fn Scan.counts_add_up(self, start: Int, middle: Int, end: Int) {
@@ -66,13 +63,6 @@ proof fn Scan.counts_add_up(self, start: Int, middle: Int, end: Int) {
 proof fn Scan.count_fits(self, start: Int, end: Int) {
   require @is_valid(), 0 <= start <= end <= @recording.frames
   claim 0 <= @overs_between(start, end) <= @recording.channels * @recording.frames
-
-  sum_bounds(
-    range_list(start, end),
-    frame => range_list(0, @kept()).count(i => @has_over(frame, i)),
-    0,
-    @recording.channels,
-  )
 }
 
 // Counting a track at a time gives what counting a frame at a time does.

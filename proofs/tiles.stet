@@ -419,13 +419,10 @@ proof fn shortest_tiles_take_little(grid: Grid) {
 
   // No sample has more than eight bytes, on either side.
   (frame_size, widest_frame) = (grid.interleaved.frame_size(), 8 * grid.interleaved.channels)
-  prove frame_size <= widest_frame
   prove grid.ragged_frames() * frame_size <= max_ragged_tiles * frame_size
   if grid.part_rounds > 0 {
     grid.holds_little()
     prove grid.wide_tile_size() <= widest_frame
-    prove parts * grid.held_size() <= max_held_tiles * widest_frame
-    prove strip_length(grid) == 1
   }
 
   prove set_aside_size(grid) <= 216 * widest_frame
