@@ -114,6 +114,8 @@ fn float_value(bytes: [u8]) -> F64 {
 
 // Returns the frame and channel of each over that a job has.
 pub fn overs(bytes: [u8], from: Recording, to: Sample, keep: [Int]) -> List<(Int, Int)> {
+  require bytes.size >= from.channels * from.frames * from.sample.width
+
   var found = List<(Int, Int)>()
   if to.is_float or not from.sample.is_float { return found }
 
