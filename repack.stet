@@ -259,9 +259,6 @@ fn repack_round(edit buffer: [u8], change: Change, start: Size, end: Size) {
   } else {
     // The gap is too small to use, so this round is a single batch.
     saved = copy buffer[source_start..source_end]
-
-    // Without this, the proof needs a long search.
-    proof batch_fits(change, end - start)
     change.convert(saved, edit buffer[target_start..target_end], end - start)
   }
 }

@@ -122,13 +122,6 @@ proof fn frame_is_left(
   }
 }
 
-proof fn batch_fits(change: Change, frames: Int) {
-  require change.is_valid(), 0 <= frames <= change.batch()
-  claim frames <= 1
-    or (frames * change.from_size() <= change.batch_size
-      and frames * change.to_size() <= change.batch_size)
-}
-
 // A chunk of a parallel loop has a whole number of frames.
 proof fn batch_is_whole(change: Change, count: Int, start: Int, size: Int) {
   spec (to_size, batch) = (change.to_size(), change.batch())
