@@ -17,6 +17,22 @@ pub fn resized(bytes: [u8], from: Sample, to: Sample) -> List<u8> {
 
   // This is a fraction of full scale, which an F64 holds exactly.
   value = if from.is_float { float_value(bytes) } else { int_value(bytes) }
+  sample_of(value, to)
+}
+
+// Returns one sample's negative, as another kind or the same one.
+pub fn flipped(bytes: [u8], from: Sample, to: Sample) -> List<u8> {
+  require bytes.size == from.width
+
+  // Subtracting from zero leaves a zero positive.
+  if not from.is_float { return sample_of(0.0 - int_value(bytes), to) }
+
+  var negative = copy bytes
+  negative[bytes.size - 1] ^= 0x80
+  resized(negative, from, to)
+}
+
+fn sample_of(value: F64, to: Sample) -> List<u8> {
   bits = match to {
     :float32 => u64(F32(value).bits())
     :float64 => value.bits()
@@ -79,9 +95,16 @@ pub fn lossless_pairs() -> List<(Sample, Sample)> {
 }
 
 // Returns a converted copy of a recording, by looking up each sample of the result.
-pub fn converted(bytes: [u8], from: Recording, to: Recording, keep: [Int]) -> List<u8> {
+pub fn converted(
+  bytes: [u8],
+  from: Recording,
+  to: Recording,
+  keep: [Int],
+  flip: [Int] = [],
+) -> List<u8> {
   require bytes.size >= from.channels * from.frames * from.sample.width
 
+  backwards = Set.of(flip)
   var result = List<u8>()
   for position in 0..keep.size * from.frames {
     (frame, kept) = match to.layout {
@@ -89,7 +112,12 @@ pub fn converted(bytes: [u8], from: Recording, to: Recording, keep: [Int]) -> Li
       :planar => (position % from.frames, position / from.frames)
     }
 
-    result.extend(resized(sample_at(bytes, from, frame, keep[kept]), from.sample, to.sample))
+    sample = sample_at(bytes, from, frame, keep[kept])
+    if backwards.has(keep[kept]) {
+      result.extend(flipped(sample, from.sample, to.sample))
+    } else {
+      result.extend(resized(sample, from.sample, to.sample))
+    }
   }
 
   result
