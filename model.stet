@@ -46,14 +46,15 @@ pub spec fn resized(bits: Int, from: Sample, to: Sample) -> Int {
   }
 }
 
-// Whether a sample is a float that's above 1, below -1 or a NaN.
+// Whether a sample is a float that's above 1, below -1 or a NaN, or an integer whose negative is
+// too large for its kind.
 pub spec fn is_over(bits: Int, sample: Sample) -> Bool {
   opaque
 
   match sample {
     :float32 => not (-1.0 <= F32.from_bits(u32.wrap(bits)) <= 1.0)
     :float64 => not (-1.0 <= F64.from_bits(u64.wrap(bits)) <= 1.0)
-    else => false
+    else => bits == 1 << (8 * sample.width - 1)
   }
 }
 

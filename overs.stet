@@ -1,5 +1,6 @@
-// Counts the overs in a recording of floats, and finds the first. It only reads the recording, and
-// keeps nothing for each over or each channel.
+// Counts the overs in some channels of a recording, and finds the first. It only reads the
+// recording, and keeps nothing for each over or each channel. An over is a float that's past full
+// scale, or the one integer that can't be flipped.
 
 part proofs/overs
 
@@ -7,7 +8,7 @@ import parallel
 import ./floats { is_over32, is_over64 }
 import ./model { bits_at, is_over, sample_at, source_of }
 import ./recordings { Recording }
-import ./samples { Sample }
+import ./samples { Sample, load }
 
 // The frames are shared out among the cores in batches. A shorter batch would read less than a page
 // of each track.
@@ -145,14 +146,14 @@ fn Scan.count_batch(self, start: Size, end: Size) -> Size {
   if start == end { return 0 }
   if @recording.layout == :planar { return @count_in_tracks(start, end) }
 
-  channels = @recording.channels
+  Recording { sample, channels, .. } = @recording
   if @keep is some(listed) {
-    if channels <= max_tallies { return @count_by_tallies(start, end) }
+    if sample.is_float and channels <= max_tallies { return @count_by_tallies(start, end) }
     return @count_in_frames(listed, start, end)
   }
 
   proof @frames_are_a_run(start, end)
-  count_run(@bytes, @recording.sample, start * channels, end * channels)
+  count_run(@bytes, sample, start * channels, end * channels)
 }
 
 fn Scan.count_in_tracks(self, start: Size, end: Size) -> Size {
@@ -175,7 +176,7 @@ fn Scan.count_in_tracks(self, start: Size, end: Size) -> Size {
 // Tallying every channel with vectors is several times as fast as picking out the kept samples.
 fn Scan.count_by_tallies(self, start: Size, end: Size) -> Size {
   proved require @is_valid(), @recording.layout == :interleaved, @recording.channels <= max_tallies
-  proved require start <= end <= @recording.frames
+  proved require @recording.sample.is_float, start <= end <= @recording.frames
   claim never panics
   claim result == @overs_between(start, end)
 
@@ -194,6 +195,7 @@ fn Scan.count_by_tallies(self, start: Size, end: Size) -> Size {
 // Returns the number of overs in each channel, whether it's kept or not.
 simd fn Scan.tallies(self, start: Size, end: Size) -> List<Int> {
   proved require @is_valid(), @recording.channels <= max_tallies, start <= end <= @recording.frames
+  proved require @recording.sample.is_float
   claim never panics
   claim result.size == @recording.channels
   claim every channel, tally in result { tally == @overs_in_column(channel, start, end) }
@@ -255,19 +257,21 @@ fn Scan.count_in_frames(self, listed: [Size], start: Size, end: Size) -> Size {
 
 // Counts among the samples from one index to another.
 simd fn count_run(bytes: [u8], sample: Sample, start: Size, end: Size) -> Size {
-  proved require sample.is_float, start <= end, end * sample.width <= bytes.size
+  proved require start <= end, end * sample.width <= bytes.size
   claim never panics
   claim result == overs_in_run(bytes, sample, start, end)
 
-  if sample == :float32 {
-    count_each(bytes, :float32, start, end)
-  } else {
-    count_each(bytes, :float64, start, end)
+  match sample {
+    :int16 => count_each(bytes, :int16, start, end)
+    :int24 => count_each(bytes, :int24, start, end)
+    :int32 => count_each(bytes, :int32, start, end)
+    :float32 => count_each(bytes, :float32, start, end)
+    :float64 => count_each(bytes, :float64, start, end)
   }
 }
 
 inline fn count_each(bytes: [u8], sample: Sample, start: Size, end: Size) -> Size {
-  require sample.is_float, start <= end, end * sample.width <= bytes.size
+  require start <= end, end * sample.width <= bytes.size
   claim never panics
   claim result == overs_in_run(bytes, sample, start, end)
 
@@ -278,13 +282,13 @@ inline fn count_each(bytes: [u8], sample: Sample, start: Size, end: Size) -> Siz
 }
 
 inline fn is_over_at(bytes: [u8], sample: Sample, index: Size) -> Bool {
-  proved require sample.is_float, (index + 1) * sample.width <= bytes.size
+  proved require (index + 1) * sample.width <= bytes.size
   claim never panics
   claim result == has_over_at(bytes, sample, index)
 
-  if sample == :float32 {
-    is_over32(bytes.load_le32(index * 4))
-  } else {
-    is_over64(bytes.load_le64(index * 8))
+  match sample {
+    :float32 => is_over32(bytes.load_le32(index * 4))
+    :float64 => is_over64(bytes.load_le64(index * 8))
+    else => load(bytes, index * sample.width, sample.width) == u32(1) << (8 * sample.width - 1)
   }
 }

@@ -58,3 +58,19 @@ test "frames on both sides of the most channels that are tallied" {
   expect scan.count() == 3
   expect scan.first() == Position { frame: 1, channel: 5 }
 }
+
+test "only the smallest integer is an over" {
+  (layout, sample) = (each(Layout.all), each(Sample.int16, Sample.int24, Sample.int32))
+  recording = Recording { layout, sample, channels: 3, frames: 3 }
+  smallest = -(1 << (8 * sample.width - 1))
+
+  // These are the same in both layouts.
+  values = [smallest + 1, -1, smallest, -1, smallest, -smallest - 1, smallest, -smallest - 1, 0]
+  bytes = values.flat_map(value => copy u64.wrap(value).le_bytes()[..sample.width])
+  expect Scan { bytes, recording, keep: none }.count() == 3
+
+  keep: List<Size> = [1, 0]
+  scan = Scan { bytes, recording, keep }
+  expect scan.count() == 2
+  expect scan.first() == Position { frame: 1, channel: 1 }
+}

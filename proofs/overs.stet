@@ -1,8 +1,7 @@
 part of overs
 
 pub spec fn Scan.is_valid(self) -> Bool {
-  @recording.sample.is_float
-    and @recording.size() <= @bytes.size
+  @recording.size() <= @bytes.size
     and @kept() <= @recording.channels
     and if @keep is some(listed) {
       every channel in listed { channel < @recording.channels }
