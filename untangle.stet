@@ -1,5 +1,5 @@
 // Converts a multichannel recording between interleaved and planar layouts, in the buffer that it's
-// already in. The same job can reorder or drop channels, and convert samples to another kind.
+// already in. The same job can reorder, drop or flip channels, and convert samples to another kind.
 //
 //     take_1 = Recording { layout: :interleaved, sample: :int24, channels: 64, frames }
 //     job = untangle.plan(take_1, :planar, keep: [7, 0, 1], sample: :int32)
@@ -9,6 +9,7 @@
 pub module
 
 import ./fetch { line_size }
+import ./flips
 import ./model { can_convert, converted_in_front, is_selection, resized, sample_at }
 import ./overs { Scan }
 import ./passes { Pass, carry_out, passes_between }
@@ -32,6 +33,8 @@ pub type TileSize = Size where it > 0
 // second-level cache.
 pub const default_tile_size = 512 * 1024
 
+// kept_twice is also for a channel that's listed twice to be flipped. A case of its own would break
+// callers that match on these.
 pub type PlanError = no_channel_kept | no_such_channel(Int) | kept_twice(Int)
 
 PlanError is Shown {
@@ -39,7 +42,7 @@ PlanError is Shown {
     match self {
       :no_channel_kept => "at least one channel has to be kept"
       :no_such_channel(channel) => "the recording has no channel {channel}, counting from 0"
-      :kept_twice(channel) => "channel {channel} can only be kept once"
+      :kept_twice(channel) => "channel {channel} can only be kept once, and flipped once"
     }
   }
 }
@@ -51,8 +54,9 @@ BufferTooSmall is Shown {
 }
 
 // An over is a float that's above 1.0, below -1.0 or a NaN, in a kept channel of a job that makes
-// integers. The first is in the earliest frame, and then the lowest channel. Both count from 0, in
-// the recording as it was before the job.
+// integers. In a job that keeps its kind of integer, it's the smallest integer in a kept channel
+// that's flipped, since its negative doesn't fit. The first is in the earliest frame, and then the
+// lowest channel. Both count from 0, in the recording as it was before the job.
 pub data WouldClip { overs: Size, frame: Size, channel: Size }
 
 WouldClip is Shown {
@@ -70,6 +74,10 @@ pub type Job {
   pub readonly allows_clipping: Bool,
   passes: List<Pass>,  // These are what run does to take the steps.
   keep: List<Size>?,   // This is none if every channel stays where it is.
+
+  // The kept microphones that are flipped, by their channels before the job and after it.
+  flipped_from: List<Size>,
+  flipped_to: List<Size>,
 }
   claim lead_between(@steps, @from, @to)
   claim shrink_first(@steps)
@@ -82,21 +90,27 @@ pub spec fn Job.source_of(self, channel: Int) -> Int { model.source_of(@keep, ch
 
 // The number of overs that the job has in a buffer that's large enough.
 pub spec fn Job.overs_in(self, buffer: [u8]) -> Int {
-  if @to.sample.is_float or not @from.sample.is_float { return 0 }
+  if @to.sample.is_float or not (@from.sample.is_float or @from.sample == @to.sample) { return 0 }
   @scan(buffer).overs_between(0, @from.frames)
 }
 
-fn Job.scan(self, buffer: [u8]) -> Scan { Scan { bytes: buffer, recording: @from, keep: @keep } }
+// An integer can only be an over if it's flipped.
+fn Job.scan(self, buffer: [u8]) -> Scan {
+  if @from.sample.is_float { return Scan { bytes: buffer, recording: @from, keep: @keep } }
+  Scan { bytes: buffer, recording: @from, keep: @flipped_from }
+}
 
 // Plans a job that leaves a recording in the given layout. keep lists the channels that the result
 // has, in their new order and counting from 0, and sample is what they're converted to. Leave
-// either out for no change. allow_clipping lets run clip overs, where it would refuse them.
+// either out for no change. allow_clipping lets run clip floats that are overs, where it would
+// refuse them. flip lists the channels to negate, as they're numbered before the job.
 pub fn plan(
   from: Recording,
   layout: Layout,
   keep: [Int]? = none,
   sample: Sample? = none,
   allow_clipping: Bool = false,
+  flip: [Int] = [],
 ) -> Job fails PlanError {
   claim never panics
   claim succeeds == if keep is some(listed) { is_selection(listed, from.channels) } else { true }
@@ -120,15 +134,24 @@ pub fn plan(
     if not is_unchanged { picked = checked }
   }
 
+  flipped_to = places_of(flip, picked, from.channels)
+  flipped_from = if picked is some(listed) {
+    flipped_to.map(place => listed[place])
+  } else {
+    copy flipped_to
+  }
+
   to_sample = sample else from.sample
   to = Recording { ..from, layout, sample: to_sample, channels: picked?.size else from.channels }
-  job_between(from, to, picked, allow_clipping)
+  job_between(from, to, picked, flipped_from, flipped_to, allow_clipping)
 }
 
 inline fn job_between(
   from: Recording,
   to: Recording,
   take keep: List<Size>?,
+  take flipped_from: List<Size>,
+  take flipped_to: List<Size>,
   allows_clipping: Bool,
 ) -> Job {
   proved require can_convert(from, to, keep)
@@ -141,7 +164,24 @@ inline fn job_between(
     allows_clipping,
     passes: passes_between(from, to, picks),
     keep,
+    flipped_from,
+    flipped_to,
   }
+}
+
+// Checks a list of channels to flip, and returns where those that are kept end up.
+fn places_of(flip: [Int], keep: [Size]?, channels: Size) -> List<Size> {
+  if flip.is_empty() { return [] }
+
+  checked = checked_channels(flip, channels)
+  listed = keep else return checked
+  is_flipped = Set.of(checked)
+  var places = List<Size>()
+  for place, channel in listed {
+    if is_flipped.has(channel) { places.push(place) }
+  }
+
+  places
 }
 
 fn checked_channels(keep: [Int], channels: Size) -> List<Size> {
@@ -168,7 +208,8 @@ fn checked_channels(keep: [Int], channels: Size) -> List<Size> {
 pub fn Job.buffer_size(self) -> Size { max(@from.size(), @to.size()) }
 
 // Returns the job that restores every byte of this one's input, or none if this one drops or
-// narrows. It never allows clipping, since the floats may have been edited in between.
+// narrows. It flips the same microphones back, and never allows clipping, since the floats may have
+// been edited in between.
 pub fn Job.reversed(self) -> Job? {
   claim (result is none)
     == (@to.channels < @from.channels or not holds_all_of(@to.sample, @from.sample))
@@ -182,7 +223,14 @@ pub fn Job.reversed(self) -> Job? {
 
   if @to.channels < @from.channels or narrows(@from.sample, @to.sample) { return none }
 
-  job_between(@to, @from, @keep.map(order => inverse(order)), allows_clipping: false)
+  job_between(
+    @to,
+    @from,
+    @keep.map(order => inverse(order)),
+    @flipped_to,
+    @flipped_from,
+    allows_clipping: false,
+  )
 }
 
 // One kind of sample has every value of another.
@@ -271,6 +319,14 @@ pub fn Job.run(self, edit buffer: [u8], tile_size: TileSize? = none) -> ignorabl
 
   clipped = @checked_overs(buffer)
   tile = tile_size else @suitable_tile_size()
+
+  // A sample is negated before it's rounded, since ties go up. But an integer is widened first,
+  // since as a float even the smallest has a negative.
+  flips_first = @from.sample.is_float or narrows(@from.sample, @to.sample)
+  if flips_first {
+    flips.flip(edit buffer, @from, @flipped_from, :changes_sign, tile)
+  }
+
   passes.run_all(
     edit buffer[..needed],
     @passes,
@@ -280,6 +336,7 @@ pub fn Job.run(self, edit buffer: [u8], tile_size: TileSize? = none) -> ignorabl
     proof_only((@from, @to)),
   )
   proof converted_in_front(old buffer, @from, buffer, @to, @keep, needed)
+  if not flips_first { flips.flip(edit buffer, @to, @flipped_to, :stays, tile) }
   clipped
 }
 
@@ -299,11 +356,13 @@ fn Job.checked_overs(self, buffer: [u8]) -> Size fails WouldClip {
     overs == @overs_in(buffer) and @scan(buffer).is_first(frame, channel)
   }
 
-  if @to.sample.is_float or not @from.sample.is_float { return 0 }
+  flips_own_kind = @from.sample == @to.sample and not @flipped_from.is_empty()
+  if @to.sample.is_float or not (@from.sample.is_float or flips_own_kind) { return 0 }
 
+  // An integer is never clipped, since the reverse job couldn't restore it.
   scan = @scan(buffer)
   count = scan.count()
-  if count == 0 or @allows_clipping { return count }
+  if count == 0 or (@allows_clipping and @from.sample.is_float) { return count }
 
   first = scan.first()
   fail WouldClip { overs: count, frame: first.frame, channel: first.channel }

@@ -305,3 +305,125 @@ test "an empty recording has no overs, however many channels it claims" {
   from = Recording { ..quartet, channels: 1 << 50, frames: 0 }
   expect plan(from, :interleaved, sample: :int16).run(edit buffer) == 0
 }
+
+test "a flipped channel is numbered as it was before the job" {
+  (flip, first_track): (List<Int>, List<Int>) =
+    each(([2], [-300, 7]), ([1], [300, -7]), ([], [300, -7]))
+  var buffer = ints([100, -200, 300, 0, 5, -7], :int16)
+  plan(Recording { ..trio, frames: 2 }, :planar, keep: [2, 0], flip: flip).run(edit buffer)
+  expect buffer[..8] == ints(first_track + [100, 0], :int16)
+}
+
+test "flipping a channel that isn't there, or one twice, is refused" {
+  keep: List<Int> = each([0, 1, 2], [2, 0])
+  expect plan(trio, :planar, keep, flip: [3]) fails :no_such_channel(3)
+  expect plan(trio, :planar, keep, flip: [-1]) fails :no_such_channel(-1)
+  expect plan(trio, :planar, keep, flip: [1, 1]) fails :kept_twice(1)
+  expect "{PlanError.kept_twice(1)}" == "channel 1 can only be kept once, and flipped once"
+}
+
+test "a reverse job flips the same microphone back" {
+  original = ints([1000, -4_194_304, -1, 0, 7, 123_456], :int24)
+  tracks = [4_194_304, 0, -123_456, 1000, -1, 7]
+  (sample, expected) = each(
+    (Sample.int24, ints(tracks, :int24)),
+    (Sample.float32, float32s(tracks.map(value => F64(value) * 0.5.powi(23)))),
+  )
+
+  job = plan(Recording { ..trio, sample: :int24, channels: 2 }, :planar, [1, 0], sample, flip: [1])
+  var buffer = original + plain.noise(6)
+  job.run(edit buffer)
+  expect buffer[..job.to.size()] == expected
+
+  back = job.reversed() else panic("nothing was lost")
+  back.run(edit buffer)
+  expect buffer[..18] == original
+}
+
+test "a sample is flipped before it's rounded" {
+  var buffer = ints([128, -128, 384, 1000], :int24)
+  plan(one_track(:int24, 4), :planar, sample: :int16, flip: [0]).run(edit buffer)
+  expect buffer[..8] == ints([0, 1, -1, -4], :int16)
+}
+
+test "flipping a float changes only its sign" {
+  second = float32s([1.0, 2.0, 3.0, 4.0])
+  var buffer = float32s([0.25, 0.0, -3.0]) + ints([0x7fc0_0001], :int32) + second
+  plan(Recording { ..quartet, channels: 2, frames: 4 }, :planar, flip: [0]).run(edit buffer)
+  expect buffer == float32s([-0.25, -0.0, 3.0]) + ints([0xffc0_0001], :int32) + second
+}
+
+test "a flipped over is refused, or clipped by its new sign" {
+  original = float32s([0.5, 1.5 / 32_768.0, -2.0])
+  from = one_track(:float32, 3)
+  var buffer = copy original
+  expect plan(from, :planar, sample: :int16, flip: [0]).run(edit buffer) fails WouldClip {
+    overs: 1,
+    frame: 2,
+    channel: 0,
+  }
+
+  expect buffer == original
+  expect plan(from, :planar, sample: :int16, allow_clipping: true, flip: [0]).run(edit buffer) == 1
+  expect buffer[..6] == ints([-16_384, -1, 32_767], :int16)
+}
+
+fn smallest_of(sample: Sample) -> Int { -(1 << (8 * sample.width - 1)) }
+
+test "the smallest integer can't be flipped as its own kind, even with clipping allowed" {
+  sample = each(Sample.int16, Sample.int24, Sample.int32)
+  low = smallest_of(sample)
+  original = ints([low, low, 5, 0, low, low, 0, 0, low], sample)
+  var buffer = copy original
+  job = plan(
+    Recording { ..trio, sample },
+    each(Layout.all),
+    [2, 0],
+    allow_clipping: each(false, true),
+    flip: [1, 2],
+  )
+  expect job.run(edit buffer) fails WouldClip { overs: 2, frame: 1, channel: 2 }
+  expect buffer == original
+}
+
+test "the smallest integer is no trouble in a channel that's dropped or isn't flipped" {
+  var buffer = ints([-32_768, -32_768, -32_767], :int16)
+  expect plan(Recording { ..trio, frames: 1 }, :planar, [2, 0], flip: [1, 2]).run(edit buffer) == 0
+  expect buffer[..4] == ints([32_767, -32_768], :int16)
+}
+
+test "as another kind, the smallest integer is flipped to full scale, and comes back" {
+  (before, after) =
+    each(plain.sample_pairs().filter(((from, to)) => not from.is_float and from != to))
+  original = ints([smallest_of(before), 0], before)
+  job = plan(one_track(before, 2), :planar, sample: after, flip: [0])
+  var buffer = original + plain.noise(12)
+  expect job.run(edit buffer) == 0
+  expect buffer[..job.to.size()] == match after {
+    :float32 => float32s([1.0, 0.0])
+    :float64 => float64s([1.0, 0.0])
+    else => ints([-smallest_of(after) - 1, 0], after)
+  }
+
+  if job.reversed() is some(back) {
+    back.run(edit buffer)
+    expect buffer[..original.size] == original
+  }
+}
+
+test "every kind of job flips as the plain version does, and back" {
+  (before, after) = each(plain.sample_pairs())
+  from = Recording { layout: each(Layout.all), sample: before, channels: 3, frames: 21 }
+  keep: List<Int> = each([0, 1, 2], [1, 2, 0], [2, 0])
+  job = plan(from, each(Layout.all), keep, after, allow_clipping: true, flip: [2, 1])
+  original = plain.noise(job.buffer_size() + 3)
+  var buffer = copy original
+  expect job.run(edit buffer, 24) == plain.overs(original, from, after, keep, [2, 1]).size
+  expect buffer[..job.to.size()] == plain.converted(original, from, job.to, keep, [2, 1])
+  expect buffer.last_items(3) == original.last_items(3)
+
+  if job.reversed() is some(back) {
+    back.run(edit buffer)
+    expect buffer[..from.size()] == original[..from.size()]
+  }
+}

@@ -141,16 +141,30 @@ fn float_value(bytes: [u8]) -> F64 {
 }
 
 // Returns the frame and channel of each over that a job has.
-pub fn overs(bytes: [u8], from: Recording, to: Sample, keep: [Int]) -> List<(Int, Int)> {
+pub fn overs(
+  bytes: [u8],
+  from: Recording,
+  to: Sample,
+  keep: [Int],
+  flip: [Int] = [],
+) -> List<(Int, Int)> {
   require bytes.size >= from.channels * from.frames * from.sample.width
 
   var found = List<(Int, Int)>()
-  if to.is_float or not from.sample.is_float { return found }
+  if to.is_float { return found }
 
+  backwards = Set.of(flip)
   for frame in 0..from.frames {
     for channel in keep {
-      value = float_value(sample_at(bytes, from, frame, channel))
-      if value > 1.0 or value < -1.0 or value.is_nan() { found.push((frame, channel)) }
+      sample = sample_at(bytes, from, frame, channel)
+      is_over = if from.sample.is_float {
+        value = float_value(sample)
+        value > 1.0 or value < -1.0 or value.is_nan()
+      } else {
+        to == from.sample and backwards.has(channel) and int_value(sample) == -1.0
+      }
+
+      if is_over { found.push((frame, channel)) }
     }
   }
 
