@@ -38,6 +38,17 @@ fn tame(edit rng: Rng, edit bytes: [u8], sample: Sample) {
   }
 }
 
+// Harsh audio has many of the smallest integer, which gets a flip refused. This raises all of them,
+// most or none by one step.
+fn raise_smallest(edit rng: Rng, edit bytes: [u8], sample: Sample) {
+  count = bytes.size / sample.width
+  rarity = any_size(edit rng, 8 * count + 1)
+  for i in 0..count {
+    edit one = bytes.chunk(i, sample.width)
+    if plain.int_value(one) == -1.0 and rng.below(rarity) > 0 { one[0] = 1 }
+  }
+}
+
 // Returns a number from 1 to the limit. Each order of magnitude is about as likely as the next.
 fn any_size(edit rng: Rng, limit: Int) -> Size {
   F64(limit + 1).pow(rng.float()).to_int_clamped(1, limit)
@@ -49,7 +60,7 @@ fn any_tile_size(edit rng: Rng, from: Recording) -> TileSize? {
   1 + rng.below(from.frame_size() * (1 + from.frames / 16) / any_size(edit rng, 16) + 1)
 }
 
-fn check_job(seed: Int) {
+fn check_job(seed: Int, flips: Bool) {
   var rng = random.new(seed)
   pairs = plain.sample_pairs()
   (sample, new_sample) = pairs[rng.below(pairs.size)]
@@ -67,15 +78,26 @@ fn check_job(seed: Int) {
   // Three jobs in four change the layout.
   is_planar = (from.layout == :planar) == (rng.below(4) == 0)
   layout = if is_planar { Layout.planar } else { Layout.interleaved }
-  job = untangle.plan(from, layout, keep, new_sample)
+
+  var flip = List<Int>()
+  if flips {
+    flip = List.filled_by(channels, channel => channel)
+    rng.shuffle(edit flip)
+    flip.truncate([1 + rng.below(channels), any_size(edit rng, channels)][rng.below(2)])
+  }
+
+  job = untangle.plan(from, layout, keep, new_sample, flip: flip)
 
   var original = harsh_audio(edit rng, job.buffer_size() + 64)
   if sample.is_float and not new_sample.is_float {
     tame(edit rng, edit original[..from.size()], sample)
+  } else if flips and sample == new_sample and not sample.is_float {
+    raise_smallest(edit rng, edit original[..from.size()], sample)
   }
 
   var buffer = copy original
-  overs = plain.overs(original, from, new_sample, keep)
+  overs = plain.overs(original, from, new_sample, keep, flip)
+  expected = overs.min().map(((frame, channel)) => WouldClip { overs: overs.size, frame, channel })
   tile_size = any_tile_size(edit rng, from)
   var refusal: WouldClip? = none
   clipped = job.run(edit buffer, tile_size) catch WouldClip(reason) {
@@ -84,15 +106,18 @@ fn check_job(seed: Int) {
       fail WrongBytes { check: "the refused buffer of seed {seed}" }
     }
 
-    untangle.plan(from, layout, keep, new_sample, allow_clipping: true).run(edit buffer, tile_size)
+    // Integers are never clipped, so there's no more to try.
+    if not sample.is_float and refusal == expected { return }
+
+    untangle.plan(from, layout, keep, new_sample, allow_clipping: true, flip: flip)
+      .run(edit buffer, tile_size)
   }
 
-  expected = overs.min().map(((frame, channel)) => WouldClip { overs: overs.size, frame, channel })
   if refusal != expected or clipped != overs.size {
     fail WrongBytes { check: "the overs of seed {seed}" }
   }
 
-  if buffer[..job.to.size()] != plain.converted(original, from, job.to, keep) {
+  if buffer[..job.to.size()] != plain.converted(original, from, job.to, keep, flip) {
     fail WrongBytes { check: "the result of seed {seed}" }
   }
 
@@ -106,6 +131,10 @@ fn check_job(seed: Int) {
   if buffer[job.buffer_size()..] != original[job.buffer_size()..] {
     fail WrongBytes { check: "the spare bytes of seed {seed}" }
   }
+}
+
+fn check_jobs(first_seed: Int, count: Int, flips: Bool) {
+  for seed in first_seed..first_seed + count { check_job(seed, flips) }
 }
 
 // No proof says that a float comes back, but there are few enough of 32 bits to try them all.
@@ -166,13 +195,12 @@ fn main() -> u8 {
   match Env.args().map(argument => "{argument}") {
     ["floats"] => check_every_float()
     ["words"] => check_every_word()
-    [first, count]
-      if first.to_int() is some(start) and count.to_int() is some(jobs) => for seed in start
-          ..start + jobs {
-            check_job(seed)
-          }
+    [first, count] if first.to_int() is some(start) and count.to_int() is some(jobs) =>
+      check_jobs(start, jobs, flips: false)
+    ["flips", first, count] if first.to_int() is some(start) and count.to_int() is some(jobs) =>
+      check_jobs(start, jobs, flips: true)
     else => {
-      Log.line("usage: fuzz FIRST_SEED JOBS, fuzz floats, or fuzz words")
+      Log.line("usage: fuzz [flips] FIRST_SEED JOBS, fuzz floats, or fuzz words")
       return 2
     }
   }

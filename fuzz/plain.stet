@@ -42,7 +42,7 @@ fn sample_of(value: F64, to: Sample) -> List<u8> {
   copy bits.le_bytes()[..to.width]
 }
 
-fn int_value(bytes: [u8]) -> F64 {
+pub fn int_value(bytes: [u8]) -> F64 {
   range = 256.pow(bytes.size)
   var value = 0
   for byte in reverse bytes { value = value * 256 + byte }
