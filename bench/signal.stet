@@ -3,7 +3,7 @@ import parallel
 import untangle { Job, Recording, Sample, TileSize, Width }
 
 // The number of samples that a core writes or checks at a time.
-const batch = 1 << 16
+pub const batch = 1 << 16
 
 // Its samples depend on their places, and have the values of integers of this width.
 pub data Signal { narrowest: Width }
@@ -29,7 +29,7 @@ inline fn Signal.bits(self, sample: Sample, frame: Int, channel: Int) -> u64 {
 }
 
 // Calls visit with the offset, frame and channel of each sample in a batch.
-inline fn each_sample(recording: Recording, first: Int, count: Int, visit: fn(Int, Int, Int)) {
+pub inline fn each_sample(recording: Recording, first: Int, count: Int, visit: fn(Int, Int, Int)) {
   is_planar = recording.layout == :planar
   length = if is_planar { recording.frames } else { recording.channels }
   var outer = first / length, inner = first % length
@@ -94,6 +94,6 @@ pub fn Signal.time(
   time
 }
 
-fn describe(recording: Recording) -> Text {
+pub fn describe(recording: Recording) -> Text {
   "{recording.channels} {recording.sample} {recording.layout}"
 }
