@@ -262,11 +262,22 @@ simd fn count_run(bytes: [u8], sample: Sample, start: Size, end: Size) -> Size {
   claim result == overs_in_run(bytes, sample, start, end)
 
   match sample {
-    :int16 => count_each(bytes, :int16, start, end)
-    :int24 => count_each(bytes, :int24, start, end)
-    :int32 => count_each(bytes, :int32, start, end)
     :float32 => count_each(bytes, :float32, start, end)
     :float64 => count_each(bytes, :float64, start, end)
+    else => count_int_run(bytes, sample, start, end)
+  }
+}
+
+// In one function with the floats, these slowed short tracks.
+simd fn count_int_run(bytes: [u8], sample: Sample, start: Size, end: Size) -> Size {
+  proved require not sample.is_float, start <= end, end * sample.width <= bytes.size
+  claim never panics
+  claim result == overs_in_run(bytes, sample, start, end)
+
+  match sample {
+    :int16 => count_each(bytes, :int16, start, end)
+    :int24 => count_each(bytes, :int24, start, end)
+    else => count_each(bytes, :int32, start, end)
   }
 }
 
