@@ -1,5 +1,11 @@
 // Negates the samples of some channels, where they are and without changing their kind.
 
+part proofs/flips
+
+import ./model {
+  bits_at, bits_in_range, cell, cell_in_rows, cell_is_inside, cells_in_rows, is_choice, is_flipped,
+  is_width, negated, same_bytes_are_same_bits, sample_at,
+}
 import ./recordings { Channels, Recording }
 import ./samples { IntWidth, Sample, load, store, to_level }
 
@@ -17,6 +23,13 @@ pub fn flip(
   zero: Zero,
   tile_size: Size,
 ) {
+  proved require recording.size() <= buffer.size, is_choice(channels, recording.channels)
+  proved require recording.frames > 0
+  claim never panics
+  claim terminates
+  claim is_flipped(old buffer, buffer, recording, channels, zero)
+  claim buffer[recording.size()..] == (old buffer)[recording.size()..]
+
   if channels.is_empty() { return }
 
   Recording { layout, sample, .. } = recording
@@ -24,14 +37,21 @@ pub fn flip(
   if layout == :interleaved {
     flip = Flip { sample, zero, channels: recording.channels, flipped: channels }
     flip.frames(edit buffer[..recording.size()], batch_size)
+    proof frames_are_flipped(flip, old buffer, buffer, recording)
     return
   }
 
   // A track is a recording of one channel.
   only: [Size; 1] = [0]
   flip = Flip { sample, zero, channels: 1, flipped: only }
-  for channel in channels {
+  for i, channel in channels {
+    invariant is_flipped(old buffer, buffer, recording, channels[..i], zero)
+    invariant buffer[recording.size()..] == (old buffer)[recording.size()..]
+
+    spec before = buffer
+    proof track_is_inside(recording, channel)
     flip.frames(edit buffer.chunk(channel, recording.track_size()), batch_size)
+    proof track_is_flipped(flip, before, buffer, recording, channel)
   }
 }
 
@@ -41,14 +61,33 @@ data Flip { sample: Sample, zero: Zero, channels: Channels, flipped: [Size] }
 fn Flip.frame_size(self) -> Size { @channels * @sample.width }
 
 fn Flip.frames(self, edit bytes: [u8], batch_size: Size) {
-  batch = max(batch_size / @frame_size(), 1)
-  bytes.parallel_chunks(batch * @frame_size(), (_, edit chunk) => {
-    @batch(edit chunk, chunk.size / @frame_size())
+  spec count = (old bytes).size / @frame_size()
+  proved require is_choice(@flipped, @channels), bytes.size == count * @frame_size()
+  proved require batch_size <= max_batch_size
+  claim never panics
+  claim terminates
+  claim @is_done(old bytes, bytes, count)
+
+  size = @frame_size()
+  batch = max(batch_size / size, 1)
+  bytes.parallel_chunks(batch * size, (start, edit chunk) => {
+    invariant @is_done(old bytes, bytes, min(start / size, count))
+    invariant bytes[min(start, bytes.size)..] == (old bytes)[min(start, bytes.size)..]
+
+    proof batch_is_whole(size, batch, count, start, chunk.size)
+    spec before = bytes
+    @batch(edit chunk, chunk.size / size)
+    proof batch_is_done(self, old bytes, before, bytes, start / size, chunk.size / size)
   })
 }
 
 // Each arm passes its kind as a literal, so that it gets code of its own.
 simd fn Flip.batch(self, edit bytes: [u8], frames: Size) {
+  proved require is_choice(@flipped, @channels), bytes.size == frames * @frame_size()
+  claim never panics
+  claim terminates
+  claim @is_done(old bytes, bytes, frames)
+
   match @sample {
     :int16 => @each_channel(edit bytes, frames, :int16)
     :int24 => @each_channel(edit bytes, frames, :int24)
@@ -59,7 +98,14 @@ simd fn Flip.batch(self, edit bytes: [u8], frames: Size) {
 }
 
 inline fn Flip.each_channel(self, edit bytes: [u8], frames: Size, sample: Sample) {
-  for channel in @flipped {
+  proved require sample == @sample, is_choice(@flipped, @channels)
+  proved require bytes.size == frames * @frame_size()
+  claim never panics
+  claim @is_done(old bytes, bytes, frames)
+
+  for i, channel in @flipped {
+    invariant are_negated(old bytes, bytes, frames, @channels, @flipped[..i], sample, @zero)
+
     // With literals, a whole track's loop can use vectors.
     if @channels == 1 {
       flip_channel(edit bytes, frames, 1, 0, sample, @zero)
@@ -78,13 +124,24 @@ inline fn flip_channel(
   zero: Zero,
 ) {
   require channel < channels, bytes.size == frames * channels * sample.width
+  claim never panics
+  claim is_negated(old bytes, bytes, frames, channels, channel, frames, sample, zero)
 
   for frame in 0..frames {
+    invariant is_negated(old bytes, bytes, frames, channels, channel, frame, sample, zero)
+
+    spec before = bytes
+    proof cell_is_inside(frames, channels, sample.width, frame, channel)
     flip_sample(edit bytes, (frame * channels + channel) * sample.width, sample, zero)
+    proof one_cell_is_negated(before, bytes, frames, channels, frame, channel, sample, zero)
   }
 }
 
 inline fn flip_sample(edit bytes: [u8], at: Size, sample: Sample, zero: Zero) {
+  proved require at + sample.width <= bytes.size
+  claim never panics
+  claim has_negated(old bytes, bytes, at, sample, zero)
+
   match sample {
     :float64 => bytes.store_le64(at, negate64(bytes.load_le64(at), zero))
     :float32 => bytes.store_le32(at, negate32(bytes.load_le32(at), zero))
@@ -94,10 +151,14 @@ inline fn flip_sample(edit bytes: [u8], at: Size, sample: Sample, zero: Zero) {
 }
 
 pub inline fn negate32(bits: u32, zero: Zero) -> u32 {
+  claim result == negated(bits, :float32, zero)
+
   if bits == 0 and zero == :stays { 0 } else { bits ^ 0x8000_0000 }
 }
 
 pub inline fn negate64(bits: u64, zero: Zero) -> u64 {
+  claim result == negated(bits, :float64, zero)
+
   if bits == 0 and zero == :stays { 0 } else { bits ^ 0x8000_0000_0000_0000 }
 }
 

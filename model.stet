@@ -2,6 +2,7 @@
 
 part proofs/model
 
+import ./flips { Zero }
 import ./floats { from_float32, from_float64, to_float32, to_float64 }
 import ./recordings { Recording }
 import ./samples {
@@ -44,6 +45,20 @@ pub spec fn resized(bits: Int, from: Sample, to: Sample) -> Int {
     (:float64, _) => low_bytes(u32.wrap(from_float64(u64(bits), to.width)), to.width)
     else => resize_int(u32(bits), from.width, to.width)
   }
+}
+
+// A sample's negative, as the same kind. The smallest integer has none, and gives the largest.
+pub spec fn negated(bits: Int, sample: Sample, zero: Zero) -> Int {
+  opaque
+
+  claim if fits(bits, sample.width) { fits(result, sample.width) }
+
+  sign = 1 << (8 * sample.width - 1)
+  if not sample.is_float {
+    return if bits == 0 { 0 } else if bits == sign { sign - 1 } else { 2 * sign - bits }
+  }
+
+  if bits == 0 and zero == :stays { 0 } else if bits < sign { bits + sign } else { bits - sign }
 }
 
 // Whether a sample is a float that's above 1, below -1 or a NaN, or an integer whose negative is
@@ -137,6 +152,30 @@ pub spec fn is_converted(
   }
 }
 
+// The listed channels have been negated where they are, and the others are as they were.
+pub spec fn is_flipped(
+  before: [u8],
+  after: [u8],
+  recording: Recording,
+  channels: [Size],
+  zero: Zero,
+) -> Bool {
+  every frame in 0..recording.frames {
+    every channel in 0..recording.channels {
+      bits = sample_at(before, recording, frame, channel)
+      sample_at(after, recording, frame, channel)
+        == if channels.has(channel) { negated(bits, recording.sample, zero) } else { bits }
+    }
+  }
+}
+
+// The list has no channel twice, and none that isn't there.
+pub spec fn is_choice(listed: [Int], channels: Int) -> Bool {
+  (every channel in listed { 0 <= channel < channels }) and every i in 0..listed.size {
+    every j in 0..i { listed[i] != listed[j] }
+  }
+}
+
 // The list has at least one channel, and none twice or that isn't there.
 pub spec fn is_selection(keep: [Int], channels: Int) -> Bool {
   keep.size > 0
@@ -152,6 +191,20 @@ pub spec fn can_convert(from: Recording, to: Recording, keep: [Size]?) -> Bool {
     some(listed) => listed.size == to.channels and is_selection(listed, from.channels)
     none => to.channels == from.channels
   }
+}
+
+// The two lists name the same microphones, by their channels before a conversion and after it.
+pub spec fn are_same_microphones(
+  before: [Size],
+  from: Recording,
+  after: [Size],
+  to: Recording,
+  keep: [Size]?,
+) -> Bool {
+  is_choice(before, from.channels)
+    and is_choice(after, to.channels)
+    and before.size == after.size
+    and every i, channel in after { before[i] == source_of(keep, channel) }
 }
 
 // The bytes of a converted recording.

@@ -10,7 +10,10 @@ pub module
 
 import ./fetch { line_size }
 import ./flips
-import ./model { can_convert, converted_in_front, is_selection, resized, sample_at }
+import ./model {
+  are_same_microphones, can_convert, converted_in_front, is_choice, is_selection, resized,
+  sample_at, source_of,
+}
 import ./overs { Scan }
 import ./passes { Pass, carry_out, passes_between }
 import ./recordings
@@ -84,9 +87,13 @@ pub type Job {
   claim fit_in(@steps, max(@from.size(), @to.size()))
   claim carry_out(@passes, @from, @to, @keep is not none)
   claim can_convert(@from, @to, @keep)
+  claim are_same_microphones(@flipped_from, @from, @flipped_to, @to, @keep)
 
 // The channel of the recording that becomes this channel of the result.
 pub spec fn Job.source_of(self, channel: Int) -> Int { model.source_of(@keep, channel) }
+
+// Whether this channel of the result is flipped.
+pub spec fn Job.flips(self, channel: Int) -> Bool { @flipped_to.has(channel) }
 
 // The number of overs that the job has in a buffer that's large enough.
 pub spec fn Job.overs_in(self, buffer: [u8]) -> Int {
@@ -113,7 +120,8 @@ pub fn plan(
   flip: [Int] = [],
 ) -> Job fails PlanError {
   claim never panics
-  claim succeeds == if keep is some(listed) { is_selection(listed, from.channels) } else { true }
+  spec can_keep = if keep is some(listed) { is_selection(listed, from.channels) } else { true }
+  claim succeeds == (can_keep and is_choice(flip, from.channels))
   claim if succeeds { result.allows_clipping == allow_clipping }
   claim if succeeds { result.from == from and result.to.frames == from.frames }
   claim if succeeds {
@@ -124,6 +132,13 @@ pub fn plan(
   claim if succeeds {
     every channel in 0..result.to.channels {
       result.source_of(channel) == if keep is some(listed) { listed[channel] } else { channel }
+    }
+  }
+
+  // A kept microphone is flipped if it was listed, and never otherwise.
+  claim if succeeds {
+    every channel in 0..result.to.channels {
+      result.flips(channel) == flip.has(result.source_of(channel))
     }
   }
 
@@ -155,6 +170,7 @@ inline fn job_between(
   allows_clipping: Bool,
 ) -> Job {
   proved require can_convert(from, to, keep)
+  proved require are_same_microphones(flipped_from, from, flipped_to, to, keep)
 
   picks = keep is not none
   Job {
@@ -171,6 +187,13 @@ inline fn job_between(
 
 // Checks a list of channels to flip, and returns where those that are kept end up.
 fn places_of(flip: [Int], keep: [Size]?, channels: Size) -> List<Size> {
+  spec kept = keep?.size else channels
+  claim succeeds == is_choice(flip, channels)
+  claim if succeeds { is_choice(result, kept) }
+  claim if succeeds {
+    every place in 0..kept { result.has(place) == flip.has(source_of(keep, place)) }
+  }
+
   if flip.is_empty() { return [] }
 
   checked = checked_channels(flip, channels)
@@ -178,6 +201,9 @@ fn places_of(flip: [Int], keep: [Size]?, channels: Size) -> List<Size> {
   is_flipped = Set.of(checked)
   var places = List<Size>()
   for place, channel in listed {
+    invariant is_choice(places, place)
+    invariant every done in 0..place { places.has(done) == flip.has(listed[done]) }
+
     if is_flipped.has(channel) { places.push(place) }
   }
 
@@ -219,6 +245,10 @@ pub fn Job.reversed(self) -> Job? {
 
   claim if result is some(back) {
     every channel in 0..@from.channels { @source_of(back.source_of(channel)) == channel }
+  }
+
+  claim if result is some(back) {
+    every channel in 0..@from.channels { back.flips(channel) == @flips(back.source_of(channel)) }
   }
 
   if @to.channels < @from.channels or narrows(@from.sample, @to.sample) { return none }
