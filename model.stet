@@ -61,6 +61,20 @@ pub spec fn negated(bits: Int, sample: Sample, zero: Zero) -> Int {
   if bits == 0 and zero == :stays { 0 } else if bits < sign { bits + sign } else { bits - sign }
 }
 
+// A sample's negative, as another kind or the same one. proved.stet says what that stands for.
+pub spec fn flipped(bits: Int, from: Sample, to: Sample) -> Int {
+  if narrows(from, to) {
+    resized(negated(bits, from, zero_of(from)), from, to)
+  } else {
+    negated(resized(bits, from, to), to, zero_of(from))
+  }
+}
+
+// What a flip does to a zero that began as this kind.
+pub spec fn zero_of(sample: Sample) -> Zero {
+  if sample.is_float { :changes_sign } else { :stays }
+}
+
 // Whether a sample is a float that's above 1, below -1 or a NaN, or an integer whose negative is
 // too large for its kind.
 pub spec fn is_over(bits: Int, sample: Sample) -> Bool {
@@ -165,6 +179,28 @@ pub spec fn is_flipped(
       bits = sample_at(before, recording, frame, channel)
       sample_at(after, recording, frame, channel)
         == if channels.has(channel) { negated(bits, recording.sample, zero) } else { bits }
+    }
+  }
+}
+
+// That's is_converted, but with the listed channels of the result flipped.
+pub spec fn is_converted_with_flips(
+  before: [u8],
+  from: Recording,
+  after: [u8],
+  to: Recording,
+  keep: [Size]?,
+  flips: [Size],
+) -> Bool {
+  every frame in 0..to.frames {
+    every channel in 0..to.channels {
+      bits = sample_at(before, from, frame, source_of(keep, channel))
+      sample_at(after, to, frame, channel)
+        == if flips.has(channel) {
+          flipped(bits, from.sample, to.sample)
+        } else {
+          resized(bits, from.sample, to.sample)
+        }
     }
   }
 }

@@ -1,12 +1,14 @@
 // Claims about more than one call, and about what the samples that run leaves stand for.
 
 import ./floats { clipped, exact32, exact64, in_24_digits }
-import ./model { comes_back, fits, is_over, resized, same_recordings_are_same_bytes }
+import ./model {
+  comes_back, fits, flipped, flips_back, is_over, resized, same_recordings_are_same_bytes,
+}
 import ./samples { Sample, level_of, narrow_float, step, to_level, widen_float }
 import ./untangle { Job, TileSize, holds_all_of }
 
 // A job that neither drops nor narrows, and then its reverse, restore every byte. The two may use
-// different tiles.
+// different tiles. The first is only refused for flipping the smallest integer as its own kind.
 pub fn there_and_back(
   job: Job,
   edit buffer: [u8],
@@ -21,7 +23,8 @@ pub fn there_and_back(
   spec widens_floats = job.from.sample == :float32 and job.to.sample == :float64
 
   claim never panics
-  claim succeeds
+  spec keeps_integers = job.from.sample == job.to.sample and not job.from.sample.is_float
+  claim succeeds == (not keeps_integers or job.flips_no_over(old buffer))
   claim if floats_come_back or not widens_floats {
     buffer[..job.from.size()] == (old buffer)[..job.from.size()]
   }
@@ -30,7 +33,7 @@ pub fn there_and_back(
   job.run(edit buffer, tile_size)
 
   // No integer becomes an over, so the way back isn't refused.
-  prove if not job.from.sample.is_float {
+  prove if job.to.sample.is_float and not job.from.sample.is_float {
     every frame in 0..job.to.frames {
       every channel in 0..job.to.channels {
         not is_over(model.sample_at(buffer, job.to, frame, channel), job.to.sample)
@@ -40,11 +43,14 @@ pub fn there_and_back(
     prove every bits: u32 {
       if fits(bits, job.from.sample.width) {
         not is_over(resized(bits, job.from.sample, job.to.sample), job.to.sample)
+          and not is_over(flipped(bits, job.from.sample, job.to.sample), job.to.sample)
       }
     } by {
       integer_keeps_its_level(bits, job.from.sample)
     }
   }
+
+  prove if keeps_integers { back.flips_no_over(buffer) }
 
   back.run(edit buffer, back_tile_size)
   proof if floats_come_back or not widens_floats {
@@ -55,11 +61,12 @@ pub fn there_and_back(
       }
     } by {
       prove 0 <= back.source_of(channel) < job.to.channels
-      comes_back(
-        model.sample_at(old buffer, job.from, frame, channel),
-        job.from.sample,
-        job.to.sample,
-      )
+      bits = model.sample_at(old buffer, job.from, frame, channel)
+      if back.flips(channel) {
+        flips_back(bits, job.from.sample, job.to.sample)
+      } else {
+        comes_back(bits, job.from.sample, job.to.sample)
+      }
     }
 
     same_recordings_are_same_bytes(buffer, old buffer, job.from)

@@ -9,10 +9,10 @@
 pub module
 
 import ./fetch { line_size }
-import ./flips
+import ./flips { Zero }
 import ./model {
-  are_same_microphones, can_convert, converted_in_front, is_choice, is_selection, resized,
-  sample_at, source_of,
+  are_same_microphones, can_convert, converted_in_front, flipped, is_choice, is_over, is_selection,
+  resized, sample_at, source_of,
 }
 import ./overs { Scan }
 import ./passes { Pass, carry_out, passes_between }
@@ -99,6 +99,17 @@ pub spec fn Job.flips(self, channel: Int) -> Bool { @flipped_to.has(channel) }
 pub spec fn Job.overs_in(self, buffer: [u8]) -> Int {
   if @to.sample.is_float or not (@from.sample.is_float or @from.sample == @to.sample) { return 0 }
   @scan(buffer).overs_between(0, @from.frames)
+}
+
+// None of the samples that the job flips is an over.
+pub spec fn Job.flips_no_over(self, buffer: [u8]) -> Bool {
+  every frame in 0..@from.frames {
+    every channel in 0..@to.channels {
+      if @flips(channel) {
+        not is_over(sample_at(buffer, @from, frame, @source_of(channel)), @from.sample)
+      }
+    }
+  }
 }
 
 // An integer can only be an over if it's flipped.
@@ -301,8 +312,9 @@ pub fn Job.run(self, edit buffer: [u8], tile_size: TileSize? = none) -> ignorabl
     fails BufferTooSmall | WouldClip {
   spec has_room = buffer.size >= max(@from.size(), @to.size())
   spec over_count = @overs_in(old buffer)
+  spec may_clip = @allows_clipping and @from.sample.is_float
   claim (fails BufferTooSmall) == not has_room
-  claim (fails WouldClip) == (has_room and over_count > 0 and not @allows_clipping)
+  claim (fails WouldClip) == (has_room and over_count > 0 and not may_clip)
   claim if fails WouldClip { overs, frame, channel } {
     overs == over_count and @scan(old buffer).is_first(frame, channel)
   }
@@ -312,8 +324,13 @@ pub fn Job.run(self, edit buffer: [u8], tile_size: TileSize? = none) -> ignorabl
   claim if succeeds { buffer[@buffer_size()..] == (old buffer)[@buffer_size()..] }
 
   // No over is clipped unless that was allowed.
-  claim if succeeds and not @allows_clipping and not @to.sample.is_float {
+  claim if succeeds and not @allows_clipping and @from.sample.is_float and not @to.sample.is_float {
     @scan(old buffer).has_no_over()
+  }
+
+  // Integers that keep their kind are flipped just when they all have negatives.
+  claim if has_room and @from.sample == @to.sample and not @to.sample.is_float {
+    succeeds == @flips_no_over(old buffer)
   }
 
   // A job is never left half done.
@@ -327,15 +344,18 @@ pub fn Job.run(self, edit buffer: [u8], tile_size: TileSize? = none) -> ignorabl
   claim before tiles.separate_grid(_, grid) { is_small_tile or set_aside_size(grid) <= little }
   claim before tiles.interleave_grid(_, grid) { is_small_tile or set_aside_size(grid) <= little }
 
-  // Each kept channel has its own microphone's samples, in their original order.
+  // Each kept channel has its own microphone's samples, in their original order, and flipped only
+  // if it's meant to be.
   claim if succeeds {
     every frame in 0..@to.frames {
       every channel in 0..@to.channels {
-        sample_at(buffer, @to, frame, channel) == resized(
-          sample_at(old buffer, @from, frame, @source_of(channel)),
-          @from.sample,
-          @to.sample,
-        )
+        bits = sample_at(old buffer, @from, frame, @source_of(channel))
+        sample_at(buffer, @to, frame, channel)
+          == if @flips(channel) {
+            flipped(bits, @from.sample, @to.sample)
+          } else {
+            resized(bits, @from.sample, @to.sample)
+          }
       }
     }
   }
@@ -350,13 +370,13 @@ pub fn Job.run(self, edit buffer: [u8], tile_size: TileSize? = none) -> ignorabl
   clipped = @checked_overs(buffer)
   tile = tile_size else @suitable_tile_size()
 
-  // A sample is negated before it's rounded, since ties go up. But an integer is widened first,
-  // since as a float even the smallest has a negative.
-  flips_first = @from.sample.is_float or narrows(@from.sample, @to.sample)
-  if flips_first {
-    flips.flip(edit buffer, @from, @flipped_from, :changes_sign, tile)
-  }
+  // A sample is negated before it's narrowed, since ties go up. But it's widened first, since as a
+  // float even the smallest integer has a negative.
+  flips_first = narrows(@from.sample, @to.sample)
+  zero: Zero = if @from.sample.is_float { :changes_sign } else { :stays }
+  if flips_first { flips.flip(edit buffer, @from, @flipped_from, zero, tile) }
 
+  spec before_passes = buffer
   passes.run_all(
     edit buffer[..needed],
     @passes,
@@ -365,8 +385,21 @@ pub fn Job.run(self, edit buffer: [u8], tile_size: TileSize? = none) -> ignorabl
     @allowance(tile),
     proof_only((@from, @to)),
   )
-  proof converted_in_front(old buffer, @from, buffer, @to, @keep, needed)
-  if not flips_first { flips.flip(edit buffer, @to, @flipped_to, :stays, tile) }
+  proof converted_in_front(before_passes, @from, buffer, @to, @keep, needed)
+
+  spec after_passes = buffer
+  if not flips_first { flips.flip(edit buffer, @to, @flipped_to, zero, tile) }
+  proof model.flip_joins(
+    old buffer,
+    before_passes,
+    after_passes,
+    buffer,
+    @flipped_from,
+    @from,
+    @flipped_to,
+    @to,
+    @keep,
+  )
   clipped
 }
 
@@ -376,16 +409,21 @@ fn Job.checked_overs(self, buffer: [u8]) -> Size fails WouldClip {
   proved require @from.size() <= buffer.size
   claim never panics
   claim terminates
-  claim fails == (@overs_in(buffer) > 0 and not @allows_clipping)
+  claim fails == (@overs_in(buffer) > 0 and not (@allows_clipping and @from.sample.is_float))
   claim if succeeds { result == @overs_in(buffer) }
-  claim if succeeds and not @allows_clipping and not @to.sample.is_float {
+  claim if succeeds and not @allows_clipping and @from.sample.is_float and not @to.sample.is_float {
     @scan(buffer).has_no_over()
+  }
+
+  claim if @from.sample == @to.sample and not @to.sample.is_float {
+    succeeds == @flips_no_over(buffer)
   }
 
   claim if fails WouldClip { overs, frame, channel } {
     overs == @overs_in(buffer) and @scan(buffer).is_first(frame, channel)
   }
 
+  proof model.same_microphones_are_listed(@flipped_from, @from, @flipped_to, @to, @keep)
   flips_own_kind = @from.sample == @to.sample and not @flipped_from.is_empty()
   if @to.sample.is_float or not (@from.sample.is_float or flips_own_kind) { return 0 }
 

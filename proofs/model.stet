@@ -253,6 +253,48 @@ pub proof fn conversions_join(
   claim is_converted(first, from, third, to, earlier else later)
 }
 
+pub proof fn same_microphones_are_listed(
+  before: [Size],
+  from: Recording,
+  after: [Size],
+  to: Recording,
+  keep: [Size]?,
+) {
+  require can_convert(from, to, keep), are_same_microphones(before, from, after, to, keep)
+  claim before.size <= from.channels
+  claim every channel in 0..to.channels {
+    after.has(channel) == before.has(source_of(keep, channel))
+  }
+
+  pigeonhole_in_range(before, channel => channel, 0, from.channels)
+}
+
+// A flip before a conversion, or after it, makes one conversion with flips.
+pub proof fn flip_joins(
+  first: [u8],
+  second: [u8],
+  third: [u8],
+  last: [u8],
+  flipped_from: [Size],
+  from: Recording,
+  flipped_to: [Size],
+  to: Recording,
+  keep: [Size]?,
+) {
+  require can_convert(from, to, keep),
+    are_same_microphones(flipped_from, from, flipped_to, to, keep)
+  require is_converted(second, from, third, to, keep)
+  require if narrows(from.sample, to.sample) {
+    is_flipped(first, second, from, flipped_from, zero_of(from.sample)) and last == third
+  } else {
+    second == first and is_flipped(third, last, to, flipped_to, zero_of(from.sample))
+  }
+
+  claim is_converted_with_flips(first, from, last, to, keep, flipped_to)
+
+  same_microphones_are_listed(flipped_from, from, flipped_to, to, keep)
+}
+
 // Narrowing undoes widening.
 pub proof fn comes_back(bits: Int, narrow: Sample, wide: Sample) {
   require not narrows(narrow, wide), fits(bits, narrow.width)
@@ -263,6 +305,19 @@ pub proof fn comes_back(bits: Int, narrow: Sample, wide: Sample) {
   claim resized(resized(bits, narrow, wide), wide, narrow) == bits
 
   if wide.is_float and not narrow.is_float { integer_comes_back(u32(bits), narrow.width) }
+}
+
+// Flipping back undoes flipping, unless an integer that keeps its kind had no negative.
+pub proof fn flips_back(bits: Int, narrow: Sample, wide: Sample) {
+  require not narrows(narrow, wide), fits(bits, narrow.width)
+  require narrow.is_float or narrow != wide or not is_over(bits, narrow)
+  require if narrow == :float32 and wide == :float64 {
+    every float: u32 { narrow_float(widen_float(float)) == float }
+  }
+
+  claim flipped(flipped(bits, narrow, wide), wide, narrow) == bits by { cases narrow, wide }
+
+  comes_back(bits, narrow, wide)
 }
 
 pub proof fn same_recordings_are_same_bytes(a: [u8], b: [u8], recording: Recording) {
