@@ -120,3 +120,62 @@ pub proof fn float_keeps_its_level(bits: u64, from: Sample, to: Sample) {
 
   prove level == Int(sample) * step(to.width)
 }
+
+// A flipped integer has the opposite level, or the nearest that the new kind has, with ties going
+// up.
+pub proof fn flipped_integer_is_opposite(bits: u32, from: Sample, to: Sample) {
+  require not from.is_float, not to.is_float, fits(bits, from.width)
+
+  spec before = level_of(bits, from.width)
+  spec after = level_of(u32(flipped(bits, from, to)), to.width)
+  spec (error, one) = (after + before, step(to.width))
+  claim -one < 2 * error <= one or (after == (1 << 31) - one and -one <= error < 0)
+  claim if to.width >= from.width and not is_over(bits, from) { after == -before }
+
+  // However loud it is, it never wraps around.
+  claim (if before > 0 { after <= 0 }) and if before < 0 { after >= 0 }
+
+  // Only the smallest integer is refused.
+  claim is_over(bits, from) == (before == -(1 << 31))
+}
+
+// As a float it has the opposite of the level that it would have had, and zero stays positive.
+pub proof fn flipped_integer_is_opposite_float(bits: u32, from: Sample) {
+  require not from.is_float, fits(bits, from.width)
+
+  spec level = level_of(bits, from.width)
+  spec (narrow, wide) = (flipped(bits, from, :float32), flipped(bits, from, :float64))
+  claim exact64(u64(wide)).has_level(-level)
+  claim exact32(u32(narrow))
+    .has_level(if from == :int32 { -in_24_digits(i32(level)) } else { -level })
+  claim not is_over(narrow, :float32) and not is_over(wide, :float64)
+  claim if bits == 0 { narrow == 0 and wide == 0 }
+
+  integer_keeps_its_level(bits, from)
+  if from == :int32 {
+    opposite = u32(model.negated(bits, from, :stays))
+    integer_keeps_its_level(opposite, from)
+    prove in_24_digits(i32(level_of(opposite, 4))) == -in_24_digits(i32(level))
+  }
+}
+
+// Flipping a float changes only its sign. That comes before it's narrowed, so an over is clipped by
+// its new sign.
+pub proof fn flipped_float_changes_only_its_sign(bits: u64, from: Sample, to: Sample) {
+  require from.is_float, fits(bits, from.width)
+
+  spec opposite = bits ^ (u64(1) << (8 * from.width - 1))
+  claim if from == :float32 and to == :float64 {
+    flipped(bits, from, to) == u64(resized(bits, from, to)) ^ (u64(1) << 63)
+  } else {
+    flipped(bits, from, to) == resized(opposite, from, to)
+  }
+
+  claim is_over(opposite, from) == is_over(bits, from)
+
+  if from == :float32 {
+    prove floats.is_over32(u32(opposite)) == floats.is_over32(u32(bits))
+  } else {
+    prove floats.is_over64(opposite) == floats.is_over64(bits)
+  }
+}
