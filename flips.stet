@@ -2,10 +2,7 @@
 
 part proofs/flips
 
-import ./model {
-  bits_at, bits_in_range, cell, cell_in_rows, cell_is_inside, cells_in_rows, is_choice, is_flipped,
-  is_width, negated, same_bytes_are_same_bits, sample_at,
-}
+import ./model { bits_at, cell, cell_in_rows, is_choice, is_flipped, is_width, negated, sample_at }
 import ./recordings { Channels, Recording }
 import ./samples { IntWidth, Sample, load, store, to_level }
 
@@ -46,10 +43,8 @@ pub fn flip(
   flip = Flip { sample, zero, channels: 1, flipped: only }
   for i, channel in channels {
     invariant is_flipped(old buffer, buffer, recording, channels[..i], zero)
-    invariant buffer[recording.size()..] == (old buffer)[recording.size()..]
 
     spec before = buffer
-    proof track_is_inside(recording, channel)
     flip.frames(edit buffer.chunk(channel, recording.track_size()), batch_size)
     proof track_is_flipped(flip, before, buffer, recording, channel)
   }
@@ -103,9 +98,7 @@ inline fn Flip.each_channel(self, edit bytes: [u8], frames: Size, sample: Sample
   claim never panics
   claim @is_done(old bytes, bytes, frames)
 
-  for i, channel in @flipped {
-    invariant are_negated(old bytes, bytes, frames, @channels, @flipped[..i], sample, @zero)
-
+  for channel in @flipped {
     // With literals, a whole track's loop can use vectors.
     if @channels == 1 {
       flip_channel(edit bytes, frames, 1, 0, sample, @zero)
@@ -131,7 +124,6 @@ inline fn flip_channel(
     invariant is_negated(old bytes, bytes, frames, channels, channel, frame, sample, zero)
 
     spec before = bytes
-    proof cell_is_inside(frames, channels, sample.width, frame, channel)
     flip_sample(edit bytes, (frame * channels + channel) * sample.width, sample, zero)
     proof one_cell_is_negated(before, bytes, frames, channels, frame, channel, sample, zero)
   }

@@ -212,6 +212,7 @@ fn places_of(flip: [Int], keep: [Size]?, channels: Size) -> List<Size> {
   is_flipped = Set.of(checked)
   var places = List<Size>()
   for place, channel in listed {
+    // So far, it has each place whose microphone was listed, and no other.
     invariant is_choice(places, place)
     invariant every done in 0..place { places.has(done) == flip.has(listed[done]) }
 

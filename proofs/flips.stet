@@ -77,23 +77,8 @@ proof fn one_cell_is_negated(
       }
     }
   } by {
-    if r != row or c != column {
-      index_splits(r, c, columns)
-      index_splits(row, column, columns)
-      other_sample_is_left(before, after, row * columns + column, r * columns + c, width)
-    }
+    if r != row or c != column { index_splits(row, column, columns) }
   }
-}
-
-proof fn other_sample_is_left(before: [u8], after: [u8], index: Int, other: Int, width: Int) {
-  spec at = index * width
-
-  require is_width(width), other != index, 0 <= at <= before.size - width, after.size == before.size
-  require after[..at] == before[..at], after[at + width..] == before[at + width..]
-
-  claim bits_at(after, other * width, width) == bits_at(before, other * width, width)
-
-  same_bytes_are_same_bits(after, before, other * width, width)
 }
 
 // A chunk of the parallel loop has a whole number of frames.
@@ -108,7 +93,6 @@ proof fn batch_is_whole(frame_size: Int, batch: Int, count: Int, start: Int, siz
   claim frames == min(batch, count - first)
   claim (start + batch * frame_size) / frame_size == first + batch
 
-  division_is_unique(start, frame_size, start / (batch * frame_size) * batch, 0)
   division_is_unique(size, frame_size, min(batch, count - first), 0)
 }
 
@@ -133,7 +117,6 @@ proof fn row_is_left(
 
   at = (row * columns + column) * width
   prove at + width <= start or start + size <= at
-  same_bytes_are_same_bits(after, before, at, width)
 }
 
 proof fn batch_is_done(
@@ -158,11 +141,8 @@ proof fn batch_is_done(
     every channel in 0..channels {
       cell(after, channels, width, frame, channel) == cell(before, channels, width, frame, channel)
     }
-  } by {
-    row_is_left(before, after, channels, width, first, frames, frame, channel)
   }
 
-  prove before[start..][..size] == original[start..][..size]
   prove every frame in first..first + frames {
     every channel in 0..channels {
       bits = cell(original, channels, width, frame, channel)
@@ -186,11 +166,6 @@ proof fn frames_are_flipped(flip: Flip, before: [u8], after: [u8], recording: Re
 
   model.samples_in_front(before, recording, size)
   model.samples_in_front(after, recording, size)
-}
-
-proof fn track_is_inside(recording: Recording, channel: Size) {
-  require channel < recording.channels
-  claim 0 <= channel * recording.track_size() <= recording.size() - recording.track_size()
 }
 
 proof fn track_is_flipped(
@@ -217,7 +192,6 @@ proof fn track_is_flipped(
   } by {
     if channel == track {
       cell_in_track(before, frames, width, track, frame)
-      cell_in_track(after, frames, width, track, frame)
     } else {
       row_is_left(before, after, frames, width, track, 1, channel, frame)
     }
@@ -230,7 +204,4 @@ proof fn cell_in_track(bytes: [u8], frames: Int, width: Int, track: Size, frame:
   require is_width(width), 0 <= frame < frames, start + size <= bytes.size
 
   claim cell(bytes[start..][..size], 1, width, frame, 0) == cell(bytes, frames, width, track, frame)
-
-  cell_is_inside(1, frames, width, 0, frame)
-  bits_in_range(bytes, start, size, frame * width, width)
 }

@@ -315,7 +315,7 @@ pub proof fn flips_back(bits: Int, narrow: Sample, wide: Sample) {
     every float: u32 { narrow_float(widen_float(float)) == float }
   }
 
-  claim flipped(flipped(bits, narrow, wide), wide, narrow) == bits by { cases narrow, wide }
+  claim flipped(flipped(bits, narrow, wide), wide, narrow) == bits
 
   comes_back(bits, narrow, wide)
 }
