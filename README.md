@@ -1,7 +1,7 @@
 # untangle
 Converts a huge multichannel recording between the interleaved layout, with one sample from each
 microphone in turn, and the planar one, with one whole track after another. It works in the buffer
-that the recording is already in, and the same job can reorder or drop channels, and convert samples
+that the recording is already in, and the same job can reorder, drop or flip channels, and convert samples
 between five kinds of integer and float.
 
 Add it to a program with `stet add path/to/untangle audio/untangle`.
@@ -25,11 +25,11 @@ fn main() {
 | Call | What it does |
 |-|-|
 | `Recording { layout, sample, channels, frames }` | Describes a recording. For counts from a file, use `Recording.checked`, which returns none if they're impossible. |
-| `plan(from, layout, keep:, sample:, allow_clipping:)` | Checks and plans a job. `keep` lists the result's channels in their new order, counting from 0. Leave out `keep` or `sample` for no change. |
+| `plan(from, layout, keep:, sample:, allow_clipping:, flip:)` | Checks and plans a job. `keep` lists the result's channels in their new order, counting from 0. Leave out `keep` or `sample` for no change. `flip` lists the channels to negate. |
 | `job.buffer_size()` | The room that the job needs, which is the size before or after, whichever is larger. If memory is tight, make the buffer this large before you read the recording into it. |
 | `job.run(edit buffer)` | Converts the recording at the start of the buffer. The result is its first `job.to.size()` bytes. It returns the number of overs that it clipped, or fails with `BufferTooSmall` or `WouldClip` and changes nothing. |
-| `job.reversed()` | The job that restores every byte, or none if this one drops or narrows. It never allows clipping. |
-| `job.steps` | What the job will do, with the recording before and after each step. `run` may take each tile through several steps in one pass, or drop and narrow in the other order. |
+| `job.reversed()` | The job that restores every byte, or none if this one drops or narrows. It flips the same microphones back, and never allows clipping. |
+| `job.steps` | What the job will do, with the recording before and after each step. `run` may take each tile through several steps in one pass, or drop and narrow in the other order. Flips aren't listed, since they don't change a recording's shape. |
 
 Samples are little-endian: `:int16`, `:int24` and `:int32`, which are signed, and `:float32` and
 `:float64`. A job can convert any of them to any other, and a float's full scale is 1.0. A change narrows
@@ -70,6 +70,30 @@ NaN. `WouldClip` has their number, and the place of the first, which is in the e
 lowest channel. Both count from 0, in the recording as it was before the refused job. With
 `allow_clipping: true`, an over becomes the largest or the smallest integer, and a NaN becomes 0.
 
+## Flipping a microphone
+```stet
+import audio/untangle { Recording }
+
+fn main() {
+  // One frame of 100, 200 and 7. The last microphone's cable was wired backwards.
+  var buffer: List<u8> = [100, 0, 200, 0, 7, 0]
+  session = Recording { layout: :interleaved, sample: :int16, channels: 3, frames: 1 }
+
+  untangle.plan(session, :planar, keep: [2, 0], flip: [2]).run(edit buffer)
+  Console.print("{i16.wrap(buffer.load_le16(0))} {i16.wrap(buffer.load_le16(2))}")  // -7 100
+}
+```
+
+Each sample of a flipped channel becomes its negative, and is then converted and rounded as any other is.
+`flip` counts from 0 in the recording before the job, wherever the channels end up, and may name one that
+the job drops. `plan` refuses one that isn't there with `no_such_channel`, and one that's listed twice with
+`kept_twice`.
+
+**The smallest integer, such as -32,768 in 16 bits, has no negative of its own kind.** If a kept, flipped
+channel has it, a job that keeps its kind of integer counts it as an over, and fails with `WouldClip`. That's
+so even if you allow clipping, since the reverse job couldn't restore it. Flip such a take as any other
+kind, where that sample becomes 1.0 or the largest integer.
+
 ## How it works
 1. Tiles of about 128 KiB are taken from the four quarters of the recording in turn, and transposed
    through a scratch area. Channels are dropped, and samples resized, on the way. Each kept track's
@@ -81,11 +105,14 @@ lowest channel. Both count from 0, in the recording as it was before the refused
 Interleaving takes those steps in reverse. Both passes use up to four cores, and are mostly limited by
 the speed of memory. grid.stet has the details. A change of width takes a pass of its own if the layout
 stays the same, or if a frame's size isn't a multiple of the planar sample's width. A job from floats to
-integers first reads the recording once more, to count its overs.
+integers first reads the recording once more, to count its overs. Flipping takes a pass of its own, which
+comes first if the job narrows, and otherwise last. A job that flips integers and keeps their kind first
+reads those channels, to look for the smallest.
 
 On four cores, changing the layout of five minutes of 64-channel, 24-bit, 96 kHz audio (5.5 GB) took
 0.55 seconds, and 18 GiB of it took about 2.5. Taking the five minutes to `:float32` takes about as long
-as to `:int32`, and coming back takes up to about twice as long.
+as to `:int32`, and coming back takes up to about twice as long. Flipping two of the channels while
+separating them adds almost nothing, and flipping all 64 takes up to about five times as long.
 
 More channels make the blocks smaller, because a tile is never larger than `run`'s `tile_size`, or
 than one frame if that's more. With 1,021 channels, 18 GiB took 6.5 seconds. The default is 512 KiB, or
@@ -101,7 +128,7 @@ To time your own machine, on a range of jobs in 2,048 MiB, or on a day's work in
 
 ## Memory
 **On four cores, with the default tile or any larger one, a job of any shape takes at most 32 MiB, plus a
-sixteenth of `buffer_size()`, plus 64 bytes for each channel that you list in `keep`, beside the
+sixteenth of `buffer_size()`, plus 64 bytes for each channel that you list in `keep` or `flip`, beside the
 buffer.** That total is tested. Only its largest part is proved, which is that a change of layout sets
 aside at most 22 MiB of audio, plus a twentieth of `buffer_size()`.
 
@@ -118,7 +145,8 @@ also takes at most:
   memory than the default does.
 
 With over 8,192 channels and fewer frames, swap the words "frame" and "channel" there, and in the default
-tile size. Apart from that, `plan` and `run` take up to 64 bytes for each channel that you list in `keep`.
+tile size. Apart from that, `plan` and `run` take up to 64 bytes for each channel that you list in `keep`,
+and as many for each in `flip`.
 
 Separating 130 frames of a million channels takes 4 MiB. The worst shape is a square: 65,536 channels of
 as many frames (8 GiB) took 106 MiB, and 15 seconds.
@@ -127,19 +155,23 @@ as many frames (8 GiB) took 106 MiB, and 15 seconds.
 These hold for every job, buffer and tile size, in the code that ships, with its vectors and threads.
 model.stet defines what the claims say of a recording's bytes, and proofs/ has the reasons.
 - After `run`, each channel of the result has the samples of the channel that you asked for there, in
-  their original order and as the new kind. If the kind stays the same, every bit is kept.
+  their original order and as the new kind. They're flipped if you listed that microphone, and never
+  otherwise, however the job reorders the channels. If the kind stays the same, every bit of a channel that
+  isn't flipped is kept.
 - `run` never panics, and always ends. It fails with `BufferTooSmall` exactly when the buffer is, and
-  otherwise with `WouldClip` exactly when there's an over and clipping isn't allowed. Either leaves the buffer
+  otherwise with `WouldClip` exactly when there's an over that it mayn't clip. That's a float's, if clipping
+  isn't allowed, or the smallest integer where it would be flipped as its own kind. Either leaves the buffer
   as it was. It never changes a byte past `buffer_size()`.
 - The number of overs that `run` returns or refuses is exact, and so is the place of the first.
 - `reversed` gives a job exactly when nothing was dropped or narrowed, and running that restores every
-  byte, including those of integers that went to floats. That job never allows clipping. From `:float32` to
-  `:float64`, the proof assumes that each float survives being widened and narrowed, which is tested on all
-  2^32 of them.
+  byte, including those of integers that went to floats, and of flipped microphones. That job never allows
+  clipping. From `:float32` to `:float64`, the proof assumes that each float survives being widened and
+  narrowed, which is tested on all 2^32 of them.
 - Dropping, and narrowing to fewer bytes, come before widening, both in `job.steps` and in `run`'s passes.
   One pass may drop some channels and widen the others. No step or pass needs more than `buffer_size()`.
-- `plan` refuses exactly the jobs that keep no channel, keep one twice or name one that isn't there. Any
-  other job has the layout, sample, channels and order that you asked for, and allows clipping only if you did.
+- `plan` refuses exactly the jobs that keep no channel, keep or flip one twice, or name one that isn't
+  there. Any other job has the layout, sample, channels and order that you asked for, and allows clipping
+  only if you did.
 - `Recording.checked` refuses exactly a negative length, no channels, and over 2^53 channels or samples.
   Neither it nor `plan` panics, whatever counts or channels it's given.
 - Widening an integer sample keeps its level exactly. Narrowing gives the nearest value that there is,
@@ -150,6 +182,11 @@ model.stet defines what the claims say of a recording's bytes, and proofs/ has t
   zero. From `:int32` to `:float32`, it's first rounded to 24 binary digits, with ties to even.
 - A float that isn't an over becomes the integer nearest to its value times 2^(N-1), with ties going up, and
   stops at the largest. An over is clipped by its sign, a NaN becomes 0, and nothing wraps around.
+- A flipped integer has the opposite level, or the nearest that the new kind has, with ties going up, so it
+  never wraps around. As a float it has the opposite of the value that it would have had, and zero still
+  becomes positive zero.
+- Flipping a float changes only its sign bit. That comes before it's narrowed or clipped, and doesn't change
+  whether it's an over.
 - A change of layout holds at most 192 tiles of blocks and 20 of ragged ends outside the buffer, and
   the frames that it works on never have more than 8,192 channels unless there are as many frames.
 - Unless `tile_size` is smaller than the default, those blocks and ends, and the scratch areas, come to at
@@ -171,10 +208,11 @@ deps` proves them all. Each takes two or three minutes the first time. A build d
   tile sizes, to the 32 MiB and a sixteenth. test/memory.py measures jobs of about 250 MB in every
   shape from one channel to one frame, some of them with a huge `tile_size`. On four cores it allows
   32 MiB, plus the 64 bytes for each listed channel. test/large.sh allows 24 MiB for sixteen jobs on
-  1 GiB.
+  1 GiB. test/flip_memory.py holds 48 jobs that flip to the limit in bold.
 - **Speed.** slow/square.py, which the gate doesn't run, compares a square recording with a longer one,
   slow/large_tile.py compares large tiles with the default, and slow/floats.py compares floats with integers.
 - **The `action` that each of `job.steps` names,** which reason `plan` gives for a refusal, and the messages.
 - **The compiled code.** test/fuzz.sh compares 20,000 random jobs with the plain version on four cores,
   half of them without AVX-512. They have odd shapes and tile sizes, and samples that need rounding or
-  are overs or NaNs. test/session.sh checks every sample of twelve jobs and a refusal on up to 7.4 GB.
+  are overs or NaNs. test/fuzz_flips.sh does the same for 10,000 jobs that flip. test/session.sh checks
+  every sample of sixteen jobs and two refusals on up to 7.4 GB.
