@@ -129,8 +129,8 @@ To time your own machine, on a range of jobs in 2,048 MiB, or on a day's work in
 ## Memory
 **On four cores, with the default tile or any larger one, a job of any shape takes at most 32 MiB, plus a
 sixteenth of `buffer_size()`, plus 64 bytes for each channel that you list in `keep` or `flip`, beside the
-buffer.** That total is tested. Only its largest part is proved, which is that a change of layout sets
-aside at most 22 MiB of audio, plus a twentieth of `buffer_size()`.
+buffer.** That total is tested. Only some limits on its largest part, the audio that a change of layout sets
+aside, are proved (see "What's proved").
 
 A job usually takes 10 to 20 tiles, which came to 3 MiB for the five minutes. With any tile size, `run`
 also takes at most:
@@ -158,11 +158,14 @@ model.stet defines what the claims say of a recording's bytes, and proofs/ has t
   their original order and as the new kind. They're flipped if you listed that microphone, and never
   otherwise, however the job reorders the channels. If the kind stays the same, every bit of a channel that
   isn't flipped is kept.
-- `run` never panics, and always ends. It fails with `BufferTooSmall` exactly when the buffer is, and
-  otherwise with `WouldClip` exactly when there's an over that it mayn't clip. That's a float's, if clipping
-  isn't allowed, or the smallest integer where it would be flipped as its own kind. Either leaves the buffer
-  as it was. It never changes a byte past `buffer_size()`.
-- The number of overs that `run` returns or refuses is exact, and so is the place of the first.
+- `run` never panics, always ends, and never changes a byte past `buffer_size()`. If it fails, the buffer is
+  as it was. It fails with `BufferTooSmall` exactly when the buffer is too small.
+- Given enough room, a job that keeps its kind of integer fails with `WouldClip` exactly when a kept, flipped
+  channel has the smallest integer.
+- Given enough room, a job from floats to integers fails with `WouldClip` exactly when clipping isn't allowed
+  and a channel that it searches has an over. That it searches just the kept channels, and all of them, is
+  only tested. No other job fails with `WouldClip`.
+- For the channels that are searched, the number of overs is exact, and so is the place of the first.
 - `reversed` gives a job exactly when nothing was dropped or narrowed, and running that restores every
   byte, including those of integers that went to floats, and of flipped microphones. That job never allows
   clipping. From `:float32` to `:float64`, the proof assumes that each float survives being widened and
@@ -187,10 +190,11 @@ model.stet defines what the claims say of a recording's bytes, and proofs/ has t
   becomes positive zero.
 - Flipping a float changes only its sign bit. That comes before it's narrowed or clipped, and doesn't change
   whether it's an over.
-- A change of layout holds at most 192 tiles of blocks and 20 of ragged ends outside the buffer, and
-  the frames that it works on never have more than 8,192 channels unless there are as many frames.
-- Unless `tile_size` is smaller than the default, those blocks and ends, and the scratch areas, come to at
-  most 22 MiB plus a twentieth of `buffer_size()`.
+- A change of layout holds at most 192 tiles of blocks and 20 of ragged ends outside the buffer. Count a tile
+  as under "Memory", so it's up to four times as large if the width changes.
+- Unless `tile_size` is smaller than the default, a change of layout chooses a tile that, by its own count,
+  sets aside at most 22 MiB of audio plus a twentieth of `buffer_size()`. That this count leaves nothing out
+  is only tested.
 
 No proof covers running out of memory. `run` allocates as it goes, and the program stops with its buffer
 half converted if that fails, so keep the recording's file until the result is saved.
@@ -199,19 +203,22 @@ In a program that imports the package, `stet prove` proves some of these claims 
 deps` proves them all. Each takes two or three minutes the first time. A build doesn't wait for that.
 
 ## What's only tested
+- **That a job from floats to integers looks for overs in every kept channel, and in no dropped one.**
+  untangle.tests and the random jobs below check that.
 - **The sign of a zero, and a NaN's sign and payload, at another width.** These are compared with a plain
   version (fuzz/plain.stet).
 - **That floats.stet's definition of a float's exact value is the processor's.** slow/every_word.sh, which
   the gate doesn't run, compares the conversions of every 32-bit float and integer.
-- **A job's whole memory.** The limits above add up what the code allocates, and only the held blocks,
-  ragged ends and scratch areas are proved. test/tile_memory.py holds over 150 jobs, of many shapes and
+- **A job's whole memory.** The sizes of the held blocks, ragged ends and scratch areas are proved, but no
+  proof adds up what the code allocates. test/tile_memory.py holds over 150 jobs, of many shapes and
   tile sizes, to the 32 MiB and a sixteenth. test/memory.py measures jobs of about 250 MB in every
   shape from one channel to one frame, some of them with a huge `tile_size`. On four cores it allows
   32 MiB, plus the 64 bytes for each listed channel. test/large.sh allows 24 MiB for sixteen jobs on
   1 GiB. test/flip_memory.py holds 48 jobs that flip to the limit in bold.
 - **Speed.** slow/square.py, which the gate doesn't run, compares a square recording with a longer one,
   slow/large_tile.py compares large tiles with the default, and slow/floats.py compares floats with integers.
-- **The `action` that each of `job.steps` names,** which reason `plan` gives for a refusal, and the messages.
+- **The `action` that each of `job.steps` names,** the reason and the channel that `plan` gives for a
+  refusal, the sizes in `BufferTooSmall`, and the messages.
 - **The compiled code.** test/fuzz.sh compares 20,000 random jobs with the plain version on four cores,
   half of them without AVX-512. They have odd shapes and tile sizes, and samples that need rounding or
   are overs or NaNs. test/fuzz_flips.sh does the same for 10,000 jobs that flip. test/session.sh checks
