@@ -42,3 +42,40 @@ slip below was made in a scratch copy, and all 683 claims were still proved. The
   others' overs are clipped without being allowed or counted. Eight tests catch that.
 - **The sum of the audio that's set aside** (`set_aside_size`). If it's 0 for a recording that's too short
   for any round, a huge `tile_size` gets all of a 128 MiB recording copied.
+
+## January 2027, second review, at 6c558d0
+**No bug was found.** This review looked at other builds, other hosts and callers that run at once.
+
+### What was tried
+- **Other builds.** 45,000 new jobs from fuzz/main.stet passed as a release, with `--dev`, with `--min`, as
+  Wasm and as JavaScript. The four scripts in slow/ pass. Arm, Mac and Windows weren't tried, since their
+  runtimes weren't installed.
+- **A host in C.** 80,000 random jobs, from eight threads at once with 128 KiB of stack each, matched a new
+  model. Their buffers were unaligned or touched unreadable pages, and were read-only if the job was to be
+  refused. The host had set any rounding mode, and often flush-to-zero or float traps, and its floats included
+  subnormals. 10,000 more were right when two in three threads couldn't be started. Valgrind found no leak
+  or bad access in 300.
+- **One job shared by several callers,** in parallel loops, on several cores, in tasks, and on neighboring
+  parts of one buffer, gave the same bytes as it did alone. So did a job that ran past its task's deadline.
+- **Memory.** About 700 jobs with tiles under the default kept to the sizes that README.md lists for any tile,
+  given 12 MiB for the program itself. About 3,000 with the default or a huge tile, over a third of them on 64
+  threads, took at most 80% of the limit in bold.
+- **Time.** Flipping every channel while changing the layout, with 2 to 2^20 channels of each kind, took at
+  most about a second for each GiB. Planning with a million evenly spaced channels took about 0.1 seconds at
+  any of nine spacings. Separating 512 frames of 64 channels, over and over, took 9 microseconds each time.
+- **`job.steps`** named the right action for every pair of layouts and kinds, with and without picking. A
+  caller can't edit a `Job`'s `from`, `steps` or `allows_clipping`, or build one by hand.
+
+### For the owner to decide
+None of these is a fault in the package, but each could surprise a user. The six above still stand.
+1. **Called from Python or through Wasm, the recording is copied,** by the code that Stet generates for the
+   host. Through an exported function that calls `run`, a 732 MiB `bytearray` took 734 MiB more. JavaScript and
+   Wasm stop on a buffer of over 2 GiB, and leave it as it was. README.md only describes callers in Stet, and
+   doesn't warn of this.
+2. **A caller's limit on CPU time stops a job partway.** In `tasks.isolated` with `cpu: :total(50ms)`, a job was
+   stopped while it moved blocks. Rule 7 in NOTES.md, and README.md, name only running out of memory.
+3. **A tiny tile is accepted, and can take minutes where the default takes seconds.** With a `tile_size` of 1,
+   reversing the order of three `:int32` tracks (88 MiB) took about 9 seconds, or 110 for each GiB. So take care
+   that a tile of "1" isn't meant as one megabyte.
+4. **A development build is about 35 times as slow.** bench/session.stet's ten jobs took 56 seconds with
+   `--dev`, and 1.5 without. README.md's times don't say that they need an optimized build.
