@@ -24,9 +24,11 @@
    half converted.
 8. The tile size never changes the audio that I get. The count of overs, and which is first, don't
    depend on it, the layout or the number of cores.
-9. No over is clipped unless I allowed it, and a reverse job never allows it.
+9. No over is clipped unless I allowed it for that very job. A reverse job allows it only if I ask,
+   whatever the first job allowed.
 10. A kept microphone is flipped if I listed it, and never otherwise, however the job reorders the
     channels.
+11. A reverse job puts each microphone back in its place and the right way up, whether or not it may clip.
 
 ## Other rules
 - "A little memory" means the limits under "Memory" in README.md. A recording that fits within them may
