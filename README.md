@@ -28,7 +28,7 @@ fn main() {
 | `plan(from, layout, keep:, sample:, allow_clipping:, flip:)` | Checks and plans a job. `keep` lists the result's channels in their new order, counting from 0. Leave out `keep` or `sample` for no change. `flip` lists the channels to negate. |
 | `job.buffer_size()` | The room that the job needs, which is the size before or after, whichever is larger. If memory is tight, make the buffer this large before you read the recording into it. |
 | `job.run(edit buffer)` | Converts the recording at the start of the buffer. The result is its first `job.to.size()` bytes. It returns the number of overs that it clipped, or fails with `BufferTooSmall` or `WouldClip` and changes nothing. |
-| `job.reversed()` | The job that restores every byte, or none if this one drops or narrows. It flips the same microphones back, and never allows clipping. |
+| `job.reversed(allow_clipping:)` | The job that restores every byte, or none if this one drops or narrows. It puts each microphone back in its place and the right way up. It allows clipping only if you ask here, whatever this job allows. |
 | `job.steps` | What the job will do, with the recording before and after each step. `run` may take each tile through several steps in one pass, or drop and narrow in the other order. Flips aren't listed, since they don't change a recording's shape. |
 
 Samples are little-endian: `:int16`, `:int24` and `:int32`, which are signed, and `:float32` and
@@ -45,11 +45,13 @@ import audio/untangle { Recording, WouldClip }
 
 fn main() {
   session = Recording { layout: :interleaved, sample: :int24, channels: 2, frames: 48_000 }
-  to_floats = untangle.plan(session, :planar, sample: :float32)
+
+  // Swap the two microphones, and flip channel 0, which becomes the second track.
+  to_floats = untangle.plan(session, :planar, keep: [1, 0], sample: :float32, flip: [0])
   var buffer = List.filled(to_floats.buffer_size(), u8(0))  // Read the recording into its start.
   to_floats.run(edit buffer)
 
-  // An edit pushes the last sample past full scale.
+  // An edit pushes that track's last sample past full scale.
   buffer.store_le32(buffer.size - 4, F32(1.5).bits())
 
   back = to_floats.reversed() else panic("a :float32 holds every :int24")
@@ -58,12 +60,19 @@ fn main() {
     WouldClip { overs, frame, channel } = refusal
     Console.print("overs: {overs}, from frame {frame} of channel {channel}")  // 1, 47999 and 1
 
-    clip = untangle.plan(to_floats.to, :interleaved, sample: :int24, allow_clipping: true)
+    clip = to_floats.reversed(allow_clipping: true) else panic("a :float32 holds every :int24")
     clipped = clip.run(edit buffer)
     Console.print("clipped: {clipped}")  // 1
   }
+
+  // The edited sample is back in channel 0, flipped back and clipped.
+  last_frame = buffer.chunk(47_999, session.frame_size())
+  Console.print("{i32.wrap(last_frame.load_le32(0) <<% 8) >> 8}")  // -8388608
 }
 ```
+
+Come back with `reversed`, and not with a second `plan` that has the same lists. `keep` and `flip` count the
+channels as they are before each job, so after reordering, the same numbers name other microphones.
 
 In a job from floats to integers, an *over* is a sample of a kept channel that's above 1.0, below -1.0 or a
 NaN. `WouldClip` has their number, and the place of the first, which is in the earliest frame and then the
@@ -167,9 +176,11 @@ model.stet defines what the claims say of a recording's bytes, and proofs/ has t
   only tested. No other job fails with `WouldClip`.
 - For the channels that are searched, the number of overs is exact, and so is the place of the first.
 - `reversed` gives a job exactly when nothing was dropped or narrowed, and running that restores every
-  byte, including those of integers that went to floats, and of flipped microphones. That job never allows
-  clipping. From `:float32` to `:float64`, the proof assumes that each float survives being widened and
-  narrowed, which is tested on all 2^32 of them.
+  byte, including those of integers that went to floats, and of flipped microphones. From `:float32` to
+  `:float64`, the proof assumes that each float survives being widened and narrowed, which is tested on all
+  2^32 of them.
+- A reverse job allows clipping exactly when you ask `reversed` for that. Either way, and however you've
+  edited the samples, it puts each microphone back in its place, and flips just those that were flipped.
 - Dropping, and narrowing to fewer bytes, come before widening, both in `job.steps` and in `run`'s passes.
   One pass may drop some channels and widen the others. No step or pass needs more than `buffer_size()`.
 - `plan` refuses exactly the jobs that keep no channel, keep or flip one twice, or name one that isn't

@@ -8,12 +8,14 @@ import ./samples { Sample, level_of, narrow_float, step, to_level, widen_float }
 import ./untangle { Job, TileSize, holds_all_of }
 
 // A job that neither drops nor narrows, and then its reverse, restore every byte. The two may use
-// different tiles. The first is only refused for flipping the smallest integer as its own kind.
+// different tiles, and either may allow clipping. The first is only refused for flipping the
+// smallest integer as its own kind.
 pub fn there_and_back(
   job: Job,
   edit buffer: [u8],
   tile_size: TileSize?,
   back_tile_size: TileSize?,
+  back_may_clip: Bool,
 ) {
   proved require job.to.channels >= job.from.channels, holds_all_of(job.to.sample, job.from.sample)
   proved require job.buffer_size() <= buffer.size
@@ -29,7 +31,7 @@ pub fn there_and_back(
     buffer[..job.from.size()] == (old buffer)[..job.from.size()]
   }
 
-  back = job.reversed() else panic("nothing was dropped or narrowed")
+  back = job.reversed(back_may_clip) else panic("nothing was dropped or narrowed")
   job.run(edit buffer, tile_size)
 
   // No integer becomes an over, so the way back isn't refused.

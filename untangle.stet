@@ -246,13 +246,13 @@ fn checked_channels(keep: [Int], channels: Size) -> List<Size> {
 pub fn Job.buffer_size(self) -> Size { max(@from.size(), @to.size()) }
 
 // Returns the job that restores every byte of this one's input, or none if this one drops or
-// narrows. It flips the same microphones back, and never allows clipping, since the floats may have
-// been edited in between.
-pub fn Job.reversed(self) -> Job? {
+// narrows. It flips the same microphones back. The floats may have been edited in between, so it
+// allows clipping only if that's asked for here, whatever this job allows.
+pub fn Job.reversed(self, allow_clipping: Bool = false) -> Job? {
   claim (result is none)
     == (@to.channels < @from.channels or not holds_all_of(@to.sample, @from.sample))
   claim if result is some(back) {
-    back.from == @to and back.to == @from and not back.allows_clipping
+    back.from == @to and back.to == @from and back.allows_clipping == allow_clipping
   }
 
   claim if result is some(back) {
@@ -271,7 +271,7 @@ pub fn Job.reversed(self) -> Job? {
     @keep.map(order => inverse(order)),
     @flipped_to,
     @flipped_from,
-    allows_clipping: false,
+    allow_clipping,
   )
 }
 

@@ -92,8 +92,10 @@ test "there and back restores every byte" (seed: u32, before: Layout, after: Lay
 }
 
 test "there's no way back from dropping or narrowing" {
-  expect plan(trio, :planar, keep: [0, 1]).reversed() is none
-  expect plan(Recording { ..trio, sample: :int24 }, :planar, sample: :int16).reversed() is none
+  may_clip = each(false, true)
+  narrowing = plan(Recording { ..trio, sample: :int24 }, :planar, sample: :int16)
+  expect plan(trio, :planar, keep: [0, 1]).reversed(may_clip) is none
+  expect narrowing.reversed(may_clip) is none
 }
 
 test "there's a way back exactly when the new kind holds every value of the old one" {
@@ -290,7 +292,7 @@ test "a job from floats to floats has no overs" {
     == 0
 }
 
-test "a reverse job never allows clipping" {
+test "a reverse job doesn't clip just because the first job could" {
   from = Recording { ..trio, channels: 2, frames: 2 }
   job = plan(from, :planar, [1, 0], :float32, allow_clipping: true)
   back = job.reversed() else panic("nothing was lost")
@@ -338,6 +340,60 @@ test "a reverse job flips the same microphone back" {
   back = job.reversed() else panic("nothing was lost")
   back.run(edit buffer)
   expect buffer[..18] == original
+}
+
+// The second track is the first microphone's, flipped.
+fn trip_to_floats(allow_clipping: Bool) -> (Job, List<u8>) {
+  job = plan(Recording { ..trio, frames: 2 }, :planar, [2, 0, 1], :float32, allow_clipping, [0])
+  var buffer = ints([100, 200, 300, 400, 500, 600], :int16) + plain.noise(12)
+  job.run(edit buffer)
+  (job, buffer)
+}
+
+test "a reverse job that may clip puts each microphone back, and counts what it clips" {
+  (job, floats) = trip_to_floats(each(false, true))
+  back = job.reversed(allow_clipping: true) else panic("nothing was lost")
+  var untouched = copy floats, edited = copy floats
+  expect back.run(edit untouched) == 0
+  expect untouched[..12] == ints([100, 200, 300, 400, 500, 600], :int16)
+
+  edited.store_le32(12, F32(1.5).bits())
+  expect back.run(edit edited) == 1
+  expect edited[..12] == ints([100, 200, 300, -32_768, 500, 600], :int16)
+}
+
+test "a reverse job refuses an over unless it was asked to clip" {
+  (job, floats) = trip_to_floats(each(false, true))
+  back = job.reversed() else panic("nothing was lost")
+  edited = floats[..12] + float32s([1.5]) + floats[16..]
+  var buffer = copy edited
+  expect back.run(edit buffer) fails WouldClip { overs: 1, frame: 1, channel: 1 }
+  expect buffer == edited
+}
+
+// Noise stands in for the edits, and nearly half of it is overs.
+test "whatever the edits, a reverse job that may clip puts each microphone back" (
+  seed: u32,
+  before: Layout,
+  after: Layout,
+) {
+  var rng = random.new(seed)
+  pairs = plain.lossless_pairs().filter(((from, to)) => from != to)
+  (sample, new_sample) = pairs[rng.below(pairs.size)]
+  from = Recording { layout: before, sample, channels: 1 + rng.below(18), frames: rng.below(40) }
+  microphones = List.filled_by(from.channels, channel => channel)
+  var keep = copy microphones
+  rng.shuffle(edit keep)
+  flip = microphones.filter(_ => rng.below(2) == 0)
+  job = plan(from, after, keep, new_sample, flip: flip)
+  back = job.reversed(allow_clipping: true) else panic("nothing was lost")
+
+  places = microphones.map(microphone => keep.find(microphone) else panic("all are kept"))
+  flipped_places = flip.map(microphone => places[microphone])
+  edited = plain.noise(job.buffer_size(), seed)
+  var buffer = copy edited
+  expect back.run(edit buffer) == plain.overs(edited, job.to, sample, places).size
+  expect buffer[..from.size()] == plain.converted(edited, job.to, from, places, flipped_places)
 }
 
 test "a sample is flipped before it's rounded" {

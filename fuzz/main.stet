@@ -121,7 +121,7 @@ fn check_job(seed: Int, flips: Bool) {
     fail WrongBytes { check: "the result of seed {seed}" }
   }
 
-  if job.reversed() is some(back) {
+  if job.reversed(allow_clipping: seed % 2 == 0) is some(back) {
     back.run(edit buffer, any_tile_size(edit rng, from))
     if buffer[..from.size()] != original[..from.size()] {
       fail WrongBytes { check: "the way back from seed {seed}" }
