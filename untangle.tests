@@ -442,6 +442,21 @@ test "the smallest integer can't be flipped as its own kind, even with clipping 
   expect buffer == original
 }
 
+// What a job says when it's refused, if it is.
+fn Job.refusal(self, bytes: [u8]) -> Text? {
+  var buffer = copy bytes
+  _ = @run(edit buffer) catch reason { return "{reason}" }
+  none
+}
+
+test "a refused flip says why, and doesn't blame clipping" {
+  sample = each(Sample.int16, Sample.int24, Sample.int32)
+  job = plan(one_track(sample, 2), :planar, allow_clipping: each(false, true), flip: [0])
+  message = job.refusal(ints([100, smallest_of(sample)], sample)) else panic("it has no negative")
+  expect not message.contains("clip")
+  expect message.contains("flip") and message.contains("a wider kind")
+}
+
 test "the smallest integer is no trouble in a channel that's dropped or isn't flipped" {
   var buffer = ints([-32_768, -32_768, -32_767], :int16)
   expect plan(Recording { ..trio, frames: 1 }, :planar, [2, 0], flip: [1, 2]).run(edit buffer) == 0
