@@ -329,6 +329,9 @@ pub fn Job.run(self, edit buffer: [u8], tile_size: TileSize? = none) -> ignorabl
     @scan(old buffer).has_no_over()
   }
 
+  // Clipping is only blamed where allowing it would help.
+  claim if fails WouldClip(_) { not @allows_clipping and @from.sample.is_float }
+
   // Integers that keep their kind are flipped just when they all have negatives.
   claim if has_room and @from.sample == @to.sample and not @to.sample.is_float {
     succeeds == @flips_no_over(old buffer)

@@ -457,6 +457,26 @@ test "a refused flip says why, and doesn't blame clipping" {
   expect message.contains("flip") and message.contains("a wider kind")
 }
 
+test "a refusal speaks of clipping exactly when allowing it would help" (
+  seed: u32,
+  sample: Sample,
+) {
+  var rng = random.new(seed)
+  new_sample = if rng.below(2) == 0 { sample } else { Sample.all[rng.below(Sample.all.size)] }
+  from = Recording { ..trio, layout: Layout.all[rng.below(2)], sample }
+  keep = [2, 0, 1][..1 + rng.below(3)]
+  flip = [0, 1, 2].filter(_ => rng.below(2) == 0)
+  strict = plan(from, :planar, keep, new_sample, flip: flip)
+  lenient = plan(from, :planar, keep, new_sample, allow_clipping: true, flip: flip)
+
+  // These make many overs and smallest integers, and now and then the buffer is a byte short.
+  size = strict.buffer_size() - Int(rng.below(8) == 0)
+  bytes = List.filled_by(size, _ => u8([0, 0, 0x80, 0x7f][rng.below(4)]))
+  if strict.refusal(bytes) is some(message) {
+    expect message.contains("clip") == (lenient.refusal(bytes) is none)
+  }
+}
+
 test "the smallest integer is no trouble in a channel that's dropped or isn't flipped" {
   var buffer = ints([-32_768, -32_768, -32_767], :int16)
   expect plan(Recording { ..trio, frames: 1 }, :planar, [2, 0], flip: [1, 2]).run(edit buffer) == 0
