@@ -1,11 +1,7 @@
 # Notes
 
 ## Open questions
-- **May a flip clip the smallest integer, if you allow clipping?** In 16 bits, -32,768 has no negative,
-  and it's the same in 24 and 32. Leaving it as it is would be a click (rule 6), and making it 32,767
-  couldn't be undone (rule 2). Those rules outrank the ticket, so a job that keeps its kind of integer is
-  refused when a kept, flipped channel has that sample, even with clipping allowed. The same take can be
-  flipped as any other kind. If rule 2 may give way when you allow clipping, the job could clip it instead.
+None.
 
 ## Rules that must always hold
 1. Each track that I keep has its own microphone's samples, in their original time order, however
@@ -49,8 +45,10 @@
 - When a sample is narrowed to an integer, a tie rounds up, and one that would round past full scale stays
   at the largest value. When it's narrowed to a float, a tie goes to the even neighbor.
 - In a job from floats to integers, the overs are the samples of kept channels that are above 1.0, below
-  -1.0 or NaNs. In one that keeps its kind of integer, they're the smallest integers of kept, flipped
-  channels, and are never clipped. No other job has any.
+  -1.0 or NaNs. No other job has any.
+- Rule 2 doesn't give way when I allow clipping. So a job that keeps its kind of integer is always refused
+  if a kept, flipped channel has the smallest integer.
+- A refusal speaks of clipping only if allowing it would help.
 - Any job may allow clipping, but that only changes one from floats to integers.
 - A buffer that's too small is refused for that, whatever it holds.
 - A `:float64` that's too large for a `:float32` becomes an infinity. A NaN stays a NaN, and keeps its

@@ -27,7 +27,7 @@ fn main() {
 | `Recording { layout, sample, channels, frames }` | Describes a recording. For counts from a file, use `Recording.checked`, which returns none if they're impossible. |
 | `plan(from, layout, keep:, sample:, allow_clipping:, flip:)` | Checks and plans a job. `keep` lists the result's channels in their new order, counting from 0. Leave out `keep` or `sample` for no change. `flip` lists the channels to negate. |
 | `job.buffer_size()` | The room that the job needs, which is the size before or after, whichever is larger. If memory is tight, make the buffer this large before you read the recording into it. |
-| `job.run(edit buffer)` | Converts the recording at the start of the buffer. The result is its first `job.to.size()` bytes. It returns the number of overs that it clipped, or fails with `BufferTooSmall` or `WouldClip` and changes nothing. |
+| `job.run(edit buffer)` | Converts the recording at the start of the buffer. The result is its first `job.to.size()` bytes. It returns the number of overs that it clipped, or fails with `BufferTooSmall`, `WouldClip` or `CannotFlip` and changes nothing. |
 | `job.reversed(allow_clipping:)` | The job that restores every byte, or none if this one drops or narrows. It puts each microphone back in its place and the right way up. It allows clipping only if you ask here, whatever this job allows. |
 | `job.steps` | What the job will do, with the recording before and after each step. `run` may take each tile through several steps in one pass, or drop and narrow in the other order. Flips aren't listed, since they don't change a recording's shape. |
 
@@ -99,9 +99,29 @@ the job drops. `plan` refuses one that isn't there with `no_such_channel`, and o
 `kept_twice`.
 
 **The smallest integer, such as -32,768 in 16 bits, has no negative of its own kind.** If a kept, flipped
-channel has it, a job that keeps its kind of integer counts it as an over, and fails with `WouldClip`. That's
-so even if you allow clipping, since the reverse job couldn't restore it. Flip such a take as any other
-kind, where that sample becomes 1.0 or the largest integer.
+channel has it, a job that keeps its kind of integer fails with `CannotFlip { count, frame, channel }`. That
+has the number of such samples, and the place of the first, as `WouldClip` does for overs. Allowing clipping
+doesn't help, since the reverse job couldn't restore them.
+
+The way round is to flip the take as a wider kind, where that sample becomes the largest integer or 1.0,
+and then narrow it in a second job. **That needs a larger buffer:** half as large again for `:int16` by way of
+`:int24`, a third for `:int24` by way of `:int32`, and twice as large for `:int32` by way of `:float64`. The
+sample ends up one step short of its true negative, and isn't counted as an over.
+
+```stet
+import audio/untangle { Recording }
+
+fn main() {
+  // The track is 100 and -32,768, in four bytes. As 24 bits it needs six.
+  var buffer: List<u8> = [100, 0, 0, 0x80, 0, 0]
+  track = Recording { layout: :planar, sample: :int16, channels: 1, frames: 2 }
+
+  widen = untangle.plan(track, :planar, sample: :int24, flip: [0])
+  widen.run(edit buffer)  // That leaves -25,600 and 8,388,607.
+  untangle.plan(widen.to, :planar, sample: :int16).run(edit buffer)
+  Console.print("{i16.wrap(buffer.load_le16(0))} {i16.wrap(buffer.load_le16(2))}")  // -100 32767
+}
+```
 
 ## How it works
 1. Tiles of about 128 KiB are taken from the four quarters of the recording in turn, and transposed
@@ -169,12 +189,13 @@ model.stet defines what the claims say of a recording's bytes, and proofs/ has t
   isn't flipped is kept.
 - `run` never panics, always ends, and never changes a byte past `buffer_size()`. If it fails, the buffer is
   as it was. It fails with `BufferTooSmall` exactly when the buffer is too small.
-- Given enough room, a job that keeps its kind of integer fails with `WouldClip` exactly when a kept, flipped
-  channel has the smallest integer.
+- Given enough room, a job that keeps its kind of integer fails with `CannotFlip` exactly when a kept,
+  flipped channel has the smallest integer. No other job fails with that.
 - Given enough room, a job from floats to integers fails with `WouldClip` exactly when clipping isn't allowed
   and a channel that it searches has an over. That it searches just the kept channels, and all of them, is
   only tested. No other job fails with `WouldClip`.
-- For the channels that are searched, the number of overs is exact, and so is the place of the first.
+- For the channels that are searched, the number of overs or of smallest integers is exact, and so is the
+  place of the first.
 - `reversed` gives a job exactly when nothing was dropped or narrowed, and running that restores every
   byte, including those of integers that went to floats, and of flipped microphones. From `:float32` to
   `:float64`, the proof assumes that each float survives being widened and narrowed, which is tested on all

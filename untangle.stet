@@ -14,7 +14,7 @@ import ./model {
   are_same_microphones, can_convert, converted_in_front, flipped, is_choice, is_over, is_selection,
   resized, sample_at, source_of,
 }
-import ./overs { Scan }
+import ./overs { Position, Scan }
 import ./passes { Pass, carry_out, passes_between }
 import ./recordings
 import ./samples { narrows }
@@ -57,15 +57,28 @@ BufferTooSmall is Shown {
 }
 
 // An over is a float that's above 1.0, below -1.0 or a NaN, in a kept channel of a job that makes
-// integers. In a job that keeps its kind of integer, it's the smallest integer in a kept channel
-// that's flipped, since its negative doesn't fit. The first is in the earliest frame, and then the
-// lowest channel. Both count from 0, in the recording as it was before the job.
+// integers. The first is in the earliest frame, and then the lowest channel. Both count from 0, in
+// the recording as it was before the job. Allowing clipping cures this refusal.
 pub data WouldClip { overs: Size, frame: Size, channel: Size }
 
 WouldClip is Shown {
   fn text(self) -> Text {
     overs = if @overs == 1 { "1 over" } else { "{@overs} overs" }
     "the job would clip {overs}, the first at frame {@frame} of channel {@channel}, counting from 0"
+  }
+}
+
+// In a job that keeps its kind of integer, the kept channels that are flipped have this many
+// samples of the smallest integer. The first is placed as WouldClip's is. Allowing clipping doesn't
+// help, since the reverse job couldn't restore them.
+pub data CannotFlip { count: Size, frame: Size, channel: Size }
+
+CannotFlip is Shown {
+  fn text(self) -> Text {
+    samples = if @count == 1 { "1 sample" } else { "{@count} samples" }
+    "a flipped channel has the smallest integer, which has no negative "
+      + "({samples}, the first at frame {@frame} of channel {@channel}, counting from 0), "
+      + "but flipping it as a wider kind works"
   }
 }
 
@@ -95,7 +108,8 @@ pub spec fn Job.source_of(self, channel: Int) -> Int { model.source_of(@keep, ch
 // Whether this channel of the result is flipped.
 pub spec fn Job.flips(self, channel: Int) -> Bool { @flipped_to.has(channel) }
 
-// The number of overs that the job has in a buffer that's large enough.
+// The number of overs that the job has in a buffer that's large enough. In a job from integers, it
+// counts the samples that can't be flipped.
 pub spec fn Job.overs_in(self, buffer: [u8]) -> Int {
   if @to.sample.is_float or not (@from.sample.is_float or @from.sample == @to.sample) { return 0 }
   @scan(buffer).overs_between(0, @from.frames)
@@ -310,14 +324,19 @@ fn inverse(order: [Size]) -> List<Size> {
 // if a large one would take too much memory. A tile that's smaller than the default is slower, and
 // one of only a few frames takes more memory too, since there's a bit or two for each block.
 pub fn Job.run(self, edit buffer: [u8], tile_size: TileSize? = none) -> ignorable Size
-    fails BufferTooSmall | WouldClip {
+    fails BufferTooSmall | WouldClip | CannotFlip {
   spec has_room = buffer.size >= max(@from.size(), @to.size())
   spec over_count = @overs_in(old buffer)
-  spec may_clip = @allows_clipping and @from.sample.is_float
+  spec has_overs = has_room and over_count > 0
   claim (fails BufferTooSmall) == not has_room
-  claim (fails WouldClip) == (has_room and over_count > 0 and not may_clip)
+  claim (fails WouldClip) == (has_overs and @from.sample.is_float and not @allows_clipping)
+  claim (fails CannotFlip) == (has_overs and not @from.sample.is_float)
   claim if fails WouldClip { overs, frame, channel } {
     overs == over_count and @scan(old buffer).is_first(frame, channel)
+  }
+
+  claim if fails CannotFlip { count, frame, channel } {
+    count == over_count and @scan(old buffer).is_first(frame, channel)
   }
 
   claim if succeeds { result == over_count }
@@ -409,7 +428,7 @@ pub fn Job.run(self, edit buffer: [u8], tile_size: TileSize? = none) -> ignorabl
 
 // Returns the number of overs, unless there are some that mayn't be clipped. This takes a pass of
 // its own, since no byte may change until the last sample has been seen.
-fn Job.checked_overs(self, buffer: [u8]) -> Size fails WouldClip {
+fn Job.checked_overs(self, buffer: [u8]) -> Size fails WouldClip | CannotFlip {
   proved require @from.size() <= buffer.size
   claim never panics
   claim terminates
@@ -424,7 +443,13 @@ fn Job.checked_overs(self, buffer: [u8]) -> Size fails WouldClip {
   }
 
   claim if fails WouldClip { overs, frame, channel } {
-    overs == @overs_in(buffer) and @scan(buffer).is_first(frame, channel)
+    @from.sample.is_float and overs == @overs_in(buffer) and @scan(buffer).is_first(frame, channel)
+  }
+
+  claim if fails CannotFlip { count, frame, channel } {
+    not @from.sample.is_float
+      and count == @overs_in(buffer)
+      and @scan(buffer).is_first(frame, channel)
   }
 
   proof model.same_microphones_are_listed(@flipped_from, @from, @flipped_to, @to, @keep)
@@ -436,8 +461,9 @@ fn Job.checked_overs(self, buffer: [u8]) -> Size fails WouldClip {
   count = scan.count()
   if count == 0 or (@allows_clipping and @from.sample.is_float) { return count }
 
-  first = scan.first()
-  fail WouldClip { overs: count, frame: first.frame, channel: first.channel }
+  Position { frame, channel } = scan.first()
+  if @from.sample.is_float { fail WouldClip { overs: count, frame, channel } }
+  fail CannotFlip { count, frame, channel }
 }
 
 // Leaves room for a cache line of each channel, since smaller blocks take about as long to move. If

@@ -185,6 +185,9 @@ test "a refusal says what's wrong" {
     == "the buffer has 26 bytes, and the job needs 27"
   expect "{WouldClip { overs: 4, frame: 1, channel: 2 }}"
     == "the job would clip 4 overs, the first at frame 1 of channel 2, counting from 0"
+  expect "{CannotFlip { count: 4, frame: 1, channel: 2 }}"
+    == "a flipped channel has the smallest integer, which has no negative (4 samples, the first at "
+      + "frame 1 of channel 2, counting from 0), but flipping it as a wider kind works"
 }
 
 test "a job that changes nothing has no steps" {
@@ -438,7 +441,7 @@ test "the smallest integer can't be flipped as its own kind, even with clipping 
     allow_clipping: each(false, true),
     flip: [1, 2],
   )
-  expect job.run(edit buffer) fails WouldClip { overs: 2, frame: 1, channel: 2 }
+  expect job.run(edit buffer) fails CannotFlip { count: 2, frame: 1, channel: 2 }
   expect buffer == original
 }
 
@@ -452,7 +455,12 @@ fn Job.refusal(self, bytes: [u8]) -> Text? {
 test "a refused flip says why, and doesn't blame clipping" {
   sample = each(Sample.int16, Sample.int24, Sample.int32)
   job = plan(one_track(sample, 2), :planar, allow_clipping: each(false, true), flip: [0])
-  message = job.refusal(ints([100, smallest_of(sample)], sample)) else panic("it has no negative")
+  original = ints([100, smallest_of(sample)], sample)
+  var buffer = copy original
+  expect job.run(edit buffer) fails CannotFlip { count: 1, frame: 1, channel: 0 }
+  expect buffer == original
+
+  message = job.refusal(original) else panic("it has no negative")
   expect not message.contains("clip")
   expect message.contains("flip") and message.contains("a wider kind")
 }
@@ -475,6 +483,31 @@ test "a refusal speaks of clipping exactly when allowing it would help" (
   if strict.refusal(bytes) is some(message) {
     expect message.contains("clip") == (lenient.refusal(bytes) is none)
   }
+}
+
+test "a reverse job can't flip the smallest integer either, even if it may clip" {
+  job = plan(one_track(:int16, 2), :planar, flip: [0])
+  back = job.reversed(allow_clipping: true) else panic("nothing was lost")
+  var buffer = ints([100, 5], :int16)
+  job.run(edit buffer)
+  buffer.store_le16(2, 0x8000)
+  expect back.run(edit buffer) fails CannotFlip { count: 1, frame: 1, channel: 0 }
+  expect buffer == ints([-100, -32_768], :int16)
+}
+
+test "a flipped float that's past full scale is still refused as an over" {
+  job = plan(one_track(:float32, 2), :planar, sample: :int16, flip: [0])
+  expect job.refusal(float32s([0.5, -2.0]))
+    == "the job would clip 1 over, the first at frame 1 of channel 0, counting from 0"
+}
+
+test "the smallest integer can be flipped as a wider kind, and then narrowed" {
+  var buffer = ints([100, -32_768], :int16) + plain.noise(2)
+  widen = plan(one_track(:int16, 2), :planar, sample: :int24, flip: [0])
+  expect widen.run(edit buffer) == 0
+  expect buffer == ints([-25_600, 8_388_607], :int24)
+  expect plan(widen.to, :planar, sample: :int16).run(edit buffer) == 0
+  expect buffer[..4] == ints([-100, 32_767], :int16)
 }
 
 test "the smallest integer is no trouble in a channel that's dropped or isn't flipped" {

@@ -2,7 +2,7 @@
 // reverse if it has one, and checks every sample of their results. KEEP and FLIP are lists such as
 // 63,5, or `all` for every channel in reverse order. KEEP may also be `same`, for no change.
 import parallel
-import untangle { Job, Layout, Recording, Sample, WouldClip }
+import untangle { CannotFlip, Job, Layout, Recording, Sample }
 import ./signal { WrongSample, batch, describe, each_sample }
 
 const usage = "usage: flips LAYOUT CHANNELS FRAMES NEW_LAYOUT NEW_SAMPLE KEEP FLIP"
@@ -60,9 +60,9 @@ fn check_refusal(job: Job, edit buffer: [u8]) {
   last = job.from.size() - 3
   original = copy buffer[last..][..3]
   buffer[last..][..3].copy_from([0, 0, 0x80])
-  var refusal: WouldClip? = none
-  _ = job.run(edit buffer) catch WouldClip(reason) { refusal = reason }
-  expected = WouldClip { overs: 1, frame: job.from.frames - 1, channel: job.from.channels - 1 }
+  var refusal: CannotFlip? = none
+  _ = job.run(edit buffer) catch CannotFlip(reason) { refusal = reason }
+  expected = CannotFlip { count: 1, frame: job.from.frames - 1, channel: job.from.channels - 1 }
   if refusal != expected or buffer[last..][..3] != [0, 0, 0x80] {
     fail WrongSample { job: "the refusal" }
   }

@@ -2,7 +2,7 @@
 // vector instructions, so this is what tries the optimized code on odd shapes, tiles and samples.
 import parallel
 import random { Rng }
-import untangle { Job, Layout, Recording, Sample, TileSize, WouldClip }
+import untangle { CannotFlip, Job, Layout, Recording, Sample, TileSize, WouldClip }
 import ./plain
 
 data WrongBytes { check: Text }
@@ -97,17 +97,26 @@ fn check_job(seed: Int, flips: Bool) {
 
   var buffer = copy original
   overs = plain.overs(original, from, new_sample, keep, flip)
-  expected = overs.min().map(((frame, channel)) => WouldClip { overs: overs.size, frame, channel })
   tile_size = any_tile_size(edit rng, from)
+
+  // Integers are never clipped, so there's no more to try after their refusal.
+  if not sample.is_float and overs.min() is some((frame, channel)) {
+    _ = job.run(edit buffer, tile_size) catch CannotFlip(reason) {
+      if reason == CannotFlip { count: overs.size, frame, channel } and buffer == original {
+        return
+      }
+    }
+
+    fail WrongBytes { check: "the refused flip of seed {seed}" }
+  }
+
+  expected = overs.min().map(((frame, channel)) => WouldClip { overs: overs.size, frame, channel })
   var refusal: WouldClip? = none
   clipped = job.run(edit buffer, tile_size) catch WouldClip(reason) {
     refusal = reason
     if buffer != original {
       fail WrongBytes { check: "the refused buffer of seed {seed}" }
     }
-
-    // Integers are never clipped, so there's no more to try.
-    if not sample.is_float and refusal == expected { return }
 
     untangle.plan(from, layout, keep, new_sample, allow_clipping: true, flip: flip)
       .run(edit buffer, tile_size)

@@ -140,7 +140,7 @@ fn float_value(bytes: [u8]) -> F64 {
   }
 }
 
-// Returns the frame and channel of each over that a job has.
+// Returns the frame and channel of each over that a job has, or of each integer that it can't flip.
 pub fn overs(
   bytes: [u8],
   from: Recording,
