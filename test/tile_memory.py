@@ -1,6 +1,6 @@
 #!/usr/bin/env python3
-# Changes layouts with the default tile and larger ones. It fails if a sample is wrong, or if a job
-# takes more memory beside its buffer than README.md says to leave for it. It needs 6 GB of memory.
+# Changes layouts with tiles of many sizes. It fails if a sample is wrong, or if a job takes more
+# memory beside its buffer than README.md says to leave for it. It needs 6 GB of memory.
 import random, sys
 from jobs import LAYOUTS, MIB, WIDTHS, Job, build, peak_memory
 
@@ -25,14 +25,18 @@ check(Job("interleaved", "int16", 65_536, 4097, "planar", "int16", 65_536, 2**40
 check(Job("interleaved", "int16", 8192, 65_537, "planar", "int16", 8192, 4 * MIB))
 check(Job("planar", "int16", 11_916, 21_556, "interleaved", "int32", 11_915, 2**40))
 
-# Five minutes of an orchestra have no use for one.
-for tile in ["default", 2**40]:
+# Five minutes of an orchestra have no use for one, or for a tiny one.
+for tile in ["default", 2**40, 1, 512]:
     check(Job("interleaved", "int24", 64, 28_800_000, "planar", "int24", 64, tile), limit=5 * MIB)
 
 # No tile near the default's length divides these frames well, so many blocks would be held.
 check(Job("interleaved", "float64", 8184, 770, "planar", "float64", "all"))
 check(Job("interleaved", "float32", 8184, 3074, "planar", "float64", "all"))
 check(Job("planar", "float64", 7200, 4034, "interleaved", "float32", "all"))
+
+# A tile of 7 frames, just under the default, would set aside nearly all of these.
+check(Job("interleaved", "float64", 8184, 673, "planar", "float64", 8184, 500_000))
+check(Job("planar", "float64", 8184, 673, "interleaved", "float64", 8184, 500_000))
 
 # A sample can grow or shrink fourfold. The last three came closest to the limit in a search.
 check(Job("interleaved", "int16", 8192, 16_385, "planar", "float64", "all", 2**40))
