@@ -360,12 +360,17 @@ pub fn Job.run(self, edit buffer: [u8], tile_size: TileSize? = none) -> ignorabl
   claim never panics
   claim terminates
 
-  // The recording is never copied, however large a tile is asked for.
-  spec default_size = max(default_tile_size, 64 * min(@from.channels, @from.frames))
-  spec is_small_tile = tile_size is some(size) and size < default_size
+  // The recording is never copied, whatever tile is asked for.
   spec little = (22 << 20) + @buffer_size() / 20
-  claim before tiles.separate_grid(_, grid) { is_small_tile or set_aside_size(grid) <= little }
-  claim before tiles.interleave_grid(_, grid) { is_small_tile or set_aside_size(grid) <= little }
+  claim before tiles.separate_grid(_, grid) { set_aside_size(grid) <= little }
+  claim before tiles.interleave_grid(_, grid) { set_aside_size(grid) <= little }
+
+  // No pass of a large job is held to less than the default tile. Any other tile is passed on.
+  spec default_size = max(default_tile_size, 64 * min(@from.channels, @from.frames))
+  spec asked = tile_size else default_size
+  spec limit = if @buffer_size() > 8 << 20 { max(asked, default_size) } else { asked }
+  claim before passes.Pass.run(tile_size: size) { size == limit }
+  claim before flips.flip(tile_size: size) { size == limit }
 
   // Each kept channel has its own microphone's samples, in their original order, and flipped only
   // if it's meant to be.

@@ -62,5 +62,16 @@ for mixes_kinds in [False] * 100 + [True] * 50:
     tile = rng.choice(["default", int(2 ** rng.uniform(20, 26)), 2**40])
     check(Job(layout, sample, channels, samples // channels, new_layout, new_sample, kept, tile))
 
+# Tiles under the default, in jobs of every kind. A third have nearly 8 MiB of room, which is the
+# most that uses such a tile, and the rest have up to 128 MiB.
+for room in [8 * MIB] * 30 + [int(2 ** rng.uniform(23, 27)) for _ in range(60)]:
+    sample, new_sample = rng.choices(list(WIDTHS), k=2)
+    samples = room // max(WIDTHS[sample], WIDTHS[new_sample])
+    channels = int(2 ** rng.choice([rng.uniform(0, 20), rng.uniform(12, 13)]))
+    layout, new_layout = rng.sample(LAYOUTS, 2) if rng.random() < 0.75 else [rng.choice(LAYOUTS)] * 2
+    kept = rng.choice(["all", channels, rng.randint(1, channels)])
+    tile = rng.choice([1, int(2 ** rng.uniform(0, 19)), rng.randrange(2**18, 2**19)])
+    check(Job(layout, sample, channels, samples // channels, new_layout, new_sample, kept, tile))
+
 if failures:
     sys.exit("\n".join(failures))
