@@ -11,7 +11,7 @@ None.
 3. Steps that shrink my data run before steps that grow it, so a buffer that can hold the recording
    before the job, and can hold it afterward, is enough.
 4. My recording is never copied. A job needs only a little memory beside my buffer, however many
-   channels or frames it has, and however large a tile I ask for.
+   channels or frames it has, and whatever tile I ask for.
 5. A job that's refused leaves my buffer as it was, even if it's for an over in the last sample. No job
    writes past the room that it asked for.
 6. Changing the width, or converting between integers and floats, doesn't change the level, and a loud
@@ -29,8 +29,9 @@ None.
 ## Other rules
 - "A little memory" means the limits under "Memory" in README.md. A recording that fits within them may
   be set aside whole.
-- A tile size is an upper limit. A job uses a smaller tile when the default, or a larger one, would cost
-  too much, and is never refused for its tile size. One that's under the default isn't cut to save memory.
+- In a job whose room is over 8 MiB, a tile that's smaller than that job's default counts as the default.
+  Apart from that, a tile size is an upper limit. A job uses a smaller tile when mine would cost too much,
+  and is never refused for its tile size.
 - A job needn't take all its memory before it starts, so long as README.md warns that it can run out.
 - Samples are signed integers of 16, 24 or 32 bits, or floats of 32 or 64. Any kind converts to any
   other, and a float's full scale is 1.0.

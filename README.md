@@ -144,11 +144,14 @@ as to `:int32`, and coming back takes up to about twice as long. Flipping two of
 separating them adds almost nothing, and flipping all 64 takes up to about five times as long.
 
 More channels make the blocks smaller, because a tile is never larger than `run`'s `tile_size`, or
-than one frame if that's more. With 1,021 channels, 18 GiB took 6.5 seconds. The default is 512 KiB, or
-64 bytes for each channel if that's more. For thousands of channels, a few megabytes is faster. It's
-only an upper limit, and a job uses a smaller tile if yours would take too much memory. A recording
-with over 8,192 channels and fewer frames is transposed with its frames as the channels, and is then
-picked from and resized in passes of their own.
+than one frame if that's more. With 1,021 channels, 18 GiB took 6.5 seconds. A recording with over 8,192
+channels and fewer frames is transposed with its frames as the channels, and is then picked from and resized
+in passes of their own.
+
+`tile_size` is in bytes. The default is 512 KiB, or 64 bytes for each channel if that's more. For thousands
+of channels, a few megabytes is faster. **If `buffer_size()` is over 8 MiB, a `tile_size` that's smaller than
+the job's default counts as the default.** Apart from that it's an upper limit, and a job uses a smaller tile
+if yours would take too much memory.
 
 To time your own machine, on a range of jobs in 2,048 MiB, or on a day's work in 6.9 GB:
 
@@ -156,22 +159,21 @@ To time your own machine, on a range of jobs in 2,048 MiB, or on a day's work in
     stet build bench/session.stet -o tmp/session && tmp/session
 
 ## Memory
-**On four cores, with the default tile or any larger one, a job of any shape takes at most 32 MiB, plus a
+**On four cores, with any tile size, a job of any shape takes at most 32 MiB, plus a
 sixteenth of `buffer_size()`, plus 64 bytes for each channel that you list in `keep` or `flip`, beside the
 buffer.** That total is tested. Only some limits on its largest part, the audio that a change of layout sets
 aside, are proved (see "What's proved").
 
 A job usually takes 10 to 20 tiles, which came to 3 MiB for the five minutes. With any tile size, `run`
 also takes at most:
-- 220 tiles of audio. Count a tile as `tile_size`, or as one frame if that's more, and multiply it by the
-  larger width over the smaller. So a recording that's smaller than about 20 tiles may be set aside whole.
-  With the default tile or a larger one, that's only if it fits in the 22 MiB and a twentieth.
+- 220 tiles of audio. Count a tile as `tile_size`, or as the default where that takes its place, or as one
+  frame if that's more, and multiply it by the larger width over the smaller. So a recording that's smaller
+  than about 20 tiles may be set aside whole, but only if it fits in 22 MiB and a twentieth of `buffer_size()`.
 - Or, while it picks or resizes in a pass of its own, three batches for each of the machine's cores. A
   batch is a tile, but at most 512 KiB.
 - Or, while it counts overs, 64 KiB for each core, however many it finds.
 - About 400 bytes of lists for each channel.
-- About two bits for each block. Blocks shrink with the tile, so a tile of only a few frames takes more
-  memory than the default does.
+- About two bits for each block.
 
 With over 8,192 channels and fewer frames, swap the words "frame" and "channel" there, and in the default
 tile size. Apart from that, `plan` and `run` take up to 64 bytes for each channel that you list in `keep`,
@@ -224,9 +226,10 @@ model.stet defines what the claims say of a recording's bytes, and proofs/ has t
   whether it's an over.
 - A change of layout holds at most 192 tiles of blocks and 20 of ragged ends outside the buffer. Count a tile
   as under "Memory", so it's up to four times as large if the width changes.
-- Unless `tile_size` is smaller than the default, a change of layout chooses a tile that, by its own count,
-  sets aside at most 22 MiB of audio plus a twentieth of `buffer_size()`. That this count leaves nothing out
-  is only tested.
+- A change of layout chooses a tile that, by its own count, sets aside at most 22 MiB of audio plus a
+  twentieth of `buffer_size()`. That this count leaves nothing out is only tested.
+- If `buffer_size()` is over 8 MiB, each pass is given the default in place of a smaller `tile_size`.
+  Otherwise it's given the one that you asked for.
 
 No proof covers running out of memory. `run` allocates as it goes, and the program stops with its buffer
 half converted if that fails, so keep the recording's file until the result is saved.
@@ -242,13 +245,14 @@ deps` proves them all. Each takes two or three minutes the first time. A build d
 - **That floats.stet's definition of a float's exact value is the processor's.** slow/every_word.sh, which
   the gate doesn't run, compares the conversions of every 32-bit float and integer.
 - **A job's whole memory.** The sizes of the held blocks, ragged ends and scratch areas are proved, but no
-  proof adds up what the code allocates. test/tile_memory.py holds over 150 jobs, of many shapes and
-  tile sizes, to the 32 MiB and a sixteenth. test/memory.py measures jobs of about 250 MB in every
+  proof adds up what the code allocates. test/tile_memory.py holds over 250 jobs, of many shapes and
+  with tiles from 1 byte up, to the 32 MiB and a sixteenth. test/memory.py measures jobs of about 250 MB in every
   shape from one channel to one frame, some of them with a huge `tile_size`. On four cores it allows
   32 MiB, plus the 64 bytes for each listed channel. test/large.sh allows 24 MiB for sixteen jobs on
   1 GiB. test/flip_memory.py holds 48 jobs that flip to the limit in bold.
 - **Speed.** slow/square.py, which the gate doesn't run, compares a square recording with a longer one,
-  slow/large_tile.py compares large tiles with the default, and slow/floats.py compares floats with integers.
+  slow/large_tile.py and slow/small_tile.py compare other tiles with the default, and slow/floats.py compares
+  floats with integers.
 - **The `action` that each of `job.steps` names,** the reason and the channel that `plan` gives for a
   refusal, the sizes in `BufferTooSmall`, and the messages.
 - **The compiled code.** test/fuzz.sh compares 20,000 random jobs with the plain version on four cores,

@@ -155,8 +155,8 @@ spec fn Pass.share_of(self, keep: [Size]?) -> [Size]? {
 }
 
 // keep is none if every channel stays where it is. allowance is the most audio that a change of
-// layout may set aside, and is none if tile_size is the only limit.
-pub fn Pass.run(self, edit buffer: [u8], keep: [Size]?, tile_size: Count, allowance: Size?) {
+// layout may set aside.
+pub fn Pass.run(self, edit buffer: [u8], keep: [Size]?, tile_size: Count, allowance: Size) {
   proved require is_possible(self), can_convert(@from, @to, @share_of(keep))
   proved require 0 < @from.frames, room_for(self) <= buffer.size
   claim never panics
@@ -197,7 +197,7 @@ pub fn run_all(
   passes: [Pass],
   keep: [Size]?,
   tile_size: Count,
-  allowance: Size?,
+  allowance: Size,
   ends: ProofOnly<(Recording, Recording)>,
 ) {
   spec from = ends.0

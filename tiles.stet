@@ -29,7 +29,7 @@ pub fn separate(
   to: Recording,
   keep: [Size],
   tile_size: Count,
-  allowance: Size?,
+  allowance: Size,
 ) {
   require lines_up(from, to)
   proved require from.layout == :interleaved, to.layout == :planar, can_convert(from, to, keep)
@@ -71,7 +71,7 @@ pub fn interleave(
   to: Recording,
   keep: [Size],
   tile_size: Count,
-  allowance: Size?,
+  allowance: Size,
 ) {
   require lines_up(to, from)
   proved require from.layout == :planar, to.layout == :interleaved, can_convert(from, to, keep)
@@ -107,7 +107,7 @@ fn interleave_grid(edit buffer: [u8], grid: Grid, audio: ProofOnly<Audio>) {
 
 // Changes a recording's layout, and nothing else. That transposes a matrix, and either side of it
 // can be treated as the channels. Taking the shorter side keeps the frames of the grid small.
-pub fn turn(edit buffer: [u8], from: Recording, tile_size: Count, allowance: Size?) {
+pub fn turn(edit buffer: [u8], from: Recording, tile_size: Count, allowance: Size) {
   spec layout = if from.layout == :planar { Layout.interleaved } else { Layout.planar }
   proved require from.size() <= buffer.size
   claim never panics
@@ -128,15 +128,15 @@ pub fn turn(edit buffer: [u8], from: Recording, tile_size: Count, allowance: Siz
   }
 }
 
-// Returns a grid whose tiles are short enough to keep what it sets aside within the allowance, if
-// there is one. It tries real grids, because one tile can cost several times as much as another of
-// nearly the same length, depending on how well they divide the frames.
+// Returns a grid whose tiles are short enough to keep what it sets aside within the allowance. It
+// tries real grids, because one tile can cost several times as much as another of nearly the same
+// length, depending on how well they divide the frames.
 pub fn affordable_grid(
   interleaved: Recording,
   planar: Recording,
   take links: List<Link>,
   tile_size: Count,
-  allowance: Size?,
+  allowance: Size,
 ) -> Grid {
   require interleaved.frames == planar.frames, lines_up(interleaved, planar)
   proved require 0 < planar.frames, max(interleaved.size(), planar.size()) <= 1 << 48
@@ -148,12 +148,10 @@ pub fn affordable_grid(
   claim result.tile_frames == 1 or result.tile_frames * interleaved.frame_size() <= tile_size
 
   // No tile is shorter than a frame, so it may exceed an allowance that's smaller than any job's.
-  claim if allowance is some(most) {
-    set_aside_size(result) <= max(most, (14 << 20) + interleaved.size() / 20)
-  }
+  claim set_aside_size(result) <= max(allowance, (14 << 20) + interleaved.size() / 20)
 
   var grid = Grid(interleaved, planar, links, tile_size)
-  while allowance is some(most) and set_aside_size(grid) > most and grid.tile_frames > 1 {
+  while set_aside_size(grid) > allowance and grid.tile_frames > 1 {
     decreases grid.tile_frames
 
     shorter = grid.tile_frames * 7 / 8

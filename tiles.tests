@@ -4,7 +4,7 @@ import ./samples { Sample }
 
 // A change of width gets a pass of its own if the two recordings don't line up.
 fn convert(edit buffer: [u8], from: Recording, to: Recording, keep: [Size], tile_size: Count) {
-  for pass in passes_between(from, to, true) { pass.run(edit buffer, keep, tile_size, none) }
+  for pass in passes_between(from, to, true) { pass.run(edit buffer, keep, tile_size, 1 << 56) }
 }
 
 // The buffer has no room to spare, so a write past its end would panic.

@@ -29,12 +29,17 @@ pub type Recording = recordings.Recording
 pub type Step = steps.Step
 pub type Action = steps.Action
 
-// The most bytes that a job works on at a time.
+// The most bytes that a job works on at a time. A large job raises it to its default.
 pub type TileSize = Size where it > 0
 
 // The default for up to 8,192 channels. A tile and its transposed copy fit together in a core's
 // second-level cache.
 pub const default_tile_size = 512 * 1024
+
+// A job with more room than this counts a tile that's smaller than its default as the default. With
+// this much or less, even a copy of the recording is little, and the shortest tiles don't take
+// long.
+const max_room_for_small_tiles = 8 << 20
 
 // kept_twice is also for a channel that's listed twice to be flipped. A case of its own would break
 // callers that match on these.
@@ -321,8 +326,8 @@ fn inverse(order: [Size]) -> List<Size> {
 // that it clipped. If it fails, the buffer is as it was.
 //
 // Leave out tile_size unless you've measured. It's an upper limit, so the job uses a smaller tile
-// if a large one would take too much memory. A tile that's smaller than the default is slower, and
-// one of only a few frames takes more memory too, since there's a bit or two for each block.
+// if a large one would take too much memory. If buffer_size() is over 8 MiB, a tile that's smaller
+// than the job's default counts as the default.
 pub fn Job.run(self, edit buffer: [u8], tile_size: TileSize? = none) -> ignorable Size
     fails BufferTooSmall | WouldClip | CannotFlip {
   spec has_room = buffer.size >= max(@from.size(), @to.size())
@@ -396,7 +401,7 @@ pub fn Job.run(self, edit buffer: [u8], tile_size: TileSize? = none) -> ignorabl
   if needed == 0 { return 0 }
 
   clipped = @checked_overs(buffer)
-  tile = tile_size else @suitable_tile_size()
+  tile = @tile_size_for(tile_size)
 
   // A sample is negated before it's narrowed, since ties go up. But it's widened first, since as a
   // float even the smallest integer has a negative.
@@ -410,7 +415,7 @@ pub fn Job.run(self, edit buffer: [u8], tile_size: TileSize? = none) -> ignorabl
     @passes,
     @keep,
     tile,
-    @allowance(tile),
+    @allowance(),
     proof_only((@from, @to)),
   )
   proof converted_in_front(before_passes, @from, buffer, @to, @keep, needed)
@@ -471,6 +476,12 @@ fn Job.checked_overs(self, buffer: [u8]) -> Size fails WouldClip | CannotFlip {
   fail CannotFlip { count, frame, channel }
 }
 
+fn Job.tile_size_for(self, asked: TileSize?) -> TileSize {
+  suitable = @suitable_tile_size()
+  size = asked else suitable
+  if @buffer_size() > max_room_for_small_tiles { max(size, suitable) } else { size }
+}
+
 // Leaves room for a cache line of each channel, since smaller blocks take about as long to move. If
 // there are fewer frames than channels, those are what a tile is divided among.
 fn Job.suitable_tile_size(self) -> TileSize {
@@ -481,8 +492,5 @@ fn Job.suitable_tile_size(self) -> TileSize {
 
 // The most audio that a job may set aside. README.md promises 32 MiB and a sixteenth of the buffer
 // in all, and the rest of that is for lists of channels, bits for blocks, and the huge pages that
-// long lists are rounded up to. A tile that's smaller than the default is left as it is.
-fn Job.allowance(self, tile_size: TileSize) -> Size? {
-  if tile_size < @suitable_tile_size() { return none }
-  (22 << 20) + @buffer_size() / 20
-}
+// long lists are rounded up to.
+fn Job.allowance(self) -> Size { (22 << 20) + @buffer_size() / 20 }

@@ -112,7 +112,7 @@ test "tiles of the smallest and largest sizes" {
 // The grid that separates every channel, as run would choose it.
 fn Job.grid(self, tile_size: TileSize) -> Grid {
   links = List.filled_by(@from.channels, channel => Link { channel, track: channel })
-  tiles.affordable_grid(@from, @to, links, tile_size, @allowance(tile_size))
+  tiles.affordable_grid(@from, @to, links, @tile_size_for(tile_size), @allowance())
 }
 
 fn separating(sample: Sample, channels: Size, frames: Size, new_sample: Sample? = none) -> Job {
@@ -157,11 +157,42 @@ test "a tile that's too large still comes out longer than the default" {
   expect job.grid(each(16 << 20, 1 << 40)).tile_size() > 2 * default_tile_size
 }
 
-// Tiles of 7 frames divide this recording so badly that they set aside most of it.
-test "a tile that's smaller than the default isn't shortened" {
+// Tiles of 7 frames divide this recording so badly that they would set aside most of it.
+test "in a large job, a tile that's smaller than the default counts as the default" {
   job = separating(:float64, 8184, 770)
-  expect job.grid(default_tile_size - 1).tile_frames == 7
-  expect job.grid(default_tile_size).tile_frames < 7
+  chosen = job.grid(each(1, 500_000, default_tile_size - 1))
+  expect chosen.tile_frames == job.grid(default_tile_size).tile_frames
+  expect 1 < chosen.tile_frames < 7
+}
+
+test "a small tile is raised to the job's own default" {
+  job = separating(:int16, 16_384, 16_384)
+  expect job.tile_size_for(each(1, default_tile_size, (1 << 20) - 1)) == 1 << 20
+  expect job.tile_size_for((1 << 20) + 1) == (1 << 20) + 1
+}
+
+test "a small tile is used in up to 8 MiB of room, whether that's needed before or after" {
+  (sample, new_sample) = each((Sample.int16, Sample.int32), (Sample.int32, Sample.int16))
+  expect separating(sample, 2, 1 << 20, new_sample).tile_size_for(1) == 1
+  expect separating(sample, 2, (1 << 20) + 1, new_sample).tile_size_for(1) == default_tile_size
+}
+
+// The tests above, and fuzz/main.stet, rely on this to reach short tiles.
+test "in a small job, no tile is raised, or shortened to save memory" (seed: u32) {
+  var rng = random.new(seed)
+  pairs = plain.sample_pairs()
+  (sample, new_sample) = pairs[rng.below(pairs.size)]
+  channels = 24 * (1 + rng.below((8192 / 24) >> rng.below(9)))
+  most_frames = (8 << 20) / (channels * max(sample.width, new_sample.width))
+  job = separating(
+    sample,
+    channels,
+    most_frames - rng.below(most_frames >> rng.below(4)),
+    new_sample,
+  )
+  tile_size = 1 + rng.below(1 << rng.below(21))
+  chosen = job.grid(tile_size)
+  expect chosen.tile_frames == Grid(job.from, job.to, chosen.links, tile_size).tile_frames
 }
 
 test "a job that makes no sense is refused" {

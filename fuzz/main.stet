@@ -87,6 +87,7 @@ fn check_job(seed: Int, flips: Bool) {
   }
 
   job = untangle.plan(from, layout, keep, new_sample, flip: flip)
+  if job.buffer_size() > 8 << 20 { panic("a job with this much room wouldn't use a short tile") }
 
   var original = harsh_audio(edit rng, job.buffer_size() + 64)
   if sample.is_float and not new_sample.is_float {
