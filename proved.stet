@@ -52,7 +52,20 @@ pub fn there_and_back(
     }
   }
 
-  prove if keeps_integers { back.flips_no_over(buffer) }
+  proof if keeps_integers {
+    prove every frame in 0..job.to.frames {
+      every channel in 0..job.to.channels {
+        if job.flips(channel) {
+          not is_over(model.sample_at(buffer, job.to, frame, channel), job.to.sample)
+        }
+      }
+    } by {
+      bits = model.sample_at(old buffer, job.from, frame, job.source_of(channel))
+      negative_can_be_flipped(bits, job.from.sample)
+    }
+
+    prove back.flips_no_over(buffer)
+  }
 
   back.run(edit buffer, back_tile_size)
   proof if floats_come_back or not widens_floats {
@@ -73,6 +86,12 @@ pub fn there_and_back(
 
     same_recordings_are_same_bytes(buffer, old buffer, job.from)
   }
+}
+
+// No flip makes the smallest integer.
+proof fn negative_can_be_flipped(bits: Int, sample: Sample) {
+  require not sample.is_float, fits(bits, sample.width)
+  claim not is_over(flipped(bits, sample, sample), sample)
 }
 
 // An integer keeps its level as a float, and zero becomes positive zero. Only one of 32 bits can be
