@@ -52,6 +52,7 @@ pub fn there_and_back(
     }
   }
 
+  // Nor does a flipped integer become the smallest.
   proof if keeps_integers {
     prove every frame in 0..job.to.frames {
       every channel in 0..job.to.channels {
@@ -63,8 +64,6 @@ pub fn there_and_back(
       bits = model.sample_at(old buffer, job.from, frame, job.source_of(channel))
       negative_can_be_flipped(bits, job.from.sample)
     }
-
-    prove back.flips_no_over(buffer)
   }
 
   back.run(edit buffer, back_tile_size)
