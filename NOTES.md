@@ -28,7 +28,8 @@ None.
 
 ## Other rules
 - "A little memory" means the limits under "Memory" in README.md. A recording that fits within them may
-  be set aside whole.
+  be set aside whole. The copy that another language's bindings may make is outside rule 4, so long as
+  README.md warns of it beside the limit.
 - In a job whose room is over 8 MiB, a tile that's smaller than that job's default counts as the default.
   Apart from that, a tile size is an upper limit. A job uses a smaller tile when mine would cost too much,
   and is never refused for its tile size.

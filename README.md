@@ -159,10 +159,19 @@ To time your own machine, on a range of jobs in 2,048 MiB, or on a day's work in
     stet build bench/session.stet -o tmp/session && tmp/session
 
 ## Memory
-**On four cores, with any tile size, a job of any shape takes at most 32 MiB, plus a
-sixteenth of `buffer_size()`, plus 64 bytes for each channel that you list in `keep` or `flip`, beside the
-buffer.** That total is tested. Only some limits on its largest part, the audio that a change of layout sets
-aside, are proved (see "What's proved").
+**On four cores, with any tile size, a job of any shape takes at most 32 MiB, plus a sixteenth of
+`buffer_size()`, plus 64 bytes for each channel that you list in `keep` or `flip`, beside the buffer.** That
+total is tested. Only some limits on its largest part, the audio that a change of layout sets aside, are
+proved (see "What's proved").
+
+**The limit holds for callers in Stet. Called from another language, your whole recording may be copied,** by
+the code that Stet generates around an exported function, even one that only runs a job.
+- **Python and Wasm copy it,** so leave room for a second buffer. From Python, a 488 MiB `bytearray` took
+  489 MiB more, where the limit is about 63.
+- **C, Rust and Go keep to the limit,** if the export takes the buffer as `edit buffer: [u8]`. The same buffer
+  took at most 6 MiB more from each. That was measured by hand, and no test checks it. Don't take it as a
+  `List<u8>`, which is copied.
+- For any other caller, such as JavaScript, expect a copy until you've measured.
 
 A job usually takes 10 to 20 tiles, which came to 3 MiB for the five minutes. With any tile size, `run`
 also takes at most:

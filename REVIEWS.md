@@ -1,4 +1,6 @@
 # Reviews
+Each review describes the code at its own commit. The owner has since decided items 1, 2 and 4 of the first,
+and 1 and 3 of the second. README.md says what holds today.
 
 ## January 2027, at 7b569a0
 **No bug was found.**
