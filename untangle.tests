@@ -582,3 +582,82 @@ test "every kind of job flips as the plain version does, and back" {
     expect buffer[..from.size()] == original[..from.size()]
   }
 }
+
+test "when both lists are wrong, the refusal is about the first wrong thing in keep" {
+  expect plan(trio, :planar, keep: [], flip: [9]) fails :no_channel_kept
+  expect "{PlanError.no_channel_kept}" == "at least one channel has to be kept"
+  expect plan(trio, :planar, keep: [1, 1, 5], flip: [9]) fails :kept_twice(1)
+  expect plan(trio, :planar, keep: [5, 1, 1], flip: [0, 0]) fails :no_such_channel(5)
+  expect plan(trio, :planar, keep: [2], flip: [0, 0, 7]) fails :kept_twice(0)
+}
+
+test "a job that has been refused can still be run on other audio" {
+  from = Recording { layout: :planar, sample: :int16, channels: 2, frames: 2 }
+  job = plan(from, :interleaved, keep: [1, 0], flip: [0, 1])
+  original = ints([5, -32_768, -32_768, 7], :int16)
+  var buffer = copy original
+  expect job.run(edit buffer[..7]) fails BufferTooSmall { size: 7, needed: 8 }
+  expect buffer == original
+  expect job.run(edit buffer) fails CannotFlip { count: 2, frame: 0, channel: 1 }
+  expect buffer == original
+
+  buffer = ints([1, 2, 3, 4], :int16)
+  job.run(edit buffer)
+  expect buffer == ints([-3, -1, -4, -2], :int16)
+}
+
+test "the reverse of a reverse job is the first one, but only clips if it's asked to" {
+  job = plan(Recording { ..trio, frames: 2 }, :planar, [2, 0, 1], allow_clipping: true, flip: [0])
+  back = job.reversed(allow_clipping: true) else panic("nothing was lost")
+  again = back.reversed() else panic("nothing was lost")
+  expect not again.allows_clipping
+
+  var buffer = ints([1, 2, 3, 4, 5, 6], :int16)
+  again.run(edit buffer)
+  expect buffer == ints([3, 6, -1, -4, 2, 5], :int16)
+}
+
+test "the reverse of a job that widens has no reverse" {
+  widen = plan(Recording { ..trio, frames: 2 }, each(Layout.all), sample: :int24)
+  back = widen.reversed() else panic("nothing was lost")
+  expect back.reversed() is none
+}
+
+test "a job that only flips has no steps" {
+  job = plan(Recording { ..trio, frames: 2 }, :interleaved, flip: [1])
+  expect job.steps.is_empty()
+
+  var buffer = ints([1, 2, 3, 4, 5, 6], :int16)
+  job.run(edit buffer)
+  expect buffer == ints([1, -2, 3, 4, -5, 6], :int16)
+}
+
+test "a job that only reorders has one step" {
+  (layout, action) =
+    each((Layout.interleaved, Action.pick_channels), (Layout.planar, Action.pick_tracks))
+  from = Recording { ..trio, layout, frames: 2 }
+  expect plan(from, layout, [2, 0, 1]).steps == [Step { action, from, to: from }]
+}
+
+test "a change of kind that keeps the size is a step of its own before interleaving" {
+  from = Recording { layout: :planar, sample: :int32, channels: 3, frames: 2 }
+  job = plan(from, :interleaved, [2, 0], :float32)
+  expect job.steps.map(step => (step.action, step.from.size(), step.to.size()))
+    == [(:narrow, 24, 24), (:interleave, 24, 16)]
+}
+
+test "a flipped float that's too large or too small to narrow keeps its new sign" {
+  var buffer = float64s([1e39, -1e39, 1e-50])
+  expect plan(one_track(:float64, 3), :planar, sample: :float32, flip: [0]).run(edit buffer) == 0
+  expect buffer[..12] == float32s([-F64.infinity(), F64.infinity(), -0.0])
+}
+
+test "a job on no frames doesn't look at its buffer" {
+  job = plan(Recording { ..trio, frames: 0 }, :planar, keep: [2, 0], flip: [0])
+  expect job.buffer_size() == 0
+  expect job.reversed() is none
+
+  var buffer = ints([-32_768], :int16)
+  expect job.run(edit buffer) == 0
+  expect buffer == ints([-32_768], :int16)
+}
