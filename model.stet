@@ -75,16 +75,27 @@ pub spec fn zero_of(sample: Sample) -> Zero {
   if sample.is_float { :changes_sign } else { :stays }
 }
 
-// Whether a sample is a float that's above 1, below -1 or a NaN, or an integer whose negative is
-// too large for its kind.
+// Whether a sample is a float that's above 1, below -1 or a NaN.
 pub spec fn is_over(bits: Int, sample: Sample) -> Bool {
   opaque
 
   match sample {
     :float32 => not (-1.0 <= F32.from_bits(u32.wrap(bits)) <= 1.0)
     :float64 => not (-1.0 <= F64.from_bits(u64.wrap(bits)) <= 1.0)
-    else => bits == 1 << (8 * sample.width - 1)
+    else => false
   }
+}
+
+// Whether a sample is the one integer whose negative is too large for its kind.
+pub spec fn is_smallest(bits: Int, sample: Sample) -> Bool {
+  opaque
+
+  not sample.is_float and bits == 1 << (8 * sample.width - 1)
+}
+
+// Whether a sample is one that can get a job refused.
+pub spec fn is_misfit(bits: Int, sample: Sample) -> Bool {
+  if sample.is_float { is_over(bits, sample) } else { is_smallest(bits, sample) }
 }
 
 // The first count samples of target are those of source, resized.

@@ -2,7 +2,8 @@
 
 import ./floats { clipped, exact32, exact64, in_24_digits }
 import ./model {
-  comes_back, fits, flipped, flips_back, is_over, resized, same_recordings_are_same_bytes,
+  comes_back, fits, flipped, flips_back, is_over, is_smallest, resized,
+  same_recordings_are_same_bytes,
 }
 import ./samples { Sample, level_of, narrow_float, step, to_level, widen_float }
 import ./untangle { Job, TileSize, holds_all_of }
@@ -26,7 +27,7 @@ pub fn there_and_back(
 
   claim never panics
   spec keeps_integers = job.from.sample == job.to.sample and not job.from.sample.is_float
-  claim succeeds == (not keeps_integers or job.flips_no_over(old buffer))
+  claim succeeds == (not keeps_integers or job.flips_no_misfit(old buffer))
   claim if floats_come_back or not widens_floats {
     buffer[..job.from.size()] == (old buffer)[..job.from.size()]
   }
@@ -57,7 +58,7 @@ pub fn there_and_back(
     prove every frame in 0..job.to.frames {
       every channel in 0..job.to.channels {
         if job.flips(channel) {
-          not is_over(model.sample_at(buffer, job.to, frame, channel), job.to.sample)
+          not is_smallest(model.sample_at(buffer, job.to, frame, channel), job.to.sample)
         }
       }
     } by {
@@ -90,7 +91,7 @@ pub fn there_and_back(
 // No flip makes the smallest integer.
 proof fn negative_can_be_flipped(bits: Int, sample: Sample) {
   require not sample.is_float, fits(bits, sample.width)
-  claim not is_over(flipped(bits, sample, sample), sample)
+  claim not is_smallest(flipped(bits, sample, sample), sample)
 }
 
 // An integer keeps its level as a float, and zero becomes positive zero. Only one of 32 bits can be
@@ -150,13 +151,13 @@ pub proof fn flipped_integer_is_opposite(bits: u32, from: Sample, to: Sample) {
   spec after = level_of(u32(flipped(bits, from, to)), to.width)
   spec (error, one) = (after + before, step(to.width))
   claim -one < 2 * error <= one or (after == (1 << 31) - one and -one <= error < 0)
-  claim if to.width >= from.width and not is_over(bits, from) { after == -before }
+  claim if to.width >= from.width and not is_smallest(bits, from) { after == -before }
 
   // However loud it is, it never wraps around.
   claim (if before > 0 { after <= 0 }) and if before < 0 { after >= 0 }
 
   // Only the smallest integer is refused.
-  claim is_over(bits, from) == (before == -(1 << 31))
+  claim is_smallest(bits, from) == (before == -(1 << 31))
 }
 
 // As a float it has the opposite of the level that it would have had, and zero stays positive.

@@ -10,14 +10,15 @@ pub module
 
 import ./fetch { line_size }
 import ./flips { Zero }
+import ./misfits
 import ./model {
-  are_same_microphones, can_convert, converted_in_front, flipped, is_choice, is_over, is_selection,
-  resized, sample_at, source_of,
+  are_same_microphones, can_convert, converted_in_front, flipped, is_choice, is_misfit, is_over,
+  is_selection, resized, sample_at, source_of,
 }
-import ./overs { Position, Scan }
 import ./passes { Pass, carry_out, passes_between }
 import ./recordings
 import ./samples { narrows }
+import ./scan { Scan }
 import ./steps { fit_in, lead_between, shrink_first, steps_between }
 import ./tiles { set_aside_size }
 
@@ -28,6 +29,8 @@ pub type Layout = recordings.Layout
 pub type Recording = recordings.Recording
 pub type Step = steps.Step
 pub type Action = steps.Action
+pub type WouldClip = misfits.WouldClip
+pub type CannotFlip = misfits.CannotFlip
 
 // The most bytes that a job works on at a time. A large job raises it to its default.
 pub type TileSize = Size where it > 0
@@ -61,32 +64,6 @@ BufferTooSmall is Shown {
   fn text(self) -> Text { "the buffer has {@size} bytes, and the job needs {@needed}" }
 }
 
-// An over is a float that's above 1.0, below -1.0 or a NaN, in a kept channel of a job that makes
-// integers. The first is in the earliest frame, and then the lowest channel. Both count from 0, in
-// the recording as it was before the job. Allowing clipping cures this refusal.
-pub data WouldClip { overs: Size, frame: Size, channel: Size }
-
-WouldClip is Shown {
-  fn text(self) -> Text {
-    overs = if @overs == 1 { "1 over" } else { "{@overs} overs" }
-    "the job would clip {overs}, the first at frame {@frame} of channel {@channel}, counting from 0"
-  }
-}
-
-// In a job that keeps its kind of integer, the kept channels that are flipped have this many
-// samples of the smallest integer. The first is placed as WouldClip's is. Allowing clipping doesn't
-// help, since the reverse job couldn't restore them.
-pub data CannotFlip { count: Size, frame: Size, channel: Size }
-
-CannotFlip is Shown {
-  fn text(self) -> Text {
-    samples = if @count == 1 { "1 sample" } else { "{@count} samples" }
-    "a flipped channel has the smallest integer, which has no negative "
-      + "({samples}, the first at frame {@frame} of channel {@channel}, counting from 0), "
-      + "but flipping it as a wider kind works"
-  }
-}
-
 // A job that has been checked and planned. It can be run on any number of buffers.
 pub type Job {
   pub readonly from: Recording,
@@ -113,28 +90,50 @@ pub spec fn Job.source_of(self, channel: Int) -> Int { model.source_of(@keep, ch
 // Whether this channel of the result is flipped.
 pub spec fn Job.flips(self, channel: Int) -> Bool { @flipped_to.has(channel) }
 
-// The number of overs that the job has in a buffer that's large enough. In a job from integers, it
-// counts the samples that can't be flipped.
-pub spec fn Job.overs_in(self, buffer: [u8]) -> Int {
-  if @to.sample.is_float or not (@from.sample.is_float or @from.sample == @to.sample) { return 0 }
-  @scan(buffer).overs_between(0, @from.frames)
+// The claims look for overs in the kept channels, and for the smallest integer in the flipped ones.
+spec fn Job.kept_samples(self, buffer: [u8]) -> Scan {
+  Scan { bytes: buffer, recording: @from, searched: @keep }
 }
 
-// None of the samples that the job flips is an over.
-pub spec fn Job.flips_no_over(self, buffer: [u8]) -> Bool {
+spec fn Job.flipped_samples(self, buffer: [u8]) -> Scan {
+  Scan { bytes: buffer, recording: @from, searched: @flipped_from }
+}
+
+// Only a job from floats to integers has overs.
+spec fn Job.over_count(self, buffer: [u8]) -> Int {
+  if @from.sample.is_float and not @to.sample.is_float { @kept_samples(buffer).total() } else { 0 }
+}
+
+// Only a job that keeps its kind of integer has samples that it can't flip.
+spec fn Job.unflippable_count(self, buffer: [u8]) -> Int {
+  keeps_integers = @from.sample == @to.sample and not @to.sample.is_float
+  if keeps_integers { @flipped_samples(buffer).total() } else { 0 }
+}
+
+spec fn Job.keeps_no_over(self, buffer: [u8]) -> Bool {
+  every frame in 0..@from.frames {
+    every channel in 0..@to.channels {
+      not is_over(sample_at(buffer, @from, frame, @source_of(channel)), @from.sample)
+    }
+  }
+}
+
+internal spec fn Job.flips_no_misfit(self, buffer: [u8]) -> Bool {
   every frame in 0..@from.frames {
     every channel in 0..@to.channels {
       if @flips(channel) {
-        not is_over(sample_at(buffer, @from, frame, @source_of(channel)), @from.sample)
+        not is_misfit(sample_at(buffer, @from, frame, @source_of(channel)), @from.sample)
       }
     }
   }
 }
 
-// An integer can only be an over if it's flipped.
-fn Job.scan(self, buffer: [u8]) -> Scan {
-  if @from.sample.is_float { return Scan { bytes: buffer, recording: @from, keep: @keep } }
-  Scan { bytes: buffer, recording: @from, keep: @flipped_from }
+// These two are for callers' claims, and keep their old names. In them alone, "over" also covers
+// the smallest integer.
+pub spec fn Job.flips_no_over(self, buffer: [u8]) -> Bool { @flips_no_misfit(buffer) }
+
+pub spec fn Job.overs_in(self, buffer: [u8]) -> Int {
+  @over_count(buffer) + @unflippable_count(buffer)
 }
 
 // Plans a job that leaves a recording in the given layout. keep lists the channels that the result
@@ -331,17 +330,17 @@ fn inverse(order: [Size]) -> List<Size> {
 pub fn Job.run(self, edit buffer: [u8], tile_size: TileSize? = none) -> ignorable Size
     fails BufferTooSmall | WouldClip | CannotFlip {
   spec has_room = buffer.size >= max(@from.size(), @to.size())
-  spec over_count = @overs_in(old buffer)
-  spec has_overs = has_room and over_count > 0
+  spec over_count = @over_count(old buffer)
+  spec unflippable_count = @unflippable_count(old buffer)
   claim (fails BufferTooSmall) == not has_room
-  claim (fails WouldClip) == (has_overs and @from.sample.is_float and not @allows_clipping)
-  claim (fails CannotFlip) == (has_overs and not @from.sample.is_float)
+  claim (fails WouldClip) == (has_room and over_count > 0 and not @allows_clipping)
+  claim (fails CannotFlip) == (has_room and unflippable_count > 0)
   claim if fails WouldClip { overs, frame, channel } {
-    overs == over_count and @scan(old buffer).is_first(frame, channel)
+    overs == over_count and @kept_samples(old buffer).is_first(frame, channel)
   }
 
   claim if fails CannotFlip { count, frame, channel } {
-    count == over_count and @scan(old buffer).is_first(frame, channel)
+    count == unflippable_count and @flipped_samples(old buffer).is_first(frame, channel)
   }
 
   claim if succeeds { result == over_count }
@@ -349,8 +348,8 @@ pub fn Job.run(self, edit buffer: [u8], tile_size: TileSize? = none) -> ignorabl
   claim if succeeds { buffer[@buffer_size()..] == (old buffer)[@buffer_size()..] }
 
   // No over is clipped unless that was allowed.
-  claim if succeeds and not @allows_clipping and @from.sample.is_float and not @to.sample.is_float {
-    @scan(old buffer).has_no_over()
+  claim if has_room and not @allows_clipping and @from.sample.is_float and not @to.sample.is_float {
+    succeeds == @keeps_no_over(old buffer)
   }
 
   // Clipping is only blamed where allowing it would help.
@@ -358,7 +357,7 @@ pub fn Job.run(self, edit buffer: [u8], tile_size: TileSize? = none) -> ignorabl
 
   // Integers that keep their kind are flipped just when they all have negatives.
   claim if has_room and @from.sample == @to.sample and not @to.sample.is_float {
-    succeeds == @flips_no_over(old buffer)
+    succeeds == @flips_no_misfit(old buffer)
   }
 
   // A job is never left half done.
@@ -400,7 +399,14 @@ pub fn Job.run(self, edit buffer: [u8], tile_size: TileSize? = none) -> ignorabl
   // recording.
   if needed == 0 { return 0 }
 
-  clipped = @checked_overs(buffer)
+  proof model.same_microphones_are_listed(@flipped_from, @from, @flipped_to, @to, @keep)
+  var clipped: Size = 0
+  match misfits.to_search_for(@from.sample, @to.sample) {
+    some(:over) => clipped = misfits.check_overs(buffer, @from, @keep, @allows_clipping)
+    some(:smallest_integer) => misfits.check_flips(buffer, @from, @flipped_from)
+    none => {}
+  }
+
   tile = @tile_size_for(tile_size)
 
   // A sample is negated before it's narrowed, since ties go up. But it's widened first, since as a
@@ -434,46 +440,6 @@ pub fn Job.run(self, edit buffer: [u8], tile_size: TileSize? = none) -> ignorabl
     @keep,
   )
   clipped
-}
-
-// Returns the number of overs, unless there are some that mayn't be clipped. This takes a pass of
-// its own, since no byte may change until the last sample has been seen.
-fn Job.checked_overs(self, buffer: [u8]) -> Size fails WouldClip | CannotFlip {
-  proved require @from.size() <= buffer.size
-  claim never panics
-  claim terminates
-  claim fails == (@overs_in(buffer) > 0 and not (@allows_clipping and @from.sample.is_float))
-  claim if succeeds { result == @overs_in(buffer) }
-  claim if succeeds and not @allows_clipping and @from.sample.is_float and not @to.sample.is_float {
-    @scan(buffer).has_no_over()
-  }
-
-  claim if @from.sample == @to.sample and not @to.sample.is_float {
-    succeeds == @flips_no_over(buffer)
-  }
-
-  claim if fails WouldClip { overs, frame, channel } {
-    @from.sample.is_float and overs == @overs_in(buffer) and @scan(buffer).is_first(frame, channel)
-  }
-
-  claim if fails CannotFlip { count, frame, channel } {
-    not @from.sample.is_float
-      and count == @overs_in(buffer)
-      and @scan(buffer).is_first(frame, channel)
-  }
-
-  proof model.same_microphones_are_listed(@flipped_from, @from, @flipped_to, @to, @keep)
-  flips_own_kind = @from.sample == @to.sample and not @flipped_from.is_empty()
-  if @to.sample.is_float or not (@from.sample.is_float or flips_own_kind) { return 0 }
-
-  // An integer is never clipped, since the reverse job couldn't restore it.
-  scan = @scan(buffer)
-  count = scan.count()
-  if count == 0 or (@allows_clipping and @from.sample.is_float) { return count }
-
-  Position { frame, channel } = scan.first()
-  if @from.sample.is_float { fail WouldClip { overs: count, frame, channel } }
-  fail CannotFlip { count, frame, channel }
 }
 
 fn Job.tile_size_for(self, asked: TileSize?) -> TileSize {

@@ -573,7 +573,7 @@ test "every kind of job flips as the plain version does, and back" {
   job = plan(from, each(Layout.all), keep, after, allow_clipping: true, flip: [2, 1])
   original = plain.noise(job.buffer_size() + 3)
   var buffer = copy original
-  expect job.run(edit buffer, 24) == plain.overs(original, from, after, keep, [2, 1]).size
+  expect job.run(edit buffer, 24) == plain.overs(original, from, after, keep).size
   expect buffer[..job.to.size()] == plain.converted(original, from, job.to, keep, [2, 1])
   expect buffer.last_items(3) == original.last_items(3)
 

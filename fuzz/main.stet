@@ -97,13 +97,14 @@ fn check_job(seed: Int, flips: Bool) {
   }
 
   var buffer = copy original
-  overs = plain.overs(original, from, new_sample, keep, flip)
+  overs = plain.overs(original, from, new_sample, keep)
+  unflippable = plain.unflippable(original, from, new_sample, keep, flip)
   tile_size = any_tile_size(edit rng, from)
 
   // Integers are never clipped, so there's no more to try after their refusal.
-  if not sample.is_float and overs.min() is some((frame, channel)) {
+  if unflippable.min() is some((frame, channel)) {
     _ = job.run(edit buffer, tile_size) catch CannotFlip(reason) {
-      if reason == CannotFlip { count: overs.size, frame, channel } and buffer == original {
+      if reason == CannotFlip { count: unflippable.size, frame, channel } and buffer == original {
         return
       }
     }

@@ -140,31 +140,43 @@ fn float_value(bytes: [u8]) -> F64 {
   }
 }
 
-// Returns the frame and channel of each over that a job has, or of each integer that it can't flip.
-pub fn overs(
+// Returns the frame and channel of each over that a job has.
+pub fn overs(bytes: [u8], from: Recording, to: Sample, keep: [Int]) -> List<(Int, Int)> {
+  if to.is_float or not from.sample.is_float { return [] }
+
+  places_where(bytes, from, keep, sample => {
+    value = float_value(sample)
+    value > 1.0 or value < -1.0 or value.is_nan()
+  })
+}
+
+// Returns the frame and channel of each integer that a job can't flip.
+pub fn unflippable(
   bytes: [u8],
   from: Recording,
   to: Sample,
   keep: [Int],
-  flip: [Int] = [],
+  flip: [Int],
+) -> List<(Int, Int)> {
+  if to.is_float or to != from.sample { return [] }
+
+  backwards = Set.of(flip)
+  channels = keep.filter(channel => backwards.has(channel))
+  places_where(bytes, from, channels, sample => int_value(sample) == -1.0)
+}
+
+fn places_where(
+  bytes: [u8],
+  from: Recording,
+  channels: [Int],
+  is_wanted: fn([u8]) -> Bool,
 ) -> List<(Int, Int)> {
   require bytes.size >= from.channels * from.frames * from.sample.width
 
   var found = List<(Int, Int)>()
-  if to.is_float { return found }
-
-  backwards = Set.of(flip)
   for frame in 0..from.frames {
-    for channel in keep {
-      sample = sample_at(bytes, from, frame, channel)
-      is_over = if from.sample.is_float {
-        value = float_value(sample)
-        value > 1.0 or value < -1.0 or value.is_nan()
-      } else {
-        to == from.sample and backwards.has(channel) and int_value(sample) == -1.0
-      }
-
-      if is_over { found.push((frame, channel)) }
+    for channel in channels {
+      if is_wanted(sample_at(bytes, from, frame, channel)) { found.push((frame, channel)) }
     }
   }
 

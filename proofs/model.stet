@@ -310,7 +310,7 @@ pub proof fn comes_back(bits: Int, narrow: Sample, wide: Sample) {
 // Flipping back undoes flipping, unless an integer that keeps its kind had no negative.
 pub proof fn flips_back(bits: Int, narrow: Sample, wide: Sample) {
   require not narrows(narrow, wide), fits(bits, narrow.width)
-  require narrow.is_float or narrow != wide or not is_over(bits, narrow)
+  require narrow != wide or not is_smallest(bits, narrow)
   require if narrow == :float32 and wide == :float64 {
     every float: u32 { narrow_float(widen_float(float)) == float }
   }

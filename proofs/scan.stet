@@ -1,46 +1,47 @@
-part of overs
+part of scan
 
 pub spec fn Scan.is_valid(self) -> Bool {
   @recording.size() <= @bytes.size
-    and @kept() <= @recording.channels
-    and if @keep is some(listed) {
+    and @searched_count() <= @recording.channels
+    and if @searched is some(listed) {
       every channel in listed { channel < @recording.channels }
     }
 }
 
-spec fn has_over_at(bytes: [u8], sample: Sample, index: Int) -> Bool {
+spec fn has_misfit_at(bytes: [u8], sample: Sample, index: Int) -> Bool {
   opaque
 
-  is_over(bits_at(bytes, index * sample.width, sample.width), sample)
+  is_misfit(bits_at(bytes, index * sample.width, sample.width), sample)
 }
 
-spec fn overs_in_run(bytes: [u8], sample: Sample, start: Int, end: Int) -> Int {
+spec fn misfits_in_run(bytes: [u8], sample: Sample, start: Int, end: Int) -> Int {
   decreases end - start
   claim 0 <= result <= max(end - start, 0)
 
   if end <= start { return 0 }
-  overs_in_run(bytes, sample, start, end - 1) + Int(has_over_at(bytes, sample, end - 1))
+  misfits_in_run(bytes, sample, start, end - 1) + Int(has_misfit_at(bytes, sample, end - 1))
 }
 
-// The overs that some interleaved frames have in one channel.
-spec fn Scan.overs_in_column(self, channel: Int, start: Int, end: Int) -> Int {
+// The misfits that some interleaved frames have in one channel.
+spec fn Scan.misfits_in_column(self, channel: Int, start: Int, end: Int) -> Int {
   decreases end - start
   claim 0 <= result <= max(end - start, 0)
 
   if end <= start { return 0 }
   last = (end - 1) * @recording.channels + channel
-  @overs_in_column(channel, start, end - 1) + Int(has_over_at(@bytes, @recording.sample, last))
+  @misfits_in_column(channel, start, end - 1) + Int(has_misfit_at(@bytes, @recording.sample, last))
 }
 
-// The overs that some frames have in the first few of the kept channels.
-spec fn Scan.overs_in(self, start: Int, end: Int, channels: Int) -> Int {
-  range_list(start, end).sum(frame => range_list(0, channels).count(i => @has_over(frame, i)))
+// The misfits that some frames have in the first few of the searched channels.
+spec fn Scan.misfits_in(self, start: Int, end: Int, channels: Int) -> Int {
+  range_list(start, end).sum(frame => range_list(0, channels).count(i => @has_misfit(frame, i)))
 }
 
 proof fn Scan.sample_is_inside(self, frame: Int, i: Int) {
-  require @is_valid(), 0 <= frame < @recording.frames, 0 <= i < @kept()
+  require @is_valid(), 0 <= frame < @recording.frames, 0 <= i < @searched_count()
 
-  spec (channel, channels, frames) = (source_of(@keep, i), @recording.channels, @recording.frames)
+  spec (channel, channels, frames) =
+    (source_of(@searched, i), @recording.channels, @recording.frames)
   spec index = if @recording.layout == :planar {
     channel * frames + frame
   } else {
@@ -48,33 +49,34 @@ proof fn Scan.sample_is_inside(self, frame: Int, i: Int) {
   }
 
   claim 0 <= index and (index + 1) * @recording.sample.width <= @bytes.size
-  claim @has_over(frame, i) == has_over_at(@bytes, @recording.sample, index)
+  claim @has_misfit(frame, i) == has_misfit_at(@bytes, @recording.sample, index)
 }
 
 proof fn Scan.counts_add_up(self, start: Int, middle: Int, end: Int) {
   require start <= middle <= end
   decreases end - middle
-  claim @overs_between(start, end) == @overs_between(start, middle) + @overs_between(middle, end)
+  claim @misfits_between(start, end)
+    == @misfits_between(start, middle) + @misfits_between(middle, end)
 
   if middle < end { @counts_add_up(start, middle, end - 1) }
 }
 
 proof fn Scan.count_fits(self, start: Int, end: Int) {
   require @is_valid(), 0 <= start <= end <= @recording.frames
-  claim 0 <= @overs_between(start, end) <= @recording.channels * @recording.frames
+  claim 0 <= @misfits_between(start, end) <= @recording.channels * @recording.frames
 }
 
 // Counting a track at a time gives what counting a frame at a time does.
 proof fn Scan.track_is_a_run(self, start: Int, end: Int, i: Int) {
   require @is_valid(), @recording.layout == :planar
-  require 0 <= start <= end <= @recording.frames, 0 <= i < @kept()
+  require 0 <= start <= end <= @recording.frames, 0 <= i < @searched_count()
   decreases end - start
 
-  spec track = source_of(@keep, i) * @recording.frames
+  spec track = source_of(@searched, i) * @recording.frames
   claim 0 <= track and (track + end) * @recording.sample.width <= @bytes.size
-  claim @overs_in(start, end, i + 1)
-    == @overs_in(start, end, i)
-      + overs_in_run(@bytes, @recording.sample, track + start, track + end)
+  claim @misfits_in(start, end, i + 1)
+    == @misfits_in(start, end, i)
+      + misfits_in_run(@bytes, @recording.sample, track + start, track + end)
 
   if start < end {
     @track_is_a_run(start, end - 1, i)
@@ -84,10 +86,10 @@ proof fn Scan.track_is_a_run(self, start: Int, end: Int, i: Int) {
 
 proof fn Scan.channel_is_a_column(self, start: Int, end: Int, i: Int) {
   require @is_valid(), @recording.layout == :interleaved
-  require 0 <= start <= end <= @recording.frames, 0 <= i < @kept()
+  require 0 <= start <= end <= @recording.frames, 0 <= i < @searched_count()
   decreases end - start
-  claim @overs_in(start, end, i + 1)
-    == @overs_in(start, end, i) + @overs_in_column(source_of(@keep, i), start, end)
+  claim @misfits_in(start, end, i + 1)
+    == @misfits_in(start, end, i) + @misfits_in_column(source_of(@searched, i), start, end)
 
   if start < end {
     @channel_is_a_column(start, end - 1, i)
@@ -96,13 +98,13 @@ proof fn Scan.channel_is_a_column(self, start: Int, end: Int, i: Int) {
 }
 
 proof fn Scan.frames_are_a_run(self, start: Int, end: Int) {
-  require @is_valid(), @recording.layout == :interleaved, @keep is none
+  require @is_valid(), @recording.layout == :interleaved, @searched is none
   require 0 <= start <= end <= @recording.frames
   decreases end - start
 
   spec channels = @recording.channels
-  claim @overs_between(start, end)
-    == overs_in_run(@bytes, @recording.sample, start * channels, end * channels)
+  claim @misfits_between(start, end)
+    == misfits_in_run(@bytes, @recording.sample, start * channels, end * channels)
 
   if start < end {
     @frames_are_a_run(start, end - 1)
@@ -113,13 +115,13 @@ proof fn Scan.frames_are_a_run(self, start: Int, end: Int) {
 proof fn Scan.frame_goes_on_from_run(self, first: Int, frame: Int, channels: Int) {
   spec (sample, at) = (@recording.sample, frame * @recording.channels)
 
-  require @is_valid(), @recording.layout == :interleaved, @keep is none
+  require @is_valid(), @recording.layout == :interleaved, @searched is none
   require first <= at, 0 <= frame < @recording.frames, 0 <= channels <= @recording.channels
   decreases channels
 
-  claim overs_in_run(@bytes, sample, first, at + channels)
-    == overs_in_run(@bytes, sample, first, at)
-      + range_list(0, channels).count(i => @has_over(frame, i))
+  claim misfits_in_run(@bytes, sample, first, at + channels)
+    == misfits_in_run(@bytes, sample, first, at)
+      + range_list(0, channels).count(i => @has_misfit(frame, i))
 
   if channels > 0 {
     @frame_goes_on_from_run(first, frame, channels - 1)

@@ -26,7 +26,7 @@ test "the count and the first over agree with the plain version" (
     bytes[(1 + rng.below(bytes.size / sample.width)) * sample.width - 1] = 0x40
   }
 
-  scan = Scan { bytes, recording, keep: if picks { some(keep[..]) } else { none } }
+  scan = Scan { bytes, recording, searched: if picks { some(keep[..]) } else { none } }
   expected = plain.overs(bytes, recording, :int16, keep)
   expect scan.count() == expected.size
   if expected.min() is some((frame, channel)) { expect scan.first() == Position { frame, channel } }
@@ -36,7 +36,7 @@ test "each frame is in exactly one batch" {
   frames = each(1023, 1024, 1025, 65_536, 65_537)
   recording = Recording { layout: each(Layout.all), sample: :float32, channels: 2, frames }
   nans = List.filled(recording.size(), u8(0xff))
-  expect Scan { bytes: nans, recording, keep: none }.count() == 2 * frames
+  expect Scan { bytes: nans, recording, searched: none }.count() == 2 * frames
 }
 
 test "frames on both sides of the most channels that are tallied" {
@@ -54,12 +54,12 @@ test "frames on both sides of the most channels that are tallied" {
   }
 
   keep: List<Size> = [channels - 1, 0, 5]
-  scan = Scan { bytes, recording, keep }
+  scan = Scan { bytes, recording, searched: keep }
   expect scan.count() == 3
   expect scan.first() == Position { frame: 1, channel: 5 }
 }
 
-test "only the smallest integer is an over" {
+test "among integers, only the smallest is a misfit" {
   (layout, sample) = (each(Layout.all), each(Sample.int16, Sample.int24, Sample.int32))
   recording = Recording { layout, sample, channels: 3, frames: 3 }
   smallest = -(1 << (8 * sample.width - 1))
@@ -67,10 +67,10 @@ test "only the smallest integer is an over" {
   // These are the same in both layouts.
   values = [smallest + 1, -1, smallest, -1, smallest, -smallest - 1, smallest, -smallest - 1, 0]
   bytes = values.flat_map(value => copy u64.wrap(value).le_bytes()[..sample.width])
-  expect Scan { bytes, recording, keep: none }.count() == 3
+  expect Scan { bytes, recording, searched: none }.count() == 3
 
   keep: List<Size> = [1, 0]
-  scan = Scan { bytes, recording, keep }
+  scan = Scan { bytes, recording, searched: keep }
   expect scan.count() == 2
   expect scan.first() == Position { frame: 1, channel: 1 }
 }
