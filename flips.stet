@@ -2,7 +2,9 @@
 
 part proofs/flips
 
-import ./model { bits_at, cell, cell_in_rows, is_choice, is_flipped, is_width, negated, sample_at }
+import ./model {
+  bits_at, cell, cell_in_rows, are_distinct_channels, is_flipped, is_width, negated, sample_at,
+}
 import ./recordings { Channels, Recording }
 import ./samples { IntWidth, Sample, load, store, to_level }
 
@@ -20,7 +22,8 @@ pub fn flip(
   zero: Zero,
   tile_size: Size,
 ) {
-  proved require recording.size() <= buffer.size, is_choice(channels, recording.channels)
+  proved require recording.size() <= buffer.size,
+    are_distinct_channels(channels, recording.channels)
   proved require recording.frames > 0
   claim never panics
   claim terminates
@@ -57,7 +60,7 @@ fn Flip.frame_size(self) -> Size { @channels * @sample.width }
 
 fn Flip.frames(self, edit bytes: [u8], batch_size: Size) {
   spec count = (old bytes).size / @frame_size()
-  proved require is_choice(@flipped, @channels), bytes.size == count * @frame_size()
+  proved require are_distinct_channels(@flipped, @channels), bytes.size == count * @frame_size()
   proved require batch_size <= max_batch_size
   claim never panics
   claim terminates
@@ -78,7 +81,7 @@ fn Flip.frames(self, edit bytes: [u8], batch_size: Size) {
 
 // Each arm passes its kind as a literal, so that it gets code of its own.
 simd fn Flip.batch(self, edit bytes: [u8], frames: Size) {
-  proved require is_choice(@flipped, @channels), bytes.size == frames * @frame_size()
+  proved require are_distinct_channels(@flipped, @channels), bytes.size == frames * @frame_size()
   claim never panics
   claim terminates
   claim @is_done(old bytes, bytes, frames)
@@ -93,7 +96,7 @@ simd fn Flip.batch(self, edit bytes: [u8], frames: Size) {
 }
 
 inline fn Flip.each_channel(self, edit bytes: [u8], frames: Size, sample: Sample) {
-  proved require sample == @sample, is_choice(@flipped, @channels)
+  proved require sample == @sample, are_distinct_channels(@flipped, @channels)
   proved require bytes.size == frames * @frame_size()
   claim never panics
   claim @is_done(old bytes, bytes, frames)

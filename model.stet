@@ -217,25 +217,21 @@ pub spec fn is_converted_with_flips(
 }
 
 // The list has no channel twice, and none that isn't there.
-pub spec fn is_choice(listed: [Int], channels: Int) -> Bool {
+pub spec fn are_distinct_channels(listed: [Int], channels: Int) -> Bool {
   (every channel in listed { 0 <= channel < channels }) and every i in 0..listed.size {
     every j in 0..i { listed[i] != listed[j] }
   }
 }
 
-// The list has at least one channel, and none twice or that isn't there.
-pub spec fn is_selection(keep: [Int], channels: Int) -> Bool {
-  keep.size > 0
-    and (every channel in keep { 0 <= channel < channels })
-    and every i in 0..keep.size {
-      every j in 0..i { keep[i] != keep[j] }
-    }
+// A job has to keep at least one channel, though it may flip none.
+pub spec fn can_keep(listed: [Int], channels: Int) -> Bool {
+  listed.size > 0 and are_distinct_channels(listed, channels)
 }
 
 // One recording can be made from the other by keeping these channels.
 pub spec fn can_convert(from: Recording, to: Recording, keep: [Size]?) -> Bool {
   to.frames == from.frames and to.channels <= from.channels and match keep {
-    some(listed) => listed.size == to.channels and is_selection(listed, from.channels)
+    some(listed) => listed.size == to.channels and can_keep(listed, from.channels)
     none => to.channels == from.channels
   }
 }
@@ -248,8 +244,8 @@ pub spec fn are_same_microphones(
   to: Recording,
   keep: [Size]?,
 ) -> Bool {
-  is_choice(before, from.channels)
-    and is_choice(after, to.channels)
+  are_distinct_channels(before, from.channels)
+    and are_distinct_channels(after, to.channels)
     and before.size == after.size
     and every i, channel in after { before[i] == source_of(keep, channel) }
 }

@@ -6,7 +6,7 @@ part proofs/repack
 import ./cycles { Route, Slots }
 import ./model {
   all_resized, bits_at, bits_in_range, can_convert, cell, cell_in_rows, cell_is_inside,
-  cells_in_rows, is_converted, is_selection, is_width, are_transposed, same_bytes_are_same_bits,
+  cells_in_rows, is_converted, can_keep, is_width, are_transposed, same_bytes_are_same_bits,
   resized, sample_at, sample_is_resized, moved_bytes_are_same_bits, source_of,
 }
 import ./recordings { Channels, Recording }
@@ -101,7 +101,7 @@ fn gather(frame: [u8], edit kept: [u8], keep: [Size], channels: Channels, width:
 // piece of every track is moved at a time.
 pub fn pick_tracks(edit buffer: [u8], from: Recording, keep: [Size], batch_size: BatchSize) {
   proved require from.layout == :planar, from.size() <= buffer.size
-  proved require is_selection(keep, from.channels), keep.size <= from.channels
+  proved require can_keep(keep, from.channels), keep.size <= from.channels
   claim never panics
   claim every track, source in keep {
     every frame in 0..from.frames {

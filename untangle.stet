@@ -8,12 +8,13 @@
 
 pub module
 
+import ./channel_lists
 import ./fetch { line_size }
 import ./flips { Zero }
 import ./misfits
 import ./model {
-  are_same_microphones, can_convert, converted_in_front, flipped, is_choice, is_misfit, is_over,
-  is_selection, resized, sample_at, source_of,
+  are_same_microphones, can_convert, converted_in_front, flipped, are_distinct_channels, is_misfit,
+  is_over, can_keep, resized, sample_at, source_of,
 }
 import ./passes { Pass, carry_out, passes_between }
 import ./recordings
@@ -29,6 +30,7 @@ pub type Layout = recordings.Layout
 pub type Recording = recordings.Recording
 pub type Step = steps.Step
 pub type Action = steps.Action
+pub type PlanError = channel_lists.PlanError
 pub type WouldClip = misfits.WouldClip
 pub type CannotFlip = misfits.CannotFlip
 
@@ -43,20 +45,6 @@ pub const default_tile_size = 512 * 1024
 // this much or less, even a copy of the recording is little, and the shortest tiles don't take
 // long.
 const max_room_for_small_tiles = 8 << 20
-
-// kept_twice is also for a channel that's listed twice to be flipped. A case of its own would break
-// callers that match on these.
-pub type PlanError = no_channel_kept | no_such_channel(Int) | kept_twice(Int)
-
-PlanError is Shown {
-  fn text(self) -> Text {
-    match self {
-      :no_channel_kept => "at least one channel has to be kept"
-      :no_such_channel(channel) => "the recording has no channel {channel}, counting from 0"
-      :kept_twice(channel) => "channel {channel} can only be kept once, and flipped once"
-    }
-  }
-}
 
 pub data BufferTooSmall { size: Size, needed: Size }
 
@@ -149,8 +137,8 @@ pub fn plan(
   flip: [Int] = [],
 ) -> Job fails PlanError {
   claim never panics
-  spec can_keep = if keep is some(listed) { is_selection(listed, from.channels) } else { true }
-  claim succeeds == (can_keep and is_choice(flip, from.channels))
+  spec is_keep_valid = if keep is some(listed) { can_keep(listed, from.channels) } else { true }
+  claim succeeds == (is_keep_valid and are_distinct_channels(flip, from.channels))
   claim if succeeds { result.allows_clipping == allow_clipping }
   claim if succeeds { result.from == from and result.to.frames == from.frames }
   claim if succeeds {
@@ -171,14 +159,9 @@ pub fn plan(
     }
   }
 
-  var picked: List<Size>? = none
-  if keep is some(listed) {
-    checked = checked_channels(listed, from.channels)
-    is_unchanged = checked.size == from.channels and every i, channel in checked { channel == i }
-    if not is_unchanged { picked = checked }
-  }
-
-  flipped_to = places_of(flip, picked, from.channels)
+  // keep is checked first, so a refusal is about that if both lists are wrong.
+  picked = channel_lists.checked_keep(keep, from.channels)
+  flipped_to = channel_lists.places_of(channel_lists.checked(flip, from.channels), picked)
   flipped_from = if picked is some(listed) {
     flipped_to.map(place => listed[place])
   } else {
@@ -214,51 +197,6 @@ inline fn job_between(
   }
 }
 
-// Checks a list of channels to flip, and returns where those that are kept end up.
-fn places_of(flip: [Int], keep: [Size]?, channels: Size) -> List<Size> {
-  spec kept = keep?.size else channels
-  claim succeeds == is_choice(flip, channels)
-  claim if succeeds { is_choice(result, kept) }
-  claim if succeeds {
-    every place in 0..kept { result.has(place) == flip.has(source_of(keep, place)) }
-  }
-
-  if flip.is_empty() { return [] }
-
-  checked = checked_channels(flip, channels)
-  listed = keep else return checked
-  is_flipped = Set.of(checked)
-  var places = List<Size>()
-  for place, channel in listed {
-    // So far, it has each place whose microphone was listed, and no other.
-    invariant is_choice(places, place)
-    invariant every done in 0..place { places.has(done) == flip.has(listed[done]) }
-
-    if is_flipped.has(channel) { places.push(place) }
-  }
-
-  places
-}
-
-fn checked_channels(keep: [Int], channels: Size) -> List<Size> {
-  claim succeeds == is_selection(keep, channels)
-  claim if succeeds { result == keep and result.size <= channels }
-
-  if keep.is_empty() { fail PlanError.no_channel_kept }
-
-  var seen = Set<Int>()
-  for at, channel in keep {
-    invariant every other: Int { seen.has(other) == keep[..at].has(other) }
-
-    if not (0 <= channel < channels) { fail PlanError.no_such_channel(channel) }
-    if seen.has(channel) { fail PlanError.kept_twice(channel) }
-    seen.add(channel)
-  }
-
-  proof pigeonhole_in_range(keep, channel => channel, 0, channels)
-  keep.map(channel => Size(channel))
-}
-
 // The bytes that the buffer needs, which is the size of the recording before or after, whichever is
 // larger.
 pub fn Job.buffer_size(self) -> Size { max(@from.size(), @to.size()) }
@@ -286,7 +224,7 @@ pub fn Job.reversed(self, allow_clipping: Bool = false) -> Job? {
   job_between(
     @to,
     @from,
-    @keep.map(order => inverse(order)),
+    @keep.map(order => channel_lists.inverse(order)),
     @flipped_to,
     @flipped_from,
     allow_clipping,
@@ -302,22 +240,6 @@ pub spec fn holds_all_of(kind: Sample, other: Sample) -> Bool {
     :float32 => other is :int16 | :int24 | :float32
     :float64 => true
   }
-}
-
-fn inverse(order: [Size]) -> List<Size> {
-  proved require is_selection(order, order.size)
-  claim result.size == order.size and is_selection(result, order.size)
-  claim every channel, position in result { order[position] == channel }
-
-  var positions = List<Size>.filled(order.size, 0)
-  for position, channel in order {
-    invariant every done in 0..position { positions[order[done]] == done }
-
-    positions[channel] = position
-  }
-
-  proof pigeonhole_in_range(order, channel => channel, 0, order.size)
-  positions
 }
 
 // Converts the recording at the start of buffer, and leaves the result there. If that's smaller,

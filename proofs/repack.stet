@@ -310,7 +310,7 @@ spec fn Tracks.pieces(self, size: Int) -> Slots {
 proof fn piece_is_picked(tracks: Tracks, before: [u8], after: [u8], start: Int, size: Int) {
   spec pieces = tracks.pieces(size)
 
-  require is_selection(tracks.keep, tracks.count), tracks.keep.size <= tracks.count
+  require can_keep(tracks.keep, tracks.count), tracks.keep.size <= tracks.count
   require tracks.count * tracks.size <= before.size,
     0 <= start <= before.size,
     0 < size <= tracks.size - start
