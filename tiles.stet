@@ -4,6 +4,7 @@
 part proofs/tiles
 
 import parallel
+import ./budget
 import ./cycles { Route, Slots }
 import ./grid {
   Count, Direction, Grid, Link, RaggedEnd, Region, Turn, are_links, held_area, is_narrow, lines_up,
@@ -18,7 +19,6 @@ import ./proofs/rows { Run }
 import ./recordings { Layout, Recording }
 import ./rounds
 import ./samples
-import ./strips { strip_length }
 import ./transpose { transpose }
 
 // Turns an interleaved recording into a planar one that has the channels in keep, and may have
@@ -38,7 +38,7 @@ pub fn separate(
   claim is_converted(old buffer, from, buffer, to, keep)
 
   links = List.filled_by(keep.size, track => Link { channel: keep[track], track })
-  grid = affordable_grid(from, to, links, tile_size, allowance)
+  grid = budget.affordable_grid(from, to, links, tile_size, allowance)
   proof audio_is_valid(grid, :separating, from, to, keep, buffer)
   separate_grid(edit buffer, grid, proof_only(audio_of(grid, :separating, buffer, keep)))
   proof goal_is_reached(grid, :separating, from, to, keep, old buffer, buffer)
@@ -80,7 +80,7 @@ pub fn interleave(
   claim is_converted(old buffer, from, buffer, to, keep)
 
   links = List.filled_by(keep.size, channel => Link { channel, track: keep[channel] })
-  grid = affordable_grid(to, from, links, tile_size, allowance)
+  grid = budget.affordable_grid(to, from, links, tile_size, allowance)
   proof audio_is_valid(grid, :interleaving, from, to, keep, buffer)
   interleave_grid(edit buffer, grid, proof_only(audio_of(grid, :interleaving, buffer, keep)))
   proof goal_is_reached(grid, :interleaving, from, to, keep, old buffer, buffer)
@@ -126,55 +126,6 @@ pub fn turn(edit buffer: [u8], from: Recording, tile_size: Count, allowance: Siz
   } else {
     interleave(edit buffer, planar, interleaved, keep, tile_size, allowance)
   }
-}
-
-// Returns a grid whose tiles are short enough to keep what it sets aside within the allowance. It
-// tries real grids, because one tile can cost several times as much as another of nearly the same
-// length, depending on how well they divide the frames.
-pub fn affordable_grid(
-  interleaved: Recording,
-  planar: Recording,
-  take links: List<Link>,
-  tile_size: Count,
-  allowance: Size,
-) -> Grid {
-  require interleaved.frames == planar.frames, lines_up(interleaved, planar)
-  proved require 0 < planar.frames, max(interleaved.size(), planar.size()) <= 1 << 48
-  proved require are_links(links, interleaved.channels, planar.channels)
-  proved require is_narrow(interleaved), is_narrow(planar)
-  claim never panics
-  claim result.interleaved == interleaved and result.planar == planar and result.links == links
-  claim result.is_sound()
-  claim result.tile_frames == 1 or result.tile_frames * interleaved.frame_size() <= tile_size
-
-  // No tile is shorter than a frame, so it may exceed an allowance that's smaller than any job's.
-  claim set_aside_size(result) <= max(allowance, (14 << 20) + interleaved.size() / 20)
-
-  var grid = Grid(interleaved, planar, links, tile_size)
-  while set_aside_size(grid) > allowance and grid.tile_frames > 1 {
-    decreases grid.tile_frames
-
-    shorter = grid.tile_frames * 7 / 8
-    grid = Grid(interleaved, planar, grid.links, shorter * interleaved.frame_size())
-  }
-
-  proof if grid.tile_frames == 1 { shortest_tiles_take_little(grid) }
-  grid
-}
-
-// The bytes of audio that a change of layout has outside the buffer: the ragged ends, and each
-// part's held blocks and scratch rows.
-pub fn set_aside_size(grid: Grid) -> Size {
-  proved require grid.is_sound()
-  claim never panics
-
-  frame_size = grid.interleaved.frame_size()
-  ends_size = grid.ragged_frames() * frame_size
-  if grid.part_rounds == 0 { return ends_size }
-
-  proof mul_monotonic(strip_length(grid), grid.tile_frames, frame_size)
-  prove strip_length(grid) * frame_size <= grid.tile_size()
-  ends_size + parts * (grid.held_size() + strip_length(grid) * frame_size)
 }
 
 fn room_to_hold(grid: Grid) -> List<List<u8>> {

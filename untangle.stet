@@ -8,8 +8,8 @@
 
 pub module
 
+import ./budget { set_aside_size }
 import ./channel_lists
-import ./fetch { line_size }
 import ./flips { Zero }
 import ./misfits
 import ./model {
@@ -21,7 +21,7 @@ import ./recordings
 import ./samples { narrows }
 import ./scan { Scan }
 import ./steps { fit_in, lead_between, shrink_first, steps_between }
-import ./tiles { set_aside_size }
+import ./tiles
 
 pub type Sample = samples.Sample
 pub type Width = samples.Width
@@ -37,14 +37,8 @@ pub type CannotFlip = misfits.CannotFlip
 // The most bytes that a job works on at a time. A large job raises it to its default.
 pub type TileSize = Size where it > 0
 
-// The default for up to 8,192 channels. A tile and its transposed copy fit together in a core's
-// second-level cache.
-pub const default_tile_size = 512 * 1024
-
-// A job with more room than this counts a tile that's smaller than its default as the default. With
-// this much or less, even a copy of the recording is little, and the shortest tiles don't take
-// long.
-const max_room_for_small_tiles = 8 << 20
+// The default for up to 8,192 channels, which is 512 KiB.
+pub const default_tile_size = budget.default_tile_size
 
 pub data BufferTooSmall { size: Size, needed: Size }
 
@@ -329,7 +323,7 @@ pub fn Job.run(self, edit buffer: [u8], tile_size: TileSize? = none) -> ignorabl
     none => {}
   }
 
-  tile = @tile_size_for(tile_size)
+  tile = budget.tile_size_for(@from, needed, tile_size)
 
   // A sample is negated before it's narrowed, since ties go up. But it's widened first, since as a
   // float even the smallest integer has a negative.
@@ -343,7 +337,7 @@ pub fn Job.run(self, edit buffer: [u8], tile_size: TileSize? = none) -> ignorabl
     @passes,
     @keep,
     tile,
-    @allowance(),
+    budget.allowance_for(needed),
     proof_only((@from, @to)),
   )
   proof converted_in_front(before_passes, @from, buffer, @to, @keep, needed)
@@ -363,22 +357,3 @@ pub fn Job.run(self, edit buffer: [u8], tile_size: TileSize? = none) -> ignorabl
   )
   clipped
 }
-
-fn Job.tile_size_for(self, asked: TileSize?) -> TileSize {
-  suitable = @suitable_tile_size()
-  size = asked else suitable
-  if @buffer_size() > max_room_for_small_tiles { max(size, suitable) } else { size }
-}
-
-// Leaves room for a cache line of each channel, since smaller blocks take about as long to move. If
-// there are fewer frames than channels, those are what a tile is divided among.
-fn Job.suitable_tile_size(self) -> TileSize {
-  claim result <= max(default_tile_size, @from.size() / 256)
-
-  max(default_tile_size, min(@from.channels, @from.frames) * line_size)
-}
-
-// The most audio that a job may set aside. README.md promises 32 MiB and a sixteenth of the buffer
-// in all, and the rest of that is for lists of channels, bits for blocks, and the huge pages that
-// long lists are rounded up to.
-fn Job.allowance(self) -> Size { (22 << 20) + @buffer_size() / 20 }

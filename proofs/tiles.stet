@@ -410,20 +410,3 @@ proof fn tracks_have_frames(run: Run, buffer: [u8]) {
     has_tracks(run, buffer, run.audio.grid.links.size)
   claim every frame in run.first..run.first + run.count { run.audio.has_frame(buffer, frame) }
 }
-
-// Tiles of one frame set aside a few hundred frames. Either those are short, or the recording has
-// thousands of them.
-proof fn shortest_tiles_take_little(grid: Grid) {
-  require grid.is_sound(), grid.tile_frames == 1, is_narrow(grid.interleaved)
-  claim set_aside_size(grid) <= (14 << 20) + grid.interleaved.size() / 20
-
-  // No sample has more than eight bytes, on either side.
-  (frame_size, widest_frame) = (grid.interleaved.frame_size(), 8 * grid.interleaved.channels)
-  prove grid.ragged_frames() * frame_size <= max_ragged_tiles * frame_size
-  if grid.part_rounds > 0 {
-    grid.holds_little()
-    prove grid.wide_tile_size() <= widest_frame
-  }
-
-  prove set_aside_size(grid) <= 216 * widest_frame
-}
