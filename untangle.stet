@@ -11,6 +11,7 @@ pub module
 import ./budget { set_aside_size }
 import ./channel_lists
 import ./flips { Zero }
+import ./grid { Grid }
 import ./misfits
 import ./model {
   are_same_microphones, can_convert, converted_in_front, flipped, are_distinct_channels, is_misfit,
@@ -65,58 +66,6 @@ pub type Job {
   claim carry_out(@passes, @from, @to, @keep is not none)
   claim can_convert(@from, @to, @keep)
   claim are_same_microphones(@flipped_from, @from, @flipped_to, @to, @keep)
-
-// The channel of the recording that becomes this channel of the result.
-pub spec fn Job.source_of(self, channel: Int) -> Int { model.source_of(@keep, channel) }
-
-// Whether this channel of the result is flipped.
-pub spec fn Job.flips(self, channel: Int) -> Bool { @flipped_to.has(channel) }
-
-// The claims look for overs in the kept channels, and for the smallest integer in the flipped ones.
-spec fn Job.kept_samples(self, buffer: [u8]) -> Scan {
-  Scan { bytes: buffer, recording: @from, searched: @keep }
-}
-
-spec fn Job.flipped_samples(self, buffer: [u8]) -> Scan {
-  Scan { bytes: buffer, recording: @from, searched: @flipped_from }
-}
-
-// Only a job from floats to integers has overs.
-spec fn Job.over_count(self, buffer: [u8]) -> Int {
-  if @from.sample.is_float and not @to.sample.is_float { @kept_samples(buffer).total() } else { 0 }
-}
-
-// Only a job that keeps its kind of integer has samples that it can't flip.
-spec fn Job.unflippable_count(self, buffer: [u8]) -> Int {
-  keeps_integers = @from.sample == @to.sample and not @to.sample.is_float
-  if keeps_integers { @flipped_samples(buffer).total() } else { 0 }
-}
-
-spec fn Job.keeps_no_over(self, buffer: [u8]) -> Bool {
-  every frame in 0..@from.frames {
-    every channel in 0..@to.channels {
-      not is_over(sample_at(buffer, @from, frame, @source_of(channel)), @from.sample)
-    }
-  }
-}
-
-internal spec fn Job.flips_no_misfit(self, buffer: [u8]) -> Bool {
-  every frame in 0..@from.frames {
-    every channel in 0..@to.channels {
-      if @flips(channel) {
-        not is_misfit(sample_at(buffer, @from, frame, @source_of(channel)), @from.sample)
-      }
-    }
-  }
-}
-
-// These two are for callers' claims, and keep their old names. In them alone, "over" also covers
-// the smallest integer.
-pub spec fn Job.flips_no_over(self, buffer: [u8]) -> Bool { @flips_no_misfit(buffer) }
-
-pub spec fn Job.overs_in(self, buffer: [u8]) -> Int {
-  @over_count(buffer) + @unflippable_count(buffer)
-}
 
 // Plans a job that leaves a recording in the given layout. keep lists the channels that the result
 // has, in their new order and counting from 0, and sample is what they're converted to. Leave
@@ -225,17 +174,6 @@ pub fn Job.reversed(self, allow_clipping: Bool = false) -> Job? {
   )
 }
 
-// One kind of sample has every value of another.
-pub spec fn holds_all_of(kind: Sample, other: Sample) -> Bool {
-  match kind {
-    :int16 => other is :int16
-    :int24 => other is :int16 | :int24
-    :int32 => other is :int16 | :int24 | :int32
-    :float32 => other is :int16 | :int24 | :float32
-    :float64 => true
-  }
-}
-
 // Converts the recording at the start of buffer, and leaves the result there. If that's smaller,
 // the rest of the old recording's bytes are left with no meaning. It returns the number of overs
 // that it clipped. If it fails, the buffer is as it was.
@@ -245,68 +183,42 @@ pub spec fn holds_all_of(kind: Sample, other: Sample) -> Bool {
 // than the job's default counts as the default.
 pub fn Job.run(self, edit buffer: [u8], tile_size: TileSize? = none) -> ignorable Size
     fails BufferTooSmall | WouldClip | CannotFlip {
+  // It does the whole job or changes nothing, and keeps to its room.
+  claim never panics
+  claim terminates
+  claim if succeeds {
+    @has_converted(old buffer, buffer) and result == @over_count(old buffer)
+  }
+
+  claim if succeeds { buffer[@buffer_size()..] == (old buffer)[@buffer_size()..] }
+  claim if fails { buffer == old buffer }
+
+  // These are its only refusals.
   spec has_room = buffer.size >= max(@from.size(), @to.size())
-  spec over_count = @over_count(old buffer)
-  spec unflippable_count = @unflippable_count(old buffer)
   claim (fails BufferTooSmall) == not has_room
-  claim (fails WouldClip) == (has_room and over_count > 0 and not @allows_clipping)
-  claim (fails CannotFlip) == (has_room and unflippable_count > 0)
+  claim (fails WouldClip) == (has_room and @over_count(old buffer) > 0 and not @allows_clipping)
+  claim (fails CannotFlip) == (has_room and @unflippable_count(old buffer) > 0)
   claim if fails WouldClip { overs, frame, channel } {
-    overs == over_count and @kept_samples(old buffer).is_first(frame, channel)
+    overs == @over_count(old buffer) and @kept_samples(old buffer).is_first(frame, channel)
   }
 
   claim if fails CannotFlip { count, frame, channel } {
-    count == unflippable_count and @flipped_samples(old buffer).is_first(frame, channel)
+    count == @unflippable_count(old buffer)
+      and @flipped_samples(old buffer).is_first(frame, channel)
   }
 
-  claim if succeeds { result == over_count }
-  claim if fails { buffer == old buffer }
-  claim if succeeds { buffer[@buffer_size()..] == (old buffer)[@buffer_size()..] }
-
-  // No over is clipped unless that was allowed.
-  claim if has_room and not @allows_clipping and @from.sample.is_float and not @to.sample.is_float {
+  // Sample by sample, no over is clipped unless that's allowed, and no flip loses an integer.
+  claim if has_room and @floats_to_integers() and not @allows_clipping {
     succeeds == @keeps_no_over(old buffer)
   }
 
-  // Clipping is only blamed where allowing it would help.
-  claim if fails WouldClip(_) { not @allows_clipping and @from.sample.is_float }
-
-  // Integers that keep their kind are flipped just when they all have negatives.
-  claim if has_room and @from.sample == @to.sample and not @to.sample.is_float {
-    succeeds == @flips_no_misfit(old buffer)
-  }
-
-  // A job is never left half done.
-  claim never panics
-  claim terminates
+  claim if has_room and @keeps_integers() { succeeds == @flips_no_misfit(old buffer) }
 
   // The recording is never copied, whatever tile is asked for.
-  spec little = (22 << 20) + @buffer_size() / 20
-  claim before tiles.separate_grid(_, grid) { set_aside_size(grid) <= little }
-  claim before tiles.interleave_grid(_, grid) { set_aside_size(grid) <= little }
-
-  // No pass of a large job is held to less than the default tile. Any other tile is passed on.
-  spec default_size = max(default_tile_size, 64 * min(@from.channels, @from.frames))
-  spec asked = tile_size else default_size
-  spec limit = if @buffer_size() > 8 << 20 { max(asked, default_size) } else { asked }
-  claim before passes.Pass.run(tile_size: size) { size == limit }
-  claim before flips.flip(tile_size: size) { size == limit }
-
-  // Each kept channel has its own microphone's samples, in their original order, and flipped only
-  // if it's meant to be.
-  claim if succeeds {
-    every frame in 0..@to.frames {
-      every channel in 0..@to.channels {
-        bits = sample_at(old buffer, @from, frame, @source_of(channel))
-        sample_at(buffer, @to, frame, channel)
-          == if @flips(channel) {
-            flipped(bits, @from.sample, @to.sample)
-          } else {
-            resized(bits, @from.sample, @to.sample)
-          }
-      }
-    }
-  }
+  claim before tiles.separate_grid(_, grid) { @sets_little_aside(grid) }
+  claim before tiles.interleave_grid(_, grid) { @sets_little_aside(grid) }
+  claim before passes.Pass.run(tile_size: size) { size == @tile_limit(tile_size) }
+  claim before flips.flip(tile_size: size) { size == @tile_limit(tile_size) }
 
   needed = @buffer_size()
   if buffer.size < needed { fail BufferTooSmall { size: buffer.size, needed } }
@@ -356,4 +268,98 @@ pub fn Job.run(self, edit buffer: [u8], tile_size: TileSize? = none) -> ignorabl
     @keep,
   )
   clipped
+}
+
+// The rest defines the words that the claims use. Where one restates the code, that's on purpose,
+// so that one slip can't change both.
+
+// The channel of the recording that becomes this channel of the result.
+pub spec fn Job.source_of(self, channel: Int) -> Int { model.source_of(@keep, channel) }
+
+// Whether this channel of the result is flipped.
+pub spec fn Job.flips(self, channel: Int) -> Bool { @flipped_to.has(channel) }
+
+// Each kept channel has its own microphone's samples, in their original order, and flipped only if
+// it's meant to be.
+spec fn Job.has_converted(self, before: [u8], after: [u8]) -> Bool {
+  every frame in 0..@to.frames {
+    every channel in 0..@to.channels {
+      bits = sample_at(before, @from, frame, @source_of(channel))
+      sample_at(after, @to, frame, channel)
+        == if @flips(channel) {
+          flipped(bits, @from.sample, @to.sample)
+        } else {
+          resized(bits, @from.sample, @to.sample)
+        }
+    }
+  }
+}
+
+// The claims look for overs in the kept channels, and for the smallest integer in the flipped ones.
+spec fn Job.kept_samples(self, buffer: [u8]) -> Scan {
+  Scan { bytes: buffer, recording: @from, searched: @keep }
+}
+
+spec fn Job.flipped_samples(self, buffer: [u8]) -> Scan {
+  Scan { bytes: buffer, recording: @from, searched: @flipped_from }
+}
+
+spec fn Job.floats_to_integers(self) -> Bool { @from.sample.is_float and not @to.sample.is_float }
+
+spec fn Job.keeps_integers(self) -> Bool { @from.sample == @to.sample and not @to.sample.is_float }
+
+spec fn Job.over_count(self, buffer: [u8]) -> Int {
+  if @floats_to_integers() { @kept_samples(buffer).total() } else { 0 }
+}
+
+spec fn Job.unflippable_count(self, buffer: [u8]) -> Int {
+  if @keeps_integers() { @flipped_samples(buffer).total() } else { 0 }
+}
+
+spec fn Job.keeps_no_over(self, buffer: [u8]) -> Bool {
+  every frame in 0..@from.frames {
+    every channel in 0..@to.channels {
+      not is_over(sample_at(buffer, @from, frame, @source_of(channel)), @from.sample)
+    }
+  }
+}
+
+internal spec fn Job.flips_no_misfit(self, buffer: [u8]) -> Bool {
+  every frame in 0..@from.frames {
+    every channel in 0..@to.channels {
+      if @flips(channel) {
+        not is_misfit(sample_at(buffer, @from, frame, @source_of(channel)), @from.sample)
+      }
+    }
+  }
+}
+
+spec fn Job.sets_little_aside(self, grid: Grid) -> Bool {
+  set_aside_size(grid) <= (22 << 20) + @buffer_size() / 20
+}
+
+// No pass of a large job is held to less than the default tile. Any other tile is passed on.
+spec fn Job.tile_limit(self, tile_size: TileSize?) -> Int {
+  default_size = max(512 << 10, 64 * min(@from.channels, @from.frames))
+  asked = tile_size else default_size
+  if @buffer_size() > 8 << 20 { max(asked, default_size) } else { asked }
+}
+
+// One kind of sample has every value of another.
+pub spec fn holds_all_of(kind: Sample, other: Sample) -> Bool {
+  match kind {
+    :int16 => other is :int16
+    :int24 => other is :int16 | :int24
+    :int32 => other is :int16 | :int24 | :int32
+    :float32 => other is :int16 | :int24 | :float32
+    :float64 => true
+  }
+}
+
+// These two are for callers' claims, and keep their old names. In them alone, "over" also covers
+// the smallest integer.
+pub spec fn Job.flips_no_over(self, buffer: [u8]) -> Bool { @flips_no_misfit(buffer) }
+
+pub spec fn Job.overs_in(self, buffer: [u8]) -> Int {
+  @over_count(buffer) + @unflippable_count(buffer)
 }
