@@ -1,6 +1,8 @@
 // Chooses the passes over the buffer that carry out a job, and runs them. A change of layout can
 // take each tile through the job's other steps too, so there may be fewer passes than steps.
+// chains.stet says why a job has both.
 
+import ./chains { Chain, Conversion, fit_in, grows, lead_between, shrink_first }
 import ./grid { Count, is_narrow, lines_up, many_channels }
 import ./model { can_convert, conversions_join, converted_in_front, is_converted, source_of }
 import ./recordings { Recording }
@@ -12,16 +14,16 @@ import ./tiles
 const sparse_share = 16
 
 // The first four drop and reorder channels, so a job has at most one of them.
-pub table Work  | picks: Bool {
-  pick_channels | true
-  pick_tracks   | true
-  separate      | true
-  interleave    | true
-  resize        | false
-  turn          | false  // This changes the layout and nothing else.
+pub table PassKind | picks: Bool {
+  pick_channels    | true
+  pick_tracks      | true
+  separate         | true
+  interleave       | true
+  resize           | false
+  turn             | false  // This changes the layout and nothing else.
 }
 
-pub data Pass { work: Work, from: Recording, to: Recording }
+pub type Pass = Conversion<PassKind>
 
 // picks says whether any channel is dropped or reordered. Tests pass a smaller limit as many.
 pub fn passes_between(
@@ -39,80 +41,58 @@ pub fn passes_between(
   picked = Recording { ..to, sample: from.sample }
   narrowed = if narrows(from.sample, to.sample) { to.sample } else { from.sample }
 
-  var passes = List<Pass>(), now = from
+  var passes = Chain<PassKind>.new(from)
   match (from.layout, to.layout) {
     (:interleaved, :interleaved) => if picks {
-      add(edit passes, edit now, :pick_channels, Recording { ..to, sample: narrowed })
+      passes.add(:pick_channels, Recording { ..to, sample: narrowed })
     }
-    (:planar, :planar) => if picks { add(edit passes, edit now, :pick_tracks, picked) }
+    (:planar, :planar) => if picks { passes.add(:pick_tracks, picked) }
     _ if from.channels == 1 or from.channels > max(from.frames, many) => {
       is_sparse = picks and to.channels <= from.channels / sparse_share
       if picks and (from.layout == :planar or is_sparse) {
-        work = if from.layout == :planar { Work.pick_tracks } else { Work.pick_channels }
-        add(edit passes, edit now, work, Recording { ..picked, layout: from.layout })
+        kind = if from.layout == :planar { PassKind.pick_tracks } else { PassKind.pick_channels }
+        passes.add(kind, Recording { ..picked, layout: from.layout })
       }
 
-      if narrowed != now.sample {
-        add(edit passes, edit now, :resize, Recording { ..now, sample: narrowed })
+      if narrowed != passes.now.sample {
+        passes.add(:resize, Recording { ..passes.now, sample: narrowed })
       }
 
-      add(edit passes, edit now, :turn, Recording { ..now, layout: to.layout })
+      passes.add(:turn, Recording { ..passes.now, layout: to.layout })
       if picks and to.layout == :planar and not is_sparse {
-        add(edit passes, edit now, :pick_tracks, Recording { ..to, sample: narrowed })
+        passes.add(:pick_tracks, Recording { ..to, sample: narrowed })
       }
     }
-    (:interleaved, :planar) =>
-      add(edit passes, edit now, :separate, if lines_up(from, to) { to } else { picked })
+    (:interleaved, :planar) => passes.add(:separate, if lines_up(from, to) { to } else { picked })
     (:planar, :interleaved) => {
       if not lines_up(to, from) and narrowed != from.sample {
-        add(edit passes, edit now, :resize, Recording { ..from, sample: narrowed })
+        passes.add(:resize, Recording { ..from, sample: narrowed })
       }
 
-      add(edit passes, edit now, :interleave, if lines_up(to, now) { to } else { picked })
+      passes.add(:interleave, if lines_up(to, passes.now) { to } else { picked })
     }
   }
 
-  if now != to { add(edit passes, edit now, :resize, to) }
-  passes
-}
-
-fn add(edit passes: List<Pass>, edit now: Recording, work: Work, to: Recording) {
-  passes.push(Pass { work, from: now, to })
-  now = to
+  if passes.now != to { passes.add(:resize, to) }
+  passes.conversions
 }
 
 // The passes lead from one recording to the other, shrink it first, and need no more room than the
-// larger of the two.
+// larger of the two. One pass can drop and widen, and it then widens only the samples that it
+// keeps.
 pub spec fn carry_out(passes: [Pass], from: Recording, to: Recording, picks: Bool) -> Bool {
   lead_between(passes, from, to)
     and shrink_first(passes)
-    and (every pass in passes { is_whole_change(pass, from, to) })
-    and (every pass in passes {
-      is_possible(pass) and room_for(pass) <= max(from.size(), to.size())
-    })
+    and fit_in(passes, max(from.size(), to.size()))
+    and (every pass in passes { is_possible(pass) and is_whole_change(pass, from, to) })
     and (if picks {
-      any pass in passes { pass.work.picks }
+      any pass in passes { pass.kind.picks }
     })
     and every later in 0..passes.size {
       every earlier in 0..later {
-        not (passes[earlier].work.picks and passes[later].work.picks)
+        not (passes[earlier].kind.picks and passes[later].kind.picks)
       }
     }
-}
-
-spec fn lead_between(passes: [Pass], from: Recording, to: Recording) -> Bool {
-  if passes.size == 0 { return from == to }
-  passes[0].from == from
-    and passes[passes.size - 1].to == to
-    and every i in 1..passes.size { passes[i].from == passes[i - 1].to }
-}
-
-// Once a pass has widened the samples, no later one drops or narrows. One pass can drop and widen,
-// and it then widens only the samples that it keeps.
-spec fn shrink_first(passes: [Pass]) -> Bool {
-  every later in 0..passes.size {
-    every earlier in 0..later { not (widens(passes[earlier]) and shrinks(passes[later])) }
-  }
 }
 
 // A pass that picks channels or changes the kind of sample does all of that, so nothing is rounded
@@ -120,25 +100,19 @@ spec fn shrink_first(passes: [Pass]) -> Bool {
 spec fn is_whole_change(pass: Pass, from: Recording, to: Recording) -> Bool {
   (pass.to.sample == pass.from.sample
       or (pass.from.sample == from.sample and pass.to.sample == to.sample))
-    and if pass.work.picks {
+    and if pass.kind.picks {
       pass.from.channels == from.channels and pass.to.channels == to.channels
     }
 }
 
-spec fn widens(pass: Pass) -> Bool { pass.to.sample.width > pass.from.sample.width }
-
-spec fn shrinks(pass: Pass) -> Bool {
-  pass.to.channels < pass.from.channels or pass.to.sample.width < pass.from.sample.width
-}
-
-// Says what each kind of work can do to a recording.
+// Says what each kind of pass can do to a recording.
 spec fn is_possible(pass: Pass) -> Bool {
-  Pass { work, from, to } = pass
+  Conversion { kind, from, to } = pass
   layouts = (from.layout, to.layout)
   to.frames == from.frames
-    and (if work.picks { to.channels <= from.channels } else { to.channels == from.channels })
-    and match work {
-      :pick_channels => layouts is (:interleaved, :interleaved) and not widens(pass)
+    and (if kind.picks { to.channels <= from.channels } else { to.channels == from.channels })
+    and match kind {
+      :pick_channels => layouts is (:interleaved, :interleaved) and not grows(pass)
       :pick_tracks => layouts is (:planar, :planar) and to.sample == from.sample
       :separate => layouts is (:interleaved, :planar) and lines_up(from, to) and is_narrow(from)
       :interleave => layouts is (:planar, :interleaved) and lines_up(to, from) and is_narrow(from)
@@ -150,35 +124,37 @@ spec fn is_possible(pass: Pass) -> Bool {
 fn room_for(pass: Pass) -> Size { max(pass.from.size(), pass.to.size()) }
 
 // The channels that this pass keeps, of a job that keeps these.
-spec fn Pass.share_of(self, keep: [Size]?) -> [Size]? {
-  if @work.picks { keep } else { none }
+spec fn share_of(pass: Pass, keep: [Size]?) -> [Size]? {
+  if pass.kind.picks { keep } else { none }
 }
 
 // keep is none if every channel stays where it is. allowance is the most audio that a change of
 // layout may set aside.
-pub fn Pass.run(self, edit buffer: [u8], keep: [Size]?, tile_size: Count, allowance: Size) {
-  proved require is_possible(self), can_convert(@from, @to, @share_of(keep))
-  proved require 0 < @from.frames, room_for(self) <= buffer.size
+pub fn run(pass: Pass, edit buffer: [u8], keep: [Size]?, tile_size: Count, allowance: Size) {
+  proved require is_possible(pass), can_convert(pass.from, pass.to, share_of(pass, keep))
+  proved require 0 < pass.from.frames, room_for(pass) <= buffer.size
   claim never panics
   claim terminates
-  claim is_converted(old buffer, @from, buffer, @to, @share_of(keep))
+  claim is_converted(old buffer, pass.from, buffer, pass.to, share_of(pass, keep))
 
   // A pass can only reach the bytes that it has claimed room for.
-  size = room_for(self)
+  size = room_for(pass)
   edit room = buffer[..size]
   batch_size = min(tile_size, max_batch_size)
-  match @work {
-    :pick_channels => repack.pick_channels(edit room, @from, @to, listed(keep, @from), batch_size)
-    :pick_tracks => repack.pick_tracks(edit room, @from, listed(keep, @from), batch_size)
-    :separate => tiles.separate(edit room, @from, @to, listed(keep, @from), tile_size, allowance)
+  match pass.kind {
+    :pick_channels =>
+      repack.pick_channels(edit room, pass.from, pass.to, listed(keep, pass.from), batch_size)
+    :pick_tracks => repack.pick_tracks(edit room, pass.from, listed(keep, pass.from), batch_size)
+    :separate =>
+      tiles.separate(edit room, pass.from, pass.to, listed(keep, pass.from), tile_size, allowance)
     :interleave =>
-      tiles.interleave(edit room, @from, @to, listed(keep, @from), tile_size, allowance)
-    :resize => repack.resize(edit room, @from, @to, batch_size)
-    :turn => tiles.turn(edit room, @from, tile_size, allowance)
+      tiles.interleave(edit room, pass.from, pass.to, listed(keep, pass.from), tile_size, allowance)
+    :resize => repack.resize(edit room, pass.from, pass.to, batch_size)
+    :turn => tiles.turn(edit room, pass.from, tile_size, allowance)
   }
 
-  prove is_converted((old buffer)[..size], @from, room, @to, @share_of(keep))
-  proof converted_in_front(old buffer, @from, buffer, @to, @share_of(keep), size)
+  prove is_converted((old buffer)[..size], pass.from, room, pass.to, share_of(pass, keep))
+  proof converted_in_front(old buffer, pass.from, buffer, pass.to, share_of(pass, keep), size)
 }
 
 fn listed(keep: [Size]?, from: Recording) -> List<Size> {
@@ -212,12 +188,12 @@ pub fn run_all(
   spec var has_picked = false
   for i, pass in passes {
     invariant now == (if i == 0 { from } else { passes[i - 1].to })
-    invariant has_picked == any done in 0..i { passes[done].work.picks }
+    invariant has_picked == any done in 0..i { passes[done].kind.picks }
     invariant can_convert(from, now, if has_picked { keep } else { none })
     invariant is_converted(old buffer, from, buffer, now, if has_picked { keep } else { none })
 
     spec before = buffer
-    pass.run(edit buffer, keep, tile_size, allowance)
+    run(pass, edit buffer, keep, tile_size, allowance)
     proof conversions_join(
       old buffer,
       from,
@@ -226,9 +202,9 @@ pub fn run_all(
       buffer,
       pass.to,
       if has_picked { keep } else { none },
-      pass.share_of(keep),
+      share_of(pass, keep),
     )
     spec now = pass.to
-    spec has_picked = has_picked or pass.work.picks
+    spec has_picked = has_picked or pass.kind.picks
   }
 }

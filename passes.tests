@@ -3,14 +3,20 @@ import ./fuzz/plain
 import ./recordings { Layout }
 import ./samples { Sample }
 
-// The work that takes some channels of 24 bits to the given number of channels and sample.
-fn work(before: Layout, after: Layout, channels: Size, kept: Size, sample: Sample) -> List<Work> {
+// The passes that take some channels of 24 bits to the given number of channels and sample.
+fn kinds(
+  before: Layout,
+  after: Layout,
+  channels: Size,
+  kept: Size,
+  sample: Sample,
+) -> List<PassKind> {
   from = Recording { layout: before, sample: :int24, channels, frames: 100 }
   to = Recording { layout: after, sample, channels: kept, frames: 100 }
-  passes_between(from, to, kept < channels).map(pass => pass.work)
+  passes_between(from, to, kept < channels).map(pass => pass.kind)
 }
 
-test work {
+test kinds {
   :interleaved, :interleaved, 8, 8, :int24  => []
   :interleaved, :interleaved, 8, 2, :int16  => [:pick_channels]
   :interleaved, :interleaved, 8, 2, :int32  => [:pick_channels, :resize]
@@ -50,7 +56,7 @@ test "a job with more channels than frames agrees with the plain version" (
   tile_size = 1 + rng.below(400)
   allowance = rng.below(2 * original.size + 1)
   for pass in passes_between(from, to, picks, many: 1) {
-    pass.run(edit buffer, if picks { some(keep[..]) } else { none }, tile_size, allowance)
+    run(pass, edit buffer, if picks { some(keep[..]) } else { none }, tile_size, allowance)
   }
 
   expect buffer[..to.size()] == plain.converted(original, from, to, keep)

@@ -21,7 +21,7 @@ import ./passes { Pass, carry_out, passes_between }
 import ./recordings
 import ./samples { narrows }
 import ./scan { Scan }
-import ./steps { fit_in, lead_between, shrink_first, steps_between }
+import ./steps { describe, steps_between }
 import ./tiles
 
 pub type Sample = samples.Sample
@@ -53,16 +53,14 @@ pub type Job {
   pub readonly to: Recording,
   pub readonly steps: List<Step>,
   pub readonly allows_clipping: Bool,
-  passes: List<Pass>,  // These are what run does to take the steps.
+  passes: List<Pass>,  // run carries out these, and the steps only describe them.
   keep: List<Size>?,   // This is none if every channel stays where it is.
 
   // The kept microphones that are flipped, by their channels before the job and after it.
   flipped_from: List<Size>,
   flipped_to: List<Size>,
 }
-  claim lead_between(@steps, @from, @to)
-  claim shrink_first(@steps)
-  claim fit_in(@steps, max(@from.size(), @to.size()))
+  claim describe(@steps, @from, @to)
   claim carry_out(@passes, @from, @to, @keep is not none)
   claim can_convert(@from, @to, @keep)
   claim are_same_microphones(@flipped_from, @from, @flipped_to, @to, @keep)
@@ -217,7 +215,7 @@ pub fn Job.run(self, edit buffer: [u8], tile_size: TileSize? = none) -> ignorabl
   // The recording is never copied, whatever tile is asked for.
   claim before tiles.separate_grid(_, grid) { @sets_little_aside(grid) }
   claim before tiles.interleave_grid(_, grid) { @sets_little_aside(grid) }
-  claim before passes.Pass.run(tile_size: size) { size == @tile_limit(tile_size) }
+  claim before passes.run(tile_size: size) { size == @tile_limit(tile_size) }
   claim before flips.flip(tile_size: size) { size == @tile_limit(tile_size) }
 
   needed = @buffer_size()
