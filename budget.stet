@@ -2,7 +2,7 @@
 // claims write these numbers out again, so that a slip here can't change both.
 
 import ./fetch { line_size }
-import ./grid { Count, Grid, Link, are_links, is_narrow, lines_up, max_ragged_tiles, parts }
+import ./grid { Count, Grid, Link, are_links, lines_up, max_ragged_tiles, parts, suits_a_grid }
 import ./recordings { Recording }
 import ./strips { strip_length }
 
@@ -57,7 +57,7 @@ pub fn affordable_grid(
   require interleaved.frames == planar.frames, lines_up(interleaved, planar)
   proved require 0 < planar.frames, max(interleaved.size(), planar.size()) <= 1 << 48
   proved require are_links(links, interleaved.channels, planar.channels)
-  proved require is_narrow(interleaved), is_narrow(planar)
+  proved require suits_a_grid(interleaved), suits_a_grid(planar)
   claim never panics
   claim result.interleaved == interleaved and result.planar == planar and result.links == links
   claim result.is_sound()
@@ -92,7 +92,7 @@ pub fn set_aside_size(grid: Grid) -> Size {
 }
 
 proof fn shortest_tiles_take_little(grid: Grid) {
-  require grid.is_sound(), grid.tile_frames == 1, is_narrow(grid.interleaved)
+  require grid.is_sound(), grid.tile_frames == 1, suits_a_grid(grid.interleaved)
   claim set_aside_size(grid) <= limit_for_shortest_tiles(grid.interleaved)
 
   // No sample has more than eight bytes, on either side.

@@ -3,13 +3,14 @@
 part proofs/flips
 
 import ./model {
-  bits_at, cell, cell_in_rows, are_distinct_channels, is_flipped, is_width, negated, sample_at,
+  are_distinct_channels, batch_is_whole, bits_at, cell, cell_in_rows, is_flipped, is_width, negated,
+  sample_at,
 }
 import ./recordings { Channels, Recording }
 import ./samples { IntWidth, Sample, load, store, to_level }
 
 // A batch is gone through once for each flipped channel, so it should fit in a core's first cache.
-const max_batch_size = 16 * 1024
+const max_flip_batch_size = 16 * 1024
 
 // What becomes of a float that's positive zero. One that stands for an integer has to stay.
 pub type Zero = changes_sign | stays
@@ -33,7 +34,7 @@ pub fn flip(
   if channels.is_empty() { return }
 
   Recording { layout, sample, .. } = recording
-  batch_size = min(tile_size, max_batch_size)
+  batch_size = min(tile_size, max_flip_batch_size)
   if layout == :interleaved {
     flip = Flip { sample, zero, channels: recording.channels, flipped: channels }
     flip.frames(edit buffer[..recording.size()], batch_size)
@@ -61,7 +62,7 @@ fn Flip.frame_size(self) -> Size { @channels * @sample.width }
 fn Flip.frames(self, edit bytes: [u8], batch_size: Size) {
   spec count = (old bytes).size / @frame_size()
   proved require are_distinct_channels(@flipped, @channels), bytes.size == count * @frame_size()
-  proved require batch_size <= max_batch_size
+  proved require batch_size <= max_flip_batch_size
   claim never panics
   claim terminates
   claim @is_done(old bytes, bytes, count)

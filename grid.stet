@@ -45,7 +45,7 @@ const lengths_tried = 64
 // channel. So it's only given more channels than this if there are at least as many frames.
 pub const many_channels = 8192
 
-pub spec fn is_narrow(recording: Recording) -> Bool {
+pub spec fn suits_a_grid(recording: Recording) -> Bool {
   recording.channels <= max(recording.frames, many_channels)
 }
 
@@ -113,7 +113,7 @@ pub fn Grid.new(
   require interleaved.frames == planar.frames, lines_up(interleaved, planar)
   proved require 0 < planar.frames, max(interleaved.size(), planar.size()) <= 1 << 48
   proved require are_links(links, interleaved.channels, planar.channels)
-  proved require is_narrow(interleaved), is_narrow(planar)
+  proved require suits_a_grid(interleaved), suits_a_grid(planar)
   claim never panics
   claim result.interleaved == interleaved and result.planar == planar and result.links == links
   claim result.is_sound()

@@ -3,10 +3,10 @@
 // chains.stet says why a job has both.
 
 import ./chains { Chain, Conversion, fit_in, grows, lead_between, shrink_first }
-import ./grid { Count, is_narrow, lines_up, many_channels }
+import ./grid { Count, lines_up, many_channels, suits_a_grid }
 import ./model { can_convert, conversions_join, converted_in_front, is_converted, source_of }
 import ./recordings { Recording }
-import ./repack { max_batch_size }
+import ./repack { max_repack_batch_size }
 import ./samples { narrows }
 import ./tiles
 
@@ -20,7 +20,7 @@ pub table PassKind | picks: Bool {
   separate         | true
   interleave       | true
   resize           | false
-  turn             | false  // This changes the layout and nothing else.
+  swap_layout      | false  // This changes nothing else.
 }
 
 pub type Pass = Conversion<PassKind>
@@ -58,7 +58,7 @@ pub fn passes_between(
         passes.add(:resize, Recording { ..passes.now, sample: narrowed })
       }
 
-      passes.add(:turn, Recording { ..passes.now, layout: to.layout })
+      passes.add(:swap_layout, Recording { ..passes.now, layout: to.layout })
       if picks and to.layout == :planar and not is_sparse {
         passes.add(:pick_tracks, Recording { ..to, sample: narrowed })
       }
@@ -114,10 +114,11 @@ spec fn is_possible(pass: Pass) -> Bool {
     and match kind {
       :pick_channels => layouts is (:interleaved, :interleaved) and not grows(pass)
       :pick_tracks => layouts is (:planar, :planar) and to.sample == from.sample
-      :separate => layouts is (:interleaved, :planar) and lines_up(from, to) and is_narrow(from)
-      :interleave => layouts is (:planar, :interleaved) and lines_up(to, from) and is_narrow(from)
+      :separate => layouts is (:interleaved, :planar) and lines_up(from, to) and suits_a_grid(from)
+      :interleave =>
+        layouts is (:planar, :interleaved) and lines_up(to, from) and suits_a_grid(from)
       :resize => to.layout == from.layout
-      :turn => to.layout != from.layout and to.sample == from.sample
+      :swap_layout => to.layout != from.layout and to.sample == from.sample
     }
 }
 
@@ -140,21 +141,19 @@ pub fn run(pass: Pass, edit buffer: [u8], keep: [Size]?, tile_size: Count, allow
   // A pass can only reach the bytes that it has claimed room for.
   size = room_for(pass)
   edit room = buffer[..size]
-  batch_size = min(tile_size, max_batch_size)
-  match pass.kind {
-    :pick_channels =>
-      repack.pick_channels(edit room, pass.from, pass.to, listed(keep, pass.from), batch_size)
-    :pick_tracks => repack.pick_tracks(edit room, pass.from, listed(keep, pass.from), batch_size)
-    :separate =>
-      tiles.separate(edit room, pass.from, pass.to, listed(keep, pass.from), tile_size, allowance)
-    :interleave =>
-      tiles.interleave(edit room, pass.from, pass.to, listed(keep, pass.from), tile_size, allowance)
-    :resize => repack.resize(edit room, pass.from, pass.to, batch_size)
-    :turn => tiles.turn(edit room, pass.from, tile_size, allowance)
+  batch_size = min(tile_size, max_repack_batch_size)
+  Conversion { kind, from, to } = pass
+  match kind {
+    :pick_channels => repack.pick_channels(edit room, from, to, listed(keep, from), batch_size)
+    :pick_tracks => repack.pick_tracks(edit room, from, listed(keep, from), batch_size)
+    :separate => tiles.separate(edit room, from, to, listed(keep, from), tile_size, allowance)
+    :interleave => tiles.interleave(edit room, from, to, listed(keep, from), tile_size, allowance)
+    :resize => repack.resize(edit room, from, to, batch_size)
+    :swap_layout => tiles.swap_layout(edit room, from, tile_size, allowance)
   }
 
-  prove is_converted((old buffer)[..size], pass.from, room, pass.to, share_of(pass, keep))
-  proof converted_in_front(old buffer, pass.from, buffer, pass.to, share_of(pass, keep), size)
+  prove is_converted((old buffer)[..size], from, room, to, share_of(pass, keep))
+  proof converted_in_front(old buffer, from, buffer, to, share_of(pass, keep), size)
 }
 
 fn listed(keep: [Size]?, from: Recording) -> List<Size> {

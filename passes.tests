@@ -26,11 +26,11 @@ test kinds {
   :planar, :interleaved, 8, 3, :int16       => [:interleave]
   :planar, :interleaved, 8, 2, :int16       => [:resize, :interleave]
   :planar, :interleaved, 8, 2, :int32       => [:interleave, :resize]
-  :planar, :interleaved, 1, 1, :int32       => [:turn, :resize]
-  :planar, :interleaved, 9000, 2, :int16    => [:pick_tracks, :resize, :turn]
-  :interleaved, :planar, 9000, 2, :int32    => [:pick_channels, :turn, :resize]
-  :interleaved, :planar, 9000, 8999, :int16 => [:resize, :turn, :pick_tracks]
-  :interleaved, :planar, 9000, 8999, :int32 => [:turn, :pick_tracks, :resize]
+  :planar, :interleaved, 1, 1, :int32       => [:swap_layout, :resize]
+  :planar, :interleaved, 9000, 2, :int16    => [:pick_tracks, :resize, :swap_layout]
+  :interleaved, :planar, 9000, 2, :int32    => [:pick_channels, :swap_layout, :resize]
+  :interleaved, :planar, 9000, 8999, :int16 => [:resize, :swap_layout, :pick_tracks]
+  :interleaved, :planar, 9000, 8999, :int32 => [:swap_layout, :pick_tracks, :resize]
 }
 
 test "a job with more channels than frames agrees with the plain version" (

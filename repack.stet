@@ -5,9 +5,9 @@ part proofs/repack
 
 import ./cycles { Route, Slots }
 import ./model {
-  all_resized, bits_at, bits_in_range, can_convert, cell, cell_in_rows, cell_is_inside,
-  cells_in_rows, is_converted, can_keep, is_width, are_transposed, same_bytes_are_same_bits,
-  resized, sample_at, sample_is_resized, moved_bytes_are_same_bits, source_of,
+  all_resized, are_transposed, batch_is_whole, bits_at, bits_in_range, can_convert, can_keep, cell,
+  cell_in_rows, cell_is_inside, cells_in_rows, is_converted, is_width, moved_bytes_are_same_bits,
+  resized, same_bytes_are_same_bits, sample_at, sample_is_resized, source_of,
 }
 import ./recordings { Channels, Recording }
 import ./samples { Sample, Width }
@@ -15,9 +15,9 @@ import ./transpose { transpose }
 
 // The most bytes that a core sets aside at a time. A larger batch would fall out of the cache, so
 // it would only be slower.
-pub const max_batch_size = 512 * 1024
+pub const max_repack_batch_size = 512 * 1024
 
-pub type BatchSize = Int where 1 <= it <= max_batch_size
+pub type BatchSize = Int where 1 <= it <= max_repack_batch_size
 
 // Widens or narrows every sample, in either layout.
 pub fn resize(edit buffer: [u8], from: Recording, to: Recording, batch_size: BatchSize) {
@@ -276,7 +276,8 @@ fn convert_apart(source: [u8], edit target: [u8], change: Change) {
     invariant change.is_done(source, target, 0, min(start / to_size, count))
 
     (first, frames) = (start / to_size, chunk.size / to_size)
-    proof batch_is_whole(change, count, start, chunk.size)
+    proof batch_is_whole(to_size, change.batch(), count, start, chunk.size)
+    proof batch_fits(change, count, first, frames)
     spec before = target
     change.convert(
       source[first * from_size..][..frames * from_size],
@@ -299,9 +300,10 @@ fn convert_in_place(edit bytes: [u8], change: Change) {
     invariant change.is_done(old bytes, bytes, 0, min(start / size, count))
     invariant bytes[min(start, bytes.size)..] == (old bytes)[min(start, bytes.size)..]
 
-    proof batch_is_whole(change, count, start, chunk.size)
-    spec before = bytes
     frames = chunk.size / size
+    proof batch_is_whole(size, change.batch(), count, start, chunk.size)
+    proof batch_fits(change, count, start / size, frames)
+    spec before = bytes
     saved = copy chunk[..frames * change.from_size()]
     change.convert(saved, edit chunk[..frames * size], frames)
     proof frames_are_done(change, old bytes, before, bytes, start / size, start / size + frames)

@@ -173,7 +173,7 @@ fn convert_part(
 
     number = if direction == :separating { step } else { tiles - 1 - step }
     tile = Tile { part, round: number / quarters, quarter: number % quarters }
-    work = Work { grid, tile, direction, audio }
+    work = TileWork { grid, tile, direction, audio }
     match tile.quarter {
       0 => work.run(
         edit a,
@@ -227,11 +227,11 @@ fn convert_part(
   }
 }
 
-data Work { grid: read Grid, tile: Tile, direction: Direction, audio: ProofOnly<Audio> }
+data TileWork { grid: read Grid, tile: Tile, direction: Direction, audio: ProofOnly<Audio> }
 
 // The tile is in own, and its blocks there come before it. x, y and z are the next three regions,
 // going around.
-fn Work.run(
+fn TileWork.run(
   self,
   edit own: [u8],
   edit x: [u8],
@@ -252,7 +252,7 @@ fn Work.run(
   claim scratch.suits(@grid)
   claim @audio.are_at([own, x, y, z, e, f, g, h, held], @tile, @tile.time() + forward)
 
-  Work { grid, tile, direction, audio } = self
+  TileWork { grid, tile, direction, audio } = self
   proof audio.areas_are_cut([own, x, y, z, e, f, g, h, held], tile)
   own.edit_split(tile.round * grid.tile_size(), (edit before, edit frames) => match direction {
     :separating => strips.separate(

@@ -7,8 +7,8 @@ import parallel
 import ./budget
 import ./cycles { Route, Slots }
 import ./grid {
-  Count, Direction, Grid, Link, RaggedEnd, Region, Turn, are_links, held_area, is_narrow, lines_up,
-  max_held_tiles, max_ragged_tiles, parts, quarters,
+  Count, Direction, Grid, Link, RaggedEnd, Region, Turn, are_links, held_area, lines_up,
+  max_held_tiles, max_ragged_tiles, parts, quarters, suits_a_grid,
 }
 import ./model {
   can_convert, cell, cell_is_inside, converted, is_converted, moved_bytes_are_same_bits, resized,
@@ -33,7 +33,7 @@ pub fn separate(
 ) {
   require lines_up(from, to)
   proved require from.layout == :interleaved, to.layout == :planar, can_convert(from, to, keep)
-  proved require is_narrow(from), 0 < from.frames, max(from.size(), to.size()) <= buffer.size
+  proved require suits_a_grid(from), 0 < from.frames, max(from.size(), to.size()) <= buffer.size
   claim never panics
   claim is_converted(old buffer, from, buffer, to, keep)
 
@@ -75,7 +75,7 @@ pub fn interleave(
 ) {
   require lines_up(to, from)
   proved require from.layout == :planar, to.layout == :interleaved, can_convert(from, to, keep)
-  proved require is_narrow(from), 0 < from.frames, max(from.size(), to.size()) <= buffer.size
+  proved require suits_a_grid(from), 0 < from.frames, max(from.size(), to.size()) <= buffer.size
   claim never panics
   claim is_converted(old buffer, from, buffer, to, keep)
 
@@ -107,7 +107,7 @@ fn interleave_grid(edit buffer: [u8], grid: Grid, audio: ProofOnly<Audio>) {
 
 // Changes a recording's layout, and nothing else. That transposes a matrix, and either side of it
 // can be treated as the channels. Taking the shorter side keeps the frames of the grid small.
-pub fn turn(edit buffer: [u8], from: Recording, tile_size: Count, allowance: Size) {
+pub fn swap_layout(edit buffer: [u8], from: Recording, tile_size: Count, allowance: Size) {
   spec layout = if from.layout == :planar { Layout.interleaved } else { Layout.planar }
   proved require from.size() <= buffer.size
   claim never panics

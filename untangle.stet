@@ -14,8 +14,8 @@ import ./flips { Zero }
 import ./grid { Grid }
 import ./misfits
 import ./model {
-  are_same_microphones, can_convert, converted_in_front, flipped, are_distinct_channels, is_misfit,
-  is_over, can_keep, resized, sample_at, source_of,
+  are_distinct_channels, are_same_microphones, can_convert, can_keep, converted_in_front, flipped,
+  is_misfit, is_over, resized, sample_at, source_of,
 }
 import ./passes { Pass, carry_out, passes_between }
 import ./recordings

@@ -63,11 +63,6 @@ pub proof fn Audio.sizes_fit(self) {
   )
 }
 
-pub proof fn Audio.sample_agrees(self, channel: Int, frame: Int) {
-  require @is_valid(), @grid.is_kept(channel), 0 <= frame < @grid.planar.frames
-  claim @agrees_at(channel, frame)
-}
-
 // Both ranges exist, and have the same bytes.
 pub spec fn holds(bytes: [u8], at: Int, model: [u8], model_at: Int, size: Int) -> Bool {
   0 <= size

@@ -81,21 +81,6 @@ proof fn one_cell_is_negated(
   }
 }
 
-// A chunk of the parallel loop has a whole number of frames.
-proof fn batch_is_whole(frame_size: Int, batch: Int, count: Int, start: Int, size: Int) {
-  spec (first, frames) = (start / frame_size, size / frame_size)
-
-  require 0 < frame_size, 0 < batch, 0 <= start < count * frame_size
-  require start % (batch * frame_size) == 0
-  require size == min(batch * frame_size, count * frame_size - start)
-
-  claim start == first * frame_size and size == frames * frame_size
-  claim frames == min(batch, count - first)
-  claim (start + batch * frame_size) / frame_size == first + batch
-
-  division_is_unique(size, frame_size, min(batch, count - first), 0)
-}
-
 // Rows that are outside the bytes that changed are as they were.
 proof fn row_is_left(
   before: [u8],

@@ -108,6 +108,21 @@ pub proof fn cell_is_inside(rows: Int, columns: Int, width: Int, row: Int, colum
   claim 0 <= (row * columns + column) * width <= rows * columns * width - width
 }
 
+// A chunk of a parallel loop has a whole number of frames.
+pub proof fn batch_is_whole(frame_size: Int, batch: Int, count: Int, start: Int, size: Int) {
+  spec (first, frames) = (start / frame_size, size / frame_size)
+
+  require 0 < frame_size, 0 < batch, 0 <= start < count * frame_size
+  require start % (batch * frame_size) == 0
+  require size == min(batch * frame_size, count * frame_size - start)
+
+  claim start == first * frame_size and size == frames * frame_size
+  claim frames == min(batch, count - first)
+  claim (start + batch * frame_size) / frame_size == first + batch
+
+  division_is_unique(size, frame_size, min(batch, count - first), 0)
+}
+
 // Picks out one sample of a run that has been resized.
 pub proof fn sample_is_resized(
   source: [u8],

@@ -122,27 +122,13 @@ proof fn frame_is_left(
   }
 }
 
-// A chunk of a parallel loop has a whole number of frames.
-proof fn batch_is_whole(change: Change, count: Int, start: Int, size: Int) {
-  spec (to_size, batch) = (change.to_size(), change.batch())
-  spec (first, frames) = (start / to_size, size / to_size)
+// A batch's frames are inside the source, and take no more than the batch size.
+proof fn batch_fits(change: Change, count: Int, first: Int, frames: Int) {
+  require change.is_valid(), 0 <= first < count, frames == min(change.batch(), count - first)
 
-  require change.is_valid(), 0 <= start < count * to_size, start % (batch * to_size) == 0
-  require size == min(batch * to_size, count * to_size - start)
-
-  claim start == first * to_size
-    and size == frames * to_size
-    and frames == min(batch, count - first)
-  claim (start + batch * to_size) / to_size == first + batch
-  claim 0
-    <= first * change.from_size()
-    <= (first + frames) * change.from_size()
-    <= count * change.from_size()
-  claim frames * max(change.from_size(), to_size) <= change.batch_size or frames <= 1
-
-  number = start / (batch * to_size)
-  division_is_unique(start, to_size, number * batch, 0)
-  division_is_unique(size, to_size, min(batch, count - first), 0)
+  spec from_size = change.from_size()
+  claim 0 <= first * from_size <= (first + frames) * from_size <= count * from_size
+  claim frames * max(from_size, change.to_size()) <= change.batch_size or frames <= 1
 }
 
 proof fn resized_run_is_done(change: Change, source: [u8], target: [u8], count: Int) {
