@@ -7,43 +7,51 @@
 
 import ./recordings { Recording }
 
-pub data Conversion<Kind> { kind: Kind, from: Recording, to: Recording }
+// A step or a pass. Each has kinds of its own.
+pub trait Conversion: Plain {
+  type Kind: Plain
+  new(kind: Self.Kind, from: Recording, to: Recording) -> Self
+  spec before(self) -> Recording
+  spec after(self) -> Recording
+}
 
 // A plan that's being made. now is the recording that its last conversion leaves.
-pub data Chain<Kind> { conversions: List<Conversion<Kind>>, now: Recording }
+pub data Chain<T: Conversion> { conversions: List<T>, now: Recording }
 
-pub fn Chain.new(from: Recording) -> Chain<Kind> { Chain { conversions: [], now: from } }
+pub fn Chain.new(from: Recording) -> Chain<T> { Chain { conversions: [], now: from } }
 
-pub fn Chain.add(edit self, take kind: Kind, to: Recording) {
-  @conversions.push(Conversion { kind, from: @now, to })
+pub fn Chain.add(edit self, kind: T.Kind, to: Recording) {
+  @conversions.push(T.new(kind, @now, to))
   @now = to
 }
 
 // Each conversion starts with what the one before it left.
-pub spec fn lead_between<Kind>(chain: [Conversion<Kind>], from: Recording, to: Recording) -> Bool {
+pub spec fn lead_between<T: Conversion>(chain: [T], from: Recording, to: Recording) -> Bool {
   if chain.size == 0 { return from == to }
-  chain[0].from == from
-    and chain[chain.size - 1].to == to
-    and every i in 1..chain.size { chain[i].from == chain[i - 1].to }
+  chain[0].before() == from
+    and chain[chain.size - 1].after() == to
+    and every i in 1..chain.size { chain[i].before() == chain[i - 1].after() }
 }
 
 // Once a conversion has grown the recording, no later one shrinks it. This lets one do both.
-pub spec fn shrink_first<Kind>(chain: [Conversion<Kind>]) -> Bool {
+pub spec fn shrink_first<T: Conversion>(chain: [T]) -> Bool {
   every later in 0..chain.size {
     every earlier in 0..later { not (grows(chain[earlier]) and shrinks(chain[later])) }
   }
 }
 
-pub spec fn fit_in<Kind>(chain: [Conversion<Kind>], size: Int) -> Bool {
-  every each in chain { each.from.size() <= size and each.to.size() <= size }
+pub spec fn fit_in<T: Conversion>(chain: [T], size: Int) -> Bool {
+  every conversion in chain {
+    max(conversion.before().size(), conversion.after().size()) <= size
+  }
 }
 
-pub spec fn shrinks<Kind>(conversion: Conversion<Kind>) -> Bool {
-  Conversion { from, to, .. } = conversion
+pub spec fn shrinks<T: Conversion>(conversion: T) -> Bool {
+  (from, to) = (conversion.before(), conversion.after())
   to.channels < from.channels or to.sample.width < from.sample.width
 }
 
-pub spec fn grows<Kind>(conversion: Conversion<Kind>) -> Bool {
-  Conversion { from, to, .. } = conversion
+pub spec fn grows<T: Conversion>(conversion: T) -> Bool {
+  (from, to) = (conversion.before(), conversion.after())
   to.channels > from.channels or to.sample.width > from.sample.width
 }

@@ -23,7 +23,14 @@ pub table PassKind | picks: Bool {
   swap_layout      | false  // This changes nothing else.
 }
 
-pub type Pass = Conversion<PassKind>
+pub data Pass { kind: PassKind, from: Recording, to: Recording }
+
+Pass is Conversion {
+  Kind = PassKind
+  fn new(kind: PassKind, from: Recording, to: Recording) -> Pass { Pass { kind, from, to } }
+  spec fn before(self) -> Recording { @from }
+  spec fn after(self) -> Recording { @to }
+}
 
 // picks says whether any channel is dropped or reordered. Tests pass a smaller limit as many.
 pub fn passes_between(
@@ -41,7 +48,7 @@ pub fn passes_between(
   picked = Recording { ..to, sample: from.sample }
   narrowed = if narrows(from.sample, to.sample) { to.sample } else { from.sample }
 
-  var passes = Chain<PassKind>.new(from)
+  var passes = Chain<Pass>.new(from)
   match (from.layout, to.layout) {
     (:interleaved, :interleaved) => if picks {
       passes.add(:pick_channels, Recording { ..to, sample: narrowed })
@@ -107,7 +114,7 @@ spec fn is_whole_change(pass: Pass, from: Recording, to: Recording) -> Bool {
 
 // Says what each kind of pass can do to a recording.
 spec fn is_possible(pass: Pass) -> Bool {
-  Conversion { kind, from, to } = pass
+  Pass { kind, from, to } = pass
   layouts = (from.layout, to.layout)
   to.frames == from.frames
     and (if kind.picks { to.channels <= from.channels } else { to.channels == from.channels })
@@ -125,35 +132,35 @@ spec fn is_possible(pass: Pass) -> Bool {
 fn room_for(pass: Pass) -> Size { max(pass.from.size(), pass.to.size()) }
 
 // The channels that this pass keeps, of a job that keeps these.
-spec fn share_of(pass: Pass, keep: [Size]?) -> [Size]? {
-  if pass.kind.picks { keep } else { none }
+spec fn Pass.share_of(self, keep: [Size]?) -> [Size]? {
+  if @kind.picks { keep } else { none }
 }
 
 // keep is none if every channel stays where it is. allowance is the most audio that a change of
 // layout may set aside.
-pub fn run(pass: Pass, edit buffer: [u8], keep: [Size]?, tile_size: Count, allowance: Size) {
-  proved require is_possible(pass), can_convert(pass.from, pass.to, share_of(pass, keep))
-  proved require 0 < pass.from.frames, room_for(pass) <= buffer.size
+pub fn Pass.run(self, edit buffer: [u8], keep: [Size]?, tile_size: Count, allowance: Size) {
+  proved require is_possible(self), can_convert(@from, @to, @share_of(keep))
+  proved require 0 < @from.frames, room_for(self) <= buffer.size
   claim never panics
   claim terminates
-  claim is_converted(old buffer, pass.from, buffer, pass.to, share_of(pass, keep))
+  claim is_converted(old buffer, @from, buffer, @to, @share_of(keep))
 
   // A pass can only reach the bytes that it has claimed room for.
-  size = room_for(pass)
+  size = room_for(self)
   edit room = buffer[..size]
   batch_size = min(tile_size, max_repack_batch_size)
-  Conversion { kind, from, to } = pass
-  match kind {
-    :pick_channels => repack.pick_channels(edit room, from, to, listed(keep, from), batch_size)
-    :pick_tracks => repack.pick_tracks(edit room, from, listed(keep, from), batch_size)
-    :separate => tiles.separate(edit room, from, to, listed(keep, from), tile_size, allowance)
-    :interleave => tiles.interleave(edit room, from, to, listed(keep, from), tile_size, allowance)
-    :resize => repack.resize(edit room, from, to, batch_size)
-    :swap_layout => tiles.swap_layout(edit room, from, tile_size, allowance)
+  match @kind {
+    :pick_channels => repack.pick_channels(edit room, @from, @to, listed(keep, @from), batch_size)
+    :pick_tracks => repack.pick_tracks(edit room, @from, listed(keep, @from), batch_size)
+    :separate => tiles.separate(edit room, @from, @to, listed(keep, @from), tile_size, allowance)
+    :interleave =>
+      tiles.interleave(edit room, @from, @to, listed(keep, @from), tile_size, allowance)
+    :resize => repack.resize(edit room, @from, @to, batch_size)
+    :swap_layout => tiles.swap_layout(edit room, @from, tile_size, allowance)
   }
 
-  prove is_converted((old buffer)[..size], from, room, to, share_of(pass, keep))
-  proof converted_in_front(old buffer, from, buffer, to, share_of(pass, keep), size)
+  prove is_converted((old buffer)[..size], @from, room, @to, @share_of(keep))
+  proof converted_in_front(old buffer, @from, buffer, @to, @share_of(keep), size)
 }
 
 fn listed(keep: [Size]?, from: Recording) -> List<Size> {
@@ -192,7 +199,7 @@ pub fn run_all(
     invariant is_converted(old buffer, from, buffer, now, if has_picked { keep } else { none })
 
     spec before = buffer
-    run(pass, edit buffer, keep, tile_size, allowance)
+    pass.run(edit buffer, keep, tile_size, allowance)
     proof conversions_join(
       old buffer,
       from,
@@ -201,7 +208,7 @@ pub fn run_all(
       buffer,
       pass.to,
       if has_picked { keep } else { none },
-      share_of(pass, keep),
+      pass.share_of(keep),
     )
     spec now = pass.to
     spec has_picked = has_picked or pass.kind.picks

@@ -56,7 +56,7 @@ test "a job with more channels than frames agrees with the plain version" (
   tile_size = 1 + rng.below(400)
   allowance = rng.below(2 * original.size + 1)
   for pass in passes_between(from, to, picks, many: 1) {
-    run(pass, edit buffer, if picks { some(keep[..]) } else { none }, tile_size, allowance)
+    pass.run(edit buffer, if picks { some(keep[..]) } else { none }, tile_size, allowance)
   }
 
   expect buffer[..to.size()] == plain.converted(original, from, to, keep)

@@ -11,6 +11,13 @@ pub type Action = pick_channels | pick_tracks | separate | interleave | narrow |
 
 pub data Step { action: Action, from: Recording, to: Recording }
 
+Step is Conversion {
+  Kind = Action
+  fn new(kind: Action, from: Recording, to: Recording) -> Step { Step { action: kind, from, to } }
+  spec fn before(self) -> Recording { @from }
+  spec fn after(self) -> Recording { @to }
+}
+
 // picks says whether any channel is dropped or reordered.
 pub fn steps_between(from: Recording, to: Recording, picks: Bool) -> List<Step> {
   require to.frames == from.frames
@@ -24,7 +31,7 @@ pub fn steps_between(from: Recording, to: Recording, picks: Bool) -> List<Step> 
     Recording { ..to, sample: from.sample }
   }
 
-  var steps = Chain<Action>.new(from)
+  var steps = Chain<Step>.new(from)
   match (from.layout, to.layout) {
     (:interleaved, :interleaved) => if picks { steps.add(:pick_channels, smallest) }
     (:interleaved, :planar) => steps.add(:separate, smallest)
@@ -43,15 +50,14 @@ pub fn steps_between(from: Recording, to: Recording, picks: Bool) -> List<Step> 
 
   if narrows(steps.now.sample, to.sample) { steps.add(:narrow, to) }
   if to.sample.width > steps.now.sample.width { steps.add(:widen, to) }
-  steps.conversions.map(step => Step { action: step.kind, from: step.from, to: step.to })
+  steps.conversions
 }
 
 // The steps lead from one recording to the other, shrink it first, and need no more room than the
 // larger of the two. Unlike a pass, no step both shrinks and grows it.
 pub spec fn describe(steps: [Step], from: Recording, to: Recording) -> Bool {
-  chain = steps.map(step => Conversion { kind: step.action, from: step.from, to: step.to })
-  lead_between(chain, from, to)
-    and shrink_first(chain)
-    and fit_in(chain, max(from.size(), to.size()))
-    and every step in chain { not (shrinks(step) and grows(step)) }
+  lead_between(steps, from, to)
+    and shrink_first(steps)
+    and fit_in(steps, max(from.size(), to.size()))
+    and every step in steps { not (shrinks(step) and grows(step)) }
 }

@@ -4,9 +4,7 @@ import ./samples { Sample }
 
 // A change of width gets a pass of its own if the two recordings don't line up.
 fn convert(edit buffer: [u8], from: Recording, to: Recording, keep: [Size], tile_size: Count) {
-  for pass in passes_between(from, to, true) {
-    passes.run(pass, edit buffer, keep, tile_size, 1 << 56)
-  }
+  for pass in passes_between(from, to, true) { pass.run(edit buffer, keep, tile_size, 1 << 56) }
 }
 
 // The buffer has no room to spare, so a write past its end would panic.
@@ -88,9 +86,7 @@ test "tiles that are shortened to fit an allowance give the same audio" {
   original = plain.noise(to.size())
   var buffer = copy original
   allowance = each(0, 1000, 4000, 12_000)
-  for pass in passes_between(from, to, true) {
-    passes.run(pass, edit buffer, keep, 1 << 40, allowance)
-  }
+  for pass in passes_between(from, to, true) { pass.run(edit buffer, keep, 1 << 40, allowance) }
 
   expect buffer == plain.converted(original, from, to, keep)
 }

@@ -215,7 +215,7 @@ pub fn Job.run(self, edit buffer: [u8], tile_size: TileSize? = none) -> ignorabl
   // The recording is never copied, whatever tile is asked for.
   claim before tiles.separate_grid(_, grid) { @sets_little_aside(grid) }
   claim before tiles.interleave_grid(_, grid) { @sets_little_aside(grid) }
-  claim before passes.run(tile_size: size) { size == @tile_limit(tile_size) }
+  claim before passes.Pass.run(tile_size: size) { size == @tile_limit(tile_size) }
   claim before flips.flip(tile_size: size) { size == @tile_limit(tile_size) }
 
   needed = @buffer_size()
