@@ -278,6 +278,7 @@ fn convert_apart(source: [u8], edit target: [u8], change: Change) {
     (first, frames) = (start / to_size, chunk.size / to_size)
     proof batch_is_whole(to_size, change.batch(), count, start, chunk.size)
     proof batch_fits(change, count, first, frames)
+    prove 0 <= first * from_size and 0 <= frames * from_size <= source.size - first * from_size
     spec before = target
     change.convert(
       source[first * from_size..][..frames * from_size],

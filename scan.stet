@@ -138,12 +138,10 @@ fn Scan.count_between(self, start: Size, end: Size) -> Size {
   for number, count in counts {
     invariant total == @misfits_between(start, min(start + number * batch, end))
 
-    proof @counts_add_up(
-      start,
-      min(start + number * batch, end),
-      min(start + (number + 1) * batch, end),
-    )
-    proof @count_fits(start, min(start + (number + 1) * batch, end))
+    spec next = min(start + (number + 1) * batch, end)
+    proof @counts_add_up(start, min(start + number * batch, end), next)
+    proof @count_fits(start, next)
+    prove total + count == @misfits_between(start, next)
     total += count
   }
 
