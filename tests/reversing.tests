@@ -1,17 +1,9 @@
 // Tests reverse jobs.
 
 import random
-import untangle { CannotFlip, Job, Layout, Recording, Sample, WouldClip, plan }
+import untangle { CannotFlip, Layout, Recording, Sample, WouldClip, plan }
 import ../fuzz/plain
 import ./helpers { float32s, ints, one_track, trio }
-
-// The second track is the first microphone's, flipped.
-fn trip_to_floats(allow_clipping: Bool) -> (Job, List<u8>) {
-  job = plan(Recording { ..trio, frames: 2 }, :planar, [2, 0, 1], :float32, allow_clipping, [0])
-  var buffer = ints([100, 200, 300, 400, 500, 600], :int16) + plain.noise(12)
-  job.run(edit buffer)
-  (job, buffer)
-}
 
 test "there and back restores every byte" (seed: u32, before: Layout, after: Layout) {
   var rng = random.new(seed)
@@ -89,27 +81,23 @@ test "a reverse job can't flip the smallest integer either, even if it may clip"
   expect buffer == ints([-100, -32_768], :int16)
 }
 
-test "a reverse job doesn't clip just because the first job could" {
-  from = Recording { ..trio, channels: 2, frames: 2 }
-  job = plan(from, :planar, [1, 0], :float32, allow_clipping: true)
+test "a reverse job refuses an over unless it was asked to clip, whatever the first job allowed" {
+  (keep, flip): (List<Int>, List<Int>) = each(([1, 0], []), ([2, 0, 1], [0]))
+  from = Recording { ..trio, channels: keep.size, frames: 2 }
+  job = plan(from, :planar, keep, :float32, allow_clipping: each(false, true), flip: flip)
   back = job.reversed() else panic("nothing was lost")
-  edited = float32s([0.25, 0.5, 0.75, 1.5])
+  edited = float32s([0.25, 0.5, 0.75, 1.5, -0.25, -0.5][..2 * keep.size])
   var buffer = copy edited
   expect back.run(edit buffer) fails WouldClip { overs: 1, frame: 1, channel: 1 }
   expect buffer == edited
 }
 
-test "a reverse job refuses an over unless it was asked to clip" {
-  (job, floats) = trip_to_floats(each(false, true))
-  back = job.reversed() else panic("nothing was lost")
-  edited = floats[..12] + float32s([1.5]) + floats[16..]
-  var buffer = copy edited
-  expect back.run(edit buffer) fails WouldClip { overs: 1, frame: 1, channel: 1 }
-  expect buffer == edited
-}
-
+// The second track is the first microphone's, flipped.
 test "a reverse job that may clip puts each microphone back, and counts what it clips" {
-  (job, floats) = trip_to_floats(each(false, true))
+  job = plan(Recording { ..trio, frames: 2 }, :planar, [2, 0, 1], :float32, each(false, true), [0])
+  var floats = ints([100, 200, 300, 400, 500, 600], :int16) + plain.noise(12)
+  job.run(edit floats)
+
   back = job.reversed(allow_clipping: true) else panic("nothing was lost")
   var untouched = copy floats, edited = copy floats
   expect back.run(edit untouched) == 0
