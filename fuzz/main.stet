@@ -2,7 +2,7 @@
 // vector instructions, so this is what tries the optimized code on odd shapes, tiles and samples.
 import parallel
 import random { Rng }
-import untangle { CannotFlip, Job, Layout, Recording, Sample, TileSize, WouldClip }
+import untangle { BufferTooSmall, CannotFlip, Job, Layout, Recording, Sample, TileSize, WouldClip }
 import ./plain
 
 data WrongBytes { check: Text }
@@ -60,8 +60,10 @@ fn any_tile_size(edit rng: Rng, from: Recording) -> TileSize? {
   1 + rng.below(from.frame_size() * (1 + from.frames / 16) / any_size(edit rng, 16) + 1)
 }
 
-fn check_job(seed: Int, flips: Bool) {
-  var rng = random.new(seed)
+// A job, and the lists that it was planned with.
+data Trial { seed: Int, job: Job, keep: List<Int>, flip: List<Int> }
+
+fn any_trial(edit rng: Rng, seed: Int, flips: Bool) -> Trial {
   pairs = plain.sample_pairs()
   (sample, new_sample) = pairs[rng.below(pairs.size)]
   channels = if rng.below(32) == 0 { 8000 + rng.below(2000) } else { any_size(edit rng, 300) }
@@ -71,9 +73,7 @@ fn check_job(seed: Int, flips: Bool) {
 
   var keep = List.filled_by(channels, channel => channel)
   if rng.below(4) > 0 { rng.shuffle(edit keep) }
-  if rng.below(2) == 0 {
-    keep.truncate([1 + rng.below(channels), any_size(edit rng, channels)][rng.below(2)])
-  }
+  if rng.below(2) == 0 { keep.truncate(any_list_size(edit rng, channels)) }
 
   // Three jobs in four change the layout.
   is_planar = (from.layout == :planar) == (rng.below(4) == 0)
@@ -83,65 +83,101 @@ fn check_job(seed: Int, flips: Bool) {
   if flips {
     flip = List.filled_by(channels, channel => channel)
     rng.shuffle(edit flip)
-    flip.truncate([1 + rng.below(channels), any_size(edit rng, channels)][rng.below(2)])
+    flip.truncate(any_list_size(edit rng, channels))
   }
 
   job = untangle.plan(from, layout, keep, new_sample, flip: flip)
   if job.buffer_size() > 8 << 20 { panic("a job with this much room wouldn't use a short tile") }
+  Trial { seed, job, keep, flip }
+}
 
-  var original = harsh_audio(edit rng, job.buffer_size() + 64)
-  if sample.is_float and not new_sample.is_float {
-    tame(edit rng, edit original[..from.size()], sample)
-  } else if flips and sample == new_sample and not sample.is_float {
-    raise_smallest(edit rng, edit original[..from.size()], sample)
+fn any_list_size(edit rng: Rng, channels: Int) -> Int {
+  [1 + rng.below(channels), any_size(edit rng, channels)][rng.below(2)]
+}
+
+// Returns a buffer for the job, with some bytes to spare.
+fn Trial.any_audio(self, edit rng: Rng) -> List<u8> {
+  (from, to) = (@job.from, @job.to)
+  var bytes = harsh_audio(edit rng, @job.buffer_size() + 64)
+  if from.sample.is_float and not to.sample.is_float {
+    tame(edit rng, edit bytes[..from.size()], from.sample)
+  } else if not @flip.is_empty() and from.sample == to.sample and not to.sample.is_float {
+    raise_smallest(edit rng, edit bytes[..from.size()], from.sample)
   }
 
-  var buffer = copy original
-  overs = plain.overs(original, from, new_sample, keep)
-  unflippable = plain.unflippable(original, from, new_sample, keep, flip)
+  bytes
+}
+
+// What a run comes to.
+type Outcome = clipped(Size) | would_clip(WouldClip) | cannot_flip(CannotFlip)
+
+fn outcome_of(job: Job, edit buffer: [u8], tile_size: TileSize?) -> Outcome {
+  clipped = job.run(edit buffer, tile_size) catch refusal {
+    return match refusal {
+      WouldClip(reason) => :would_clip(reason)
+      CannotFlip(reason) => :cannot_flip(reason)
+      BufferTooSmall(_) => panic("the buffer has bytes to spare")
+    }
+  }
+
+  :clipped(clipped)
+}
+
+fn Trial.expected_outcome(self, bytes: [u8]) -> Outcome {
+  unflippable = plain.unflippable(bytes, @job.from, @job.to.sample, @keep, @flip)
+  if unflippable.min() is some((frame, channel)) {
+    return :cannot_flip(CannotFlip { count: unflippable.size, frame, channel })
+  }
+
+  overs = plain.overs(bytes, @job.from, @job.to.sample, @keep)
+  (frame, channel) = overs.min() else return :clipped(0)
+  :would_clip(WouldClip { overs: overs.size, frame, channel })
+}
+
+fn Trial.check(self, is_right: Bool, what: Str) {
+  if not is_right { fail WrongBytes { check: "{what} of seed {@seed}" } }
+}
+
+// Checks the result that's in the buffer, the way back from it, and the spare bytes.
+fn Trial.check_trip(self, edit rng: Rng, original: [u8], edit buffer: [u8]) {
+  (from, to, room) = (@job.from, @job.to, @job.buffer_size())
+  @check(buffer[..to.size()] == plain.converted(original, from, to, @keep, @flip), "the result")
+  if @job.reversed(allow_clipping: @seed % 2 == 0) is some(back) {
+    back.run(edit buffer, any_tile_size(edit rng, from))
+    @check(buffer[..from.size()] == original[..from.size()], "the way back")
+  }
+
+  @check(buffer[room..] == original[room..], "the spare bytes")
+}
+
+fn check_job(seed: Int, flips: Bool) {
+  var rng = random.new(seed)
+  trial = any_trial(edit rng, seed, flips)
+  (from, to) = (trial.job.from, trial.job.to)
+  original = trial.any_audio(edit rng)
   tile_size = any_tile_size(edit rng, from)
 
-  // Integers are never clipped, so there's no more to try after their refusal.
-  if unflippable.min() is some((frame, channel)) {
-    _ = job.run(edit buffer, tile_size) catch CannotFlip(reason) {
-      if reason == CannotFlip { count: unflippable.size, frame, channel } and buffer == original {
-        return
-      }
+  var buffer = copy original
+  outcome = outcome_of(trial.job, edit buffer, tile_size)
+  trial.check(outcome == trial.expected_outcome(original), "the outcome")
+  trial.check(outcome is :clipped(_) or buffer == original, "the refused buffer")
+  match outcome {
+    :clipped(_) => {}
+    :would_clip(refusal) => {
+      lenient = untangle.plan(
+        from,
+        to.layout,
+        trial.keep,
+        to.sample,
+        allow_clipping: true,
+        flip: trial.flip,
+      )
+      trial.check(lenient.run(edit buffer, tile_size) == refusal.overs, "the clipped overs")
     }
-
-    fail WrongBytes { check: "the refused flip of seed {seed}" }
+    :cannot_flip(_) => return  // Integers are never clipped, so there's no more to try.
   }
 
-  expected = overs.min().map(((frame, channel)) => WouldClip { overs: overs.size, frame, channel })
-  var refusal: WouldClip? = none
-  clipped = job.run(edit buffer, tile_size) catch WouldClip(reason) {
-    refusal = reason
-    if buffer != original {
-      fail WrongBytes { check: "the refused buffer of seed {seed}" }
-    }
-
-    untangle.plan(from, layout, keep, new_sample, allow_clipping: true, flip: flip)
-      .run(edit buffer, tile_size)
-  }
-
-  if refusal != expected or clipped != overs.size {
-    fail WrongBytes { check: "the overs of seed {seed}" }
-  }
-
-  if buffer[..job.to.size()] != plain.converted(original, from, job.to, keep, flip) {
-    fail WrongBytes { check: "the result of seed {seed}" }
-  }
-
-  if job.reversed(allow_clipping: seed % 2 == 0) is some(back) {
-    back.run(edit buffer, any_tile_size(edit rng, from))
-    if buffer[..from.size()] != original[..from.size()] {
-      fail WrongBytes { check: "the way back from seed {seed}" }
-    }
-  }
-
-  if buffer[job.buffer_size()..] != original[job.buffer_size()..] {
-    fail WrongBytes { check: "the spare bytes of seed {seed}" }
-  }
+  trial.check_trip(edit rng, original, edit buffer)
 }
 
 fn check_jobs(first_seed: Int, count: Int, flips: Bool) {
