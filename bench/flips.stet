@@ -1,22 +1,15 @@
 // Times a job that flips channels of an interleaved or planar 24-bit recording, and then its
 // reverse if it has one, and checks every sample of their results. KEEP and FLIP are lists such as
 // 63,5, or `all` for every channel in reverse order. KEEP may also be `same`, for no change.
-import parallel
 import untangle { CannotFlip, Job, Layout, Recording, Sample }
-import ./signal { WrongSample, batch, describe, each_sample }
+import ./harness { WrongSample, recorded_channel }
 
 const usage = "usage: flips LAYOUT CHANNELS FRAMES NEW_LAYOUT NEW_SAMPLE KEEP FLIP"
 
 // Each channel is a ramp, which never has the smallest integer.
 inline fn ramp(frame: Int, channel: Int) -> Int { (frame + 1000 * channel) % 2_000_001 - 1_000_000 }
 
-fn record(edit bytes: [u8], from: Recording) {
-  bytes.parallel_chunks(batch * 3, (start, edit chunk) => {
-    each_sample(from, start / 3, chunk.size / 3, (at, frame, channel) => {
-      chunk[at..][..3].copy_from(u32.wrap(ramp(frame, channel)).le_bytes()[..3])
-    })
-  })
-}
+inline fn recorded_bits(frame: Int, channel: Int) -> u64 { u64.wrap(ramp(frame, channel)) }
 
 // The bits of a 24-bit value as a kind of sample.
 inline fn bits_of(value: Int, sample: Sample) -> u64 {
@@ -27,32 +20,6 @@ inline fn bits_of(value: Int, sample: Sample) -> u64 {
     :float32 => u64(F32(F64(value) / 8_388_608.0).bits())
     :float64 => (F64(value) / 8_388_608.0).bits()
   }
-}
-
-fn check(buffer: [u8], to: Recording, keep: [Int]?, flips: fn(Int) -> Bool) {
-  (bytes, width) = (buffer[..to.size()], to.sample.width)
-  wrong_counts = parallel.filled_by(bytes.size.ceil_div(batch * width), number => {
-    chunk = bytes.chunk_up_to(number, batch * width)
-    var wrong = 0
-    each_sample(to, number * batch, chunk.size / width, (at, frame, kept) => {
-      channel = if keep is some(listed) { listed[kept] } else { kept }
-      value = ramp(frame, channel)
-      bits = bits_of(if flips(channel) { -value } else { value }, to.sample)
-      found = chunk.le64(at) else chunk[at..].load_le64_padded()
-      wrong += Int((found ^ bits) <<% (64 - 8 * width) != 0)
-    })
-
-    wrong
-  })
-
-  if wrong_counts.sum() > 0 { fail WrongSample { job: describe(to) } }
-}
-
-fn time(job: Job, edit buffer: [u8]) {
-  start = Clock.monotonic()
-  job.run(edit buffer)
-  seconds = (Clock.monotonic() - start).float_seconds()
-  Console.print("{describe(job.from)} to {describe(job.to)}: {seconds.to_fixed(2)} s")
 }
 
 // The last sample is the last channel's, in either layout.
@@ -68,7 +35,9 @@ fn check_refusal(job: Job, edit buffer: [u8]) {
   }
 
   buffer[last..][..3].copy_from(original)
-  check(buffer, job.from, none, _ => false)
+  if not harness.is_right(buffer, job.from, recorded_bits) {
+    fail WrongSample { job: "the refused buffer" }
+  }
 }
 
 fn main() -> u8 {
@@ -79,19 +48,19 @@ fn main() -> u8 {
 
   flips_all = flip.size == job.from.channels
   var buffer = List.filled(job.buffer_size(), u8(1))
-  record(edit buffer[..job.from.size()], job.from)
+  harness.record(edit buffer[..job.from.size()], job.from, recorded_bits)
   last = job.from.channels - 1
   if job.to.sample == :int24 and flip.has(last) and (keep?.has(last) else true) {
     check_refusal(job, edit buffer)
   }
 
-  time(job, edit buffer)
-  check(buffer, job.to, keep, channel => flips_all or flip.has(channel))
-  if job.reversed() is some(back) {
-    time(back, edit buffer)
-    check(buffer, job.from, none, _ => false)
-  }
+  _ = harness.time(job, edit buffer, none, (frame, kept) => {
+    channel = recorded_channel(keep, kept)
+    value = ramp(frame, channel)
+    bits_of(if flips_all or flip.has(channel) { -value } else { value }, job.to.sample)
+  })
 
+  if job.reversed() is some(back) { _ = harness.time(back, edit buffer, none, recorded_bits) }
   0
 }
 

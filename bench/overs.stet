@@ -25,7 +25,7 @@ fn trip() {
   }
 
   buffer.store_le32(last, original)
-  if not audio.is_right(buffer, there.to, none) { fail WrongResult { check: "the refused buffer" } }
+  if not audio.is_in(buffer, there.to) { fail WrongResult { check: "the refused buffer" } }
   _ = audio.time(back, edit buffer, none)
 }
 
