@@ -1,7 +1,7 @@
 #!/usr/bin/env python3
 # Flips channels in recordings of every shape, and back. It fails if a sample is wrong, or if a job
 # takes more memory beside its buffer than README.md says to leave for it.
-from jobs import LAYOUTS, MIB, WIDTHS, build, peak_memory
+from jobs import LAYOUTS, MIB, WIDTHS, build, memory_limit, peak_memory
 
 
 def check(channels, frames, new_sample, keep, flip):
@@ -9,7 +9,7 @@ def check(channels, frames, new_sample, keep, flip):
         return {"same": 0, "all": channels}.get(listed, len(listed.split(",")))
 
     buffer_size = frames * max(channels * 3, (count(keep) or channels) * WIDTHS[new_sample])
-    limit = 32 * MIB + buffer_size // 16 + 64 * (count(keep) + count(flip))
+    limit = memory_limit(buffer_size, count(keep) + count(flip))
     for layout in LAYOUTS:
         for new_layout in LAYOUTS:
             words = (layout, channels, frames, new_layout, new_sample, keep, flip)

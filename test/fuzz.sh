@@ -1,12 +1,10 @@
 #!/bin/sh
 # Compares the optimized code with the plain version on random jobs, and on every 32-bit float.
-set -e
-export STET_CORES=4
-stet build fuzz/main.stet -o tmp/fuzz
-tmp/fuzz 0 10000
-tmp/fuzz floats
+. test/fuzzer.sh
 
-# Most laptops run the versions for narrower vectors.
-stet build fuzz/main.stet --no-avx512 -o tmp/fuzz
-tmp/fuzz 10000 10000
-tmp/fuzz floats
+check() {
+  "$1" $(($2 * 10000)) 10000
+  "$1" floats
+}
+
+check_both_builds tmp/fuzz

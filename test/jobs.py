@@ -13,6 +13,11 @@ def build(program, source="bench/job.stet"):
     return program
 
 
+# What README.md says to leave beside the buffer, for a job that lists this many channels.
+def memory_limit(buffer_size, listed=0):
+    return 32 * MIB + buffer_size // 16 + 64 * listed
+
+
 class Job(NamedTuple):
     layout: str
     sample: str

@@ -2,7 +2,7 @@
 # Changes layouts with tiles of many sizes. It fails if a sample is wrong, or if a job takes more
 # memory beside its buffer than README.md says to leave for it. It needs 6 GB of memory.
 import random, sys
-from jobs import LAYOUTS, MIB, WIDTHS, Job, build, peak_memory
+from jobs import LAYOUTS, MIB, WIDTHS, Job, build, memory_limit, peak_memory
 
 KINDS = [["int16", "int24", "int32"], ["float32", "float64"]]
 
@@ -11,7 +11,7 @@ failures = []
 
 
 def check(job, limit=None):
-    limit = limit or 32 * MIB + job.buffer_size() // 16 + 64 * job.listed()
+    limit = limit or memory_limit(job.buffer_size(), job.listed())
     extra = job.memory_beside_buffer(program)
     if extra >= limit:
         failures.append(f"{job} took {extra / MIB:.1f} MiB of {limit / MIB:.1f}")
@@ -48,7 +48,8 @@ check(Job("planar", "int16", 6960, 2015, "interleaved", "float64", "all"))
 for layout in LAYOUTS:
     check(Job(layout, "float32", 50_000_000, 1, "interleaved", "int16", 1000))
 
-assert peak_memory(build("tmp/overs", "bench/overs.stet"), "clip") < 200_000_000 * 17 / 16 + 32 * MIB
+size = 50_000_000 * WIDTHS["float32"]
+assert peak_memory(build("tmp/overs", "bench/overs.stet"), "clip") - size < memory_limit(size)
 
 # These have 16 to 512 MiB, and hundreds to thousands of channels or of frames.
 rng = random.Random(14)
