@@ -34,6 +34,3 @@ None.
 - At another width of float, a NaN keeps its sign and as much of its payload as fits, and a tie goes to
   the even neighbor.
 - A recording may have no frames.
-- A `:float64` that's too large for a `:float32` becomes an infinity.
-- When the result is smaller than the recording was, the bytes between the two sizes have no meaning.
-  They may still hold audio from dropped channels.
