@@ -142,6 +142,8 @@ fn float_value(bytes: [u8]) -> F64 {
 
 // Returns the frame and channel of each over that a job has.
 pub fn overs(bytes: [u8], from: Recording, to: Sample, keep: [Int]) -> List<(Int, Int)> {
+  require bytes.size >= from.channels * from.frames * from.sample.width
+
   if to.is_float or not from.sample.is_float { return [] }
 
   places_where(bytes, from, keep, sample => {
@@ -158,6 +160,8 @@ pub fn unflippable(
   keep: [Int],
   flip: [Int],
 ) -> List<(Int, Int)> {
+  require bytes.size >= from.channels * from.frames * from.sample.width
+
   if to.is_float or to != from.sample { return [] }
 
   backwards = Set.of(flip)
@@ -171,8 +175,6 @@ fn places_where(
   channels: [Int],
   is_wanted: fn([u8]) -> Bool,
 ) -> List<(Int, Int)> {
-  require bytes.size >= from.channels * from.frames * from.sample.width
-
   var found = List<(Int, Int)>()
   for frame in 0..from.frames {
     for channel in channels {
